@@ -1,0 +1,30 @@
+const scene = Scene {
+  bird: Point(430.0, 450.0),
+  pose: :limping,
+  nest: Point(1000.0, 600.0),
+  wind: Point(1.0, 0.0),
+  fish: [Point(100.0, 900.0)],
+}
+
+test "a boulder hides her until she flies" {
+  behind = Point(230.0, 450.0)
+  expect sense(behind, scene).bird is none
+  expect sense(behind, Scene { ..scene, pose: :flying }).bird?.pose == :flying
+  expect sense(Point(430.0, 250.0), scene).bird == Sighting { place: scene.bird, pose: :limping }
+}
+
+test "the eggs can be smelled only from downwind, and more strongly from near" {
+  expect sense(Point(1130.0, 600.0), scene).whiff
+    == Whiff { from: Point(-1.0, 0.0), strength: 0.75 }
+  expect sense(Point(1390.0, 600.0), scene).whiff?.strength == 0.25
+  for place in [Point(900.0, 600.0), Point(1100.0, 500.0), Point(1530.0, 600.0)] {
+    expect sense(place, scene).whiff is none
+  }
+}
+
+test "the nest and a fish are noticed only from close by" {
+  expect sense(Point(920.0, 600.0), scene).nest == scene.nest
+  expect sense(Point(910.0, 600.0), scene).nest is none
+  expect sense(Point(175.0, 900.0), scene).fish == Point(100.0, 900.0)
+  expect sense(Point(185.0, 900.0), scene).fish is none
+}
