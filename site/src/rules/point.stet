@@ -1,8 +1,10 @@
+import json { Json }
 import math { pi, tau }
 
 // A place or a direction on the beach, with y pointing down toward the sea.
 pub data Point { x: F64 = 0.0, y: F64 = 0.0 }
 pub Point is vector
+pub Point is Json
 
 pub fn Point.new(x: F64, y: F64) -> Point { Point { x, y } }
 pub fn Point.at_angle(angle: F64) -> Point { Point(angle.cos(), angle.sin()) }

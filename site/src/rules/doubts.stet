@@ -1,0 +1,37 @@
+// What makes a fox suspect that the plover is faking, and where it happened.
+import ./point { Point }
+
+pub type Cause =
+  | old_tricks(count: Size)
+  | flight
+  | same_spot
+  // The rest are his reasons for giving up on her.
+  | too_far
+  | lost_sight
+  | looked_well
+  | prefers_eggs
+
+// Old tricks alone never take him past 40%, so that a bad night doesn't spoil the whole season.
+fn weight(cause: Cause) -> Int {
+  match cause {
+    :old_tricks(count) => min(count, 10) * 4
+    :flight => 15
+    :same_spot => 10
+    :too_far | :lost_sight | :looked_well | :prefers_eggs => 5
+  }
+}
+
+// `time` is in ticks since he arrived, and `percent` is his doubt afterward.
+pub data Doubt { cause: Cause, place: Point, time: Int, percent: Int }
+
+pub type Doubts { pub readonly percent: Int, pub readonly marks: List<Doubt> }
+  claim 0 <= @percent <= 100
+  // He has no doubt that isn't marked for the map.
+  claim @percent == (@marks.last()?.percent else 0)
+
+pub fn Doubts.new() -> Doubts { Doubts { percent: 0, marks: [] } }
+
+pub fn Doubts.add(edit self, cause: Cause, place: Point, time: Int) {
+  @percent = min(100, @percent + weight(cause))
+  @marks.push(Doubt { cause, place, time, percent: @percent })
+}

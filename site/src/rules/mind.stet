@@ -1,0 +1,162 @@
+// How a fox makes up his mind. He's given his own place and his senses, and never the scene itself.
+import json { Json }
+import ./attention { Attention, Interest, is_fair_warning }
+import ./doubts { Cause, Doubts }
+import ./point { Point }
+import ./senses { Senses, Sighting }
+import ./ticks { second, tick }
+
+// She's as tempting as she can be from this near.
+const easy_distance = 90.0
+
+// He recognizes a trick that's played this near to where he saw one before.
+pub const same_spot_radius = 85.0
+
+// The bird, the nest and his round each pull at him with a strength from 0 to 1. Whichever has his
+// ears gets a little extra, so that he doesn't dither.
+pub const round_pull = 0.15
+const loyalty = 0.04
+
+const patience = 70 * second
+
+// What he keeps from one night to the next: where he saw each trick, and the nest if he's found it.
+pub data Memory { tricks: List<Point> = [], nest: Point? = none }
+pub Memory is Json
+
+pub type Mind {
+  pub readonly attention: Attention = Attention(),
+  pub readonly doubts: Doubts,
+  pub readonly memory: Memory,
+  pub readonly bird_pull: F64 = 0.0,
+  pub readonly nest_pull: F64 = 0.0,
+  // The places of old tricks that he hasn't yet caught her repeating.
+  pub readonly suspect_spots: List<Point>,
+  // The ticks since he arrived.
+  pub readonly time: Int = 0,
+  round: List<Point>,
+  next_stop: Int = 0,
+  has_been_lured: Bool = false,
+  last_seen_bird: Point? = none,
+  scent_lead: Point? = none,
+  smelled_fish: Point? = none,
+}
+
+pub fn Mind.new(place: Point, round: [Point], memory: Memory) -> Mind {
+  // He arrives in doubt just if he has seen a trick before.
+  claim (result.doubts.percent > 0) == (memory.tricks.size > 0)
+
+  var first_doubts = Doubts()
+  if memory.tricks.size > 0 { first_doubts.add(:old_tricks(memory.tricks.size), place, 0) }
+  Mind { doubts: first_doubts, memory, suspect_spots: memory.tricks, round }
+}
+
+pub fn Mind.think(edit self, place: Point, sensed: Senses, is_fed: Bool) {
+  claim is_fair_warning(old @attention, @attention)
+
+  // His doubt never fades, and each flight adds to it until it's full.
+  claim @doubts.percent >= old @doubts.percent
+  claim if sensed.bird?.pose == :taking_off {
+    @doubts.percent >= min(100, old @doubts.percent + 15)
+  }
+
+  @time += 1
+  @take_note(place, sensed)
+  if sensed.bird is some(bird) { @judge(place, bird) }
+  @bird_pull = @next_bird_pull(place, sensed.bird)
+  @nest_pull = @next_nest_pull(sensed)
+
+  was_following = @attention.course == :bird
+  @attention.attend(@wanted(is_fed))
+  if @attention.course == :bird { @remember_lure() }
+  if was_following and @attention.course is :nest | :round(_) {
+    @doubts.add(@reason_to_give_up(place, sensed.bird), place, @time)
+  }
+}
+
+// Beyond this distance, she doesn't look worth chasing.
+pub fn Mind.chase_range(self) -> F64 { 250.0 - 1.1 * F64(@doubts.percent) }
+
+// Where he believes that he'll find something, when he's standing at `place`.
+pub fn Mind.aim(self, interest: Interest, place: Point) -> Point {
+  match interest {
+    :round(stop) => @round[stop % @round.size]
+    :bird => @last_seen_bird else place
+    :nest => @memory.nest else @scent_lead else place
+    :fish => @smelled_fish else place
+    :home => Point(place.x, 0.0)
+  }
+}
+
+fn Mind.take_note(edit self, place: Point, sensed: Senses) {
+  if sensed.bird is some(bird) { @last_seen_bird = bird.place }
+  if sensed.nest is some(nest) { @memory.nest = nest }
+  if sensed.whiff is some(whiff) { @scent_lead = place + whiff.from * 80.0 }
+  if sensed.fish is some(fish) { @smelled_fish = fish }
+  if place.distance_to(@aim(:round(@next_stop), place)) < 55.0 { @next_stop += 1 }
+}
+
+fn Mind.judge(edit self, place: Point, bird: Sighting) {
+  if bird.pose == :taking_off {
+    @doubts.add(:flight, place, @time)
+    @memory.tricks.push(bird.place)
+  } else if bird.pose == :limping and @suspect_spots.any(spot => is_same_spot(spot, bird.place)) {
+    @doubts.add(:same_spot, place, @time)
+    @suspect_spots.retain(spot => not is_same_spot(spot, bird.place))
+  }
+}
+
+fn is_same_spot(a: Point, b: Point) -> Bool { a.distance_to(b) < same_spot_radius }
+
+// The limp that first draws him in is a trick too, and he'll know it next time.
+fn Mind.remember_lure(edit self) {
+  if not @has_been_lured and @last_seen_bird is some(spot) { @memory.tricks.push(spot) }
+  @has_been_lured = true
+}
+
+// How easy a catch she looks at this moment, from 0 to 1.
+fn Mind.allure(self, place: Point, sighting: Sighting?) -> F64 {
+  bird = sighting else return 0.0
+  distance = place.distance_to(bird.place)
+  if bird.pose != :limping or distance > @chase_range() { return 0.0 }
+  lead = max(0.0, distance - easy_distance) / (@chase_range() - easy_distance)
+  (1.0 - 0.55 * lead) * (1.0 - F64(@doubts.percent) / 220.0)
+}
+
+// He warms to her quickly and cools slowly, but less slowly the more he doubts.
+fn Mind.next_bird_pull(self, place: Point, sighting: Sighting?) -> F64 {
+  cooling = 0.3 + F64(@doubts.percent) / 400.0
+  ease(@bird_pull, @allure(place, sighting), cooling)
+}
+
+fn Mind.next_nest_pull(self, sensed: Senses) -> F64 {
+  evidence = if sensed.nest is not none {
+    0.9
+  } else if sensed.whiff is some(whiff) {
+    0.32 + 0.4 * whiff.strength
+  } else if @memory.nest is not none or @scent_lead is not none {
+    0.27
+  } else {
+    0.0
+  }
+
+  ease(@nest_pull, evidence, 0.12)
+}
+
+fn ease(pull: F64, goal: F64, cooling: F64) -> F64 {
+  pull + (goal - pull).clamp(-cooling * tick, 1.3 * tick)
+}
+
+fn Mind.wanted(self, is_fed: Bool) -> Interest {
+  if is_fed or @time > patience { return :home }
+  if @smelled_fish is not none { return :fish }
+  bird = @bird_pull + (if @attention.ears == :bird { loyalty } else { 0.0 })
+  nest = @nest_pull + (if @attention.ears == :nest { loyalty } else { 0.0 })
+  if max(bird, nest) <= round_pull { return :round(@next_stop) }
+  if bird > nest { :bird } else { :nest }
+}
+
+fn Mind.reason_to_give_up(self, place: Point, sighting: Sighting?) -> Cause {
+  bird = sighting else return :lost_sight
+  if place.distance_to(bird.place) > @chase_range() { return :too_far }
+  if bird.pose == :limping and @attention.course == :nest { :prefers_eggs } else { :looked_well }
+}

@@ -1,0 +1,101 @@
+import ./plover { Pose }
+import ./senses { Whiff }
+
+const here = Point(500.0, 500.0)
+
+fn new_mind(memory: Memory = Memory {}) -> Mind { Mind(here, [Point(500.0, 900.0)], memory) }
+
+fn bird_at(distance: F64, pose: Pose) -> Senses {
+  Senses { bird: Sighting { place: here + Point(distance, 0.0), pose } }
+}
+
+fn with_scent(sensed: Senses) -> Senses {
+  Senses { ..sensed, whiff: Whiff { from: Point(-1.0, 0.0), strength: 0.75 } }
+}
+
+fn Mind.dwell_on(edit self, sensed: Senses, seconds: Int) {
+  for _ in 0..seconds * second { @think(here, sensed, false) }
+}
+
+fn Mind.causes(self) -> List<Cause> { @doubts.marks.map(mark => mark.cause) }
+
+test "only a limping bird who's near enough tempts him" {
+  (sensed, course) = each(
+    (bird_at(240.0, :limping), Interest.bird),
+    (bird_at(260.0, :limping), Interest.round(0)),
+    (bird_at(100.0, :sound), Interest.round(0)),
+  )
+  var fox = new_mind()
+  fox.dwell_on(sensed, 2)
+  expect fox.attention.course == course
+}
+
+test "he gives up on her, and the reason is marked" {
+  (sensed, cause) = each(
+    (bird_at(260.0, :limping), Cause.too_far),
+    (bird_at(150.0, :sound), Cause.looked_well),
+    (Senses {}, Cause.lost_sight),
+    (with_scent(bird_at(240.0, :limping)), Cause.prefers_eggs),
+  )
+  var fox = new_mind()
+  fox.dwell_on(bird_at(150.0, :limping), 2)
+  fox.dwell_on(sensed, 4)
+  expect fox.attention.course != :bird
+  expect fox.causes() == [cause] and fox.doubts.percent == 5
+}
+
+test "she has to limp closer to draw him off a strong scent" {
+  var fox = new_mind()
+  fox.dwell_on(with_scent(bird_at(240.0, :limping)), 2)
+  expect fox.attention.course == :nest and fox.aim(:nest, here) == Point(420.0, 500.0)
+  fox.dwell_on(with_scent(bird_at(120.0, :limping)), 2)
+  expect fox.attention.course == :bird
+}
+
+test "each flight makes him doubt her, until the same limp no longer works" {
+  var fox = new_mind()
+  for _ in 0..3 { fox.think(here, bird_at(210.0, :taking_off), false) }
+  expect fox.doubts.marks.map(mark => mark.percent) == [15, 30, 45]
+  expect fox.memory.tricks.size == 3
+  fox.dwell_on(bird_at(210.0, :limping), 2)
+  expect fox.attention.course == :round(0)
+}
+
+test "even a fox who's full of doubt can be drawn on" {
+  var fox = new_mind()
+  for _ in 0..9 { fox.think(here, bird_at(100.0, :taking_off), false) }
+  fox.dwell_on(bird_at(120.0, :limping), 2)
+  expect fox.doubts.percent == 100 and fox.attention.course == :bird
+}
+
+test "he remembers where he was lured, and knows the spot next time" {
+  var first = new_mind()
+  first.dwell_on(bird_at(150.0, :limping), 3)
+  expect first.causes().is_empty() and first.memory.tricks == [Point(650.0, 500.0)]
+
+  var later = new_mind(memory: first.memory)
+  later.dwell_on(bird_at(-150.0, :limping), 1)
+  expect later.causes() == [:old_tricks(1)]
+  later.dwell_on(bird_at(170.0, :limping), 3)
+  expect later.causes() == [:old_tricks(1), :same_spot] and later.doubts.percent == 14
+}
+
+test "he heads for the nest unprompted only if he has seen it before" {
+  nest = Point(540.0, 500.0)
+  var first = new_mind()
+  first.dwell_on(Senses {}, 5)
+  expect first.attention.course == :round(0)
+  first.dwell_on(Senses { nest }, 1)
+
+  var later = new_mind(memory: first.memory)
+  later.dwell_on(Senses {}, 1)
+  expect later.attention.course == :nest and later.aim(:nest, here) == nest
+}
+
+test "he goes home when his patience runs out" {
+  var fox = new_mind()
+  fox.dwell_on(bird_at(150.0, :limping), 70)
+  expect fox.attention.ears == :bird
+  fox.dwell_on(bird_at(150.0, :limping), 1)
+  expect fox.attention.course == :home
+}
