@@ -1,0 +1,129 @@
+// A fox's body, which goes where his mind has settled, and pounces on a bird who's too near.
+import ./attention { is_fair_warning }
+import ./beach
+import ./mind { Memory, Mind }
+import ./point { Point, turn_between, turn_toward }
+import ./senses { Senses }
+import ./ticks { second, tick }
+
+// `pace` scales all his speeds, and `leap` is the length of his pounce.
+pub table Name | title: Str | pace: F64 | leap: F64 | nature: Str {
+  bracken      | "Bracken"  | 0.9       | 100.0     | "young and hopeful"
+  sorrel       | "Sorrel"   | 1.15      | 110.0     | "quick on his feet"
+  flint        | "Flint"    | 1.0       | 175.0     | "a long jumper"
+  ash          | "Old Ash"  | 1.15      | 175.0     | "both quick and a long jumper"
+}
+
+pub const pounce_range = 80.0
+const crouch_time = second / 2
+const leap_time = second * 3 / 10
+const recovery_time = second * 3 / 5
+const girth = 20.0
+
+pub type Haul = egg | fish
+
+// The parts of a pounce count down their ticks.
+pub type Gait = walking | crouching(Int) | leaping(Int) | recovering(Int)
+
+pub data Fox {
+  name: Name,
+  place: Point,
+  facing: F64,
+  mind: Mind,
+  speed: F64 = 0.0,
+  gait: Gait = :walking,
+  haul: Haul? = none,
+}
+
+pub fn Fox.new(name: Name, place: Point, round: [Point], memory: Memory) -> Fox {
+  Fox { name, place, facing: (round[0] - place).angle(), mind: Mind(place, round, memory) }
+}
+
+pub fn Fox.step(edit self, sensed: Senses) {
+  claim is_fair_warning(old @mind.attention, @mind.attention)
+  claim @haul == old @haul
+
+  @mind.think(@place, sensed, @haul is not none)
+  @gait = @next_gait(sensed)
+  @steer()
+  @place = beach.clear_of_boulders(@place + Point.at_angle(@facing) * (@speed * tick), girth)
+}
+
+pub fn Fox.snaps_at(self, bird: Point) -> Bool {
+  jaws = @place + Point.at_angle(@facing) * 26.0
+  @gait is :leaping(_) and jaws.distance_to(bird) < 22.0
+}
+
+pub fn Fox.is_gone(self) -> Bool {
+  @mind.attention.course == :home and @place.y < beach.dune_line - 70.0
+}
+
+// The way to the thing that his ears are on.
+pub fn Fox.ear_angle(self) -> F64 { (@mind.aim(@mind.attention.ears, @place) - @place).angle() }
+
+fn Fox.next_gait(self, sensed: Senses) -> Gait {
+  match @gait {
+    :walking => if @can_pounce(sensed) { :crouching(crouch_time) } else { :walking }
+    :crouching(left) => if left > 1 { :crouching(left - 1) } else { :leaping(leap_time) }
+    :leaping(left) => if left > 1 { :leaping(left - 1) } else { :recovering(recovery_time) }
+    :recovering(left) => if left > 1 { :recovering(left - 1) } else { :walking }
+  }
+}
+
+fn Fox.can_pounce(self, sensed: Senses) -> Bool {
+  bird = sensed.bird else return false
+  @mind.attention.course == :bird
+    and @mind.attention.ears == :bird
+    and not bird.pose.is_airborne()
+    and @place.distance_to(bird.place) < pounce_range
+}
+
+fn Fox.steer(edit self) {
+  if @gait is :leaping(_) {
+    @speed = @name.leap / ticks.in_seconds(leap_time)
+    return
+  }
+
+  aim = @mind.aim(@mind.attention.course, @place)
+  has_arrived = @place.distance_to(aim) < 8.0
+  bearing = way_around_boulders(@place, aim)
+  if not has_arrived and not @is_about_to_leap() {
+    @facing = turn_toward(@facing, bearing, 4.5 * tick)
+  }
+
+  // He slows for a sharp turn, or he'd circle a near aim forever.
+  straightness = max(0.0, turn_between(@facing, bearing).cos())
+  wanted = if @gait == :walking and not has_arrived { @top_speed() * straightness } else { 0.0 }
+  @speed += (wanted - @speed) * ((if @gait == :walking { 5.0 } else { 30.0 }) * tick)
+}
+
+// He picks his line a moment before he leaps, so she can dodge by running across it.
+fn Fox.is_about_to_leap(self) -> Bool { @gait is :crouching(left) and left < crouch_time / 3 }
+
+// The more she tempts him the faster he comes, and he soon gains on a limp.
+fn Fox.top_speed(self) -> F64 {
+  usual = match @mind.attention.course {
+    :round(_) => 62.0
+    :nest => 52.0
+    :bird => 62.0 + 70.0 * @mind.bird_pull
+    :fish => 110.0
+    :home => 230.0
+  }
+
+  usual * @name.pace
+}
+
+// The bearing to `aim`, or along the side of a near boulder that's in the way.
+fn way_around_boulders(place: Point, aim: Point) -> F64 {
+  direct = (aim - place).angle()
+  for boulder in beach.boulders {
+    ahead = boulder.center - place
+    clearance = boulder.radius + girth + 4.0
+    if ahead.length() > min(clearance + 60.0, place.distance_to(aim)) { continue }
+    spread = min(1.0, clearance / ahead.length()).asin()
+    offset = turn_between(ahead.angle(), direct)
+    if offset.abs() < spread { return ahead.angle() + spread.copysign(offset) }
+  }
+
+  direct
+}
