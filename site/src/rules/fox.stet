@@ -105,7 +105,7 @@ fn Fox.top_speed(self) -> F64 {
   usual = match @mind.attention.course {
     :round(_) => 62.0
     :nest => 52.0
-    :bird => 62.0 + 70.0 * @mind.bird_pull
+    :bird => 48.0 + 66.0 * @mind.bird_pull
     :fish => 110.0
     :home => 230.0
   }

@@ -3,8 +3,8 @@ import ./beach
 import ./point { Point, turn_toward }
 import ./ticks { second, tick }
 
-const running_speed = 165.0
-const limping_speed = 58.0
+const running_speed = 155.0
+const limping_speed = 50.0
 const flying_speed = 340.0
 const girth = 12.0
 

@@ -10,12 +10,12 @@ fn after(ticks: Int, wish: Wish) -> Plover {
 test "dragging a wing slows her to about a third of her speed" {
   ran = after(second, Wish { heading: east })
   limped = after(second, Wish { heading: east, drags_wing: true })
-  expect ran.pose == :sound and ran.velocity.x.is_near(165.0, 0.1)
-  expect limped.pose == :limping and limped.velocity.x.is_near(58.0, 0.1)
+  expect ran.pose == :sound and ran.velocity.x.is_near(155.0, 0.1)
+  expect limped.pose == :limping and limped.velocity.x.is_near(50.0, 0.1)
 }
 
 test "she's no faster on a diagonal" {
-  expect after(second, Wish { heading: Point(1.0, 1.0) }).velocity.length().is_near(165.0, 0.1)
+  expect after(second, Wish { heading: Point(1.0, 1.0) }).velocity.length().is_near(155.0, 0.1)
 }
 
 test "she has to land and rest between flights" {

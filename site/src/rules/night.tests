@@ -1,0 +1,59 @@
+import ./players { absent, fresh_night, play_out, skilled }
+
+test "left alone, every fox finds the nest, and takes just one egg" {
+  index = each(0..5)
+  var game = fresh_night(index)
+  play_out(edit game, absent)
+  expect game.eggs == [3, 2, 1, 1, 0][index]
+  expect game.finished.all(past => past.took_egg())
+}
+
+test "every fox can be led to a fish, which is then gone" {
+  index = each(0..5)
+  var game = fresh_night(index)
+  play_out(edit game, skilled)
+  expect game.eggs == 4 and game.finished.all(past => past.fox.haul == :fish)
+  expect game.fish.size == [1, 0, 0, 0, 0][index]
+}
+
+test "no more foxes come to an empty nest" {
+  var game = fresh_night(4, eggs: 1)
+  play_out(edit game, absent)
+  expect game.eggs == 0 and game.finished.size == 1
+}
+
+test "a fox who watches a flight from the dunes arrives in doubt" {
+  var game = fresh_night(1)
+  while game.visit is none { game.step(Wish {}) }
+  game.step(Wish { flies: true })
+  play_out(edit game, absent)
+  causes = game.finished.map(past => past.fox.mind.doubts.marks.map(mark => mark.cause))
+  expect causes == [[:flight], [:old_tricks(1)]]
+}
+
+test "being caught costs her no egg, but he sees her fly" {
+  var game = fresh_night(0)
+  while game.bird.shaken_left == 0 {
+    game.step(Wish { heading: Point(1000.0, 400.0) - game.bird.place, drags_wing: true })
+  }
+
+  expect game.eggs == 4
+  expect game.visit?.fox.mind.doubts.marks.last()?.cause == :flight
+}
+
+test "whatever she does, dawn comes" (moves: List<(i8, i8, Bool, Bool)>, number: u8) {
+  var game = fresh_night(number % 5)
+  for (x, y, drags_wing, flies) in moves {
+    for _ in 0..second {
+      game.step(Wish { heading: Point(F64(x), F64(y)), drags_wing, flies })
+    }
+  }
+
+  var ticks_left = 4 * 80 * second
+  while not game.is_over() and ticks_left > 0 {
+    game.step(Wish { drags_wing: true })
+    ticks_left -= 1
+  }
+
+  expect game.is_over()
+}

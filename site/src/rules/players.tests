@@ -1,0 +1,54 @@
+// Stand-ins for a person at the keys.
+import ./fox { Fox, Name }
+import ./mind { Memory }
+import ./night { Night }
+import ./plans { nest }
+import ./plover { Wish }
+import ./point { Point }
+import ./ticks { second }
+
+pub fn fresh_night(index: Int, eggs: Size = 4) -> Night {
+  Night(plans.nights[index], eggs, Name.all.map(_ => Memory {}))
+}
+
+// The player gets to change the keys only four times a second.
+pub fn play_out(edit game: Night, player: fn(Night) -> Wish) {
+  while not game.is_over() {
+    wish = player(game)
+    for _ in 0..second / 4 { game.step(wish) }
+  }
+}
+
+// She stands idle at the water's edge.
+pub fn absent(game: Night) -> Wish { Wish { heading: Point(1000.0, 2000.0) - game.bird.place } }
+
+// She meets each fox, and leads him to the fish that's nearest to him.
+pub fn skilled(game: Night) -> Wish {
+  here = game.bird.place
+  if game.visit is some(current) and current.fox.mind.attention.ears is not :fish | :home {
+    return lure(here, current.fox, game.fish)
+  }
+
+  next = game.watchers.first()?.arrival.round[0] else nest
+  Wish { heading: next - here }
+}
+
+fn clear_of_nest(from: Point, to: Point) -> Point {
+  if nest.distance_to_segment(from, to) > 190.0 { return to }
+  Point(to.x, if from.y < nest.y { 300.0 } else { 930.0 })
+}
+
+fn lure(here: Point, hunter: Fox, fish: [Point]) -> Wish {
+  bait = fish.min_by(place => place.distance_to(hunter.place).to_int_clamped()) else nest
+  goal = clear_of_nest(hunter.place, bait)
+  lead = (90.0 + hunter.mind.chase_range()) / 2.0 - 10.0
+  station = hunter.place + (goal - hunter.place).with_length(lead)
+  if hunter.gait is :crouching(_) { return Wish { heading: goal - here, flies: true } }
+  distance = here.distance_to(hunter.place)
+  shy = if distance < 110.0 { (here - hunter.place).with_length(1.0) } else { Point {} }
+  Wish {
+    heading: ((station - here) / 20.0).limited_to(1.0) + shy,
+    drags_wing: lead - 25.0 < distance < hunter.mind.chase_range()
+      and here.distance_to(station) < 110.0,
+  }
+}

@@ -1,0 +1,64 @@
+// One fox's time on the beach: what he takes, and the tracks that he and the plover leave.
+import ./attention { Interest, is_fair_warning }
+import ./fox { Fox }
+import ./plover { Pose }
+import ./point { Point }
+import ./senses { Scene, Senses, sense }
+import ./ticks { second }
+
+// He can pick up what's this near to the middle of his body.
+const reach = 38.0
+
+const track_interval = second / 8
+
+// Where they both were, `time` ticks after he arrived.
+pub data Track { time: Int, fox: Point, course: Interest, bird: Point, pose: Pose }
+
+pub data Visit { fox: Fox, tracks: List<Track> = [] }
+
+pub fn Visit.took_egg(self) -> Bool { @fox.haul == :egg }
+
+pub fn Visit.step(edit self, scene: Scene, edit eggs: Int) {
+  // An egg is lost just when he reaches the nest with an empty mouth, and he never puts it down.
+  claim if old @fox.haul is none and old eggs > 0 and @fox.place.distance_to(scene.nest) < 38.0 {
+    eggs == old eggs - 1 and @took_egg()
+  } else {
+    eggs == old eggs and @took_egg() == old @took_egg()
+  }
+
+  // The scene affects what he thinks and where he goes only through his senses.
+  spec informed = after_sensing(old @fox, sense(old @fox.place, scene))
+  claim identical(@fox.mind, informed.mind) and identical(@fox.place, informed.place)
+  claim is_fair_warning(old @fox.mind.attention, @fox.mind.attention)
+
+  @fox.step(sense(@fox.place, scene))
+  @pick_up(scene, edit eggs)
+  if @fox.mind.time % track_interval == 1 { @leave_track(scene) }
+}
+
+fn after_sensing(take hunter: Fox, sensed: Senses) -> Fox {
+  hunter.step(sensed)
+  hunter
+}
+
+pub fn Visit.can_reach(self, place: Point) -> Bool { @fox.place.distance_to(place) < reach }
+
+fn Visit.pick_up(edit self, scene: Scene, edit eggs: Int) {
+  if @fox.haul is not none { return }
+  if eggs > 0 and @can_reach(scene.nest) {
+    eggs -= 1
+    @fox.haul = :egg
+  } else if scene.fish.any(fish => @can_reach(fish)) {
+    @fox.haul = :fish
+  }
+}
+
+fn Visit.leave_track(edit self, scene: Scene) {
+  @tracks.push(Track {
+    time: @fox.mind.time,
+    fox: @fox.place,
+    course: @fox.mind.attention.course,
+    bird: scene.bird,
+    pose: scene.pose,
+  })
+}
