@@ -1,0 +1,144 @@
+// The parts of the beach that never move. They're painted once, in daylight colors.
+import browser
+import math { tau }
+import random { Rng }
+import ../rules/beach { Boulder, dune_line, height, shore_line, width }
+import ../rules/point { Point }
+import ./brush { Pen, curve, dot, glow, oval }
+
+// The picture has this many pixels to each unit of beach, so that it stays sharp in a close-up.
+const detail = 2.0
+
+pub fn paint() -> HTMLCanvasElement? {
+  canvas = try document.create_element("canvas").as<HTMLCanvasElement>()
+  canvas.width = width * detail
+  canvas.height = height * detail
+  pen = try canvas.get_context("2d")
+  pen.scale(detail, detail)
+
+  var rng = random.new(7)
+  paint_shingle(pen, edit rng)
+  paint_wrack(pen, edit rng)
+  paint_dunes(pen, edit rng)
+  for _ in 0..16 {
+    paint_sea_kale(pen, scatter(edit rng, dune_line + 50.0, 480.0), edit rng)
+  }
+
+  for boulder in beach.boulders { paint_boulder(pen, boulder, edit rng) }
+  canvas
+}
+
+fn between(edit rng: Rng, low: F64, high: F64) -> F64 { low + (high - low) * rng.float() }
+
+fn scatter(edit rng: Rng, top: F64, bottom: F64) -> Point {
+  Point(between(edit rng, 0.0, width), between(edit rng, top, bottom))
+}
+
+fn around(edit rng: Rng, center: Point, radius: F64) -> Point {
+  center + Point.at_angle(rng.float() * tau) * (radius * rng.float().sqrt())
+}
+
+fn paint_shingle(pen: Pen, edit rng: Rng) {
+  pen.fill_style = "#a89d8b"
+  pen.fill_rect(0, 0, width, height)
+  for _ in 0..22_000 {
+    place = scatter(edit rng, dune_line - 40.0, shore_line + 90.0)
+
+    // Storms sort the stones into ridges of coarse and fine.
+    ridge = (place.y / 47.0 + (place.x / 260.0).sin() * 0.9).sin() * 0.5 + 0.5
+    paint_pebble(pen, place, 2.2 + rng.float().powi(2) * (2.5 + 6.0 * ridge), edit rng)
+  }
+
+  wet = pen.create_linear_gradient(0, shore_line - 60.0, 0, shore_line + 30.0)
+  wet.add_color_stop(0, "rgb(50 60 70 / 0)")
+  wet.add_color_stop(1, "rgb(50 60 70 / 0.45)")
+  pen.fill_style = wet
+  pen.fill_rect(0, shore_line - 60.0, width, height)
+}
+
+fn paint_pebble(pen: Pen, place: Point, size: F64, edit rng: Rng) {
+  tilt = between(edit rng, -0.9, 0.9)
+  tint = if rng.chance(0.3) { "215 7%" } else { "{between(edit rng, 22.0, 42.0)} 19%" }
+  lightness = if rng.chance(0.03) { 82.0 } else { between(edit rng, 54.0, 72.0) }
+  oval(pen, place + Point(0.8, 1.3), size, size * 0.74, "rgb(60 50 45 / 0.3)", tilt: tilt)
+  oval(pen, place, size, size * 0.72, "hsl({tint} {lightness}%)", tilt: tilt)
+}
+
+// The last high tide left a line of weed.
+fn paint_wrack(pen: Pen, edit rng: Rng) {
+  for _ in 0..900 {
+    x = between(edit rng, 0.0, width)
+    if (x / 70.0).sin() + (x / 173.0).sin() < -0.5 { continue }
+    root = around(edit rng, Point(x, shore_line - 85.0 + (x / 190.0).sin() * 16.0), 8.0)
+    color = "hsl({between(edit rng, 25.0, 80.0)} 28% 30% / 0.65)"
+    curve(pen, root, around(edit rng, root, 12.0), around(edit rng, root, 17.0), color, 1.8)
+  }
+}
+
+fn dune_edge(x: F64) -> F64 {
+  dune_line + (x / 130.0).sin() * 13.0 + (x / 47.0).sin() * 5.0
+}
+
+fn paint_dunes(pen: Pen, edit rng: Rng) {
+  slopes = [(16.0, "#d9c8a070"), (0.0, "#d9c8a0"), (-48.0, "#c5b98c"), (-100.0, "#a3a677")]
+  for (rise, color) in slopes {
+    pen.fill_style = color
+    pen.begin_path()
+    pen.move_to(0, 0)
+    for x in 0..=2000 by 10 { pen.line_to(x, dune_edge(F64(x) + rise * 4.0) + rise) }
+    pen.line_to(width, 0)
+    pen.fill()
+  }
+
+  for _ in 0..260 {
+    paint_marram(pen, scatter(edit rng, 0.0, dune_line - 80.0), edit rng)
+  }
+
+  for _ in 0..70 {
+    paint_marram(pen, scatter(edit rng, dune_line - 80.0, dune_line), edit rng)
+  }
+}
+
+fn paint_marram(pen: Pen, root: Point, edit rng: Rng) {
+  glow(pen, root + Point(4.0, 0.0), 22.0, "50 60 35", 0.3)
+  for _ in 0..13 {
+    blade = Point.at_angle(between(edit rng, -2.7, -0.4)) * between(edit rng, 16.0, 38.0)
+    color = "hsl({between(edit rng, 65.0, 105.0)} 26% {between(edit rng, 30.0, 56.0)}%)"
+    curve(pen, root, root + Point(blade.x * 0.2, blade.y * 0.8), root + blade, color, 1.3)
+  }
+}
+
+fn paint_sea_kale(pen: Pen, center: Point, edit rng: Rng) {
+  glow(pen, center + Point(2.0, 3.0), 26.0, "40 45 40", 0.4)
+  for leaf in 0..11 {
+    angle = F64(leaf) * 2.4
+    color = "hsl(140 20% {40 + leaf * 2}%)"
+    oval(pen, center + Point.at_angle(angle) * F64(13 - leaf), 8.0, 5.0, color, tilt: angle)
+  }
+
+  for _ in 0..10 { dot(pen, around(edit rng, center, 8.0), 1.2, "#fffbea") }
+}
+
+fn paint_boulder(pen: Pen, boulder: Boulder, edit rng: Rng) {
+  Boulder { center, radius } = boulder
+  glow(pen, center + Point(0.25, 0.35) * radius, radius * 1.55, "25 25 35", 0.95)
+  for layer in 0..4 {
+    top = center + Point(-0.07, -0.1) * (radius * F64(layer))
+    pen.fill_style = "hsl(35 6% {44 + layer * 11}%)"
+    pen.begin_path()
+    for corner in 0..11 {
+      reach = radius * (1.05 - 0.18 * F64(layer)) * between(edit rng, 0.92, 1.05)
+      tip = top + Point.at_angle((F64(corner) + rng.float() * 0.6) * tau / 11.0) * reach
+      pen.line_to(tip.x, tip.y)
+    }
+
+    pen.fill()
+  }
+
+  for _ in 0..4 {
+    lichen = around(edit rng, center, radius * 0.6)
+    for _ in 0..12 {
+      dot(pen, around(edit rng, lichen, 8.0), rng.float() * 2.5, "#d9b64a90")
+    }
+  }
+}
