@@ -1,5 +1,39 @@
+import widgets/dialog
+import widgets/shortcuts { Command }
+import ./cards
+import ./controls
+import ./game
 import ./stage { Stage }
 
+type Shortcut = pause
+
+const commands: List<Command<Shortcut>> = [
+  Command { id: :pause, label: "Pause", keys: "p" },
+  Command { id: :pause, label: "Pause", keys: "escape" },
+]
+
+var listener = shortcuts.Listener()
+
+fn hear_key(event: KeyEvent) {
+  if game.phase == :playing { controls.press(event) }
+  match @listener.press(event, commands) else return {
+    :pause => game.pause()
+  }
+}
+
 view Page() {
-  <main class="dark"><Stage/></main>
+  <main class="dark" on.keydown={hear_key(event)} on.keyup={controls.release(event)}>
+    <Stage/>
+    match game.phase {
+      :dusk => if game.night_number == 1 { <cards.Title/> } else { <cards.Dusk/> }
+      :playing => {}
+      :paused => <cards.Paused/>
+      :dawn => <section class="story">
+        <h1>"Dawn"</h1>
+        <button class="primary" on.click={game.leave_dawn()}>"Go on"</button>
+      </section>
+      :ending => <cards.Ending/>
+    }
+    <dialog.ConfirmDialog/>
+  </main>
 }

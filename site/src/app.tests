@@ -1,13 +1,76 @@
-import test_tabs { css, open_tab, wait }
+import test_tabs { css, wait }
+import ./driver { open_game, start_game, wait_for_dawn }
 
 with test_tabs
 
 test "the plover stands in the middle of a moonlit beach" {
-  tab = open_tab("/")
-  tab.resize(1000, 600)
-  wait(100ms)
+  tab = start_game()
+  wait(1750ms)
   bird = tab.color_at(css("canvas"), 500.0, 300.0)
-  shingle = tab.color_at(css("canvas"), 600.0, 200.0)
+  shingle = tab.color_at(css("canvas"), 350.0, 200.0)
   expect (bird.r, bird.g, bird.b) == (194, 162, 122)
   expect shingle.b > shingle.r
+}
+
+test "she drags her wing for as long as either of its keys is held" {
+  tab = start_game()
+  tab.key_down("space")
+  tab.key_down("z")
+  tab.key_up("space")
+  wait(1s)
+  expect tab.name_of(css("canvas")) == "A plover on a shingle beach, dragging a wing"
+  tab.key_up("z")
+  wait(500ms)
+  expect tab.name_of(css("canvas")) == "A plover on a shingle beach, looking well"
+}
+
+test "holding the key down makes just one flight" {
+  tab = start_game()
+  tab.key_down("f")
+  wait(750ms)
+  expect tab.name_of(css("canvas")).ends_with("in flight")
+  wait(2s)
+  tab.key_repeat("f")
+  wait(500ms)
+  expect tab.name_of(css("canvas")).ends_with("looking well")
+}
+
+test "a pause holds the night, and a key that's let go meanwhile doesn't stick" {
+  tab = start_game()
+  tab.key_down("z")
+  tab.press(each("p", "escape"))
+  tab.key_up("z")
+  wait(30s)
+  tab.click("Carry on")
+  wait(1s)
+  expect tab.name_of(css("canvas")).ends_with("looking well")
+  expect not tab.is_visible("Dawn")
+}
+
+test "the game pauses when the player goes to another tab" {
+  tab = start_game()
+  tab.hide()
+  tab.show()
+  expect tab.is_visible("Carry on")
+}
+
+test "an unguarded nest is emptied in three nights, and then she can lay again" {
+  set_time_limit(120s)
+  tab = start_game()
+  wait_for_dawn(tab)
+  tab.click("Go on")
+  expect tab.texts(css(".cast li")) == [
+    "Sorrel is quick on his feet. He has never seen your act.",
+    "Bracken is young and hopeful. He has never seen your act. He knows where the nest is.",
+  ]
+
+  for number in [2, 3] {
+    tab.click("Begin night {number}")
+    wait_for_dawn(tab)
+    tab.click("Go on")
+  }
+
+  expect tab.is_visible("The last egg went on night 3.")
+  tab.click("Lay a new clutch")
+  expect tab.is_visible("Begin the first night")
 }

@@ -1,14 +1,47 @@
 // The state of the game, and the ways that it moves on.
-import ./rules/plover { Wish }
-import ./rules/season { Season }
+import ./controls
+import ./rules/plans
+import ./rules/season { Season, night_count }
 import ./rules/ticks { tick }
 
-pub var tonight = Season {}.next_night()
+pub type Phase = dusk | playing | paused | dawn | ending
 
-// A frame that comes later than this counts as this late, so that a stall can't cost an egg.
+// This is the season as it stood at dusk.
+pub var progress = Season {}
+pub var tonight = @progress.next_night()
+pub var phase = Phase.dusk
+
+pub live night_number = min(@progress.nights_done + 1, night_count)
+pub live plan = plans.nights[@night_number - 1]
+
+pub fn play() {
+  if @phase is not :dusk | :paused { return }
+  controls.release_all()
+  @phase = :playing
+}
+
+pub fn pause() {
+  if @phase == :playing { @phase = :paused }
+}
+
+pub fn leave_dawn() {
+  if @phase == :dawn { begin(@progress.after(@tonight)) }
+}
+
+pub fn start_over() { begin(Season {}) }
+
+fn begin(next: Season) {
+  @progress = next
+  @tonight = next.next_night()
+  @phase = if next.is_over() { :ending } else { :dusk }
+}
+
+// A frame that takes more seconds than this counts as this long, so that a stall can't cost an egg.
 const longest_frame = 0.25
 
-task play {
+task run_night {
+  run while @phase == :playing
+
   // Starting half a tick in keeps a frame's jitter from changing how many ticks it gets.
   var unspent = tick / 2.0
   var last_frame = await Window.next_frame()
@@ -17,8 +50,17 @@ task play {
     unspent += min((now - last_frame) / 1000.0, longest_frame)
     last_frame = now
     while unspent >= tick {
-      @tonight.step(Wish {})
+      @tonight.step(controls.take_wish())
       unspent -= tick
     }
+  }
+
+  @phase = :dawn
+}
+
+task pause_when_away {
+  loop {
+    await Window.wait_for(["blur", "visibilitychange"])
+    pause()
   }
 }

@@ -5,10 +5,21 @@ import ./art/camera { Camera }
 import ./art/ground
 import ./art/scene
 import ./game
+import ./rules/plover { Pose }
 import ./rules/point { Point }
 
 pub view Stage() {
-  <canvas role="img" aria-label="A shingle beach" on.mount={await animate(element)}></canvas>
+  <canvas
+    role="img"
+    aria-label="A plover on a shingle beach, {describe(game.tonight.bird.pose)}"
+    on.mount={await animate(element)}
+  ></canvas>
+}
+
+table describe(pose: Pose) -> Str {
+  :sound                 => "looking well"
+  :limping               => "dragging a wing"
+  :taking_off or :flying => "in flight"
 }
 
 fn animate(canvas: HTMLCanvasElement) {

@@ -1,0 +1,97 @@
+// The words that stand over the beach while no night is being played.
+import widgets/dialog
+import ./game
+import ./look { coat }
+import ./rules/season { clutch, night_count }
+
+pub view Title() {
+  <section class="story">
+    <h1>"The Broken Wing Act"</h1>
+    <p class="lead">"Four eggs, five nights, and nothing to fight a fox with but a limp."</p>
+    <p>
+      "Look easy to catch, and stay just ahead of him. Lead him away from the nest until he smells a washed-up fish, and he'll settle for that."
+    </p>
+    <Keys/>
+    <button class="primary" autofocus on.click={game.play()}>"Begin the first night"</button>
+  </section>
+}
+
+pub view Dusk() {
+  <section class="story">
+    <p class="eyebrow">"Night {game.night_number} of {night_count}"</p>
+    <h1>{game.plan.title}</h1>
+    <p class="lead">{game.plan.forecast}</p>
+    <ul class="cast">
+      for i, watcher in game.tonight.watchers key i {
+        name = watcher.arrival.name
+        tricks = watcher.memory.tricks.size
+        <li style.border-color={coat(name)}>
+          <strong>{name.title}</strong>" is {name.nature}. "
+          if tricks == 0 {
+            "He has never seen your act."
+          } else {
+            "He remembers {tricks.with_noun("trick", "tricks")}."
+          }
+          if watcher.memory.nest is not none { <em>" He knows where the nest is."</em> }
+        </li>
+      }
+    </ul>
+    <div class="row">
+      <button class="primary" autofocus on.click={game.play()}>
+        "Begin night {game.night_number}"
+      </button>
+      <button class="ghost" on.click={await ask_to_start_over()}>"Start over"</button>
+    </div>
+  </section>
+}
+
+fn ask_to_start_over() {
+  detail = "You'll have a new clutch, and foxes who have never seen you."
+  if await dialog.confirm("Give up this season?", detail: detail, accept: "Give it up") {
+    game.start_over()
+  }
+}
+
+pub view Ending() {
+  live chicks = game.progress.eggs
+
+  <section class="story">
+    if @chicks == 0 {
+      <h1>"An empty scrape"</h1>
+      <p class="lead">"The last egg went on night {game.progress.nights_done}."</p>
+      <p>
+        "Plovers lay again. Meet each fox before he finds the scent, and fly only when you must."
+      </p>
+    } else {
+      <h1>"{@chicks.with_noun("chick", "chicks")} on the shingle"</h1>
+      <p class="lead">
+        if @chicks == clutch {
+          "Every egg hatched. It was a flawless run."
+        } else {
+          "{@chicks} of your {clutch} eggs hatched."
+        }
+      </p>
+      <p>"There was never anything wrong with the wing."</p>
+    }
+    <button class="primary" autofocus on.click={game.start_over()}>"Lay a new clutch"</button>
+  </section>
+}
+
+pub view Paused() {
+  <dialog.Dialog aria-label="Paused" on.close={game.play()}>
+    <h2>"Paused"</h2>
+    <Keys/>
+    <button class="primary" autofocus on.click={game.play()}>"Carry on"</button>
+  </dialog.Dialog>
+}
+
+view Keys() {
+  <dl class="keys">
+    <dt><kbd>"Arrows"</kbd>" or "<kbd>"WASD"</kbd></dt>
+    <dd>"Run. Too far ahead, and he loses interest."</dd>
+    <dt>"Hold "<kbd>"Space"</kbd>" or "<kbd>"Z"</kbd></dt>
+    <dd>"Drag a wing. It's slow, and it tempts him."</dd>
+    <dt><kbd>"F"</kbd>" or "<kbd>"X"</kbd></dt>
+    <dd>"Fly clear. He'll doubt you for it."</dd>
+  </dl>
+}
