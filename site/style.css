@@ -78,3 +78,47 @@ dialog { background: #1a2040; color: var(--cream); }
 
   .lead { font-size: 1.15rem; }
 }
+
+/* What's shown during a night. */
+
+.hud {
+  position: absolute;
+  inset: 0;
+  display: grid;
+  grid-template: "night . tools" auto ". . ." 1fr "fox coach coach" auto / 24rem 1fr auto;
+  gap: 0.5rem;
+  align-items: start;
+  padding: 0.9rem;
+  pointer-events: none;
+  user-select: none;
+  -webkit-user-select: none;
+}
+
+.glass { border: 1px solid #ffffff1c; border-radius: 14px; background: var(--glass); color: var(--cream); }
+.hud header { grid-area: night; justify-self: start; display: flex; gap: 0.9rem; align-items: center; padding: 0.5rem 0.9rem; }
+.tools { grid-area: tools; display: flex; gap: 0.4rem; pointer-events: auto; }
+.tools button { width: 2.6rem; height: 2.6rem; }
+.coach { grid-area: coach; place-self: end start; margin: 0; padding: 0.6rem 1.1rem; font: italic 1.25rem / 1.25 var(--font-heading); }
+
+.eggs { width: 4.8rem; fill: #f0e2c4; stroke: #8a7458; }
+.eggs .lost { fill: none; stroke-dasharray: 2 2; }
+
+.fox-panel { grid-area: fox; display: grid; grid-template-columns: 4.6rem 7.2rem 1fr; gap: 0.5rem; align-items: center; padding: 0.4rem 0.9rem 0.4rem 0.5rem; animation: appear 0.3s; }
+.fox-panel h2 { margin: 0; font-size: 1.35rem; line-height: 1.1; }
+.fox-panel p { margin: 0; font-size: 0.8rem; white-space: nowrap; }
+.meters { display: grid; grid-template-columns: auto 1fr; gap: 0.2rem 0.5rem; align-items: center; font-size: 0.72rem; white-space: nowrap; }
+.meter { height: 0.5rem; overflow: hidden; border-radius: 1rem; background: #fff2; }
+.meter div { height: 100%; }
+
+.face { overflow: visible; }
+.ear { transform-origin: -18px -8px; transition: transform 0.12s; }
+.ears-round .left { transform: rotate(-50deg); }
+.ears-bird .ear { transform: rotate(8deg) scale(1.08); }
+.ears-nest .ear { transform: rotate(-62deg); }
+.ears-fish .ear { transform: rotate(-25deg); }
+.ears-home .ear { transform: rotate(-35deg) scale(0.9, 0.6); }
+
+@media (orientation: portrait) {
+  .hud { grid-template: "night tools" auto ". ." 1fr "coach coach" auto "fox fox" 5rem / 1fr auto; padding: 0.6rem; }
+  .coach { place-self: end center; font-size: 1rem; text-align: center; }
+}

@@ -3,6 +3,7 @@ import widgets/shortcuts { Command }
 import ./cards
 import ./controls
 import ./game
+import ./hud { Hud }
 import ./stage { Stage }
 
 type Shortcut = pause
@@ -26,14 +27,14 @@ view Page() {
     <Stage/>
     match game.phase {
       :dusk => if game.night_number == 1 { <cards.Title/> } else { <cards.Dusk/> }
-      :playing => {}
-      :paused => <cards.Paused/>
+      :playing | :paused => <Hud/>
       :dawn => <section class="story">
         <h1>"Dawn"</h1>
         <button class="primary" on.click={game.leave_dawn()}>"Go on"</button>
       </section>
       :ending => <cards.Ending/>
     }
+    if game.phase == :paused { <cards.Paused/> }
     <dialog.ConfirmDialog/>
   </main>
 }

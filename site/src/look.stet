@@ -24,3 +24,5 @@ pub table coat(name: Name) -> Literal {
   :flint   => "#b8794e"
   :ash     => "#b3a59d"
 }
+
+pub const doubt_color: Literal = "#8fc8ff"
