@@ -12,6 +12,17 @@ test "the plover stands in the middle of a moonlit beach" {
   expect shingle.b > shingle.r
 }
 
+test "the scent is drawn downwind of the nest, and not upwind" {
+  tab = start_game()
+  wait(1750ms)
+  pinkness = [600.0, 330.0].map(x => {
+    color = tab.color_at(css("canvas"), x, 280.0)
+    color.r - color.g
+  })
+
+  expect pinkness[0] > 5 and pinkness[1] < 0
+}
+
 test "she drags her wing for as long as either of its keys is held" {
   tab = start_game()
   tab.key_down("space")

@@ -4,6 +4,7 @@ import ./art/brush { Pen }
 import ./art/camera { Camera }
 import ./art/ground
 import ./art/scene
+import ./art/signposts
 import ./game
 import ./rules/plover { Pose }
 import ./rules/point { Point }
@@ -28,10 +29,13 @@ fn animate(canvas: HTMLCanvasElement) {
   loop {
     time = await Window.next_frame() / 1000.0
     lens = Camera(game.tonight.bird.place, 1.0, fit_to_window(canvas, pen))
+    pen.save()
     pen.scale(lens.zoom, lens.zoom)
     pen.translate(-lens.corner.x, -lens.corner.y)
     scene.draw_beach(pen, backdrop, 0.0, time)
     scene.draw_night(pen, game.tonight, time)
+    pen.restore()
+    if game.phase is :playing | :paused { signposts.draw(pen, lens, game.tonight) }
   }
 }
 

@@ -21,6 +21,21 @@ pub fn Camera.new(focus: Point, closeness: F64, screen: Point) -> Camera {
 
 pub fn Camera.to_screen(self, place: Point) -> Point { (place - @corner) * @zoom }
 
+// Where to put a pointer to a place, or none if that's in view. It keeps clear of the panels along
+// the top and bottom.
+pub fn Camera.edge_toward(self, place: Point) -> Point? {
+  seen = @to_screen(place)
+  if 0.0 <= seen.x <= @screen.x and 0.0 <= seen.y <= @screen.y { return none }
+  Point(seen.x.clamp(34.0, @screen.x - 34.0), seen.y.clamp(90.0, @screen.y - 130.0))
+}
+
+test "a pointer lies at the edge that's nearest to what's out of view" {
+  camera = Camera { corner: Point(500.0, 300.0), zoom: 1.0, screen: Point(1000.0, 600.0) }
+  expect camera.edge_toward(Point(1400.0, 800.0)) is none
+  expect camera.edge_toward(Point(1928.0, 800.0)) == Point(966.0, 470.0)
+  expect camera.edge_toward(Point(1000.0, 180.0)) == Point(500.0, 90.0)
+}
+
 test "the beach fills any window, and the focus is in it" {
   screen = each(Point(390.0, 800.0), Point(800.0, 390.0), Point(3440.0, 1200.0))
   focus = each(Point(30.0, 190.0), Point(1000.0, 600.0), Point(1970.0, 940.0))

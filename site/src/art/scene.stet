@@ -3,7 +3,12 @@ import browser
 import ../rules/beach
 import ../rules/night { Night }
 import ../rules/plans { nest }
-import ./brush { Pen, glow, placed }
+import ../rules/plover { Plover }
+import ../rules/point { Point }
+import ../rules/ticks { in_seconds }
+import ../rules/visit { Visit }
+import ./brush { Pen, glow, line, oval, placed }
+import ./clues
 import ./fox_art
 import ./plover_art
 import ./props
@@ -23,12 +28,60 @@ pub fn draw_beach(pen: Pen, ground: HTMLCanvasElement, daylight: F64, time: F64)
 }
 
 pub fn draw_night(pen: Pen, tonight: Night, time: F64) {
+  if tonight.eggs > 0 { clues.draw_scent(pen, nest, tonight.wind, time) }
   props.draw_nest(pen, nest, tonight.eggs)
   for fish in tonight.fish {
     glow(pen, fish, 70.0, "111 227 214", 0.3)
     placed(pen, fish, fish.x, 1.1, () => props.draw_fish(pen))
   }
 
-  if tonight.visit is some(visit) { fox_art.draw(pen, visit.fox, time) }
+  for watcher in tonight.watchers {
+    clues.draw_watcher(pen, watcher.arrival.lookout, tonight.bird.place, time)
+  }
+
+  if tonight.visit is some(current) { draw_visit(pen, current, time) }
+  draw_lost_feathers(pen, tonight.bird)
   plover_art.draw(pen, tonight.bird, time)
+}
+
+fn draw_visit(pen: Pen, current: Visit, time: F64) {
+  hunter = current.fox
+  draw_tracks(pen, current)
+  if hunter.mind.attention.ears is not :fish | :home {
+    for spot in hunter.mind.suspect_spots { clues.draw_suspect_spot(pen, spot) }
+    clues.draw_ranges(pen, hunter)
+  }
+
+  // He fades in and out of the dunes.
+  pen.save()
+  pen.global_alpha = ((hunter.place.y - beach.dune_line + 70.0) / 40.0).clamp(0.0, 1.0)
+  fox_art.draw(pen, hunter, time)
+  clues.draw_thought(pen, hunter)
+  pen.restore()
+  clues.draw_doubt(pen, hunter)
+}
+
+// His paws leave prints, and her wing leaves a furrow. Both fade in a few seconds.
+fn draw_tracks(pen: Pen, current: Visit) {
+  for i in max(1, current.tracks.size - 48)..current.tracks.size {
+    (earlier, track) = (current.tracks[i - 1], current.tracks[i])
+    freshness = max(0.0, 1.0 - in_seconds(current.fox.mind.time - track.time) / 6.0)
+    heading = (track.fox - earlier.fox).angle()
+    paw = track.fox + Point.at_angle(heading + 1.57) * (if i % 2 == 0 { 6.0 } else { -6.0 })
+    oval(pen, paw, 3.6, 2.6, "rgb(15 18 40 / {freshness * 0.5})", tilt: heading)
+    if track.pose == :limping {
+      line(pen, earlier.bird, track.bird, "rgb(255 230 170 / {freshness * 0.3})", 3.0)
+    }
+  }
+}
+
+fn draw_lost_feathers(pen: Pen, bird: Plover) {
+  if bird.shaken_left == 0 or not bird.pose.is_airborne() { return }
+  age = bird.flight_progress()
+  for i in 0..9 {
+    lag = Point.at_angle(bird.facing) * (age * F64(120 + i * 14))
+    place = bird.place - lag + Point.at_angle(F64(i) * 2.4) * (age.sqrt() * 44.0)
+    color = "rgb(255 250 240 / {1.0 - age * age})"
+    placed(pen, place, F64(i) + age * 4.0, 0.7, () => clues.draw_feather(pen, color))
+  }
 }
