@@ -122,3 +122,74 @@ dialog { background: #1a2040; color: var(--cream); }
   .hud { grid-template: "night tools" auto ". ." 1fr "coach coach" auto "fox fox" 5rem / 1fr auto; padding: 0.6rem; }
   .coach { place-self: end center; font-size: 1rem; text-align: center; }
 }
+
+/* The dawn's report. */
+
+.dawn {
+  --ink: #3b3128;
+  position: absolute;
+  inset: 0;
+  display: grid;
+  grid-template: "header onward" auto "tabs tabs" auto "panel panel" minmax(0, 1fr) / minmax(0, 1fr) auto;
+  gap: 0.6rem 1rem;
+  width: min(96vw, 100rem);
+  height: min(94vh, 40vw + 11rem, 54rem);
+  margin: auto;
+  padding: 1.25rem 1.5rem;
+  border-radius: 6px;
+  outline: none;
+  background: #fbf4e2;
+  box-shadow: 0 1rem 3rem #3b201080;
+  color: var(--ink);
+  animation: appear 0.8s;
+}
+
+.dawn > header { grid-area: header; display: flex; flex-wrap: wrap; gap: 0.2rem 1.2rem; align-items: center; }
+.dawn h1 { margin: 0; font-size: 2.8rem; line-height: 1; }
+.dawn p, .dawn figure { margin: 0; }
+.dawn > button { grid-area: onward; align-self: center; }
+.dawn [role=tablist] { grid-area: tabs; }
+.dawn [role=tabpanel] { grid-area: panel; display: grid; grid-template-columns: minmax(0, 1fr) 18.5rem; gap: 1.25rem; align-items: start; margin: 0; padding: 0; overflow-y: auto; }
+.dawn figure { position: sticky; top: 0; display: grid; gap: 0.6rem; }
+
+.dawn .zoomable-buttons { top: 0.25rem; bottom: auto; }
+
+.stories { display: grid; gap: 1rem; font-size: 0.88rem; }
+.stories h2 { display: flex; gap: 0.4rem; align-items: end; margin: 0 0 0.2rem; font-size: 1.4rem; }
+.stories .face { width: 2.4rem; }
+.stories ol { display: grid; gap: 0.25rem; margin: 0.4rem 0 0; padding: 0; }
+.stories li { display: grid; grid-template-columns: 1.4rem 1fr auto; gap: 0.45rem; align-items: center; margin: 0; }
+.stories b { border-radius: 50%; color: #1d130c; font-size: 0.75rem; line-height: 1.4rem; text-align: center; }
+
+.map { display: block; width: 100%; text-anchor: middle; }
+.map .paper { fill: #f3e8cc; }
+.map .stipple { stroke: #d5c6a2; stroke-width: 4; stroke-linecap: round; }
+.map .dunes { fill: #dfdcae; stroke: #a9a677; stroke-width: 2; }
+.map .marram { fill: none; stroke: #a9a677; stroke-width: 2; }
+.map .sea { fill: #8fb9c450; stroke: #7ba3ae; stroke-width: 2; }
+.map .boulder { fill: #d8ceb8; stroke: #998e78; stroke-width: 0.5; stroke-linejoin: round; }
+.map .scent { fill: #c42a5b14; stroke: #c42a5b40; stroke-width: 2; stroke-dasharray: 10 10; }
+.map .nest { fill: #fffaf0; stroke: var(--ink); stroke-width: 2; }
+.map .nest circle { fill: #c9b48c; }
+.map .name { fill: var(--ink); font: italic 40px var(--font-heading); }
+.pin { stroke: var(--ink); stroke-width: 2.5; }
+.pin .spot { fill: var(--ink); }
+.pin text { fill: #1d130c; stroke: none; font: bold 29px var(--font-sans); }
+
+.trail { fill: none; stroke-linecap: round; stroke-linejoin: round; }
+.trail.fox { stroke-width: 9; }
+.trail.course-round { stroke-width: 6; }
+.trail.course-home { stroke-width: 3; }
+.pose-limping { stroke: #24506e; stroke-width: 6; }
+.pose-sound { stroke: #24506e90; stroke-width: 4; stroke-dasharray: 0 10; }
+.pose-flying { stroke: #2f8fd6; stroke-width: 4; stroke-dasharray: 16 12; }
+
+.legend { display: flex; flex-wrap: wrap; gap: 0.2rem 0.8rem; margin: 0; padding: 0; font-size: 0.75rem; }
+.legend li { display: flex; gap: 0.25rem; align-items: center; margin: 0; }
+.legend svg { width: 1.6rem; }
+
+@media (orientation: portrait) {
+  .dawn { grid-template: "header" auto "tabs" auto "panel" minmax(0, 1fr) "onward" auto / minmax(0, 1fr); height: 96%; padding: 1rem 0.75rem; }
+  .dawn [role=tabpanel] { grid-template-columns: minmax(0, 1fr); align-content: start; }
+  .dawn figure { position: static; }
+}

@@ -2,6 +2,7 @@ import widgets/dialog
 import widgets/shortcuts { Command }
 import ./cards
 import ./controls
+import ./dawn/report { Dawn }
 import ./game
 import ./hud { Hud }
 import ./stage { Stage }
@@ -28,10 +29,7 @@ view Page() {
     match game.phase {
       :dusk => if game.night_number == 1 { <cards.Title/> } else { <cards.Dusk/> }
       :playing | :paused => <Hud/>
-      :dawn => <section class="story">
-        <h1>"Dawn"</h1>
-        <button class="primary" on.click={game.leave_dawn()}>"Go on"</button>
-      </section>
+      :dawn => <Dawn last_night={game.tonight}/>
       :ending => <cards.Ending/>
     }
     if game.phase == :paused { <cards.Paused/> }

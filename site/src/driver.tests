@@ -1,5 +1,9 @@
 // Steps that the page tests share.
-import test_tabs { BrowserTab, becomes_true, css, open_tab }
+import test_tabs { BrowserTab, becomes_true, css, open_tab, wait }
+import ./rules/night { Night }
+import ./rules/players { skilled }
+import ./rules/plover { Wish }
+import ./rules/point { Point }
 
 // A small window and a low frame rate keep a whole night quick to draw.
 pub fn open_game() -> BrowserTab {
@@ -16,3 +20,47 @@ pub fn start_game() -> BrowserTab {
 }
 
 pub fn wait_for_dawn(tab: BrowserTab) { expect becomes_true(3m, () => tab.is_visible("Dawn")) }
+
+// Plays a night that has just begun, at the real keys. The stand-in player can't see the canvas, so
+// it watches a twin of the night, which gets the same keys for each frame's 30 ticks.
+pub fn act_out(tab: BrowserTab, edit twin: Night, frames: Int = 2000) {
+  var held = List<Text>()
+  for _ in 0..frames {
+    if twin.is_over() { break }
+    wish = on_keyboard(skilled(twin))
+    keys = keys_for(wish)
+    for key in held {
+      if not keys.has(key) { tab.key_up(key) }
+    }
+
+    for key in keys {
+      if not held.has(key) { tab.key_down(key) }
+    }
+
+    held = keys
+    if wish.flies { tab.press("f") }
+    for i in 0..30 { twin.step(Wish { ..wish, flies: wish.flies and i == 0 }) }
+    wait(250ms)
+  }
+
+  for key in held { tab.key_up(key) }
+}
+
+fn on_keyboard(wish: Wish) -> Wish {
+  way = wish.heading.limited_to(1.0) * 1.3
+  Wish { ..wish, heading: Point(way.x.round(), way.y.round()) }
+}
+
+fn keys_for(wish: Wish) -> List<Text> {
+  var keys = List<Text>()
+  if wish.heading.x != 0.0 {
+    keys.push(if wish.heading.x < 0.0 { "left" } else { "right" })
+  }
+
+  if wish.heading.y != 0.0 {
+    keys.push(if wish.heading.y < 0.0 { "up" } else { "down" })
+  }
+
+  if wish.drags_wing { keys.push("space") }
+  keys
+}

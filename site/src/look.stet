@@ -2,12 +2,12 @@
 import ./rules/attention { Interest }
 import ./rules/fox { Name }
 
-pub table Sign | color: Literal | ink: Literal | subject: Str {
-  round        | "#c3c9dc"      | "#7d766c"    | "his round"
-  bird         | "#ffd45e"      | "#d98a0b"    | "you"
-  nest         | "#ff6f9c"      | "#c42a5b"    | "the eggs"
-  fish         | "#6fe3d6"      | "#15877f"    | "a fish"
-  home         | "#a99cf0"      | "#9a8fc4"    | "home"
+pub table Sign | color: Literal | ink: Literal | subject: Str | errand: Str {
+  round        | "#c3c9dc"      | "#7d766c"    | "his round"  | "A fox on his round"
+  bird         | "#ffd45e"      | "#d98a0b"    | "you"        | "after you"
+  nest         | "#ff6f9c"      | "#c42a5b"    | "the eggs"   | "after the eggs"
+  fish         | "#6fe3d6"      | "#15877f"    | "a fish"     | "after a fish"
+  home         | "#a99cf0"      | "#9a8fc4"    | "home"       | "going home"
 }
 
 pub table sign_of(interest: Interest) -> Sign {

@@ -1,5 +1,8 @@
 // How the page tells what a fox thought and did.
 import ./rules/doubts { Cause }
+import ./rules/night { Night }
+import ./rules/ticks { second }
+import ./rules/visit { Visit }
 
 pub table thought(cause: Cause) -> Str {
   :old_tricks(_) => "I've seen this bird before."
@@ -9,4 +12,34 @@ pub table thought(cause: Cause) -> Str {
   :lost_sight    => "Where did she go?"
   :looked_well   => "She looks well enough."
   :prefers_eggs  => "Eggs don't run."
+}
+
+pub fn explanation(cause: Cause) -> Text {
+  match cause {
+    :old_tricks(count) => "Remembered {count.with_noun("old trick", "old tricks")}"
+    :flight => "Saw you fly"
+    :same_spot => "Knew the spot from before"
+    :too_far => "Thought you too far ahead"
+    :lost_sight => "Lost sight of you"
+    :looked_well => "Thought you looked well"
+    :prefers_eggs => "Wanted the eggs more"
+  }
+}
+
+pub fn outcome(past: Visit) -> Text {
+  ending = match past.fox.haul {
+    some(:egg) => "took an egg"
+    some(:fish) => "settled for a fish"
+    none => "went home hungry"
+  }
+
+  seconds = past.ticks_following().ceil_div(second)
+  if seconds == 0 { return "He never followed you, and {ending}." }
+  "He followed you for {seconds.with_noun("second", "seconds")}, and {ending}."
+}
+
+pub fn night_summary(number: Int, last_night: Night) -> Text {
+  lost = last_night.eggs_at_dusk - last_night.eggs
+  if lost == 0 { return "Night {number} is over, and no egg was lost." }
+  "Night {number} cost you {lost.with_noun("egg", "eggs")}."
 }

@@ -18,6 +18,10 @@ pub data Visit { fox: Fox, tracks: List<Track> = [] }
 
 pub fn Visit.took_egg(self) -> Bool { @fox.haul == :egg }
 
+pub fn Visit.ticks_following(self) -> Int {
+  @tracks.count(track => track.course == :bird) * track_interval
+}
+
 pub fn Visit.step(edit self, scene: Scene, edit eggs: Int) {
   // An egg is lost just when he reaches the nest with an empty mouth, and he never puts it down.
   claim if old @fox.haul is none and old eggs > 0 and @fox.place.distance_to(scene.nest) < 38.0 {

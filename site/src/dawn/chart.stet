@@ -1,0 +1,62 @@
+// Works out what goes on the map of a night's chases.
+import ../look { Sign, sign_of }
+import ../rules/beach
+import ../rules/doubts { Doubt }
+import ../rules/fox { Name }
+import ../rules/plover { Pose }
+import ../rules/point { Point }
+import ../rules/visit { Track, Visit }
+
+// A stretch of a trail that's all of one kind.
+pub data Leg<Kind> { kind: Kind, places: List<Point> }
+
+// A doubt, with its number, and where that's written.
+pub data Pin { key number: Int, name: Name, doubt: Doubt, label: Point }
+
+pub const pin_radius = 25.0
+
+pub fn fox_legs(tracks: [Track]) -> List<Leg<Sign>> {
+  legs(tracks.map(track => (sign_of(track.course), track.fox)))
+}
+
+pub fn bird_legs(tracks: [Track]) -> List<Leg<Pose>> {
+  legs(
+    tracks.map(
+      track => (if track.pose.is_airborne() { Pose.flying } else { track.pose }, track.bird)
+    )
+  )
+}
+
+// Each leg ends where the next begins, so that the trail has no gaps.
+fn legs<Kind: Equal + Copy + Owned>(steps: [(Kind, Point)]) -> List<Leg<Kind>> {
+  var found = List<Leg<Kind>>()
+  for (kind, place) in steps {
+    if not found.is_empty() { found[found.size - 1].places.push(place) }
+    if found.last()?.kind != kind { found.push(Leg { kind, places: [place] }) }
+  }
+
+  found
+}
+
+pub fn pins(visits: [Visit]) -> List<Pin> {
+  var placed = List<Pin>()
+  for past in visits {
+    for doubt in past.fox.mind.doubts.marks {
+      label = free_spot(doubt.place, placed)
+      placed.push(Pin { number: placed.size + 1, name: past.fox.name, doubt, label })
+    }
+  }
+
+  placed
+}
+
+// Doubts often come close together, so this spirals outward to where a number won't hide another.
+fn free_spot(place: Point, others: [Pin]) -> Point {
+  for attempt in 0..200 {
+    offset = Point.at_angle(F64(attempt) * 2.4 - 1.57) * (52.0 + F64(attempt) * 2.0)
+    spot = beach.on_shingle(place + offset)
+    if others.all(other => other.label.distance_to(spot) > pin_radius * 2.2) { return spot }
+  }
+
+  place
+}

@@ -1,0 +1,41 @@
+import ../rules/attention { Interest }
+import ../rules/players { fresh_night, play_out }
+import ../rules/plover { Wish }
+
+fn track(x: F64, course: Interest, pose: Pose) -> Track {
+  Track { time: 0, fox: Point(x, 0.0), course, bird: Point(x, 9.0), pose }
+}
+
+test "a trail is cut into legs that join up" {
+  tracks = [
+    track(1.0, :round(0), :limping),
+    track(2.0, :round(1), :taking_off),
+    track(3.0, :bird, :flying),
+    track(4.0, :bird, :flying),
+  ]
+  expect fox_legs(tracks) == [
+    Leg { kind: Sign.round, places: [1.0, 2.0, 3.0].map(x => Point(x, 0.0)) },
+    Leg { kind: Sign.bird, places: [3.0, 4.0].map(x => Point(x, 0.0)) },
+  ]
+  expect bird_legs(tracks) == [
+    Leg { kind: Pose.limping, places: [1.0, 2.0].map(x => Point(x, 9.0)) },
+    Leg { kind: Pose.flying, places: [2.0, 3.0, 4.0].map(x => Point(x, 9.0)) },
+  ]
+  expect fox_legs([]).is_empty()
+}
+
+test "after a night of constant flying, every doubt has a pin and none hides another" {
+  var game = fresh_night(4)
+  play_out(edit game, _ => Wish { flies: true })
+  found = pins(game.finished)
+  expect found.size > 40
+  for past in game.finished {
+    his = found.filter(pin => pin.name == past.fox.name)
+    expect his.map(pin => pin.doubt) == past.fox.mind.doubts.marks
+  }
+
+  for i, pin in found {
+    expect pin.number == i + 1
+    expect found[..i].all(other => other.label.distance_to(pin.label) > 50.0)
+  }
+}

@@ -1,0 +1,133 @@
+// The map of the chases, drawn like a page of a naturalist's notebook.
+import ../art/props { egg_outline, fish_outline }
+import ../look { Sign, coat }
+import ../rules/beach { dune_line, shore_line }
+import ../rules/plans { Plan, nest }
+import ../rules/plover { Pose }
+import ../rules/point { Point }
+import ../rules/senses { plume_edge, plume_length }
+import ../rules/visit { Visit }
+import ./chart { Pin, pin_radius }
+
+pub view ChaseMap(plan: Plan, eggs: Int, visits: [Visit], pins: [Pin]) {
+  <svg class="map" viewBox="0 50 2000 1000" role="img" aria-label="A map of the night's chases">
+    <Land/>
+    <Scent wind={plan.wind}/>
+    <Nest eggs={eggs}/>
+    for i, past in visits key i { <Chase past={past}/> }
+    for i, fish in plan.fish key i {
+      <path
+        d={fish_outline}
+        fill={Sign.fish.ink}
+        transform="translate({fish.x} {fish.y}) scale(1.4)"
+      />
+    }
+    for pin in pins { <DoubtPin pin={pin}/> }
+  </svg>
+}
+
+fn wavy_line(y: F64) -> Text { "M 0 {y} q 50 -12 100 0" + " t 100 0".repeat(19) }
+
+view Land() {
+  <pattern
+    id="stipple"
+    width="90"
+    height="70"
+    patternUnits="userSpaceOnUse"
+    patternTransform="rotate(17)"
+  >
+    <path class="stipple" d="M 8 9 h 2 M 40 22 h 4 M 71 8 h 1 M 22 47 h 3 M 58 58 h 1 M 80 39 h 3"/>
+  </pattern>
+  <rect class="paper" width={beach.width} height={beach.height}/>
+  <rect fill="url(#stipple)" width={beach.width} height={beach.height}/>
+  <path class="dunes" d="{wavy_line(dune_line)} V 0 H 0 Z"/>
+  for i in 0..27 {
+    <path
+      class="marram"
+      d="M {30 + i * 75} {172 - i * 17 % 30} l -10 -15 m 10 15 v -21 m 0 21 l 11 -16"
+    />
+  }
+  for depth in [25, 55, 85] {
+    <path class="sea" d="{wavy_line(shore_line + F64(depth))} V {beach.height} H 0 Z"/>
+  }
+  for i, boulder in beach.boulders key i {
+    <path
+      class="boulder"
+      d="M -10 -1 L -7 -8 L 1 -10 L 8 -6 L 10 2 L 5 9 L -4 9 Z M -4 5 H 3 M 3 5 L 6 0"
+      transform="translate({boulder.center.x} {boulder.center.y}) scale({boulder.radius / 10.0})"
+    />
+  }
+}
+
+view Scent(wind: Point) {
+  live edge = Point.at_angle(plume_edge.acos()) * plume_length
+
+  <path
+    class="scent"
+    d="M 0 0 L {@edge.x} {-@edge.y} A {plume_length} {plume_length} 0 0 1 {@edge.x} {@edge.y} Z"
+    transform="translate({nest.x} {nest.y}) rotate({wind.angle().to_degrees()})"
+  />
+}
+
+view Nest(eggs: Int) {
+  <g class="nest" transform="translate({nest.x} {nest.y})">
+    <circle r="36"/>
+    for i in 0..eggs {
+      <path d={egg_outline} transform="rotate({35 + i * 90}) translate(15) scale(1.2)"/>
+    }
+  </g>
+}
+
+fn points(places: [Point]) -> Text {
+  places.map(place => "{place.x.to_fixed(0)},{place.y.to_fixed(0)}").join(" ")
+}
+
+view Chase(past: Visit) {
+  start = past.tracks.first() else return
+
+  for i, leg in chart.bird_legs(past.tracks) key i {
+    <polyline class="trail pose-{leg.kind.name}" points={points(leg.places)}/>
+  }
+  for i, leg in chart.fox_legs(past.tracks) key i {
+    <polyline
+      class="trail fox course-{leg.kind.name}"
+      stroke={leg.kind.ink}
+      points={points(leg.places)}
+    />
+  }
+  <text class="name" x={start.fox.x} y={start.fox.y - 22.0}>{past.fox.name.title}</text>
+}
+
+view DoubtPin(pin: Pin) {
+  <g class="pin" fill={coat(pin.name)}>
+    <line x1={pin.doubt.place.x} y1={pin.doubt.place.y} x2={pin.label.x} y2={pin.label.y}/>
+    <circle class="spot" cx={pin.doubt.place.x} cy={pin.doubt.place.y} r="7"/>
+    <circle cx={pin.label.x} cy={pin.label.y} r={pin_radius}/>
+    <text x={pin.label.x} y={pin.label.y + 10.0}>"{pin.number}"</text>
+  </g>
+}
+
+pub view Legend() {
+  <ul class="legend">
+    for sign in Sign.all {
+      <li>
+        <svg viewBox="0 0 60 20" aria-hidden="true">
+          <path class="trail fox course-{sign.name}" stroke={sign.ink} d="M 5 10 H 55"/>
+        </svg>
+        {sign.errand}
+      </li>
+    }
+    <PoseKey pose={:limping} label="You, limping"/>
+    <PoseKey pose={:sound} label="running"/>
+    <PoseKey pose={:flying} label="flying"/>
+  </ul>
+}
+
+view PoseKey(pose: Pose, label: Str) {
+  <li>
+    <svg viewBox="0 0 60 20" aria-hidden="true">
+      <path class="trail pose-{pose.name}" d="M 5 10 H 55"/>
+    </svg>
+    {label}
+  </li>
+}
