@@ -154,6 +154,9 @@ dialog { background: #1a2040; color: var(--cream); }
 
 .dawn .zoomable-buttons { top: 0.25rem; bottom: auto; }
 
+.replay { display: grid; grid-template-columns: 6.5rem 1fr; gap: 0.75rem; align-items: center; }
+.replay input { width: 100%; }
+
 .stories { display: grid; gap: 1rem; font-size: 0.88rem; }
 .stories h2 { display: flex; gap: 0.4rem; align-items: end; margin: 0 0 0.2rem; font-size: 1.4rem; }
 .stories .face { width: 2.4rem; }
@@ -172,6 +175,7 @@ dialog { background: #1a2040; color: var(--cream); }
 .map .nest { fill: #fffaf0; stroke: var(--ink); stroke-width: 2; }
 .map .nest circle { fill: #c9b48c; }
 .map .name { fill: var(--ink); font: italic 40px var(--font-heading); }
+.counters { stroke: var(--ink); stroke-linejoin: round; }
 .pin { stroke: var(--ink); stroke-width: 2.5; }
 .pin .spot { fill: var(--ink); }
 .pin text { fill: #1d130c; stroke: none; font: bold 29px var(--font-sans); }

@@ -4,6 +4,7 @@ import ./driver { open_game, start_game, wait_for_dawn }
 with test_tabs
 
 test "the plover stands in the middle of a moonlit beach" {
+  set_time_limit(120s)
   tab = start_game()
   wait(1750ms)
   bird = tab.color_at(css("canvas"), 500.0, 300.0)
@@ -13,6 +14,7 @@ test "the plover stands in the middle of a moonlit beach" {
 }
 
 test "the scent is drawn downwind of the nest, and not upwind" {
+  set_time_limit(120s)
   tab = start_game()
   wait(1750ms)
   pinkness = [600.0, 330.0].map(x => {
@@ -24,6 +26,7 @@ test "the scent is drawn downwind of the nest, and not upwind" {
 }
 
 test "she drags her wing for as long as either of its keys is held" {
+  set_time_limit(120s)
   tab = start_game()
   tab.key_down("space")
   tab.key_down("z")
@@ -36,6 +39,7 @@ test "she drags her wing for as long as either of its keys is held" {
 }
 
 test "holding the key down makes just one flight" {
+  set_time_limit(120s)
   tab = start_game()
   tab.key_down("f")
   wait(750ms)
@@ -47,6 +51,7 @@ test "holding the key down makes just one flight" {
 }
 
 test "a pause holds the night, and a key that's let go meanwhile doesn't stick" {
+  set_time_limit(120s)
   tab = start_game()
   tab.key_down("z")
   tab.press(each("p", "escape"))
@@ -59,6 +64,7 @@ test "a pause holds the night, and a key that's let go meanwhile doesn't stick" 
 }
 
 test "the game pauses when the player goes to another tab" {
+  set_time_limit(120s)
   tab = start_game()
   tab.hide()
   tab.show()

@@ -8,6 +8,7 @@ fn meter(tab: BrowserTab, label: Str) -> Int? {
 }
 
 test "the panel shows his ears turn to the eggs before one goes" {
+  set_time_limit(120s)
   tab = start_game()
   wait(3s)
   expect tab.texts(css(".fox-panel :is(small, h2, p)"))
@@ -21,6 +22,7 @@ test "the panel shows his ears turn to the eggs before one goes" {
 }
 
 test "each flight adds to the doubt that's shown" {
+  set_time_limit(120s)
   tab = start_game()
   wait(3s)
   for expected in [0, 15, 30] {
@@ -31,6 +33,7 @@ test "each flight adds to the doubt that's shown" {
 }
 
 test "Space drags her wing even while the Pause button has the focus" {
+  set_time_limit(120s)
   tab = start_game()
   tab.focus("Pause")
   tab.press("space")

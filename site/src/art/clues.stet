@@ -92,7 +92,7 @@ pub fn draw_thought(pen: Pen, hunter: Fox) {
 
 fn draw_sign(pen: Pen, sign: Sign, angle: F64) {
   match sign {
-    :bird => shape(pen, "M -13 -1 L 0 -3 Q 2 -11 8 -6 L 13 -4 L 9 -2 Q 6 13 -13 -1", sign.color)
+    :bird => shape(pen, props.bird_outline, sign.color)
     :nest => placed(pen, Point {}, 1.57, 1.0, () => shape(pen, props.egg_outline, sign.color))
     :fish => placed(pen, Point {}, 0.0, 0.55, () => shape(pen, props.fish_outline, sign.color))
     :round | :home => placed(

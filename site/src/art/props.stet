@@ -1,10 +1,12 @@
-// The things that a fox might carry off.
+// The things that a fox might carry off, and the outlines that serve as signs.
 import math { tau }
 import ../rules/point { Point }
 import ./brush { Pen, dot, glow, line, oval, placed, shape }
 
 pub const egg_outline = "M -10 0 C -8 -5 -1 -7.5 3 -7 C 11 -6 11 6 3 7 C -1 7.5 -8 5 -10 0"
 pub const fish_outline = "M 22 0 Q 8 -13 -14 -2 L -24 -9 L -21 0 L -24 9 L -14 2 Q 8 13 22 0"
+pub const bird_outline = "M -13 -1 L 0 -3 Q 2 -11 8 -6 L 13 -4 L 9 -2 Q 6 13 -13 -1"
+pub const fox_outline = "M -9 1 L -9 -12 L -3 -6 H 3 L 9 -12 L 9 1 L 12 3 L 0 12 L -12 3 Z"
 
 // A plover's nest is a scrape lined with bits of shell, and her eggs lie with their points inward.
 pub fn draw_nest(pen: Pen, center: Point, eggs: Int) {

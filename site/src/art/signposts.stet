@@ -15,8 +15,7 @@ pub fn draw(pen: Pen, lens: Camera, tonight: Night) {
 
   point_to(pen, lens, nest, Sign.nest.color, 1.0, () => props.draw_egg(pen))
   if next_threat(tonight) is some((name, place)) {
-    head = "M -9 1 L -9 -12 L -3 -6 H 3 L 9 -12 L 9 1 L 12 3 L 0 12 L -12 3"
-    point_to(pen, lens, place, coat(name), 1.0, () => shape(pen, head, coat(name)))
+    point_to(pen, lens, place, coat(name), 1.0, () => shape(pen, props.fox_outline, coat(name)))
   }
 }
 

@@ -15,6 +15,22 @@ pub data Pin { key number: Int, name: Name, doubt: Doubt, label: Point }
 
 pub const pin_radius = 25.0
 
+// A replay runs through each visit's tracks in turn, and `moment` is how many it has shown.
+pub fn replay(visits: [Visit], moment: Int) -> List<Visit> {
+  var shown = List<Visit>(), left = moment
+  for past in visits {
+    if left <= 0 { break }
+    shown.push(Visit { ..past, tracks: past.tracks[..min(left, past.tracks.size)] })
+    left -= past.tracks.size
+  }
+
+  shown
+}
+
+pub fn Pin.has_happened(self, shown: [Visit]) -> Bool {
+  shown.any(past => past.fox.name == @name and @doubt.time <= past.ticks_tracked())
+}
+
 pub fn fox_legs(tracks: [Track]) -> List<Leg<Sign>> {
   legs(tracks.map(track => (sign_of(track.course), track.fox)))
 }

@@ -35,7 +35,7 @@ test "after a night of constant flying, every doubt has a pin and none hides ano
   }
 
   for i, pin in found {
-    expect pin.number == i + 1
+    expect pin.number == i + 1 and pin.has_happened(game.finished)
     expect found[..i].all(other => other.label.distance_to(pin.label) > 50.0)
   }
 }

@@ -1,15 +1,15 @@
 // The map of the chases, drawn like a page of a naturalist's notebook.
-import ../art/props { egg_outline, fish_outline }
+import ../art/props { bird_outline, egg_outline, fish_outline, fox_outline }
 import ../look { Sign, coat }
 import ../rules/beach { dune_line, shore_line }
 import ../rules/plans { Plan, nest }
 import ../rules/plover { Pose }
 import ../rules/point { Point }
 import ../rules/senses { plume_edge, plume_length }
-import ../rules/visit { Visit }
+import ../rules/visit { Track, Visit }
 import ./chart { Pin, pin_radius }
 
-pub view ChaseMap(plan: Plan, eggs: Int, visits: [Visit], pins: [Pin]) {
+pub view ChaseMap(plan: Plan, eggs: Int, visits: [Visit], pins: [Pin], is_midway: Bool) {
   <svg class="map" viewBox="0 50 2000 1000" role="img" aria-label="A map of the night's chases">
     <Land/>
     <Scent wind={plan.wind}/>
@@ -23,6 +23,7 @@ pub view ChaseMap(plan: Plan, eggs: Int, visits: [Visit], pins: [Pin]) {
       />
     }
     for pin in pins { <DoubtPin pin={pin}/> }
+    if is_midway and visits.last() is some(latest) { <Counters latest={latest}/> }
   </svg>
 }
 
@@ -96,6 +97,20 @@ view Chase(past: Visit) {
     />
   }
   <text class="name" x={start.fox.x} y={start.fox.y - 22.0}>{past.fox.name.title}</text>
+}
+
+// These show where they both were at the moment that the replay has reached.
+view Counters(latest: Visit) {
+  Track { fox, bird, .. } = latest.tracks.last() else return
+
+  <g class="counters">
+    <path
+      d={fox_outline}
+      fill={coat(latest.fox.name)}
+      transform="translate({fox.x} {fox.y}) scale(2.6)"
+    />
+    <path d={bird_outline} fill="#fffaf0" transform="translate({bird.x} {bird.y}) scale(2.4)"/>
+  </g>
 }
 
 view DoubtPin(pin: Pin) {

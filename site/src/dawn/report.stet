@@ -1,4 +1,5 @@
 // The page that dawn brings: the map, and beside it each fox's story.
+import icons { Icon }
 import extra/zoomable { Zoomable }
 import widgets/tabs
 import ../game
@@ -34,12 +35,7 @@ pub view Dawn(last_night: Night) {
       view label(choice) { {choice?.title else "All night"} }
     </tabs.Tabs>
     <tabs.Panel id="foxes">
-      <figure>
-        <Zoomable label="The map">
-          <ChaseMap plan={game.plan} eggs={last_night.eggs} visits={@visits} pins={@pins}/>
-        </Zoomable>
-        <Legend/>
-      </figure>
+      <Replay key={@chosen} eggs={last_night.eggs} visits={@visits} pins={@pins}/>
       <div class="stories">
         for past in @visits key past.fox.name {
           <Story past={past} pins={@pins.filter(pin => pin.name == past.fox.name)}/>
@@ -48,6 +44,50 @@ pub view Dawn(last_night: Night) {
     </tabs.Panel>
     <button class="primary" on.click={game.leave_dawn()}>"Go on"</button>
   </section>
+}
+
+// The map starts out complete, and can be wound back or played again.
+view Replay(eggs: Int, visits: [Visit], pins: [Pin]) {
+  live end = visits.sum(past => past.tracks.size)
+  var moment: Int = @end
+  live shown = chart.replay(visits, @moment)
+
+  action play() {
+    restart if running
+
+    if @moment >= @end { @moment = 0 }
+    while @moment < @end {
+      await sleep(40ms)
+      @moment += 1
+    }
+  }
+
+  <figure>
+    <Zoomable label="The map">
+      <ChaseMap
+        plan={game.plan}
+        eggs={eggs}
+        visits={@shown}
+        pins={pins.filter(pin => pin.has_happened(@shown))}
+        is_midway={@moment < @end}
+      />
+    </Zoomable>
+    <div class="replay">
+      <button on.click={if play.running { play.stop() } else { play() }}>
+        <Icon name={if play.running { icons.pause } else { icons.play }}/>
+        if play.running { "Stop" } else { "Replay" }
+      </button>
+      <input
+        type="range"
+        aria-label="Time of night"
+        min="0"
+        max={@end}
+        value={edit @moment}
+        on.input={play.stop()}
+      />
+    </div>
+    <Legend/>
+  </figure>
 }
 
 view Story(past: Visit, pins: [Pin]) {

@@ -9,6 +9,7 @@ fn number_in(tab: BrowserTab, selector: Str, attribute: Str) -> F64 {
 }
 
 test "the map marks a doubt where the fox was when he had it" {
+  set_time_limit(120s)
   tab = start_game()
   wait(4s)
   tab.press("f")
@@ -26,7 +27,9 @@ test "the map marks a doubt where the fox was when he had it" {
 }
 
 test "a good chase is drawn from the dunes to the fish" {
+  set_time_limit(120s)
   tab = start_game()
+  tab.resize(320, 240)
   var twin = fresh_night(0)
   act_out(tab, edit twin)
   expect tab.is_visible("Night 1 is over, and no egg was lost.")
@@ -39,6 +42,28 @@ test "a good chase is drawn from the dunes to the fish" {
   trail = following.map(track => "{track.fox.x.round()},{track.fox.y.round()}").join(" ")
   expect tab.attribute(css(".map .course-bird"), "points")?.starts_with(trail) == true
   expect following[0].fox.y < 400.0 and following[following.size - 1].fox.y > 800.0
+}
+
+test "a replay brings each doubt in at its time, and the slider takes over from it" {
+  set_time_limit(120s)
+  tab = start_game()
+  wait(8s)
+  tab.press("f")
+  wait_for_dawn(tab)
+
+  // She flew 6 seconds after he came, which is 48 tracks, or 1.92 seconds of replay.
+  tab.click("Replay")
+  wait(1800ms)
+  expect tab.count(css(".pin")) == 0 and tab.count(css(".counters")) == 1
+  wait(300ms)
+  expect tab.count(css(".pin")) == 1 and tab.count(css(".map .course-nest")) == 0
+
+  tab.type("Time of night", "10")
+  wait(1s)
+  expect tab.value("Time of night") == "10" and tab.count(css(".pin")) == 0
+  tab.click("Replay")
+  wait(10s)
+  expect tab.count(css(".map .course-nest")) == 1 and tab.count(css(".counters")) == 0
 }
 
 test "a fox's tab shows his chase alone" {

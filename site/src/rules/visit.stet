@@ -18,6 +18,8 @@ pub data Visit { fox: Fox, tracks: List<Track> = [] }
 
 pub fn Visit.took_egg(self) -> Bool { @fox.haul == :egg }
 
+pub fn Visit.ticks_tracked(self) -> Int { @tracks.size * track_interval }
+
 pub fn Visit.ticks_following(self) -> Int {
   @tracks.count(track => track.course == :bird) * track_interval
 }
