@@ -14,6 +14,7 @@
 html, body { height: 100%; overflow: hidden; background: #141a30; }
 main { position: fixed; inset: 0; color: var(--cream); background: none; }
 canvas { position: absolute; inset: 0; width: 100%; height: 100%; }
+.vignette { position: absolute; inset: 0; background: radial-gradient(transparent 55%, rgb(10 12 34 / 0.45)); pointer-events: none; }
 h1, h2, h3 { font-family: var(--font-heading); font-weight: 500; }
 
 button.primary {

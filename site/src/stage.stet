@@ -1,10 +1,12 @@
 // The canvas that fills the window, and the loop that paints it.
 import browser
-import ./art/brush { Pen }
+import ./art/brush { Pen, placed }
 import ./art/camera { Camera }
 import ./art/ground
 import ./art/scene
 import ./art/signposts
+import ./art/tableaux
+import ./shot
 import ./game
 import ./rules/plover { Pose }
 import ./rules/point { Point }
@@ -15,6 +17,7 @@ pub view Stage() {
     aria-label="A plover on a shingle beach, {describe(game.tonight.bird.pose)}"
     on.mount={await animate(element)}
   ></canvas>
+  <div class="vignette"></div>
 }
 
 table describe(pose: Pose) -> Str {
@@ -26,16 +29,29 @@ table describe(pose: Pose) -> Str {
 fn animate(canvas: HTMLCanvasElement) {
   pen = canvas.get_context("2d") else return
   backdrop = ground.paint() else return
+  var framing = shot.wanted
+  var last_time = 0.0
   loop {
     time = await Window.next_frame() / 1000.0
-    lens = Camera(game.tonight.bird.place, 1.0, fit_to_window(canvas, pen))
-    pen.save()
-    pen.scale(lens.zoom, lens.zoom)
-    pen.translate(-lens.corner.x, -lens.corner.y)
-    scene.draw_beach(pen, backdrop, 0.0, time)
-    scene.draw_night(pen, game.tonight, time)
-    pen.restore()
+    framing += (shot.wanted - framing) * (1.0 - (-3.5 * (time - last_time)).exp())
+    last_time = time
+    screen = fit_to_window(canvas, pen)
+    lens = Camera(framing.focus, framing.anchor(screen), framing.closeness, screen)
+    placed(pen, lens.to_screen(Point {}), 0.0, lens.zoom, () => {
+      scene.draw_beach(pen, backdrop, framing.daylight, time)
+      draw_cast(pen, time)
+    })
+
     if game.phase is :playing | :paused { signposts.draw(pen, lens, game.tonight) }
+  }
+}
+
+fn draw_cast(pen: Pen, time: F64) {
+  match game.phase {
+    :dusk if game.night_number == 1 => tableaux.draw_act(pen, time)
+    :dusk | :playing | :dawn => scene.draw_night(pen, game.tonight, time)
+    :paused => scene.draw_night(pen, game.tonight, 0.0)
+    :ending => tableaux.draw_family(pen, game.progress.eggs, time)
   }
 }
 

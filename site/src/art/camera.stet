@@ -6,14 +6,14 @@ import ../rules/point { Point }
 // pixels.
 pub data Camera { corner: Point, zoom: F64, screen: Point }
 
-// Centers on `focus` as nearly as it can without showing anything beyond the beach.
-pub fn Camera.new(focus: Point, closeness: F64, screen: Point) -> Camera {
+// Puts `focus` as near to the pixel `anchor` as it can without showing anything beyond the beach.
+pub fn Camera.new(focus: Point, anchor: Point, closeness: F64, screen: Point) -> Camera {
   to_cover = max(screen.x / beach.width, screen.y / beach.height)
   zoom = max(to_cover, (screen.x * screen.y).sqrt() / 1050.0 * closeness)
   seen = screen / zoom
   corner = Point(
-    (focus.x - seen.x / 2.0).clamp(0.0, beach.width - seen.x),
-    (focus.y - seen.y / 2.0).clamp(0.0, beach.height - seen.y),
+    (focus.x - anchor.x / zoom).clamp(0.0, beach.width - seen.x),
+    (focus.y - anchor.y / zoom).clamp(0.0, beach.height - seen.y),
   )
 
   Camera { corner, zoom, screen }
@@ -39,7 +39,7 @@ test "a pointer lies at the edge that's nearest to what's out of view" {
 test "the beach fills any window, and the focus is in it" {
   screen = each(Point(390.0, 800.0), Point(800.0, 390.0), Point(3440.0, 1200.0))
   focus = each(Point(30.0, 190.0), Point(1000.0, 600.0), Point(1970.0, 940.0))
-  camera = Camera(focus, 1.0, screen)
+  camera = Camera(focus, screen / 2.0, 1.0, screen)
   (first, last) = (camera.to_screen(Point {}), camera.to_screen(Point(2000.0, 1150.0)))
   expect first.x <= 0.0 and first.y <= 0.0 and last.x > screen.x - 0.01 and last.y > screen.y - 0.01
   seen = camera.to_screen(focus)

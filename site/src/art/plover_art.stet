@@ -28,6 +28,26 @@ pub fn draw(pen: Pen, bird: Plover, time: F64) {
   })
 }
 
+pub fn draw_chick(pen: Pen, place: Point, facing: F64, time: F64) {
+  dot(pen, place + Point(2.0, 3.0), 7.5, "rgb(10 12 30 / 0.35)")
+  placed(pen, place, facing, 0.75, () => {
+    draw_legs(pen, 60.0, time)
+    for i in 0..14 {
+      dot(pen, Point.at_angle(F64(i) * pi / 7.0) * 7.0, 2.3, white)
+    }
+
+    dot(pen, Point {}, 7.2, "#d8bf98")
+    for i in 1..9 {
+      dot(pen, Point.at_angle(F64(i) * 2.4) * (F64(i).sqrt() * 2.0), 0.8, dark_brown)
+    }
+
+    shape(pen, "M 12 -1.6 L 17.5 0 L 12 1.6", black)
+    dot(pen, Point(8.0, 0.0), 5.8, white)
+    dot(pen, Point(7.8, 0.0), 3.9, brown)
+    for side in [-1.0, 1.0] { dot(pen, Point(11.2, side * 3.4), 1.0, black) }
+  })
+}
+
 fn draw_legs(pen: Pen, speed: F64, time: F64) {
   stride = (time * 30.0).sin() * min(speed / 8.0, 8.0)
   for side in [-1.0, 1.0] {
