@@ -1,6 +1,5 @@
 import test_tabs { css, wait }
-import ./driver { act_out, start_game, wait_for_dawn }
-import ./rules/season { Season }
+import ./driver { start_game, wait_for_dawn }
 
 with test_tabs
 
@@ -91,21 +90,4 @@ test "an unguarded nest is emptied in three nights, and then she can lay again" 
   expect tab.is_visible("The last egg went on night 3.")
   tab.click("Lay a new clutch")
   expect tab.is_visible("Begin the first night")
-}
-
-test "a season that's played well at the keys ends with four chicks" {
-  set_time_limit(10m)
-  tab = start_game()
-  tab.resize(320, 240)
-  var progress = Season {}
-  for number in 1..=5 {
-    if number > 1 { tab.click("Begin night {number}") }
-    var twin = progress.next_night()
-    act_out(tab, edit twin)
-    progress = progress.after(twin)
-    expect tab.is_visible("Night {number} is over, and no egg was lost.")
-    tab.click("Go on")
-  }
-
-  expect tab.is_visible("4 chicks on the shingle")
 }

@@ -1,9 +1,11 @@
 // Steps that the page tests share.
+import json
 import test_tabs { BrowserTab, becomes_true, css, open_tab, wait }
 import ./rules/night { Night }
 import ./rules/players { skilled }
 import ./rules/plover { Wish }
 import ./rules/point { Point }
+import ./rules/season { Season }
 
 // A small window and a low frame rate keep a whole night quick to draw.
 pub fn open_game() -> BrowserTab {
@@ -16,6 +18,14 @@ pub fn open_game() -> BrowserTab {
 pub fn start_game() -> BrowserTab {
   tab = open_game()
   tab.click("Begin the first night")
+  tab
+}
+
+pub fn resume(saved: Season) -> BrowserTab {
+  tab = open_game()
+  tab.store(:local, "season", json.encode(saved))
+  tab.reload()
+  tab.set_frame_rate(4)
   tab
 }
 

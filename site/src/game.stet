@@ -1,4 +1,5 @@
 // The state of the game, and the ways that it moves on.
+import storage
 import ./controls
 import ./rules/plans
 import ./rules/season { Season, night_count }
@@ -6,10 +7,14 @@ import ./rules/ticks { tick }
 
 pub type Phase = dusk | playing | paused | dawn | ending
 
+// The season is saved at each dawn, and read only as the page opens, so that another tab can't
+// change it in the middle of a night.
+live saved = storage.slot("season", Season {})
+
 // This is the season as it stood at dusk.
-pub var progress = Season {}
+pub var progress: Season = @saved.value
 pub var tonight = @progress.next_night()
-pub var phase = Phase.dusk
+pub var phase = opening_phase(@progress)
 
 pub live night_number = min(@progress.nights_done + 1, night_count)
 pub live plan = plans.nights[@night_number - 1]
@@ -28,12 +33,19 @@ pub fn leave_dawn() {
   if @phase == :dawn { begin(@progress.after(@tonight)) }
 }
 
-pub fn start_over() { begin(Season {}) }
+pub fn start_over() {
+  @saved.set(Season {})
+  begin(Season {})
+}
 
 fn begin(next: Season) {
   @progress = next
   @tonight = next.next_night()
-  @phase = if next.is_over() { :ending } else { :dusk }
+  @phase = opening_phase(next)
+}
+
+fn opening_phase(so_far: Season) -> Phase {
+  if so_far.is_over() { :ending } else { :dusk }
 }
 
 // A frame that takes more seconds than this counts as this long, so that a stall can't cost an egg.
@@ -55,6 +67,7 @@ task run_night {
     }
   }
 
+  @saved.set(@progress.after(@tonight))
   @phase = :dawn
 }
 

@@ -1,0 +1,74 @@
+import test_tabs { css, wait }
+import ./driver { act_out, open_game, resume, start_game, wait_for_dawn }
+import ./rules/players { play_out, skilled }
+
+with test_tabs
+
+test "a reload at dawn goes on to the next night, with the egg still lost" {
+  set_time_limit(120s)
+  tab = start_game()
+  tab.press("f")
+  wait_for_dawn(tab)
+  tab.reload()
+  expect tab.texts(css(".cast li"))[1]
+    == "Bracken is young and hopeful. He remembers 1 trick. He knows where the nest is."
+  tab.click("Begin night 2")
+  expect tab.name_of(css(".eggs")) == "3 of 4 eggs"
+}
+
+test "a save that makes no sense gives a new season" {
+  set_time_limit(120s)
+  tab = open_game()
+  tab.store(
+    :local,
+    "season",
+    each("[", `{"nights_done":2,"eggs":9}`, `{"nights_done":2,"memories":[]}`),
+  )
+  tab.reload()
+  expect tab.is_visible("Begin the first night")
+}
+
+test "starting over asks first, and then forgets the save" {
+  set_time_limit(120s)
+  tab = resume(Season { nights_done: 2 })
+  tab.click("Start over")
+  tab.click("Cancel")
+  expect tab.is_visible("Begin night 3")
+  tab.click("Start over")
+  tab.click("Give it up")
+  tab.reload()
+  expect tab.is_visible("Begin the first night")
+}
+
+test "another tab's save doesn't disturb a night" {
+  set_time_limit(120s)
+  tab = start_game()
+  tab.store(:local, "season", `{"nights_done":5,"eggs":1}`)
+  wait(1s)
+  expect tab.is_visible("Night 1 of 5") and tab.name_of(css(".eggs")) == "4 of 4 eggs"
+}
+
+test "the ending counts the chicks" {
+  set_time_limit(120s)
+  tab = resume(Season { nights_done: 5, eggs: 1 })
+  expect tab.is_visible("1 chick on the shingle") and tab.is_visible("1 of your 4 eggs hatched.")
+}
+
+test "a season whose last night is played well at the keys ends with four chicks" {
+  set_time_limit(5m)
+  var so_far = Season {}
+  for _ in 0..4 {
+    var earlier = so_far.next_night()
+    play_out(edit earlier, skilled)
+    so_far = so_far.after(earlier)
+  }
+
+  tab = resume(so_far)
+  tab.click("Begin night 5")
+  tab.resize(320, 240)
+  var twin = so_far.next_night()
+  act_out(tab, edit twin)
+  expect tab.is_visible("Night 5 is over, and no egg was lost.")
+  tab.click("Go on")
+  expect tab.is_visible("4 chicks on the shingle")
+}
