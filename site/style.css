@@ -40,7 +40,7 @@ button.primary:hover { background: #ffe08c; }
   align-items: start;
   justify-content: safe center;
   gap: 1.15rem;
-  width: min(44rem, 75%);
+  width: min(44rem, 64%);
   padding: 2rem 9rem 2rem clamp(1.5rem, 5vw, 4.5rem);
   overflow-y: auto;
   background: linear-gradient(90deg, rgb(14 18 40 / 0.92), var(--glass) 72%, transparent);
@@ -49,6 +49,7 @@ button.primary:hover { background: #ffe08c; }
 }
 
 .story > * { flex: none; margin: 0; }
+.story > :last-child { margin-top: 0.5rem; }
 .story h1 { font-size: clamp(2.2rem, min(6vw, 9vh), 4.4rem); line-height: 1; text-wrap: balance; }
 .lead { font: italic 1.35rem / 1.35 var(--font-heading); }
 .eyebrow { color: var(--gold); font-size: 0.8rem; letter-spacing: 0.16em; text-transform: uppercase; }
@@ -122,6 +123,45 @@ dialog { background: #1a2040; color: var(--cream); }
 @media (orientation: portrait) {
   .hud { grid-template: "night tools" auto ". ." 1fr "coach coach" auto "fox fox" 5rem / 1fr auto; padding: 0.6rem; }
   .coach { place-self: end center; font-size: 1rem; text-align: center; }
+}
+
+/* Controls for fingers. */
+
+.hud > * { position: relative; }
+.hud > .pad { position: absolute; inset: 0; pointer-events: auto; touch-action: none; }
+.stick, .knob { position: absolute; border-radius: 50%; translate: -50% -50%; pointer-events: none; }
+.stick { width: 110px; height: 110px; border: 2px solid #fff5; }
+.knob { width: 46px; height: 46px; background: #fff6; }
+.thumb-buttons, .for-touch { display: none; }
+.thumb-buttons button { width: 4rem; height: 4rem; padding: 0; border-radius: 50%; pointer-events: auto; touch-action: none; }
+.thumb-buttons .wing { width: 5.6rem; height: 5.6rem; border: 2px solid var(--gold); }
+.thumb-buttons [aria-pressed=true] { background: var(--gold); color: #2a1c08; }
+
+@media (pointer: coarse) {
+  .for-keys { display: none; }
+  .for-touch { display: block; }
+}
+
+@media (any-pointer: coarse) {
+  .thumb-buttons { grid-area: 2 / 1 / 3 / -1; place-self: end; display: flex; gap: 0.7rem; align-items: end; }
+}
+
+@media (any-pointer: coarse) and (orientation: portrait) {
+  .hud { grid-template: "night tools" auto "coach coach" auto ". ." 1fr "fox fox" auto / 1fr auto; gap: 0.3rem; }
+  .thumb-buttons { grid-area: fox; }
+  .coach { padding: 0.3rem 0.6rem; font-size: 0.9rem; }
+  .fox-panel { grid-template-columns: 2.6rem 1fr; align-self: end; width: calc(100% - 10.8rem); padding-right: 0.5rem; }
+  .fox-panel .who { display: none; }
+}
+
+@media (max-height: 500px) and (orientation: landscape) {
+  .hud { grid-template: "night coach tools" auto ". . ." 1fr "fox fox ." auto / auto 1fr auto; padding: 0.5rem; }
+  .coach { place-self: start center; font-size: 0.95rem; }
+  .fox-panel { width: 24rem; scale: 0.8; transform-origin: bottom left; }
+  .thumb-buttons { grid-row: 2 / 4; }
+  .story { gap: 0.5rem; padding-block: 0.75rem; padding-right: 6rem; font-size: 0.85rem; }
+  .lead { font-size: 1.05rem; }
+  .keys { gap: 0.2rem 0.7rem; font-size: 0.8rem; }
 }
 
 /* The dawn's report. */

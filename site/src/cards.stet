@@ -87,11 +87,14 @@ pub view Paused() {
 
 view Keys() {
   <dl class="keys">
-    <dt><kbd>"Arrows"</kbd>" or "<kbd>"WASD"</kbd></dt>
+    <dt class="for-keys"><kbd>"Arrows"</kbd>" or "<kbd>"WASD"</kbd></dt>
+    <dt class="for-touch">"Slide a thumb"</dt>
     <dd>"Run. Too far ahead, and he loses interest."</dd>
-    <dt>"Hold "<kbd>"Space"</kbd>" or "<kbd>"Z"</kbd></dt>
+    <dt class="for-keys">"Hold "<kbd>"Space"</kbd>" or "<kbd>"Z"</kbd></dt>
+    <dt class="for-touch">"Hold "<kbd>"Drag wing"</kbd></dt>
     <dd>"Drag a wing. It's slow, and it tempts him."</dd>
-    <dt><kbd>"F"</kbd>" or "<kbd>"X"</kbd></dt>
+    <dt class="for-keys"><kbd>"F"</kbd>" or "<kbd>"X"</kbd></dt>
+    <dt class="for-touch">"Tap "<kbd>"Fly"</kbd></dt>
     <dd>"Fly clear. He'll doubt you for it."</dd>
   </dl>
 }

@@ -16,6 +16,13 @@ table control_of(code: Str) -> Control? {
   else                   => none
 }
 
+// `push` is how far the finger is from the stick's center, in pixels.
+pub data Stick { finger: Int, center: Point, push: Point = Point {} }
+
+const stick_travel = 44.0
+
+pub var stick: Stick? = none
+pub var is_wing_button_down = false
 var held_keys = Set<Text>()
 var wants_to_fly = false
 
@@ -33,17 +40,39 @@ pub fn release(event: KeyEvent) {
   @held_keys.swap_remove(event.code)
 }
 
+pub fn grab_stick(event: PointerEvent) {
+  if event.button == 0 { @stick = Stick { finger: event.id, center: Point(event.x, event.y) } }
+}
+
+// The center trails after a finger that goes too far, so that turning back takes only a short move.
+pub fn move_stick(event: PointerEvent) {
+  if @stick is some(held) and held.finger == event.id {
+    tip = Point(event.x, event.y)
+    push = (tip - held.center).limited_to(stick_travel)
+    @stick = Stick { finger: event.id, center: tip - push, push }
+  }
+}
+
+pub fn drop_stick(event: PointerEvent) {
+  if @stick?.finger == event.id { @stick = none }
+}
+
+pub fn set_wing_button(is_down: Bool) { @is_wing_button_down = is_down }
+
 pub fn fly() { @wants_to_fly = true }
 
 pub fn release_all() {
   @held_keys = Set<Text>()
+  @stick = none
+  @is_wing_button_down = false
   @wants_to_fly = false
 }
 
 // One press asks for one flight, so this uses it up.
 pub fn take_wish() -> Wish {
-  heading = Point(axis(:left, :right), axis(:up, :down))
-  wish = Wish { heading, drags_wing: is_held(:drag_wing), flies: @wants_to_fly }
+  heading = Point(axis(:left, :right), axis(:up, :down)) + (@stick?.push else Point {}) / stick_travel
+  drags_wing = is_held(:drag_wing) or @is_wing_button_down
+  wish = Wish { heading, drags_wing, flies: @wants_to_fly }
   @wants_to_fly = false
   wish
 }

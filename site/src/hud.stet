@@ -6,9 +6,11 @@ import ./look { sign_of }
 import ./portrait { Eggs, FoxFace }
 import ./rules/fox { Fox }
 import ./rules/season { night_count }
+import ./touch { TouchControls }
 
 pub view Hud() {
   <div class="hud">
+    <TouchControls/>
     <header class="glass">
       <strong>"Night {game.night_number} of {night_count}"</strong>
       <Eggs count={game.tonight.eggs}/>
@@ -28,7 +30,7 @@ view FoxPanel(hunter: Fox) {
 
   <section class="fox-panel glass" aria-label="The fox">
     <FoxFace name={hunter.name} ears={@ears}/>
-    <div>
+    <div class="who">
       <small>"Fox {game.tonight.finished.size + 1} of {game.plan.arrivals.size}"</small>
       <h2>{hunter.name.title}</h2>
       <p style.color={@ears.color}>"Ears on {@ears.subject}"</p>

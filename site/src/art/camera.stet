@@ -26,14 +26,14 @@ pub fn Camera.to_screen(self, place: Point) -> Point { (place - @corner) * @zoom
 pub fn Camera.edge_toward(self, place: Point) -> Point? {
   seen = @to_screen(place)
   if 0.0 <= seen.x <= @screen.x and 0.0 <= seen.y <= @screen.y { return none }
-  Point(seen.x.clamp(34.0, @screen.x - 34.0), seen.y.clamp(90.0, @screen.y - 130.0))
+  Point(seen.x.clamp(34.0, @screen.x - 34.0), seen.y.clamp(110.0, @screen.y - 130.0))
 }
 
 test "a pointer lies at the edge that's nearest to what's out of view" {
   camera = Camera { corner: Point(500.0, 300.0), zoom: 1.0, screen: Point(1000.0, 600.0) }
   expect camera.edge_toward(Point(1400.0, 800.0)) is none
   expect camera.edge_toward(Point(1928.0, 800.0)) == Point(966.0, 470.0)
-  expect camera.edge_toward(Point(1000.0, 180.0)) == Point(500.0, 90.0)
+  expect camera.edge_toward(Point(1000.0, 180.0)) == Point(500.0, 110.0)
 }
 
 test "the beach fills any window, and the focus is in it" {

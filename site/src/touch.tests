@@ -1,0 +1,56 @@
+import test_tabs { BrowserTab, css, open_blank_tab, wait }
+
+with test_tabs
+
+fn start_on_phone(width: Int, height: Int) -> BrowserTab {
+  tab = open_blank_tab()
+  tab.add_touch_screen()
+  tab.resize(width, height)
+  tab.visit("/")
+  tab.set_frame_rate(4)
+  tab.tap("Begin the first night")
+  tab
+}
+
+test "one thumb runs her up to the fox, and the other draws him on" {
+  set_time_limit(120s)
+  tab = start_on_phone(390, 800)
+  tab.finger_down(css(".pad"), 100.0, 500.0)
+  tab.finger_move(css(".pad"), 100.0, 400.0)
+  wait(2s)
+  tab.finger_down("Drag wing", 30.0, 30.0, finger: 2)
+  tab.finger_up()
+  wait(1s)
+  expect tab.is_visible("Ears on you") and tab.count(css(".stick")) == 0
+  tab.finger_move(css(".pad"), 50.0, 300.0, finger: 2)
+  tab.finger_up(finger: 2)
+  wait(500ms)
+  expect tab.name_of(css("canvas")).ends_with("looking well")
+}
+
+test "a touch that's interrupted lets go of everything" {
+  set_time_limit(120s)
+  tab = start_on_phone(390, 800)
+  tab.finger_down(css(".pad"), 100.0, 500.0)
+  tab.finger_down("Drag wing", 30.0, 30.0, finger: 2)
+  wait(500ms)
+  expect tab.count(css(".stick")) == 1 and tab.name_of(css("canvas")).ends_with("dragging a wing")
+  tab.cancel_touch()
+  wait(500ms)
+  expect tab.count(css(".stick")) == 0 and tab.name_of(css("canvas")).ends_with("looking well")
+  tab.tap("Fly")
+  wait(500ms)
+  expect tab.name_of(css("canvas")).ends_with("in flight")
+}
+
+test "on a phone held either way, the panels fit and none covers another" {
+  set_time_limit(120s)
+  (width, height) = each((360, 640), (667, 375))
+  tab = start_on_phone(width, height)
+  wait(3s)
+  boxes = tab.bounding_boxes(css(".hud .glass"))
+  for i, box in boxes {
+    expect box.x >= 0.0 and box.x + box.width <= F64(width) and box.y + box.height <= F64(height)
+    expect not boxes[..i].any(other => other.overlaps(box))
+  }
+}
