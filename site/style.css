@@ -150,8 +150,10 @@ dialog { background: #1a2040; color: var(--cream); }
   .hud { grid-template: "night tools" auto "coach coach" auto ". ." 1fr "fox fox" auto / 1fr auto; gap: 0.3rem; }
   .thumb-buttons { grid-area: fox; }
   .coach { padding: 0.3rem 0.6rem; font-size: 0.9rem; }
-  .fox-panel { grid-template-columns: 2.6rem 1fr; align-self: end; width: calc(100% - 10.8rem); padding-right: 0.5rem; }
-  .fox-panel .who { display: none; }
+  .fox-panel { grid-template-columns: 2.6rem 1fr; row-gap: 0; align-self: end; width: calc(100% - 10.8rem); padding-right: 0.5rem; }
+  .fox-panel .face { grid-row: span 2; }
+  .fox-panel :is(small, h2) { display: none; }
+  .meters { row-gap: 0; }
 }
 
 @media (max-height: 500px) and (orientation: landscape) {
