@@ -5,13 +5,15 @@ import ./controls
 import ./dawn/report { Dawn }
 import ./game
 import ./hud { Hud }
+import ./sound
 import ./stage { Stage }
 
-type Shortcut = pause
+type Shortcut = pause | mute
 
 const commands: List<Command<Shortcut>> = [
   Command { id: :pause, label: "Pause", keys: "p" },
   Command { id: :pause, label: "Pause", keys: "escape" },
+  Command { id: :mute, label: "Turn the sound on or off", keys: "m" },
 ]
 
 var listener = shortcuts.Listener()
@@ -20,6 +22,7 @@ fn hear_key(event: KeyEvent) {
   if game.phase == :playing { controls.press(event) }
   match @listener.press(event, commands) else return {
     :pause => game.pause()
+    :mute => sound.toggle()
   }
 }
 

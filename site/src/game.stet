@@ -1,6 +1,8 @@
 // The state of the game, and the ways that it moves on.
 import storage
 import ./controls
+import ./cues
+import ./sound
 import ./rules/plans
 import ./rules/season { Season, night_count }
 import ./rules/ticks { tick }
@@ -22,6 +24,7 @@ pub live plan = plans.nights[@night_number - 1]
 pub fn play() {
   if @phase is not :dusk | :paused { return }
   controls.release_all()
+  sound.wake()
   @phase = :playing
 }
 
@@ -62,13 +65,19 @@ task run_night {
     unspent += min((now - last_frame) / 1000.0, longest_frame)
     last_frame = now
     while unspent >= tick {
-      @tonight.step(controls.take_wish())
+      take_a_tick()
       unspent -= tick
     }
   }
 
   @saved.set(@progress.after(@tonight))
   @phase = :dawn
+}
+
+fn take_a_tick() {
+  before = cues.audible(@tonight)
+  @tonight.step(controls.take_wish())
+  for cue in cues.between(before, cues.audible(@tonight)) { sound.play(cue) }
 }
 
 task pause_when_away {

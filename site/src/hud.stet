@@ -6,6 +6,7 @@ import ./look { sign_of }
 import ./portrait { Eggs, FoxFace }
 import ./rules/fox { Fox }
 import ./rules/season { night_count }
+import ./sound
 import ./touch { TouchControls }
 
 pub view Hud() {
@@ -16,6 +17,13 @@ pub view Hud() {
       <Eggs count={game.tonight.eggs}/>
     </header>
     <div class="tools">
+      <button
+        class="icon glass"
+        aria-label={if sound.is_muted { "Turn the sound on" } else { "Turn the sound off" }}
+        on.click={sound.toggle()}
+      >
+        <Icon name={if sound.is_muted { icons.volume_x } else { icons.volume_2 }}/>
+      </button>
       <button class="icon glass" aria-label="Pause" on.click={game.pause()}>
         <Icon name={icons.pause}/>
       </button>
@@ -30,7 +38,7 @@ view FoxPanel(hunter: Fox) {
 
   <section class="fox-panel glass" aria-label="The fox">
     <FoxFace name={hunter.name} ears={@ears}/>
-    <div class="who">
+    <div>
       <small>"Fox {game.tonight.finished.size + 1} of {game.plan.arrivals.size}"</small>
       <h2>{hunter.name.title}</h2>
       <p style.color={@ears.color}>"Ears on {@ears.subject}"</p>

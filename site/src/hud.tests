@@ -41,3 +41,13 @@ test "Space drags her wing even while the Pause button has the focus" {
   tab.click("Pause")
   expect tab.is_visible("Carry on")
 }
+
+test "the sound stays off after a reload" {
+  set_time_limit(120s)
+  tab = start_game()
+  tab.press("m")
+  tab.reload()
+  tab.click("Begin the first night")
+  tab.click("Turn the sound on")
+  expect tab.is_visible("Turn the sound off")
+}
