@@ -41,7 +41,9 @@ pub fn release(event: KeyEvent) {
 }
 
 pub fn grab_stick(event: PointerEvent) {
-  if event.button == 0 { @stick = Stick { finger: event.id, center: Point(event.x, event.y) } }
+  if event.button == 0 {
+    @stick = Stick { finger: event.id, center: Point(event.x, event.y) }
+  }
 }
 
 // The center trails after a finger that goes too far, so that turning back takes only a short move.
@@ -70,7 +72,8 @@ pub fn release_all() {
 
 // One press asks for one flight, so this uses it up.
 pub fn take_wish() -> Wish {
-  heading = Point(axis(:left, :right), axis(:up, :down)) + (@stick?.push else Point {}) / stick_travel
+  heading =
+    Point(axis(:left, :right), axis(:up, :down)) + (@stick?.push else Point {}) / stick_travel
   drags_wing = is_held(:drag_wing) or @is_wing_button_down
   wish = Wish { heading, drags_wing, flies: @wants_to_fly }
   @wants_to_fly = false

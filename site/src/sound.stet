@@ -24,7 +24,12 @@ fn phrase_for(cue: Cue) -> Phrase {
     :wingbeats => Phrase { pitches: [260.0, 290.0, 320.0, 300.0, 270.0], seconds: 0.1, glide: 0.4 }
     :hooked => Phrase { pitches: [587.0, 880.0], seconds: 0.18 }
     :scented => Phrase { pitches: [233.0, 220.0, 233.0, 220.0], seconds: 0.24, volume: 0.18 }
-    :growl => Phrase { pitches: [110.0, 125.0, 140.0, 165.0], seconds: 0.16, glide: 1.3, volume: 0.25 }
+    :growl => Phrase {
+      pitches: [110.0, 125.0, 140.0, 165.0],
+      seconds: 0.16,
+      glide: 1.3,
+      volume: 0.25,
+    }
     :egg_lost => Phrase { pitches: [440.0, 349.0, 294.0], seconds: 0.6, glide: 0.97 }
     :fish_taken => Phrase { pitches: [587.0, 740.0, 880.0, 1175.0], seconds: 0.3 }
   }

@@ -41,6 +41,9 @@ pub fn on_shingle(place: Point) -> Point {
   Point(place.x.clamp(side_margin, width - side_margin), place.y.clamp(dune_line, shore_line))
 }
 
+// A fox can go into the dunes too.
+pub fn on_land(place: Point) -> Point { Point(on_shingle(place).x, min(place.y, shore_line)) }
+
 expect not is_view_clear(Point(230.0, 450.0), Point(430.0, 450.0))
 expect is_view_clear(Point(230.0, 510.0), Point(430.0, 510.0))
 expect clear_of_boulders(Point(330.0, 450.0), 10.0) == Point(394.0, 450.0)

@@ -46,7 +46,8 @@ pub fn Fox.step(edit self, sensed: Senses) {
   @mind.think(@place, sensed, @haul is not none)
   @gait = @next_gait(sensed)
   @steer()
-  @place = beach.clear_of_boulders(@place + Point.at_angle(@facing) * (@speed * tick), girth)
+  stride = Point.at_angle(@facing) * (@speed * tick)
+  @place = beach.on_land(beach.clear_of_boulders(@place + stride, girth))
 }
 
 pub fn Fox.snaps_at(self, bird: Point) -> Bool {

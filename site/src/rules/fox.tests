@@ -53,3 +53,11 @@ test "his ears point at her while his feet still keep to the old line" {
   for _ in 0..second { fox.step(sensed) }
   expect fox.place.x > 1040.0
 }
+
+test "a pounce at the water's edge doesn't carry him out to sea" {
+  var fox = Fox(:flint, Point(1000.0, 800.0), [Point(1000.0, 900.0)], Memory {})
+  for _ in 0..4 * second {
+    fox.step(Senses { bird: Sighting { place: Point(1000.0, 940.0), pose: :limping } })
+    expect fox.place.y <= 940.0
+  }
+}

@@ -1,4 +1,5 @@
 // A night on the beach, in which the foxes come one after another.
+import ./attention { is_fair_warning }
 import ./fox { Fox, Name }
 import ./mind { Memory }
 import ./plans { Arrival, Plan, nest }
@@ -54,6 +55,17 @@ pub fn Night.step(edit self, wish: Wish) {
       and @visit is some(raid)
       and raid.took_egg()
       and raid.fox.place.distance_to(nest) < 38.0)
+  claim if old @visit is some(before) and @visit is some(after) {
+    is_fair_warning(before.fox.mind.attention, after.fox.mind.attention)
+  }
+
+  // Every flight teaches the fox on the beach, even one that she didn't choose.
+  claim if old @visit is some(before)
+      and @visit is some(after)
+      and @bird.pose.is_airborne()
+      and not old @bird.pose.is_airborne() {
+    after.fox.mind.doubts.percent >= min(100, before.fox.mind.doubts.percent + 15)
+  }
 
   @move_bird(wish)
   if @bird.pose == :taking_off {

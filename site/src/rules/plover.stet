@@ -32,6 +32,9 @@ pub data Plover {
 }
 
 pub fn Plover.step(edit self, wish: Wish) {
+  // Foxes count flights by their takeoffs, so each has to have just one.
+  claim (@pose == :taking_off) == (@pose.is_airborne() and not old @pose.is_airborne())
+
   if @pose.is_airborne() {
     @fly(wish.heading)
   } else if wish.flies and @rest_left == 0 {
