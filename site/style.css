@@ -14,7 +14,14 @@
 html, body { height: 100%; overflow: hidden; background: #141a30; }
 main { position: fixed; inset: 0; color: var(--cream); background: none; }
 canvas { position: absolute; inset: 0; width: 100%; height: 100%; }
-.vignette { position: absolute; inset: 0; background: radial-gradient(transparent 55%, rgb(10 12 34 / 0.45)); pointer-events: none; }
+
+.vignette {
+  position: absolute;
+  inset: 0;
+  background: radial-gradient(transparent 55%, rgb(10 12 34 / 0.3));
+  pointer-events: none;
+}
+
 h1, h2, h3 { font-family: var(--font-heading); font-weight: 500; }
 
 button.primary {
@@ -52,7 +59,13 @@ button.primary:hover { background: #ffe08c; }
 .story > :last-child { margin-top: 0.5rem; }
 .story h1 { font-size: clamp(2.2rem, min(6vw, 9vh), 4.4rem); line-height: 1; text-wrap: balance; }
 .lead { font: italic 1.35rem / 1.35 var(--font-heading); }
-.eyebrow { color: var(--gold); font-size: 0.8rem; letter-spacing: 0.16em; text-transform: uppercase; }
+
+.eyebrow {
+  color: var(--gold);
+  font-size: 0.8rem;
+  letter-spacing: 0.16em;
+  text-transform: uppercase;
+}
 
 .cast { display: grid; gap: 0.6rem; padding: 0; list-style: none; }
 .cast li { margin: 0; padding-left: 0.75rem; border-left: 4px solid; }
@@ -64,6 +77,10 @@ button.primary:hover { background: #ffe08c; }
 .keys kbd { border: 1px solid #fff4; background: #fff2; color: var(--cream); }
 
 dialog { background: #1a2040; color: var(--cream); }
+
+.paused { width: min(34rem, 94vw); }
+.paused h2 { font-size: 2rem; }
+.paused .keys { grid-template-columns: 7.2rem 1fr; margin-block: 1.25rem; }
 
 @keyframes appear { from { opacity: 0; } }
 
@@ -96,19 +113,58 @@ dialog { background: #1a2040; color: var(--cream); }
   -webkit-user-select: none;
 }
 
-.glass { border: 1px solid #ffffff1c; border-radius: 14px; background: var(--glass); color: var(--cream); }
-.hud header { grid-area: night; justify-self: start; display: flex; gap: 0.9rem; align-items: center; padding: 0.5rem 0.9rem; }
+.glass {
+  border: 1px solid #ffffff1c;
+  border-radius: 14px;
+  background: var(--glass);
+  color: var(--cream);
+}
+
+.hud header {
+  grid-area: night;
+  justify-self: start;
+  display: flex;
+  gap: 0.9rem;
+  align-items: center;
+  padding: 0.5rem 0.9rem;
+}
+
 .tools { grid-area: tools; display: flex; gap: 0.4rem; pointer-events: auto; }
 .tools button { width: 2.6rem; height: 2.6rem; }
-.coach { grid-area: coach; place-self: end start; margin: 0; padding: 0.6rem 1.1rem; font: italic 1.25rem / 1.25 var(--font-heading); }
+
+.coach {
+  grid-area: coach;
+  place-self: end start;
+  margin: 0;
+  padding: 0.6rem 1.1rem;
+  font: italic 1.25rem / 1.25 var(--font-heading);
+}
 
 .eggs { width: 4.8rem; fill: #f0e2c4; stroke: #8a7458; }
 .eggs .lost { fill: none; stroke-dasharray: 2 2; }
 
-.fox-panel { grid-area: fox; display: grid; grid-template-columns: 4.6rem 7.2rem 1fr; gap: 0.5rem; align-items: center; padding: 0.4rem 0.9rem 0.4rem 0.5rem; animation: appear 0.3s; }
+.fox-panel {
+  grid-area: fox;
+  display: grid;
+  grid-template-columns: 4.6rem 7.2rem 1fr;
+  gap: 0.5rem;
+  align-items: center;
+  padding: 0.4rem 0.9rem 0.4rem 0.5rem;
+  animation: appear 0.3s;
+}
+
 .fox-panel h2 { margin: 0; font-size: 1.35rem; line-height: 1.1; }
 .fox-panel p { margin: 0; font-size: 0.8rem; white-space: nowrap; }
-.meters { display: grid; grid-template-columns: auto 1fr; gap: 0.2rem 0.5rem; align-items: center; font-size: 0.72rem; white-space: nowrap; }
+
+.meters {
+  display: grid;
+  grid-template-columns: auto 1fr;
+  gap: 0.2rem 0.5rem;
+  align-items: center;
+  font-size: 0.72rem;
+  white-space: nowrap;
+}
+
 .meter { height: 0.5rem; overflow: hidden; border-radius: 1rem; background: #fff2; }
 .meter div { height: 100%; }
 
@@ -121,7 +177,11 @@ dialog { background: #1a2040; color: var(--cream); }
 .ears-home .ear { transform: rotate(-35deg) scale(0.9, 0.6); }
 
 @media (orientation: portrait) {
-  .hud { grid-template: "night tools" auto ". ." 1fr "coach coach" auto "fox fox" 5rem / 1fr auto; padding: 0.6rem; }
+  .hud {
+    grid-template: "night tools" auto ". ." 1fr "coach coach" auto "fox fox" 5rem / 1fr auto;
+    padding: 0.6rem;
+  }
+
   .coach { place-self: end center; font-size: 1rem; text-align: center; }
 }
 
@@ -129,11 +189,27 @@ dialog { background: #1a2040; color: var(--cream); }
 
 .hud > * { position: relative; }
 .hud > .pad { position: absolute; inset: 0; pointer-events: auto; touch-action: none; }
-.stick, .knob { position: absolute; border-radius: 50%; translate: -50% -50%; pointer-events: none; }
+
+.stick, .knob {
+  position: absolute;
+  border-radius: 50%;
+  translate: -50% -50%;
+  pointer-events: none;
+}
+
 .stick { width: 110px; height: 110px; border: 2px solid #fff5; }
 .knob { width: 46px; height: 46px; background: #fff6; }
 .thumb-buttons, .for-touch { display: none; }
-.thumb-buttons button { width: 4rem; height: 4rem; padding: 0; border-radius: 50%; pointer-events: auto; touch-action: none; }
+
+.thumb-buttons button {
+  width: 4rem;
+  height: 4rem;
+  padding: 0;
+  border-radius: 50%;
+  pointer-events: auto;
+  touch-action: none;
+}
+
 .thumb-buttons .wing { width: 5.6rem; height: 5.6rem; border: 2px solid var(--gold); }
 .thumb-buttons [aria-pressed=true] { background: var(--gold); color: #2a1c08; }
 
@@ -143,21 +219,43 @@ dialog { background: #1a2040; color: var(--cream); }
 }
 
 @media (any-pointer: coarse) {
-  .thumb-buttons { grid-area: 2 / 1 / 3 / -1; place-self: end; display: flex; gap: 0.7rem; align-items: end; }
+  .thumb-buttons {
+    grid-area: 2 / 1 / 3 / -1;
+    place-self: end;
+    display: flex;
+    gap: 0.7rem;
+    align-items: end;
+  }
 }
 
 @media (any-pointer: coarse) and (orientation: portrait) {
-  .hud { grid-template: "night tools" auto "coach coach" auto ". ." 1fr "fox fox" auto / 1fr auto; gap: 0.3rem; }
+  .hud {
+    grid-template: "night tools" auto "coach coach" auto ". ." 1fr "fox fox" auto / 1fr auto;
+    gap: 0.3rem;
+  }
+
   .thumb-buttons { grid-area: fox; }
   .coach { padding: 0.3rem 0.6rem; font-size: 0.9rem; }
-  .fox-panel { grid-template-columns: 2.6rem 1fr; row-gap: 0; align-self: end; width: calc(100% - 10.8rem); padding-right: 0.5rem; }
+
+  .fox-panel {
+    grid-template-columns: 2.6rem 1fr;
+    row-gap: 0;
+    align-self: end;
+    width: calc(100% - 10.8rem);
+    padding-right: 0.5rem;
+  }
+
   .fox-panel .face { grid-row: span 2; }
   .fox-panel :is(small, h2) { display: none; }
   .meters { row-gap: 0; }
 }
 
 @media (max-height: 500px) and (orientation: landscape) {
-  .hud { grid-template: "night coach tools" auto ". . ." 1fr "fox fox ." auto / auto 1fr auto; padding: 0.5rem; }
+  .hud {
+    grid-template: "night coach tools" auto ". . ." 1fr "fox fox ." auto / auto 1fr auto;
+    padding: 0.5rem;
+  }
+
   .coach { place-self: start center; font-size: 0.95rem; }
   .fox-panel { width: 24rem; scale: 0.8; transform-origin: bottom left; }
   .thumb-buttons { grid-row: 2 / 4; }
@@ -187,15 +285,45 @@ dialog { background: #1a2040; color: var(--cream); }
   animation: appear 0.8s;
 }
 
-.dawn > header { grid-area: header; display: flex; flex-wrap: wrap; gap: 0.2rem 1.2rem; align-items: center; }
+.dawn > header {
+  grid-area: header;
+  display: flex;
+  flex-wrap: wrap;
+  gap: 0.2rem 1.2rem;
+  align-items: center;
+}
+
 .dawn h1 { margin: 0; font-size: 2.8rem; line-height: 1; }
 .dawn p, .dawn figure { margin: 0; }
 .dawn > button { grid-area: onward; align-self: center; }
 .dawn [role=tablist] { grid-area: tabs; }
-.dawn [role=tabpanel] { grid-area: panel; display: grid; grid-template-columns: minmax(0, 1fr) 18.5rem; gap: 1.25rem; align-items: start; margin: 0; padding: 0; overflow-y: auto; }
-.dawn figure { position: sticky; top: 0; display: grid; gap: 0.6rem; }
+
+.dawn [role=tabpanel] {
+  grid-area: panel;
+  display: grid;
+  grid-template-columns: minmax(0, 1fr) 18.5rem;
+  gap: 1.25rem;
+  align-items: start;
+  margin: 0;
+  padding: 0;
+  overflow-y: auto;
+}
+
+.dawn figure {
+  position: sticky;
+  top: 0;
+  display: grid;
+  gap: 0.6rem;
+  justify-self: center;
+  width: min(100%, max(22rem, 188vh - 30rem));
+}
 
 .dawn .zoomable-buttons { top: 0.25rem; bottom: auto; }
+
+/* Fingers can pinch, and the buttons would hide much of a small map. */
+@media (pointer: coarse) {
+  .dawn .zoomable-buttons { display: none; }
+}
 
 .replay { display: grid; grid-template-columns: 6.5rem 1fr; gap: 0.75rem; align-items: center; }
 .replay input { width: 100%; }
@@ -204,8 +332,22 @@ dialog { background: #1a2040; color: var(--cream); }
 .stories h2 { display: flex; gap: 0.4rem; align-items: end; margin: 0 0 0.2rem; font-size: 1.4rem; }
 .stories .face { width: 2.4rem; }
 .stories ol { display: grid; gap: 0.25rem; margin: 0.4rem 0 0; padding: 0; }
-.stories li { display: grid; grid-template-columns: 1.4rem 1fr auto; gap: 0.45rem; align-items: center; margin: 0; }
-.stories b { border-radius: 50%; color: #1d130c; font-size: 0.75rem; line-height: 1.4rem; text-align: center; }
+
+.stories li {
+  display: grid;
+  grid-template-columns: 1.4rem 1fr auto;
+  gap: 0.45rem;
+  align-items: center;
+  margin: 0;
+}
+
+.stories b {
+  border-radius: 50%;
+  color: #1d130c;
+  font-size: 0.75rem;
+  line-height: 1.4rem;
+  text-align: center;
+}
 
 .map { display: block; width: 100%; text-anchor: middle; }
 .map .paper { fill: #f3e8cc; }
@@ -231,12 +373,31 @@ dialog { background: #1a2040; color: var(--cream); }
 .pose-sound { stroke: #24506e90; stroke-width: 4; stroke-dasharray: 0 10; }
 .pose-flying { stroke: #2f8fd6; stroke-width: 4; stroke-dasharray: 16 12; }
 
-.legend { display: flex; flex-wrap: wrap; gap: 0.2rem 0.8rem; margin: 0; padding: 0; font-size: 0.75rem; }
+.legend {
+  display: flex;
+  flex-wrap: wrap;
+  gap: 0.2rem 0.8rem;
+  margin: 0;
+  padding: 0;
+  font-size: 0.75rem;
+}
+
 .legend li { display: flex; gap: 0.25rem; align-items: center; margin: 0; }
 .legend svg { width: 1.6rem; }
 
+@media (max-height: 500px) {
+  .dawn { row-gap: 0.3rem; padding: 0.5rem 1rem; }
+  .dawn h1 { font-size: 1.8rem; }
+  .dawn > button.primary { padding-block: 0.3rem; }
+}
+
 @media (orientation: portrait) {
-  .dawn { grid-template: "header" auto "tabs" auto "panel" minmax(0, 1fr) "onward" auto / minmax(0, 1fr); height: 96%; padding: 1rem 0.75rem; }
+  .dawn {
+    grid-template: "header" auto "tabs" auto "panel" minmax(0, 1fr) "onward" auto / minmax(0, 1fr);
+    height: 96%;
+    padding: 1rem 0.75rem;
+  }
+
   .dawn [role=tabpanel] { grid-template-columns: minmax(0, 1fr); align-content: start; }
   .dawn figure { position: static; }
 }

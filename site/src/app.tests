@@ -63,6 +63,33 @@ test "a pause holds the night, and a key that's let go meanwhile doesn't stick" 
   expect not tab.is_visible("Dawn")
 }
 
+test "P pauses and carries on, and the keys work again afterward" {
+  set_time_limit(120s)
+  tab = start_game()
+  tab.press("p")
+  expect tab.is_visible("Carry on")
+  tab.press("p")
+  tab.key_down("space")
+  wait(500ms)
+  expect not tab.is_visible("Carry on") and tab.name_of(css("canvas")).ends_with("dragging a wing")
+}
+
+test "Space that's still held at dawn doesn't skip the map" {
+  set_time_limit(120s)
+  tab = start_game()
+  tab.key_down("down")
+  tab.key_down("space")
+  wait_for_dawn(tab)
+  tab.key_repeat("space")
+  tab.key_up("space")
+  expect tab.is_visible("Dawn")
+}
+
+test "no run of clicks breaks the page" {
+  set_time_limit(120s)
+  start_game().run_random_steps(40)
+}
+
 test "the game pauses when the player goes to another tab" {
   set_time_limit(120s)
   tab = start_game()
@@ -77,8 +104,8 @@ test "an unguarded nest is emptied in three nights, and then she can lay again" 
   wait_for_dawn(tab)
   tab.click("Go on")
   expect tab.texts(css(".cast li")) == [
-    "Sorrel is quick on his feet. He has never seen your act.",
-    "Bracken is young and hopeful. He has never seen your act. He knows where the nest is.",
+    "Sorrel is quick on his feet. He knows no tricks.",
+    "Bracken is young and hopeful. He knows no tricks. He knows where the nest is.",
   ]
 
   for number in [2, 3] {

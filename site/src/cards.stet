@@ -1,7 +1,7 @@
 // The words that stand over the beach while no night is being played.
 import widgets/dialog
 import ./game
-import ./look { coat }
+import ./look { Sign, coat, doubt_color }
 import ./rules/season { clutch, night_count }
 
 pub view Title() {
@@ -28,7 +28,7 @@ pub view Dusk() {
         <li style.border-color={coat(name)}>
           <strong>{name.title}</strong>" is {name.nature}. "
           if tricks == 0 {
-            "He has never seen your act."
+            "He knows no tricks."
           } else {
             "He remembers {tricks.with_noun("trick", "tricks")}."
           }
@@ -36,6 +36,11 @@ pub view Dusk() {
         </li>
       }
     </ul>
+    if game.tonight.watchers.any(watcher => not watcher.memory.tricks.is_empty()) {
+      <p style.color={doubt_color}>
+        "A blue feather marks each trick that a fox remembers. Limp there again, and he'll doubt you."
+      </p>
+    }
     <div class="row">
       <button class="primary" autofocus on.click={game.play()}>
         "Begin night {game.night_number}"
@@ -78,11 +83,32 @@ pub view Ending() {
 }
 
 pub view Paused() {
-  <dialog.Dialog aria-label="Paused" on.close={game.play()}>
+  <dialog.Dialog
+    class="paused"
+    aria-label="Paused"
+    on.close={game.play()}
+    on.keydown={if event.key is "p" | "P" and not event.repeat { game.play() }}
+  >
     <h2>"Paused"</h2>
     <Keys/>
+    <Signs/>
     <button class="primary" autofocus on.click={game.play()}>"Carry on"</button>
   </dialog.Dialog>
+}
+
+view Signs() {
+  <dl class="keys">
+    <dt>"His ears"</dt>
+    <dd>"They turn and change color a moment before he turns."</dd>
+    <dt style.color={Sign.bird.color}>"Gold ring"</dt>
+    <dd>"Limp inside it, the closer the better. Doubt shrinks it."</dd>
+    <dt style.color="#ff7a66">"Red ring"</dt>
+    <dd>"Any nearer, and he pounces."</dd>
+    <dt style.color={Sign.nest.color}>"Pink haze"</dt>
+    <dd>"The smell of the eggs, on the wind."</dd>
+    <dt style.color={doubt_color}>"Blue feather"</dt>
+    <dd>"He remembers a trick here, so limp somewhere else."</dd>
+  </dl>
 }
 
 view Keys() {

@@ -11,8 +11,8 @@ pub const fox_outline = "M -9 1 L -9 -12 L -3 -6 H 3 L 9 -12 L 9 1 L 12 3 L 0 12
 // A plover's nest is a scrape lined with bits of shell, and her eggs lie with their points inward.
 pub fn draw_nest(pen: Pen, center: Point, eggs: Int) {
   glow(pen, center, 70.0, "255 225 190", 0.3)
-  dot(pen, center, 27.0, "#7d7066")
-  glow(pen, center, 28.0, "30 22 25", 0.8)
+  dot(pen, center, 27.0, "#6f6254")
+  glow(pen, center, 28.0, "30 22 25", 0.3)
   for i in 0..26 {
     angle = F64(i) * tau / 26.0
     shell = center + Point.at_angle(angle) * F64(26 + i * 7 % 5)

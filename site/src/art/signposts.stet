@@ -9,7 +9,11 @@ import ./camera { Camera }
 import ./props
 
 pub fn draw(pen: Pen, lens: Camera, tonight: Night) {
-  for fish in tonight.fish {
+  // Only the nearest fish each way gets a badge, or they would pile up in a corner.
+  here = tonight.bird.place
+  for is_left in [true, false] {
+    that_way = tonight.fish.filter(place => (place.x < here.x) == is_left)
+    fish = that_way.min_by(place => place.distance_to(here).to_int_clamped()) else continue
     point_to(pen, lens, fish, Sign.fish.color, 0.55, () => props.draw_fish(pen))
   }
 
@@ -25,6 +29,7 @@ fn next_threat(tonight: Night) -> (Name, Point)? {
     return (visit.fox.name, visit.fox.place)
   }
 
+  if tonight.eggs == 0 { return none }
   next = try tonight.watchers.first()
   (next.arrival.name, next.arrival.lookout)
 }

@@ -61,7 +61,7 @@ pub const nights: List<Plan> = [
   },
   Plan {
     title: "The eggs are peeping",
-    forecast: "They hatch at dawn. All four foxes are out, and they have seen your act before.",
+    forecast: "They hatch at dawn. All four foxes are out, and none has forgotten a trick.",
     wind: Point(-0.6, -0.8),
     fish: [Point(100.0, 890.0), Point(1620.0, 905.0), Point(1790.0, 900.0), Point(1930.0, 800.0)],
     arrivals: [
