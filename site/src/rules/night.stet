@@ -55,8 +55,11 @@ pub fn Night.step(edit self, wish: Wish) {
       and @visit is some(raid)
       and raid.took_egg()
       and raid.fox.place.distance_to(nest) < 38.0)
+
+  // His ears give fair warning, and his doubt never fades.
   claim if old @visit is some(before) and @visit is some(after) {
     is_fair_warning(before.fox.mind.attention, after.fox.mind.attention)
+      and after.fox.mind.doubts.percent >= before.fox.mind.doubts.percent
   }
 
   // Every flight teaches the fox on the beach, even one that she didn't choose.
