@@ -33,7 +33,7 @@ pub type Mind {
   pub readonly suspect_spots: List<Point>,
   // The ticks since he arrived.
   pub readonly time: Int = 0,
-  round: List<Point>,
+  pub readonly round: List<Point>,
   next_stop: Int = 0,
   has_been_lured: Bool = false,
   last_seen_bird: Point? = none,
@@ -44,10 +44,24 @@ pub type Mind {
 pub fn Mind.new(place: Point, round: [Point], memory: Memory) -> Mind {
   // He arrives in doubt just if he has seen a trick before.
   claim (result.doubts.percent > 0) == (memory.tricks.size > 0)
+  claim result.knows_only(memory)
 
   var first_doubts = Doubts()
   if memory.tricks.size > 0 { first_doubts.add(:old_tricks(memory.tricks.size), place, 0) }
   Mind { doubts: first_doubts, memory, suspect_spots: memory.tricks, round }
+}
+
+// Beyond this memory he has no news of anything, and no leaning toward it.
+pub spec fn Mind.knows_only(self, memory: Memory) -> Bool {
+  identical(@memory, memory)
+    and identical(@suspect_spots, memory.tricks)
+    and @last_seen_bird is none
+    and @scent_lead is none
+    and @smelled_fish is none
+    and @bird_pull == 0.0
+    and @nest_pull == 0.0
+    and @attention.ears == :round(0)
+    and @attention.course == :round(0)
 }
 
 pub fn Mind.think(edit self, place: Point, sensed: Senses, is_fed: Bool) {

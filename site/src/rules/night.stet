@@ -34,6 +34,7 @@ pub type Night {
 // `memories` has one for each fox, in the order of `Name.all`.
 pub fn Night.new(plan: Plan, eggs: Size, memories: [Memory]) -> Night {
   claim result.eggs == eggs
+  claim result.is_dusk_of(plan, memories)
 
   Night {
     wind: plan.wind,
@@ -45,6 +46,34 @@ pub fn Night.new(plan: Plan, eggs: Size, memories: [Memory]) -> Night {
       arrival,
       memory: memories[Int(arrival.name)],
     }),
+  }
+}
+
+// All of the plan's foxes are still in the dunes, each with his own memory.
+pub spec fn Night.is_dusk_of(self, plan: Plan, memories: [Memory]) -> Bool {
+  @visit is none
+    and @finished.is_empty()
+    and @watchers.size == plan.arrivals.size
+    and every i in 0..@watchers.size {
+      identical(@watchers[i].arrival, plan.arrivals[i])
+        and identical(@watchers[i].memory, memories[Int(plan.arrivals[i].name)])
+    }
+}
+
+// From the dunes, a fox sees where she takes off, and nothing else.
+spec fn has_only_watched(before: Memory, after: Memory, bird: Plover) -> Bool {
+  identical(after.nest, before.nest)
+    and if bird.pose == :taking_off {
+      identical(after.tricks, before.tricks + [bird.place])
+    } else {
+      identical(after.tricks, before.tricks)
+    }
+}
+
+spec fn have_only_watched(before: [Watcher], after: [Watcher], bird: Plover) -> Bool {
+  after.size == before.size and every i in 0..after.size {
+    identical(after[i].arrival, before[i].arrival)
+      and has_only_watched(before[i].memory, after[i].memory, bird)
   }
 }
 
@@ -68,6 +97,30 @@ pub fn Night.step(edit self, wish: Wish) {
       and @bird.pose.is_airborne()
       and not old @bird.pose.is_airborne() {
     after.fox.mind.doubts.percent >= min(100, before.fox.mind.doubts.percent + 15)
+  }
+
+  // The foxes in the dunes keep their order, and learn of nothing but her flights.
+  claim if old @visit is none and @visit is not none {
+    have_only_watched((old @watchers)[1..], @watchers, @bird)
+  } else {
+    have_only_watched(old @watchers, @watchers, @bird)
+  }
+
+  // The first of them comes down for his usual round, knowing just what he knew there.
+  claim if old @visit is none and @visit is some(begun) {
+    (old @watchers).first() is some(watcher)
+      and begun.fox.name == watcher.arrival.name
+      and identical(begun.fox.place, watcher.arrival.lookout)
+      and identical(begun.fox.mind.round, watcher.arrival.round)
+      and has_only_watched(watcher.memory, begun.fox.mind.memory, @bird)
+      and begun.fox.mind.knows_only(begun.fox.mind.memory)
+  }
+
+  // A visit goes into the night's record just as it ended, and is never changed there.
+  claim if old @visit is some(ended) and @visit is none {
+    identical(@finished, old @finished + [ended])
+  } else {
+    identical(@finished, old @finished)
   }
 
   @move_bird(wish)

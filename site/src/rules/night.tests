@@ -31,6 +31,15 @@ test "a fox who watches a flight from the dunes arrives in doubt" {
   expect causes == [[:flight], [:old_tricks(1)]]
 }
 
+test "a fox learns nothing from the raids of those who came before him" {
+  var game = fresh_night(4)
+  for raids in 0..4 {
+    while game.finished.size < raids or game.visit is none { game.step(absent(game)) }
+    expect game.eggs == 4 - raids
+    expect game.visit?.fox.mind.memory == Memory {}
+  }
+}
+
 test "being caught costs her no egg, but he sees her fly" {
   var game = fresh_night(0)
   while game.bird.shaken_left == 0 {

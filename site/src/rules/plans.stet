@@ -76,3 +76,6 @@ pub const nights: List<Plan> = [
 expect nights.all(plan => plan.wind.length().is_near(1.0, 1e-9))
 expect nights.all(plan => plan.fish.size >= plan.arrivals.size)
 expect nights.all(plan => plan.fish.all(fish => fish.distance_to(nest) > 650.0))
+
+// Memories and the map go by a fox's name, so none may come twice in a night.
+expect nights.all(plan => Set.of(plan.arrivals.map(it => it.name)).size == plan.arrivals.size)

@@ -27,6 +27,7 @@ pub fn Season.is_over(self) -> Bool { @eggs == 0 or @nights_done == night_count 
 // Once the season is over, this is the last night again, which serves as a backdrop.
 pub fn Season.next_night(self) -> Night {
   claim result.eggs == @eggs
+  claim if not @is_over() { result.is_dusk_of(plans.nights[@nights_done], @memories) }
 
   Night(plans.nights[min(@nights_done, night_count - 1)], @eggs, @memories)
 }
@@ -36,6 +37,18 @@ pub fn Season.after(self, last_night: Night) -> Season {
 
   // No egg is lost by day.
   claim result.eggs == last_night.eggs
+
+  // Foxes tell each other nothing. Each keeps what he went home with, or what he had if he never
+  // came.
+  claim every name: Name {
+    if last_night.finished.any(past => past.fox.name == name) {
+      any past in last_night.finished {
+        past.fox.name == name and identical(result.memories[Int(name)], past.fox.mind.memory)
+      }
+    } else {
+      identical(result.memories[Int(name)], @memories[Int(name)])
+    }
+  }
 
   var memories = @memories
   for past in last_night.finished { memories[Int(past.fox.name)] = past.fox.mind.memory }
