@@ -37,6 +37,10 @@ pub spec fn is_fair_warning(before: Attention, after: Attention) -> Bool {
     and (after.course == before.course or (after.course == after.ears and after.shown_for >= 72))
 }
 
+pub spec fn Attention.is_on(self, interest: Interest) -> Bool {
+  @ears == interest or @course == interest
+}
+
 // How near he is to turning, from 0 to 1, or none if he means to keep his course.
 pub fn Attention.turn_progress(self) -> F64? {
   if @ears == @course { none } else { F64(@shown_for) / F64(warning_time) }

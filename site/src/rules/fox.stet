@@ -1,7 +1,7 @@
 // A fox's body, which goes where his mind has settled, and pounces on a bird who's too near.
 import ./attention { is_fair_warning }
 import ./beach
-import ./mind { Memory, Mind }
+import ./mind { Memory, Mind, has_learned_only }
 import ./point { Point, turn_between, turn_toward }
 import ./senses { Senses }
 import ./ticks { second, tick }
@@ -41,7 +41,8 @@ pub fn Fox.new(name: Name, place: Point, round: [Point], memory: Memory) -> Fox 
 
 pub fn Fox.step(edit self, sensed: Senses) {
   claim is_fair_warning(old @mind.attention, @mind.attention)
-  claim @haul == old @haul
+  claim has_learned_only(old @mind, @mind, old @place, sensed)
+  claim @haul == old @haul and @name == old @name
 
   @mind.think(@place, sensed, @haul is not none)
   @gait = @next_gait(sensed)

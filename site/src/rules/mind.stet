@@ -40,6 +40,12 @@ pub type Mind {
   scent_lead: Point? = none,
   smelled_fish: Point? = none,
 }
+  // He never wants, or makes for, a thing that he has had no sign of.
+  claim if @memory.nest is none and @scent_lead is none {
+    @nest_pull == 0.0 and not @attention.is_on(:nest)
+  }
+  claim if @last_seen_bird is none { @bird_pull == 0.0 and not @attention.is_on(:bird) }
+  claim if @smelled_fish is none { not @attention.is_on(:fish) }
 
 pub fn Mind.new(place: Point, round: [Point], memory: Memory) -> Mind {
   // He arrives in doubt just if he has seen a trick before.
@@ -64,8 +70,25 @@ pub spec fn Mind.knows_only(self, memory: Memory) -> Bool {
     and @attention.course == :round(0)
 }
 
+// He believes that each thing is where he last sensed it. A whiff gives him a point 80 units up it.
+pub spec fn has_learned_only(before: Mind, after: Mind, place: Point, sensed: Senses) -> Bool {
+  identical(after.memory.nest, latest(sensed.nest, before.memory.nest))
+    and identical(after.last_seen_bird, latest(sensed.bird?.place, before.last_seen_bird))
+    and identical(after.smelled_fish, latest(sensed.fish, before.smelled_fish))
+    and identical(
+      after.scent_lead,
+      latest(sensed.whiff.map(whiff => place + whiff.from * 80.0), before.scent_lead),
+    )
+    and identical(after.round, before.round)
+}
+
+spec fn latest(news: Point?, belief: Point?) -> Point? {
+  if news is none { belief } else { news }
+}
+
 pub fn Mind.think(edit self, place: Point, sensed: Senses, is_fed: Bool) {
   claim is_fair_warning(old @attention, @attention)
+  claim has_learned_only(old self, self, place, sensed)
 
   // His doubt never fades, and each flight adds to it until it's full.
   claim @doubts.percent >= old @doubts.percent
@@ -165,8 +188,8 @@ fn Mind.wanted(self, is_fed: Bool) -> Interest {
   if @smelled_fish is not none { return :fish }
   bird = @bird_pull + (if @attention.ears == :bird { loyalty } else { 0.0 })
   nest = @nest_pull + (if @attention.ears == :nest { loyalty } else { 0.0 })
-  if max(bird, nest) <= round_pull { return :round(@next_stop) }
-  if bird > nest { :bird } else { :nest }
+  if bird > nest and bird > round_pull { return :bird }
+  if nest > round_pull { :nest } else { :round(@next_stop) }
 }
 
 fn Mind.reason_to_give_up(self, place: Point, sighting: Sighting?) -> Cause {

@@ -7,7 +7,7 @@ import ./plover { Plover, Wish }
 import ./point { Point }
 import ./senses { Scene }
 import ./ticks { second }
-import ./visit { Visit }
+import ./visit { Visit, has_gone_by_senses }
 
 const lull_time = 2 * second
 
@@ -84,6 +84,17 @@ pub fn Night.step(edit self, wish: Wish) {
       and @visit is some(raid)
       and raid.took_egg()
       and raid.fox.place.distance_to(nest) < 38.0)
+
+  // He senses the beach as it really is, and nothing else moves him.
+  claim if old @visit is some(before) and @visit is some(after) {
+    has_gone_by_senses(before.fox, after.fox, Scene {
+      bird: @bird.place,
+      pose: @bird.pose,
+      nest,
+      wind: old @wind,
+      fish: old @fish,
+    })
+  }
 
   // His ears give fair warning, and his doubt never fades.
   claim if old @visit is some(before) and @visit is some(after) {

@@ -36,7 +36,23 @@ pub fn sense(fox: Point, scene: Scene) -> Senses {
     fox.distance_to(scene.bird) <= 480.0 and beach.is_view_clear(fox, scene.bird)
   }
 
-  claim if result.nest is not none { fox.distance_to(scene.nest) <= 85.0 }
+  claim if fox.distance_to(scene.bird) <= 480.0 and beach.is_view_clear(fox, scene.bird) {
+    result.bird is not none
+  }
+
+  claim (result.nest is not none)
+    == (fox.distance_to(scene.nest) <= 85.0 and beach.is_view_clear(fox, scene.nest))
+  claim (result.fish is not none) == scene.fish.any(fish => fox.distance_to(fish) <= 80.0)
+
+  // What he senses is really there.
+  claim if result.bird is some(seen) {
+    identical(seen.place, scene.bird) and seen.pose == scene.pose
+  }
+
+  claim if result.nest is some(seen) { identical(seen, scene.nest) }
+  claim if result.fish is some(smelled) {
+    fox.distance_to(smelled) <= 80.0 and any fish in scene.fish { identical(fish, smelled) }
+  }
 
   Senses {
     bird: if sees_bird(fox, scene) {

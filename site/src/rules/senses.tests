@@ -22,6 +22,19 @@ test "the eggs can be smelled only from downwind, and more strongly from near" {
   }
 }
 
+test "the scent fills a wedge of 26 degrees to each side of any wind, and leads up to the nest" {
+  bearing = F64(each(0, 70, 180, 235)).to_radians()
+  breezy = Scene { ..scene, wind: Point.at_angle(bearing) }
+  for degrees in -180..180 {
+    way = Point.at_angle(bearing + F64(degrees).to_radians())
+    for distance in [100.0, 519.0, 521.0] {
+      whiff = sense(scene.nest + way * distance, breezy).whiff
+      expect (whiff is not none) == (degrees.abs() < 26 and distance < 520.0)
+      if whiff is some(found) { expect (found.from + way).length() < 1e-9 }
+    }
+  }
+}
+
 test "the nest and a fish are noticed only from close by" {
   expect sense(Point(920.0, 600.0), scene).nest == scene.nest
   expect sense(Point(910.0, 600.0), scene).nest is none

@@ -33,13 +33,17 @@ pub fn Visit.step(edit self, scene: Scene, edit eggs: Int) {
   }
 
   // The scene affects what he thinks and where he goes only through his senses.
-  spec informed = after_sensing(old @fox, sense(old @fox.place, scene))
-  claim identical(@fox.mind, informed.mind) and identical(@fox.place, informed.place)
+  claim has_gone_by_senses(old @fox, @fox, scene)
   claim is_fair_warning(old @fox.mind.attention, @fox.mind.attention)
 
   @fox.step(sense(@fox.place, scene))
   @pick_up(scene, edit eggs)
   if @fox.mind.time % track_interval == 1 { @leave_track(scene) }
+}
+
+// Apart from what's in his mouth, he's just as a step on his senses alone would leave him.
+pub spec fn has_gone_by_senses(before: Fox, after: Fox, scene: Scene) -> Bool {
+  identical(after, Fox { ..after_sensing(before, sense(before.place, scene)), haul: after.haul })
 }
 
 fn after_sensing(take hunter: Fox, sensed: Senses) -> Fox {
