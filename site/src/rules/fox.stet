@@ -39,10 +39,27 @@ pub fn Fox.new(name: Name, place: Point, round: [Point], memory: Memory) -> Fox 
   Fox { name, place, facing: (round[0] - place).angle(), mind: Mind(place, round, memory) }
 }
 
+// He goes only the way that he faces, and turns only toward his course, wherever his ears are.
+spec fn has_kept_to_his_course(before: Fox, after: Fox) -> Bool {
+  aim = after.mind.aim(after.mind.attention.course, before.place)
+  turned = turn_toward(before.facing, way_around_boulders(before.place, aim), 4.5 * tick)
+  stride = Point.at_angle(after.facing) * (after.speed * tick)
+  (identical(after.facing, turned)
+      or (identical(after.facing, before.facing)
+        and (after.gait != :walking or before.place.distance_to(aim) < 8.0)))
+    and identical(after.place, beach.on_land(beach.clear_of_boulders(before.place + stride, girth)))
+}
+
 pub fn Fox.step(edit self, sensed: Senses) {
   claim is_fair_warning(old @mind.attention, @mind.attention)
   claim has_learned_only(old @mind, @mind, old @place, sensed)
   claim @haul == old @haul and @name == old @name
+  claim has_kept_to_his_course(old self, self)
+
+  // A pounce never comes out of the blue.
+  claim if old @gait == :walking and @gait != :walking {
+    @gait == :crouching(60) and @mind.attention.ears == :bird and @mind.attention.course == :bird
+  }
 
   @mind.think(@place, sensed, @haul is not none)
   @gait = @next_gait(sensed)
@@ -97,6 +114,24 @@ fn Fox.steer(edit self) {
   straightness = max(0.0, turn_between(@facing, bearing).cos())
   wanted = if @gait == :walking and not has_arrived { @top_speed() * straightness } else { 0.0 }
   @speed += (wanted - @speed) * ((if @gait == :walking { 5.0 } else { 30.0 }) * tick)
+}
+
+fn after_steering(take hunter: Fox) -> Fox {
+  hunter.steer()
+  hunter
+}
+
+// Give him any other mind with the same course and the same eagerness, and he steers just the same.
+pub proof fn his_ears_never_steer_him(hunter: Fox, other: Mind) {
+  spec course = hunter.mind.attention.course
+  spec as_he_is = after_steering(hunter)
+  spec otherwise = after_steering(Fox { ..hunter, mind: other })
+
+  require other.attention.course == course
+  require identical(other.aim(course, hunter.place), hunter.mind.aim(course, hunter.place))
+  require identical(other.bird_pull, hunter.mind.bird_pull)
+
+  claim identical(as_he_is.facing, otherwise.facing) and identical(as_he_is.speed, otherwise.speed)
 }
 
 // He picks his line a moment before he leaps, so she can dodge by running across it.

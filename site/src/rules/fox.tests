@@ -1,5 +1,6 @@
+import ./attention { Interest }
 import ./plover { Plover, Wish }
-import ./senses { Sighting }
+import ./senses { Sighting, Whiff }
 
 const east = Point(1.0, 0.0)
 
@@ -52,6 +53,84 @@ test "his ears point at her while his feet still keep to the old line" {
 
   for _ in 0..second { fox.step(sensed) }
   expect fox.place.x > 1040.0
+}
+
+// Each of these draws him a different way, so his feet show which one they follow.
+table Draw | interest: Interest | degrees: F64 {
+  round    | :round(0)          | 90.0
+  bird     | :bird              | 0.0
+  scent    | :nest              | 180.0
+  nest     | :nest              | 140.0
+  fish     | :fish              | 45.0
+  home     | :home              | -90.0
+}
+
+fn Draw.angle(self) -> F64 { @degrees.to_radians() }
+
+// She stays in sight, and limps only when she's the draw.
+fn Fox.feel(edit self, draw: Draw) {
+  way = Point.at_angle(draw.angle())
+  var sensed = Senses {
+    bird: Sighting {
+      place: @place + east * 90.0,
+      pose: if draw == :bird { :limping } else { :sound },
+    },
+  }
+
+  if draw == :scent { sensed.whiff = Whiff { from: way, strength: 0.9 } }
+  if draw == :nest { sensed.nest = @place + way * 200.0 }
+  if draw == :fish { sensed.fish = @place + way * 200.0 }
+  if draw == :home { @haul = :egg }
+  @step(sensed)
+}
+
+table draws_that_beat(draw: Draw) -> List<Draw> {
+  :round          => [:bird, :scent, :nest, :fish, :home]
+  :bird           => [:round, :scent, :nest, :fish, :home]
+  :scent or :nest => [:bird, :fish, :home]
+  :fish           => [:home]
+  :home           => []
+}
+
+test "at every change of course, his feet keep to the old one for 0.6 seconds after his ears turn" {
+  first = each(Draw.round, Draw.bird, Draw.scent, Draw.nest, Draw.fish)
+  next = each(draws_that_beat(first))
+  var fox = Fox(:flint, Point(950.0, 500.0), [Point(950.0, 1e6)], Memory {})
+  for _ in 0..2 * second { fox.feel(first) }
+  expect fox.mind.attention.course == first.interest
+
+  var warned_for = 0
+  while warned_for < 72 {
+    from = fox.place
+    fox.feel(next)
+    stride = fox.place - from
+    expect turn_between(stride.angle(), first.angle()).abs() < 0.01
+      and stride.length() > 45.0 * tick
+    if fox.mind.attention.ears == next.interest {
+      expect turn_between(fox.ear_angle(), next.angle()).abs() < 0.05
+      warned_for += 1
+    }
+  }
+
+  for _ in 0..second { fox.feel(next) }
+  expect turn_between(fox.facing, next.angle()).abs() < 0.01 and fox.speed > 30.0
+}
+
+// The nest's place is a constant, and no claim would notice him looking it up to set his pace.
+test "what he senses moves him in the same way, however near he is to the real nest" {
+  // From these two places, neither meets a boulder.
+  start = Point(850.0, 480.0)
+  shift = Point(-70.0, 60.0)
+  var one = Fox(:flint, start, [Point(1000.0, 1e6)], Memory {})
+  var other = Fox(:flint, start + shift, [Point(1000.0, 1e6) + shift], Memory {})
+  for draw in [Draw.round, :bird, :scent, :nest, :fish, :home] {
+    for _ in 0..second * 3 / 2 {
+      one.feel(draw)
+      other.feel(draw)
+      expect one.mind.attention == other.mind.attention
+      expect (one.place + shift).distance_to(other.place) < 1e-6
+    }
+  }
 }
 
 test "a pounce at the water's edge doesn't carry him out to sea" {
