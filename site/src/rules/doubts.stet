@@ -31,7 +31,20 @@ pub type Doubts { pub readonly percent: Int, pub readonly marks: List<Doubt> }
 
 pub fn Doubts.new() -> Doubts { Doubts { percent: 0, marks: [] } }
 
+// The earlier marks stand, and every new one has this place and time.
+pub spec fn are_marked_at(before: Doubts, after: Doubts, place: Point, time: Int) -> Bool {
+  after.marks.size >= before.marks.size and every i in 0..after.marks.size {
+    if i < before.marks.size {
+      identical(after.marks[i], before.marks[i])
+    } else {
+      identical(after.marks[i].place, place) and after.marks[i].time == time
+    }
+  }
+}
+
 pub fn Doubts.add(edit self, cause: Cause, place: Point, time: Int) {
+  claim identical(@marks, old @marks + [Doubt { cause, place, time, percent: @percent }])
+
   @percent = min(100, @percent + weight(cause))
   @marks.push(Doubt { cause, place, time, percent: @percent })
 }

@@ -1,7 +1,7 @@
 // How a fox makes up his mind. He's given his own place and his senses, and never the scene itself.
 import json { Json }
 import ./attention { Attention, Interest, is_fair_warning }
-import ./doubts { Cause, Doubts }
+import ./doubts { Cause, Doubts, are_marked_at }
 import ./point { Point }
 import ./senses { Senses, Sighting }
 import ./ticks { second, tick }
@@ -89,11 +89,18 @@ spec fn latest(news: Point?, belief: Point?) -> Point? {
 pub fn Mind.think(edit self, place: Point, sensed: Senses, is_fed: Bool) {
   claim is_fair_warning(old @attention, @attention)
   claim has_learned_only(old self, self, place, sensed)
+  claim @time == old @time + 1 and are_marked_at(old @doubts, @doubts, place, @time)
 
   // His doubt never fades, and each flight adds to it until it's full.
   claim @doubts.percent >= old @doubts.percent
   claim if sensed.bird?.pose == :taking_off {
     @doubts.percent >= min(100, old @doubts.percent + 15)
+  }
+
+  // When he gives her up for the eggs or his round, the map is told why.
+  claim if old @attention.course == :bird and @attention.course is :nest | :round(_) {
+    @doubts.marks.size > old @doubts.marks.size
+      and @doubts.marks.last()?.cause is some(:too_far | :lost_sight | :looked_well | :prefers_eggs)
   }
 
   @time += 1

@@ -1,3 +1,4 @@
+import ./doubts { Doubt }
 import ./plover { Pose }
 import ./senses { Whiff }
 
@@ -39,9 +40,15 @@ test "he gives up on her, and the reason is marked" {
   )
   var fox = new_mind()
   fox.dwell_on(bird_at(150.0, :limping), 2)
-  fox.dwell_on(sensed, 4)
+  var turned_at = 0
+  for time in 2 * second + 1..=6 * second {
+    if fox.attention.course == :bird { turned_at = time }
+    fox.think(here, sensed, false)
+  }
+
   expect fox.attention.course != :bird
-  expect fox.causes() == [cause] and fox.doubts.percent == 5
+  expect fox.doubts.marks == [Doubt { cause, place: here, time: turned_at, percent: 5 }]
+  expect fox.doubts.percent == 5
 }
 
 test "she has to limp closer to draw him off a strong scent" {
@@ -78,6 +85,7 @@ test "he remembers where he was lured, and knows the spot next time" {
   expect later.causes() == [:old_tricks(1)]
   later.dwell_on(bird_at(170.0, :limping), 3)
   expect later.causes() == [:old_tricks(1), :same_spot] and later.doubts.percent == 14
+  expect later.doubts.marks.map(mark => (mark.place, mark.time)) == [(here, 0), (here, second + 1)]
 }
 
 test "he heads for the nest unprompted only if he has seen it before" {

@@ -1,5 +1,6 @@
 // A night on the beach, in which the foxes come one after another.
 import ./attention { is_fair_warning }
+import ./doubts { are_marked_at }
 import ./fox { Fox, Name }
 import ./mind { Memory }
 import ./plans { Arrival, Plan, nest }
@@ -108,6 +109,20 @@ pub fn Night.step(edit self, wish: Wish) {
       and @bird.pose.is_airborne()
       and not old @bird.pose.is_airborne() {
     after.fox.mind.doubts.percent >= min(100, before.fox.mind.doubts.percent + 15)
+  }
+
+  // Every doubt, whatever its cause, is marked where he stood and with the ticks since he came.
+  claim if old @visit is some(before) and @visit is some(after) {
+    after.fox.mind.time == before.fox.mind.time + 1
+      and are_marked_at(
+        before.fox.mind.doubts, after.fox.mind.doubts, before.fox.place, after.fox.mind.time,
+      )
+  }
+
+  claim if old @visit is none and @visit is some(begun) {
+    begun.fox.mind.time == 0 and every mark in begun.fox.mind.doubts.marks {
+      identical(mark.place, begun.fox.place) and mark.time == 0
+    }
   }
 
   // The foxes in the dunes keep their order, and learn of nothing but her flights.

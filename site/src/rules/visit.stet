@@ -1,5 +1,6 @@
 // One fox's time on the beach: what he takes, and the tracks that he and the plover leave.
 import ./attention { Interest, is_fair_warning }
+import ./doubts { are_marked_at }
 import ./fox { Fox }
 import ./plover { Pose }
 import ./point { Point }
@@ -35,6 +36,7 @@ pub fn Visit.step(edit self, scene: Scene, edit eggs: Int) {
   // The scene affects what he thinks and where he goes only through his senses.
   claim has_gone_by_senses(old @fox, @fox, scene)
   claim is_fair_warning(old @fox.mind.attention, @fox.mind.attention)
+  claim are_marked_at(old @fox.mind.doubts, @fox.mind.doubts, old @fox.place, @fox.mind.time)
 
   @fox.step(sense(@fox.place, scene))
   @pick_up(scene, edit eggs)
