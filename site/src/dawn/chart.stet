@@ -54,7 +54,15 @@ fn legs<Kind: Equal + Copy + Owned>(steps: [(Kind, Point)]) -> List<Leg<Kind>> {
   found
 }
 
+spec fn named_doubts(past: Visit) -> [(Name, Doubt)] {
+  past.fox.mind.doubts.marks.map(doubt => (past.fox.name, doubt))
+}
+
 pub fn pins(visits: [Visit]) -> List<Pin> {
+  // Each doubt has one pin, in order and under the name of the fox who had it.
+  claim identical(result.map(pin => (pin.name, pin.doubt)), visits.flat_map(named_doubts))
+  claim every i in 0..result.size { result[i].number == i + 1 }
+
   var placed = List<Pin>()
   for past in visits {
     for doubt in past.fox.mind.doubts.marks {

@@ -8,7 +8,7 @@ import ./plover { Plover, Wish }
 import ./point { Point }
 import ./senses { Scene }
 import ./ticks { second }
-import ./visit { Visit, has_gone_by_senses }
+import ./visit { Visit, has_gone_by_senses, is_truly_tracked }
 
 const lull_time = 2 * second
 
@@ -86,15 +86,11 @@ pub fn Night.step(edit self, wish: Wish) {
       and raid.took_egg()
       and raid.fox.place.distance_to(nest) < 38.0)
 
-  // He senses the beach as it really is, and nothing else moves him.
+  // He senses the beach as it really is, nothing else moves him, and the tracks show it.
   claim if old @visit is some(before) and @visit is some(after) {
-    has_gone_by_senses(before.fox, after.fox, Scene {
-      bird: @bird.place,
-      pose: @bird.pose,
-      nest,
-      wind: old @wind,
-      fish: old @fish,
-    })
+    scene = Scene { bird: @bird.place, pose: @bird.pose, nest, wind: old @wind, fish: old @fish }
+    has_gone_by_senses(before.fox, after.fox, scene)
+      and is_truly_tracked(before.tracks, after, scene)
   }
 
   // His ears give fair warning, and his doubt never fades.

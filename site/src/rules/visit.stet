@@ -37,6 +37,7 @@ pub fn Visit.step(edit self, scene: Scene, edit eggs: Int) {
   claim has_gone_by_senses(old @fox, @fox, scene)
   claim is_fair_warning(old @fox.mind.attention, @fox.mind.attention)
   claim are_marked_at(old @fox.mind.doubts, @fox.mind.doubts, old @fox.place, @fox.mind.time)
+  claim is_truly_tracked(old @tracks, self, scene)
 
   @fox.step(sense(@fox.place, scene))
   @pick_up(scene, edit eggs)
@@ -46,6 +47,23 @@ pub fn Visit.step(edit self, scene: Scene, edit eggs: Int) {
 // Apart from what's in his mouth, he's just as a step on his senses alone would leave him.
 pub spec fn has_gone_by_senses(before: Fox, after: Fox, scene: Scene) -> Bool {
   identical(after, Fox { ..after_sensing(before, sense(before.place, scene)), haul: after.haul })
+}
+
+// His first tick, and each fifteenth one after it, leaves a track of where they both really were.
+pub spec fn is_truly_tracked(earlier: [Track], now: Visit, scene: Scene) -> Bool {
+  if now.fox.mind.time % 15 != 1 { return identical(now.tracks, earlier) }
+  identical(
+    now.tracks,
+    earlier + [
+      Track {
+        time: now.fox.mind.time,
+        fox: now.fox.place,
+        course: now.fox.mind.attention.course,
+        bird: scene.bird,
+        pose: scene.pose,
+      },
+    ],
+  )
 }
 
 fn after_sensing(take hunter: Fox, sensed: Senses) -> Fox {
