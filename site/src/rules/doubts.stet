@@ -11,6 +11,10 @@ pub type Cause =
   | looked_well
   | prefers_eggs
 
+pub spec fn Cause.is_reason_to_give_up(self) -> Bool {
+  self is :too_far | :lost_sight | :looked_well | :prefers_eggs
+}
+
 // Old tricks alone never take him past 40%, so that a bad night doesn't spoil the whole season.
 fn weight(cause: Cause) -> Int {
   match cause {

@@ -1,4 +1,5 @@
 import ./attention { Interest }
+import ./doubts { Cause }
 import ./plover { Plover, Wish }
 import ./senses { Sighting, Whiff }
 
@@ -139,4 +140,23 @@ test "a pounce at the water's edge doesn't carry him out to sea" {
     fox.step(Senses { bird: Sighting { place: Point(1000.0, 940.0), pose: :limping } })
     expect fox.place.y <= 940.0
   }
+}
+
+test "a bird who limped all along is never said to have looked well" {
+  var causes = Set<Cause>()
+  for lead in 260..480 by 4 {
+    var fox = Fox(:flint, Point(600.0, 580.0), [Point(600.0, 200.0)], Memory {})
+    for _ in 0..2 * second { fox.feel(:bird) }
+
+    // She limps on and then waits, so he may come back within range just as he gives her up.
+    var bird = Plover { place: fox.place + east * F64(lead) }
+    for time in 0..5 * second {
+      bird.step(Wish { heading: if time < 2 * second { east } else { Point {} }, drags_wing: true })
+      fox.step(Senses { bird: Sighting { place: bird.place, pose: bird.pose } })
+    }
+
+    for mark in fox.mind.doubts.marks { causes.add(mark.cause) }
+  }
+
+  expect causes == Set.of([Cause.too_far])
 }

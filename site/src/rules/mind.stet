@@ -36,10 +36,12 @@ pub type Mind {
   pub readonly round: List<Point>,
   next_stop: Int = 0,
   has_been_lured: Bool = false,
+  last_letdown: Cause = :lost_sight,
   last_seen_bird: Point? = none,
   scent_lead: Point? = none,
   smelled_fish: Point? = none,
 }
+  claim @last_letdown.is_reason_to_give_up()
   // He never wants, or makes for, a thing that he has had no sign of.
   claim if @memory.nest is none and @scent_lead is none {
     @nest_pull == 0.0 and not @attention.is_on(:nest)
@@ -64,6 +66,7 @@ pub spec fn Mind.knows_only(self, memory: Memory) -> Bool {
     and @last_seen_bird is none
     and @scent_lead is none
     and @smelled_fish is none
+    and not @has_been_lured
     and @bird_pull == 0.0
     and @nest_pull == 0.0
     and @attention.ears == :round(0)
@@ -80,6 +83,20 @@ pub spec fn has_learned_only(before: Mind, after: Mind, place: Point, sensed: Se
       latest(sensed.whiff.map(whiff => place + whiff.from * 80.0), before.scent_lead),
     )
     and identical(after.round, before.round)
+    and identical(after.memory.tricks, before.memory.tricks + tricks_learned(before, after, sensed))
+    and after.has_been_lured == (before.has_been_lured or after.attention.course == :bird)
+}
+
+// He forgets no trick, and gains one just for a takeoff that he sees, and for being first lured.
+spec fn tricks_learned(before: Mind, after: Mind, sensed: Senses) -> [Point] {
+  flights: [Point] = if sensed.bird is some(bird) and bird.pose == :taking_off {
+    [bird.place]
+  } else {
+    []
+  }
+
+  is_first_lure = after.attention.course == :bird and not before.has_been_lured
+  if is_first_lure and after.last_seen_bird is some(spot) { flights + [spot] } else { flights }
 }
 
 spec fn latest(news: Point?, belief: Point?) -> Point? {
@@ -97,15 +114,24 @@ pub fn Mind.think(edit self, place: Point, sensed: Senses, is_fed: Bool) {
     @doubts.percent >= min(100, old @doubts.percent + 15)
   }
 
+  // A limp at the place of an old trick adds to it too.
+  claim if sensed.bird is some(bird)
+      and bird.pose == :limping
+      and (old @suspect_spots).any(spot => spot.distance_to(bird.place) < 85.0) {
+    @doubts.percent >= min(100, old @doubts.percent + 10)
+  }
+
   // When he gives her up for the eggs or his round, the map is told why.
   claim if old @attention.course == :bird and @attention.course is :nest | :round(_) {
     @doubts.marks.size > old @doubts.marks.size
-      and @doubts.marks.last()?.cause is some(:too_far | :lost_sight | :looked_well | :prefers_eggs)
+      and @doubts.marks.last() is some(mark)
+      and mark.cause.is_reason_to_give_up()
   }
 
   @time += 1
   @take_note(place, sensed)
   if sensed.bird is some(bird) { @judge(place, bird) }
+  if @letdown(place, sensed.bird) is some(cause) { @last_letdown = cause }
   @bird_pull = @next_bird_pull(place, sensed.bird)
   @nest_pull = @next_nest_pull(sensed)
 
@@ -206,8 +232,15 @@ fn Mind.wanted(self, is_fed: Bool) -> Interest {
   if nest > round_pull { :nest } else { :round(@next_stop) }
 }
 
-fn Mind.reason_to_give_up(self, place: Point, sighting: Sighting?) -> Cause {
+// What spoils her act at this moment, if anything does.
+fn Mind.letdown(self, place: Point, sighting: Sighting?) -> Cause? {
   bird = sighting else return :lost_sight
   if place.distance_to(bird.place) > @chase_range() { return :too_far }
-  if bird.pose == :limping and @attention.course == :nest { :prefers_eggs } else { :looked_well }
+  if bird.pose == :limping { none } else { :looked_well }
+}
+
+// By the time that he turns away she may have mended her act, too late.
+fn Mind.reason_to_give_up(self, place: Point, sighting: Sighting?) -> Cause {
+  is_tempting = @letdown(place, sighting) is none
+  if is_tempting and @attention.course == :nest { :prefers_eggs } else { @last_letdown }
 }

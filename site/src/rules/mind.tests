@@ -88,6 +88,15 @@ test "he remembers where he was lured, and knows the spot next time" {
   expect later.doubts.marks.map(mark => (mark.place, mark.time)) == [(here, 0), (here, second + 1)]
 }
 
+test "catching her at one old spot leaves him watching the others" {
+  var fox = new_mind(memory: Memory { tricks: [Point(650.0, 500.0), Point(350.0, 500.0)] })
+  fox.dwell_on(bird_at(150.0, :sound), 1)
+  expect fox.causes() == [:old_tricks(2)]
+  fox.dwell_on(bird_at(150.0, :limping), 1)
+  fox.dwell_on(bird_at(-150.0, :limping), 1)
+  expect fox.causes() == [:old_tricks(2), :same_spot, :same_spot]
+}
+
 test "he heads for the nest unprompted only if he has seen it before" {
   nest = Point(540.0, 500.0)
   var first = new_mind()

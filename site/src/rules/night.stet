@@ -136,6 +136,7 @@ pub fn Night.step(edit self, wish: Wish) {
       and identical(begun.fox.mind.round, watcher.arrival.round)
       and has_only_watched(watcher.memory, begun.fox.mind.memory, @bird)
       and begun.fox.mind.knows_only(begun.fox.mind.memory)
+      and begun.fox.mind.doubts.percent == min(40, 4 * begun.fox.mind.memory.tricks.size)
   }
 
   // A visit goes into the night's record just as it ended, and is never changed there.
