@@ -1,6 +1,7 @@
 // Steps that the page tests share.
 import json
 import test_tabs { BrowserTab, becomes_true, css, open_tab, wait }
+import ./rules/mind { Memory }
 import ./rules/night { Night }
 import ./rules/players { skilled }
 import ./rules/plover { Wish }
@@ -29,15 +30,23 @@ pub fn resume(saved: Season) -> BrowserTab {
   tab
 }
 
+// Each fox knows a trick from near where she first meets Bracken.
+pub fn wary_season() -> Season {
+  Season { memories: List.filled(4, Memory { tricks: [Point(900.0, 300.0)] }) }
+}
+
 pub fn wait_for_dawn(tab: BrowserTab) { expect becomes_true(3m, () => tab.is_visible("Dawn")) }
 
 // Plays a night that has just begun, at the real keys. The stand-in player can't see the canvas, so
 // it watches a twin of the night, which gets the same keys for each frame's 30 ticks.
-pub fn act_out(tab: BrowserTab, edit twin: Night, frames: Int = 2000) {
+pub fn act_out(tab: BrowserTab, edit twin: Night) { act_until(tab, edit twin, skilled, _ => false) }
+
+// The same for any player, stopping early at the first frame that `is_reached` accepts.
+pub fn act_until(tab: BrowserTab, edit twin: Night, player: fn(Night) -> Wish, is_reached: fn(Night) -> Bool) {
   var held = List<Text>()
-  for _ in 0..frames {
-    if twin.is_over() { break }
-    wish = on_keyboard(skilled(twin))
+  for _ in 0..2000 {
+    if twin.is_over() or is_reached(twin) { break }
+    wish = on_keyboard(player(twin))
     keys = keys_for(wish)
     for key in held {
       if not keys.has(key) { tab.key_up(key) }

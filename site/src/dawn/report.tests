@@ -1,11 +1,23 @@
 import test_tabs { BrowserTab, css, role, wait }
-import ../driver { act_out, start_game, wait_for_dawn }
-import ../rules/players { fresh_night }
+import ../driver { act_out, act_until, resume, start_game, wait_for_dawn, wary_season }
+import ../rules/players { fickle, fresh_night }
+import ../rules/point { Point }
 
 with test_tabs
 
 fn number_in(tab: BrowserTab, selector: Str, attribute: Str) -> F64 {
   tab.attribute(css(selector), attribute)?.to_float() else panic("no {attribute}")
+}
+
+fn point_in(tab: BrowserTab, selector: Str, x: Str, y: Str) -> Point {
+  Point(number_in(tab, selector, x), number_in(tab, selector, y))
+}
+
+fn fox_counter(tab: BrowserTab) -> Point {
+  transform = tab.attribute(css(".counters :first-child"), "transform") else panic("no counter")
+  numbers =
+    transform.cut(')').0.replace("translate(", "").split(' ').list().filter_map(it => it.to_float())
+  Point(numbers[0], numbers[1])
 }
 
 test "the map marks a doubt where the fox was when he had it" {
@@ -24,6 +36,42 @@ test "the map marks a doubt where the fox was when he had it" {
   expect tab.attribute(css(".map .course-round"), "points")?.starts_with("900,130 ") == true
   expect tab.attribute(css(".map .pose-flying"), "points") is not none
   expect tab.count(css(".map .course-nest")) == 1 and tab.count(css(".map .course-bird")) == 0
+}
+
+test "every kind of doubt is pinned on his trail, and appears as the replay brings him there" {
+  set_time_limit(5m)
+  tab = resume(wary_season())
+  tab.click("Begin the first night")
+  tab.resize(320, 240)
+  var twin = wary_season().next_night()
+  act_until(tab, edit twin, fickle, _ => false)
+  expect tab.texts(css(".stories li span")) == [
+    "Remembered 1 old trick",
+    "Knew the spot from before",
+    "Thought you looked well",
+    "Saw you fly",
+    "Lost sight of you",
+    "Thought you too far ahead",
+    "Wanted the eggs more",
+  ]
+  expect tab.texts(css(".stories li small")) == [4, 14, 19, 34, 39, 44, 49].map(it => "{it}% doubt")
+  expect tab.count(css(".pin")) == 7
+
+  for earlier, mark in twin.finished[0].fox.mind.doubts.marks {
+    // The slider counts tracks, each of which covers 15 ticks.
+    moment = max(1, mark.time.ceil_div(15))
+    tab.type("Time of night", "{moment - 1}")
+    expect tab.count(css(".pin")) == earlier
+    tab.type("Time of night", "{moment}")
+    expect tab.count(css(".pin")) == earlier + 1
+
+    newest = ".pin:has(+ .counters)"
+    spot = point_in(tab, "{newest} .spot", "cx", "cy")
+    expect spot.distance_to(mark.place) < 0.01 and spot.distance_to(fox_counter(tab)) < 15.0
+    expect point_in(tab, "{newest} line", "x1", "y1") == spot
+    expect point_in(tab, "{newest} line", "x2", "y2")
+      == point_in(tab, "{newest} .spot + circle", "cx", "cy")
+  }
 }
 
 test "a good chase is drawn from the dunes to the fish" {

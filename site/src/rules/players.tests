@@ -33,6 +33,27 @@ pub fn skilled(game: Night) -> Wish {
   Wish { heading: next - here }
 }
 
+// She hooks a fox again and again, and lets him go for each of his four reasons in turn.
+pub fn fickle(game: Night) -> Wish {
+  careful = skilled(game)
+  hunter = game.visit?.fox else return careful
+  (ears, course) = (hunter.mind.attention.ears, hunter.mind.attention.course)
+  so_far = hunter.mind.doubts.marks.map(mark => mark.cause)
+  away = game.bird.place - hunter.place
+
+  // He can't prefer the eggs until he has smelled them.
+  if so_far.has(:too_far) and hunter.mind.nest_pull < 0.5 {
+    return Wish { ..careful, drags_wing: false }
+  }
+
+  if course != :bird or so_far.has(:prefers_eggs) { return careful }
+  if not so_far.has(:looked_well) { return Wish { ..careful, drags_wing: false } }
+  if not so_far.has(:lost_sight) { return Wish { heading: away, flies: not so_far.has(:flight) } }
+  if not so_far.has(:too_far) { return Wish { heading: away, drags_wing: away.length() > 280.0 } }
+  edge = away.with_length(hunter.mind.chase_range() - 10.0)
+  Wish { heading: edge - away, drags_wing: ears == :nest }
+}
+
 fn clear_of_nest(from: Point, to: Point) -> Point {
   if nest.distance_to_segment(from, to) > 190.0 { return to }
   Point(to.x, if from.y < nest.y { 300.0 } else { 930.0 })
