@@ -1,9 +1,67 @@
-import test_tabs { css, wait }
-import ./driver { start_game }
-import ./rules/players { fresh_night }
+import test_tabs { BrowserTab, css, wait }
+import ./driver { act_until, resume, start_game, wary_season }
+import ./look { Sign, sign_of }
+import ./rules/fox { Fox }
+import ./rules/night { Night }
+import ./rules/players { fickle, fresh_night, skilled }
 import ./rules/plover { Wish }
 
 with test_tabs
+
+// This is how a player learns to read his ears. It's written out here, apart from look.stet.
+table reading(ears: Sign) -> (Str, Str) {
+  :round => ("#c3c9dc", "Ears on his round")
+  :bird  => ("#ffd45e", "Ears on you")
+  :nest  => ("#ff6f9c", "Ears on the eggs")
+  :fish  => ("#6fe3d6", "Ears on a fish")
+  :home  => ("#a99cf0", "Ears on home")
+}
+
+fn fox_in(twin: Night) -> Fox { twin.visit?.fox else panic("he has gone") }
+
+// Where the thing that his ears are on really is.
+fn true_place(twin: Night) -> Point {
+  hunter = fox_in(twin)
+  match hunter.mind.attention.ears {
+    :round(stop) => hunter.mind.round[stop]
+    :bird => twin.bird.place
+    :nest => Point(1000.0, 640.0)
+    :fish => twin.fish.first_where(it => it.distance_to(hunter.place) < 100.0) else panic("no fish")
+    :home => hunter.place - Point(0.0, 1.0)
+  }
+}
+
+fn color_on_beach(tab: BrowserTab, lens: Camera, place: Point) -> Text {
+  pixel = lens.to_screen(place)
+  color = tab.color_at(css("canvas"), pixel.x, pixel.y)
+  "#{color.r.hex(2)}{color.g.hex(2)}{color.b.hex(2)}"
+}
+
+fn expect_ears(tab: BrowserTab, twin: Night, ears: Sign) {
+  hunter = fox_in(twin)
+  (color, caption) = reading(ears)
+  expect tab.texts(css(".fox-panel p")) == [caption]
+  expect tab.count(css(".face.ears-{ears.name} .ear [fill='{color}']")) == 2
+
+  // A pause holds him still while the camera settles, part of the way from her to him.
+  tab.press("p")
+  wait(4s)
+  focus = twin.bird.place + (hunter.place - twin.bird.place).limited_to(300.0) * 0.4
+  lens = Camera(focus, Point(500.0, 300.0), 1.1, Point(1000.0, 600.0))
+
+  // His ears grow from 21 units ahead of his middle, and 10 to each side.
+  ahead = Point.at_angle(hunter.facing)
+  toward = (true_place(twin) - hunter.place).with_length(5.0)
+  for side in [-10.0, 10.0] {
+    root = hunter.place + ahead * 21.0 + Point(-ahead.y, ahead.x) * side
+    expect color_on_beach(tab, lens, root + toward) == color
+    expect color_on_beach(tab, lens, root - toward) != color
+  }
+
+  bubble = hunter.place - Point(0.0, 68.0)
+  expect color_on_beach(tab, lens, bubble) == color
+  tab.press("p")
+}
 
 test "his ears are drawn pink, and turned to the nest, while he's still on his round" {
   set_time_limit(120s)
@@ -13,23 +71,40 @@ test "his ears are drawn pink, and turned to the nest, while he's still on his r
     frames += 1
   }
 
-  hunter = twin.visit?.fox else panic("he has gone")
-  expect hunter.mind.attention.course == :round(1)
+  expect fox_in(twin).mind.attention.course == :round(1)
 
-  // A pause holds him still while the camera settles, part of the way from her to him.
   tab = start_game()
   wait(250ms * frames)
-  tab.press("p")
-  wait(4s)
-  focus = twin.bird.place + (hunter.place - twin.bird.place).limited_to(300.0) * 0.4
-  lens = Camera(focus, Point(500.0, 300.0), 1.1, Point(1000.0, 600.0))
+  expect_ears(tab, twin, :nest)
+}
 
-  // His ears grow from 21 units ahead of his middle, and 10 to each side.
-  ahead = Point.at_angle(hunter.facing)
-  to_nest = (Point(1000.0, 640.0) - hunter.place).with_length(5.0)
-  for side in [-10.0, 10.0] {
-    pixel = lens.to_screen(hunter.place + ahead * 21.0 + Point(-ahead.y, ahead.x) * side + to_nest)
-    color = tab.color_at(css("canvas"), pixel.x, pixel.y)
-    expect (color.r, color.g, color.b) == (255, 111, 156)
+// Each warning is his course, and what his ears have turned to meanwhile.
+fn expect_warnings(player: fn(Night) -> Wish, warnings: [(Sign, Sign)]) {
+  tab = resume(wary_season())
+  tab.click("Begin the first night")
+  var twin = wary_season().next_night()
+  for warning in warnings {
+    act_until(
+      tab,
+      edit twin,
+      player,
+      now => now.visit?.fox.mind.attention is some(it)
+        and it.course != it.ears
+        and (sign_of(it.course), sign_of(it.ears)) == warning,
+    )
+    expect_ears(tab, twin, warning.1)
   }
+}
+
+test "his ears are drawn on what he'll turn to, as she wins him and loses him" {
+  set_time_limit(5m)
+  expect_warnings(fickle, [
+    (:round, :bird), (:bird, :round), (:round, :round), (:nest, :bird), (:bird, :nest),
+    (:nest, :home),
+  ])
+}
+
+test "his ears are drawn on a fish, and then on home, before he leaves her" {
+  set_time_limit(5m)
+  expect_warnings(skilled, [(:bird, :fish), (:bird, :home)])
 }
