@@ -5,6 +5,7 @@ import ./rules/fox { Fox }
 import ./rules/night { Night }
 import ./rules/players { fickle, fresh_night, skilled }
 import ./rules/plover { Wish }
+import ./rules/season { Season }
 
 with test_tabs
 
@@ -107,4 +108,28 @@ test "his ears are drawn on what he'll turn to, as she wins him and loses him" {
 test "his ears are drawn on a fish, and then on home, before he leaves her" {
   set_time_limit(5m)
   expect_warnings(skilled, [(:bird, :fish), (:bird, :home)])
+}
+
+// She lets him go by, and then limps at the foot of the dunes behind him.
+fn from_behind(twin: Night) -> Wish {
+  hunter = twin.visit?.fox else return Wish { heading: Point(0.0, -1.0) }
+  Wish {
+    heading: Point(hunter.place.x, 190.0) - twin.bird.place,
+    drags_wing: hunter.place.y > 300.0 or hunter.mind.attention.ears == :bird,
+  }
+}
+
+test "his ears still show when a pounce carries him into the dunes" {
+  set_time_limit(120s)
+  third = Season { nights_done: 2 }
+  tab = resume(third)
+  tab.click("Begin night 3")
+  var twin = third.next_night()
+  act_until(
+    tab,
+    edit twin,
+    from_behind,
+    now => now.visit is some(it) and it.fox.place.y < 120.0 and it.fox.gait is :recovering(_),
+  )
+  expect_ears(tab, twin, :bird)
 }

@@ -1,6 +1,7 @@
 // Puts the layers of the picture together.
 import browser
 import ../rules/beach
+import ../rules/fox { Fox }
 import ../rules/night { Night }
 import ../rules/plans { nest }
 import ../rules/plover { Plover }
@@ -52,13 +53,24 @@ fn draw_visit(pen: Pen, current: Visit, time: F64) {
     clues.draw_ranges(pen, hunter)
   }
 
-  // He fades in and out of the dunes.
   pen.save()
-  pen.global_alpha = ((hunter.place.y - beach.dune_line + 70.0) / 40.0).clamp(0.0, 1.0)
+  pen.global_alpha = opacity(hunter)
   fox_art.draw(pen, hunter, time)
   clues.draw_thought(pen, hunter)
   pen.restore()
   clues.draw_doubt(pen, hunter)
+}
+
+// He fades in as he arrives, and out as he goes home into the dunes.
+fn opacity(hunter: Fox) -> F64 {
+  // In between he's in plain view, even if a pounce has carried him into the dunes.
+  claim if hunter.mind.time >= 60 and hunter.mind.attention.course != :home { result == 1.0 }
+
+  if hunter.mind.attention.course == :home {
+    return ((hunter.place.y - beach.dune_line + 70.0) / 40.0).clamp(0.0, 1.0)
+  }
+
+  min(1.0, 0.25 + in_seconds(hunter.mind.time) * 2.0)
 }
 
 // His paws leave prints, and her wing leaves a furrow. Both fade in a few seconds.
