@@ -1,4 +1,5 @@
-import test_tabs { css, wait }
+import json
+import test_tabs { becomes_true, css, wait }
 import ./driver { act_out, open_game, resume, start_game, wait_for_dawn }
 import ./rules/players { play_out, skilled }
 
@@ -12,6 +13,18 @@ test "a reload at dawn goes on to the next night, with the egg still lost" {
   tab.reload()
   expect tab.texts(css(".cast li"))[1]
     == "Bracken is young and hopeful. He remembers 1 trick. He knows where the nest is."
+  tab.click("Begin night 2")
+  expect tab.name_of(css(".eggs")) == "3 of 4 eggs"
+}
+
+test "a reload in the middle of a night goes back to its dusk" {
+  set_time_limit(120s)
+  tab = resume(Season { nights_done: 1, eggs: 3 })
+  tab.click("Begin night 2")
+  tab.press("f")
+  expect becomes_true(1m, () => tab.name_of(css(".eggs")) == "2 of 4 eggs")
+  tab.reload()
+  expect tab.count(css(".cast li"), showing: "He knows no tricks.") == 2
   tab.click("Begin night 2")
   expect tab.name_of(css(".eggs")) == "3 of 4 eggs"
 }
@@ -69,6 +82,14 @@ test "a season whose last night is played well at the keys ends with four chicks
   var twin = so_far.next_night()
   act_out(tab, edit twin)
   expect tab.is_visible("Night 5 is over, and no egg was lost.")
+
+  // The save has what each fox learned tonight, on top of what he knew.
+  stored = json.decode<Season>(tab.stored(:local, "season") else "")
+  expect (stored.nights_done, stored.eggs) == (5, 4)
+  for past in twin.finished {
+    expect stored.memories[Int(past.fox.name)].tricks.size == past.fox.mind.memory.tricks.size
+  }
+
   tab.click("Go on")
   expect tab.is_visible("4 chicks on the shingle")
 }

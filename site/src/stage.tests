@@ -38,17 +38,26 @@ fn color_on_beach(tab: BrowserTab, lens: Camera, place: Point) -> Text {
   "#{color.r.hex(2)}{color.g.hex(2)}{color.b.hex(2)}"
 }
 
+fn redness(tab: BrowserTab, lens: Camera, place: Point) -> Int {
+  pixel = lens.to_screen(place)
+  tab.color_at(css("canvas"), pixel.x, pixel.y).r
+}
+
+// A pause holds him still while the camera settles, part of the way from her to him.
+fn hold_still(tab: BrowserTab, twin: Night) -> Camera {
+  tab.press("p")
+  wait(4s)
+  focus = twin.bird.place + (fox_in(twin).place - twin.bird.place).limited_to(300.0) * 0.4
+  Camera(focus, Point(500.0, 300.0), 1.1, Point(1000.0, 600.0))
+}
+
 fn expect_ears(tab: BrowserTab, twin: Night, ears: Sign) {
   hunter = fox_in(twin)
   (color, caption) = reading(ears)
   expect tab.texts(css(".fox-panel p")) == [caption]
   expect tab.count(css(".face.ears-{ears.name} .ear [fill='{color}']")) == 2
 
-  // A pause holds him still while the camera settles, part of the way from her to him.
-  tab.press("p")
-  wait(4s)
-  focus = twin.bird.place + (hunter.place - twin.bird.place).limited_to(300.0) * 0.4
-  lens = Camera(focus, Point(500.0, 300.0), 1.1, Point(1000.0, 600.0))
+  lens = hold_still(tab, twin)
 
   // His ears grow from 21 units ahead of his middle, and 10 to each side.
   ahead = Point.at_angle(hunter.facing)
@@ -132,4 +141,33 @@ test "his ears still show when a pounce carries him into the dunes" {
     now => now.visit is some(it) and it.fox.place.y < 120.0 and it.fox.gait is :recovering(_),
   )
   expect_ears(tab, twin, :bird)
+}
+
+test "the beach shows the eggs that are left, and a gold ring that his doubt has shrunk" {
+  set_time_limit(120s)
+  robbed = Season { nights_done: 1, eggs: 3 }
+  tab = resume(robbed)
+  tab.click("Begin night 2")
+  var twin = robbed.next_night()
+
+  // Sorrel takes an egg, and then she shows Bracken three flights.
+  act_until(
+    tab,
+    edit twin,
+    now => Wish { flies: now.visit?.fox.name == :bracken },
+    now => now.visit?.fox.mind.doubts.percent == 45,
+  )
+  lens = hold_still(tab, twin)
+  is_egg = [0.6, 2.17, 3.74, 5.31].map(
+    angle => redness(tab, lens, Point(1000.0, 640.0) + Point.at_angle(angle) * 6.0) > 200
+  )
+  expect is_egg == [true, true, false, false]
+
+  // Each point of doubt takes 1.1 from a radius of 250. The ring has a dash every 12 units.
+  is_ring = [190.0, 200.5, 250.0].map(
+    radius => [0.0, 2.0, 4.0, 6.0, 8.0, 10.0].any(
+      along => redness(tab, lens, fox_in(twin).place + Point(along, radius)) > 150
+    )
+  )
+  expect is_ring == [false, true, false]
 }

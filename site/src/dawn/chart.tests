@@ -1,5 +1,5 @@
 import ../rules/attention { Interest }
-import ../rules/players { fresh_night, play_out }
+import ../rules/players { fickle, fresh_night, play_out }
 import ../rules/plover { Wish }
 
 fn track(x: F64, course: Interest, pose: Pose) -> Track {
@@ -38,4 +38,31 @@ test "after a night of constant flying, every doubt has a pin and none hides ano
     expect pin.number == i + 1 and pin.has_happened(game.finished)
     expect found[..i].all(other => other.label.distance_to(pin.label) > 50.0)
   }
+}
+
+test "with several foxes, a replay shows each pin just as its own fox gets there" {
+  var game = fresh_night(each(1..5))
+  play_out(edit game, fickle)
+  found = pins(game.finished)
+  expect found.any(pin => pin.name != found[0].name)
+
+  var shown_so_far = 0
+  for moment in 1..=game.finished.sum(past => past.tracks.size) {
+    shown = replay(game.finished, moment)
+    expect shown.sum(past => past.tracks.size) == moment
+    latest = shown[shown.size - 1]
+    track = latest.tracks[latest.tracks.size - 1]
+    visible = found.filter(pin => pin.has_happened(shown))
+    expect visible == found[..visible.size]
+
+    // Between two tracks, the longest leap covers 73 units.
+    for pin in visible[shown_so_far..] {
+      expect pin.name == latest.fox.name and (pin.doubt.time - track.time).abs() < 15
+      expect pin.doubt.place.distance_to(track.fox) < 73.0
+    }
+
+    shown_so_far = visible.size
+  }
+
+  expect shown_so_far == found.size
 }
