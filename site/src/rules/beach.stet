@@ -45,5 +45,12 @@ pub fn on_shingle(place: Point) -> Point {
 pub fn on_land(place: Point) -> Point { Point(on_shingle(place).x, min(place.y, shore_line)) }
 
 expect not is_view_clear(Point(230.0, 450.0), Point(430.0, 450.0))
+expect not is_view_clear(Point(230.0, 503.0), Point(430.0, 503.0))
+expect is_view_clear(Point(130.0, 450.0), Point(270.0, 450.0))
+
+expect boulders.all(
+  it => not is_view_clear(it.center - Point(0.0, 70.0), it.center + Point(0.0, 70.0))
+)
+
 expect is_view_clear(Point(230.0, 510.0), Point(430.0, 510.0))
 expect clear_of_boulders(Point(330.0, 450.0), 10.0) == Point(394.0, 450.0)

@@ -117,6 +117,19 @@ test "at every change of course, his feet keep to the old one for 0.6 seconds af
   expect turn_between(fox.facing, next.angle()).abs() < 0.01 and fox.speed > 30.0
 }
 
+test "at each stop on his round, lap after lap, his ears turn to the next before his feet do" {
+  stops = [Point(1200.0, 500.0), Point(1050.0, 750.0), Point(900.0, 500.0)]
+  var fox = Fox(:flint, stops[2], stops, Memory {})
+  for leg in 1..=5 {
+    while fox.mind.attention.ears != :round(leg) { fox.step(Senses {}) }
+    for _ in 0..71 {
+      fox.step(Senses {})
+      expect turn_between(fox.facing, (stops[(leg - 1) % 3] - fox.place).angle()).abs() < 0.01
+      expect turn_between(fox.ear_angle(), (stops[leg % 3] - fox.place).angle()).abs() < 0.01
+    }
+  }
+}
+
 // The nest's place is a constant, and no claim would notice him looking it up to set his pace.
 test "what he senses moves him in the same way, however near he is to the real nest" {
   // From these two places, neither meets a boulder.

@@ -149,6 +149,8 @@ pub fn Mind.chase_range(self) -> F64 { 250.0 - 1.1 * F64(@doubts.percent) }
 // Where he believes that he'll find something, when he's standing at `place`.
 pub fn Mind.aim(self, interest: Interest, place: Point) -> Point {
   // That doesn't depend on what his ears are on.
+  claim if interest is :round(stop) and 0 <= stop < @round.size { identical(result, @round[stop]) }
+  claim if interest == :home { identical(result, Point(place.x, 0.0)) }
   claim if interest == :bird and @last_seen_bird is some(seen) { identical(result, seen) }
   claim if interest == :fish and @smelled_fish is some(smelled) { identical(result, smelled) }
   claim if interest == :nest and latest(@memory.nest, @scent_lead) is some(lead) {

@@ -50,10 +50,11 @@ pub fn Night.new(plan: Plan, eggs: Size, memories: [Memory]) -> Night {
   }
 }
 
-// All of the plan's foxes are still in the dunes, each with his own memory.
+// The plan's wind blows, and all of its foxes are still in the dunes, each with his own memory.
 pub spec fn Night.is_dusk_of(self, plan: Plan, memories: [Memory]) -> Bool {
   @visit is none
     and @finished.is_empty()
+    and identical(@wind, plan.wind)
     and @watchers.size == plan.arrivals.size
     and every i in 0..@watchers.size {
       identical(@watchers[i].arrival, plan.arrivals[i])
@@ -92,6 +93,8 @@ pub fn Night.step(edit self, wish: Wish) {
     has_gone_by_senses(before.fox, after.fox, scene)
       and is_truly_tracked(before.tracks, after, scene)
   }
+
+  claim identical(@wind, old @wind)
 
   // His ears give fair warning, and his doubt never fades.
   claim if old @visit is some(before) and @visit is some(after) {

@@ -48,8 +48,14 @@ pub fn fickle(game: Night) -> Wish {
 
   if course != :bird or so_far.has(:prefers_eggs) { return careful }
   if not so_far.has(:looked_well) { return Wish { ..careful, drags_wing: false } }
-  if not so_far.has(:lost_sight) { return Wish { heading: away, flies: not so_far.has(:flight) } }
-  if not so_far.has(:too_far) { return Wish { heading: away, drags_wing: away.length() > 280.0 } }
+  if not so_far.has(:lost_sight) {
+    return Wish { heading: away, flies: not so_far.has(:flight) }
+  }
+
+  if not so_far.has(:too_far) {
+    return Wish { heading: away, drags_wing: away.length() > 280.0 }
+  }
+
   edge = away.with_length(hunter.mind.chase_range() - 10.0)
   Wish { heading: edge - away, drags_wing: ears == :nest }
 }
