@@ -23,31 +23,55 @@ It's written in Stet, whose pages are experimental. It has been tried only in Ch
 
 ## The rules that it keeps
 
-**A fox chooses using only what he has seen and smelled.** It's proved that each step of his visit
-changes his mind and his place only through his senses, and that a nest or a bird that he can't
-sense could be moved to any other such place without changing them. It's also proved that he sees
-the nest only from close by, and never sees her on the ground from afar or through a boulder. Where
-the scent reaches, and how he weighs bird against nest, are only tested.
+**A fox chooses using only what he has seen and smelled.**
+- Proved: he begins each night with his own memory, learns of nothing in the dunes but her flights,
+  and arrives knowing no more than that. On the beach, what's around him changes his mind and moves
+  him only through his senses, and a nest or a bird that he can't sense could be in any other such
+  place for all he can tell. He believes that each thing is where he last sensed it, and never wants
+  one that he has had no sign of. He sees every flight, and otherwise sees her or the nest just when
+  it's near enough and the view is clear.
+- Only tested: where the scent reaches, what a boulder hides, and how he weighs bird against nest.
+  The nest's place is a constant, so it's also only tested that he doesn't look it up to set his pace
+  or his eagerness.
 
 **His ears show his interest before he changes course.** His course is what he's making for: the
-bird, the nest, a fish, home or the next stop on his round. It's proved that it changes only to
-what his ears have shown for the last 0.6 seconds. That his feet follow his course, and that his
-ears are drawn to match, are only tested. Stepping round a boulder, or turning after the bird that
-he's already following, isn't a change of course.
+bird, the nest, a fish, home or the next stop on his round. Stepping round a boulder isn't a change
+of course, and nor is turning on fresh news of what he's already after.
+- Proved: his course changes only to what his ears have shown for the last 0.6 seconds. He steers
+  only for his course, and his ears affect neither his turning nor his pace. He begins a pounce only
+  when both are on her.
+- Only tested: the geometry of turning and of stepping round a boulder, and everything that's drawn.
+  At nine pairs of course and ears, tests read the ears' color and direction from the canvas, and
+  check his bubble and the panel. They include leaving her for the nest.
 
-**Eggs are lost only when a fox reaches them, one per visit.** It's proved that an egg goes just
-when a fox with an empty mouth is at the nest, that a night's lost eggs number the same as its
-visits that took one, and that the next night begins with the rest. Saving them is only tested.
+**Eggs are lost only when a fox reaches them, one per visit.**
+- Proved: an egg goes just when a fox with an empty mouth is at the nest, a night's lost eggs number
+  the same as its visits that took one, and the next night begins with the rest.
+- Only tested: saving and drawing them.
 
-**Every flight teaches him.** It's proved that each one adds at least 15 points to the doubt of the
-fox on the beach, up to 100, and that his doubt never falls during a visit.
+**Every flight teaches him.**
+- Proved: each one adds at least 15 points to the doubt of the fox on the beach, up to 100, and his
+  doubt never falls during a visit.
+- Only tested: that doubt makes him harder to tempt, and shrinks the gold ring.
 
-**Later foxes remember old tricks.** It's proved that a fox starts in doubt just if he remembers a
-trick. What he remembers, and carrying it to later nights, are only tested.
+**Later foxes remember old tricks.**
+- Proved: he remembers just the flights that he saw and where he was first lured on each visit, and
+  brings all that he went home with to his next night. He arrives with 4 points of doubt for each
+  trick, up to 40, and gains 10 if he sees her limp at a spot that he's still watching.
+- Only tested: saving his memory, and that he stops watching a spot once he has caught her there.
 
-These are only tested too: that a limp slows her and tempts him, that he loses interest when she's
-too far ahead, that the map shows each doubt where he had it, that every night ends, and that all
-four eggs can be saved. Which sounds play is tested, but nobody has listened to them.
+**The map marks each doubt where and when he had it.**
+- Proved: every doubt, of any kind, is recorded with his place and the time, and stays so until dawn.
+  Giving her up for the nest or his round always leaves one. The tracks are where they both really
+  were, and each doubt gets one pin, under its own fox's name.
+- Only tested: which reason he gives, how pins and trails are drawn, and when a replay brings each
+  pin in. One test plays a night with all seven kinds of doubt, and reads them back from the map.
+
+The proofs say nothing of a call that panics, and they measure distance with the game's own code,
+which is only tested. These are only tested too: that the page runs and saves the rules' own night,
+that a limp slows her and tempts him, that he loses interest when she's too far ahead, that every
+night ends, and that all four eggs can be saved. Which sounds play is tested, but nobody has listened
+to them.
 
 ## Where the brief was silent
 
@@ -58,6 +82,8 @@ four eggs can be saved. Which sounds play is tested, but nobody has listened to 
 - A visit ends with an egg, with a fish, or when he gives up after 70 seconds.
 - She's never killed. A fox who catches her gets feathers, and she bolts. That counts as a flight,
   and she can't limp for two seconds after she lands.
+- When he gives her up, the map names what last spoiled her act. If she's limping within range and he
+  turns to the nest, it says that he wanted the eggs more.
 - A reload in the middle of a night goes back to its dusk.
 
 ## The code
