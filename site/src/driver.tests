@@ -42,7 +42,12 @@ pub fn wait_for_dawn(tab: BrowserTab) { expect becomes_true(3m, () => tab.is_vis
 pub fn act_out(tab: BrowserTab, edit twin: Night) { act_until(tab, edit twin, skilled, _ => false) }
 
 // The same for any player, stopping early at the first frame that `is_reached` accepts.
-pub fn act_until(tab: BrowserTab, edit twin: Night, player: fn(Night) -> Wish, is_reached: fn(Night) -> Bool) {
+pub fn act_until(
+  tab: BrowserTab,
+  edit twin: Night,
+  player: fn(Night) -> Wish,
+  is_reached: fn(Night) -> Bool,
+) {
   var held = List<Text>()
   for _ in 0..2000 {
     if twin.is_over() or is_reached(twin) { break }

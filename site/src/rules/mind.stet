@@ -175,6 +175,12 @@ fn Mind.take_note(edit self, place: Point, sensed: Senses) {
 }
 
 fn Mind.judge(edit self, place: Point, bird: Sighting) {
+  // `think` claims this too, and its proof is much quicker with it here.
+  claim if bird.pose == :limping
+      and (old @suspect_spots).any(spot => spot.distance_to(bird.place) < 85.0) {
+    @doubts.percent >= min(100, old @doubts.percent + 10)
+  }
+
   if bird.pose == :taking_off {
     @doubts.add(:flight, place, @time)
     @memory.tricks.push(bird.place)

@@ -46,6 +46,7 @@ pub fn Visit.step(edit self, scene: Scene, edit eggs: Int) {
 
 // Apart from what's in his mouth, he's just as a step on his senses alone would leave him.
 pub spec fn has_gone_by_senses(before: Fox, after: Fox, scene: Scene) -> Bool {
+  opaque  // Otherwise the night's proof about his ears needs the longer search.
   identical(after, Fox { ..after_sensing(before, sense(before.place, scene)), haul: after.haul })
 }
 
