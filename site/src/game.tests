@@ -61,6 +61,28 @@ test "another tab's save doesn't disturb a night" {
   expect tab.is_visible("Night 1 of 5") and tab.name_of(css(".eggs")) == "4 of 4 eggs"
 }
 
+test "a night that was left paused in one tab doesn't undo those played in another" {
+  set_time_limit(5m)
+  forgotten = start_game()
+  forgotten.resize(320, 240)
+  forgotten.press("p")
+
+  tab = start_game()
+  tab.resize(320, 240)
+  wait_for_dawn(tab)
+  tab.click("Go on")
+  tab.click("Begin night 2")
+  wait(25s)
+
+  // The two nights run side by side, and the forgotten one ends last.
+  forgotten.click("Carry on")
+  wait_for_dawn(tab)
+  expect not forgotten.is_visible("Dawn")
+  wait_for_dawn(forgotten)
+  tab.reload()
+  expect tab.is_visible("Begin night 3")
+}
+
 test "the ending counts the chicks" {
   set_time_limit(120s)
   tab = resume(Season { nights_done: 5, eggs: 1 })
