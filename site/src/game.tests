@@ -1,6 +1,6 @@
 import json
 import test_tabs { becomes_true, css, wait }
-import ./driver { act_out, open_game, resume, start_game, wait_for_dawn }
+import ./driver { act_out, open_game, resume, start_game, wait_for_dawn, wary_season }
 import ./rules/players { play_out, skilled }
 
 with test_tabs
@@ -81,6 +81,41 @@ test "a night that was left paused in one tab doesn't undo those played in anoth
   wait_for_dawn(forgotten)
   tab.reload()
   expect tab.is_visible("Begin night 3")
+}
+
+test "from any screen, a tab goes on to the season that another has saved, and leaves that whole" {
+  set_time_limit(5m)
+  left_at = each(Phase.all)
+  tab = resume(Season { nights_done: if left_at == :ending { 5 } else { 0 } })
+  tab.resize(320, 240)
+  if left_at is :playing | :paused | :dawn { tab.click("Begin the first night") }
+  if left_at == :paused { tab.press("p") }
+  if left_at == :dawn { wait_for_dawn(tab) }
+
+  elsewhere = Season { ..wary_season(), nights_done: 3, eggs: 2 }
+  tab.store(:local, "season", json.encode(elsewhere))
+  if left_at == :paused { tab.click("Carry on") }
+  if left_at is :playing | :paused | :dawn {
+    wait_for_dawn(tab)
+    expect tab.is_visible("Night 1 cost you 1 egg.")
+    tab.click("Go on")
+  }
+
+  expect json.decode<Season>(tab.stored(:local, "season") else "") == elsewhere
+  tab.click("Begin night 4")
+  expect tab.name_of(css(".eggs")) == "2 of 4 eggs"
+}
+
+test "a season goes on even if the browser can't save it" {
+  set_time_limit(120s)
+  tab = resume(Season { nights_done: 5 })
+  tab.resize(320, 240)
+  tab.set_storage_full(true)
+  tab.click("Lay a new clutch")
+  tab.press("enter")
+  wait_for_dawn(tab)
+  tab.click("Go on")
+  expect tab.is_visible("Begin night 2")
 }
 
 test "the ending counts the chicks" {
