@@ -85,6 +85,8 @@ to them.
 - When he gives her up, the map names what last spoiled her act. If she's limping within range and he
   turns to the nest, it says that he wanted the eggs more.
 - A reload in the middle of a night goes back to its dusk.
+- Tabs share one season. A night that has begun plays on to its dawn, and is then saved unless
+  another tab has got further.
 
 ## The code
 

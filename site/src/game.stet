@@ -9,9 +9,9 @@ import ./rules/ticks { tick }
 
 pub type Phase = dusk | playing | paused | dawn | ending
 
-// The season is saved at each dawn, and read only as the page opens, so that another tab can't
-// change it in the middle of a night.
-live saved = storage.slot("season", Season {})
+// The season is saved at each dawn. Another tab's save is taken up between nights, and never in the
+// middle of one.
+live saved = storage.slot("season", Season {}, on.outside_change: follow_other_tab())
 
 // This is the season as it stood at dusk.
 pub var progress: Season = @saved.value
@@ -33,7 +33,11 @@ pub fn pause() {
 }
 
 pub fn leave_dawn() {
-  if @phase == :dawn { begin(@progress.after(@tonight)) }
+  if @phase == :dawn { begin(@saved.value) }
+}
+
+fn follow_other_tab() {
+  if @phase is :dusk | :ending { begin(@saved.value) }
 }
 
 pub fn start_over() {
@@ -70,8 +74,15 @@ task run_night {
     }
   }
 
-  @saved.set(@progress.after(@tonight))
+  save(@progress.after(@tonight))
   @phase = :dawn
+}
+
+// If another tab has got further meanwhile, its season stands.
+fn save(next: Season) {
+  @saved.change(it => {
+    if next.nights_done >= it.nights_done { it = next }
+  })
 }
 
 fn take_a_tick() {
