@@ -60,6 +60,17 @@ pub fn fickle(game: Night) -> Wish {
   Wish { heading: edge - away, drags_wing: ears == :nest }
 }
 
+// She keeps just ahead of each fox, on the side that draws him toward `goal`.
+pub fn leading_to(goal: Point, game: Night) -> Wish {
+  hunter = game.visit?.fox else return skilled(game)
+  here = game.bird.place
+  station = hunter.place + (goal - hunter.place).with_length(115.0)
+  Wish {
+    heading: (station - here) / 20.0,
+    drags_wing: 90.0 < here.distance_to(hunter.place) < 150.0,
+  }
+}
+
 fn clear_of_nest(from: Point, to: Point) -> Point {
   if nest.distance_to_segment(from, to) > 190.0 { return to }
   Point(to.x, if from.y < nest.y { 300.0 } else { 930.0 })
