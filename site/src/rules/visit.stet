@@ -33,6 +33,9 @@ pub fn Visit.step(edit self, scene: Scene, edit eggs: Int) {
     eggs == old eggs and @took_egg() == old @took_egg()
   }
 
+  // Once she has held him off for 70 seconds, he takes nothing.
+  claim if @fox.mind.time > 70 * second { eggs == old eggs and @fox.haul == old @fox.haul }
+
   // The scene affects what he thinks and where he goes only through his senses.
   claim has_gone_by_senses(old @fox, @fox, scene)
   claim is_fair_warning(old @fox.mind.attention, @fox.mind.attention)
