@@ -45,8 +45,9 @@ of course, and nor is turning on fresh news of what he's already after.
   check his bubble and the panel. They include leaving her for the nest.
 
 **Eggs are lost only when a fox reaches them, one per visit.**
-- Proved: an egg goes just when a fox with an empty mouth is at the nest, a night's lost eggs number
-  the same as its visits that took one, and the next night begins with the rest.
+- Proved: an egg goes just when a fox with an empty mouth is at the nest within 70 seconds of
+  arriving, a night's lost eggs number the same as its visits that took one, and the next night
+  begins with the rest.
 - Only tested: saving and drawing them.
 
 **Every flight teaches him.**
@@ -79,7 +80,8 @@ to them.
   four come back, and those who are waiting in the dunes see each flight against the sky. Each
   remembers the flights that he saw, where he was first lured on each visit, and the nest if he
   found it.
-- A visit ends with an egg, with a fish, or when he gives up after 70 seconds.
+- A visit ends with an egg, with a fish, or when he gives up after 70 seconds. He takes nothing on
+  his way home, even if that crosses the nest.
 - She's never killed. A fox who catches her gets feathers, and she bolts. That counts as a flight,
   and she can't limp for two seconds after she lands.
 - When he gives her up, the map names what last spoiled her act. If she's limping within range and he

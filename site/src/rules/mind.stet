@@ -143,6 +143,8 @@ pub fn Mind.think(edit self, place: Point, sensed: Senses, is_fed: Bool) {
   }
 }
 
+pub fn Mind.has_given_up(self) -> Bool { @time > patience }
+
 // Beyond this distance, she doesn't look worth chasing.
 pub fn Mind.chase_range(self) -> F64 { 250.0 - 1.1 * F64(@doubts.percent) }
 
@@ -232,7 +234,7 @@ fn ease(pull: F64, goal: F64, cooling: F64) -> F64 {
 }
 
 fn Mind.wanted(self, is_fed: Bool) -> Interest {
-  if is_fed or @time > patience { return :home }
+  if is_fed or @has_given_up() { return :home }
   if @smelled_fish is not none { return :fish }
   bird = @bird_pull + (if @attention.ears == :bird { loyalty } else { 0.0 })
   nest = @nest_pull + (if @attention.ears == :nest { loyalty } else { 0.0 })

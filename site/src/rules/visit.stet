@@ -26,8 +26,12 @@ pub fn Visit.ticks_following(self) -> Int {
 }
 
 pub fn Visit.step(edit self, scene: Scene, edit eggs: Int) {
-  // An egg is lost just when he reaches the nest with an empty mouth, and he never puts it down.
-  claim if old @fox.haul is none and old eggs > 0 and @fox.place.distance_to(scene.nest) < 38.0 {
+  // An egg is lost just when he reaches the nest in time with an empty mouth, and he never puts it
+  // down.
+  claim if old @fox.haul is none
+      and @fox.mind.time <= 70 * second
+      and old eggs > 0
+      and @fox.place.distance_to(scene.nest) < 38.0 {
     eggs == old eggs - 1 and @took_egg()
   } else {
     eggs == old eggs and @took_egg() == old @took_egg()
@@ -78,7 +82,7 @@ fn after_sensing(take hunter: Fox, sensed: Senses) -> Fox {
 pub fn Visit.can_reach(self, place: Point) -> Bool { @fox.place.distance_to(place) < reach }
 
 fn Visit.pick_up(edit self, scene: Scene, edit eggs: Int) {
-  if @fox.haul is not none { return }
+  if @fox.haul is not none or @fox.mind.has_given_up() { return }
   if eggs > 0 and @can_reach(scene.nest) {
     eggs -= 1
     @fox.haul = :egg
