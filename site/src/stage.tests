@@ -3,7 +3,7 @@ import ./driver { act_until, resume, start_game, wary_season }
 import ./look { Sign, sign_of }
 import ./rules/fox { Fox }
 import ./rules/night { Night }
-import ./rules/players { fickle, fresh_night, skilled }
+import ./rules/players { fickle, fresh_night, from_behind, skilled }
 import ./rules/plover { Wish }
 import ./rules/season { Season }
 
@@ -117,15 +117,6 @@ test "his ears are drawn on what he'll turn to, as she wins him and loses him" {
 test "his ears are drawn on a fish, and then on home, before he leaves her" {
   set_time_limit(5m)
   expect_warnings(skilled, [(:bird, :fish), (:bird, :home)])
-}
-
-// She lets him go by, and then limps at the foot of the dunes behind him.
-fn from_behind(twin: Night) -> Wish {
-  hunter = twin.visit?.fox else return Wish { heading: Point(0.0, -1.0) }
-  Wish {
-    heading: Point(hunter.place.x, 190.0) - twin.bird.place,
-    drags_wing: hunter.place.y > 300.0 or hunter.mind.attention.ears == :bird,
-  }
 }
 
 test "his ears still show when a pounce carries him into the dunes" {

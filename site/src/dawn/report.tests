@@ -1,7 +1,10 @@
 import test_tabs { BrowserTab, css, role, wait }
 import ../driver { act_out, act_until, resume, start_game, wait_for_dawn, wary_season }
-import ../rules/players { fickle, fresh_night }
+import ../rules/night { Night }
+import ../rules/players { fickle, fresh_night, from_behind }
+import ../rules/plover { Wish }
 import ../rules/point { Point }
+import ../rules/season { Season }
 
 with test_tabs
 
@@ -72,6 +75,32 @@ test "every kind of doubt is pinned on his trail, and appears as the replay brin
     expect point_in(tab, "{newest} line", "x2", "y2")
       == point_in(tab, "{newest} .spot + circle", "cx", "cy")
   }
+}
+
+// She flutters up as he comes near, so that he's right at the foot of the dunes when he leaps.
+fn fluttering(game: Night) -> Wish {
+  hunter = game.visit?.fox else return from_behind(game)
+  if hunter.mind.attention.course != :bird { return from_behind(game) }
+  Wish { heading: Point(0.0, -1.0), drags_wing: true, flies: hunter.place.y < 300.0 }
+}
+
+test "a doubt is on the map even if a pounce has carried him far into the dunes" {
+  set_time_limit(120s)
+  third = Season { nights_done: 2, eggs: 1 }
+  tab = resume(third)
+  tab.click("Begin night 3")
+  var twin = third.next_night()
+  act_until(
+    tab,
+    edit twin,
+    fluttering,
+    now => now.visit?.fox.mind.doubts.marks.any(mark => mark.place.y < 120.0) == true,
+  )
+  expect not twin.is_over()
+  wait_for_dawn(tab)
+  sheet = tab.bounding_box(css(".map"))
+  spots = tab.bounding_boxes(css(".pin .spot"))
+  expect spots.size >= 3 and spots.all(spot => spot.y >= sheet.y)
 }
 
 test "a good chase is drawn from the dunes to the fish" {

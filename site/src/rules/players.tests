@@ -71,6 +71,15 @@ pub fn leading_to(goal: Point, game: Night) -> Wish {
   }
 }
 
+// She lets him go by, and then limps at the foot of the dunes behind him.
+pub fn from_behind(game: Night) -> Wish {
+  hunter = game.visit?.fox else return Wish { heading: Point(0.0, -1.0) }
+  Wish {
+    heading: Point(hunter.place.x, 190.0) - game.bird.place,
+    drags_wing: hunter.place.y > 300.0 or hunter.mind.attention.ears == :bird,
+  }
+}
+
 fn clear_of_nest(from: Point, to: Point) -> Point {
   if nest.distance_to_segment(from, to) > 190.0 { return to }
   Point(to.x, if from.y < nest.y { 300.0 } else { 930.0 })
