@@ -56,6 +56,9 @@ pub fn Fox.step(edit self, sensed: Senses) {
   claim @haul == old @haul and @name == old @name
   claim has_kept_to_his_course(old self, self)
 
+  // He never leaves the part of the beach where both the canvas and the map have room to show him.
+  claim not (@place.x < 30.0 or @place.x > 1970.0 or @place.y < 90.0 or @place.y > 940.0)
+
   // A pounce never comes out of the blue.
   claim if old @gait == :walking and @gait != :walking {
     @gait == :crouching(60) and @mind.attention.ears == :bird and @mind.attention.course == :bird
