@@ -10,6 +10,9 @@ pub const dune_line = 190.0
 pub const shore_line = 940.0
 const side_margin = 30.0
 
+// This leaves room above a fox for his bubble on the canvas, and for his counter on the map.
+const crest_line = 90.0
+
 pub data Boulder { center: Point, radius: F64 }
 
 pub const boulders: List<Boulder> = [
@@ -41,8 +44,10 @@ pub fn on_shingle(place: Point) -> Point {
   Point(place.x.clamp(side_margin, width - side_margin), place.y.clamp(dune_line, shore_line))
 }
 
-// A fox can go into the dunes too.
-pub fn on_land(place: Point) -> Point { Point(on_shingle(place).x, min(place.y, shore_line)) }
+// A fox can go into the dunes too, as far as their crest.
+pub fn on_land(place: Point) -> Point {
+  Point(on_shingle(place).x, place.y.clamp(crest_line, shore_line))
+}
 
 expect not is_view_clear(Point(230.0, 450.0), Point(430.0, 450.0))
 expect not is_view_clear(Point(230.0, 503.0), Point(430.0, 503.0))
