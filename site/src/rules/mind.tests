@@ -88,6 +88,13 @@ test "he remembers where he was lured, and knows the spot next time" {
   expect later.doubts.marks.map(mark => (mark.place, mark.time)) == [(here, 0), (here, second + 1)]
 }
 
+test "he knows the spot where she limped, though she had run on by the time he turned" {
+  var first = new_mind()
+  for _ in 0..second / 2 { first.think(here, bird_at(100.0, :limping), false) }
+  first.dwell_on(bird_at(200.0, :sound), 1)
+  expect first.memory.tricks == [Point(600.0, 500.0)]
+}
+
 test "catching her at one old spot leaves him watching the others" {
   var fox = new_mind(memory: Memory { tricks: [Point(650.0, 500.0), Point(350.0, 500.0)] })
   fox.dwell_on(bird_at(150.0, :sound), 1)
