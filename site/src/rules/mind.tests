@@ -95,6 +95,19 @@ test "he knows the spot where she limped, though she had run on by the time he t
   expect first.memory.tricks == [Point(600.0, 500.0)]
 }
 
+test "each trick that he remembers is where he saw her limp or take off" (acts: List<(Pose, u8)>) {
+  var fox = new_mind(), played = List<Point>()
+  for i, (pose, ticks) in acts {
+    place = here + Point.at_angle(F64(i)) * 120.0
+    if pose is :limping | :taking_off { played.push(place) }
+    for _ in 0..=(if pose == :taking_off { 0 } else { ticks }) {
+      fox.think(here, Senses { bird: Sighting { place, pose } }, false)
+    }
+  }
+
+  expect fox.memory.tricks.all(trick => played.has(trick))
+}
+
 test "catching her at one old spot leaves him watching the others" {
   var fox = new_mind(memory: Memory { tricks: [Point(650.0, 500.0), Point(350.0, 500.0)] })
   fox.dwell_on(bird_at(150.0, :sound), 1)
