@@ -56,9 +56,10 @@ of course, and nor is turning on fresh news of what he's already after.
 - Only tested: that doubt makes him harder to tempt, and shrinks the gold ring.
 
 **Later foxes remember old tricks.**
-- Proved: he remembers just the flights that he saw and where he was first lured on each visit, and
-  brings all that he went home with to his next night. He arrives with 4 points of doubt for each
-  trick, up to 40, and gains 10 if he sees her limp at a spot that he's still watching.
+- Proved: he remembers just the takeoffs that he saw and, from each visit, where he last saw her
+  limp before he first turned to follow. He brings all that he went home with to his next night. He
+  arrives with 4 points of doubt for each trick, up to 40, and gains 10 if he sees her limp at a
+  spot that he's still watching.
 - Only tested: saving his memory, and that he stops watching a spot once he has caught her there.
 
 **The map marks each doubt where and when he had it.**
@@ -78,8 +79,8 @@ to them.
 
 - Foxes don't tell each other anything, since they know only what they've seen and smelled. The same
   four come back, and those who are waiting in the dunes see each flight against the sky. Each
-  remembers the flights that he saw, where he was first lured on each visit, and the nest if he
-  found it.
+  remembers the flights that he saw, the limp that first lured him on each visit, and the nest if
+  he found it.
 - A visit ends with an egg, with a fish, or when he gives up after 70 seconds. He takes nothing on
   his way home, even if that crosses the nest.
 - She's never killed. A fox who catches her gets feathers, and she bolts. That counts as a flight,

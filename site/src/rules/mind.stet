@@ -38,6 +38,7 @@ pub type Mind {
   has_been_lured: Bool = false,
   last_letdown: Cause = :lost_sight,
   last_seen_bird: Point? = none,
+  last_seen_limp: Point? = none,
   scent_lead: Point? = none,
   smelled_fish: Point? = none,
 }
@@ -48,6 +49,8 @@ pub type Mind {
   }
   claim if @last_seen_bird is none { @bird_pull == 0.0 and not @attention.is_on(:bird) }
   claim if @smelled_fish is none { not @attention.is_on(:fish) }
+  // Nor does he want her until he has seen her limp.
+  claim if @last_seen_limp is none { @bird_pull == 0.0 and not @attention.is_on(:bird) }
 
 pub fn Mind.new(place: Point, round: [Point], memory: Memory) -> Mind {
   // He arrives in doubt just if he has seen a trick before.
@@ -64,6 +67,7 @@ pub spec fn Mind.knows_only(self, memory: Memory) -> Bool {
   identical(@memory, memory)
     and identical(@suspect_spots, memory.tricks)
     and @last_seen_bird is none
+    and @last_seen_limp is none
     and @scent_lead is none
     and @smelled_fish is none
     and not @has_been_lured
@@ -77,6 +81,7 @@ pub spec fn Mind.knows_only(self, memory: Memory) -> Bool {
 pub spec fn has_learned_only(before: Mind, after: Mind, place: Point, sensed: Senses) -> Bool {
   identical(after.memory.nest, latest(sensed.nest, before.memory.nest))
     and identical(after.last_seen_bird, latest(sensed.bird?.place, before.last_seen_bird))
+    and identical(after.last_seen_limp, latest(limp_in(sensed), before.last_seen_limp))
     and identical(after.smelled_fish, latest(sensed.fish, before.smelled_fish))
     and identical(
       after.scent_lead,
@@ -87,7 +92,7 @@ pub spec fn has_learned_only(before: Mind, after: Mind, place: Point, sensed: Se
     and after.has_been_lured == (before.has_been_lured or after.attention.course == :bird)
 }
 
-// He forgets no trick, and gains one just for a takeoff that he sees, and for being first lured.
+// He forgets no trick, and gains just each takeoff that he sees, and the limp that first lures him.
 spec fn tricks_learned(before: Mind, after: Mind, sensed: Senses) -> [Point] {
   flights: [Point] = if sensed.bird is some(bird) and bird.pose == :taking_off {
     [bird.place]
@@ -96,7 +101,11 @@ spec fn tricks_learned(before: Mind, after: Mind, sensed: Senses) -> [Point] {
   }
 
   is_first_lure = after.attention.course == :bird and not before.has_been_lured
-  if is_first_lure and after.last_seen_bird is some(spot) { flights + [spot] } else { flights }
+  if is_first_lure and after.last_seen_limp is some(spot) { flights + [spot] } else { flights }
+}
+
+spec fn limp_in(sensed: Senses) -> Point? {
+  if sensed.bird is some(bird) and bird.pose == :limping { bird.place } else { none }
 }
 
 spec fn latest(news: Point?, belief: Point?) -> Point? {
@@ -170,6 +179,7 @@ pub fn Mind.aim(self, interest: Interest, place: Point) -> Point {
 
 fn Mind.take_note(edit self, place: Point, sensed: Senses) {
   if sensed.bird is some(bird) { @last_seen_bird = bird.place }
+  if sensed.bird is some(bird) and bird.pose == :limping { @last_seen_limp = bird.place }
   if sensed.nest is some(nest) { @memory.nest = nest }
   if sensed.whiff is some(whiff) { @scent_lead = place + whiff.from * 80.0 }
   if sensed.fish is some(fish) { @smelled_fish = fish }
@@ -196,7 +206,7 @@ fn is_same_spot(a: Point, b: Point) -> Bool { a.distance_to(b) < same_spot_radiu
 
 // The limp that first draws him in is a trick too, and he'll know it next time.
 fn Mind.remember_lure(edit self) {
-  if not @has_been_lured and @last_seen_bird is some(spot) { @memory.tricks.push(spot) }
+  if not @has_been_lured and @last_seen_limp is some(spot) { @memory.tricks.push(spot) }
   @has_been_lured = true
 }
 
