@@ -40,6 +40,21 @@ test "after a night of constant flying, every doubt has a pin and none hides ano
   }
 }
 
+// A number has a radius of 25, and the dot that marks a doubt has one of 7.
+fn expect_nothing_hidden(found: [Pin]) {
+  for i, pin in found {
+    expect found.all(other => other.doubt.place.distance_to(pin.label) > 32.0)
+    expect found[..i].all(other => other.label.distance_to(pin.label) > 50.0)
+    expect 25.0 <= pin.label.x <= 1975.0 and 75.0 <= pin.label.y <= 1025.0
+  }
+}
+
+test "where several chases cross, no number covers the dot of another doubt" {
+  var game = fresh_night(4)
+  play_out(edit game, fickle)
+  expect_nothing_hidden(pins(game.finished))
+}
+
 test "with several foxes, a replay shows each pin just as its own fox gets there" {
   var game = fresh_night(each(1..5))
   play_out(edit game, fickle)
