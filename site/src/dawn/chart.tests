@@ -1,6 +1,9 @@
+import random
 import ../rules/attention { Interest }
+import ../rules/mind { Memory }
 import ../rules/players { fickle, fresh_night, play_out }
 import ../rules/plover { Wish }
+import ../rules/senses { Senses, Sighting }
 
 fn track(x: F64, course: Interest, pose: Pose) -> Track {
   Track { time: 0, fox: Point(x, 0.0), course, bird: Point(x, 9.0), pose }
@@ -53,6 +56,28 @@ test "where several chases cross, no number covers the dot of another doubt" {
   var game = fresh_night(4)
   play_out(edit game, fickle)
   expect_nothing_hidden(pins(game.finished))
+}
+
+// He sees a flight from each of `count` places, within `spread` of `center`.
+fn doubting(count: Int, center: Point, spread: F64) -> Visit {
+  var hunter = fox.Fox(:ash, center, [center], Memory {}), rng = random.new(count)
+  for _ in 0..count {
+    place = beach.on_land(center + Point.at_angle(rng.float() * 7.0) * (rng.float() * spread))
+    hunter.mind.think(place, Senses { bird: Sighting { place, pose: :taking_off } }, false)
+  }
+
+  Visit { fox: hunter }
+}
+
+test "wherever doubts crowd, none is hidden" (count: u8, x: u16, y: u16, spread: u8) {
+  center = Point(F64(x % 2000), F64(y % 1000))
+  expect_nothing_hidden(pins([doubting(count % 64, center, F64(spread))]))
+}
+
+test "there's room for a whole night of flights in one corner" {
+  // She can take off every 1.3 seconds, and four foxes stay for 75 seconds each.
+  corner = each(Point(30.0, 90.0), Point(1970.0, 940.0))
+  expect_nothing_hidden(pins([doubting(230, corner, 100.0)]))
 }
 
 test "with several foxes, a replay shows each pin just as its own fox gets there" {
