@@ -63,10 +63,11 @@ pub fn pins(visits: [Visit]) -> List<Pin> {
   claim identical(result.map(pin => (pin.name, pin.doubt)), visits.flat_map(named_doubts))
   claim every i in 0..result.size { result[i].number == i + 1 }
 
+  dots = visits.flat_map(past => past.fox.mind.doubts.marks.map(doubt => doubt.place))
   var placed = List<Pin>()
   for past in visits {
     for doubt in past.fox.mind.doubts.marks {
-      label = free_spot(doubt.place, placed)
+      label = free_spot(doubt.place, placed, dots)
       placed.push(Pin { number: placed.size + 1, name: past.fox.name, doubt, label })
     }
   }
@@ -74,12 +75,16 @@ pub fn pins(visits: [Visit]) -> List<Pin> {
   placed
 }
 
-// Doubts often come close together, so this spirals outward to where a number won't hide another.
-fn free_spot(place: Point, others: [Pin]) -> Point {
-  for attempt in 0..200 {
-    offset = Point.at_angle(F64(attempt) * 2.4 - 1.57) * (52.0 + F64(attempt) * 2.0)
+// Doubts often come close together, so this spirals outward, across the whole beach if need be, to
+// where a number hides neither another number nor a doubt's dot.
+fn free_spot(place: Point, others: [Pin], dots: [Point]) -> Point {
+  for attempt in 0..8000 {
+    offset = Point.at_angle(F64(attempt) * 2.4 - 1.57) * (52.0 * (1.0 + F64(attempt) / 5.0).sqrt())
     spot = beach.on_shingle(place + offset)
-    if others.all(other => other.label.distance_to(spot) > pin_radius * 2.2) { return spot }
+    if others.all(other => other.label.distance_to(spot) > pin_radius * 2.2)
+        and dots.all(dot => dot.distance_to(spot) > pin_radius * 1.4) {
+      return spot
+    }
   }
 
   place
