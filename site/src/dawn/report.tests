@@ -138,6 +138,7 @@ test "a replay brings each doubt in at its time, and the slider takes over from 
   tab.type("Time of night", "10")
   wait(1s)
   expect tab.value("Time of night") == "10" and tab.count(css(".pin")) == 0
+  expect tab.count(css(".map .nest path")) == 4
   tab.click("Replay")
   wait(10s)
   expect tab.count(css(".map .course-nest")) == 1 and tab.count(css(".counters")) == 0
