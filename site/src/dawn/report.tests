@@ -1,7 +1,7 @@
 import test_tabs { BrowserTab, css, role, wait }
 import ../driver { act_out, act_until, resume, start_game, wait_for_dawn, wary_season }
 import ../rules/night { Night }
-import ../rules/players { fickle, fresh_night, from_behind }
+import ../rules/players { fickle, fresh_night, from_behind, play_out }
 import ../rules/plover { Wish }
 import ../rules/point { Point }
 import ../rules/season { Season }
@@ -163,4 +163,29 @@ test "a fox's tab shows his chase alone" {
   expect tab.texts(css(".map .name")) == ["Bracken"] and tab.texts(css(".pin text")) == ["1"]
   expect tab.texts(css(".stories li > *")) == ["1", "Remembered 1 old trick", "4% doubt"]
   expect number_in(tab, ".pin .spot", "cx") == 1330.0
+}
+
+test "in any replay, each egg stays in the nest until the moment that a fox gets there" {
+  set_time_limit(5m)
+  tab = resume(Season { nights_done: 1, eggs: 3 })
+  tab.click("Begin night 2")
+  wait_for_dawn(tab)
+  var twin = fresh_night(1, eggs: 3)
+  play_out(edit twin, _ => Wish {})
+
+  for (title, first, last) in [("All night", 0, 1), ("Sorrel", 0, 0), ("Bracken", 1, 1)] {
+    tab.click(role(:tab, title))
+    var start = 0
+    for raids in first..=last {
+      tracks = twin.finished[raids].tracks
+      before = tracks.find_where(it => it.fox.distance_to(Point(1000.0, 640.0)) < 38.0)
+        else panic("no raid")
+      for (moment, lost) in [(0, 0), (before, 0), (before + 1, 1), (tracks.size, 1)] {
+        tab.type("Time of night", "{start + moment}")
+        expect tab.count(css(".map .nest path")) == 3 - raids - lost
+      }
+
+      start += tracks.size
+    }
+  }
 }
