@@ -27,6 +27,11 @@ pub fn replay(visits: [Visit], moment: Int) -> List<Visit> {
   shown
 }
 
+// Before the replay has shown a track, the nest is as the first fox found it.
+pub fn eggs_at(visits: [Visit], moment: Int) -> Int {
+  visits.flat_map(past => past.tracks.map(track => track.eggs))[max(0, moment - 1)]
+}
+
 pub fn Pin.has_happened(self, shown: [Visit]) -> Bool {
   shown.any(past => past.fox.name == @name and @doubt.time <= past.ticks_tracked())
 }

@@ -6,7 +6,7 @@ import ../rules/plover { Wish }
 import ../rules/senses { Senses, Sighting }
 
 fn track(x: F64, course: Interest, pose: Pose) -> Track {
-  Track { time: 0, fox: Point(x, 0.0), course, bird: Point(x, 9.0), pose }
+  Track { time: 0, fox: Point(x, 0.0), course, bird: Point(x, 9.0), pose, eggs: 4 }
 }
 
 test "a trail is cut into legs that join up" {

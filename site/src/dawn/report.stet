@@ -35,7 +35,7 @@ pub view Dawn(last_night: Night) {
       view label(choice) { {choice?.title else "All night"} }
     </tabs.Tabs>
     <tabs.Panel id="foxes">
-      <Replay key={@chosen} eggs={last_night.eggs} visits={@visits} pins={@pins}/>
+      <Replay key={@chosen} visits={@visits} pins={@pins}/>
       <div class="stories">
         for past in @visits key past.fox.name {
           <Story past={past} pins={@pins.filter(pin => pin.name == past.fox.name)}/>
@@ -47,7 +47,7 @@ pub view Dawn(last_night: Night) {
 }
 
 // The map starts out complete, and can be wound back or played again.
-view Replay(eggs: Int, visits: [Visit], pins: [Pin]) {
+view Replay(visits: [Visit], pins: [Pin]) {
   live end = visits.sum(past => past.tracks.size)
   var moment: Int = @end
   live shown = chart.replay(visits, @moment)
@@ -66,7 +66,7 @@ view Replay(eggs: Int, visits: [Visit], pins: [Pin]) {
     <Zoomable label="The map">
       <ChaseMap
         plan={game.plan}
-        eggs={eggs}
+        eggs={chart.eggs_at(visits, @moment)}
         visits={@shown}
         pins={pins.filter(pin => pin.has_happened(@shown))}
         is_midway={@moment < @end}

@@ -91,7 +91,7 @@ pub fn Night.step(edit self, wish: Wish) {
   claim if old @visit is some(before) and @visit is some(after) {
     scene = Scene { bird: @bird.place, pose: @bird.pose, nest, wind: old @wind, fish: old @fish }
     has_gone_by_senses(before.fox, after.fox, scene)
-      and is_truly_tracked(before.tracks, after, scene)
+      and is_truly_tracked(before.tracks, after, scene, @eggs)
   }
 
   claim identical(@wind, old @wind)

@@ -12,8 +12,8 @@ const reach = 38.0
 
 const track_interval = second / 8
 
-// Where they both were, `time` ticks after he arrived.
-pub data Track { time: Int, fox: Point, course: Interest, bird: Point, pose: Pose }
+// Where they both were, and how many eggs were left, `time` ticks after he arrived.
+pub data Track { time: Int, fox: Point, course: Interest, bird: Point, pose: Pose, eggs: Int }
 
 pub data Visit { fox: Fox, tracks: List<Track> = [] }
 
@@ -44,11 +44,11 @@ pub fn Visit.step(edit self, scene: Scene, edit eggs: Int) {
   claim has_gone_by_senses(old @fox, @fox, scene)
   claim is_fair_warning(old @fox.mind.attention, @fox.mind.attention)
   claim are_marked_at(old @fox.mind.doubts, @fox.mind.doubts, old @fox.place, @fox.mind.time)
-  claim is_truly_tracked(old @tracks, self, scene)
+  claim is_truly_tracked(old @tracks, self, scene, eggs)
 
   @fox.step(sense(@fox.place, scene))
   @pick_up(scene, edit eggs)
-  if @fox.mind.time % track_interval == 1 { @leave_track(scene) }
+  if @fox.mind.time % track_interval == 1 { @leave_track(scene, eggs) }
 }
 
 // Apart from what's in his mouth, he's just as a step on his senses alone would leave him.
@@ -57,8 +57,8 @@ pub spec fn has_gone_by_senses(before: Fox, after: Fox, scene: Scene) -> Bool {
   identical(after, Fox { ..after_sensing(before, sense(before.place, scene)), haul: after.haul })
 }
 
-// His first tick, and each fifteenth one after it, leaves a track of where they both really were.
-pub spec fn is_truly_tracked(earlier: [Track], now: Visit, scene: Scene) -> Bool {
+// His first tick, and each fifteenth one after it, leaves a track of how things really stood.
+pub spec fn is_truly_tracked(earlier: [Track], now: Visit, scene: Scene, eggs: Int) -> Bool {
   if now.fox.mind.time % 15 != 1 { return identical(now.tracks, earlier) }
   identical(
     now.tracks,
@@ -69,6 +69,7 @@ pub spec fn is_truly_tracked(earlier: [Track], now: Visit, scene: Scene) -> Bool
         course: now.fox.mind.attention.course,
         bird: scene.bird,
         pose: scene.pose,
+        eggs,
       },
     ],
   )
@@ -91,12 +92,13 @@ fn Visit.pick_up(edit self, scene: Scene, edit eggs: Int) {
   }
 }
 
-fn Visit.leave_track(edit self, scene: Scene) {
+fn Visit.leave_track(edit self, scene: Scene, eggs: Int) {
   @tracks.push(Track {
     time: @fox.mind.time,
     fox: @fox.place,
     course: @fox.mind.attention.course,
     bird: scene.bird,
     pose: scene.pose,
+    eggs,
   })
 }
