@@ -39,6 +39,16 @@ test "after a scare she can't act for two seconds" {
   expect bird.pose == :limping
 }
 
+test "a flight of her own doesn't make a scare last longer" {
+  var bird = Plover { place: start }
+  bird.bolt(0.0)
+  for time in 0..flight_time + 2 * second {
+    bird.step(Wish { drags_wing: true, flies: time == flight_time + second })
+  }
+
+  expect bird.pose == :limping
+}
+
 test "she stays on the shingle and never stands in a boulder" (moves: List<(i8, i8, Bool)>) {
   var bird = Plover { place: start }
   for (x, y, flies) in moves {
