@@ -35,6 +35,12 @@ pub fn Plover.step(edit self, wish: Wish) {
   // Foxes count flights by their takeoffs, so each has to have just one.
   claim (@pose == :taking_off) == (@pose.is_airborne() and not old @pose.is_airborne())
 
+  // A scare wears off whatever she does. On the ground, nothing else stops her from limping.
+  claim @shaken_left == max(0, old @shaken_left - 1)
+  claim if not old @pose.is_airborne() and not @pose.is_airborne() {
+    (@pose == :limping) == (wish.drags_wing and @shaken_left == 0)
+  }
+
   if @pose.is_airborne() {
     @fly(wish.heading)
   } else if wish.flies and @rest_left == 0 {
