@@ -88,7 +88,7 @@ fn draw_tracks(pen: Pen, current: Visit) {
 }
 
 fn draw_lost_feathers(pen: Pen, bird: Plover) {
-  if bird.shaken_left == 0 or not bird.pose.is_airborne() { return }
+  if not bird.is_bolting() { return }
   age = bird.flight_progress()
   for i in 0..9 {
     lag = Point.at_angle(bird.facing) * (age * F64(120 + i * 14))

@@ -41,6 +41,7 @@ pub fn Plover.step(edit self, wish: Wish) {
     (@pose == :limping) == (wish.drags_wing and @shaken_left == 0)
   }
 
+  @shaken_left = max(0, @shaken_left - 1)
   if @pose.is_airborne() {
     @fly(wish.heading)
   } else if wish.flies and @rest_left == 0 {
@@ -53,8 +54,10 @@ pub fn Plover.step(edit self, wish: Wish) {
 // A fox's jaws only ever close on feathers, but she bolts, and is too shaken to act for a while.
 pub fn Plover.bolt(edit self, direction: F64) {
   @take_off(direction)
-  @shaken_left = shaken_time
+  @shaken_left = flight_time + shaken_time
 }
+
+pub fn Plover.is_bolting(self) -> Bool { @shaken_left > shaken_time }
 
 // How far through her flight she is, from 0 to 1.
 pub fn Plover.flight_progress(self) -> F64 { 1.0 - F64(@flight_left) / F64(flight_time) }
@@ -82,7 +85,6 @@ fn Plover.land(edit self) {
 
 fn Plover.walk(edit self, wish: Wish) {
   @rest_left = max(0, @rest_left - 1)
-  @shaken_left = max(0, @shaken_left - 1)
   @pose = if wish.drags_wing and @shaken_left == 0 { :limping } else { :sound }
 
   speed = if @pose == :limping { limping_speed } else { running_speed }

@@ -43,6 +43,7 @@ test "a flight of her own doesn't make a scare last longer" {
   var bird = Plover { place: start }
   bird.bolt(0.0)
   for time in 0..flight_time + 2 * second {
+    expect bird.is_bolting() == (time < flight_time)
     bird.step(Wish { drags_wing: true, flies: time == flight_time + second })
   }
 
