@@ -28,6 +28,20 @@ test "one thumb runs her up to the fox, and the other draws him on" {
   expect tab.name_of(css("canvas")).ends_with("looking well")
 }
 
+test "a tap that misses the buttons doesn't stop her running" {
+  set_time_limit(120s)
+  tab = start_on_phone(390, 800)
+  tab.finger_down(css(".pad"), 100.0, 500.0)
+  tab.finger_move(css(".pad"), 100.0, 400.0)
+  tab.finger_down(css(".pad"), 330.0, 650.0, finger: 2)
+  tab.finger_up(finger: 2)
+  wait(2s)
+  tab.finger_down("Drag wing", 30.0, 30.0, finger: 2)
+  tab.finger_up()
+  wait(1s)
+  expect tab.is_visible("Ears on you")
+}
+
 test "a touch that's interrupted lets go of everything" {
   set_time_limit(120s)
   tab = start_on_phone(390, 800)
