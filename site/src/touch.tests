@@ -42,6 +42,48 @@ test "a tap that misses the buttons doesn't stop her running" {
   expect tab.is_visible("Ears on you")
 }
 
+// In each order, a finger's first turn puts it down and its second lifts it.
+const finger_orders: [[Int]] = [
+  [1, 1, 2, 2],
+  [1, 2, 1, 2],
+  [1, 2, 2, 1],
+  [2, 1, 1, 2],
+  [2, 1, 2, 1],
+  [2, 2, 1, 1],
+]
+
+fn is_pushed_up(tab: BrowserTab) -> Bool {
+  tab.count(css(".stick")) == 1
+    and tab.bounding_box(css(".knob")).y < tab.bounding_box(css(".stick")).y
+}
+
+test "however two fingers come and go, neither undoes what the other is holding" {
+  set_time_limit(120s)
+  control = each(".pad", ".wing")
+  tab = start_on_phone(390, 800)
+  for order in finger_orders {
+    var down = Set<Int>()
+    for finger in order {
+      if down.has(finger) {
+        tab.finger_up(finger: finger)
+        down.swap_remove(finger)
+      } else if control == ".wing" {
+        tab.finger_down(css(control), 30.0 * F64(finger), 45.0, finger: finger)
+        down.add(finger)
+      } else {
+        // The first finger steers, and the second only rests there.
+        tab.finger_down(css(control), 100.0 * F64(finger), 500.0, finger: finger)
+        if finger == 1 { tab.finger_move(css(control), 100.0, 400.0) }
+        down.add(finger)
+      }
+
+      expect is_pushed_up(tab) == (control == ".pad" and down.has(1))
+      expect (tab.attribute(css(".wing"), "aria-pressed") == "true")
+        == (control == ".wing" and down.size > 0)
+    }
+  }
+}
+
 test "a touch that's interrupted lets go of everything" {
   set_time_limit(120s)
   tab = start_on_phone(390, 800)
