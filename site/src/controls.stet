@@ -17,14 +17,18 @@ table control_of(code: Str) -> Control? {
 }
 
 // `push` is how far the finger is from the stick's center, in pixels.
-pub data Stick { finger: Int, center: Point, push: Point = Point {} }
+pub data Stick { center: Point, push: Point = Point {} }
 
 const stick_travel = 44.0
 
-pub var stick: Stick? = none
-pub var is_wing_button_down = false
+var sticks = Map<Int, Stick>()
+var fingers_on_wing = Set<Int>()
 var held_keys = Set<Text>()
 var wants_to_fly = false
+
+// Each finger has a stick, and the one that's pushed furthest steers, so a stray touch does nothing.
+pub live stick: Stick? = @sticks.values().max_by(held => held.push.length().round())
+pub live is_wing_button_down = @fingers_on_wing.size > 0
 
 pub fn press(event: KeyEvent) {
   control = control_of(event.code) else return
@@ -41,32 +45,28 @@ pub fn release(event: KeyEvent) {
 }
 
 pub fn grab_stick(event: PointerEvent) {
-  if event.button == 0 {
-    @stick = Stick { finger: event.id, center: Point(event.x, event.y) }
-  }
+  if event.button == 0 { @sticks[event.id] = Stick { center: Point(event.x, event.y) } }
 }
 
 // The center trails after a finger that goes too far, so that turning back takes only a short move.
 pub fn move_stick(event: PointerEvent) {
-  if @stick is some(held) and held.finger == event.id {
-    tip = Point(event.x, event.y)
-    push = (tip - held.center).limited_to(stick_travel)
-    @stick = Stick { finger: event.id, center: tip - push, push }
-  }
+  held = @sticks.get(event.id) else return
+  tip = Point(event.x, event.y)
+  push = (tip - held.center).limited_to(stick_travel)
+  @sticks[event.id] = Stick { center: tip - push, push }
 }
 
-pub fn drop_stick(event: PointerEvent) {
-  if @stick?.finger == event.id { @stick = none }
-}
+pub fn drop_stick(event: PointerEvent) { _ = @sticks.swap_remove(event.id) }
 
-pub fn set_wing_button(is_down: Bool) { @is_wing_button_down = is_down }
+pub fn press_wing(event: PointerEvent) { @fingers_on_wing.add(event.id) }
+pub fn release_wing(event: PointerEvent) { @fingers_on_wing.swap_remove(event.id) }
 
 pub fn fly() { @wants_to_fly = true }
 
 pub fn release_all() {
   @held_keys = Set<Text>()
-  @stick = none
-  @is_wing_button_down = false
+  @sticks = Map<Int, Stick>()
+  @fingers_on_wing = Set<Int>()
   @wants_to_fly = false
 }
 

@@ -21,10 +21,10 @@ pub view TouchControls() {
     <button
       class="glass wing"
       aria-pressed={controls.is_wing_button_down}
-      on.pointerdown={controls.set_wing_button(true)}
+      on.pointerdown={controls.press_wing(event)}
       on.pointermove={}
-      on.pointerup={controls.set_wing_button(false)}
-      on.pointercancel={controls.set_wing_button(false)}
+      on.pointerup={controls.release_wing(event)}
+      on.pointercancel={controls.release_wing(event)}
     >
       "Drag wing"
     </button>
