@@ -74,6 +74,24 @@ test "P pauses and carries on, and the keys work again afterward" {
   expect not tab.is_visible("Carry on") and tab.name_of(css("canvas")).ends_with("dragging a wing")
 }
 
+test "holding Escape leaves the game paused" {
+  set_time_limit(120s)
+  tab = start_game()
+  tab.key_down("escape")
+  tab.key_repeat("escape")
+  tab.key_up("escape")
+  expect tab.is_visible("Carry on")
+}
+
+test "a pause hears the same shortcuts as the night" {
+  set_time_limit(120s)
+  tab = start_game()
+  for key in ["p", "ctrl+p", "m"] { tab.press(key) }
+  expect tab.is_visible("Carry on")
+  tab.press("escape")
+  expect not tab.is_visible("Carry on") and tab.is_visible("Turn the sound on")
+}
+
 test "Space that's still held at dawn doesn't skip the map" {
   set_time_limit(120s)
   tab = start_game()
