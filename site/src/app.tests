@@ -1,5 +1,6 @@
-import test_tabs { css, wait }
-import ./driver { start_game, wait_for_dawn }
+import test_tabs { BrowserTab, css, wait }
+import ./driver { resume, start_game, wait_for_dawn }
+import ./rules/season { Season }
 
 with test_tabs
 
@@ -81,6 +82,36 @@ test "holding Escape leaves the game paused" {
   tab.key_repeat("escape")
   tab.key_up("escape")
   expect tab.is_visible("Carry on")
+}
+
+fn expect_one_press(tab: BrowserTab, key: Str, result: Str) {
+  tab.key_down(key)
+  for _ in 0..4 {
+    expect tab.is_visible(result) and tab.is_visible("Carry on") == (result == "Carry on")
+    tab.key_repeat(key)
+  }
+
+  tab.key_up(key)
+}
+
+test "on every screen, a key that's held counts as one press" {
+  set_time_limit(5m)
+  tab = resume(Season { nights_done: 4, eggs: 1 })
+  tab.focus("Start over")
+  expect_one_press(tab, "enter", "Give it up")
+  expect_one_press(tab, "escape", "Begin night 5")
+  tab.click("Begin night 5")
+  expect_one_press(tab, "m", "Turn the sound on")
+  for key in ["p", "escape", "enter"] {
+    tab.focus("Pause")
+    expect_one_press(tab, key, "Carry on")
+    expect_one_press(tab, key, "Pause")
+  }
+
+  wait_for_dawn(tab)
+  tab.focus("Go on")
+  expect_one_press(tab, "enter", "An empty scrape")
+  expect_one_press(tab, "enter", "Begin the first night")
 }
 
 test "a pause hears the same shortcuts as the night" {
