@@ -1,29 +1,15 @@
 import widgets/dialog
-import widgets/shortcuts { Command }
 import ./cards
 import ./controls
 import ./dawn/report { Dawn }
 import ./game
+import ./hotkeys
 import ./hud { Hud }
-import ./sound
 import ./stage { Stage }
-
-type Shortcut = pause | mute
-
-const commands: List<Command<Shortcut>> = [
-  Command { id: :pause, label: "Pause", keys: "p" },
-  Command { id: :pause, label: "Pause", keys: "escape" },
-  Command { id: :mute, label: "Turn the sound on or off", keys: "m" },
-]
-
-var listener = shortcuts.Listener()
 
 fn hear_key(event: KeyEvent) {
   if game.phase == :playing { controls.press(event) }
-  match @listener.press(event, commands) else return {
-    :pause => game.pause()
-    :mute => sound.toggle()
-  }
+  hotkeys.hear(event)
 }
 
 view Page() {

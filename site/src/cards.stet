@@ -1,6 +1,7 @@
 // The words that stand over the beach while no night is being played.
 import widgets/dialog
 import ./game
+import ./hotkeys
 import ./look { Sign, coat, doubt_color }
 import ./rules/season { clutch, night_count }
 
@@ -87,7 +88,7 @@ pub view Paused() {
     class="paused"
     aria-label="Paused"
     on.close={game.play()}
-    on.keydown={if event.key is "p" | "P" and not event.repeat { game.play() }}
+    on.keydown={hotkeys.hear(event)}
   >
     <h2>"Paused"</h2>
     <Keys/>
