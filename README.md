@@ -38,8 +38,8 @@ It's written in Stet, whose pages are experimental. It has been tried only in Ch
 bird, the nest, a fish, home or the next stop on his round. Stepping round a boulder isn't a change
 of course, and nor is turning on fresh news of what he's already after.
 - Proved: his course changes only to what his ears have shown for the last 0.6 seconds. He steers
-  only for his course, and his ears affect neither his turning nor his pace. He begins a pounce only
-  when both are on her.
+  only for his course. Every leap follows half a second's crouch, which he begins only when his ears
+  and his course are both on her. Apart from that, his ears affect neither his turning nor his pace.
 - Only tested: the geometry of turning and of stepping round a boulder, and everything that's drawn.
   At nine pairs of course and ears, tests read the ears' color and direction from the canvas, and
   check his bubble and the panel. They include leaving her for the nest.

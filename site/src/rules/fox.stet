@@ -50,19 +50,38 @@ spec fn has_kept_to_his_course(before: Fox, after: Fox) -> Bool {
     and identical(after.place, beach.on_land(beach.clear_of_boulders(before.place + stride, girth)))
 }
 
+// Nothing but `steer` sets his facing or his speed, so `his_ears_never_steer_him` covers a whole
+// step.
+spec fn has_only_steered(before: Fox, after: Fox) -> Bool {
+  steered = after_steering(Fox { ..before, mind: after.mind, gait: after.gait })
+  identical(after.facing, steered.facing) and identical(after.speed, steered.speed)
+}
+
+// He crouches only with his ears and his course both on her, and leaps only after 60 ticks of that.
+spec fn is_fair_pounce(before: Gait, after: Fox) -> Bool {
+  attention = after.mind.attention
+  match (before, after.gait) {
+    (:crouching(earlier), :crouching(left)) => left == earlier - 1
+    (_, :crouching(left)) => left == 60 and attention.ears == :bird and attention.course == :bird
+    (:crouching(earlier), :leaping(_)) => earlier <= 1
+    (_, :leaping(_)) => before is :leaping(_)
+    (_, :recovering(_)) => before != :walking
+    (_, :walking) => true
+  }
+}
+
 pub fn Fox.step(edit self, sensed: Senses) {
   claim is_fair_warning(old @mind.attention, @mind.attention)
   claim has_learned_only(old @mind, @mind, old @place, sensed)
   claim @haul == old @haul and @name == old @name
   claim has_kept_to_his_course(old self, self)
+  claim has_only_steered(old self, self)
 
   // He never leaves the part of the beach where both the canvas and the map have room to show him.
   claim not (@place.x < 30.0 or @place.x > 1970.0 or @place.y < 90.0 or @place.y > 940.0)
 
   // A pounce never comes out of the blue.
-  claim if old @gait == :walking and @gait != :walking {
-    @gait == :crouching(60) and @mind.attention.ears == :bird and @mind.attention.course == :bird
-  }
+  claim is_fair_pounce(old @gait, self)
 
   @mind.think(@place, sensed, @haul is not none)
   @gait = @next_gait(sensed)
