@@ -29,10 +29,10 @@ It's written in Stet, whose pages are experimental. It has been tried only in Ch
   him only through his senses, and a nest or a bird that he can't sense could be in any other such
   place for all he can tell. He believes that each thing is where he last sensed it, and never wants
   one that he has had no sign of. He sees every flight, and otherwise sees her or the nest just when
-  it's near enough and the view is clear.
+  it's near enough and the view is clear. The code that thinks for him and moves him never calls the
+  function that gives the nest's place.
 - Only tested: where the scent reaches, what a boulder hides, and how he weighs bird against nest.
-  The nest's place is a constant, so it's also only tested that he doesn't look it up to set his pace
-  or his eagerness.
+  It's also only tested that he doesn't go by a copy of the nest's place, kept in a constant.
 
 **His ears show his interest before he changes course.** His course is what he's making for: the
 bird, the nest, a fish, home or the next stop on his round. Stepping round a boulder isn't a change

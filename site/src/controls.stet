@@ -26,7 +26,8 @@ var fingers_on_wing = Set<Int>()
 var held_keys = Set<Text>()
 var wants_to_fly = false
 
-// Each finger has a stick, and the one that's pushed furthest steers, so a stray touch does nothing.
+// Each finger has a stick, and the one that's pushed furthest steers, so a stray touch does
+// nothing.
 pub live stick: Stick? = @sticks.values().max_by(held => held.push.length().round())
 pub live is_wing_button_down = @fingers_on_wing.size > 0
 
@@ -45,7 +46,9 @@ pub fn release(event: KeyEvent) {
 }
 
 pub fn grab_stick(event: PointerEvent) {
-  if event.button == 0 { @sticks[event.id] = Stick { center: Point(event.x, event.y) } }
+  if event.button == 0 {
+    @sticks[event.id] = Stick { center: Point(event.x, event.y) }
+  }
 }
 
 // The center trails after a finger that goes too far, so that turning back takes only a short move.

@@ -10,20 +10,20 @@ pub Shot is vector
 
 pub live wanted: Shot = match game.phase {
   :dusk if game.night_number == 1 => Shot {
-    focus: nest - Point(12.0, 30.0),
+    focus: nest() - Point(12.0, 30.0),
     closeness: 2.5,
     aside: 1.0,
     daylight: 0.35,
   }
-  :dusk => Shot { focus: nest - Point(0.0, 150.0), aside: 1.0, daylight: 0.35 }
+  :dusk => Shot { focus: nest() - Point(0.0, 150.0), aside: 1.0, daylight: 0.35 }
   :playing | :paused => Shot {
     focus: heart_of_the_chase(game.tonight),
     closeness: 1.1,
     daylight: if game.tonight.is_quiet() { 0.5 } else { 0.0 },
   }
-  :dawn => Shot { focus: nest, daylight: 0.85 }
+  :dawn => Shot { focus: nest(), daylight: 0.85 }
   :ending => Shot {
-    focus: nest,
+    focus: nest(),
     closeness: 2.5,
     aside: 1.0,
     daylight: if game.progress.eggs > 0 { 1.0 } else { 0.3 },

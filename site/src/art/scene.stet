@@ -29,8 +29,8 @@ pub fn draw_beach(pen: Pen, ground: HTMLCanvasElement, daylight: F64, time: F64)
 }
 
 pub fn draw_night(pen: Pen, tonight: Night, time: F64) {
-  if tonight.eggs > 0 { clues.draw_scent(pen, nest, tonight.wind, time) }
-  props.draw_nest(pen, nest, tonight.eggs)
+  if tonight.eggs > 0 { clues.draw_scent(pen, nest(), tonight.wind, time) }
+  props.draw_nest(pen, nest(), tonight.eggs)
   for fish in tonight.fish {
     glow(pen, fish, 70.0, "111 227 214", 0.3)
     placed(pen, fish, fish.x, 1.1, () => props.draw_fish(pen))

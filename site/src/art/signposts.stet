@@ -17,7 +17,7 @@ pub fn draw(pen: Pen, lens: Camera, tonight: Night) {
     point_to(pen, lens, fish, Sign.fish.color, 0.55, () => props.draw_fish(pen))
   }
 
-  point_to(pen, lens, nest, Sign.nest.color, 1.0, () => props.draw_egg(pen))
+  point_to(pen, lens, nest(), Sign.nest.color, 1.0, () => props.draw_egg(pen))
   if next_threat(tonight) is some((name, place)) {
     point_to(pen, lens, place, coat(name), 1.0, () => shape(pen, props.fox_outline, coat(name)))
   }

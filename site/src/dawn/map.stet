@@ -66,12 +66,12 @@ view Scent(wind: Point) {
   <path
     class="scent"
     d="M 0 0 L {@edge.x} {-@edge.y} A {plume_length} {plume_length} 0 0 1 {@edge.x} {@edge.y} Z"
-    transform="translate({nest.x} {nest.y}) rotate({wind.angle().to_degrees()})"
+    transform="translate({nest().x} {nest().y}) rotate({wind.angle().to_degrees()})"
   />
 }
 
 view Nest(eggs: Int) {
-  <g class="nest" transform="translate({nest.x} {nest.y})">
+  <g class="nest" transform="translate({nest().x} {nest().y})">
     <circle r="36"/>
     for i in 0..eggs {
       <path d={egg_outline} transform="rotate({35 + i * 90}) translate(15) scale(1.2)"/>

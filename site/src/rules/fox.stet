@@ -2,6 +2,7 @@
 import ./attention { is_fair_warning }
 import ./beach
 import ./mind { Memory, Mind, has_learned_only }
+import ./plans
 import ./point { Point, turn_between, turn_toward }
 import ./senses { Senses }
 import ./ticks { second, tick }
@@ -36,6 +37,8 @@ pub data Fox {
 }
 
 pub fn Fox.new(name: Name, place: Point, round: [Point], memory: Memory) -> Fox {
+  claim never uses plans.nest
+
   Fox { name, place, facing: (round[0] - place).angle(), mind: Mind(place, round, memory) }
 }
 
@@ -76,6 +79,7 @@ pub fn Fox.step(edit self, sensed: Senses) {
   claim @haul == old @haul and @name == old @name
   claim has_kept_to_his_course(old self, self)
   claim has_only_steered(old self, self)
+  claim never uses plans.nest
 
   // He never leaves the part of the beach where both the canvas and the map have room to show him.
   claim not (@place.x < 30.0 or @place.x > 1970.0 or @place.y < 90.0 or @place.y > 940.0)

@@ -130,7 +130,7 @@ test "at each stop on his round, lap after lap, his ears turn to the next before
   }
 }
 
-// The nest's place is a constant, and no claim would notice him looking it up to set his pace.
+// No claim would notice him setting his pace by a constant that held the nest's place.
 test "what he senses moves him in the same way, however near he is to the real nest" {
   // From these two places, neither meets a boulder.
   start = Point(850.0, 480.0)

@@ -39,7 +39,7 @@ pub fn Night.new(plan: Plan, eggs: Size, memories: [Memory]) -> Night {
 
   Night {
     wind: plan.wind,
-    bird: Plover { place: nest + Point(46.0, -14.0), facing: -1.2 },
+    bird: Plover { place: nest() + Point(46.0, -14.0), facing: -1.2 },
     fish: plan.fish,
     eggs_at_dusk: eggs,
     eggs,
@@ -85,11 +85,18 @@ pub fn Night.step(edit self, wish: Wish) {
     or (@eggs == old @eggs - 1
       and @visit is some(raid)
       and raid.took_egg()
-      and raid.fox.place.distance_to(nest) < 38.0)
+      and raid.fox.place.distance_to(nest()) < 38.0)
 
   // He senses the beach as it really is, nothing else moves him, and the tracks show it.
   claim if old @visit is some(before) and @visit is some(after) {
-    scene = Scene { bird: @bird.place, pose: @bird.pose, nest, wind: old @wind, fish: old @fish }
+    scene = Scene {
+      bird: @bird.place,
+      pose: @bird.pose,
+      nest: nest(),
+      wind: old @wind,
+      fish: old @fish,
+    }
+
     has_gone_by_senses(before.fox, after.fox, scene)
       and is_truly_tracked(before.tracks, after, scene, @eggs)
   }
@@ -182,7 +189,7 @@ fn Night.wait_for_fox(edit self) {
 }
 
 fn Night.move_fox(edit self) {
-  scene = Scene { bird: @bird.place, pose: @bird.pose, nest, wind: @wind, fish: @fish }
+  scene = Scene { bird: @bird.place, pose: @bird.pose, nest: nest(), wind: @wind, fish: @fish }
   edit current = @visit else return
   if current.fox.is_gone() {
     @finished.push(current)

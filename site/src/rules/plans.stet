@@ -2,7 +2,9 @@
 import ./fox { Name }
 import ./point { Point }
 
-pub const nest = Point(1000.0, 640.0)
+// This is a function so that a claim can keep the foxes from it. No claim can see a constant's use,
+// so the rules mustn't keep its answer in one.
+pub fn nest() -> Point { Point(1000.0, 640.0) }
 
 // A fox waits in the dunes at `lookout`, and then sets off on his usual round of the beach.
 pub data Arrival { name: Name, lookout: Point, round: List<Point> }
@@ -75,7 +77,7 @@ pub const nights: List<Plan> = [
 
 expect nights.all(plan => plan.wind.length().is_near(1.0, 1e-9))
 expect nights.all(plan => plan.fish.size >= plan.arrivals.size)
-expect nights.all(plan => plan.fish.all(fish => fish.distance_to(nest) > 650.0))
+expect nights.all(plan => plan.fish.all(fish => fish.distance_to(nest()) > 650.0))
 
 // Memories and the map go by a fox's name, so none may come twice in a night.
 expect nights.all(plan => Set.of(plan.arrivals.map(it => it.name)).size == plan.arrivals.size)

@@ -29,7 +29,7 @@ pub fn skilled(game: Night) -> Wish {
     return lure(here, current.fox, game.fish)
   }
 
-  next = game.watchers.first()?.arrival.round[0] else nest
+  next = game.watchers.first()?.arrival.round[0] else nest()
   Wish { heading: next - here }
 }
 
@@ -81,12 +81,12 @@ pub fn from_behind(game: Night) -> Wish {
 }
 
 fn clear_of_nest(from: Point, to: Point) -> Point {
-  if nest.distance_to_segment(from, to) > 190.0 { return to }
-  Point(to.x, if from.y < nest.y { 300.0 } else { 930.0 })
+  if nest().distance_to_segment(from, to) > 190.0 { return to }
+  Point(to.x, if from.y < nest().y { 300.0 } else { 930.0 })
 }
 
 fn lure(here: Point, hunter: Fox, fish: [Point]) -> Wish {
-  bait = fish.min_by(place => place.distance_to(hunter.place).to_int_clamped()) else nest
+  bait = fish.min_by(place => place.distance_to(hunter.place).to_int_clamped()) else nest()
   goal = clear_of_nest(hunter.place, bait)
   lead = (90.0 + hunter.mind.chase_range()) / 2.0 - 10.0
   station = hunter.place + (goal - hunter.place).with_length(lead)
