@@ -21,6 +21,21 @@ It's written in Stet, whose pages are experimental. It has been tried only in Ch
     stet test           # needs Node 22.15 or later, and Chromium
     stet prove
 
+## Open questions for the owner
+
+- **Should a fox who's chasing her take an egg if she leads him over the nest?** He does, even in the
+  middle of a pounce, though his ears never turned to it. He could take one only when it's his course.
+- **Is a swerve a change of course?** His ears give no warning before he steps round a boulder, or
+  wheels after her when she flies over him. They could, but he'd then trail her by 0.6 seconds.
+- **Should a fox in the dunes see her limp?** He sees only flights, however near she is. If he saw
+  limps too, later foxes would be warier.
+- **Should there be a way back to the map?** It's gone after **Go on** or a reload, and on an upright
+  phone that button appears where **Fly** was. The last night's tracks could be saved with the season.
+- **Should the view go beyond the dunes on a phone?** It stops at the beach's edge, so the advice can
+  cover a fox as he arrives. The panel still shows his ears.
+- **Should the help name the keys for each layout?** They go by their place on a US keyboard, so on a
+  German one, "Z" is the key marked Y.
+
 ## The rules that it keeps
 
 **A fox chooses using only what he has seen and smelled.**
@@ -40,9 +55,10 @@ of course, and nor is turning on fresh news of what he's already after.
 - Proved: his course changes only to what his ears have shown for the last 0.6 seconds. He steers
   only for his course. Every leap follows half a second's crouch, which he begins only when his ears
   and his course are both on her. Apart from that, his ears affect neither his turning nor his pace.
-- Only tested: the geometry of turning and of stepping round a boulder, and everything that's drawn.
-  At nine pairs of course and ears, tests read the ears' color and direction from the canvas, and
-  check his bubble and the panel. They include leaving her for the nest.
+- Only tested: that his ears are on what he wants most, the geometry of turning and of stepping round
+  a boulder, and everything that's drawn. At nine pairs of course and ears, tests read the ears'
+  color and direction from the canvas, and check his bubble and the panel. They include leaving her
+  for the nest.
 
 **Eggs are lost only when a fox reaches them, one per visit.**
 - Proved: an egg goes just when a fox with an empty mouth is at the nest within 70 seconds of
@@ -58,16 +74,18 @@ of course, and nor is turning on fresh news of what he's already after.
 **Later foxes remember old tricks.**
 - Proved: he remembers just the takeoffs that he saw and, from each visit, where he last saw her
   limp before he first turned to follow. He brings all that he went home with to his next night. He
-  arrives with 4 points of doubt for each trick, up to 40, and gains 10 if he sees her limp at a
-  spot that he's still watching.
+  arrives with 4 points of doubt for each trick, up to 40, and gains 10, up to 100, if he sees her
+  limp at a spot that he's still watching.
 - Only tested: saving his memory, and that he stops watching a spot once he has caught her there.
 
 **The map marks each doubt where and when he had it.**
 - Proved: every doubt, of any kind, is recorded with his place and the time, and stays so until dawn.
   Giving her up for the nest or his round always leaves one. The tracks are where they both really
-  were, and each doubt gets one pin, under its own fox's name.
-- Only tested: which reason he gives, how pins and trails are drawn, and when a replay brings each
-  pin in. One test plays a night with all seven kinds of doubt, and reads them back from the map.
+  were, and each doubt gets one pin, under its own fox's name. No step takes him off the beach or
+  past the crest of the dunes.
+- Only tested: which reason he gives, how pins and trails are drawn, that the map reaches the crest,
+  that no number hides another doubt, and when a replay brings each pin in or takes an egg out. One
+  test plays a night with all seven kinds of doubt, and reads them back from the map.
 
 The proofs say nothing of a call that panics, and they measure distance with the game's own code,
 which is only tested. These are only tested too: that the page runs and saves the rules' own night,
@@ -90,6 +108,7 @@ to them.
 - A reload in the middle of a night goes back to its dusk.
 - Tabs share one season. A night that has begun plays on to its dawn, and is then saved unless
   another tab has got further.
+- If several fingers are on the beach, the one whose stick is pushed furthest steers.
 
 ## The code
 
