@@ -60,6 +60,9 @@ test "every kind of doubt is pinned on his trail, and appears as the replay brin
   expect tab.texts(css(".stories li small")) == [4, 14, 19, 34, 39, 44, 49].map(it => "{it}% doubt")
   expect tab.count(css(".pin")) == 7
 
+  // An SVG is painted in order, so no line may come after a number.
+  expect tab.count(css(".map line")) == 7 and tab.count(css(".pin ~ line, .pin ~ * line")) == 0
+
   for earlier, mark in twin.finished[0].fox.mind.doubts.marks {
     // The slider counts tracks, each of which covers 15 ticks.
     moment = max(1, mark.time.ceil_div(15))
