@@ -361,7 +361,7 @@ dialog { background: #1a2040; color: var(--cream); }
 .map .nest circle { fill: #c9b48c; }
 .map .name { fill: var(--ink); font: italic 40px var(--font-heading); }
 .counters { stroke: var(--ink); stroke-linejoin: round; }
-.pin { stroke: var(--ink); stroke-width: 2.5; }
+.pin, .pin-lines { stroke: var(--ink); stroke-width: 2.5; }
 .pin .spot { fill: var(--ink); }
 .pin text { fill: #1d130c; stroke: none; font: bold 29px var(--font-sans); }
 

@@ -22,6 +22,12 @@ pub view ChaseMap(plan: Plan, eggs: Int, visits: [Visit], pins: [Pin], is_midway
         transform="translate({fish.x} {fish.y}) scale(1.4)"
       />
     }
+    // The lines all go down first, so that none crosses a number.
+    <g class="pin-lines">
+      for pin in pins {
+        <line x1={pin.doubt.place.x} y1={pin.doubt.place.y} x2={pin.label.x} y2={pin.label.y}/>
+      }
+    </g>
     for pin in pins { <DoubtPin pin={pin}/> }
     if is_midway and visits.last() is some(latest) { <Counters latest={latest}/> }
   </svg>
@@ -115,7 +121,6 @@ view Counters(latest: Visit) {
 
 view DoubtPin(pin: Pin) {
   <g class="pin" fill={coat(pin.name)}>
-    <line x1={pin.doubt.place.x} y1={pin.doubt.place.y} x2={pin.label.x} y2={pin.label.y}/>
     <circle class="spot" cx={pin.doubt.place.x} cy={pin.doubt.place.y} r="7"/>
     <circle cx={pin.label.x} cy={pin.label.y} r={pin_radius}/>
     <text x={pin.label.x} y={pin.label.y + 10.0}>"{pin.number}"</text>

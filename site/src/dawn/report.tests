@@ -74,8 +74,8 @@ test "every kind of doubt is pinned on his trail, and appears as the replay brin
     newest = ".pin:has(+ .counters)"
     spot = point_in(tab, "{newest} .spot", "cx", "cy")
     expect spot.distance_to(mark.place) < 0.01 and spot.distance_to(fox_counter(tab)) < 15.0
-    expect point_in(tab, "{newest} line", "x1", "y1") == spot
-    expect point_in(tab, "{newest} line", "x2", "y2")
+    expect point_in(tab, ".pin-lines :last-child", "x1", "y1") == spot
+    expect point_in(tab, ".pin-lines :last-child", "x2", "y2")
       == point_in(tab, "{newest} .spot + circle", "cx", "cy")
   }
 }
