@@ -21,21 +21,6 @@ It's written in Stet, whose pages are experimental. It has been tried only in Ch
     stet test           # needs Node 22.15 or later, and Chromium
     stet prove
 
-## Open questions for the owner
-
-- **Should a fox who's chasing her take an egg if she leads him over the nest?** He does, even in the
-  middle of a pounce, though his ears never turned to it. He could take one only when it's his course.
-- **Is a swerve a change of course?** His ears give no warning before he steps round a boulder, or
-  wheels after her when she flies over him. They could, but he'd then trail her by 0.6 seconds.
-- **Should a fox in the dunes see her limp?** He sees only flights, however near she is. If he saw
-  limps too, later foxes would be warier.
-- **Should there be a way back to the map?** It's gone after **Go on** or a reload, and on an upright
-  phone that button appears where **Fly** was. The last night's tracks could be saved with the season.
-- **Should the view go beyond the dunes on a phone?** It stops at the beach's edge, so the advice can
-  cover a fox as he arrives. The panel still shows his ears.
-- **Should the help name the keys for each layout?** They go by their place on a US keyboard, so on a
-  German one, "Z" is the key marked Y.
-
 ## The rules that it keeps
 
 **A fox chooses using only what he has seen and smelled.**
@@ -51,7 +36,7 @@ It's written in Stet, whose pages are experimental. It has been tried only in Ch
 
 **His ears show his interest before he changes course.** His course is what he's making for: the
 bird, the nest, a fish, home or the next stop on his round. Stepping round a boulder isn't a change
-of course, and nor is turning on fresh news of what he's already after.
+of course, and nor is wheeling after her, or turning on other fresh news of what he's already after.
 - Proved: his course changes only to what his ears have shown for the last 0.6 seconds. He steers
   only for his course. Every leap follows half a second's crouch, which he begins only when his ears
   and his course are both on her. Apart from that, his ears affect neither his turning nor his pace.
@@ -96,11 +81,12 @@ to them.
 ## Where the brief was silent
 
 - Foxes don't tell each other anything, since they know only what they've seen and smelled. The same
-  four come back, and those who are waiting in the dunes see each flight against the sky. Each
-  remembers the flights that he saw, the limp that first lured him on each visit, and the nest if
-  he found it.
-- A visit ends with an egg, with a fish, or when he gives up after 70 seconds. He takes nothing on
-  his way home, even if that crosses the nest.
+  four come back. Each remembers the flights that he saw, the limp that first lured him on each
+  visit, and the nest if he found it.
+- Foxes who are waiting in the dunes see only flights, however near she limps.
+- A fox whom she leads over the nest takes an egg, whatever his ears are on.
+- A visit ends with an egg, with a fish, or when he gives up after 70 seconds. After those he takes
+  nothing, even if his way home crosses the nest.
 - She's never killed. A fox who catches her gets feathers, and she bolts. That counts as a flight,
   and she can't limp for two seconds after she lands.
 - When he gives her up, the map names what last spoiled her act. If she's limping within range and he
@@ -109,6 +95,8 @@ to them.
 - Tabs share one season. A night that has begun plays on to its dawn, and is then saved unless
   another tab has got further.
 - If several fingers are on the beach, the one whose stick is pushed furthest steers.
+- The help names the keys of a US keyboard. They go by their place, so on a German one, "Z" is the
+  key marked Y.
 
 ## The code
 
