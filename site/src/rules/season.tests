@@ -1,4 +1,4 @@
-import ./players { absent, play_out, skilled }
+import ./players { absent, fickle, play_out, skilled }
 import ./plover { Wish }
 
 fn play_night(edit season: Season, player: fn(Night) -> Wish) -> Night {
@@ -31,4 +31,28 @@ test "a fox remembers only what he saw for himself" {
   _ = play_night(edit season, skilled)
   _ = play_night(edit season, skilled)
   expect season.memories.map(memory => memory.tricks.size) == [2, 1, 0, 0]
+}
+
+// For each visit: the ticks that it lasted, the ticks that he followed her, and his last doubt.
+fn season_in_brief(player: fn(Night) -> Wish) -> List<(Int, Int, Int)> {
+  var season = Season {}, visits = List<(Int, Int, Int)>()
+  while not season.is_over() {
+    for past in play_night(edit season, player).finished {
+      visits.push((past.fox.mind.time, past.ticks_following(), past.fox.mind.doubts.percent))
+    }
+  }
+
+  visits
+}
+
+// These were recorded from the game as it was released. Only a change of its rules may alter them.
+test "the same moves give the same nights as they always have" {
+  expect season_in_brief(absent) == [(2538, 0, 0), (2307, 0, 0), (1905, 0, 0), (3041, 0, 0)]
+  expect season_in_brief(skilled) == [
+    (2123, 1425, 0), (1704, 1095, 0), (2459, 1815, 4), (1665, 1080, 0), (1893, 1095, 8),
+    (1854, 1320, 14), (2059, 1440, 0), (2505, 1785, 28), (2470, 1755, 14), (1826, 1290, 22),
+    (1670, 1065, 8), (1591, 660, 12), (2055, 945, 19),
+  ]
+  expect season_in_brief(fickle)
+    == [(3604, 870, 35), (5507, 1515, 60), (2638, 705, 46), (3155, 735, 30)]
 }
