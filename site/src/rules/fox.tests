@@ -60,6 +60,7 @@ test "his ears point at her while his feet still keep to the old line" {
 table Draw | interest: Interest | degrees: F64 {
   round    | :round(0)          | 90.0
   bird     | :bird              | 0.0
+  prey     | :bird              | 0.0
   scent    | :nest              | 180.0
   nest     | :nest              | 140.0
   fish     | :fish              | 45.0
@@ -68,13 +69,13 @@ table Draw | interest: Interest | degrees: F64 {
 
 fn Draw.angle(self) -> F64 { @degrees.to_radians() }
 
-// She stays in sight, and limps only when she's the draw.
+// She stays in sight, and limps only when she's the draw. As `prey` she's near enough to pounce on.
 fn Fox.feel(edit self, draw: Draw) {
   way = Point.at_angle(draw.angle())
   var sensed = Senses {
     bird: Sighting {
-      place: @place + east * 90.0,
-      pose: if draw == :bird { :limping } else { :sound },
+      place: @place + east * (if draw == :prey { 70.0 } else { 90.0 }),
+      pose: if draw is :bird | :prey { :limping } else { :sound },
     },
   }
 
@@ -87,7 +88,7 @@ fn Fox.feel(edit self, draw: Draw) {
 
 table draws_that_beat(draw: Draw) -> List<Draw> {
   :round          => [:bird, :scent, :nest, :fish, :home]
-  :bird           => [:round, :scent, :nest, :fish, :home]
+  :bird or :prey  => [:round, :scent, :nest, :fish, :home]
   :scent or :nest => [:bird, :fish, :home]
   :fish           => [:home]
   :home           => []
@@ -143,6 +144,38 @@ test "what he senses moves him in the same way, however near he is to the real n
       other.feel(draw)
       expect one.mind.attention == other.mind.attention
       expect (one.place + shift).distance_to(other.place) < 1e-6
+    }
+  }
+}
+
+// He's held at `place` while each draw comes and goes, and last of all she limps within his reach.
+fn how_he_moves_at(place: Point) -> List<(Interest, Gait, F64, F64)> {
+  var fox = Fox(:flint, place, [place + Point(0.0, 1e6)], Memory {})
+  var moves = List<(Interest, Gait, F64, F64)>()
+  for draw in [Draw.round, :scent, :round, :bird, :nest, :round, :bird, :prey, :fish, :home] {
+    for _ in 0..2 * second {
+      fox.feel(draw)
+      fox.place = place
+      moves.push((fox.mind.attention.course, fox.gait, fox.facing, fox.speed))
+    }
+  }
+
+  moves
+}
+
+test "wherever he stands, the same senses turn him, pace him and make him pounce in the same way" {
+  usual = how_he_moves_at(Point(150.0, 250.0))
+  expect usual.any(it => it.1 is :leaping(_))
+  for x in 40..2000 by 80 {
+    for y in 160..=880 by 80 {
+      place = Point(F64(x), F64(y))
+
+      // He rightly steps round a boulder that's this near.
+      if beach.boulders.any(it => it.center.distance_to(place) < it.radius + 85.0) { continue }
+      for i, (course, gait, facing, speed) in how_he_moves_at(place) {
+        expect (course, gait) == (usual[i].0, usual[i].1)
+        expect facing.is_near(usual[i].2, 1e-6) and speed.is_near(usual[i].3, 1e-6)
+      }
     }
   }
 }

@@ -2,6 +2,7 @@
 import json { Json }
 import ./attention { Attention, Interest, is_fair_warning }
 import ./doubts { Cause, Doubts, are_marked_at }
+import ./plover { Pose }
 import ./point { Point }
 import ./senses { Senses, Sighting }
 import ./ticks { second, tick }
@@ -183,7 +184,11 @@ fn Mind.take_note(edit self, place: Point, sensed: Senses) {
   if sensed.nest is some(nest) { @memory.nest = nest }
   if sensed.whiff is some(whiff) { @scent_lead = place + whiff.from * 80.0 }
   if sensed.fish is some(fish) { @smelled_fish = fish }
-  if place.distance_to(@aim(:round(@next_stop), place)) < 55.0 { @next_stop += 1 }
+  if @is_at_stop(place) { @next_stop += 1 }
+}
+
+fn Mind.is_at_stop(self, place: Point) -> Bool {
+  place.distance_to(@aim(:round(@next_stop), place)) < 55.0
 }
 
 fn Mind.judge(edit self, place: Point, bird: Sighting) {
@@ -263,4 +268,66 @@ fn Mind.letdown(self, place: Point, sighting: Sighting?) -> Cause? {
 fn Mind.reason_to_give_up(self, place: Point, sighting: Sighting?) -> Cause {
   is_tempting = @letdown(place, sighting) is none
   if is_tempting and @attention.course == :nest { :prefers_eggs } else { @last_letdown }
+}
+
+// All that he has to go on at one tick, with no place in it: only how far she is, and what he has
+// had signs of.
+spec data Grounds {
+  attention: Attention,
+  bird_pull: F64,
+  nest_pull: F64,
+  doubt: Int,
+  time: Int,
+  next_stop: Int,
+  is_at_stop: Bool,
+  has_nest_lead: Bool,
+  has_smelled_fish: Bool,
+  bird: (F64, Pose)?,
+  is_at_suspect_spot: Bool,
+  sees_nest: Bool,
+  whiff: F64?,
+  smells_fish: Bool,
+}
+
+spec fn Mind.grounds(self, place: Point, sensed: Senses) -> Grounds {
+  Grounds {
+    attention: @attention,
+    bird_pull: @bird_pull,
+    nest_pull: @nest_pull,
+    doubt: @doubts.percent,
+    time: @time,
+    next_stop: @next_stop,
+    is_at_stop: @is_at_stop(place),
+    has_nest_lead: @memory.nest is not none or @scent_lead is not none,
+    has_smelled_fish: @smelled_fish is not none,
+    bird: sensed.bird.map(bird => (place.distance_to(bird.place), bird.pose)),
+    is_at_suspect_spot: sensed.bird is some(bird)
+      and @suspect_spots.any(spot => is_same_spot(spot, bird.place)),
+    sees_nest: sensed.nest is not none,
+    whiff: sensed.whiff?.strength,
+    smells_fish: sensed.fish is not none,
+  }
+}
+
+// Two foxes with the same grounds make the same choice, wherever they and all that they've sensed
+// may be. So no place on the beach, such as the nest's, can count for anything in itself. This is
+// here to be proved, and nothing calls it.
+pub fn no_place_sways_him(
+  edit one: Mind,
+  here: Point,
+  sensed: Senses,
+  edit other: Mind,
+  there: Point,
+  also_sensed: Senses,
+  is_fed: Bool,
+) {
+  proved require identical(one.grounds(here, sensed), other.grounds(there, also_sensed))
+
+  claim one.doubts.percent == other.doubts.percent
+  claim identical(one.nest_pull, other.nest_pull)
+  claim identical(one.bird_pull, other.bird_pull)
+  claim identical(one.attention, other.attention)
+
+  one.think(here, sensed, is_fed)
+  other.think(there, also_sensed, is_fed)
 }

@@ -136,3 +136,12 @@ test "he goes home when his patience runs out" {
   fox.dwell_on(bird_at(150.0, :limping), 1)
   expect fox.attention.course == :home
 }
+
+test "an old whiff draws him no harder for being near the real nest" {
+  place = each(Point(880.0, 640.0), Point(400.0, 640.0))
+  var fox = Mind(place, [Point(500.0, 900.0)], Memory {})
+  fox.think(place, with_scent(Senses {}), false)
+  limp = Senses { bird: Sighting { place: place + Point(0.0, -240.0), pose: :limping } }
+  for _ in 0..3 * second { fox.think(place, limp, false) }
+  expect fox.attention.course == :bird
+}
