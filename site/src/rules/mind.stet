@@ -113,6 +113,18 @@ spec fn latest(news: Point?, belief: Point?) -> Point? {
   if news is none { belief } else { news }
 }
 
+// Nothing pulls at him harder than this does, by more than his loyalty to it. Pulls that aren't
+// numbers can't be compared.
+spec fn Mind.wants_most(self, interest: Interest) -> Bool {
+  if @bird_pull.is_nan() or @nest_pull.is_nan() { return true }
+  match interest {
+    :bird => @bird_pull + 0.04 >= max(@nest_pull, 0.15)
+    :nest => @nest_pull + 0.04 >= max(@bird_pull, 0.15)
+    :round(_) => @bird_pull <= 0.15 and @nest_pull <= 0.15
+    :fish | :home => false
+  }
+}
+
 pub fn Mind.think(edit self, place: Point, sensed: Senses, is_fed: Bool) {
   claim is_fair_warning(old @attention, @attention)
   claim has_learned_only(old self, self, place, sensed)
@@ -136,6 +148,11 @@ pub fn Mind.think(edit self, place: Point, sensed: Senses, is_fed: Bool) {
     @doubts.marks.size > old @doubts.marks.size
       and @doubts.marks.last() is some(mark)
       and mark.cause.is_reason_to_give_up()
+  }
+
+  // For as long as he's hunting, his ears are on what he wants most.
+  claim if not is_fed and @time <= 70 * second and @smelled_fish is none {
+    @wants_most(@attention.ears)
   }
 
   @time += 1
@@ -226,11 +243,28 @@ fn Mind.allure(self, place: Point, sighting: Sighting?) -> F64 {
 
 // He warms to her quickly and cools slowly, but less slowly the more he doubts.
 fn Mind.next_bird_pull(self, place: Point, sighting: Sighting?) -> F64 {
+  // From a distance she never gets as strong a hold on him as eggs in plain sight do.
+  claim if sighting is some(bird)
+      and place.distance_to(bird.place) >= 160.0
+      and -0.01 <= @bird_pull <= 0.8 {
+    -0.01 <= result <= 0.8
+  }
+
   cooling = 0.3 + F64(@doubts.percent) / 400.0
   ease(@bird_pull, @allure(place, sighting), cooling)
 }
 
 fn Mind.next_nest_pull(self, sensed: Senses) -> F64 {
+  // Seeing the eggs draws him further than any smell of them does, and a smell further than any
+  // memory.
+  spec is_in_range = 0.0 <= @nest_pull <= 1.0 and 0.0 <= (sensed.whiff?.strength else 0.0) <= 1.0
+  claim if is_in_range and sensed.nest is not none { min(@nest_pull + 0.01, 0.85) <= result <= 1.0 }
+  claim if is_in_range and sensed.nest is none { result <= max(@nest_pull, 0.75) }
+  claim if is_in_range and sensed.whiff is not none { result >= min(@nest_pull + 0.01, 0.3) }
+  claim if is_in_range and sensed.nest is none and sensed.whiff is none {
+    result <= max(@nest_pull, 0.3)
+  }
+
   evidence = if sensed.nest is not none {
     0.9
   } else if sensed.whiff is some(whiff) {
@@ -249,6 +283,9 @@ fn ease(pull: F64, goal: F64, cooling: F64) -> F64 {
 }
 
 fn Mind.wanted(self, is_fed: Bool) -> Interest {
+  // `think` claims this too, and its proof is much quicker with it here.
+  claim if not is_fed and @time <= 70 * second and @smelled_fish is none { @wants_most(result) }
+
   if is_fed or @has_given_up() { return :home }
   if @smelled_fish is not none { return :fish }
   bird = @bird_pull + (if @attention.ears == :bird { loyalty } else { 0.0 })
@@ -330,4 +367,20 @@ pub fn no_place_sways_him(
 
   one.think(here, sensed, is_fed)
   other.think(there, also_sensed, is_fed)
+}
+
+// Once eggs in plain sight have hold of him, they keep it for as long as she stays 160 away.
+pub fn no_distant_limp_draws_him_off_the_eggs(edit fox: Mind, place: Point, sensed: Senses) {
+  proved require sensed.nest is not none
+  proved require sensed.bird is some(bird) and place.distance_to(bird.place) >= 160.0
+  proved require 0.0 <= (sensed.whiff?.strength else 0.0) <= 1.0
+  proved require fox.is_held_by_the_eggs()
+
+  claim fox.is_held_by_the_eggs() and fox.attention.ears != :bird
+
+  fox.think(place, sensed, false)
+}
+
+spec fn Mind.is_held_by_the_eggs(self) -> Bool {
+  0.85 <= @nest_pull <= 1.0 and -0.01 <= @bird_pull <= 0.8
 }

@@ -145,3 +145,49 @@ test "an old whiff draws him no harder for being near the real nest" {
   for _ in 0..3 * second { fox.think(place, limp, false) }
   expect fox.attention.course == :bird
 }
+
+fn with_eggs_in_sight(sensed: Senses) -> Senses {
+  Senses { ..sensed, nest: here + Point(-70.0, 0.0) }
+}
+
+test "only a limp that's right under his nose draws him off eggs in plain sight" {
+  (distance, course) = each((200.0, Interest.nest), (85.0, Interest.bird))
+  var fox = new_mind()
+  fox.dwell_on(with_eggs_in_sight(bird_at(distance, :limping)), 2)
+  expect fox.attention.course == course
+}
+
+fn whiff_of(strength: F64) -> Senses {
+  Senses { whiff: Whiff { from: Point(-1.0, 0.0), strength } }
+}
+
+// He knows where the nest is, and has seen this many flights. This is the furthest that she can
+// limp and still draw him off what he senses of the eggs.
+fn furthest_lure(evidence: Senses, flights: Int) -> Int? {
+  var intent = new_mind(memory: Memory { nest: Point(430.0, 500.0) })
+  for _ in 0..flights { intent.think(here, bird_at(400.0, :taking_off), false) }
+  intent.dwell_on(evidence, 2)
+  for distance in reverse 0..300 {
+    var fox = copy intent
+    fox.dwell_on(Senses { ..evidence, bird: bird_at(F64(distance), :limping).bird }, 2)
+    if fox.attention.course == :bird { return distance }
+  }
+
+  none
+}
+
+test "the better his evidence of the eggs, and the more he doubts, the closer she has to limp" {
+  evidence = [Senses {}, whiff_of(0.0), whiff_of(0.4), whiff_of(1.0), with_eggs_in_sight(Senses {})]
+  expect evidence.map(it => furthest_lure(it, 0)) == [250, 250, 229, 159, 107]
+  expect evidence.map(it => furthest_lure(it, 2)) == [217, 217, 181, 117, none]
+  expect evidence.map(it => furthest_lure(it, 7)) == [129, 120, 94, none, none]
+}
+
+test "eggs that he has lost sight of keep their hold on him for a while" {
+  var fox = new_mind()
+  fox.dwell_on(with_eggs_in_sight(Senses {}), 2)
+  for _ in 0..second * 5 / 2 { fox.think(here, bird_at(200.0, :limping), false) }
+  expect fox.attention.ears == :nest
+  for _ in 0..second / 4 { fox.think(here, bird_at(200.0, :limping), false) }
+  expect fox.attention.ears == :bird
+}
