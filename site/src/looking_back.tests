@@ -1,0 +1,109 @@
+// Last night's map, opened again from a dusk or the ending.
+import test_tabs { BoundingBox, BrowserTab, css, role, wait }
+import ./driver { resume, start_game, wait_for_dawn, wary_season }
+import ./rules/season { Season }
+
+with test_tabs
+
+const map_button = "Last night's map"
+
+// Every word on the dawn's sheet, and the place of every mark on its map.
+type Sheet = (List<Text>, List<BoundingBox>)
+
+fn sheet(tab: BrowserTab) -> Sheet {
+  words = tab.texts(css(".dawn *")) + [tab.name_of(css(".eggs"))]
+  (words, tab.bounding_boxes(css(".map > :not(pattern), .map g > *")))
+}
+
+// The sheet under each of its tabs, both complete and partway through the replay.
+fn every_sheet(tab: BrowserTab) -> List<Sheet> {
+  var sheets = List<Sheet>()
+  for title in tab.texts(role(:tab)) {
+    tab.click(role(:tab, title))
+    sheets.push(sheet(tab))
+    tab.type("Time of night", "60")
+    sheets.push(sheet(tab))
+  }
+
+  sheets
+}
+
+test "after a reload, night 2's dusk still has night 1's map" {
+  set_time_limit(120s)
+  tab = start_game()
+  wait_for_dawn(tab)
+  tab.click("Go on")
+  tab.reload()
+  tab.click(map_button)
+  expect tab.is_visible("Night 1 cost you 1 egg.") and tab.name_of(css(".eggs")) == "3 of 4 eggs"
+  expect tab.attribute(css(".map .scent"), "transform")?.contains("rotate(-16.26") == true
+  expect tab.count(css(".map [transform^='translate(1860 880)']")) == 1
+  expect tab.count(css(".map [transform^='translate(150 870)']")) == 1
+  expect tab.count(css(".map .nest path")) == 3
+  tab.type("Time of night", "0")
+  expect tab.count(css(".map .nest path")) == 4
+
+  tab.click("Go on")
+  tab.click("Begin night 2")
+  expect tab.name_of(css(".eggs")) == "3 of 4 eggs"
+}
+
+test "a reload halfway through night 3 leaves night 2's map just as its dawn showed it" {
+  set_time_limit(5m)
+  tab = resume(Season { ..wary_season(), nights_done: 1 })
+  tab.click("Begin night 2")
+  tab.key_down("up")
+  tab.key_down("space")
+  wait(8s)
+  tab.press("f")
+  tab.key_up("space")
+  tab.key_up("up")
+  wait_for_dawn(tab)
+  expect tab.count(css(".pin")) >= 3
+  at_dawn = every_sheet(tab)
+
+  tab.click("Go on")
+  tab.click("Begin night 3")
+  wait(10s)
+  tab.reload()
+  expect tab.is_visible("Begin night 3")
+  tab.click(map_button)
+  expect every_sheet(tab) == at_dawn
+}
+
+test "the ending has the last night's map, until she lays a new clutch" {
+  set_time_limit(120s)
+  tab = resume(Season { nights_done: 2, eggs: 1 })
+  tab.click("Begin night 3")
+  wait_for_dawn(tab)
+  tab.click("Go on")
+  tab.click(map_button)
+  expect tab.is_visible("Night 3 cost you 1 egg.")
+  tab.click("Go on")
+  expect tab.is_visible("The last egg went on night 3.")
+
+  tab.click("Lay a new clutch")
+  expect tab.is_visible("Begin the first night") and not tab.is_visible(map_button)
+  tab.reload()
+  expect tab.is_visible("Begin the first night") and not tab.is_visible(map_button)
+  expect tab.stored_keys(:local) == ["season"]
+}
+
+test "a save from before maps were kept opens as it did, with no map" {
+  set_time_limit(120s)
+  tab = resume(Season {})
+  tab.store(
+    :local,
+    "season",
+    `{"nights_done":2,"eggs":3,"memories":[{"tricks":[{"x":900,"y":300.5},{"x":1,"y":2}],"nest":{"x":1000,"y":640}},{"tricks":[{"x":700,"y":400}]},{"tricks":[]},{"tricks":[]}]}`,
+  )
+  tab.reload()
+  expect tab.texts(css(".cast li")) == [
+    "Flint is a long jumper. He knows no tricks.",
+    "Bracken is young and hopeful. He remembers 2 tricks. He knows where the nest is.",
+    "Sorrel is quick on his feet. He remembers 1 trick.",
+  ]
+  expect not tab.is_visible(map_button)
+  tab.click("Begin night 3")
+  expect tab.name_of(css(".eggs")) == "3 of 4 eggs"
+}
