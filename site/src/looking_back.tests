@@ -1,6 +1,7 @@
 // Last night's map, opened again from a dusk or the ending.
+import random
 import test_tabs { BoundingBox, BrowserTab, css, role, wait }
-import ./driver { resume, start_game, wait_for_dawn, wary_season }
+import ./driver { open_game, resume, start_game, wait_for_dawn, wary_season }
 import ./rules/season { Season }
 
 with test_tabs
@@ -106,4 +107,74 @@ test "a save from before maps were kept opens as it did, with no map" {
   expect not tab.is_visible(map_button)
   tab.click("Begin night 3")
   expect tab.name_of(css(".eggs")) == "3 of 4 eggs"
+}
+
+// `go_on` takes a tab's next step: it begins a night and pauses it, or plays that night out.
+type Step = go_on | reload | start_over
+
+// Two tabs take these steps. The second runs her about, so its maps differ even when its season
+// doesn't.
+fn expect_the_saved_seasons_map(steps: [(Int, Step)]) {
+  tabs = [open_game(), open_game()]
+  for tab in tabs { tab.resize(320, 240) }
+  var nights_saved = 0, kept: Sheet? = none
+  var night_begun: List<Int?> = [none, none]
+  for (which, step) in steps {
+    tab = tabs[which]
+    if step == :reload {
+      tab.reload()
+      tab.set_frame_rate(4)
+      night_begun[which] = none
+    } else if night_begun[which] is some(number) {
+      tab.click("Carry on")
+      if which == 1 { tab.key_down("left") }
+      wait_for_dawn(tab)
+      if which == 1 { tab.key_up("left") }
+      if number >= nights_saved { (nights_saved, kept) = (number, some(sheet(tab))) }
+      tab.click("Go on")
+      night_begun[which] = none
+    } else if tab.is_visible("Lay a new clutch") {
+      tab.click("Lay a new clutch")
+      (nights_saved, kept) = (0, none)
+    } else if step == :start_over and nights_saved > 0 {
+      tab.click("Start over")
+      tab.click("Give it up")
+      (nights_saved, kept) = (0, none)
+    } else {
+      tab.click(css(".story .primary"))
+      tab.press("p")
+      night_begun[which] = nights_saved + 1
+    }
+
+    for i, other in tabs {
+      if night_begun[i] is none { expect_map(other, kept) }
+    }
+  }
+}
+
+// Looking at the map changes neither the screen that she goes back to, nor the save.
+fn expect_map(tab: BrowserTab, kept: Sheet?) {
+  expect tab.is_visible(map_button) == (kept is not none)
+  at_dawn = kept else return
+  before = (tab.screen(), tab.stored(:local, "season"))
+  tab.click(map_button)
+  expect sheet(tab) == at_dawn
+  tab.click("Go on")
+  expect (tab.screen(), tab.stored(:local, "season")) == before
+}
+
+test "whatever two tabs do, both offer the map of the saved season's latest night" {
+  set_time_limit(5m)
+  var rng = random.new(each(0..4))
+  steps = List.filled_by(14, _ => {
+    (rng.below(2), [Step.reload, :start_over, :go_on, :go_on, :go_on, :go_on][rng.below(6)])
+  })
+
+  expect_the_saved_seasons_map(steps)
+}
+
+test "when two tabs play the same night the later map stands, and a night that's overtaken has none" {
+  set_time_limit(5m)
+  turns: List<Int> = each([0, 1, 0, 1], [0, 1, 1, 1, 1, 0])
+  expect_the_saved_seasons_map(turns.map(which => (which, Step.go_on)))
 }
