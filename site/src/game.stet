@@ -2,6 +2,7 @@
 import storage
 import ./controls
 import ./cues
+import ./dawn/record { Record }
 import ./sound
 import ./rules/plans
 import ./rules/season { Season, night_count }
@@ -17,6 +18,9 @@ live saved = storage.slot("season", Season {}, on.outside_change: follow_other_t
 pub var progress: Season = @saved.value
 pub var tonight = @progress.next_night()
 pub var phase = opening_phase(@progress)
+
+// The night whose map is open.
+pub var on_show: Record? = none
 
 pub live night_number = min(@progress.nights_done + 1, night_count)
 pub live plan = plans.nights[@night_number - 1]
@@ -48,6 +52,7 @@ pub fn start_over() {
 fn begin(next: Season) {
   @progress = next
   @tonight = next.next_night()
+  @on_show = none
   @phase = opening_phase(next)
 }
 
@@ -74,7 +79,9 @@ task run_night {
     }
   }
 
-  save(@progress.after(@tonight))
+  next = @progress.after(@tonight)
+  save(next)
+  @on_show = Record(next, @tonight)
   @phase = :dawn
 }
 

@@ -1,8 +1,7 @@
 // How the page tells what a fox thought and did.
+import ./dawn/record { Chase, Record }
 import ./rules/doubts { Cause }
-import ./rules/night { Night }
 import ./rules/ticks { second }
-import ./rules/visit { Visit }
 
 pub table thought(cause: Cause) -> Str {
   :old_tricks(_) => "I've seen this bird before."
@@ -26,8 +25,8 @@ pub fn explanation(cause: Cause) -> Text {
   }
 }
 
-pub fn outcome(past: Visit) -> Text {
-  ending = match past.fox.haul {
+pub fn outcome(past: Chase) -> Text {
+  ending = match past.haul {
     some(:egg) => "took an egg"
     some(:fish) => "settled for a fish"
     none => "went home hungry"
@@ -38,8 +37,8 @@ pub fn outcome(past: Visit) -> Text {
   "He followed you for {seconds.with_noun("second", "seconds")}, and {ending}."
 }
 
-pub fn night_summary(number: Int, last_night: Night) -> Text {
-  lost = last_night.eggs_at_dusk - last_night.eggs
+pub fn night_summary(last_night: Record) -> Text {
+  (number, lost) = (last_night.night_number(), last_night.eggs_lost())
   if lost == 0 { return "Night {number} is over, and no egg was lost." }
   "Night {number} cost you {lost.with_noun("egg", "eggs")}."
 }

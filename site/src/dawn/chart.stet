@@ -5,7 +5,8 @@ import ../rules/doubts { Doubt }
 import ../rules/fox { Name }
 import ../rules/plover { Pose }
 import ../rules/point { Point }
-import ../rules/visit { Track, Visit }
+import ../rules/visit { Track }
+import ./record { Chase }
 
 // A stretch of a trail that's all of one kind.
 pub data Leg<Kind> { kind: Kind, places: List<Point> }
@@ -15,12 +16,12 @@ pub data Pin { key number: Int, name: Name, doubt: Doubt, label: Point }
 
 pub const pin_radius = 25.0
 
-// A replay runs through each visit's tracks in turn, and `moment` is how many it has shown.
-pub fn replay(visits: [Visit], moment: Int) -> List<Visit> {
-  var shown = List<Visit>(), left = moment
-  for past in visits {
+// A replay runs through each chase's tracks in turn, and `moment` is how many it has shown.
+pub fn replay(chases: [Chase], moment: Int) -> List<Chase> {
+  var shown = List<Chase>(), left = moment
+  for past in chases {
     if left <= 0 { break }
-    shown.push(Visit { ..past, tracks: past.tracks[..min(left, past.tracks.size)] })
+    shown.push(Chase { ..past, tracks: past.tracks[..min(left, past.tracks.size)] })
     left -= past.tracks.size
   }
 
@@ -28,12 +29,12 @@ pub fn replay(visits: [Visit], moment: Int) -> List<Visit> {
 }
 
 // Before the replay has shown a track, the nest is as the first fox found it.
-pub fn eggs_at(visits: [Visit], moment: Int) -> Int {
-  visits.flat_map(past => past.tracks.map(track => track.eggs))[max(0, moment - 1)]
+pub fn eggs_at(chases: [Chase], moment: Int) -> Int {
+  chases.flat_map(past => past.tracks.map(track => track.eggs))[max(0, moment - 1)]
 }
 
-pub fn Pin.has_happened(self, shown: [Visit]) -> Bool {
-  shown.any(past => past.fox.name == @name and @doubt.time <= past.ticks_tracked())
+pub fn Pin.has_happened(self, shown: [Chase]) -> Bool {
+  shown.any(past => past.name == @name and @doubt.time <= past.ticks_tracked())
 }
 
 pub fn fox_legs(tracks: [Track]) -> List<Leg<Sign>> {
@@ -59,21 +60,21 @@ fn legs<Kind: Equal + Copy + Owned>(steps: [(Kind, Point)]) -> List<Leg<Kind>> {
   found
 }
 
-spec fn named_doubts(past: Visit) -> [(Name, Doubt)] {
-  past.fox.mind.doubts.marks.map(doubt => (past.fox.name, doubt))
+spec fn named_doubts(past: Chase) -> [(Name, Doubt)] {
+  past.doubts.map(doubt => (past.name, doubt))
 }
 
-pub fn pins(visits: [Visit]) -> List<Pin> {
+pub fn pins(chases: [Chase]) -> List<Pin> {
   // Each doubt has one pin, in order and under the name of the fox who had it.
-  claim identical(result.map(pin => (pin.name, pin.doubt)), visits.flat_map(named_doubts))
+  claim identical(result.map(pin => (pin.name, pin.doubt)), chases.flat_map(named_doubts))
   claim every i in 0..result.size { result[i].number == i + 1 }
 
-  dots = visits.flat_map(past => past.fox.mind.doubts.marks.map(doubt => doubt.place))
+  dots = chases.flat_map(past => past.doubts.map(doubt => doubt.place))
   var placed = List<Pin>()
-  for past in visits {
-    for doubt in past.fox.mind.doubts.marks {
+  for past in chases {
+    for doubt in past.doubts {
       label = free_spot(doubt.place, placed, dots)
-      placed.push(Pin { number: placed.size + 1, name: past.fox.name, doubt, label })
+      placed.push(Pin { number: placed.size + 1, name: past.name, doubt, label })
     }
   }
 

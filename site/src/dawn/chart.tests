@@ -1,9 +1,13 @@
 import random
 import ../rules/attention { Interest }
 import ../rules/mind { Memory }
+import ../rules/night { Night }
 import ../rules/players { fickle, fresh_night, play_out }
 import ../rules/plover { Wish }
 import ../rules/senses { Senses, Sighting }
+import ../rules/visit { Visit }
+
+fn chases_of(game: Night) -> List<Chase> { game.finished.map(past => Chase(past)) }
 
 fn track(x: F64, course: Interest, pose: Pose) -> Track {
   Track { time: 0, fox: Point(x, 0.0), course, bird: Point(x, 9.0), pose, eggs: 4 }
@@ -30,15 +34,15 @@ test "a trail is cut into legs that join up" {
 test "after a night of constant flying, every doubt has a pin and none hides another" {
   var game = fresh_night(4)
   play_out(edit game, _ => Wish { flies: true })
-  found = pins(game.finished)
+  found = pins(chases_of(game))
   expect found.size > 40
-  for past in game.finished {
-    his = found.filter(pin => pin.name == past.fox.name)
-    expect his.map(pin => pin.doubt) == past.fox.mind.doubts.marks
+  for past in chases_of(game) {
+    his = found.filter(pin => pin.name == past.name)
+    expect his.map(pin => pin.doubt) == past.doubts
   }
 
   for i, pin in found {
-    expect pin.number == i + 1 and pin.has_happened(game.finished)
+    expect pin.number == i + 1 and pin.has_happened(chases_of(game))
     expect found[..i].all(other => other.label.distance_to(pin.label) > 50.0)
   }
 }
@@ -55,18 +59,18 @@ fn expect_nothing_hidden(found: [Pin]) {
 test "where several chases cross, no number covers the dot of another doubt" {
   var game = fresh_night(4)
   play_out(edit game, fickle)
-  expect_nothing_hidden(pins(game.finished))
+  expect_nothing_hidden(pins(chases_of(game)))
 }
 
 // He sees a flight from each of `count` places, within `spread` of `center`.
-fn doubting(count: Int, center: Point, spread: F64) -> Visit {
+fn doubting(count: Int, center: Point, spread: F64) -> Chase {
   var hunter = fox.Fox(:ash, center, [center], Memory {}), rng = random.new(count)
   for _ in 0..count {
     place = beach.on_land(center + Point.at_angle(rng.float() * 7.0) * (rng.float() * spread))
     hunter.mind.think(place, Senses { bird: Sighting { place, pose: :taking_off } }, false)
   }
 
-  Visit { fox: hunter }
+  Chase(Visit { fox: hunter })
 }
 
 test "wherever doubts crowd, none is hidden" (count: u8, x: u16, y: u16, spread: u8) {
@@ -83,12 +87,13 @@ test "there's room for a whole night of flights in one corner" {
 test "with several foxes, a replay shows each pin just as its own fox gets there" {
   var game = fresh_night(each(1..5))
   play_out(edit game, fickle)
-  found = pins(game.finished)
+  chases = chases_of(game)
+  found = pins(chases)
   expect found.any(pin => pin.name != found[0].name)
 
   var shown_so_far = 0
-  for moment in 1..=game.finished.sum(past => past.tracks.size) {
-    shown = replay(game.finished, moment)
+  for moment in 1..=chases.sum(past => past.tracks.size) {
+    shown = replay(chases, moment)
     expect shown.sum(past => past.tracks.size) == moment
     latest = shown[shown.size - 1]
     track = latest.tracks[latest.tracks.size - 1]
@@ -97,7 +102,7 @@ test "with several foxes, a replay shows each pin just as its own fox gets there
 
     // Between two tracks, the longest leap covers 73 units.
     for pin in visible[shown_so_far..] {
-      expect pin.name == latest.fox.name and (pin.doubt.time - track.time).abs() < 15
+      expect pin.name == latest.name and (pin.doubt.time - track.time).abs() < 15
       expect pin.doubt.place.distance_to(track.fox) < 73.0
     }
 

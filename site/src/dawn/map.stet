@@ -6,15 +6,16 @@ import ../rules/plans { Plan, nest }
 import ../rules/plover { Pose }
 import ../rules/point { Point }
 import ../rules/senses { plume_edge, plume_length }
-import ../rules/visit { Track, Visit }
+import ../rules/visit { Track }
 import ./chart { Pin, pin_radius }
+import ./record { Chase }
 
-pub view ChaseMap(plan: Plan, eggs: Int, visits: [Visit], pins: [Pin], is_midway: Bool) {
+pub view ChaseMap(plan: Plan, eggs: Int, chases: [Chase], pins: [Pin], is_midway: Bool) {
   <svg class="map" viewBox="0 50 2000 1000" role="img" aria-label="A map of the night's chases">
     <Land/>
     <Scent wind={plan.wind}/>
     <Nest eggs={eggs}/>
-    for i, past in visits key i { <Chase past={past}/> }
+    for i, past in chases key i { <Trails past={past}/> }
     for i, fish in plan.fish key i {
       <path
         d={fish_outline}
@@ -29,7 +30,7 @@ pub view ChaseMap(plan: Plan, eggs: Int, visits: [Visit], pins: [Pin], is_midway
       }
     </g>
     for pin in pins { <DoubtPin pin={pin}/> }
-    if is_midway and visits.last() is some(latest) { <Counters latest={latest}/> }
+    if is_midway and chases.last() is some(latest) { <Counters latest={latest}/> }
   </svg>
 }
 
@@ -89,7 +90,7 @@ fn points(places: [Point]) -> Text {
   places.map(place => "{place.x.to_fixed(0)},{place.y.to_fixed(0)}").join(" ")
 }
 
-view Chase(past: Visit) {
+view Trails(past: Chase) {
   start = past.tracks.first() else return
 
   for i, leg in chart.bird_legs(past.tracks) key i {
@@ -102,17 +103,17 @@ view Chase(past: Visit) {
       points={points(leg.places)}
     />
   }
-  <text class="name" x={start.fox.x} y={start.fox.y - 22.0}>{past.fox.name.title}</text>
+  <text class="name" x={start.fox.x} y={start.fox.y - 22.0}>{past.name.title}</text>
 }
 
 // These show where they both were at the moment that the replay has reached.
-view Counters(latest: Visit) {
+view Counters(latest: Chase) {
   Track { fox, bird, .. } = latest.tracks.last() else return
 
   <g class="counters">
     <path
       d={fox_outline}
-      fill={coat(latest.fox.name)}
+      fill={coat(latest.name)}
       transform="translate({fox.x} {fox.y}) scale(2.6)"
     />
     <path d={bird_outline} fill="#fffaf0" transform="translate({bird.x} {bird.y}) scale(2.4)"/>

@@ -6,24 +6,24 @@ import ../game
 import ../look { coat }
 import ../portrait { Eggs, FoxFace }
 import ../rules/fox { Name }
-import ../rules/night { Night }
-import ../rules/visit { Visit }
+import ../rules/plans { Plan }
 import ../words
 import ./chart { Pin }
 import ./map { ChaseMap, Legend }
+import ./record { Chase, Record }
 
-pub view Dawn(last_night: Night) {
+pub view Dawn(last_night: Record) {
   var chosen: Name? = none
-  live choices: List<Name?> = [none] + last_night.finished.map(past => some(past.fox.name))
-  live visits = last_night.finished.filter(past => @chosen is none or @chosen == past.fox.name)
-  live pins = chart.pins(@visits)
+  live choices: List<Name?> = [none] + last_night.chases.map(past => some(past.name))
+  live chases = last_night.chases.filter(past => @chosen is none or @chosen == past.name)
+  live pins = chart.pins(@chases)
 
   // The sheet takes the focus, and not its button, since Space may still be held from the chase.
   <section class="dawn light" aria-label="The night's chases" tabindex="-1" autofocus>
     <header>
       <h1>"Dawn"</h1>
-      <p class="lead">{words.night_summary(game.night_number, last_night)}</p>
-      <Eggs count={last_night.eggs}/>
+      <p class="lead">{words.night_summary(last_night)}</p>
+      <Eggs count={last_night.season.eggs}/>
     </header>
     <tabs.Tabs
       id="foxes"
@@ -35,10 +35,10 @@ pub view Dawn(last_night: Night) {
       view label(choice) { {choice?.title else "All night"} }
     </tabs.Tabs>
     <tabs.Panel id="foxes">
-      <Replay key={@chosen} visits={@visits} pins={@pins}/>
+      <Replay key={@chosen} plan={last_night.plan()} chases={@chases} pins={@pins}/>
       <div class="stories">
-        for past in @visits key past.fox.name {
-          <Story past={past} pins={@pins.filter(pin => pin.name == past.fox.name)}/>
+        for past in @chases key past.name {
+          <Story past={past} pins={@pins.filter(pin => pin.name == past.name)}/>
         }
       </div>
     </tabs.Panel>
@@ -47,10 +47,10 @@ pub view Dawn(last_night: Night) {
 }
 
 // The map starts out complete, and can be wound back or played again.
-view Replay(visits: [Visit], pins: [Pin]) {
-  live end = visits.sum(past => past.tracks.size)
+view Replay(plan: Plan, chases: [Chase], pins: [Pin]) {
+  live end = chases.sum(past => past.tracks.size)
   var moment: Int = @end
-  live shown = chart.replay(visits, @moment)
+  live shown = chart.replay(chases, @moment)
 
   action play() {
     restart if running
@@ -65,9 +65,9 @@ view Replay(visits: [Visit], pins: [Pin]) {
   <figure>
     <Zoomable label="The map">
       <ChaseMap
-        plan={game.plan}
-        eggs={chart.eggs_at(visits, @moment)}
-        visits={@shown}
+        plan={plan}
+        eggs={chart.eggs_at(chases, @moment)}
+        chases={@shown}
         pins={pins.filter(pin => pin.has_happened(@shown))}
         is_midway={@moment < @end}
       />
@@ -90,9 +90,9 @@ view Replay(visits: [Visit], pins: [Pin]) {
   </figure>
 }
 
-view Story(past: Visit, pins: [Pin]) {
+view Story(past: Chase, pins: [Pin]) {
   <article>
-    <h2><FoxFace name={past.fox.name} ears={:round}/>{past.fox.name.title}</h2>
+    <h2><FoxFace name={past.name} ears={:round}/>{past.name.title}</h2>
     <p>{words.outcome(past)}</p>
     if pins.is_empty() { <p><em>"He had no doubts."</em></p> }
     <ol>

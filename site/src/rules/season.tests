@@ -38,7 +38,8 @@ fn season_in_brief(player: fn(Night) -> Wish) -> List<(Int, Int, Int)> {
   var season = Season {}, visits = List<(Int, Int, Int)>()
   while not season.is_over() {
     for past in play_night(edit season, player).finished {
-      visits.push((past.fox.mind.time, past.ticks_following(), past.fox.mind.doubts.percent))
+      following = past.tracks.count(track => track.course == :bird) * 15
+      visits.push((past.fox.mind.time, following, past.fox.mind.doubts.percent))
     }
   }
 

@@ -10,7 +10,7 @@ import ./ticks { second }
 // He can pick up what's this near to the middle of his body.
 const reach = 38.0
 
-const track_interval = second / 8
+pub const track_interval = second / 8
 
 // Where they both were, and how many eggs were left, `time` ticks after he arrived.
 pub data Track { time: Int, fox: Point, course: Interest, bird: Point, pose: Pose, eggs: Int }
@@ -18,12 +18,6 @@ pub data Track { time: Int, fox: Point, course: Interest, bird: Point, pose: Pos
 pub data Visit { fox: Fox, tracks: List<Track> = [] }
 
 pub fn Visit.took_egg(self) -> Bool { @fox.haul == :egg }
-
-pub fn Visit.ticks_tracked(self) -> Int { @tracks.size * track_interval }
-
-pub fn Visit.ticks_following(self) -> Int {
-  @tracks.count(track => track.course == :bird) * track_interval
-}
 
 pub fn Visit.step(edit self, scene: Scene, edit eggs: Int) {
   // An egg is lost just when he reaches the nest in time with an empty mouth, and he never puts it

@@ -1,0 +1,47 @@
+// All that a dawn shows of its night. The dawn's page is drawn from this, and from nothing else.
+import ../rules/doubts { Doubt }
+import ../rules/fox { Haul, Name }
+import ../rules/night { Night }
+import ../rules/plans { Plan }
+import ../rules/season { Season }
+import ../rules/visit { Track, Visit, track_interval }
+
+// What's told of one fox's visit.
+pub data Chase { name: Name, haul: Haul?, doubts: List<Doubt>, tracks: List<Track> }
+
+pub fn Chase.new(past: Visit) -> Chase {
+  Chase {
+    name: past.fox.name,
+    haul: past.fox.haul,
+    doubts: past.fox.mind.doubts.marks,
+    tracks: past.tracks,
+  }
+}
+
+pub fn Chase.ticks_tracked(self) -> Int { @tracks.size * track_interval }
+
+pub fn Chase.ticks_following(self) -> Int {
+  @tracks.count(track => track.course == :bird) * track_interval
+}
+
+// `season` is as the night left it.
+pub data Record { season: Season, chases: List<Chase> }
+
+pub fn Record.new(season: Season, last_night: Night) -> Record {
+  claim identical(result.season, season)
+
+  // Every visit is there in its turn, with the fox's own name, haul, doubts and tracks.
+  claim result.chases.size == last_night.finished.size
+  claim every i, past in last_night.finished {
+    result.chases[i].name == past.fox.name
+      and result.chases[i].haul == past.fox.haul
+      and identical(result.chases[i].doubts, past.fox.mind.doubts.marks)
+      and identical(result.chases[i].tracks, past.tracks)
+  }
+
+  Record { season, chases: last_night.finished.map(past => Chase(past)) }
+}
+
+pub fn Record.night_number(self) -> Int { @season.nights_done }
+pub fn Record.plan(self) -> Plan { plans.nights[@night_number() - 1] }
+pub fn Record.eggs_lost(self) -> Int { @chases.count(chase => chase.haul == :egg) }
