@@ -13,7 +13,7 @@ Dawn brings a map of the chases, which you can replay, with each fox's doubts pi
 
 Limp between his red ring, where he pounces, and his gold one, where he loses interest. He gains on
 a limp, so run in short bursts. Every flight adds to his doubt, and doubt shrinks the gold ring. The
-season is saved in the browser at each dawn.
+season is saved in the browser at each dawn, and **Last night's map** opens the latest dawn again.
 
 It's written in Stet, whose pages are experimental. It has been tried only in Chromium.
 
@@ -94,6 +94,10 @@ to them.
 - A reload in the middle of a night goes back to its dusk.
 - Tabs share one season. A night that has begun plays on to its dawn, and is then saved unless
   another tab has got further.
+- Only the latest night's map is kept, and it's offered only beside the season that its night left,
+  whichever tab played it. Starting over or laying a new clutch drops it. A map that's already open
+  stays open whatever another tab does, and **Go on** then leads to the saved season.
+- A map that can't be stored or read is left out, with no notice, and the season goes on.
 - If several fingers are on the beach, the one whose stick is pushed furthest steers.
 - The help names the keys of a US keyboard. They go by their place, so on a German one, "Z" is the
   key marked Y.

@@ -18,7 +18,7 @@ view Page() {
     match game.phase {
       :dusk => if game.night_number == 1 { <cards.Title/> } else { <cards.Dusk/> }
       :playing | :paused => <Hud/>
-      :dawn => if game.on_show is some(record) { <Dawn last_night={record}/> }
+      :dawn | :looking_back => if game.on_show is some(record) { <Dawn last_night={record}/> }
       :ending => <cards.Ending/>
     }
     if game.phase == :paused { <cards.Paused/> }

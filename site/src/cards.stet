@@ -46,9 +46,16 @@ pub view Dusk() {
       <button class="primary" autofocus on.click={game.play()}>
         "Begin night {game.night_number}"
       </button>
+      <LookBack/>
       <button class="ghost" on.click={await ask_to_start_over()}>"Start over"</button>
     </div>
   </section>
+}
+
+view LookBack() {
+  if game.last_night is not none {
+    <button class="ghost" on.click={game.look_back()}>"Last night's map"</button>
+  }
 }
 
 fn ask_to_start_over() {
@@ -79,7 +86,10 @@ pub view Ending() {
       </p>
       <p>"There was never anything wrong with the wing."</p>
     }
-    <button class="primary" autofocus on.click={game.start_over()}>"Lay a new clutch"</button>
+    <div class="row">
+      <button class="primary" autofocus on.click={game.start_over()}>"Lay a new clutch"</button>
+      <LookBack/>
+    </div>
   </section>
 }
 

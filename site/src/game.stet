@@ -8,11 +8,23 @@ import ./rules/plans
 import ./rules/season { Season, night_count }
 import ./rules/ticks { tick }
 
-pub type Phase = dusk | playing | paused | dawn | ending
+// While she's `looking_back`, last night's map is open again.
+pub type Phase = dusk | playing | paused | dawn | looking_back | ending
 
 // The season is saved at each dawn. Another tab's save is taken up between nights, and never in the
 // middle of one.
 live saved = storage.slot("season", Season {}, on.outside_change: follow_other_tab())
+
+// The latest night's map is saved apart from the season, so that no trouble with it can cost that.
+const map_key = "map"
+live saved_map = storage.slot<Record?>(map_key, none, shows_notice: false)
+
+// A map counts only beside the very season that its night left.
+pub live last_night: Record? = if @saved_map.value?.season == @saved.value {
+  @saved_map.value
+} else {
+  none
+}
 
 // This is the season as it stood at dusk.
 pub var progress: Season = @saved.value
@@ -36,8 +48,14 @@ pub fn pause() {
   if @phase == :playing { @phase = :paused }
 }
 
+pub fn look_back() {
+  if @phase is not :dusk | :ending or @last_night is none { return }
+  @on_show = @last_night
+  @phase = :looking_back
+}
+
 pub fn leave_dawn() {
-  if @phase == :dawn { begin(@saved.value) }
+  if @phase is :dawn | :looking_back { begin(@saved.value) }
 }
 
 fn follow_other_tab() {
@@ -45,6 +63,7 @@ fn follow_other_tab() {
 }
 
 pub fn start_over() {
+  drop_map()
   @saved.set(Season {})
   begin(Season {})
 }
@@ -80,17 +99,28 @@ task run_night {
   }
 
   next = @progress.after(@tonight)
-  save(next)
+  is_latest = save(next)
   @on_show = Record(next, @tonight)
+  if is_latest { @saved_map.set(@on_show) }
   @phase = :dawn
 }
 
-// If another tab has got further meanwhile, its season stands.
-fn save(next: Season) {
+// If another tab has got further meanwhile, its season and its map stand, and this gives false.
+fn save(next: Season) -> Bool {
+  @saved.read_again()
+  @saved_map.read_again()
+  if next.nights_done < @saved.value.nights_done { return false }
+
+  // The old map goes first, in case the season needs its room.
+  drop_map()
   @saved.change(it => {
     if next.nights_done >= it.nights_done { it = next }
+    it == next
   })
 }
+
+// Saving over a map that can't be read would leave a copy of it, so this removes the key.
+fn drop_map() { _ = Storage.set(:local, map_key, none) }
 
 fn take_a_tick() {
   before = cues.audible(@tonight)

@@ -88,20 +88,26 @@ test "from any screen, a tab goes on to the season that another has saved, and l
   left_at = each(Phase.all)
   tab = resume(Season { nights_done: if left_at == :ending { 5 } else { 0 } })
   tab.resize(320, 240)
-  if left_at is :playing | :paused | :dawn { tab.click("Begin the first night") }
+  has_begun = left_at is :playing | :paused | :dawn | :looking_back
+  if has_begun { tab.click("Begin the first night") }
   if left_at == :paused { tab.press("p") }
-  if left_at == :dawn { wait_for_dawn(tab) }
+  if left_at is :dawn | :looking_back { wait_for_dawn(tab) }
+  if left_at == :looking_back {
+    tab.click("Go on")
+    tab.click("Last night's map")
+  }
 
   elsewhere = Season { ..wary_season(), nights_done: 3, eggs: 2 }
   tab.store(:local, "season", json.encode(elsewhere))
   if left_at == :paused { tab.click("Carry on") }
-  if left_at is :playing | :paused | :dawn {
+  if has_begun {
     wait_for_dawn(tab)
     expect tab.is_visible("Night 1 cost you 1 egg.")
     tab.click("Go on")
   }
 
   expect json.decode<Season>(tab.stored(:local, "season") else "") == elsewhere
+  expect not tab.is_visible("Last night's map")
   tab.click("Begin night 4")
   expect tab.name_of(css(".eggs")) == "2 of 4 eggs"
 }

@@ -178,3 +178,87 @@ test "when two tabs play the same night the later map stands, and a night that's
   turns: List<Int> = each([0, 1, 0, 1], [0, 1, 1, 1, 1, 0])
   expect_the_saved_seasons_map(turns.map(which => (which, Step.go_on)))
 }
+
+fn at_second_dusk() -> BrowserTab {
+  tab = start_game()
+  tab.resize(320, 240)
+  wait_for_dawn(tab)
+  tab.click("Go on")
+  tab
+}
+
+test "a damaged map is left out, and costs the season nothing" {
+  set_time_limit(5m)
+  tab = at_second_dusk()
+  season = tab.stored(:local, "season")
+  sound = tab.stored(:local, "map") else panic("no map")
+  (start, chases) = sound.cut_text(`"chases":[`)
+  chase = (chases else "").strip_suffix("]}") else panic("no chase")
+  for damaged in [
+    "",
+    "null",
+    sound[..sound.size / 2],
+    sound.replace("bracken", "reynard"),
+    sound.replace(`"eggs":4`, `"eggs":4000000000`),
+    sound.replace(`"nights_done":1`, `"nights_done":2`),
+    sound.replace(`"tracks":[`, `"tracks":[],"lost":[`),
+    start + `"chases":[]}`,
+    start + `"chases":[` + chase + "," + chase + "]}",
+  ] {
+    tab.store(:local, "map", damaged)
+    tab.reload()
+    expect tab.is_visible("Begin night 2") and not tab.is_visible(map_button)
+    expect tab.stored(:local, "season") == season
+  }
+
+  tab.set_frame_rate(4)
+  tab.click("Begin night 2")
+  wait_for_dawn(tab)
+  tab.reload()
+  tab.click(map_button)
+  expect tab.is_visible("Night 2 cost you 2 eggs.") and tab.stored_keys(:local) == ["map", "season"]
+}
+
+// Chromium has room for this many characters of keys and values.
+const storage_room = 5 * 1024 * 1024
+
+test "with storage all but full, the season takes the old map's room and is saved" {
+  set_time_limit(5m)
+  tab = at_second_dusk()
+  season_size = tab.stored(:local, "season")?.size else panic("no season")
+  used = tab.stored_keys(:local).sum(key => key.size + (tab.stored(:local, key)?.size else 0))
+  tab.store(:local, "x", "x".repeat(storage_room - used - 1000))
+
+  // Her flights give the foxes more to remember than there's room for.
+  tab.click("Begin night 2")
+  while not tab.is_visible("Dawn") {
+    tab.press("f")
+    wait(1500ms)
+  }
+
+  expect (tab.stored(:local, "season")?.size else 0) > season_size + 1000
+  expect tab.is_visible("Night 2 cost you 2 eggs.") and tab.count(role(:alert)) == 0
+
+  // Two foxes' chases need more room than one's did.
+  tab.reload()
+  expect tab.is_visible("Begin night 3") and not tab.is_visible(map_button)
+}
+
+test "an overtaken night leaves the saved map alone, even if its tab never heard of that" {
+  set_time_limit(5m)
+  tab = resume(Season { nights_done: 1 })
+  tab.resize(320, 240)
+  tab.click("Begin night 2")
+  wait_for_dawn(tab)
+  ahead = ["season", "map"].map(key => (key, tab.stored(:local, key)))
+  tab.click("Go on")
+  tab.click("Start over")
+  tab.click("Give it up")
+  tab.click("Begin the first night")
+  for (key, text) in ahead { tab.store(:local, key, text, is_heard: false) }
+  wait_for_dawn(tab)
+  expect tab.is_visible("Night 1 cost you 1 egg.")
+  tab.click("Go on")
+  tab.click(map_button)
+  expect tab.is_visible("Night 2 cost you 2 eggs.")
+}

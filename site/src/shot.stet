@@ -21,7 +21,7 @@ pub live wanted: Shot = match game.phase {
     closeness: 1.1,
     daylight: if game.tonight.is_quiet() { 0.5 } else { 0.0 },
   }
-  :dawn => Shot { focus: nest(), daylight: 0.85 }
+  :dawn | :looking_back => Shot { focus: nest(), daylight: 0.85 }
   :ending => Shot {
     focus: nest(),
     closeness: 2.5,

@@ -51,6 +51,8 @@ fn draw_cast(pen: Pen, time: F64) {
     :dusk if game.night_number == 1 => tableaux.draw_act(pen, time)
     :dusk | :playing | :dawn => scene.draw_night(pen, game.tonight, time)
     :paused => scene.draw_night(pen, game.tonight, 0.0)
+    // The coming night has no place behind the last one's map.
+    :looking_back => {}
     :ending => tableaux.draw_family(pen, game.progress.eggs, time)
   }
 }

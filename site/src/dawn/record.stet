@@ -1,13 +1,15 @@
 // All that a dawn shows of its night. The dawn's page is drawn from this, and from nothing else.
+import json { Json }
 import ../rules/doubts { Doubt }
 import ../rules/fox { Haul, Name }
 import ../rules/night { Night }
 import ../rules/plans { Plan }
-import ../rules/season { Season }
+import ../rules/season { Season, clutch }
 import ../rules/visit { Track, Visit, track_interval }
 
 // What's told of one fox's visit.
 pub data Chase { name: Name, haul: Haul?, doubts: List<Doubt>, tracks: List<Track> }
+pub Chase is Json
 
 pub fn Chase.new(past: Visit) -> Chase {
   Chase {
@@ -24,8 +26,18 @@ pub fn Chase.ticks_following(self) -> Int {
   @tracks.count(track => track.course == :bird) * track_interval
 }
 
-// `season` is as the night left it.
+// `season` is as the night left it. A saved record that the page couldn't draw isn't read.
 pub data Record { season: Season, chases: List<Chase> }
+  where season.nights_done >= 1 and can_be_drawn(chases)
+
+pub Record is Json
+
+fn can_be_drawn(chases: [Chase]) -> Bool {
+  not chases.is_empty()
+    and Name.all.all(name => chases.count(chase => chase.name == name) <= 1)
+    and chases.all(chase => not chase.tracks.is_empty())
+    and chases.all(chase => chase.tracks.all(track => 0 <= track.eggs <= clutch))
+}
 
 pub fn Record.new(season: Season, last_night: Night) -> Record {
   claim identical(result.season, season)

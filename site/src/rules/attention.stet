@@ -1,8 +1,10 @@
 // A fox's ears always show his interest before he changes course.
+import json { Json }
 import ./ticks { second }
 
 // With nothing better to do, a fox walks his round from one stop to the next.
 pub type Interest = round(stop: Int) | bird | nest | fish | home
+pub Interest is Json
 
 const warning_time = second * 3 / 5
 

@@ -1,4 +1,5 @@
 // What makes a fox suspect that the plover is faking, and where it happened.
+import json { Json }
 import ./point { Point }
 
 pub type Cause =
@@ -10,6 +11,8 @@ pub type Cause =
   | lost_sight
   | looked_well
   | prefers_eggs
+
+pub Cause is Json
 
 pub spec fn Cause.is_reason_to_give_up(self) -> Bool {
   self is :too_far | :lost_sight | :looked_well | :prefers_eggs
@@ -27,6 +30,7 @@ fn weight(cause: Cause) -> Int {
 
 // `time` is in ticks since he arrived, and `percent` is his doubt afterward.
 pub data Doubt { cause: Cause, place: Point, time: Int, percent: Int }
+pub Doubt is Json
 
 pub type Doubts { pub readonly percent: Int, pub readonly marks: List<Doubt> }
   claim 0 <= @percent <= 100

@@ -1,4 +1,5 @@
 // A fox's body, which goes where his mind has settled, and pounces on a bird who's too near.
+import json { Json }
 import ./attention { is_fair_warning }
 import ./beach
 import ./mind { Memory, Mind, has_learned_only }
@@ -15,6 +16,8 @@ pub table Name | title: Str | pace: F64 | leap: F64 | nature: Str {
   ash          | "Old Ash"  | 1.15      | 175.0     | "both quick and a long jumper"
 }
 
+pub Name is Json
+
 pub const pounce_range = 80.0
 const crouch_time = second / 2
 const leap_time = second * 3 / 10
@@ -22,6 +25,7 @@ const recovery_time = second * 3 / 5
 const girth = 20.0
 
 pub type Haul = egg | fish
+pub Haul is Json
 
 // The parts of a pounce count down their ticks.
 pub type Gait = walking | crouching(Int) | leaping(Int) | recovering(Int)

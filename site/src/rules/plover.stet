@@ -1,4 +1,5 @@
 // How the plover moves. Speeds are in beach units a second.
+import json { Json }
 import ./beach
 import ./point { Point, turn_toward }
 import ./ticks { second, tick }
@@ -17,6 +18,7 @@ pub data Wish { heading: Point = Point {}, drags_wing: Bool = false, flies: Bool
 
 // How she looks to a fox. She's `taking_off` for just the first tick of each flight.
 pub type Pose = sound | limping | taking_off | flying
+pub Pose is Json
 
 pub fn Pose.is_airborne(self) -> Bool { self is :taking_off | :flying }
 

@@ -1,4 +1,5 @@
 // One fox's time on the beach: what he takes, and the tracks that he and the plover leave.
+import json { Json }
 import ./attention { Interest, is_fair_warning }
 import ./doubts { are_marked_at }
 import ./fox { Fox }
@@ -14,6 +15,7 @@ pub const track_interval = second / 8
 
 // Where they both were, and how many eggs were left, `time` ticks after he arrived.
 pub data Track { time: Int, fox: Point, course: Interest, bird: Point, pose: Pose, eggs: Int }
+pub Track is Json
 
 pub data Visit { fox: Fox, tracks: List<Track> = [] }
 
