@@ -102,7 +102,7 @@ test "from any screen, a tab goes on to the season that another has saved, and l
   if left_at == :paused { tab.click("Carry on") }
   if has_begun {
     wait_for_dawn(tab)
-    expect tab.is_visible("Night 1 cost you 1 egg.")
+    expect tab.is_visible("Night 1 is over, and it cost you 1 egg.")
     tab.click("Go on")
   }
 

@@ -36,7 +36,8 @@ test "after a reload, night 2's dusk still has night 1's map" {
   tab.click("Go on")
   tab.reload()
   tab.click(map_button)
-  expect tab.is_visible("Night 1 cost you 1 egg.") and tab.name_of(css(".eggs")) == "3 of 4 eggs"
+  expect tab.is_visible("Night 1 is over, and it cost you 1 egg.")
+    and tab.name_of(css(".eggs")) == "3 of 4 eggs"
   expect tab.attribute(css(".map .scent"), "transform")?.contains("rotate(-16.26") == true
   expect tab.count(css(".map [transform^='translate(1860 880)']")) == 1
   expect tab.count(css(".map [transform^='translate(150 870)']")) == 1
@@ -79,7 +80,7 @@ test "the ending has the last night's map, until she lays a new clutch" {
   wait_for_dawn(tab)
   tab.click("Go on")
   tab.click(map_button)
-  expect tab.is_visible("Night 3 cost you 1 egg.")
+  expect tab.is_visible("Night 3 is over, and it cost you 1 egg.")
   tab.click("Go on")
   expect tab.is_visible("The last egg went on night 3.")
 
@@ -216,7 +217,8 @@ test "a damaged map is left out, and costs the season nothing" {
   wait_for_dawn(tab)
   tab.reload()
   tab.click(map_button)
-  expect tab.is_visible("Night 2 cost you 2 eggs.") and tab.stored_keys(:local) == ["map", "season"]
+  expect tab.is_visible("Night 2 is over, and it cost you 2 eggs.")
+    and tab.stored_keys(:local) == ["map", "season"]
 }
 
 // Chromium has room for this many characters of keys and values.
@@ -237,7 +239,7 @@ test "with storage all but full, the season takes the old map's room and is save
   }
 
   expect (tab.stored(:local, "season")?.size else 0) > season_size + 1000
-  expect tab.is_visible("Night 2 cost you 2 eggs.") and tab.count(role(:alert)) == 0
+  expect tab.is_visible("Night 2 is over, and it cost you 2 eggs.") and tab.count(role(:alert)) == 0
 
   // Two foxes' chases need more room than one's did.
   tab.reload()
@@ -257,8 +259,8 @@ test "an overtaken night leaves the saved map alone, even if its tab never heard
   tab.click("Begin the first night")
   for (key, text) in ahead { tab.store(:local, key, text, is_heard: false) }
   wait_for_dawn(tab)
-  expect tab.is_visible("Night 1 cost you 1 egg.")
+  expect tab.is_visible("Night 1 is over, and it cost you 1 egg.")
   tab.click("Go on")
   tab.click(map_button)
-  expect tab.is_visible("Night 2 cost you 2 eggs.")
+  expect tab.is_visible("Night 2 is over, and it cost you 2 eggs.")
 }

@@ -40,5 +40,5 @@ pub fn outcome(past: Chase) -> Text {
 pub fn night_summary(last_night: Record) -> Text {
   (number, lost) = (last_night.night_number(), last_night.eggs_lost())
   if lost == 0 { return "Night {number} is over, and no egg was lost." }
-  "Night {number} cost you {lost.with_noun("egg", "eggs")}."
+  "Night {number} is over, and it cost you {lost.with_noun("egg", "eggs")}."
 }

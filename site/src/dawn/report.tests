@@ -29,7 +29,7 @@ test "the map marks a doubt where the fox was when he had it" {
   wait(4s)
   tab.press("f")
   wait_for_dawn(tab)
-  expect tab.is_visible("Night 1 cost you 1 egg.") and tab.count(css(".map .nest path")) == 3
+  expect tab.is_visible("Night 1 is over, and it cost you 1 egg.") and tab.count(css(".map .nest path")) == 3
   expect tab.texts(css(".stories p")) == ["He never followed you, and took an egg."]
   expect tab.texts(css(".stories li > *")) == ["1", "Saw you fly", "15% doubt"]
 
@@ -157,7 +157,7 @@ test "a fox's tab shows his chase alone" {
   wait(4s)
   tab.press("f")
   wait_for_dawn(tab)
-  expect tab.is_visible("Night 2 cost you 2 eggs.")
+  expect tab.is_visible("Night 2 is over, and it cost you 2 eggs.")
   expect tab.texts(css(".map .name")) == ["Sorrel", "Bracken"]
   expect tab.texts(css(".stories li span")) == ["Saw you fly", "Remembered 1 old trick"]
   expect tab.texts(css(".pin text")) == ["1", "2"]
