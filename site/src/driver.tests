@@ -1,6 +1,6 @@
 // Steps that the page tests share.
 import json
-import test_tabs { BrowserTab, becomes_true, css, open_tab, wait }
+import test_tabs { BrowserTab, becomes_true, css, open_blank_tab, open_tab, wait }
 import ./rules/mind { Memory }
 import ./rules/night { Night }
 import ./rules/players { skilled }
@@ -19,6 +19,16 @@ pub fn open_game() -> BrowserTab {
 pub fn start_game() -> BrowserTab {
   tab = open_game()
   tab.click("Begin the first night")
+  tab
+}
+
+pub fn start_on_phone(width: Int, height: Int) -> BrowserTab {
+  tab = open_blank_tab()
+  tab.add_touch_screen()
+  tab.resize(width, height)
+  tab.visit("/")
+  tab.set_frame_rate(4)
+  tab.tap("Begin the first night")
   tab
 }
 

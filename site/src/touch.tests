@@ -1,16 +1,7 @@
-import test_tabs { BrowserTab, css, open_blank_tab, wait }
+import test_tabs { BrowserTab, css, wait }
+import ./driver { start_on_phone }
 
 with test_tabs
-
-fn start_on_phone(width: Int, height: Int) -> BrowserTab {
-  tab = open_blank_tab()
-  tab.add_touch_screen()
-  tab.resize(width, height)
-  tab.visit("/")
-  tab.set_frame_rate(4)
-  tab.tap("Begin the first night")
-  tab
-}
 
 test "one thumb runs her up to the fox, and the other draws him on" {
   set_time_limit(120s)

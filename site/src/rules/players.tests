@@ -33,6 +33,15 @@ pub fn skilled(game: Night) -> Wish {
   Wish { heading: next - here }
 }
 
+// She runs up to the foot of the dunes to meet him, and then leads him to `fish`.
+pub fn eager(fish: Point, game: Night) -> Wish {
+  if game.visit is some(current) and current.fox.mind.time > second * 3 / 2 {
+    return lure(game.bird.place, current.fox, [fish])
+  }
+
+  Wish { heading: Point(1046.0, 190.0) - game.bird.place }
+}
+
 // She hooks a fox again and again, and lets him go for each of his four reasons in turn.
 pub fn fickle(game: Night) -> Wish {
   careful = skilled(game)
