@@ -1,6 +1,6 @@
 import test_tabs { BoundingBox, BrowserTab, css }
 import ./art/camera { Camera }
-import ./driver { act_until, start_on_phone }
+import ./driver { act_until, start_game, start_on_phone }
 import ./rules/fox { Fox }
 import ./rules/players { eager, fresh_night }
 import ./rules/plover { Wish }
@@ -22,18 +22,20 @@ fn what_must_show(lens: Camera, hunter: Fox, bird: Point) -> List<BoundingBox> {
   ]
 }
 
-fn color_of(tab: BrowserTab, lens: Camera, place: Point) -> Text {
-  pixel = lens.to_screen(place)
+// She's brown, and the moonlit beach is blue.
+fn is_plover_at(tab: BrowserTab, pixel: Point) -> Bool {
   color = tab.color_at(css("canvas"), pixel.x, pixel.y)
-  "#{color.r.hex(2)}{color.g.hex(2)}{color.b.hex(2)}"
+  color.r > 150 and color.r > color.b + 40
 }
 
 // Plays the first night until the fox turns for home, with a twin of the page's camera. The canvas
 // is read back at each frame, to be sure that the twin has her where she's really drawn.
 fn expect_a_clear_chase(tab: BrowserTab, screen: Point, player: fn(Night) -> Wish) -> Night {
   var twin = fresh_night(0), frames = 0, frames_matched = 0
-  var focus = twin.bird.place
-  act_until(tab, edit twin, player, now => {
+  var focus = twin.bird.place, latest = copy twin
+  act_until(tab, edit twin, player, next => {
+    // Each frame is painted before its ticks are taken.
+    now = replace(edit latest, next)
     focus += (heart_of_the_chase(now) - focus) * (1.0 - (-3.5 * 0.25).exp())
     hunter = now.visit?.fox else return false
     if hunter.mind.attention.course == :home { return true }
@@ -44,7 +46,7 @@ fn expect_a_clear_chase(tab: BrowserTab, screen: Point, player: fn(Night) -> Wis
     }
 
     frames += 1
-    if color_of(tab, lens, now.bird.place) == "#c2a27a" { frames_matched += 1 }
+    if is_plover_at(tab, lens.to_screen(now.bird.place)) { frames_matched += 1 }
     false
   })
 
@@ -60,4 +62,25 @@ test "on a phone held either way, nothing covers the chase from the dunes to eit
   tab = start_on_phone(width, height)
   twin = expect_a_clear_chase(tab, Point(F64(width), F64(height)), now => eager(fish, now))
   expect twin.visit?.fox.haul == :fish and not twin.fish.has(fish)
+}
+
+fn waiting_at(post: Point, game: Night) -> Wish {
+  Wish { heading: (post - game.bird.place) / 40.0 }
+}
+
+test "in any window, nothing covers either of them, however far from him she waits" {
+  set_time_limit(10m)
+  (width, height, has_touch, post) = each(
+    (390, 800, true, Point(1440.0, 640.0)),
+    (360, 640, true, Point(1000.0, 940.0)),
+    (800, 390, true, Point(1970.0, 940.0)),
+    (667, 375, true, Point(1046.0, 626.0)),
+    (1024, 768, true, Point(700.0, 940.0)),
+    (390, 800, false, Point(1100.0, 190.0)),
+    (800, 390, false, Point(1800.0, 190.0)),
+    (1000, 600, false, Point(30.0, 940.0)),
+  )
+  tab = if has_touch { start_on_phone(width, height) } else { start_game() }
+  tab.resize(width, height)
+  _ = expect_a_clear_chase(tab, Point(F64(width), F64(height)), now => waiting_at(post, now))
 }
