@@ -91,6 +91,9 @@ to them.
   and she can't limp for two seconds after she lands.
 - When he gives her up, the map names what last spoiled her act. If she's limping within range and he
   turns to the nest, it says that he wanted the eggs more.
+- A fox is hunting until he turns for home. For that long the view keeps him and the plover in the
+  strip between the top panels and the bottom ones, and draws back if they're too far apart for that.
+  He can still be out of view to one side. Beyond the beach there are dunes on three sides, and sea.
 - A reload in the middle of a night goes back to its dusk.
 - Tabs share one season. A night that has begun plays on to its dawn, and is then saved unless
   another tab has got further.

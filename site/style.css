@@ -104,7 +104,10 @@ dialog { background: #1a2040; color: var(--cream); }
   position: absolute;
   inset: 0;
   display: grid;
-  grid-template: "night . tools" auto ". . ." 1fr "fox coach coach" auto / 24rem 1fr auto;
+  /* The panel's row is there before it is, so that a fox's arrival doesn't jog the view. */
+  grid-template:
+    "night . tools" auto "clearing clearing clearing" minmax(3rem, 1fr)
+    "fox coach coach" minmax(5.2rem, auto) / 24rem 1fr auto;
   gap: 0.5rem;
   align-items: start;
   padding: 0.9rem;
@@ -112,6 +115,8 @@ dialog { background: #1a2040; color: var(--cream); }
   user-select: none;
   -webkit-user-select: none;
 }
+
+.clearing { grid-area: clearing; align-self: stretch; }
 
 .glass {
   border: 1px solid #ffffff1c;
@@ -129,7 +134,7 @@ dialog { background: #1a2040; color: var(--cream); }
   padding: 0.5rem 0.9rem;
 }
 
-.tools { grid-area: tools; display: flex; gap: 0.4rem; pointer-events: auto; }
+.tools { grid-area: tools; justify-self: end; display: flex; gap: 0.4rem; pointer-events: auto; }
 .tools button { width: 2.6rem; height: 2.6rem; }
 
 .coach {
@@ -178,7 +183,9 @@ dialog { background: #1a2040; color: var(--cream); }
 
 @media (orientation: portrait) {
   .hud {
-    grid-template: "night tools" auto ". ." 1fr "coach coach" auto "fox fox" 5rem / 1fr auto;
+    grid-template:
+      "night tools" auto "clearing clearing" minmax(3rem, 1fr) "coach coach" auto
+      "fox fox" 5rem / 1fr auto;
     padding: 0.6rem;
   }
 
@@ -219,8 +226,16 @@ dialog { background: #1a2040; color: var(--cream); }
 }
 
 @media (any-pointer: coarse) {
+  .hud {
+    grid-template:
+      "night . tools" auto "clearing clearing clearing" minmax(3rem, 1fr)
+      "fox coach thumbs" auto / 24rem 1fr auto;
+  }
+
+  .fox-panel { align-self: end; }
+
   .thumb-buttons {
-    grid-area: 2 / 1 / 3 / -1;
+    grid-area: thumbs;
     place-self: end;
     display: flex;
     gap: 0.7rem;
@@ -230,7 +245,9 @@ dialog { background: #1a2040; color: var(--cream); }
 
 @media (any-pointer: coarse) and (orientation: portrait) {
   .hud {
-    grid-template: "night tools" auto "coach coach" auto ". ." 1fr "fox fox" auto / 1fr auto;
+    grid-template:
+      "night tools" auto "coach coach" auto "clearing clearing" minmax(3rem, 1fr)
+      "fox fox" auto / 1fr auto;
     gap: 0.3rem;
   }
 
@@ -240,7 +257,6 @@ dialog { background: #1a2040; color: var(--cream); }
   .fox-panel {
     grid-template-columns: 2.6rem 1fr;
     row-gap: 0;
-    align-self: end;
     width: calc(100% - 10.8rem);
     padding-right: 0.5rem;
   }
@@ -252,13 +268,15 @@ dialog { background: #1a2040; color: var(--cream); }
 
 @media (max-height: 500px) and (orientation: landscape) {
   .hud {
-    grid-template: "night coach tools" auto ". . ." 1fr "fox fox ." auto / auto 1fr auto;
+    grid-template:
+      "night coach tools" auto "clearing clearing clearing" minmax(3rem, 1fr)
+      "fox fox ." minmax(5.2rem, auto) / auto 1fr auto;
     padding: 0.5rem;
   }
 
   .coach { place-self: start center; font-size: 0.95rem; }
   .fox-panel { width: 24rem; scale: 0.8; transform-origin: bottom left; }
-  .thumb-buttons { grid-row: 2 / 4; }
+  .thumb-buttons { grid-area: 3 / 1 / 4 / -1; }
   .story { gap: 0.5rem; padding-block: 0.75rem; padding-right: 6rem; font-size: 0.85rem; }
   .lead { font-size: 1.05rem; }
   .keys { gap: 0.2rem 0.7rem; font-size: 0.8rem; }

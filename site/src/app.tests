@@ -1,14 +1,25 @@
 import test_tabs { BrowserTab, css, wait }
-import ./driver { resume, start_game, wait_for_dawn }
+import ./driver { clearing_in, resume, start_game, wait_for_dawn }
+import ./rules/players { fresh_night }
+import ./rules/plover { Wish }
+import ./rules/point { Point }
 import ./rules/season { Season }
+import ./shot
 
 with test_tabs
+
+// Where a place is drawn 1.75 seconds into the night, as the view makes room for the fox.
+fn early_pixel(tab: BrowserTab, place: Point) -> Point {
+  var twin = fresh_night(0)
+  for _ in 0..210 { twin.step(Wish {}) }
+  shot.of_chase(twin).camera(Point(1000.0, 600.0), clearing_in(tab)).to_screen(place)
+}
 
 test "the plover stands in the middle of a moonlit beach" {
   set_time_limit(120s)
   tab = start_game()
   wait(1750ms)
-  bird = tab.color_at(css("canvas"), 500.0, 300.0)
+  bird = tab.color_at(css("canvas"), 500.0, early_pixel(tab, Point(1046.0, 626.0)).y)
   shingle = tab.color_at(css("canvas"), 350.0, 200.0)
   expect (bird.r, bird.g, bird.b) == (194, 162, 122)
   expect shingle.b > shingle.r
@@ -19,7 +30,7 @@ test "the scent is drawn downwind of the nest, and not upwind" {
   tab = start_game()
   wait(1750ms)
   pinkness = [600.0, 330.0].map(x => {
-    color = tab.color_at(css("canvas"), x, 280.0)
+    color = tab.color_at(css("canvas"), x, early_pixel(tab, Point(1046.0, 601.0)).y)
     color.r - color.g
   })
 

@@ -1,6 +1,7 @@
 // Steps that the page tests share.
 import json
 import test_tabs { BrowserTab, becomes_true, css, open_blank_tab, open_tab, wait }
+import ./art/camera { Band }
 import ./rules/mind { Memory }
 import ./rules/night { Night }
 import ./rules/players { skilled }
@@ -43,6 +44,12 @@ pub fn resume(saved: Season) -> BrowserTab {
 // Each fox knows a trick from near where she first meets Bracken.
 pub fn wary_season() -> Season {
   Season { memories: List.filled(4, Memory { tricks: [Point(900.0, 300.0)] }) }
+}
+
+// The strip of the window that the night's panels leave for the chase.
+pub fn clearing_in(tab: BrowserTab) -> Band {
+  box = tab.bounding_box(css(".clearing"))
+  Band { top: box.y, bottom: box.y + box.height }
 }
 
 pub fn wait_for_dawn(tab: BrowserTab) { expect becomes_true(3m, () => tab.is_visible("Dawn")) }

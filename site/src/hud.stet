@@ -11,6 +11,8 @@ import ./touch { TouchControls }
 
 pub view Hud() {
   <div class="hud">
+    // The layout gives this a row to itself, and the camera keeps the chase there.
+    <div class="clearing"></div>
     <TouchControls/>
     <header class="glass">
       <strong>"Night {game.night_number} of {night_count}"</strong>

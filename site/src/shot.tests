@@ -1,6 +1,5 @@
-import test_tabs { BoundingBox, BrowserTab, css }
-import ./art/camera { Camera }
-import ./driver { act_until, start_game, start_on_phone }
+import test_tabs { BoundingBox, BrowserTab, css, wait }
+import ./driver { act_until, clearing_in, start_game, start_on_phone }
 import ./rules/fox { Fox }
 import ./rules/players { eager, fresh_night }
 import ./rules/plover { Wish }
@@ -32,14 +31,15 @@ fn is_plover_at(tab: BrowserTab, pixel: Point) -> Bool {
 // is read back at each frame, to be sure that the twin has her where she's really drawn.
 fn expect_a_clear_chase(tab: BrowserTab, screen: Point, player: fn(Night) -> Wish) -> Night {
   var twin = fresh_night(0), frames = 0, frames_matched = 0
-  var focus = twin.bird.place, latest = copy twin
-  act_until(tab, edit twin, player, next => {
-    // Each frame is painted before its ticks are taken.
-    now = replace(edit latest, next)
-    focus += (heart_of_the_chase(now) - focus) * (1.0 - (-3.5 * 0.25).exp())
+  var framing = of_chase(twin), wanted_before = of_chase(twin)
+  act_until(tab, edit twin, player, now => {
+    // What's read back has a frame's ticks in it, but has had time to ease only toward the shot
+    // from before them.
+    framing = framing.eased_toward(wanted_before, 0.25).eased_toward(of_chase(now), 0.0)
+    wanted_before = of_chase(now)
+    lens = framing.camera(screen, clearing_in(tab))
     hunter = now.visit?.fox else return false
     if hunter.mind.attention.course == :home { return true }
-    lens = Camera(focus, screen / 2.0, 1.1, screen)
     covers = tab.bounding_boxes(css(".hud .glass"))
     for part in what_must_show(lens, hunter, now.bird.place) {
       expect not covers.any(cover => cover.overlaps(part))
@@ -83,4 +83,22 @@ test "in any window, nothing covers either of them, however far from him she wai
   tab = if has_touch { start_on_phone(width, height) } else { start_game() }
   tab.resize(width, height)
   _ = expect_a_clear_chase(tab, Point(F64(width), F64(height)), now => waiting_at(post, now))
+}
+
+test "beyond the beach there are only more dunes and more sea" {
+  set_time_limit(120s)
+  tab = start_on_phone(800, 390)
+  tab.key_down("down")
+  wait(3s)
+
+  // With her at the water's edge and him in the dunes, the beach is from 160 to 640 across.
+  for x in [0.0, 60.0, 400.0, 740.0, 799.0] {
+    for y in (if x == 400.0 { [0.0, 15.0] } else { [0.0, 250.0] }) {
+      dune = tab.color_at(css("canvas"), x, y)
+      expect dune.a == 255 and dune.g > dune.r and dune.g < 110 and dune.b < dune.g + 10
+    }
+
+    sea = tab.color_at(css("canvas"), x, 389.0)
+    expect (sea.r, sea.g, sea.b, sea.a) == (19, 51, 96, 255)
+  }
 }

@@ -1,7 +1,8 @@
 // The canvas that fills the window, and the loop that paints it.
 import browser
+import page
 import ./art/brush { Pen, placed }
-import ./art/camera { Camera }
+import ./art/camera { Band }
 import ./art/ground
 import ./art/scene
 import ./art/signposts
@@ -33,17 +34,21 @@ fn animate(canvas: HTMLCanvasElement) {
   var last_time = 0.0
   loop {
     time = await Window.next_frame() / 1000.0
-    framing += (shot.wanted - framing) * (1.0 - (-3.5 * (time - last_time)).exp())
+    framing = framing.eased_toward(shot.wanted, time - last_time)
     last_time = time
-    screen = fit_to_window(canvas, pen)
-    lens = Camera(framing.focus, framing.anchor(screen), framing.closeness, screen)
+    lens = framing.camera(fit_to_window(canvas, pen), clearing())
     placed(pen, lens.to_screen(Point {}), 0.0, lens.zoom, () => {
-      scene.draw_beach(pen, backdrop, framing.daylight, time)
+      scene.draw_beach(pen, backdrop, lens, framing.daylight, time)
       draw_cast(pen, time)
     })
 
     if game.phase is :playing | :paused { signposts.draw(pen, lens, game.tonight) }
   }
+}
+
+fn clearing() -> Band? {
+  box = try page.rect(".clearing")
+  Band { top: box.y, bottom: box.y + box.height }
 }
 
 fn draw_cast(pen: Pen, time: F64) {

@@ -1,5 +1,6 @@
 import test_tabs { BrowserTab, css, wait }
-import ./driver { act_until, resume, start_game, wary_season }
+import ./art/camera { Camera }
+import ./driver { act_until, clearing_in, resume, start_game, wary_season }
 import ./look { Sign, sign_of }
 import ./rules/fox { Fox }
 import ./rules/night { Night }
@@ -49,6 +50,7 @@ fn hold_still(tab: BrowserTab, twin: Night) -> Camera {
   wait(4s)
   focus = twin.bird.place + (fox_in(twin).place - twin.bird.place).limited_to(300.0) * 0.4
   Camera(focus, Point(500.0, 300.0), 1.1, Point(1000.0, 600.0))
+    .fitting(shot.of_chase(twin).cast, clearing_in(tab))
 }
 
 fn expect_ears(tab: BrowserTab, twin: Night, ears: Sign) {

@@ -9,13 +9,79 @@ import ./brush { Pen, curve, dot, glow, oval }
 // The picture has this many pixels to each unit of beach, so that it stays sharp in a close-up.
 const detail = 2.0
 
-pub fn paint() -> HTMLCanvasElement? {
+// Beyond each end of the beach, the dunes come round to the sea and rise to their top in this much.
+const flank = 125.0
+const dune_top_color = "#a3a677"
+
+// From there on they're tiled with one thicket. Five of those reach from one flank to the other.
+const thicket_size = Point(450.0, 225.0)
+
+// A picture has this much room round it, for the marram that leans out.
+const overhang = Point(40.0, 40.0)
+
+// A painting of the part of the ground that begins at `corner`.
+data Picture { canvas: HTMLCanvasElement, corner: Point, size: Point }
+
+fn paint_picture(from: Point, to: Point, paint_it: fn(Pen)) -> Picture? {
+  (corner, size) = (from - overhang, to - from + overhang * 2.0)
   canvas = try document.create_element("canvas").as<HTMLCanvasElement>()
-  canvas.width = width * detail
-  canvas.height = height * detail
+  canvas.width = size.x * detail
+  canvas.height = size.y * detail
   pen = try canvas.get_context("2d")
   pen.scale(detail, detail)
+  pen.translate(-corner.x, -corner.y)
+  paint_it(pen)
+  Picture { canvas, corner, size }
+}
 
+fn Picture.draw(self, pen: Pen, shift: Point) {
+  pen.draw_image(@canvas, @corner.x + shift.x, @corner.y + shift.y, @size.x, @size.y)
+}
+
+pub type Backdrop { cove: Picture, thicket: Picture }
+
+pub fn paint() -> Backdrop? {
+  Backdrop {
+    cove: try paint_picture(
+      Point(-flank, 0.0),
+      Point(width + flank, height - overhang.y),
+      pen => paint_cove(pen),
+    ),
+    thicket: try paint_picture(Point {}, thicket_size, pen => paint_thicket(pen)),
+  }
+}
+
+// Covers the view between these two corners, down to where the sea hides it.
+pub fn Backdrop.draw(self, pen: Pen, from: Point, to: Point) {
+  pen.fill_style = dune_top_color
+  pen.fill_rect(from.x, from.y, to.x - from.x, to.y - from.y)
+  @cove.draw(pen, Point {})
+
+  (first, last) = (tile_at(from - overhang), tile_at(to + overhang))
+  for row in first.1..=min(last.1, 3) {
+    for column in first.0..=last.0 {
+      if row >= 0 and 0 <= column < 5 { continue }
+      @thicket.draw(pen, Point(F64(column) * thicket_size.x - flank, F64(row) * thicket_size.y))
+    }
+  }
+}
+
+// The thickets' columns count from the left flank, and four rows of them reach the shore.
+fn tile_at(place: Point) -> (Int, Int) {
+  (
+    ((place.x + flank) / thicket_size.x).floor().to_int_clamped(),
+    (place.y / thicket_size.y).floor().to_int_clamped(),
+  )
+}
+
+fn paint_thicket(pen: Pen) {
+  var rng = random.new(11)
+  for _ in 0..110 {
+    paint_marram(pen, Point(rng.float() * thicket_size.x, rng.float() * thicket_size.y), edit rng)
+  }
+}
+
+fn paint_cove(pen: Pen) {
   var rng = random.new(7)
   paint_shingle(pen, edit rng)
   paint_wrack(pen, edit rng)
@@ -25,7 +91,11 @@ pub fn paint() -> HTMLCanvasElement? {
   }
 
   for boulder in beach.boulders { paint_boulder(pen, boulder, edit rng) }
-  canvas
+  for _ in 0..120 {
+    out = flank - rng.float().powi(2) * (flank - 30.0)
+    root = Point(if rng.chance(0.5) { -out } else { width + out }, between(edit rng, 0.0, 900.0))
+    paint_marram(pen, root, edit rng)
+  }
 }
 
 fn between(edit rng: Rng, low: F64, high: F64) -> F64 { low + (high - low) * rng.float() }
@@ -40,7 +110,7 @@ fn around(edit rng: Rng, center: Point, radius: F64) -> Point {
 
 fn paint_shingle(pen: Pen, edit rng: Rng) {
   pen.fill_style = "#a89d8b"
-  pen.fill_rect(0, 0, width, height)
+  pen.fill_rect(-flank, 0, width + 2.0 * flank, height)
   for _ in 0..22_000 {
     place = scatter(edit rng, dune_line - 40.0, shore_line + 90.0)
 
@@ -53,7 +123,7 @@ fn paint_shingle(pen: Pen, edit rng: Rng) {
   wet.add_color_stop(0, "rgb(50 60 70 / 0)")
   wet.add_color_stop(1, "rgb(50 60 70 / 0.45)")
   pen.fill_style = wet
-  pen.fill_rect(0, shore_line - 60.0, width, height)
+  pen.fill_rect(-flank, shore_line - 60.0, width + 2.0 * flank, height)
 }
 
 fn paint_pebble(pen: Pen, place: Point, size: F64, edit rng: Rng) {
@@ -79,15 +149,34 @@ fn dune_edge(x: F64) -> F64 {
   dune_line + (x / 130.0).sin() * 13.0 + (x / 47.0).sin() * 5.0
 }
 
+// The foot of a slope that's `rise` down the beach from the dunes' edge. It runs up one flank,
+// along the back of the beach, and down the other.
+fn slope_foot(rise: F64) -> List<Point> {
+  var foot = List<Point>(), left = List<Point>(), right = List<Point>()
+  for x in 0..=2000 by 10 {
+    foot.push(Point(F64(x), dune_edge(F64(x) + rise * 4.0) + rise))
+  }
+
+  for down in 220..=1250 by 10 {
+    y = F64(down) + rise
+    out = 12.0 - rise * 0.8 + (dune_edge(y * 1.5 + rise * 4.0) - dune_line) * 0.6
+    left.push(Point(-out, y))
+    right.push(Point(width + out, y))
+  }
+
+  left.reversed() + foot + right
+}
+
 fn paint_dunes(pen: Pen, edit rng: Rng) {
-  slopes = [(16.0, "#d9c8a070"), (0.0, "#d9c8a0"), (-48.0, "#c5b98c"), (-100.0, "#a3a677")]
+  slopes = [(16.0, "#d9c8a070"), (0.0, "#d9c8a0"), (-48.0, "#c5b98c"), (-100.0, dune_top_color)]
   for (rise, color) in slopes {
     pen.fill_style = color
     pen.begin_path()
-    pen.move_to(0, 0)
-    for x in 0..=2000 by 10 { pen.line_to(x, dune_edge(F64(x) + rise * 4.0) + rise) }
-    pen.line_to(width, 0)
-    pen.fill()
+    for place in slope_foot(rise) { pen.line_to(place.x, place.y) }
+
+    // Only what's outside the foot is filled.
+    pen.rect(-2.0 * flank, -overhang.y, width + 4.0 * flank, height)
+    pen.fill(:evenodd)
   }
 
   for _ in 0..260 {

@@ -9,22 +9,26 @@ import ../rules/point { Point }
 import ../rules/ticks { in_seconds }
 import ../rules/visit { Visit }
 import ./brush { Pen, glow, line, oval, placed }
+import ./camera { Camera }
 import ./clues
 import ./fox_art
+import ./ground { Backdrop }
 import ./plover_art
 import ./props
 import ./sea
 
 // `daylight` runs from 0 under the moon to 1 at sunrise. The animals are drawn afterward, without
 // the tint, so that they stand out.
-pub fn draw_beach(pen: Pen, ground: HTMLCanvasElement, daylight: F64, time: F64) {
-  pen.draw_image(ground, 0, 0, beach.width, beach.height)
-  sea.draw(pen, time)
+pub fn draw_beach(pen: Pen, backdrop: Backdrop, lens: Camera, daylight: F64, time: F64) {
+  // These reach a little past the window, so that their own edges never show.
+  (from, to) = (lens.corner - Point(20.0, 20.0), lens.far_corner() + Point(20.0, 20.0))
+  backdrop.draw(pen, from, to)
+  sea.draw(pen, from, to, time)
   pen.save()
   pen.global_composite_operation = :multiply
   pen.fill_style =
     "rgb({112.0 + 143.0 * daylight} {136.0 + 98.0 * daylight * daylight} {192.0 + 12.0 * daylight})"
-  pen.fill_rect(0, 0, beach.width, beach.height)
+  pen.fill_rect(from.x, from.y, to.x - from.x, to.y - from.y)
   pen.restore()
 }
 

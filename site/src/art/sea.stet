@@ -1,5 +1,5 @@
 import browser
-import ../rules/beach { height, shore_line, width }
+import ../rules/beach { height, shore_line }
 import ../rules/point { Point }
 import ./brush { Pen, line }
 
@@ -11,18 +11,20 @@ const waves: [(F64, Str, F64)] = [
   (165.0, "#2a5f80", 0.12),
 ]
 
-pub fn draw(pen: Pen, time: F64) {
+// The sea goes on as far as the view does, which is from one corner to the other.
+pub fn draw(pen: Pen, from: Point, to: Point, time: F64) {
+  bottom = max(to.y, height)
   for (distance, color, foam) in waves {
     swell = (time * 0.7 + distance / 40.0).sin() * 13.0
     pen.begin_path()
-    pen.move_to(-20, height + 20.0)
-    for step in -1..=126 {
+    pen.move_to(from.x, bottom)
+    for step in (from.x / 16.0).floor().to_int_clamped()..=(to.x / 16.0).ceil().to_int_clamped() {
       x = F64(step) * 16.0
       ripple = (x / 120.0 + distance + time * 0.3).sin() * 8.0 + (x / 37.0 - time * 0.8).sin() * 2.5
       pen.line_to(x, shore_line + distance + swell + ripple)
     }
 
-    pen.line_to(width + 20.0, height + 20.0)
+    pen.line_to(to.x, bottom)
     pen.fill_style = color
     pen.fill()
     pen.stroke_style = "rgb(255 255 255 / {foam})"

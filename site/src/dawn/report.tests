@@ -29,7 +29,8 @@ test "the map marks a doubt where the fox was when he had it" {
   wait(4s)
   tab.press("f")
   wait_for_dawn(tab)
-  expect tab.is_visible("Night 1 is over, and it cost you 1 egg.") and tab.count(css(".map .nest path")) == 3
+  expect tab.is_visible("Night 1 is over, and it cost you 1 egg.")
+    and tab.count(css(".map .nest path")) == 3
   expect tab.texts(css(".stories p")) == ["He never followed you, and took an egg."]
   expect tab.texts(css(".stories li > *")) == ["1", "Saw you fly", "15% doubt"]
 

@@ -166,6 +166,9 @@ pub fn Night.step(edit self, wish: Wish) {
 
 pub fn Night.is_over(self) -> Bool { @is_quiet() and @lull_left <= 0 }
 
+// How much of the wait between foxes is still to come, from 1 to 0.
+pub fn Night.share_of_lull_left(self) -> F64 { F64(@lull_left) / F64(lull_time) }
+
 // No more foxes will come tonight.
 pub fn Night.is_quiet(self) -> Bool { @visit is none and (@watchers.is_empty() or @eggs == 0) }
 
