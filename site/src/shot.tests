@@ -1,7 +1,7 @@
 import test_tabs { BoundingBox, BrowserTab, css, wait }
 import ./driver { act_until, clearing_in, start_game, start_on_phone }
 import ./rules/fox { Fox }
-import ./rules/players { eager, fresh_night }
+import ./rules/players { eager, fresh_night, from_behind }
 import ./rules/plover { Wish }
 
 with test_tabs
@@ -27,6 +27,21 @@ fn is_plover_at(tab: BrowserTab, pixel: Point) -> Bool {
   color.r > 150 and color.r > color.b + 40
 }
 
+// The badges at the window's edge, and the words of a doubt, have these colors and he has neither.
+fn is_painted_over(tab: BrowserTab, lens: Camera, hunter: Fox) -> Bool {
+  var parts: List<Point> =
+    [24.0, 38.0].map(ahead => hunter.place + Point.at_angle(hunter.facing) * ahead)
+  if hunter.mind.attention.ears is :bird | :nest | :fish {
+    parts.push(hunter.place - Point(0.0, 68.0))
+  }
+
+  parts.map(part => lens.to_screen(part)).any(pixel => {
+    if not (0.0 <= pixel.x < lens.screen.x - 1.0) { return false }
+    color = tab.color_at(css("canvas"), pixel.x, pixel.y)
+    (color.r, color.g, color.b) is (20, 26, 48) | (143, 200, 255)
+  })
+}
+
 // Plays the first night until the fox turns for home, with a twin of the page's camera. The canvas
 // is read back at each frame, to be sure that the twin has her where she's really drawn.
 fn expect_a_clear_chase(tab: BrowserTab, screen: Point, player: fn(Night) -> Wish) -> Night {
@@ -45,6 +60,7 @@ fn expect_a_clear_chase(tab: BrowserTab, screen: Point, player: fn(Night) -> Wis
       expect not covers.any(cover => cover.overlaps(part))
     }
 
+    expect not is_painted_over(tab, lens, hunter)
     frames += 1
     if is_plover_at(tab, lens.to_screen(now.bird.place)) { frames_matched += 1 }
     false
@@ -83,6 +99,24 @@ test "in any window, nothing covers either of them, however far from him she wai
   tab = if has_touch { start_on_phone(width, height) } else { start_game() }
   tab.resize(width, height)
   _ = expect_a_clear_chase(tab, Point(F64(width), F64(height)), now => waiting_at(post, now))
+}
+
+test "the badge that points to a fish doesn't hide a fox who passes it" {
+  set_time_limit(120s)
+  tab = start_on_phone(800, 390)
+  _ = expect_a_clear_chase(tab, Point(800.0, 390.0), now => waiting_at(Point(400.0, 190.0), now))
+}
+
+// She draws him back toward the dunes, and flies as soon as he follows.
+fn startling(game: Night) -> Wish {
+  mind = game.visit?.fox.mind else return from_behind(game)
+  if mind.doubts.percent > 0 { return Wish { drags_wing: mind.time < 1200 } }
+  Wish { ..from_behind(game), flies: mind.attention.course == :bird }
+}
+
+test "the words of his doubt don't hide him as he walks through them" {
+  set_time_limit(120s)
+  _ = expect_a_clear_chase(start_game(), Point(1000.0, 600.0), startling)
 }
 
 test "beyond the beach there are only more dunes and more sea" {
