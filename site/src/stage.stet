@@ -37,12 +37,12 @@ fn animate(canvas: HTMLCanvasElement) {
     framing = framing.eased_toward(shot.wanted, time - last_time)
     last_time = time
     lens = framing.camera(fit_to_window(canvas, pen), clearing())
-    placed(pen, lens.to_screen(Point {}), 0.0, lens.zoom, () => {
-      scene.draw_beach(pen, backdrop, lens, framing.daylight, time)
-      draw_cast(pen, time)
-    })
+    origin = lens.to_screen(Point {})
+    placed(pen, origin, 0.0, lens.zoom, () => scene.draw_beach(pen, backdrop, lens, framing.daylight, time))
 
+    // The animals go on last, so that no badge hides one.
     if game.phase is :playing | :paused { signposts.draw(pen, lens, game.tonight) }
+    placed(pen, origin, 0.0, lens.zoom, () => draw_cast(pen, time))
   }
 }
 

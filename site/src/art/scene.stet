@@ -57,12 +57,12 @@ fn draw_visit(pen: Pen, current: Visit, time: F64) {
     clues.draw_ranges(pen, hunter)
   }
 
+  clues.draw_doubt(pen, hunter)
   pen.save()
   pen.global_alpha = opacity(hunter)
   fox_art.draw(pen, hunter, time)
   clues.draw_thought(pen, hunter)
   pen.restore()
-  clues.draw_doubt(pen, hunter)
 }
 
 // He fades in as he arrives, and out as he goes home into the dunes.
