@@ -1,6 +1,9 @@
+import json
 import test_tabs { BoundingBox, BrowserTab, becomes_true, css }
 import ../driver { resume, wait_for_dawn }
+import ../rules/players { play_out, skilled }
 import ../rules/season { Season }
+import ./record { Record }
 
 with test_tabs
 
@@ -46,4 +49,48 @@ test "at night 4's dawn on a phone, all three names can be read" {
   tab = fourth_dawn()
   expect tab.texts(css(".map .name")) == ["Old Ash", "Sorrel", "Flint"]
   expect_legible_names(tab)
+}
+
+fn open_map(record: Record) -> BrowserTab {
+  tab = resume(record.season)
+  tab.store(:local, "map", json.encode(record))
+  tab.click("Last night's map")
+  tab
+}
+
+// The record of this night, in a season that's played well.
+fn well_played(number: Int) -> Record {
+  var so_far = Season {}
+  loop {
+    var game = so_far.next_night()
+    play_out(edit game, skilled)
+    so_far = so_far.after(game)
+    if so_far.nights_done == number { return Record(so_far, game) }
+  }
+}
+
+const windows: [(Int, Int)] = [
+  (320, 568), (390, 800), (600, 900), (640, 900), (768, 1024), (568, 320), (640, 360), (800, 390),
+  (1000, 600), (1280, 720), (1920, 1080),
+]
+
+test "on any night's map in any window, the names can be read and nothing lies on them" {
+  set_time_limit(5m)
+  tab = open_map(well_played(each(1..=5)))
+  for (width, height) in windows {
+    tab.resize(width, height)
+    expect_legible_names(tab)
+    expect_no_button_on_the_map(tab)
+    marks = tab.bounding_boxes(css(".map :is(.trail, .pin > *)"))
+    for name in tab.bounding_boxes(css(".map .name")) {
+      expect not marks.any(mark => mark.overlaps(name))
+    }
+
+    controls = tab.bounding_boxes(css("figure :is(button, input)"))
+    for i, control in controls {
+      expect not controls[..i].any(other => other.overlaps(control))
+    }
+
+    expect not tab.overflows_horizontally(css("[role=tabpanel]"))
+  }
 }
