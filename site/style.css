@@ -292,7 +292,7 @@ dialog { background: #1a2040; color: var(--cream); }
   grid-template: "header onward" auto "tabs tabs" auto "panel panel" minmax(0, 1fr) / minmax(0, 1fr) auto;
   gap: 0.6rem 1rem;
   width: min(96vw, 100rem);
-  height: min(94vh, 40vw + 11rem, 54rem);
+  height: min(94vh, 42vw + 11rem, 54rem);
   margin: auto;
   padding: 1.25rem 1.5rem;
   border-radius: 6px;
@@ -319,7 +319,7 @@ dialog { background: #1a2040; color: var(--cream); }
 .dawn [role=tabpanel] {
   grid-area: panel;
   display: grid;
-  grid-template-columns: minmax(0, 1fr) 18.5rem;
+  grid-template-columns: minmax(17.5rem, 1fr) minmax(0, 18.5rem);
   gap: 1.25rem;
   align-items: start;
   margin: 0;
@@ -333,18 +333,28 @@ dialog { background: #1a2040; color: var(--cream); }
   display: grid;
   gap: 0.6rem;
   justify-self: center;
-  width: min(100%, max(22rem, 188vh - 30rem));
+  container-type: inline-size;
+  width: min(100%, max(22rem, 181vh - 29rem));
 }
 
-.dawn .zoomable-buttons { top: 0.25rem; bottom: auto; }
+.replay {
+  display: grid;
+  grid-template-columns: 6.5rem minmax(0, 1fr);
+  gap: 0.75rem;
+  align-items: center;
+  padding-right: 7.25rem;
+}
 
-/* Fingers can pinch, and the buttons would hide much of a small map. */
+.replay input { width: 100%; }
+
+/* The zoom buttons hang below the map, at the end of the replay's row. */
+.dawn .zoomable-buttons { inset: calc(100% + 0.7rem) 0 auto auto; }
+
+/* Fingers can pinch, so they get a longer slider instead. */
 @media (pointer: coarse) {
   .dawn .zoomable-buttons { display: none; }
+  .replay { padding-right: 0; }
 }
-
-.replay { display: grid; grid-template-columns: 6.5rem 1fr; gap: 0.75rem; align-items: center; }
-.replay input { width: 100%; }
 
 .stories { display: grid; gap: 1rem; font-size: 0.88rem; }
 .stories h2 { display: flex; gap: 0.4rem; align-items: end; margin: 0 0 0.2rem; font-size: 1.4rem; }
@@ -377,7 +387,14 @@ dialog { background: #1a2040; color: var(--cream); }
 .map .scent { fill: #c42a5b14; stroke: #c42a5b40; stroke-width: 2; stroke-dasharray: 10 10; }
 .map .nest { fill: #fffaf0; stroke: var(--ink); stroke-width: 2; }
 .map .nest circle { fill: #c9b48c; }
+.map .leader { stroke: var(--ink); stroke-width: 0.75; vector-effect: non-scaling-stroke; }
 .map .name { fill: var(--ink); font: italic 40px var(--font-heading); }
+
+/* Sizes on the map shrink with it. These keep a name above 11 pixels, down to a width of 280. */
+@container (width < 600px) {
+  .map .name { font-size: 82px; }
+}
+
 .counters { stroke: var(--ink); stroke-linejoin: round; }
 .pin, .pin-lines { stroke: var(--ink); stroke-width: 2.5; }
 .pin .spot { fill: var(--ink); }

@@ -14,6 +14,9 @@ pub data Leg<Kind> { kind: Kind, places: List<Point> }
 // A doubt, with its number, and where that's written.
 pub data Pin { key number: Int, name: Name, doubt: Doubt, label: Point }
 
+// A fox's name is written in the dunes, with its middle at `x`, and a line runs to where he set out.
+pub data Caption { key name: Name, start: Point, x: F64 }
+
 pub const pin_radius = 25.0
 
 // A replay runs through each chase's tracks in turn, and `moment` is how many it has shown.
@@ -58,6 +61,22 @@ fn legs<Kind: Equal + Copy + Owned>(steps: [(Kind, Point)]) -> List<Leg<Kind>> {
   }
 
   found
+}
+
+// A letter takes no more than this, on average, at the largest size that the style sheet gives it.
+const letter_width = 46.0
+
+// Each name is over its fox's start, or else as far to the left as keeps it clear of the next.
+pub fn captions(chases: [Chase]) -> List<Caption> {
+  var found = List<Caption>(), edge = beach.width
+  for past in chases.sorted_by(it => -it.tracks[0].fox.x.to_int_clamped()) {
+    (start, half) = (past.tracks[0].fox, F64(past.name.title.size) * letter_width / 2.0)
+    x = min(start.x, edge - half)
+    found.push(Caption { name: past.name, start, x })
+    edge = x - half
+  }
+
+  chases.filter_map(past => found.first_where(caption => caption.name == past.name))
 }
 
 spec fn named_doubts(past: Chase) -> [(Name, Doubt)] {

@@ -7,15 +7,27 @@ import ../rules/plover { Pose }
 import ../rules/point { Point }
 import ../rules/senses { plume_edge, plume_length }
 import ../rules/visit { Track }
-import ./chart { Pin, pin_radius }
+import ./chart { Caption, Pin, pin_radius }
 import ./record { Chase }
 
-pub view ChaseMap(plan: Plan, eggs: Int, chases: [Chase], pins: [Pin], is_midway: Bool) {
-  <svg class="map" viewBox="0 50 2000 1000" role="img" aria-label="A map of the night's chases">
+// The map begins this far up, so that the names have the land beyond the dunes' crest to
+// themselves.
+const top = -15
+
+pub view ChaseMap(
+  plan: Plan,
+  eggs: Int,
+  chases: [Chase],
+  captions: [Caption],
+  pins: [Pin],
+  is_midway: Bool,
+) {
+  <svg class="map" viewBox="0 {top} 2000 1040" role="img" aria-label="A map of the night's chases">
     <Land/>
     <Scent wind={plan.wind}/>
     <Nest eggs={eggs}/>
     for i, past in chases key i { <Trails past={past}/> }
+    for caption in captions { <FoxName caption={caption}/> }
     for i, fish in plan.fish key i {
       <path
         d={fish_outline}
@@ -48,7 +60,7 @@ view Land() {
   </pattern>
   <rect class="paper" width={beach.width} height={beach.height}/>
   <rect fill="url(#stipple)" width={beach.width} height={beach.height}/>
-  <path class="dunes" d="{wavy_line(dune_line)} V 0 H 0 Z"/>
+  <path class="dunes" d="{wavy_line(dune_line)} V {top} H 0 Z"/>
   for i in 0..27 {
     <path
       class="marram"
@@ -91,8 +103,6 @@ fn points(places: [Point]) -> Text {
 }
 
 view Trails(past: Chase) {
-  start = past.tracks.first() else return
-
   for i, leg in chart.bird_legs(past.tracks) key i {
     <polyline class="trail pose-{leg.kind.name}" points={points(leg.places)}/>
   }
@@ -103,7 +113,11 @@ view Trails(past: Chase) {
       points={points(leg.places)}
     />
   }
-  <text class="name" x={start.fox.x} y={start.fox.y - 22.0}>{past.name.title}</text>
+}
+
+view FoxName(caption: Caption) {
+  <path class="leader" d="M {caption.x} 74 L {caption.start.x} {caption.start.y}"/>
+  <text class="name" x={caption.x} y="62">{caption.name.title}</text>
 }
 
 // These show where they both were at the moment that the replay has reached.

@@ -51,6 +51,7 @@ view Replay(plan: Plan, chases: [Chase], pins: [Pin]) {
   live end = chases.sum(past => past.tracks.size)
   var moment: Int = @end
   live shown = chart.replay(chases, @moment)
+  live captions = chart.captions(chases)
 
   action play() {
     restart if running
@@ -68,6 +69,7 @@ view Replay(plan: Plan, chases: [Chase], pins: [Pin]) {
         plan={plan}
         eggs={chart.eggs_at(chases, @moment)}
         chases={@shown}
+        captions={@captions[..@shown.size]}
         pins={pins.filter(pin => pin.has_happened(@shown))}
         is_midway={@moment < @end}
       />
