@@ -94,3 +94,13 @@ test "on any night's map in any window, the names can be read and nothing lies o
     expect not tab.overflows_horizontally(css("[role=tabpanel]"))
   }
 }
+
+// An SVG is painted in order, so this counts the foxes' trails that lie on top of one of hers.
+fn trails_over_hers(tab: BrowserTab) -> Int { tab.count(css(".map .trail:not(.fox) ~ .trail.fox")) }
+
+test "on a night of close chases, no fox's trail lies on top of hers" {
+  set_time_limit(120s)
+  tab = open_map(well_played(4))
+  expect tab.count(css(".map .pose-limping")) > 10 and tab.count(css(".map .course-bird")) == 3
+  expect trails_over_hers(tab) == 0
+}
