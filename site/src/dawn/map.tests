@@ -1,6 +1,9 @@
 import json
 import test_tabs { BoundingBox, BrowserTab, becomes_true, css }
 import ../driver { resume, wait_for_dawn }
+import ../rules/attention { Interest }
+import ../rules/doubts { Doubt }
+import ../rules/fox { Name }
 import ../rules/players { play_out, skilled }
 import ../rules/season { Season }
 import ./record { Record }
@@ -103,4 +106,48 @@ test "on a night of close chases, no fox's trail lies on top of hers" {
   tab = open_map(well_played(4))
   expect tab.count(css(".map .pose-limping")) > 10 and tab.count(css(".map .course-bird")) == 3
   expect trails_over_hers(tab) == 0
+}
+
+// Each fox walks exactly in her track, and has one doubt. Between them, they put every course with
+// every pose.
+fn in_her_track() -> Record {
+  courses: [Interest] = [:round(0), :bird, :nest, :fish, :home]
+  chases = Name.all.map(name => {
+    tracks = List.filled_by(30, i => {
+      place = Point(F64(300 + Int(name) * 400), F64(130 + i * 25))
+      Track {
+        time: 1 + i * 15,
+        fox: place,
+        course: courses[i / 6],
+        bird: place,
+        pose: Pose.all[Int(name)],
+        eggs: 4,
+      }
+    })
+
+    doubt = Doubt { cause: :flight, place: tracks[9].fox, time: 136, percent: 15 }
+    Chase { name, haul: none, doubts: [doubt], tracks }
+  })
+
+  Record { season: Season { nights_done: 5 }, chases }
+}
+
+// How wide a kind of trail is in pixels, whatever the map's size, and how it's dashed.
+fn line_of(tab: BrowserTab, kind: Str) -> (F64, Text?) {
+  line = css(".map .{kind}:nth-child(1 of .{kind})")
+  expect tab.attribute(line, "vector-effect") == "non-scaling-stroke"
+  width = tab.attribute(line, "stroke-width")?.to_float() else panic("no width")
+  (width, tab.attribute(line, "stroke-dasharray"))
+}
+
+test "whatever each was doing, his trail shows on both sides of hers, and her poses differ" {
+  set_time_limit(120s)
+  tab = open_map(in_her_track())
+  expect trails_over_hers(tab) == 0
+  hers = ["limping", "sound", "flying"].map(pose => line_of(tab, "pose-{pose}"))
+  expect Set.of(hers.map(line => line.1)).size == 3
+  for sign in Sign.all {
+    (his_width, _) = line_of(tab, "course-{sign.name}")
+    expect hers.all(line => 1.5 <= line.0 <= his_width - 2.0)
+  }
 }
