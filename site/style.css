@@ -401,12 +401,12 @@ dialog { background: #1a2040; color: var(--cream); }
 .pin text { fill: #1d130c; stroke: none; font: bold 29px var(--font-sans); }
 
 .trail { fill: none; stroke-linecap: round; stroke-linejoin: round; }
-.trail.fox { stroke-width: 9; }
-.trail.course-round { stroke-width: 6; }
-.trail.course-home { stroke-width: 3; }
-.pose-limping { stroke: #24506e; stroke-width: 6; }
-.pose-sound { stroke: #24506e90; stroke-width: 4; stroke-dasharray: 0 10; }
-.pose-flying { stroke: #2f8fd6; stroke-width: 4; stroke-dasharray: 16 12; }
+
+/* His lines are pale enough for hers to show on any of them. */
+.trail.fox { stroke-opacity: 0.7; }
+.trail.course-home { stroke-opacity: 0.4; }
+.pose-limping, .pose-sound { stroke: #12324d; }
+.pose-flying { stroke: #1670c0; }
 
 .legend {
   display: flex;

@@ -26,7 +26,7 @@ pub view ChaseMap(
     <Land/>
     <Scent wind={plan.wind}/>
     <Nest eggs={eggs}/>
-    for i, past in chases key i { <Trails past={past}/> }
+    <Trails chases={chases}/>
     for caption in captions { <FoxName caption={caption}/> }
     for i, fish in plan.fish key i {
       <path
@@ -102,17 +102,46 @@ fn points(places: [Point]) -> Text {
   places.map(place => "{place.x.to_fixed(0)},{place.y.to_fixed(0)}").join(" ")
 }
 
-view Trails(past: Chase) {
-  for i, leg in chart.bird_legs(past.tracks) key i {
-    <polyline class="trail pose-{leg.kind.name}" points={points(leg.places)}/>
+// Her trails all go on top of the foxes' wider ones, so that both show where he walked in her
+// track.
+view Trails(chases: [Chase]) {
+  for past in chases key past.name {
+    for i, leg in chart.fox_legs(past.tracks) key i {
+      <FoxTrail sign={leg.kind} places={leg.places}/>
+    }
   }
-  for i, leg in chart.fox_legs(past.tracks) key i {
-    <polyline
-      class="trail fox course-{leg.kind.name}"
-      stroke={leg.kind.ink}
-      points={points(leg.places)}
-    />
+  for past in chases key past.name {
+    for i, leg in chart.bird_legs(past.tracks) key i {
+      <BirdTrail pose={leg.kind} places={leg.places}/>
+    }
   }
+}
+
+// A trail's width and its dashes are in pixels, so that they can be made out on a small map too.
+view FoxTrail(sign: Sign, places: [Point]) {
+  <polyline
+    class="trail fox course-{sign.name}"
+    points={points(places)}
+    stroke={sign.ink}
+    stroke-width={if sign is :round | :home { 4.5 } else { 6.0 }}
+    vector-effect="non-scaling-stroke"
+  />
+}
+
+view BirdTrail(pose: Pose, places: [Point]) {
+  <polyline
+    class="trail pose-{pose.name}"
+    points={points(places)}
+    stroke-width={if pose == :limping { 2.5 } else { 1.5 }}
+    stroke-dasharray={dashes(pose)}
+    vector-effect="non-scaling-stroke"
+  />
+}
+
+table dashes(pose: Pose) -> Str {
+  :limping               => "none"
+  :sound                 => "0 4"
+  :taking_off or :flying => "6 5"
 }
 
 view FoxName(caption: Caption) {
@@ -142,12 +171,14 @@ view DoubtPin(pin: Pin) {
   </g>
 }
 
+const swatch: List<Point> = [Point(8.0, 10.0), Point(52.0, 10.0)]
+
 pub view Legend() {
   <ul class="legend">
     for sign in Sign.all {
       <li>
         <svg viewBox="0 0 60 20" aria-hidden="true">
-          <path class="trail fox course-{sign.name}" stroke={sign.ink} d="M 5 10 H 55"/>
+          <FoxTrail sign={sign} places={swatch}/>
         </svg>
         {sign.errand}
       </li>
@@ -161,7 +192,7 @@ pub view Legend() {
 view PoseKey(pose: Pose, label: Str) {
   <li>
     <svg viewBox="0 0 60 20" aria-hidden="true">
-      <path class="trail pose-{pose.name}" d="M 5 10 H 55"/>
+      <BirdTrail pose={pose} places={swatch}/>
     </svg>
     {label}
   </li>
