@@ -151,3 +151,20 @@ test "whatever each was doing, his trail shows on both sides of hers, and her po
     expect hers.all(line => 1.5 <= line.0 <= his_width - 2.0)
   }
 }
+
+// The outline round the nth pin's number, on the map and in its story. A plain disc has none.
+fn outlines_of(tab: BrowserTab, n: Int) -> List<Text?> {
+  [".map .pin:nth-child({n} of .pin)", ".stories article:nth-child({n}) li"].map(
+    pin => if tab.count(css("{pin} path")) == 0 {
+      none
+    } else {
+      tab.attribute(css("{pin} path"), "d")
+    }
+  )
+}
+
+test "Bracken's pins and Sorrel's differ in more than color" {
+  set_time_limit(120s)
+  tab = open_map(in_her_track())
+  expect outlines_of(tab, 1) != outlines_of(tab, 2)
+}
