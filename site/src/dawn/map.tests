@@ -1,5 +1,5 @@
 import json
-import test_tabs { BoundingBox, BrowserTab, becomes_true, css }
+import test_tabs { BoundingBox, BrowserTab, becomes_true, css, role }
 import ../driver { resume, wait_for_dawn }
 import ../rules/attention { Interest }
 import ../rules/doubts { Doubt }
@@ -167,4 +167,17 @@ test "Bracken's pins and Sorrel's differ in more than color" {
   set_time_limit(120s)
   tab = open_map(in_her_track())
   expect outlines_of(tab, 1) != outlines_of(tab, 2)
+}
+
+test "each fox's pins have a shape of their own, the same on the map as in his story" {
+  set_time_limit(120s)
+  tab = open_map(in_her_track())
+  shapes = List.filled_by(Name.all.size, i => outlines_of(tab, i + 1))
+  expect Set.of(shapes).size == Name.all.size and shapes.all(both => both[0] == both[1])
+
+  // His pin is the first under his own tab, and keeps its shape.
+  for i, name in Name.all {
+    tab.click(role(:tab, name.title))
+    expect outlines_of(tab, 1) == shapes[i]
+  }
 }
