@@ -363,18 +363,10 @@ dialog { background: #1a2040; color: var(--cream); }
 
 .stories li {
   display: grid;
-  grid-template-columns: 1.4rem 1fr auto;
+  grid-template-columns: 1.8rem 1fr auto;
   gap: 0.45rem;
   align-items: center;
   margin: 0;
-}
-
-.stories b {
-  border-radius: 50%;
-  color: #1d130c;
-  font-size: 0.75rem;
-  line-height: 1.4rem;
-  text-align: center;
 }
 
 .map { display: block; width: 100%; text-anchor: middle; }
@@ -397,8 +389,9 @@ dialog { background: #1a2040; color: var(--cream); }
 
 .counters { stroke: var(--ink); stroke-linejoin: round; }
 .pin, .pin-lines { stroke: var(--ink); stroke-width: 2.5; }
+.pin-head path { stroke: var(--ink); stroke-width: 1; vector-effect: non-scaling-stroke; }
 .pin .spot { fill: var(--ink); }
-.pin text { fill: #1d130c; stroke: none; font: bold 29px var(--font-sans); }
+.pin-head text { fill: #1d130c; stroke: none; font: bold 29px var(--font-sans); text-anchor: middle; }
 
 .trail { fill: none; stroke-linecap: round; stroke-linejoin: round; }
 

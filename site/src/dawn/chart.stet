@@ -14,10 +14,12 @@ pub data Leg<Kind> { kind: Kind, places: List<Point> }
 // A doubt, with its number, and where that's written.
 pub data Pin { key number: Int, name: Name, doubt: Doubt, label: Point }
 
-// A fox's name is written in the dunes, with its middle at `x`, and a line runs to where he set out.
+// A fox's name is written in the dunes, with its middle at `x`, and a line runs to where he set
+// out.
 pub data Caption { key name: Name, start: Point, x: F64 }
 
-pub const pin_radius = 25.0
+// A pin of any shape fits in a circle of this radius.
+pub const pin_radius = 30.0
 
 // A replay runs through each chase's tracks in turn, and `moment` is how many it has shown.
 pub fn replay(chases: [Chase], moment: Int) -> List<Chase> {
@@ -106,8 +108,8 @@ fn free_spot(place: Point, others: [Pin], dots: [Point]) -> Point {
   for attempt in 0..8000 {
     offset = Point.at_angle(F64(attempt) * 2.4 - 1.57) * (52.0 * (1.0 + F64(attempt) / 5.0).sqrt())
     spot = beach.on_shingle(place + offset)
-    if others.all(other => other.label.distance_to(spot) > pin_radius * 2.2)
-        and dots.all(dot => dot.distance_to(spot) > pin_radius * 1.4) {
+    if others.all(other => other.label.distance_to(spot) > pin_radius * 2.0 + 2.0)
+        and dots.all(dot => dot.distance_to(spot) > pin_radius + 8.0) {
       return spot
     }
   }

@@ -43,16 +43,16 @@ test "after a night of constant flying, every doubt has a pin and none hides ano
 
   for i, pin in found {
     expect pin.number == i + 1 and pin.has_happened(chases_of(game))
-    expect found[..i].all(other => other.label.distance_to(pin.label) > 50.0)
+    expect found[..i].all(other => other.label.distance_to(pin.label) > 60.0)
   }
 }
 
-// A number has a radius of 25, and the dot that marks a doubt has one of 7.
+// A pin reaches 30 from its middle, and the dot that marks a doubt has one of 7.
 fn expect_nothing_hidden(found: [Pin]) {
   for i, pin in found {
-    expect found.all(other => other.doubt.place.distance_to(pin.label) > 32.0)
-    expect found[..i].all(other => other.label.distance_to(pin.label) > 50.0)
-    expect 25.0 <= pin.label.x <= 1975.0 and 75.0 <= pin.label.y <= 1025.0
+    expect found.all(other => other.doubt.place.distance_to(pin.label) > 37.0)
+    expect found[..i].all(other => other.label.distance_to(pin.label) > 60.0)
+    expect 30.0 <= pin.label.x <= 1970.0 and 80.0 <= pin.label.y <= 995.0
   }
 }
 

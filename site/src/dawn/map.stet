@@ -2,12 +2,13 @@
 import ../art/props { bird_outline, egg_outline, fish_outline, fox_outline }
 import ../look { Sign, coat }
 import ../rules/beach { dune_line, shore_line }
+import ../rules/fox { Name }
 import ../rules/plans { Plan, nest }
 import ../rules/plover { Pose }
 import ../rules/point { Point }
 import ../rules/senses { plume_edge, plume_length }
 import ../rules/visit { Track }
-import ./chart { Caption, Pin, pin_radius }
+import ./chart { Caption, Pin }
 import ./record { Chase }
 
 // The map begins this far up, so that the names have the land beyond the dunes' crest to
@@ -164,10 +165,24 @@ view Counters(latest: Chase) {
 }
 
 view DoubtPin(pin: Pin) {
-  <g class="pin" fill={coat(pin.name)}>
+  <g class="pin">
     <circle class="spot" cx={pin.doubt.place.x} cy={pin.doubt.place.y} r="7"/>
-    <circle cx={pin.label.x} cy={pin.label.y} r={pin_radius}/>
-    <text x={pin.label.x} y={pin.label.y + 10.0}>"{pin.number}"</text>
+    <g transform="translate({pin.label.x} {pin.label.y})"><PinHead pin={pin}/></g>
+  </g>
+}
+
+// A disc, a diamond, a square and a shield tell whose a pin is, with no need for its color.
+table pin_outline(name: Name) -> Str {
+  :bracken => "M -25 0 A 25 25 0 0 1 25 0 A 25 25 0 0 1 -25 0 Z"
+  :sorrel  => "M 0 -30 L 30 0 L 0 30 L -30 0 Z"
+  :flint   => "M -21 -21 H 21 V 21 H -21 Z"
+  :ash     => "M -25 -16 H 25 L 16 12 L 0 30 L -16 12 Z"
+}
+
+pub view PinHead(pin: Pin) {
+  <g class="pin-head">
+    <path d={pin_outline(pin.name)} fill={coat(pin.name)}/>
+    <text y="10">"{pin.number}"</text>
   </g>
 }
 

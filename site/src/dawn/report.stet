@@ -3,13 +3,12 @@ import icons { Icon }
 import extra/zoomable { Zoomable }
 import widgets/tabs
 import ../game
-import ../look { coat }
 import ../portrait { Eggs, FoxFace }
 import ../rules/fox { Name }
 import ../rules/plans { Plan }
 import ../words
 import ./chart { Pin }
-import ./map { ChaseMap, Legend }
+import ./map { ChaseMap, Legend, PinHead }
 import ./record { Chase, Record }
 
 pub view Dawn(last_night: Record) {
@@ -100,7 +99,7 @@ view Story(past: Chase, pins: [Pin]) {
     <ol>
       for pin in pins {
         <li>
-          <b style.background-color={coat(pin.name)}>"{pin.number}"</b>
+          <svg viewBox="-32 -32 64 64"><PinHead pin={pin}/></svg>
           <span>{words.explanation(pin.doubt.cause)}</span>
           <small>"{pin.doubt.percent}% doubt"</small>
         </li>

@@ -16,8 +16,8 @@ fn point_in(tab: BrowserTab, selector: Str, x: Str, y: Str) -> Point {
   Point(number_in(tab, selector, x), number_in(tab, selector, y))
 }
 
-fn fox_counter(tab: BrowserTab) -> Point {
-  transform = tab.attribute(css(".counters :first-child"), "transform") else panic("no counter")
+fn translation_of(tab: BrowserTab, selector: Str) -> Point {
+  transform = tab.attribute(css(selector), "transform") else panic("no transform")
   numbers =
     transform.cut(')').0.replace("translate(", "").split(' ').list().filter_map(it => it.to_float())
   Point(numbers[0], numbers[1])
@@ -74,10 +74,11 @@ test "every kind of doubt is pinned on his trail, and appears as the replay brin
 
     newest = ".pin:has(+ .counters)"
     spot = point_in(tab, "{newest} .spot", "cx", "cy")
-    expect spot.distance_to(mark.place) < 0.01 and spot.distance_to(fox_counter(tab)) < 15.0
+    expect spot.distance_to(mark.place) < 0.01
+      and spot.distance_to(translation_of(tab, ".counters :first-child")) < 15.0
     expect point_in(tab, ".pin-lines :last-child", "x1", "y1") == spot
     expect point_in(tab, ".pin-lines :last-child", "x2", "y2")
-      == point_in(tab, "{newest} .spot + circle", "cx", "cy")
+      == translation_of(tab, "{newest} .spot + g")
   }
 }
 
