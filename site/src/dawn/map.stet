@@ -15,6 +15,7 @@ import ./record { Chase }
 // themselves.
 const top = -15
 
+// `zoom` is how many times it has been enlarged.
 pub view ChaseMap(
   plan: Plan,
   eggs: Int,
@@ -22,12 +23,13 @@ pub view ChaseMap(
   captions: [Caption],
   pins: [Pin],
   is_midway: Bool,
+  zoom: F64,
 ) {
   <svg class="map" viewBox="0 {top} 2000 1040" role="img" aria-label="A map of the night's chases">
     <Land/>
     <Scent wind={plan.wind}/>
     <Nest eggs={eggs}/>
-    <Trails chases={chases}/>
+    <Trails chases={chases} zoom={zoom}/>
     for caption in captions { <FoxName caption={caption}/> }
     for i, fish in plan.fish key i {
       <path
@@ -105,44 +107,47 @@ fn points(places: [Point]) -> Text {
 
 // Her trails all go on top of the foxes' wider ones, so that both show where he walked in her
 // track.
-view Trails(chases: [Chase]) {
+view Trails(chases: [Chase], zoom: F64) {
   for past in chases key past.name {
     for i, leg in chart.fox_legs(past.tracks) key i {
-      <FoxTrail sign={leg.kind} places={leg.places}/>
+      <FoxTrail sign={leg.kind} places={leg.places} zoom={zoom}/>
     }
   }
   for past in chases key past.name {
     for i, leg in chart.bird_legs(past.tracks) key i {
-      <BirdTrail pose={leg.kind} places={leg.places}/>
+      <BirdTrail pose={leg.kind} places={leg.places} zoom={zoom}/>
     }
   }
 }
 
-// A trail's width and its dashes are in pixels, so that they can be made out on a small map too.
-view FoxTrail(sign: Sign, places: [Point]) {
+// A trail's width and its dashes are in pixels, so that they can be made out on a small map, and
+// don't swell as it's enlarged.
+view FoxTrail(sign: Sign, places: [Point], zoom: F64 = 1.0) {
   <polyline
     class="trail fox course-{sign.name}"
     points={points(places)}
     stroke={sign.ink}
-    stroke-width={if sign is :round | :home { 4.5 } else { 6.0 }}
+    stroke-width={if sign is :round | :home { 4.5 / zoom } else { 6.0 / zoom }}
     vector-effect="non-scaling-stroke"
   />
 }
 
-view BirdTrail(pose: Pose, places: [Point]) {
+view BirdTrail(pose: Pose, places: [Point], zoom: F64 = 1.0) {
   <polyline
     class="trail pose-{pose.name}"
     points={points(places)}
-    stroke-width={if pose == :limping { 2.5 } else { 1.5 }}
-    stroke-dasharray={dashes(pose)}
+    stroke-width={if pose == :limping { 2.5 / zoom } else { 1.5 / zoom }}
+    stroke-dasharray={dashes(pose, zoom)}
     vector-effect="non-scaling-stroke"
   />
 }
 
-table dashes(pose: Pose) -> Str {
-  :limping               => "none"
-  :sound                 => "0 4"
-  :taking_off or :flying => "6 5"
+fn dashes(pose: Pose, zoom: F64) -> Text {
+  match pose {
+    :limping => "none"
+    :sound => "0 {4.0 / zoom}"
+    :taking_off | :flying => "{6.0 / zoom} {5.0 / zoom}"
+  }
 }
 
 view FoxName(caption: Caption) {

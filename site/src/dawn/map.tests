@@ -152,6 +152,15 @@ test "whatever each was doing, his trail shows on both sides of hers, and her po
   }
 }
 
+test "zooming in draws the trails apart, and doesn't thicken them" {
+  set_time_limit(120s)
+  tab = open_map(in_her_track())
+  kinds = ["course-bird", "course-home", "pose-limping", "pose-sound"]
+  widths = kinds.map(kind => line_of(tab, kind).0)
+  tab.click("Zoom in")
+  expect becomes_true(2s, () => kinds.map(kind => line_of(tab, kind).0 * 2.0) == widths)
+}
+
 // The outline round the nth pin's number, on the map and in its story. A plain disc has none.
 fn outlines_of(tab: BrowserTab, n: Int) -> List<Text?> {
   [".map .pin:nth-child({n} of .pin)", ".stories article:nth-child({n}) li"].map(

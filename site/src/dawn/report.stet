@@ -1,6 +1,6 @@
 // The page that dawn brings: the map, and beside it each fox's story.
 import icons { Icon }
-import extra/zoomable { Zoomable }
+import extra/zoomable { Zoom, Zoomable }
 import widgets/tabs
 import ../game
 import ../portrait { Eggs, FoxFace }
@@ -49,6 +49,7 @@ pub view Dawn(last_night: Record) {
 view Replay(plan: Plan, chases: [Chase], pins: [Pin]) {
   live end = chases.sum(past => past.tracks.size)
   var moment: Int = @end
+  var zoom = Zoom()
   live shown = chart.replay(chases, @moment)
   live captions = chart.captions(chases)
 
@@ -63,7 +64,7 @@ view Replay(plan: Plan, chases: [Chase], pins: [Pin]) {
   }
 
   <figure>
-    <Zoomable label="The map">
+    <Zoomable label="The map" zoom={edit @zoom}>
       <ChaseMap
         plan={plan}
         eggs={chart.eggs_at(chases, @moment)}
@@ -71,6 +72,7 @@ view Replay(plan: Plan, chases: [Chase], pins: [Pin]) {
         captions={@captions[..@shown.size]}
         pins={pins.filter(pin => pin.has_happened(@shown))}
         is_midway={@moment < @end}
+        zoom={@zoom.scale}
       />
     </Zoomable>
     <div class="replay">
