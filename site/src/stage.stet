@@ -38,7 +38,13 @@ fn animate(canvas: HTMLCanvasElement) {
     last_time = time
     lens = framing.camera(fit_to_window(canvas, pen), clearing())
     origin = lens.to_screen(Point {})
-    placed(pen, origin, 0.0, lens.zoom, () => scene.draw_beach(pen, backdrop, lens, framing.daylight, time))
+    placed(
+      pen,
+      origin,
+      0.0,
+      lens.zoom,
+      () => scene.draw_beach(pen, backdrop, lens, framing.daylight, time),
+    )
 
     // The animals go on last, so that no badge hides one.
     if game.phase is :playing | :paused { signposts.draw(pen, lens, game.tonight) }

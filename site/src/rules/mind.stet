@@ -360,7 +360,7 @@ pub fn no_place_sways_him(
 ) {
   proved require identical(one.grounds(here, sensed), other.grounds(there, also_sensed))
 
-  claim one.doubts.percent == other.doubts.percent
+  claim one.doubts.percent == other.doubts.percent and one.next_stop == other.next_stop
   claim identical(one.nest_pull, other.nest_pull)
   claim identical(one.bird_pull, other.bird_pull)
   claim identical(one.attention, other.attention)
@@ -369,7 +369,8 @@ pub fn no_place_sways_him(
   other.think(there, also_sensed, is_fed)
 }
 
-// Once eggs in plain sight have hold of him, they keep it for as long as she stays 160 away.
+// Once eggs in plain sight have hold of him, they keep it for as long as she stays 160 away. This
+// too is only here to be proved.
 pub fn no_distant_limp_draws_him_off_the_eggs(edit fox: Mind, place: Point, sensed: Senses) {
   proved require sensed.nest is not none
   proved require sensed.bird is some(bird) and place.distance_to(bird.place) >= 160.0
