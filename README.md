@@ -31,8 +31,22 @@ It's written in Stet, whose pages are experimental. It has been tried only in Ch
   one that he has had no sign of. He sees every flight, and otherwise sees her or the nest just when
   it's near enough and the view is clear. The code that thinks for him and moves him never calls the
   function that gives the nest's place.
-- Only tested: where the scent reaches, what a boulder hides, and how he weighs bird against nest.
-  It's also only tested that he doesn't go by a copy of the nest's place, kept in a constant.
+- Proved: no place sways his choice in itself, so a copy of the nest's place is no use to him. Two
+  foxes in the same state of mind, who sense the same things and are as far from her, choose alike
+  wherever they are. Place counts only for whether he's at a stop on his round, and whether she's at
+  the spot of an old trick.
+- Only tested: where the scent reaches, what a boulder hides, how those two things are judged, and
+  that he turns, paces himself and pounces alike all over the beach.
+
+**He weighs the bird against his evidence of the nest, and seeing the eggs counts for most.**
+- Proved: in the sum that sets his wish for the eggs, seeing them raises it to at least 85%. A smell
+  raises it to at least 30% but never past 75%, and a memory never past 30%. Once eggs in sight have
+  him at 85%, with his wish for her at 80% or less, no limp from 160 or more away turns his ears to
+  her. Until he's fed, smells a fish or gives up, his ears are on what he wants most, give or take 4
+  points.
+- Only tested: that a whiff's strength is from 0 to 1, which those proofs take for granted, and how
+  fast each wish fades. Tests find just how near she has to limp, for five kinds of evidence at three
+  levels of doubt, and compare three whole seasons with a record of how they went.
 
 **His ears show his interest before he changes course.** His course is what he's making for: the
 bird, the nest, a fish, home or the next stop on his round. Stepping round a boulder isn't a change
@@ -40,10 +54,16 @@ of course, and nor is wheeling after her, or turning on other fresh news of what
 - Proved: his course changes only to what his ears have shown for the last 0.6 seconds. He steers
   only for his course. Every leap follows half a second's crouch, which he begins only when his ears
   and his course are both on her. Apart from that, his ears affect neither his turning nor his pace.
-- Only tested: that his ears are on what he wants most, the geometry of turning and of stepping round
-  a boulder, and everything that's drawn. At nine pairs of course and ears, tests read the ears'
-  color and direction from the canvas, and check his bubble and the panel. They include leaving her
-  for the nest.
+- Only tested: the geometry of turning and of stepping round a boulder, and everything that's drawn.
+  At nine pairs of course and ears, tests read the ears' color and direction from the canvas, and
+  check his bubble and the panel. They include leaving her for the nest.
+
+**No advice, panel or button covers a hunting fox's head or bubble, or the plover.**
+- Proved: given a strip of the beach and a strip of the window, of any size that a real window has,
+  the camera shows the first within the second.
+- Only tested: that the first holds them both, that no panel enters the second, and that no badge or
+  word on the canvas hides him. Tests check every frame of chases in windows of six sizes, by touch
+  and by keys.
 
 **Eggs are lost only when a fox reaches them, one per visit.**
 - Proved: an egg goes just when a fox with an empty mouth is at the nest within 70 seconds of
@@ -71,6 +91,15 @@ of course, and nor is wheeling after her, or turning on other fresh news of what
 - Only tested: which reason he gives, how pins and trails are drawn, that the map reaches the crest,
   that no number hides another doubt, and when a replay brings each pin in or takes an egg out. One
   test plays a night with all seven kinds of doubt, and reads them back from the map.
+- Only tested too: that in windows from 320 wide the names are at least 11 pixels in size and clear of
+  each other, that no button lies on the map, that her trail shows on top of his, and that each fox's
+  pins have their own shape.
+
+**A reopened map shows just what its dawn showed, and changes nothing in the season.** Both are drawn
+from the same record of the night.
+- Proved: the record has each visit in turn, with its fox's name, haul, doubts and tracks.
+- Only tested: that it reads back from storage, that it's the saved season's whatever two tabs do,
+  that looking changes nothing, and that a damaged map or a full store costs the season nothing.
 
 The proofs say nothing of a call that panics, and they measure distance with the game's own code,
 which is only tested. These are only tested too: that the page runs and saves the rules' own night,
@@ -94,6 +123,7 @@ to them.
 - A fox is hunting until he turns for home. For that long the view keeps him and the plover in the
   strip between the top panels and the bottom ones, and draws back if they're too far apart for that.
   He can still be out of view to one side. Beyond the beach there are dunes on three sides, and sea.
+  The stick is drawn wherever a thumb lands, and the pause's dialog does cover the beach.
 - A reload in the middle of a night goes back to its dusk.
 - Tabs share one season. A night that has begun plays on to its dawn, and is then saved unless
   another tab has got further.
@@ -101,6 +131,7 @@ to them.
   whichever tab played it. Starting over or laying a new clutch drops it. A map that's already open
   stays open whatever another tab does, and **Go on** then leads to the saved season.
 - A map that can't be stored or read is left out, with no notice, and the season goes on.
+- On the map, Bracken's pins are discs, Sorrel's diamonds, Flint's squares and Old Ash's shields.
 - If several fingers are on the beach, the one whose stick is pushed furthest steers.
 - The help names the keys of a US keyboard. They go by their place, so on a German one, "Z" is the
   key marked Y.
@@ -108,7 +139,7 @@ to them.
 ## The code
 
 In site/src, rules/ is the game with no page in it, and mind.stet is the place to start. art/ paints
-the canvas, dawn/ has the map, and game.stet has the state.
+the canvas, shot.stet aims the camera, dawn/ has the map, and game.stet has the state and the saves.
 
 The page uses Stet's look, icons, dialog, tabs, shortcuts and zoomable. Running and limping don't go
 through shortcuts, which hears presses and not held keys, so the list of keys is written by hand. The
