@@ -41,3 +41,9 @@ test "the nest and a fish are noticed only from close by" {
   expect sense(Point(175.0, 900.0), scene).fish == Point(100.0, 900.0)
   expect sense(Point(185.0, 900.0), scene).fish is none
 }
+
+test "a whiff's strength is always from 0 to 1" (x: u16, y: u16, degrees: u16) {
+  wind = Point.at_angle(F64(degrees).to_radians())
+  whiff = whiff_at(Point(F64(x % 2000), F64(y % 1000)), Point(1000.0, 640.0), wind) else return
+  expect 0.0 <= whiff.strength <= 1.0
+}
