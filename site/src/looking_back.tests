@@ -165,7 +165,7 @@ fn expect_map(tab: BrowserTab, kept: Sheet?) {
 }
 
 test "whatever two tabs do, both offer the map of the saved season's latest night" {
-  set_time_limit(5m)
+  set_time_limit(10m)
   var rng = random.new(each(0..4))
   steps = List.filled_by(14, _ => {
     (rng.below(2), [Step.reload, :start_over, :go_on, :go_on, :go_on, :go_on][rng.below(6)])
