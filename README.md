@@ -21,6 +21,23 @@ It's written in Stet, whose pages are experimental. It has been tried only in Ch
     stet test           # needs Node 22.15 or later, and Chromium
     stet prove
 
+## Her five summers
+
+- She has five summers, each with four eggs and five nights that are the same for every player. The
+  first four endings offer another summer, whatever hatched. Each ending lists her chicks so far, and
+  the best total of any life that reached its fifth ending, which survives starting over.
+- Before each later summer she picks one of three scrapes, at least 300 apart and 200 from her last.
+  Nothing is saved until **Nest here**, which drops last night's map. The last scrape stays as an
+  empty hollow, with no scent.
+- Over a winter each fox keeps his last three tricks, and the nest's place if he saw it that summer.
+  That place draws him as a nest does, though on a visit when he has smelled eggs he goes by the
+  smell. Seeing the new nest replaces it. Otherwise he gives it up for good when he sees it empty, from
+  within 85, which adds 10 to his doubt.
+- Some nights have fewer fish than foxes. Once the fish are gone she has to hold each fox off for his
+  70 seconds, which his panel counts down.
+- Older saves open as summer 1. Tabs share one life, in which a later summer is further on, and the
+  first pick that's confirmed stands.
+
 ## The rules that it keeps
 
 **A fox chooses using only what he has seen and smelled.**
