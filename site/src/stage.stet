@@ -64,7 +64,7 @@ fn draw_cast(pen: Pen, time: F64) {
     :paused => scene.draw_night(pen, game.tonight, 0.0)
     // The coming night has no place behind the last one's map.
     :looking_back => {}
-    :ending => tableaux.draw_family(pen, game.progress.eggs, time)
+    :ending => tableaux.draw_family(pen, game.progress.nest(), game.progress.eggs, time)
   }
 }
 

@@ -3,7 +3,6 @@ import browser
 import ../rules/beach
 import ../rules/fox { Fox }
 import ../rules/night { Night }
-import ../rules/plans { nest }
 import ../rules/plover { Plover }
 import ../rules/point { Point }
 import ../rules/ticks { in_seconds }
@@ -33,8 +32,8 @@ pub fn draw_beach(pen: Pen, backdrop: Backdrop, lens: Camera, daylight: F64, tim
 }
 
 pub fn draw_night(pen: Pen, tonight: Night, time: F64) {
-  if tonight.eggs > 0 { clues.draw_scent(pen, nest(), tonight.wind, time) }
-  props.draw_nest(pen, nest(), tonight.eggs)
+  if tonight.eggs > 0 { clues.draw_scent(pen, tonight.nest, tonight.wind, time) }
+  props.draw_nest(pen, tonight.nest, tonight.eggs)
   for fish in tonight.fish {
     glow(pen, fish, 70.0, "111 227 214", 0.3)
     placed(pen, fish, fish.x, 1.1, () => props.draw_fish(pen))

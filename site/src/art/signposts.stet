@@ -2,7 +2,6 @@
 import ../look { Sign, coat }
 import ../rules/fox { Name }
 import ../rules/night { Night }
-import ../rules/plans { nest }
 import ../rules/point { Point }
 import ./brush { Pen, dot, placed, ring, shape }
 import ./camera { Camera }
@@ -17,7 +16,7 @@ pub fn draw(pen: Pen, lens: Camera, tonight: Night) {
     point_to(pen, lens, fish, Sign.fish.color, 0.55, () => props.draw_fish(pen))
   }
 
-  point_to(pen, lens, nest(), Sign.nest.color, 1.0, () => props.draw_egg(pen))
+  point_to(pen, lens, tonight.nest, Sign.nest.color, 1.0, () => props.draw_egg(pen))
   if next_threat(tonight) is some((name, place)) {
     point_to(pen, lens, place, coat(name), 1.0, () => shape(pen, props.fox_outline, coat(name)))
   }

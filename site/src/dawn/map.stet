@@ -3,7 +3,7 @@ import ../art/props { bird_outline, egg_outline, fish_outline, fox_outline }
 import ../look { Sign, coat }
 import ../rules/beach { dune_line, shore_line }
 import ../rules/fox { Name }
-import ../rules/plans { Plan, nest }
+import ../rules/plans { Plan }
 import ../rules/plover { Pose }
 import ../rules/point { Point }
 import ../rules/senses { plume_edge, plume_length }
@@ -18,6 +18,7 @@ const top = -15
 // `zoom` is how many times it has been enlarged.
 pub view ChaseMap(
   plan: Plan,
+  nest: Point,
   eggs: Int,
   chases: [Chase],
   captions: [Caption],
@@ -27,8 +28,8 @@ pub view ChaseMap(
 ) {
   <svg class="map" viewBox="0 {top} 2000 1040" role="img" aria-label="A map of the night's chases">
     <Land/>
-    <Scent wind={plan.wind}/>
-    <Nest eggs={eggs}/>
+    <Scent nest={nest} wind={plan.wind}/>
+    <Nest nest={nest} eggs={eggs}/>
     <Trails chases={chases} zoom={zoom}/>
     for caption in captions { <FoxName caption={caption}/> }
     for i, fish in plan.fish key i {
@@ -82,18 +83,18 @@ view Land() {
   }
 }
 
-view Scent(wind: Point) {
+view Scent(nest: Point, wind: Point) {
   live edge = Point.at_angle(plume_edge.acos()) * plume_length
 
   <path
     class="scent"
     d="M 0 0 L {@edge.x} {-@edge.y} A {plume_length} {plume_length} 0 0 1 {@edge.x} {@edge.y} Z"
-    transform="translate({nest().x} {nest().y}) rotate({wind.angle().to_degrees()})"
+    transform="translate({nest.x} {nest.y}) rotate({wind.angle().to_degrees()})"
   />
 }
 
-view Nest(eggs: Int) {
-  <g class="nest" transform="translate({nest().x} {nest().y})">
+view Nest(nest: Point, eggs: Int) {
+  <g class="nest" transform="translate({nest.x} {nest.y})">
     <circle r="36"/>
     for i in 0..eggs {
       <path d={egg_outline} transform="rotate({35 + i * 90}) translate(15) scale(1.2)"/>

@@ -5,7 +5,6 @@ import widgets/tabs
 import ../game
 import ../portrait { Eggs, FoxFace }
 import ../rules/fox { Name }
-import ../rules/plans { Plan }
 import ../words
 import ./chart { Pin }
 import ./map { ChaseMap, Legend, PinHead }
@@ -34,7 +33,7 @@ pub view Dawn(last_night: Record) {
       view label(choice) { {choice?.title else "All night"} }
     </tabs.Tabs>
     <tabs.Panel id="foxes">
-      <Replay key={@chosen} plan={last_night.plan()} chases={@chases} pins={@pins}/>
+      <Replay key={@chosen} last_night={last_night} chases={@chases} pins={@pins}/>
       <div class="stories">
         for past in @chases key past.name {
           <Story past={past} pins={@pins.filter(pin => pin.name == past.name)}/>
@@ -46,7 +45,7 @@ pub view Dawn(last_night: Record) {
 }
 
 // The map starts out complete, and can be wound back or played again.
-view Replay(plan: Plan, chases: [Chase], pins: [Pin]) {
+view Replay(last_night: Record, chases: [Chase], pins: [Pin]) {
   live end = chases.sum(past => past.tracks.size)
   var moment: Int = @end
   var zoom = Zoom()
@@ -66,7 +65,8 @@ view Replay(plan: Plan, chases: [Chase], pins: [Pin]) {
   <figure>
     <Zoomable label="The map" zoom={edit @zoom}>
       <ChaseMap
-        plan={plan}
+        plan={last_night.plan()}
+        nest={last_night.season.nest()}
         eggs={chart.eggs_at(chases, @moment)}
         chases={@shown}
         captions={@captions[..@shown.size]}

@@ -3,7 +3,7 @@ import ./attention { is_fair_warning }
 import ./doubts { are_marked_at }
 import ./fox { Fox, Name }
 import ./mind { Memory }
-import ./plans { Arrival, Plan, nest }
+import ./plans { Arrival, Plan }
 import ./plover { Plover, Wish }
 import ./point { Point }
 import ./senses { Scene }
@@ -16,6 +16,7 @@ const lull_time = 2 * second
 pub data Watcher { arrival: Arrival, memory: Memory }
 
 pub type Night {
+  pub readonly nest: Point,
   pub readonly wind: Point,
   pub readonly bird: Plover,
   pub readonly fish: List<Point>,
@@ -33,13 +34,14 @@ pub type Night {
   claim @eggs >= 0
 
 // `memories` has one for each fox, in the order of `Name.all`.
-pub fn Night.new(plan: Plan, eggs: Size, memories: [Memory]) -> Night {
-  claim result.eggs == eggs
+pub fn Night.new(plan: Plan, nest: Point, eggs: Size, memories: [Memory]) -> Night {
+  claim result.eggs == eggs and identical(result.nest, nest)
   claim result.is_dusk_of(plan, memories)
 
   Night {
+    nest,
     wind: plan.wind,
-    bird: Plover { place: nest() + Point(46.0, -14.0), facing: -1.2 },
+    bird: Plover { place: nest + Point(46.0, -14.0), facing: -1.2 },
     fish: plan.fish,
     eggs_at_dusk: eggs,
     eggs,
@@ -85,14 +87,14 @@ pub fn Night.step(edit self, wish: Wish) {
     or (@eggs == old @eggs - 1
       and @visit is some(raid)
       and raid.took_egg()
-      and raid.fox.place.distance_to(nest()) < 38.0)
+      and raid.fox.place.distance_to(@nest) < 38.0)
 
   // He senses the beach as it really is, nothing else moves him, and the tracks show it.
   claim if old @visit is some(before) and @visit is some(after) {
     scene = Scene {
       bird: @bird.place,
       pose: @bird.pose,
-      nest: nest(),
+      nest: old @nest,
       wind: old @wind,
       fish: old @fish,
     }
@@ -101,7 +103,7 @@ pub fn Night.step(edit self, wish: Wish) {
       and is_truly_tracked(before.tracks, after, scene, @eggs)
   }
 
-  claim identical(@wind, old @wind)
+  claim identical(@wind, old @wind) and identical(@nest, old @nest)
 
   // His ears give fair warning, and his doubt never fades.
   claim if old @visit is some(before) and @visit is some(after) {
@@ -192,7 +194,7 @@ fn Night.wait_for_fox(edit self) {
 }
 
 fn Night.move_fox(edit self) {
-  scene = Scene { bird: @bird.place, pose: @bird.pose, nest: nest(), wind: @wind, fish: @fish }
+  scene = Scene { bird: @bird.place, pose: @bird.pose, nest: @nest, wind: @wind, fish: @fish }
   edit current = @visit else return
   if current.fox.is_gone() {
     @finished.push(current)

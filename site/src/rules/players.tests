@@ -2,13 +2,13 @@
 import ./fox { Fox, Name }
 import ./mind { Memory }
 import ./night { Night }
-import ./plans { nest }
+import ./plans
 import ./plover { Wish }
 import ./point { Point }
 import ./ticks { second }
 
 pub fn fresh_night(index: Int, eggs: Size = 4) -> Night {
-  Night(plans.nights[index], eggs, Name.all.map(_ => Memory {}))
+  Night(plans.nights[index], plans.nest(), eggs, Name.all.map(_ => Memory {}))
 }
 
 // The player gets to change the keys only four times a second.
@@ -26,17 +26,17 @@ pub fn absent(game: Night) -> Wish { Wish { heading: Point(1000.0, 2000.0) - gam
 pub fn skilled(game: Night) -> Wish {
   here = game.bird.place
   if game.visit is some(current) and current.fox.mind.attention.ears is not :fish | :home {
-    return lure(here, current.fox, game.fish)
+    return lure(game, current.fox, game.fish)
   }
 
-  next = game.watchers.first()?.arrival.round[0] else nest()
+  next = game.watchers.first()?.arrival.round[0] else game.nest
   Wish { heading: next - here }
 }
 
 // She runs up to the foot of the dunes to meet him, and then leads him to `fish`.
 pub fn eager(fish: Point, game: Night) -> Wish {
   if game.visit is some(current) and current.fox.mind.time > second * 3 / 2 {
-    return lure(game.bird.place, current.fox, [fish])
+    return lure(game, current.fox, [fish])
   }
 
   Wish { heading: Point(1046.0, 190.0) - game.bird.place }
@@ -89,14 +89,15 @@ pub fn from_behind(game: Night) -> Wish {
   }
 }
 
-fn clear_of_nest(from: Point, to: Point) -> Point {
-  if nest().distance_to_segment(from, to) > 190.0 { return to }
-  Point(to.x, if from.y < nest().y { 300.0 } else { 930.0 })
+fn clear_of_nest(nest: Point, from: Point, to: Point) -> Point {
+  if nest.distance_to_segment(from, to) > 190.0 { return to }
+  Point(to.x, if from.y < nest.y { 300.0 } else { 930.0 })
 }
 
-fn lure(here: Point, hunter: Fox, fish: [Point]) -> Wish {
-  bait = fish.min_by(place => place.distance_to(hunter.place).to_int_clamped()) else nest()
-  goal = clear_of_nest(hunter.place, bait)
+fn lure(game: Night, hunter: Fox, fish: [Point]) -> Wish {
+  here = game.bird.place
+  bait = fish.min_by(place => place.distance_to(hunter.place).to_int_clamped()) else game.nest
+  goal = clear_of_nest(game.nest, hunter.place, bait)
   lead = (90.0 + hunter.mind.chase_range()) / 2.0 - 10.0
   station = hunter.place + (goal - hunter.place).with_length(lead)
   if hunter.gait is :crouching(_) { return Wish { heading: goal - here, flies: true } }

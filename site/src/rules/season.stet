@@ -4,6 +4,7 @@ import ./fox { Name }
 import ./mind { Memory }
 import ./night { Night }
 import ./plans
+import ./point { Point }
 
 pub const clutch = 4
 pub const night_count = 5
@@ -24,12 +25,14 @@ pub Season is Json
 
 pub fn Season.is_over(self) -> Bool { @eggs == 0 or @nights_done == night_count }
 
+pub fn Season.nest(self) -> Point { plans.nest() }
+
 // Once the season is over, this is the last night again, which serves as a backdrop.
 pub fn Season.next_night(self) -> Night {
-  claim result.eggs == @eggs
+  claim result.eggs == @eggs and identical(result.nest, @nest())
   claim if not @is_over() { result.is_dusk_of(plans.nights[@nights_done], @memories) }
 
-  Night(plans.nights[min(@nights_done, night_count - 1)], @eggs, @memories)
+  Night(plans.nights[min(@nights_done, night_count - 1)], @nest(), @eggs, @memories)
 }
 
 pub fn Season.after(self, last_night: Night) -> Season {
