@@ -7,6 +7,7 @@ pub table thought(cause: Cause) -> Str {
   :old_tricks(_) => "I've seen this bird before."
   :flight        => "So she can fly?"
   :same_spot     => "Lame just here, again?"
+  :empty_scrape  => "She was here last summer."
   :too_far       => "Too far to bother."
   :lost_sight    => "Where did she go?"
   :looked_well   => "She looks well enough."
@@ -18,6 +19,7 @@ pub fn explanation(cause: Cause) -> Text {
     :old_tricks(count) => "Remembered {count.with_noun("old trick", "old tricks")}"
     :flight => "Saw you fly"
     :same_spot => "Knew the spot from before"
+    :empty_scrape => "Found the old scrape empty"
     :too_far => "Thought you too far ahead"
     :lost_sight => "Lost sight of you"
     :looked_well => "Thought you looked well"

@@ -6,6 +6,7 @@ pub type Cause =
   | old_tricks(count: Size)
   | flight
   | same_spot
+  | empty_scrape
   // The rest are his reasons for giving up on her.
   | too_far
   | lost_sight
@@ -23,7 +24,7 @@ fn weight(cause: Cause) -> Int {
   match cause {
     :old_tricks(count) => min(count, 10) * 4
     :flight => 15
-    :same_spot => 10
+    :same_spot | :empty_scrape => 10
     :too_far | :lost_sight | :looked_well | :prefers_eggs => 5
   }
 }

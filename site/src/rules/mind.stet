@@ -20,9 +20,26 @@ const loyalty = 0.04
 
 const patience = 70 * second
 
-// What he keeps from one night to the next: where he saw each trick, and the nest if he's found it.
-pub data Memory { tricks: List<Point> = [], nest: Point? = none }
+const tricks_kept_over_winter = 3
+
+// What he keeps from one night to the next: where he saw each trick, oldest first, and the nest if
+// he's found it this summer. `old_scrape` is where he saw it last summer, until he learns better.
+pub data Memory { tricks: List<Point> = [], nest: Point? = none, old_scrape: Point? = none }
 pub Memory is Json
+
+pub fn Memory.after_winter(self) -> Memory {
+  claim has_wintered(self, result)
+
+  Memory { tricks: @tricks[max(0, @tricks.size - tricks_kept_over_winter)..], old_scrape: @nest }
+}
+
+// He keeps his last three tricks, and the place of a nest that he saw that very summer.
+pub spec fn has_wintered(before: Memory, after: Memory) -> Bool {
+  after.nest is none
+    and identical(after.old_scrape, before.nest)
+    and after.tricks.size == min(3, before.tricks.size)
+    and identical(after.tricks, before.tricks[before.tricks.size - after.tricks.size..])
+}
 
 pub type Mind {
   pub readonly attention: Attention = Attention(),
@@ -42,10 +59,13 @@ pub type Mind {
   last_seen_limp: Point? = none,
   scent_lead: Point? = none,
   smelled_fish: Point? = none,
+  // The old scrape that he has found empty on this visit. His feet go on toward it until his ears
+  // have given their warning.
+  found_empty: Point? = none,
 }
   claim @last_letdown.is_reason_to_give_up()
   // He never wants, or makes for, a thing that he has had no sign of.
-  claim if @memory.nest is none and @scent_lead is none {
+  claim if not @has_nest_lead() and @found_empty is none {
     @nest_pull == 0.0 and not @attention.is_on(:nest)
   }
   claim if @last_seen_bird is none { @bird_pull == 0.0 and not @attention.is_on(:bird) }
@@ -71,6 +91,7 @@ pub spec fn Mind.knows_only(self, memory: Memory) -> Bool {
     and @last_seen_limp is none
     and @scent_lead is none
     and @smelled_fish is none
+    and @found_empty is none
     and not @has_been_lured
     and @bird_pull == 0.0
     and @nest_pull == 0.0
@@ -81,6 +102,18 @@ pub spec fn Mind.knows_only(self, memory: Memory) -> Bool {
 // He believes that each thing is where he last sensed it. A whiff gives him a point 80 units up it.
 pub spec fn has_learned_only(before: Mind, after: Mind, place: Point, sensed: Senses) -> Bool {
   identical(after.memory.nest, latest(sensed.nest, before.memory.nest))
+    and identical(
+      after.memory.old_scrape,
+      if sensed.nest is not none or finds_it_empty(before, sensed) {
+        none
+      } else {
+        before.memory.old_scrape
+      },
+    )
+    and identical(
+      after.found_empty,
+      if finds_it_empty(before, sensed) { before.memory.old_scrape } else { before.found_empty },
+    )
     and identical(after.last_seen_bird, latest(sensed.bird?.place, before.last_seen_bird))
     and identical(after.last_seen_limp, latest(limp_in(sensed), before.last_seen_limp))
     and identical(after.smelled_fish, latest(sensed.fish, before.smelled_fish))
@@ -91,6 +124,11 @@ pub spec fn has_learned_only(before: Mind, after: Mind, place: Point, sensed: Se
     and identical(after.round, before.round)
     and identical(after.memory.tricks, before.memory.tricks + tricks_learned(before, after, sensed))
     and after.has_been_lured == (before.has_been_lured or after.attention.course == :bird)
+}
+
+// He sees a hollow where he remembers last summer's nest, and hasn't seen this summer's.
+spec fn finds_it_empty(before: Mind, sensed: Senses) -> Bool {
+  sensed.nest is none and sensed.hollow is not none and sensed.hollow == before.memory.old_scrape
 }
 
 // He forgets no trick, and gains just each takeoff that he sees, and the limp that first lures him.
@@ -143,6 +181,16 @@ pub fn Mind.think(edit self, place: Point, sensed: Senses, is_fed: Bool) {
     @doubts.percent >= min(100, old @doubts.percent + 10)
   }
 
+  // So does finding the old scrape empty, and that's marked.
+  claim if finds_it_empty(old self, sensed) {
+    @doubts.marks.size > old @doubts.marks.size
+      and @doubts.marks[old @doubts.marks.size].cause == :empty_scrape
+      and @doubts.marks[old @doubts.marks.size].percent == min(100, old @doubts.percent + 10)
+  }
+
+  // With that given up, and no other sign of the eggs, he has no wish for them at all.
+  claim if not @has_nest_lead() { @nest_pull == 0.0 and @attention.ears != :nest }
+
   // When he gives her up for the eggs or his round, the map is told why.
   claim if old @attention.course == :bird and @attention.course is :nest | :round(_) {
     @doubts.marks.size > old @doubts.marks.size
@@ -157,6 +205,7 @@ pub fn Mind.think(edit self, place: Point, sensed: Senses, is_fed: Bool) {
 
   @time += 1
   @take_note(place, sensed)
+  if @sees_old_scrape(sensed) { @give_up_old_scrape(place) }
   if sensed.bird is some(bird) { @judge(place, bird) }
   if @letdown(place, sensed.bird) is some(cause) { @last_letdown = cause }
   @bird_pull = @next_bird_pull(place, sensed.bird)
@@ -168,6 +217,10 @@ pub fn Mind.think(edit self, place: Point, sensed: Senses, is_fed: Bool) {
   if was_following and @attention.course is :nest | :round(_) {
     @doubts.add(@reason_to_give_up(place, sensed.bird), place, @time)
   }
+}
+
+fn Mind.has_nest_lead(self) -> Bool {
+  @memory.nest is not none or @scent_lead is not none or @memory.old_scrape is not none
 }
 
 pub fn Mind.has_given_up(self) -> Bool { @time > patience }
@@ -186,10 +239,17 @@ pub fn Mind.aim(self, interest: Interest, place: Point) -> Point {
     identical(result, lead)
   }
 
+  // Last summer's place counts only while he has neither seen nor smelled the eggs.
+  claim if interest == :nest
+      and latest(@memory.nest, @scent_lead) is none
+      and latest(@memory.old_scrape, @found_empty) is some(scrape) {
+    identical(result, scrape)
+  }
+
   match interest {
     :round(stop) => @round[stop % @round.size]
     :bird => @last_seen_bird else place
-    :nest => @memory.nest else @scent_lead else place
+    :nest => @memory.nest else @scent_lead else @memory.old_scrape else @found_empty else place
     :fish => @smelled_fish else place
     :home => Point(place.x, 0.0)
   }
@@ -198,10 +258,25 @@ pub fn Mind.aim(self, interest: Interest, place: Point) -> Point {
 fn Mind.take_note(edit self, place: Point, sensed: Senses) {
   if sensed.bird is some(bird) { @last_seen_bird = bird.place }
   if sensed.bird is some(bird) and bird.pose == :limping { @last_seen_limp = bird.place }
-  if sensed.nest is some(nest) { @memory.nest = nest }
+  if sensed.nest is some(nest) {
+    @memory.nest = nest
+    @memory.old_scrape = none
+  }
+
   if sensed.whiff is some(whiff) { @scent_lead = place + whiff.from * 80.0 }
   if sensed.fish is some(fish) { @smelled_fish = fish }
   if @is_at_stop(place) { @next_stop += 1 }
+}
+
+fn Mind.sees_old_scrape(self, sensed: Senses) -> Bool {
+  sensed.hollow is some(hollow) and @memory.old_scrape == hollow
+}
+
+fn Mind.give_up_old_scrape(edit self, place: Point) {
+  proved require @memory.old_scrape is not none
+
+  @found_empty = @memory.old_scrape.take()
+  @doubts.add(:empty_scrape, place, @time)
 }
 
 fn Mind.is_at_stop(self, place: Point) -> Bool {
@@ -269,10 +344,11 @@ fn Mind.next_nest_pull(self, sensed: Senses) -> F64 {
     0.9
   } else if sensed.whiff is some(whiff) {
     0.32 + 0.4 * whiff.strength
-  } else if @memory.nest is not none or @scent_lead is not none {
+  } else if @has_nest_lead() {
     0.27
   } else {
-    0.0
+    // This drops at once, so that a scrape that he has given up can't draw him back.
+    return 0.0
   }
 
   ease(@nest_pull, evidence, 0.12)
@@ -317,11 +393,13 @@ spec data Grounds {
   time: Int,
   next_stop: Int,
   is_at_stop: Bool,
-  has_nest_lead: Bool,
+  has_fresh_lead: Bool,
+  has_old_scrape: Bool,
   has_smelled_fish: Bool,
   bird: (F64, Pose)?,
   is_at_suspect_spot: Bool,
   sees_nest: Bool,
+  sees_old_scrape: Bool,
   whiff: F64?,
   smells_fish: Bool,
 }
@@ -335,12 +413,14 @@ spec fn Mind.grounds(self, place: Point, sensed: Senses) -> Grounds {
     time: @time,
     next_stop: @next_stop,
     is_at_stop: @is_at_stop(place),
-    has_nest_lead: @memory.nest is not none or @scent_lead is not none,
+    has_fresh_lead: @memory.nest is not none or @scent_lead is not none,
+    has_old_scrape: @memory.old_scrape is not none,
     has_smelled_fish: @smelled_fish is not none,
     bird: sensed.bird.map(bird => (place.distance_to(bird.place), bird.pose)),
     is_at_suspect_spot: sensed.bird is some(bird)
       and @suspect_spots.any(spot => is_same_spot(spot, bird.place)),
     sees_nest: sensed.nest is not none,
+    sees_old_scrape: @sees_old_scrape(sensed),
     whiff: sensed.whiff?.strength,
     smells_fish: sensed.fish is not none,
   }
@@ -367,6 +447,22 @@ pub fn no_place_sways_him(
 
   one.think(here, sensed, is_fed)
   other.think(there, also_sensed, is_fed)
+}
+
+// A hollow means nothing to a fox who doesn't remember it. This too is only here to be proved.
+pub fn a_stranger_passes_the_hollow_by(
+  edit one: Mind,
+  edit other: Mind,
+  place: Point,
+  sensed: Senses,
+  is_fed: Bool,
+) {
+  proved require identical(one, other) and one.memory.old_scrape is none
+
+  claim identical(one, other)
+
+  one.think(place, sensed, is_fed)
+  other.think(place, Senses { ..sensed, hollow: none }, is_fed)
 }
 
 // Once eggs in plain sight have hold of him, they keep it for as long as she stays 160 away. This

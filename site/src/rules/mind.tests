@@ -191,3 +191,59 @@ test "eggs that he has lost sight of keep their hold on him for a while" {
   for _ in 0..second / 4 { fox.think(here, bird_at(200.0, :limping), false) }
   expect fox.attention.ears == :bird
 }
+
+fn tricks_at(xs: [Int]) -> Memory { Memory { tricks: xs.map(x => Point(F64(x), 250.0)) } }
+
+test "after a winter he doubts her for his last three tricks, and watches only those spots" {
+  lookout = Point(750.0, 300.0)
+  expect Mind(lookout, [here], tricks_at([300, 600]).after_winter()).doubts.percent == 8
+
+  var fox = Mind(lookout, [here], tricks_at([300, 600, 900, 1200, 1500]).after_winter())
+  expect fox.doubts.percent == 12
+  for (x, percent) in [(600.0, 12), (900.0, 22)] {
+    fox.think(lookout, Senses { bird: Sighting { place: Point(x, 250.0), pose: :limping } }, false)
+    expect fox.doubts.percent == percent
+  }
+}
+
+const old_scrape = Point(430.0, 500.0)
+
+test "the old scrape draws him just as a remembered nest does" (acts: List<(Pose, u8, u8)>) {
+  var one = new_mind(memory: Memory { nest: old_scrape })
+  var other = new_mind(memory: Memory { old_scrape })
+  for (pose, distance, ticks) in acts {
+    for _ in 0..ticks {
+      one.think(here, bird_at(F64(distance) * 1.5, pose), false)
+      other.think(here, bird_at(F64(distance) * 1.5, pose), false)
+    }
+
+    expect (one.attention, one.nest_pull) == (other.attention, other.nest_pull)
+    expect one.aim(:nest, here) == other.aim(:nest, here)
+  }
+}
+
+test "a fox who's led past the old scrape finds it empty once, and never turns back to it" {
+  var fox = new_mind(memory: Memory { old_scrape })
+  fox.dwell_on(bird_at(150.0, :limping), 2)
+  for _ in 0..5 * second {
+    fox.think(here, Senses { hollow: old_scrape }, false)
+    expect fox.attention.ears != :nest and fox.attention.course != :nest
+  }
+
+  expect fox.causes() == [:empty_scrape, :lost_sight]
+}
+
+test "a fox who has smelled the eggs keeps to the smell when he finds the old scrape empty" {
+  var fox = new_mind(memory: Memory { old_scrape })
+  fox.think(here, with_scent(Senses {}), false)
+  fox.dwell_on(Senses { hollow: old_scrape }, 5)
+  expect fox.causes() == [:empty_scrape] and fox.memory == Memory {}
+  expect fox.attention.course == :nest and fox.aim(:nest, here) == Point(420.0, 500.0)
+}
+
+test "an empty scrape takes his doubt no further than 100" {
+  var fox = new_mind(memory: Memory { tricks: [here], old_scrape })
+  for _ in 0..6 { fox.think(here, bird_at(400.0, :taking_off), false) }
+  fox.think(here, Senses { hollow: old_scrape }, false)
+  expect fox.doubts.marks.map(mark => mark.percent)[6..] == [94, 100]
+}

@@ -17,6 +17,8 @@ pub data Watcher { arrival: Arrival, memory: Memory }
 
 pub type Night {
   pub readonly nest: Point,
+  // Last summer's scrape, if she had one.
+  pub readonly hollow: Point?,
   pub readonly wind: Point,
   pub readonly bird: Plover,
   pub readonly fish: List<Point>,
@@ -34,12 +36,13 @@ pub type Night {
   claim @eggs >= 0
 
 // `memories` has one for each fox, in the order of `Name.all`.
-pub fn Night.new(plan: Plan, nest: Point, eggs: Size, memories: [Memory]) -> Night {
-  claim result.eggs == eggs and identical(result.nest, nest)
+pub fn Night.new(plan: Plan, nest: Point, hollow: Point?, eggs: Size, memories: [Memory]) -> Night {
+  claim result.eggs == eggs and identical(result.nest, nest) and identical(result.hollow, hollow)
   claim result.is_dusk_of(plan, memories)
 
   Night {
     nest,
+    hollow,
     wind: plan.wind,
     bird: Plover { place: nest + Point(46.0, -14.0), facing: -1.2 },
     fish: plan.fish,
@@ -67,6 +70,7 @@ pub spec fn Night.is_dusk_of(self, plan: Plan, memories: [Memory]) -> Bool {
 // From the dunes, a fox sees where she takes off, and nothing else.
 spec fn has_only_watched(before: Memory, after: Memory, bird: Plover) -> Bool {
   identical(after.nest, before.nest)
+    and identical(after.old_scrape, before.old_scrape)
     and if bird.pose == :taking_off {
       identical(after.tricks, before.tricks + [bird.place])
     } else {
@@ -95,6 +99,7 @@ pub fn Night.step(edit self, wish: Wish) {
       bird: @bird.place,
       pose: @bird.pose,
       nest: old @nest,
+      hollow: old @hollow,
       wind: old @wind,
       fish: old @fish,
     }
@@ -103,7 +108,9 @@ pub fn Night.step(edit self, wish: Wish) {
       and is_truly_tracked(before.tracks, after, scene, @eggs)
   }
 
-  claim identical(@wind, old @wind) and identical(@nest, old @nest)
+  claim identical(@wind, old @wind)
+    and identical(@nest, old @nest)
+    and identical(@hollow, old @hollow)
 
   // His ears give fair warning, and his doubt never fades.
   claim if old @visit is some(before) and @visit is some(after) {
@@ -194,7 +201,15 @@ fn Night.wait_for_fox(edit self) {
 }
 
 fn Night.move_fox(edit self) {
-  scene = Scene { bird: @bird.place, pose: @bird.pose, nest: @nest, wind: @wind, fish: @fish }
+  scene = Scene {
+    bird: @bird.place,
+    pose: @bird.pose,
+    nest: @nest,
+    hollow: @hollow,
+    wind: @wind,
+    fish: @fish,
+  }
+
   edit current = @visit else return
   if current.fox.is_gone() {
     @finished.push(current)

@@ -8,7 +8,7 @@ import ./point { Point }
 import ./ticks { second }
 
 pub fn fresh_night(index: Int, eggs: Size = 4) -> Night {
-  Night(plans.nights[index], plans.nest(), eggs, Name.all.map(_ => Memory {}))
+  Night(plans.nights[index], plans.nest(), none, eggs, Name.all.map(_ => Memory {}))
 }
 
 // The player gets to change the keys only four times a second.

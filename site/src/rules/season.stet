@@ -32,7 +32,7 @@ pub fn Season.next_night(self) -> Night {
   claim result.eggs == @eggs and identical(result.nest, @nest())
   claim if not @is_over() { result.is_dusk_of(plans.nights[@nights_done], @memories) }
 
-  Night(plans.nights[min(@nights_done, night_count - 1)], @nest(), @eggs, @memories)
+  Night(plans.nights[min(@nights_done, night_count - 1)], @nest(), none, @eggs, @memories)
 }
 
 pub fn Season.after(self, last_night: Night) -> Season {

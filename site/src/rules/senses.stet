@@ -14,8 +14,16 @@ pub const fish_smell = 80.0
 pub const plume_length = 520.0
 pub const plume_edge = 0.9
 
-// How things really stand. `wind` is the way that it blows, and has a length of 1.
-pub data Scene { bird: Point, pose: Pose, nest: Point, wind: Point, fish: List<Point> }
+// How things really stand. `wind` is the way that it blows, and has a length of 1. `hollow` is last
+// summer's scrape, which is empty and has no scent.
+pub data Scene {
+  bird: Point,
+  pose: Pose,
+  nest: Point,
+  hollow: Point? = none,
+  wind: Point,
+  fish: List<Point>,
+}
 
 pub data Sighting { place: Point, pose: Pose }
 
@@ -25,6 +33,7 @@ pub data Whiff { from: Point, strength: F64 }
 pub data Senses {
   bird: Sighting? = none,
   nest: Point? = none,
+  hollow: Point? = none,
   whiff: Whiff? = none,
   fish: Point? = none,
 }
@@ -42,6 +51,8 @@ pub fn sense(fox: Point, scene: Scene) -> Senses {
 
   claim (result.nest is not none)
     == (fox.distance_to(scene.nest) <= 85.0 and beach.is_view_clear(fox, scene.nest))
+  claim (result.hollow is not none)
+    == (scene.hollow is some(it) and fox.distance_to(it) <= 85.0 and beach.is_view_clear(fox, it))
   claim (result.fish is not none) == scene.fish.any(fish => fox.distance_to(fish) <= 80.0)
 
   // What he senses is really there.
@@ -50,6 +61,7 @@ pub fn sense(fox: Point, scene: Scene) -> Senses {
   }
 
   claim if result.nest is some(seen) { identical(seen, scene.nest) }
+  claim if result.hollow is not none { identical(result.hollow, scene.hollow) }
   claim if result.fish is some(smelled) {
     fox.distance_to(smelled) <= 80.0 and any fish in scene.fish { identical(fish, smelled) }
   }
@@ -61,6 +73,7 @@ pub fn sense(fox: Point, scene: Scene) -> Senses {
       none
     },
     nest: if sees(fox, scene.nest, nest_sight) { scene.nest } else { none },
+    hollow: if scene.hollow is some(it) and sees(fox, it, nest_sight) { it } else { none },
     whiff: whiff_at(fox, scene.nest, scene.wind),
     fish: scene.fish.first_where(fish => fox.distance_to(fish) <= fish_smell),
   }

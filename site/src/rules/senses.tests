@@ -47,3 +47,14 @@ test "a whiff's strength is always from 0 to 1" (x: u16, y: u16, degrees: u16) {
   whiff = whiff_at(Point(F64(x % 2000), F64(y % 1000)), Point(1000.0, 640.0), wind) else return
   expect 0.0 <= whiff.strength <= 1.0
 }
+
+test "last summer's scrape is seen from as near as a nest is, and has no scent" {
+  hollow = Point(770.0, 440.0)
+  moved = Scene { ..scene, hollow }
+  expect sense(Point(855.0, 440.0), moved).hollow == hollow
+  expect sense(Point(855.0, 440.0), moved).whiff is none
+  expect sense(Point(856.0, 440.0), moved).hollow is none
+
+  // There's a boulder at (770, 390).
+  expect sense(Point(740.0, 365.0), moved).hollow is none
+}
