@@ -1,6 +1,7 @@
-// How the page tells what a fox thought and did.
+// How the page tells of the wind, and of what a fox thought and did.
 import ./dawn/record { Chase, Record }
 import ./rules/doubts { Cause }
+import ./rules/point { Point }
 import ./rules/ticks { second }
 
 pub table thought(cause: Cause) -> Str {
@@ -44,3 +45,12 @@ pub fn night_summary(last_night: Record) -> Text {
   if lost == 0 { return "Night {number} is over, and no egg was lost." }
   "Night {number} is over, and it cost you {lost.with_noun("egg", "eggs")}."
 }
+
+// A wind is named for where it comes from. The dunes are to the north.
+pub fn wind_name(wind: Point) -> Str {
+  names = ["west", "north-west", "north", "north-east", "east", "south-east", "south", "south-west"]
+  names[(wind.angle().to_degrees() / 45.0).round().to_int_clamped().floor_mod(8)]
+}
+
+expect [Point(0.96, -0.28), Point(0.0, -1.0), Point(-0.6, 0.8), Point(-0.96, -0.28)].map(wind_name)
+  == ["west", "south", "north-east", "east"]

@@ -6,6 +6,7 @@ import ./mind { Memory, Mind, has_learned_only }
 import ./plans
 import ./point { Point, turn_between, turn_toward }
 import ./senses { Senses }
+import ./summers
 import ./ticks { second, tick }
 
 // `pace` scales all his speeds, and `leap` is the length of his pounce.
@@ -42,6 +43,7 @@ pub data Fox {
 
 pub fn Fox.new(name: Name, place: Point, round: [Point], memory: Memory) -> Fox {
   claim never uses plans.nest
+  claim never uses summers.scrape
 
   Fox { name, place, facing: (round[0] - place).angle(), mind: Mind(place, round, memory) }
 }
@@ -84,6 +86,7 @@ pub fn Fox.step(edit self, sensed: Senses) {
   claim has_kept_to_his_course(old self, self)
   claim has_only_steered(old self, self)
   claim never uses plans.nest
+  claim never uses summers.scrape
 
   // He never leaves the part of the beach where both the canvas and the map have room to show him.
   claim not (@place.x < 30.0 or @place.x > 1970.0 or @place.y < 90.0 or @place.y > 940.0)

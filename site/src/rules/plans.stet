@@ -1,4 +1,4 @@
-// What each night of the season brings.
+// What each night of her first summer brings.
 import ./fox { Name }
 import ./point { Point }
 
@@ -17,7 +17,7 @@ pub data Plan {
   arrivals: List<Arrival>,
 }
 
-fn arrival(name: Name, x: F64, stops: [(F64, F64)]) -> Arrival {
+pub fn arrival(name: Name, x: F64, stops: [(F64, F64)]) -> Arrival {
   Arrival { name, lookout: Point(x, 130.0), round: stops.map(stop => Point(stop.0, stop.1)) }
 }
 
