@@ -4,7 +4,6 @@ import ./controls
 import ./cues
 import ./dawn/record { Record }
 import ./sound
-import ./rules/plans
 import ./rules/season { Season, night_count }
 import ./rules/ticks { tick }
 
@@ -35,7 +34,7 @@ pub var phase = opening_phase(@progress)
 pub var on_show: Record? = none
 
 pub live night_number = min(@progress.nights_done + 1, night_count)
-pub live plan = plans.nights[@night_number - 1]
+pub live plan = @progress.plan(@night_number)
 
 pub fn play() {
   if @phase is not :dusk | :paused { return }

@@ -55,5 +55,5 @@ pub fn Record.new(season: Season, last_night: Night) -> Record {
 }
 
 pub fn Record.night_number(self) -> Int { @season.nights_done }
-pub fn Record.plan(self) -> Plan { plans.nights[@night_number() - 1] }
+pub fn Record.plan(self) -> Plan { @season.plan(@night_number()) }
 pub fn Record.eggs_lost(self) -> Int { @chases.count(chase => chase.haul == :egg) }

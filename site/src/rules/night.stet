@@ -55,11 +55,13 @@ pub fn Night.new(plan: Plan, nest: Point, hollow: Point?, eggs: Size, memories: 
   }
 }
 
-// The plan's wind blows, and all of its foxes are still in the dunes, each with his own memory.
+// The plan's wind blows, its fish lie there, and all of its foxes are still in the dunes, each with
+// his own memory.
 pub spec fn Night.is_dusk_of(self, plan: Plan, memories: [Memory]) -> Bool {
   @visit is none
     and @finished.is_empty()
     and identical(@wind, plan.wind)
+    and identical(@fish, plan.fish)
     and @watchers.size == plan.arrivals.size
     and every i in 0..@watchers.size {
       identical(@watchers[i].arrival, plan.arrivals[i])

@@ -1,10 +1,12 @@
-// What's carried from one night to the next, until the eggs hatch or are all gone.
+// What's carried from one night to the next, until the eggs hatch or are all gone, and from one
+// summer to the next.
 import json { Json }
 import ./fox { Name }
-import ./mind { Memory }
+import ./mind { Memory, has_wintered }
 import ./night { Night }
-import ./plans
+import ./plans { Plan }
 import ./point { Point }
+import ./summers { Pick, summer_count }
 
 pub const clutch = 4
 pub const night_count = 5
@@ -15,24 +17,46 @@ type NightCount = Int where 0 <= it <= night_count
 // There's one for each fox, in the order of `Name.all`.
 type Memories = List<Memory> where it.size == Name.all.size
 
+// The chicks of the summer before it, and the scrape that she picked for the summer after.
+pub data Winter { chicks: EggCount, pick: Pick }
+pub Winter is Json
+
+type Winters = List<Winter> where it.size < summer_count
+
 pub data Season {
   nights_done: NightCount = 0,
   eggs: EggCount = clutch,
   memories: Memories = List.filled(Name.all.size, Memory {}),
+  winters: Winters = [],
 }
 
 pub Season is Json
 
 pub fn Season.is_over(self) -> Bool { @eggs == 0 or @nights_done == night_count }
 
-pub fn Season.nest(self) -> Point { plans.nest() }
+pub fn Season.summer(self) -> Int { @winters.size + 1 }
+
+pub fn Season.nest(self) -> Point { @nest_in(@summer()) }
+
+pub fn Season.hollow(self) -> Point? {
+  if @summer() == 1 { none } else { @nest_in(@summer() - 1) }
+}
+
+fn Season.nest_in(self, summer: Int) -> Point {
+  if summer == 1 { plans.nest() } else { summers.scrape(summer, @winters[summer - 2].pick) }
+}
+
+pub fn Season.plan(self, night: Int) -> Plan { summers.plan(@summer(), night) }
 
 // Once the season is over, this is the last night again, which serves as a backdrop.
 pub fn Season.next_night(self) -> Night {
   claim result.eggs == @eggs and identical(result.nest, @nest())
-  claim if not @is_over() { result.is_dusk_of(plans.nights[@nights_done], @memories) }
+  claim identical(result.hollow, @hollow())
+  claim if not @is_over() {
+    result.is_dusk_of(summers.plan(@winters.size + 1, @nights_done + 1), @memories)
+  }
 
-  Night(plans.nights[min(@nights_done, night_count - 1)], @nest(), none, @eggs, @memories)
+  Night(@plan(min(@nights_done + 1, night_count)), @nest(), @hollow(), @eggs, @memories)
 }
 
 pub fn Season.after(self, last_night: Night) -> Season {
@@ -40,6 +64,7 @@ pub fn Season.after(self, last_night: Night) -> Season {
 
   // No egg is lost by day.
   claim result.eggs == last_night.eggs
+  claim result.nights_done == @nights_done + 1 and result.winters == @winters
 
   // Foxes tell each other nothing. Each keeps what he went home with, or what he had if he never
   // came.
@@ -55,7 +80,41 @@ pub fn Season.after(self, last_night: Night) -> Season {
 
   var memories = @memories
   for past in last_night.finished { memories[Int(past.fox.name)] = past.fox.mind.memory }
-  Season { nights_done: @nights_done + 1, eggs: last_night.eggs, memories }
+  Season { ..self, nights_done: @nights_done + 1, eggs: last_night.eggs, memories }
+}
+
+pub fn Season.can_come_back(self) -> Bool { @is_over() and @summer() < summer_count }
+
+pub fn Season.next_summer(self, pick: Pick) -> Season {
+  require @can_come_back()
+
+  // Whatever hatched, she has four eggs at the scrape that she picked, and the last one is a
+  // hollow.
+  claim result.nights_done == 0 and result.eggs == 4
+  claim result.winters == @winters + [Winter { chicks: @eggs, pick }]
+  claim identical(result.nest(), summers.scrape(@summer() + 1, pick))
+  claim identical(result.hollow(), some(@nest()))
+
+  claim every name: Name {
+    has_wintered(@memories[Int(name)], result.memories[Int(name)])
+  }
+
+  Season {
+    memories: @memories.map(memory => memory.after_winter()),
+    winters: @winters + [Winter { chicks: @eggs, pick }],
+  }
+}
+
+// Whichever scrape she picks, the foxes begin the summer with the same memories, and each of its
+// nights has the same wind, fish and rounds.
+pub proof fn her_pick_tells_the_foxes_nothing(ending: Season, pick: Pick, other: Pick, night: Int) {
+  spec here = ending.next_summer(pick)
+  spec there = ending.next_summer(other)
+
+  require ending.can_come_back() and 1 <= night <= 5
+
+  claim identical(here.memories, there.memories) and identical(here.hollow(), there.hollow())
+  claim identical(here.plan(night), there.plan(night))
 }
 
 expect plans.nights.size == night_count

@@ -1,3 +1,4 @@
+import ./senses
 import ./players { absent, fickle, play_out, skilled }
 import ./plover { Wish }
 
@@ -56,4 +57,87 @@ test "the same moves give the same nights as they always have" {
   ]
   expect season_in_brief(fickle)
     == [(3604, 870, 35), (5507, 1515, 60), (2638, 705, 46), (3155, 735, 30)]
+}
+
+const first_nest = Point(1000.0, 640.0)
+
+test "whatever hatched, the next summer has four eggs at her pick, and the last scrape as a hollow" {
+  ending = each(Season { nights_done: 5, eggs: 3 }, Season { nights_done: 2, eggs: 0 })
+  second = ending.next_summer(:east)
+  dusk = second.next_night()
+  expect (second.summer(), second.nights_done, dusk.eggs) == (2, 0, 4)
+  expect dusk.nest == Point(1220.0, 540.0) and dusk.hollow == first_nest
+  expect dusk.bird.place == Point(1266.0, 526.0)
+
+  third = Season { ..second, nights_done: 5 }.next_summer(:west)
+  expect third.nest() == Point(1430.0, 660.0) and third.hollow() == Point(1220.0, 540.0)
+}
+
+test "a fox keeps the nest's place over just one winter" {
+  var season = Season {}
+  while not season.is_over() { _ = play_night(edit season, absent) }
+  second = season.next_summer(:west)
+  expect second.memories.map(it => it.old_scrape) == [first_nest, first_nest, first_nest, none]
+  expect second.memories.all(it => it.nest is none)
+
+  third = Season { ..second, nights_done: 5 }.next_summer(:west)
+  expect third.memories.all(it => it == Memory {})
+}
+
+// Where the first fox is at each tick, until he sees or smells the nest.
+fn track_until_he_senses_it(season: Season) -> List<Point> {
+  var game = season.next_night(), track = List<Point>()
+  loop {
+    game.step(Wish {})
+    hunter = game.visit?.fox else continue
+    track.push(hunter.place)
+    if hunter.place.distance_to(game.nest) <= 85.0 { return track }
+    if senses.whiff_at(hunter.place, game.nest, game.wind) is not none { return track }
+  }
+}
+
+test "whichever scrape she picks, the first fox walks the same track until he senses it" {
+  winters = List.filled(each(0..4), Winter { chicks: 2, pick: each(Pick.all) })
+  ended = Season { nights_done: 5, winters }
+  memory = each(Memory {}, Memory { tricks: [Point(700.0, 300.0)], nest: ended.nest() })
+  runs =
+    Pick.all.map(pick => Season { ..ended, memories: List.filled(4, memory) }.next_summer(pick))
+  for one in runs {
+    for other in runs {
+      (here, there) = (one.next_night(), other.next_night())
+      expect (here.wind, here.fish, here.watchers) == (there.wind, there.fish, there.watchers)
+      (his, theirs) = (track_until_he_senses_it(one), track_until_he_senses_it(other))
+      shared = min(his.size, theirs.size)
+      expect shared > 120 and his[..shared] == theirs[..shared]
+    }
+  }
+}
+
+// Calls `play` for each summer of every life that she could pick, and goes on from how it ends.
+fn in_every_life(dusk: Season, play: fn(Season) -> Season) {
+  var summers_to_play: List<Season> = [dusk]
+  while summers_to_play.pop() is some(next) {
+    ending = play(next)
+    if ending.can_come_back() {
+      summers_to_play += Pick.all.map(pick => ending.next_summer(pick))
+    }
+  }
+}
+
+fn played_out(take season: Season, player: fn(Night) -> Wish) -> Season {
+  while not season.is_over() { _ = play_night(edit season, player) }
+  season
+}
+
+test "in every life that she could pick, a player who does nothing loses every egg" {
+  set_time_limit(120s)
+  var summers_played = 0
+  in_every_life(Season {}, dusk => {
+    summers_played += 1
+    ending = played_out(dusk, _ => Wish {})
+    expect ending.eggs == 0
+    ending
+  })
+
+  expect summers_played == 1 + 3 + 9 + 27 + 81
 }
