@@ -66,12 +66,16 @@ pub fn Season.after(self, last_night: Night) -> Season {
   claim result.eggs == last_night.eggs
   claim result.nights_done == @nights_done + 1 and result.winters == @winters
 
-  // Foxes tell each other nothing. Each keeps what he went home with, or what he had if he never
-  // came.
+  // Foxes tell each other nothing. Each keeps what he went home with, or what he knew in the dunes
+  // if the eggs ran out before his turn, or else what he had.
   claim every name: Name {
     if last_night.finished.any(past => past.fox.name == name) {
       any past in last_night.finished {
         past.fox.name == name and identical(result.memories[Int(name)], past.fox.mind.memory)
+      }
+    } else if last_night.watchers.any(watcher => watcher.arrival.name == name) {
+      any watcher in last_night.watchers {
+        watcher.arrival.name == name and identical(result.memories[Int(name)], watcher.memory)
       }
     } else {
       identical(result.memories[Int(name)], @memories[Int(name)])
@@ -79,6 +83,7 @@ pub fn Season.after(self, last_night: Night) -> Season {
   }
 
   var memories = @memories
+  for watcher in last_night.watchers { memories[Int(watcher.arrival.name)] = watcher.memory }
   for past in last_night.finished { memories[Int(past.fox.name)] = past.fox.mind.memory }
   Season { ..self, nights_done: @nights_done + 1, eggs: last_night.eggs, memories }
 }

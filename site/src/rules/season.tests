@@ -141,3 +141,11 @@ test "in every life that she could pick, a player who does nothing loses every e
 
   expect summers_played == 1 + 3 + 9 + 27 + 81
 }
+
+test "a fox who was still in the dunes when the last egg went remembers her flight next summer" {
+  var season = Season { nights_done: 1, eggs: 1 }, game = season.next_night()
+  game.step(Wish { flies: true })
+  play_out(edit game, absent)
+  expect game.finished.map(past => past.fox.name) == [:sorrel]
+  expect season.after(game).next_summer(:west).memories.map(it => it.tricks.size) == [1, 1, 0, 0]
+}
