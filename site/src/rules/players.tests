@@ -1,10 +1,12 @@
 // Stand-ins for a person at the keys.
+import ./beach
 import ./fox { Fox, Name }
 import ./mind { Memory }
 import ./night { Night }
 import ./plans
 import ./plover { Wish }
-import ./point { Point }
+import ./point { Point, turn_toward }
+import ./senses { whiff_at }
 import ./ticks { second }
 
 pub fn fresh_night(index: Int, eggs: Size = 4) -> Night {
@@ -101,6 +103,11 @@ fn lure(game: Night, hunter: Fox, fish: [Point]) -> Wish {
   lead = (90.0 + hunter.mind.chase_range()) / 2.0 - 10.0
   station = hunter.place + (goal - hunter.place).with_length(lead)
   if hunter.gait is :crouching(_) { return Wish { heading: goal - here, flies: true } }
+  limping_at(station, lead, here, hunter)
+}
+
+// She makes for `station`, which is `lead` ahead of him, and limps once she's about there.
+fn limping_at(station: Point, lead: F64, here: Point, hunter: Fox) -> Wish {
   distance = here.distance_to(hunter.place)
   shy = if distance < 110.0 { (here - hunter.place).with_length(1.0) } else { Point {} }
   Wish {
@@ -108,4 +115,48 @@ fn lure(game: Night, hunter: Fox, fish: [Point]) -> Wish {
     drags_wing: lead - 25.0 < distance < hunter.mind.chase_range()
       and here.distance_to(station) < 110.0,
   }
+}
+
+// She plays any night at any scrape. She picks her way round the nest, its scent and the boulders,
+// and once the fish are gone she keeps each fox circling until he gives up.
+pub fn seasoned(game: Night) -> Wish {
+  here = game.bird.place
+  hunter = game.visit?.fox else return skilled(game)
+  if hunter.mind.attention.ears is :fish | :home { return skilled(game) }
+
+  lead = max(125.0, (90.0 + hunter.mind.chase_range()) / 2.0 - 10.0)
+  ways = List.filled_by(24, i => Point.at_angle(F64(i * 15).to_radians()))
+  way = ways.min_by(it => cost_of(it, game, hunter).to_int_clamped()) else panic("no way")
+  if hunter.gait is :crouching(_) {
+    return Wish { heading: way, flies: true }
+  }
+
+  // She works her way round him, and never cuts across his nose.
+  bearing = (here - hunter.place).angle()
+  station = hunter.place + Point.at_angle(turn_toward(bearing, way.angle(), 0.7)) * lead
+  limping_at(station, lead, here, hunter)
+}
+
+// How little she likes the idea of leading him this way.
+fn cost_of(way: Point, game: Night, hunter: Fox) -> F64 {
+  ahead = hunter.place + way * 150.0
+  swerve = 1.0 - way.dot((game.bird.place - hunter.place).with_length(1.0))
+  var cost = 160.0 * swerve
+  if game.fish.min_by(it => it.distance_to(hunter.place).to_int_clamped()) is some(fish) {
+    cost += fish.distance_to(hunter.place + way * min(150.0, fish.distance_to(hunter.place)))
+  } else {
+    // She holds him at the other end of the beach from the nest.
+    arena = Point(if game.nest.x < 1000.0 { 1550.0 } else { 450.0 }, 565.0)
+    cost += max(0.0, ahead.distance_to(arena) - 270.0)
+  }
+
+  cost += 2.0 * ahead.distance_to(beach.on_shingle(ahead))
+  cost += 4.0 * max(0.0, 190.0 - game.nest.distance_to_segment(hunter.place + way * 50.0, ahead))
+  cost += 250.0 * (whiff_at(ahead, game.nest, game.wind)?.strength else 0.0)
+  for boulder in beach.boulders {
+    gap = boulder.center.distance_to_segment(hunter.place + way * 50.0, hunter.place + way * 200.0)
+    cost += 3.0 * max(0.0, boulder.radius + 40.0 - gap)
+  }
+
+  cost
 }

@@ -1,5 +1,5 @@
 import ./senses
-import ./players { absent, fickle, play_out, skilled }
+import ./players { absent, fickle, play_out, seasoned, skilled }
 import ./plover { Wish }
 
 fn play_night(edit season: Season, player: fn(Night) -> Wish) -> Night {
@@ -148,4 +148,33 @@ test "a fox who was still in the dunes when the last egg went remembers her flig
   play_out(edit game, absent)
   expect game.finished.map(past => past.fox.name) == [:sorrel]
   expect season.after(game).next_summer(:west).memories.map(it => it.tricks.size) == [1, 1, 0, 0]
+}
+
+test "in every life that she could pick, good play hatches every egg" {
+  set_time_limit(5m)
+  first = played_out(Season {}, seasoned)
+  expect first.eggs == 4
+  in_every_life(first.next_summer(each(Pick.all)), dusk => {
+    ending = played_out(dusk, seasoned)
+    expect ending.eggs == 4
+    ending
+  })
+}
+
+test "at every scrape, good play and doing nothing end as they should, whatever last summer taught" {
+  set_time_limit(5m)
+  winters = List.filled(each(0..4), Winter { chicks: 0, pick: each(Pick.all) })
+  ended = Season { nights_done: 5, winters }
+  tricks = [Point(500.0, 300.0), Point(1000.0, 300.0), Point(1500.0, 300.0)]
+  memory = each(Memory {}, Memory { tricks, nest: ended.nest() })
+  dusk = Season { ..ended, memories: List.filled(4, memory) }.next_summer(each(Pick.all))
+  expect played_out(dusk, seasoned).eggs == 4
+  expect played_out(dusk, _ => Wish {}).eggs == 0
+}
+
+test "once the fish are gone, a fox who's held off for 70 seconds goes home with nothing" {
+  var season = Season { nights_done: 2, winters: [Winter { chicks: 4, pick: each(Pick.all) }] }
+  game = play_night(edit season, seasoned)
+  expect game.finished.map(past => past.fox.haul) == [some(:fish), none] and season.eggs == 4
+  expect game.finished[1].tracks.first_where(it => it.course == :home)?.time == 70 * 120 + 76
 }
