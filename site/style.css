@@ -312,6 +312,8 @@ dialog { background: #1a2040; color: var(--cream); }
 }
 
 .dawn h1 { margin: 0; font-size: 2.8rem; line-height: 1; }
+.dawn hgroup { display: grid; gap: 0; margin: 0; }
+.dawn .eyebrow { color: #8a5a00; line-height: 1; }
 .dawn p, .dawn figure { margin: 0; }
 .dawn > button { grid-area: onward; align-self: center; }
 .dawn [role=tablist] { grid-area: tabs; }
@@ -379,6 +381,7 @@ dialog { background: #1a2040; color: var(--cream); }
 .map .scent { fill: #c42a5b14; stroke: #c42a5b40; stroke-width: 2; stroke-dasharray: 10 10; }
 .map .nest { fill: #fffaf0; stroke: var(--ink); stroke-width: 2; }
 .map .nest circle { fill: #c9b48c; }
+.hollow { fill: none; stroke: var(--ink); stroke-width: 1.5; stroke-dasharray: 3 2; vector-effect: non-scaling-stroke; }
 .map .leader { stroke: var(--ink); stroke-width: 0.75; vector-effect: non-scaling-stroke; }
 .map .name { fill: var(--ink); font: italic 40px var(--font-heading); }
 

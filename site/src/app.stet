@@ -16,7 +16,7 @@ view Page() {
   <main class="dark" on.keydown={hear_key(event)} on.keyup={controls.release(event)}>
     <Stage/>
     match game.phase {
-      :dusk => if game.night_number == 1 { <cards.Title/> } else { <cards.Dusk/> }
+      :dusk => if game.is_very_first_night { <cards.Title/> } else { <cards.Dusk/> }
       :playing | :paused => <Hud/>
       :dawn | :looking_back => if game.on_show is some(record) { <Dawn last_night={record}/> }
       :ending => <cards.Ending/>

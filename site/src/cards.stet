@@ -4,9 +4,11 @@ import ./game
 import ./hotkeys
 import ./look { Sign, coat, doubt_color }
 import ./rules/season { clutch, night_count }
+import ./rules/summers { summer_count }
 
 pub view Title() {
   <section class="story">
+    <p class="eyebrow">"Summer 1 of {summer_count}"</p>
     <h1>"The Broken Wing Act"</h1>
     <p class="lead">"Four eggs, five nights, and nothing to fight a fox with but a limp."</p>
     <p>
@@ -19,7 +21,9 @@ pub view Title() {
 
 pub view Dusk() {
   <section class="story">
-    <p class="eyebrow">"Night {game.night_number} of {night_count}"</p>
+    <p class="eyebrow">
+      "Summer {game.progress.summer()} · Night {game.night_number} of {night_count}"
+    </p>
     <h1>{game.plan.title}</h1>
     <p class="lead">{game.plan.forecast}</p>
     <ul class="cast">
@@ -34,6 +38,9 @@ pub view Dusk() {
             "He remembers {tricks.with_noun("trick", "tricks")}."
           }
           if watcher.memory.nest is not none { <em>" He knows where the nest is."</em> }
+          if watcher.memory.old_scrape is not none {
+            <em>" He remembers last summer's scrape."</em>
+          }
         </li>
       }
     </ul>

@@ -7,7 +7,8 @@ import ./rules/night { Night }
 import ./rules/players { skilled }
 import ./rules/plover { Wish }
 import ./rules/point { Point }
-import ./rules/season { Season }
+import ./rules/season { Season, Winter }
+import ./rules/summers { Pick }
 
 // A small window and a low frame rate keep a whole night quick to draw.
 pub fn open_game() -> BrowserTab {
@@ -104,4 +105,12 @@ fn keys_for(wish: Wish) -> List<Text> {
 
   if wish.drags_wing { keys.push("space") }
   keys
+}
+
+// The first dusk of a later summer, in which every fox has this memory.
+pub fn dusk_of(summer: Int, pick: Pick, memory: Memory = Memory {}) -> Season {
+  Season {
+    memories: List.filled(4, memory),
+    winters: List.filled(summer - 1, Winter { chicks: 3, pick }),
+  }
 }

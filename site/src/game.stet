@@ -34,6 +34,7 @@ pub var phase = opening_phase(@progress)
 pub var on_show: Record? = none
 
 pub live night_number = min(@progress.nights_done + 1, night_count)
+pub live is_very_first_night = @progress.summer() == 1 and @night_number == 1
 pub live plan = @progress.plan(@night_number)
 
 pub fn play() {

@@ -2,33 +2,46 @@
 import ./art/camera { Band, Camera }
 import ./game
 import ./rules/night { Night }
-import ./rules/plans { nest }
+import ./rules/plans
 import ./rules/point { Point }
+
+// Between nights, each shot is framed round her first nest, and then moved to this summer's. So a
+// nest is always in the same part of the window, even if that shows what's beyond the beach.
+const first_nest: Point = plans.nest()
 
 // When `aside` is 1, the focus is off center, to leave room for words. `cast` is the strip of beach
 // that has to be kept clear of any panels.
 pub data Shot {
   focus: Point,
+  moved_by: Point = Point {},
   closeness: F64 = 1.0,
   aside: F64 = 0.0,
   daylight: F64 = 0.0,
-  cast: Band = strip_round(nest().y),
+  cast: Band = strip_round(first_nest.y),
 }
 
 pub Shot is vector
 
+live move = game.progress.nest() - first_nest
+
 pub live wanted: Shot = match game.phase {
-  :dusk if game.night_number == 1 => Shot {
-    focus: nest() - Point(12.0, 30.0),
+  :dusk if game.is_very_first_night => Shot {
+    focus: first_nest - Point(12.0, 30.0),
     closeness: 2.5,
     aside: 1.0,
     daylight: 0.35,
   }
-  :dusk => Shot { focus: nest() - Point(0.0, 150.0), aside: 1.0, daylight: 0.35 }
+  :dusk => Shot {
+    focus: first_nest - Point(0.0, 150.0),
+    moved_by: @move,
+    aside: 1.0,
+    daylight: 0.35,
+  }
   :playing | :paused => of_chase(game.tonight)
-  :dawn | :looking_back => Shot { focus: nest(), daylight: 0.85 }
+  :dawn | :looking_back => Shot { focus: first_nest, moved_by: @move, daylight: 0.85 }
   :ending => Shot {
-    focus: nest(),
+    focus: first_nest,
+    moved_by: @move,
     closeness: 2.5,
     aside: 1.0,
     daylight: if game.progress.eggs > 0 { 1.0 } else { 0.3 },
@@ -77,7 +90,8 @@ pub fn Shot.eased_toward(self, next: Shot, seconds: F64) -> Shot {
 
 // `clearing` is the strip of the window between its panels, if it has any.
 pub fn Shot.camera(self, screen: Point, clearing: Band?) -> Camera {
-  lens = Camera(@focus, @anchor(screen), @closeness, screen)
+  framed = Camera(@focus, @anchor(screen), @closeness, screen)
+  lens = Camera { ..framed, corner: framed.corner + @moved_by }
   if clearing is some(room) { lens.fitting(@cast, room) } else { lens }
 }
 

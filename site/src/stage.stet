@@ -59,12 +59,12 @@ fn clearing() -> Band? {
 
 fn draw_cast(pen: Pen, time: F64) {
   match game.phase {
-    :dusk if game.night_number == 1 => tableaux.draw_act(pen, time)
+    :dusk if game.is_very_first_night => tableaux.draw_act(pen, time)
     :dusk | :playing | :dawn => scene.draw_night(pen, game.tonight, time)
     :paused => scene.draw_night(pen, game.tonight, 0.0)
     // The coming night has no place behind the last one's map.
     :looking_back => {}
-    :ending => tableaux.draw_family(pen, game.progress.nest(), game.progress.eggs, time)
+    :ending => tableaux.draw_family(pen, game.progress, time)
   }
 }
 

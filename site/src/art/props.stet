@@ -25,6 +25,17 @@ pub fn draw_nest(pen: Pen, center: Point, eggs: Int) {
   }
 }
 
+// A winter has dulled last summer's scrape, and scattered most of its shells.
+pub fn draw_hollow(pen: Pen, center: Point) {
+  dot(pen, center, 29.0, "rgb(190 190 200 / 0.3)")
+  dot(pen, center, 25.0, "#3d3c4c")
+  glow(pen, center, 25.0, "15 15 28", 0.5)
+  for i in 0..11 {
+    shell = center + Point.at_angle(F64(i) * 2.4) * F64(26 + i * 7 % 11)
+    oval(pen, shell, 3.6, 2.2, "hsl(220 8% {52 + i * 11 % 18}%)", tilt: F64(i * i))
+  }
+}
+
 pub fn draw_egg(pen: Pen) {
   shape(pen, egg_outline, "#f0e2c4")
   for i in 0..11 {

@@ -33,6 +33,7 @@ pub fn draw_beach(pen: Pen, backdrop: Backdrop, lens: Camera, daylight: F64, tim
 
 pub fn draw_night(pen: Pen, tonight: Night, time: F64) {
   if tonight.eggs > 0 { clues.draw_scent(pen, tonight.nest, tonight.wind, time) }
+  if tonight.hollow is some(hollow) { props.draw_hollow(pen, hollow) }
   props.draw_nest(pen, tonight.nest, tonight.eggs)
   for fish in tonight.fish {
     glow(pen, fish, 70.0, "111 227 214", 0.3)

@@ -5,7 +5,7 @@ import ../rules/mind { Memory }
 import ../rules/plans
 import ../rules/plover { Plover }
 import ../rules/point { Point }
-import ../rules/season { clutch }
+import ../rules/season { Season, clutch }
 import ../rules/senses { Senses, Sighting }
 import ../rules/ticks { second }
 import ./brush { Pen }
@@ -32,7 +32,9 @@ pub fn draw_act(pen: Pen, time: F64) {
 }
 
 // She leads her chicks round the empty nest, or stands beside it if there are none.
-pub fn draw_family(pen: Pen, nest: Point, chicks: Int, time: F64) {
+pub fn draw_family(pen: Pen, ending: Season, time: F64) {
+  (nest, chicks) = (ending.nest(), ending.eggs)
+  if ending.hollow() is some(hollow) { props.draw_hollow(pen, hollow) }
   props.draw_nest(pen, nest, 0)
   if chicks == 0 {
     plover_art.draw(pen, Plover { place: nest + Point(62.0, -16.0), facing: 2.9 }, time)

@@ -68,14 +68,23 @@ fn legs<Kind: Equal + Copy + Owned>(steps: [(Kind, Point)]) -> List<Leg<Kind>> {
 // A letter takes no more than this, on average, at the largest size that the style sheet gives it.
 const letter_width = 46.0
 
+fn half_width(name: Name) -> F64 { F64(name.title.size) * letter_width / 2.0 }
+
 // Each name is over its fox's start, or else as far to the left as keeps it clear of the next.
 pub fn captions(chases: [Chase]) -> List<Caption> {
   var found = List<Caption>(), edge = beach.width
   for past in chases.sorted_by(it => -it.tracks[0].fox.x.to_int_clamped()) {
-    (start, half) = (past.tracks[0].fox, F64(past.name.title.size) * letter_width / 2.0)
+    (start, half) = (past.tracks[0].fox, half_width(past.name))
     x = min(start.x, edge - half)
     found.push(Caption { name: past.name, start, x })
     edge = x - half
+  }
+
+  // Any that have gone off the left of the map are pushed back.
+  edge = 0.0
+  for i in reverse 0..found.size {
+    found[i].x = max(found[i].x, edge + half_width(found[i].name))
+    edge = found[i].x + half_width(found[i].name)
   }
 
   chases.filter_map(past => found.first_where(caption => caption.name == past.name))

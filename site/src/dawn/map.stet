@@ -19,6 +19,7 @@ const top = -15
 pub view ChaseMap(
   plan: Plan,
   nest: Point,
+  hollow: Point?,
   eggs: Int,
   chases: [Chase],
   captions: [Caption],
@@ -29,6 +30,7 @@ pub view ChaseMap(
   <svg class="map" viewBox="0 {top} 2000 1040" role="img" aria-label="A map of the night's chases">
     <Land/>
     <Scent nest={nest} wind={plan.wind}/>
+    if hollow is some(place) { <Hollow place={place}/> }
     <Nest nest={nest} eggs={eggs}/>
     <Trails chases={chases} zoom={zoom}/>
     for caption in captions { <FoxName caption={caption}/> }
@@ -100,6 +102,10 @@ view Nest(nest: Point, eggs: Int) {
       <path d={egg_outline} transform="rotate({35 + i * 90}) translate(15) scale(1.2)"/>
     }
   </g>
+}
+
+view Hollow(place: Point) {
+  <circle class="hollow" cx={place.x} cy={place.y} r="32"/>
 }
 
 fn points(places: [Point]) -> Text {
@@ -194,7 +200,7 @@ pub view PinHead(pin: Pin) {
 
 const swatch: List<Point> = [Point(8.0, 10.0), Point(52.0, 10.0)]
 
-pub view Legend() {
+pub view Legend(has_hollow: Bool) {
   <ul class="legend">
     for sign in Sign.all {
       <li>
@@ -207,6 +213,12 @@ pub view Legend() {
     <PoseKey pose={:limping} label="You, limping"/>
     <PoseKey pose={:sound} label="running"/>
     <PoseKey pose={:flying} label="flying"/>
+    if has_hollow {
+      <li>
+        <svg viewBox="-70 -36 140 72" aria-hidden="true"><Hollow place={Point {}}/></svg>
+        "Last summer's scrape"
+      </li>
+    }
   </ul>
 }
 

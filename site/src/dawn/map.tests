@@ -1,10 +1,10 @@
 import json
 import test_tabs { BoundingBox, BrowserTab, becomes_true, css, role }
-import ../driver { resume, wait_for_dawn }
+import ../driver { dusk_of, resume, wait_for_dawn }
 import ../rules/attention { Interest }
 import ../rules/doubts { Doubt }
 import ../rules/fox { Name }
-import ../rules/players { play_out, skilled }
+import ../rules/players { play_out, seasoned, skilled }
 import ../rules/season { Season }
 import ./record { Record }
 
@@ -96,6 +96,16 @@ test "on any night's map in any window, the names can be read and nothing lies o
 
     expect not tab.overflows_horizontally(css("[role=tabpanel]"))
   }
+}
+
+test "on every later night's map, the names can be read on the smallest phone" {
+  set_time_limit(5m)
+  dusk = Season { ..dusk_of(each(2..=5), :middle), nights_done: each(0..5) }
+  var game = dusk.next_night()
+  play_out(edit game, seasoned)
+  tab = open_map(Record(dusk.after(game), game))
+  tab.resize(320, 568)
+  expect_legible_names(tab)
 }
 
 // An SVG is painted in order, so this counts the foxes' trails that lie on top of one of hers.

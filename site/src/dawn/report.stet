@@ -19,7 +19,7 @@ pub view Dawn(last_night: Record) {
   // The sheet takes the focus, and not its button, since Space may still be held from the chase.
   <section class="dawn light" aria-label="The night's chases" tabindex="-1" autofocus>
     <header>
-      <h1>"Dawn"</h1>
+      <hgroup><p class="eyebrow">"Summer {last_night.season.summer()}"</p><h1>"Dawn"</h1></hgroup>
       <p class="lead">{words.night_summary(last_night)}</p>
       <Eggs count={last_night.season.eggs}/>
     </header>
@@ -67,6 +67,7 @@ view Replay(last_night: Record, chases: [Chase], pins: [Pin]) {
       <ChaseMap
         plan={last_night.plan()}
         nest={last_night.season.nest()}
+        hollow={last_night.season.hollow()}
         eggs={chart.eggs_at(chases, @moment)}
         chases={@shown}
         captions={@captions[..@shown.size]}
@@ -89,7 +90,7 @@ view Replay(last_night: Record, chases: [Chase], pins: [Pin]) {
         on.input={play.stop()}
       />
     </div>
-    <Legend/>
+    <Legend has_hollow={last_night.season.hollow() is not none}/>
   </figure>
 }
 

@@ -127,9 +127,7 @@ pub fn seasoned(game: Night) -> Wish {
   lead = max(125.0, (90.0 + hunter.mind.chase_range()) / 2.0 - 10.0)
   ways = List.filled_by(24, i => Point.at_angle(F64(i * 15).to_radians()))
   way = ways.min_by(it => cost_of(it, game, hunter).to_int_clamped()) else panic("no way")
-  if hunter.gait is :crouching(_) {
-    return Wish { heading: way, flies: true }
-  }
+  if hunter.gait is :crouching(_) { return Wish { heading: way, flies: true } }
 
   // She works her way round him, and never cuts across his nose.
   bearing = (here - hunter.place).angle()
