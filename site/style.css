@@ -67,6 +67,7 @@ button.primary:hover { background: #ffe08c; }
   text-transform: uppercase;
 }
 
+.shortage { color: #6fe3d6; }
 .cast { display: grid; gap: 0.6rem; padding: 0; list-style: none; }
 .cast li { margin: 0; padding-left: 0.75rem; border-left: 4px solid; }
 .cast em { color: var(--pink); }
@@ -169,6 +170,11 @@ dialog { background: #1a2040; color: var(--cream); }
   font-size: 0.72rem;
   white-space: nowrap;
 }
+
+/* The meters close up to make room for this, so that the panel keeps its size. */
+.meters:has(.countdown) { row-gap: 0; line-height: 1.3; }
+.countdown { grid-column: 1 / -1; color: var(--gold); font-variant-numeric: tabular-nums; }
+.countdown strong { font-size: 0.9rem; line-height: 1; }
 
 .meter { height: 0.5rem; overflow: hidden; border-radius: 1rem; background: #fff2; }
 .meter div { height: 100%; }

@@ -5,6 +5,7 @@ import ./hotkeys
 import ./look { Sign, coat, doubt_color }
 import ./rules/season { clutch, night_count }
 import ./rules/summers { summer_count }
+import ./words
 
 pub view Title() {
   <section class="story">
@@ -26,6 +27,7 @@ pub view Dusk() {
     </p>
     <h1>{game.plan.title}</h1>
     <p class="lead">{game.plan.forecast}</p>
+    if words.shortage(game.plan) is some(warning) { <p class="shortage">{warning}</p> }
     <ul class="cast">
       for i, watcher in game.tonight.watchers key i {
         name = watcher.arrival.name

@@ -4,12 +4,15 @@ import ./rules/night { Night }
 import ./rules/plover { Plover }
 
 pub fn advice(tonight: Night) -> Text {
-  if tonight.visit is some(visit) { return about_fox(visit.fox, tonight.bird) }
+  if tonight.visit is some(visit) {
+    return about_fox(visit.fox, tonight.bird, not tonight.fish.is_empty())
+  }
+
   if tonight.is_quiet() { return "The sky is growing pale." }
   "{tonight.watchers[0].arrival.name.title} is stirring in the dunes."
 }
 
-fn about_fox(hunter: Fox, bird: Plover) -> Text {
+fn about_fox(hunter: Fox, bird: Plover, has_fish: Bool) -> Text {
   attention = hunter.mind.attention
   if hunter.haul == :egg { return "He has taken an egg." }
   if hunter.haul == :fish { return "He settles for the fish. Well acted!" }
@@ -23,10 +26,13 @@ fn about_fox(hunter: Fox, bird: Plover) -> Text {
   match (attention.ears, attention.course) {
     (:bird, :bird) if hunter.place.distance_to(bird.place) > hunter.mind.chase_range() =>
       "You're too far ahead. Let him catch up."
-    (:bird, :bird) => "Lead him to a fish. Run when he's close, then limp again."
+    (:bird, :bird) if has_fish => "Lead him to a fish. Run when he's close, then limp again."
+    (:bird, :bird) => "No fish left. Hold him off until he gives up."
     (:bird, _) => "His ears are on you. Keep limping."
     (_, :bird) => "His ears are turning away! Limp closer."
+    (:nest, _) if not has_fish => "He's after the eggs! Limp close to hold him off."
     (:nest, _) => "He's after the eggs! Limp close to draw him off."
+    _ if not has_fish => "No fish left. Limp inside his gold ring to hold him off."
     else => "Get inside his gold ring, and drag your wing."
   }
 }

@@ -1,6 +1,9 @@
-import ./rules/players { absent, fresh_night, leading_to, skilled }
+import ./driver { dusk_of }
+import ./rules/players { absent, fickle, fresh_night, leading_to, seasoned, skilled }
 import ./rules/plover { Wish }
 import ./rules/point { Point }
+import ./rules/season { Season }
+import ./rules/summers { Pick }
 import ./rules/ticks { second }
 
 fn lines_heard(player: fn(Night) -> Wish) -> List<Text> {
@@ -41,4 +44,36 @@ test "a fox who's said to go home hungry does, even if the nest is on his way" {
   lines = lines_heard(game => stalling(seconds, game))
   expect lines[lines.size - 2..]
     == ["He gives up, and goes home hungry.", "The sky is growing pale."]
+}
+
+// What she's told on a night, from the time that a fox is hunting with no fish left.
+fn lines_without_fish(dusk: Season, player: fn(Night) -> Wish) -> List<Text> {
+  var game = dusk.next_night(), lines = List<Text>()
+  while game.seconds_to_hold() is none { game.step(seasoned(game)) }
+  while not game.is_over() {
+    if not lines.has(advice(game)) { lines.push(advice(game)) }
+    game.step(player(game))
+  }
+
+  lines
+}
+
+test "with no fish left, the coach says to hold him off" {
+  expect lines_without_fish(Season { ..dusk_of(2, :middle), nights_done: 2 }, seasoned) == [
+    "No fish left. Limp inside his gold ring to hold him off.",
+    "His ears are on you. Keep limping.",
+    "No fish left. Hold him off until he gives up.",
+    "His ears are turning away! Limp closer.",
+    "He gives up, and goes home hungry.",
+    "The sky is growing pale.",
+  ]
+}
+
+test "however she plays once the fish are gone, she's never told to lead him to one" {
+  (summer, nights_done) = each((2, 2), (3, 1), (4, 3), (5, 3))
+  dusk = Season { ..dusk_of(summer, each(Pick.all)), nights_done }
+  lines = lines_without_fish(dusk, seasoned)
+    + lines_without_fish(dusk, fickle)
+    + lines_without_fish(dusk, absent)
+  expect lines.all(line => not line.replace("No fish left.", "").contains("fish"))
 }

@@ -42,6 +42,17 @@ pub fn resume(saved: Season) -> BrowserTab {
   tab
 }
 
+pub fn resume_on_phone(saved: Season, width: Int, height: Int) -> BrowserTab {
+  tab = open_blank_tab()
+  tab.add_touch_screen()
+  tab.resize(width, height)
+  tab.visit("/")
+  tab.store(:local, "season", json.encode(saved))
+  tab.reload()
+  tab.set_frame_rate(4)
+  tab
+}
+
 // Each fox knows a trick from near where she first meets Bracken.
 pub fn wary_season() -> Season {
   Season { memories: List.filled(4, Memory { tricks: [Point(900.0, 300.0)] }) }

@@ -57,6 +57,9 @@ view FoxPanel(hunter: Fox) {
         color={look.Sign.nest.color}
       />
       <Meter label="Doubt" percent={hunter.mind.doubts.percent} color={look.doubt_color}/>
+      if game.tonight.seconds_to_hold() is some(seconds) {
+        <div class="countdown" role="timer">"Gives up in "<strong>"{seconds} s"</strong></div>
+      }
     </div>
   </section>
 }

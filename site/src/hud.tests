@@ -1,5 +1,7 @@
-import test_tabs { BrowserTab, becomes_true, css, wait }
-import ./driver { start_game }
+import test_tabs { BrowserTab, becomes_true, css, role, wait }
+import ./driver { act_until, dusk_of, resume, resume_on_phone, start_game }
+import ./rules/players { seasoned }
+import ./rules/season { Season }
 
 with test_tabs
 
@@ -50,4 +52,53 @@ test "the sound stays off after a reload" {
   tab.click("Begin the first night")
   tab.click("Turn the sound on")
   expect tab.is_visible("Turn the sound off")
+}
+
+// Flint and then Bracken come, and there's one fish.
+fn mean_tide() -> Season { Season { ..dusk_of(2, :middle), nights_done: 2 } }
+
+test "dusk says when there are fewer fish than foxes, and only then" {
+  set_time_limit(120s)
+  tab = resume(mean_tide())
+  expect tab.texts(css(".shortage"))
+    == ["Only 1 fish for 2 foxes. When the fish run out, hold a fox off until he gives up."]
+  expect resume(dusk_of(2, :middle)).count(css(".shortage")) == 0
+}
+
+test "once the fish are gone, his panel counts down from 70, and then he goes home with nothing" {
+  set_time_limit(5m)
+  tab = resume(mean_tide())
+  tab.resize(320, 240)
+  tab.click("Begin night 3")
+  var twin = mean_tide().next_night(), shown = List<Text>()
+  act_until(tab, edit twin, seasoned, now => {
+    timers = tab.texts(role(:timer))
+    if now.finished.is_empty() { expect timers.is_empty() }
+    if timers.first() is some(timer) and shown.last() != timer { shown.push(timer) }
+    if not timers.is_empty() { expect not tab.has_text(css(".coach"), "to a fish") }
+    false
+  })
+
+  expect shown.filter(it => it != "Gives up in 0 s")
+    == List.filled_by(70, i => "Gives up in {70 - i} s")
+  expect tab.is_visible("Night 3 is over, and no egg was lost.")
+  expect tab.texts(css(".stories h2 + p"))[1].ends_with("and went home hungry.")
+}
+
+test "on a phone, the countdown is inside his panel, and that's clear of the chase" {
+  set_time_limit(5m)
+  tab = resume_on_phone(mean_tide(), 320, 240)
+  tab.click("Begin night 3")
+  var twin = mean_tide().next_night()
+  act_until(tab, edit twin, seasoned, now => now.seconds_to_hold() == 69)
+  for (width, height) in [(390, 800), (800, 390), (360, 640), (1024, 768)] {
+    tab.resize(width, height)
+    (timer, panel) =
+      (tab.bounding_box(css(".countdown strong")), tab.bounding_box(css(".fox-panel")))
+    expect tab.is_visible(role(:timer)) and timer.height > 10.0
+    expect panel.x < timer.x < panel.x + panel.width - timer.width
+    expect panel.y < timer.y < panel.y + panel.height - timer.height
+    expect panel.y + panel.height <= F64(height)
+    expect not panel.overlaps(tab.bounding_box(css(".clearing")))
+  }
 }

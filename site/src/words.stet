@@ -1,6 +1,7 @@
 // How the page tells of the wind, and of what a fox thought and did.
 import ./dawn/record { Chase, Record }
 import ./rules/doubts { Cause }
+import ./rules/plans { Plan }
 import ./rules/point { Point }
 import ./rules/ticks { second }
 
@@ -44,6 +45,12 @@ pub fn night_summary(last_night: Record) -> Text {
   (number, lost) = (last_night.night_number(), last_night.eggs_lost())
   if lost == 0 { return "Night {number} is over, and no egg was lost." }
   "Night {number} is over, and it cost you {lost.with_noun("egg", "eggs")}."
+}
+
+pub fn shortage(plan: Plan) -> Text? {
+  (fish, foxes) = (plan.fish.size, plan.arrivals.size)
+  if fish >= foxes { return none }
+  "Only {fish} fish for {foxes} foxes. When the fish run out, hold a fox off until he gives up."
 }
 
 // A wind is named for where it comes from. The dunes are to the north.

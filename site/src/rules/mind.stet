@@ -225,6 +225,9 @@ fn Mind.has_nest_lead(self) -> Bool {
 
 pub fn Mind.has_given_up(self) -> Bool { @time > patience }
 
+// The seconds until he gives up, rounded up.
+pub fn Mind.seconds_of_patience(self) -> Int { (patience - @time).ceil_div(second) }
+
 // Beyond this distance, she doesn't look worth chasing.
 pub fn Mind.chase_range(self) -> F64 { 250.0 - 1.1 * F64(@doubts.percent) }
 

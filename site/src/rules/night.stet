@@ -177,6 +177,22 @@ pub fn Night.step(edit self, wish: Wish) {
 
 pub fn Night.is_over(self) -> Bool { @is_quiet() and @lull_left <= 0 }
 
+// While a fox hunts with no fish left, this is how long she still has to hold him off.
+pub fn Night.seconds_to_hold(self) -> Int? {
+  claim (result is not none)
+    == (@fish.is_empty()
+      and @visit is some(it)
+      and it.fox.haul is none
+      and it.fox.mind.time <= 70 * second)
+  claim if result is some(left) and @visit is some(it) {
+    (left - 1) * second < 70 * second - it.fox.mind.time <= left * second
+  }
+
+  hunter = try @visit?.fox
+  if not @fish.is_empty() or hunter.haul is not none or hunter.mind.has_given_up() { return none }
+  hunter.mind.seconds_of_patience()
+}
+
 // How much of the wait between foxes is still to come, from 1 to 0.
 pub fn Night.share_of_lull_left(self) -> F64 { F64(@lull_left) / F64(lull_time) }
 
