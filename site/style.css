@@ -288,9 +288,9 @@ dialog { background: #1a2040; color: var(--cream); }
   .keys { gap: 0.2rem 0.7rem; font-size: 0.8rem; }
 }
 
-/* The dawn's report. */
+/* The dawn's report. Scrapes are picked on the same paper. */
 
-.dawn {
+.dawn, .picker {
   --ink: #3b3128;
   position: absolute;
   inset: 0;
@@ -317,10 +317,10 @@ dialog { background: #1a2040; color: var(--cream); }
   align-items: center;
 }
 
-.dawn h1 { margin: 0; font-size: 2.8rem; line-height: 1; }
-.dawn hgroup { display: grid; gap: 0; margin: 0; }
-.dawn .eyebrow { color: #8a5a00; line-height: 1; }
-.dawn p, .dawn figure { margin: 0; }
+:is(.dawn, .picker) h1 { margin: 0; font-size: 2.8rem; line-height: 1; }
+:is(.dawn, .picker) hgroup { display: grid; gap: 0; margin: 0; }
+:is(.dawn, .picker) .eyebrow { color: #8a5a00; line-height: 1; }
+.dawn p, .dawn figure, .picker p { margin: 0; }
 .dawn > button { grid-area: onward; align-self: center; }
 .dawn [role=tablist] { grid-area: tabs; }
 
@@ -437,4 +437,56 @@ dialog { background: #1a2040; color: var(--cream); }
 
   .dawn [role=tabpanel] { grid-template-columns: minmax(0, 1fr); align-content: start; }
   .dawn figure { position: static; }
+}
+
+/* Picking a scrape. */
+
+.picker {
+  grid-template:
+    "beach title" auto "beach outlook" minmax(0, 1fr) "beach buttons" auto / minmax(0, 1fr) 15.5rem;
+  height: min(94vh, max(52vw - 8rem, 26rem), 44rem);
+}
+
+.picker > hgroup { grid-area: title; }
+.picker h1 { font-size: 2.2rem; }
+.picker > .row { grid-area: buttons; }
+.picker button.primary:disabled { opacity: 0.5; }
+.picker .beach { grid-area: beach; position: relative; place-self: center; width: min(100%, 160vh); }
+
+.picker .beach input {
+  position: absolute;
+  width: min(2.75rem, 13%);
+  height: auto;
+  aspect-ratio: 1;
+  margin: 0;
+  border: 2px solid var(--ink);
+  border-radius: 50%;
+  outline-color: var(--ink);
+  background: var(--gold);
+  translate: -50% -50%;
+  appearance: none;
+  cursor: pointer;
+  -webkit-tap-highlight-color: transparent;
+}
+
+.picker .beach input:checked { background: radial-gradient(var(--ink) 38%, var(--gold) 42%); }
+.outlook { grid-area: outlook; overflow-y: auto; font-size: 0.9rem; }
+.winds { display: grid; gap: 0.3rem; margin: 0.6rem 0 0; padding: 0; }
+.winds li { display: flex; gap: 0.5rem; align-items: center; margin: 0; }
+.winds .arrow { display: flex; color: #c42a5b; }
+
+@media (max-height: 500px) {
+  .picker { row-gap: 0.4rem; padding: 0.75rem 1rem; }
+  .picker h1 { font-size: 1.8rem; }
+  .outlook { font-size: 0.85rem; }
+  .winds { gap: 0.1rem; }
+}
+
+@media (orientation: portrait) {
+  .picker {
+    grid-template: "title" auto "beach" auto "outlook" minmax(0, 1fr) "buttons" auto / minmax(0, 1fr);
+    height: fit-content;
+    max-height: 96%;
+    padding: 1rem 0.75rem;
+  }
 }

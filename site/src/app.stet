@@ -5,6 +5,7 @@ import ./dawn/report { Dawn }
 import ./game
 import ./hotkeys
 import ./hud { Hud }
+import ./picker { Picker }
 import ./stage { Stage }
 
 fn hear_key(event: KeyEvent) {
@@ -20,6 +21,7 @@ view Page() {
       :playing | :paused => <Hud/>
       :dawn | :looking_back => if game.on_show is some(record) { <Dawn last_night={record}/> }
       :ending => <cards.Ending/>
+      :picking => <Picker ending={game.progress}/>
     }
     if game.phase == :paused { <cards.Paused/> }
     <dialog.ConfirmDialog/>

@@ -1,5 +1,5 @@
 import test_tabs { BrowserTab, css, wait }
-import ./driver { clearing_in, resume, start_game, wait_for_dawn }
+import ./driver { clearing_in, dusk_of, resume, start_game, wait_for_dawn }
 import ./rules/players { fresh_night }
 import ./rules/plover { Wish }
 import ./rules/point { Point }
@@ -122,6 +122,14 @@ test "on every screen, a key that's held counts as one press" {
   wait_for_dawn(tab)
   tab.focus("Go on")
   expect_one_press(tab, "enter", "An empty scrape")
+  expect_one_press(tab, "enter", "Pick a scrape")
+  tab.press("space")
+  expect_one_press(tab, "enter", "Begin night 1")
+}
+
+test "at her last ending too, a key that's held counts as one press" {
+  set_time_limit(120s)
+  tab = resume(Season { ..dusk_of(5, :west), nights_done: 5 })
   expect_one_press(tab, "enter", "Begin the first night")
 }
 
@@ -158,7 +166,7 @@ test "the game pauses when the player goes to another tab" {
   expect tab.is_visible("Carry on")
 }
 
-test "an unguarded nest is emptied in three nights, and then she can lay again" {
+test "an unguarded nest is emptied in three nights, and then she can start over" {
   set_time_limit(120s)
   tab = start_game()
   wait_for_dawn(tab)
@@ -175,6 +183,7 @@ test "an unguarded nest is emptied in three nights, and then she can lay again" 
   }
 
   expect tab.is_visible("The last egg went on night 3.")
-  tab.click("Lay a new clutch")
+  tab.click("Start over")
+  tab.click("Give it up")
   expect tab.is_visible("Begin the first night")
 }

@@ -56,7 +56,7 @@ pub view Dusk() {
         "Begin night {game.night_number}"
       </button>
       <LookBack/>
-      <button class="ghost" on.click={await ask_to_start_over()}>"Start over"</button>
+      <StartOver/>
     </div>
   </section>
 }
@@ -67,9 +67,13 @@ view LookBack() {
   }
 }
 
+view StartOver() {
+  <button class="ghost" on.click={await ask_to_start_over()}>"Start over"</button>
+}
+
 fn ask_to_start_over() {
-  detail = "You'll have a new clutch, and foxes who have never seen you."
-  if await dialog.confirm("Give up this season?", detail: detail, accept: "Give it up") {
+  detail = "You'll go back to summer 1, with a new clutch and foxes who have never seen you."
+  if await dialog.confirm("Give up this life?", detail: detail, accept: "Give it up") {
     game.start_over()
   }
 }
@@ -96,8 +100,16 @@ pub view Ending() {
       <p>"There was never anything wrong with the wing."</p>
     }
     <div class="row">
-      <button class="primary" autofocus on.click={game.start_over()}>"Lay a new clutch"</button>
-      <LookBack/>
+      if game.progress.can_come_back() {
+        <button class="primary" autofocus on.click={game.come_back()}>
+          "Come back next summer"
+        </button>
+        <LookBack/>
+        <StartOver/>
+      } else {
+        <button class="primary" autofocus on.click={game.start_over()}>"Lay a new clutch"</button>
+        <LookBack/>
+      }
     </div>
   </section>
 }

@@ -5,13 +5,15 @@ import ./cues
 import ./dawn/record { Record }
 import ./sound
 import ./rules/season { Season, night_count }
+import ./rules/summers { Pick }
 import ./rules/ticks { tick }
 
-// While she's `looking_back`, last night's map is open again.
-pub type Phase = dusk | playing | paused | dawn | looking_back | ending
+// While she's `looking_back`, last night's map is open again. While she's `picking`, next
+// summer's scrapes are on offer.
+pub type Phase = dusk | playing | paused | dawn | looking_back | ending | picking
 
-// The season is saved at each dawn. Another tab's save is taken up between nights, and never in the
-// middle of one.
+// The season is saved at each dawn and each pick. Another tab's save is taken up between nights,
+// and never in the middle of one.
 live saved = storage.slot("season", Season {}, on.outside_change: follow_other_tab())
 
 // The latest night's map is saved apart from the season, so that no trouble with it can cost that.
@@ -54,8 +56,26 @@ pub fn look_back() {
   @phase = :looking_back
 }
 
-pub fn leave_dawn() {
-  if @phase is :dawn | :looking_back { begin(@saved.value) }
+// A map stays open whatever another tab does, and then leads to the saved season.
+pub fn leave_map() {
+  if @phase is :dawn | :looking_back | :picking { begin(@saved.value) }
+}
+
+pub fn come_back() {
+  if @phase == :ending and @progress.can_come_back() { @phase = :picking }
+}
+
+// If another tab has picked first, its scrape stands, and so does any map that it has saved since.
+pub fn nest_at(pick: Pick) {
+  if @phase != :picking { return }
+  summer = @progress.summer()
+  @saved.read_again()
+  if @saved.value.awaits_pick_after(summer) {
+    drop_map()
+    @saved.change(it => it.confirm_pick(summer, pick))
+  }
+
+  begin(@saved.value)
 }
 
 fn follow_other_tab() {
@@ -109,12 +129,12 @@ task run_night {
 fn save(next: Season) -> Bool {
   @saved.read_again()
   @saved_map.read_again()
-  if next.nights_done < @saved.value.nights_done { return false }
+  if next.is_behind(@saved.value) { return false }
 
   // The old map goes first, in case the season needs its room.
   drop_map()
   @saved.change(it => {
-    if next.nights_done >= it.nights_done { it = next }
+    if not next.is_behind(it) { it = next }
     it == next
   })
 }

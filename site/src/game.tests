@@ -1,6 +1,6 @@
 import json
 import test_tabs { becomes_true, css, wait }
-import ./driver { act_out, open_game, resume, start_game, wait_for_dawn, wary_season }
+import ./driver { act_out, dusk_of, open_game, resume, start_game, wait_for_dawn, wary_season }
 import ./rules/players { play_out, skilled }
 
 with test_tabs
@@ -35,7 +35,14 @@ test "a save that makes no sense gives a new season" {
   tab.store(
     :local,
     "season",
-    each("[", `{"nights_done":2,"eggs":9}`, `{"nights_done":2,"memories":[]}`),
+    each(
+      "[",
+      `{"nights_done":2,"eggs":9}`,
+      `{"nights_done":2,"memories":[]}`,
+      `{"winters":[{"chicks":5,"pick":"west"}]}`,
+      `{"winters":[{"chicks":1,"pick":"north"}]}`,
+      `{"winters":[` + List.filled(5, `{"chicks":1,"pick":"west"}`).join(",") + "]}",
+    ),
   )
   tab.reload()
   expect tab.is_visible("Begin the first night")
@@ -86,8 +93,9 @@ test "a night that was left paused in one tab doesn't undo those played in anoth
 test "from any screen, a tab goes on to the season that another has saved, and leaves that whole" {
   set_time_limit(5m)
   left_at = each(Phase.all)
-  tab = resume(Season { nights_done: if left_at == :ending { 5 } else { 0 } })
+  tab = resume(Season { nights_done: if left_at is :ending | :picking { 5 } else { 0 } })
   tab.resize(320, 240)
+  if left_at == :picking { tab.click("Come back next summer") }
   has_begun = left_at is :playing | :paused | :dawn | :looking_back
   if has_begun { tab.click("Begin the first night") }
   if left_at == :paused { tab.press("p") }
@@ -100,6 +108,7 @@ test "from any screen, a tab goes on to the season that another has saved, and l
   elsewhere = Season { ..wary_season(), nights_done: 3, eggs: 2 }
   tab.store(:local, "season", json.encode(elsewhere))
   if left_at == :paused { tab.click("Carry on") }
+  if left_at == :picking { tab.click("Back") }
   if has_begun {
     wait_for_dawn(tab)
     expect tab.is_visible("Night 1 is over, and it cost you 1 egg.")
@@ -114,7 +123,7 @@ test "from any screen, a tab goes on to the season that another has saved, and l
 
 test "a season goes on even if the browser can't save it" {
   set_time_limit(120s)
-  tab = resume(Season { nights_done: 5 })
+  tab = resume(Season { ..dusk_of(5, :west), nights_done: 5 })
   tab.resize(320, 240)
   tab.set_storage_full(true)
   tab.click("Lay a new clutch")

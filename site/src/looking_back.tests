@@ -73,7 +73,7 @@ test "a reload halfway through night 3 leaves night 2's map just as its dawn sho
   expect every_sheet(tab) == at_dawn
 }
 
-test "the ending has the last night's map, until she lays a new clutch" {
+test "the ending has the last night's map, until she starts over" {
   set_time_limit(120s)
   tab = resume(Season { nights_done: 2, eggs: 1 })
   tab.click("Begin night 3")
@@ -84,7 +84,8 @@ test "the ending has the last night's map, until she lays a new clutch" {
   tab.click("Go on")
   expect tab.is_visible("The last egg went on night 3.")
 
-  tab.click("Lay a new clutch")
+  tab.click("Start over")
+  tab.click("Give it up")
   expect tab.is_visible("Begin the first night") and not tab.is_visible(map_button)
   tab.reload()
   expect tab.is_visible("Begin the first night") and not tab.is_visible(map_button)
@@ -134,10 +135,8 @@ fn expect_the_saved_seasons_map(steps: [(Int, Step)]) {
       if number >= nights_saved { (nights_saved, kept) = (number, some(sheet(tab))) }
       tab.click("Go on")
       night_begun[which] = none
-    } else if tab.is_visible("Lay a new clutch") {
-      tab.click("Lay a new clutch")
-      (nights_saved, kept) = (0, none)
-    } else if step == :start_over and nights_saved > 0 {
+    } else if tab.is_visible("Come back next summer")
+        or (step == :start_over and nights_saved > 0) {
       tab.click("Start over")
       tab.click("Give it up")
       (nights_saved, kept) = (0, none)

@@ -38,7 +38,7 @@ pub live wanted: Shot = match game.phase {
     daylight: 0.35,
   }
   :playing | :paused => of_chase(game.tonight)
-  :dawn | :looking_back => Shot { focus: first_nest, moved_by: @move, daylight: 0.85 }
+  :dawn | :looking_back | :picking => Shot { focus: first_nest, moved_by: @move, daylight: 0.85 }
   :ending => Shot {
     focus: first_nest,
     moved_by: @move,

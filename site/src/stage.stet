@@ -62,8 +62,8 @@ fn draw_cast(pen: Pen, time: F64) {
     :dusk if game.is_very_first_night => tableaux.draw_act(pen, time)
     :dusk | :playing | :dawn => scene.draw_night(pen, game.tonight, time)
     :paused => scene.draw_night(pen, game.tonight, 0.0)
-    // The coming night has no place behind the last one's map.
-    :looking_back => {}
+    // The coming night has no place behind the last one's map, nor the last nest behind the next.
+    :looking_back | :picking => {}
     :ending => tableaux.draw_family(pen, game.progress, time)
   }
 }

@@ -13,7 +13,8 @@ import ./record { Chase }
 
 // The map begins this far up, so that the names have the land beyond the dunes' crest to
 // themselves.
-const top = -15
+pub const top = -15
+pub const map_height = 1040
 
 // `zoom` is how many times it has been enlarged.
 pub view ChaseMap(
@@ -27,7 +28,12 @@ pub view ChaseMap(
   is_midway: Bool,
   zoom: F64,
 ) {
-  <svg class="map" viewBox="0 {top} 2000 1040" role="img" aria-label="A map of the night's chases">
+  <svg
+    class="map"
+    viewBox="0 {top} 2000 {map_height}"
+    role="img"
+    aria-label="A map of the night's chases"
+  >
     <Land/>
     <Scent nest={nest} wind={plan.wind}/>
     if hollow is some(place) { <Hollow place={place}/> }
@@ -54,7 +60,7 @@ pub view ChaseMap(
 
 fn wavy_line(y: F64) -> Text { "M 0 {y} q 50 -12 100 0" + " t 100 0".repeat(19) }
 
-view Land() {
+pub view Land() {
   <pattern
     id="stipple"
     width="90"
@@ -85,7 +91,7 @@ view Land() {
   }
 }
 
-view Scent(nest: Point, wind: Point) {
+pub view Scent(nest: Point, wind: Point) {
   live edge = Point.at_angle(plume_edge.acos()) * plume_length
 
   <path
@@ -104,7 +110,7 @@ view Nest(nest: Point, eggs: Int) {
   </g>
 }
 
-view Hollow(place: Point) {
+pub view Hollow(place: Point) {
   <circle class="hollow" cx={place.x} cy={place.y} r="32"/>
 }
 

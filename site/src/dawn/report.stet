@@ -40,7 +40,7 @@ pub view Dawn(last_night: Record) {
         }
       </div>
     </tabs.Panel>
-    <button class="primary" on.click={game.leave_dawn()}>"Go on"</button>
+    <button class="primary" on.click={game.leave_map()}>"Go on"</button>
   </section>
 }
 

@@ -106,8 +106,36 @@ pub fn Season.next_summer(self, pick: Pick) -> Season {
 
   Season {
     memories: @memories.map(memory => memory.after_winter()),
-    winters: @winters + [Winter { chicks: @eggs, pick }],
+    winters: copy @winters + [Winter { chicks: @eggs, pick }],
   }
+}
+
+pub fn Season.awaits_pick_after(self, summer: Int) -> Bool {
+  @summer() == summer and @can_come_back()
+}
+
+// She confirms a pick at the end of `summer`. Another tab may have moved this season on meanwhile.
+pub fn Season.confirm_pick(edit self, summer: Int, pick: Pick) {
+  claim if old @summer() == summer and summer < 5 and old @is_over() {
+    identical(self, (old self).next_summer(pick))
+  } else {
+    identical(self, old self)
+  }
+
+  // No pick ever changes an earlier one, or the count of a summer's chicks.
+  claim @winters.size >= old @winters.size and @winters[..old @winters.size] == old @winters
+
+  if @awaits_pick_after(summer) { self = @next_summer(pick) }
+}
+
+pub fn Season.is_behind(self, other: Season) -> Bool {
+  claim if @winters.size == other.winters.size {
+    result == (@nights_done < other.nights_done)
+  } else {
+    result == (@winters.size < other.winters.size)
+  }
+
+  (@summer(), @nights_done) < (other.summer(), other.nights_done)
 }
 
 // Whichever scrape she picks, the foxes begin the summer with the same memories, and each of its

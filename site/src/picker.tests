@@ -1,0 +1,201 @@
+import json
+import test_tabs { BrowserTab, css, role, wait }
+import ./driver { dusk_of, open_game, resume, resume_on_phone, wait_for_dawn }
+
+with test_tabs
+
+const map_button = "Last night's map"
+
+// The game wrote these before it had summers. The map is cut down to two tracks of one chase.
+const old_season = `{"nights_done":5,"eggs":3,"memories":[{"tricks":[{"x":1143.1400027640027,"y":301.38377676990086}],"nest":{"x":1000,"y":640}},{"tricks":[]},{"tricks":[{"x":1456.0116832804958,"y":361.7764963270975}]},{"tricks":[]}]}`
+const old_chases = `[{"name":"ash","haul":"fish","doubts":[],"tracks":[{"time":1,"fox":{"x":1599.9948998099658,"y":130.02422590266303},"course":{"round":0},"bird":{"x":788.1889512593891,"y":684.3548985746294},"pose":"sound","eggs":3},{"time":16,"fox":{"x":1599.431910407558,"y":132.6984255640995},"course":{"round":0},"bird":{"x":805.7110882742768,"y":676.0865915332828},"pose":"sound","eggs":3}]}]`
+
+fn load_old_save(tab: BrowserTab) {
+  tab.store(:local, "season", old_season)
+  tab.store(:local, "map", `{"season":` + old_season + `,"chases":` + old_chases + "}")
+  reload(tab)
+}
+
+fn reload(tab: BrowserTab) {
+  tab.reload()
+  tab.set_frame_rate(4)
+}
+
+fn all_that_is_saved(tab: BrowserTab) -> List<(Text, Text?)> {
+  tab.stored_keys(:local).map(key => (key, tab.stored(:local, key)))
+}
+
+fn saved_nest(tab: BrowserTab) -> Point {
+  json.decode<Season>(tab.stored(:local, "season") else "").nest()
+}
+
+type Means = keys | mouse | upright_phone | sideways_phone
+
+// A finger doesn't scroll, and the keys get to a button by Tab alone.
+fn press(tab: BrowserTab, means: Means, button: Str) {
+  match means {
+    :keys => {
+      for _ in 0..16 {
+        if not tab.is_focused(button) { tab.press("tab") }
+      }
+
+      expect tab.is_focused(button)
+      tab.press("enter")
+    }
+    :mouse => tab.click(button)
+    :upright_phone | :sideways_phone => {
+      (box, window) = (tab.bounding_box(button), tab.bounding_box(css("main")))
+      expect box.y >= 0.0 and box.y + box.height <= window.height
+      tab.tap(button)
+    }
+  }
+}
+
+fn pick_the_east_scrape(tab: BrowserTab, means: Means) {
+  press(tab, means, "Come back next summer")
+  expect tab.is_disabled("Nest here")
+  if means == :keys {
+    for key in ["space", "right", "right"] { tab.press(key) }
+  } else {
+    press(tab, means, "East scrape")
+  }
+
+  expect tab.is_checked("East scrape")
+}
+
+test "an old save is summer 1 with its map, and nothing changes until she nests at a new scrape" {
+  set_time_limit(5m)
+  means = each(Means.all)
+  tab = match means {
+    :keys | :mouse => open_game()
+    :upright_phone => resume_on_phone(Season {}, 390, 800)
+    :sideways_phone => resume_on_phone(Season {}, 800, 390)
+  }
+
+  load_old_save(tab)
+  (ending, saved) = (tab.screen(), all_that_is_saved(tab))
+  expect tab.is_visible("3 chicks on the shingle") and not tab.is_visible("Lay a new clutch")
+
+  pick_the_east_scrape(tab, means)
+  reload(tab)
+  expect tab.screen() == ending
+  pick_the_east_scrape(tab, means)
+  press(tab, means, "Back")
+  expect (tab.screen(), all_that_is_saved(tab)) == (ending, saved)
+  press(tab, means, map_button)
+  expect tab.is_visible("Summer 1") and tab.is_visible("Night 5 is over, and no egg was lost.")
+  expect tab.attribute(css(".map .nest"), "transform") == "translate(1000 640)"
+  expect tab.count(css(".hollow")) == 0
+  press(tab, means, "Go on")
+
+  pick_the_east_scrape(tab, means)
+  press(tab, means, "Nest here")
+  for _ in 0..2 {
+    expect tab.is_visible("Summer 2 · Night 1 of 5") and not tab.is_visible(map_button)
+    expect tab.texts(css(".cast li")) == [
+      "Bracken is young and hopeful. He remembers 1 trick. He remembers last summer's scrape.",
+      "Flint is a long jumper. He remembers 1 trick.",
+    ]
+    expect saved_nest(tab) == Point(1220.0, 540.0) and tab.stored_keys(:local) == ["season"]
+    reload(tab)
+  }
+
+  press(tab, means, "Begin night 1")
+  expect tab.name_of(css(".eggs")) == "4 of 4 eggs"
+}
+
+test "she's shown last summer's scrape, the five coming winds, and the scent from her pick" {
+  set_time_limit(120s)
+  tab = resume(Season { ..dusk_of(2, :west), nights_done: 5 })
+  tab.click("Come back next summer")
+  expect tab.is_visible("Summer 3") and tab.count(css(".hollow[cx='780'][cy='560']")) == 1
+  expect tab.texts(css(".winds li")) == [
+    "Night 1: east wind",
+    "Night 2: south wind",
+    "Night 3: north-west wind",
+    "Night 4: south-west wind",
+    "Night 5: north-east wind",
+  ]
+  expect tab.count(css(".scent")) == 0
+  tab.click("Middle scrape")
+  expect tab.count(css(".scent[transform^='translate(1660 870)']")) == 5
+}
+
+test "in any window, each scrape is at its place on the map, and clear of the others" {
+  set_time_limit(5m)
+  summer = each(1..5)
+  tab = resume(Season { ..dusk_of(summer, :east), nights_done: 5 })
+  tab.click("Come back next summer")
+  for (width, height) in [
+    (320, 568), (390, 800), (768, 1024), (568, 320), (800, 390), (1920, 1080),
+  ] {
+    tab.resize(width, height)
+    sheet = tab.bounding_box(css(".map"))
+    marks = Pick.all.map(pick => tab.bounding_box(pick.title))
+    middles = marks.map(it => Point(it.x + it.width / 2.0, it.y + it.height / 2.0))
+    for i, pick in Pick.all {
+      place = (summers.scrape(summer + 1, pick) + Point(0.0, 15.0)) * (sheet.width / 2000.0)
+      expect middles[i].distance_to(Point(sheet.x, sheet.y) + place) < 1.0
+      expect marks[i].width >= 30.0 and marks[i].height == marks[i].width
+      expect middles[..i].all(other => other.distance_to(middles[i]) > marks[i].width)
+    }
+
+    for box in tab.bounding_boxes(css(".picker :is(button, .map, .outlook)")) {
+      expect 0.0 <= box.x <= F64(width) - box.width and 0.0 <= box.y <= F64(height) - box.height
+    }
+  }
+}
+
+test "she can come back even if the browser can't save it" {
+  set_time_limit(120s)
+  tab = resume(Season { nights_done: 5 })
+  tab.resize(320, 240)
+  tab.set_storage_full(true)
+  pick_the_east_scrape(tab, :mouse)
+  tab.click("Nest here")
+  tab.click("Begin night 1")
+  wait_for_dawn(tab)
+  tab.click("Go on")
+  expect tab.is_visible("Summer 2 · Night 2 of 5")
+}
+
+test "of two tabs' picks the first stands, and a third tab's old night changes nothing" {
+  set_time_limit(5m)
+  late = resume(Season { nights_done: 4 })
+  late.resize(320, 240)
+  late.click("Begin night 5")
+  late.press("p")
+
+  (one, other) = (resume(Season { nights_done: 5, eggs: 3 }), open_game())
+  for tab in [one, other] { tab.click("Come back next summer") }
+  one.click("West scrape")
+  other.click("East scrape")
+  one.click("Nest here")
+  other.click("Nest here")
+  expect saved_nest(one) == Point(780.0, 560.0)
+  expect one.is_visible("Summer 2 · Night 1 of 5") and other.screen() == one.screen()
+
+  saved = all_that_is_saved(one)
+  for tab in [one, other] { tab.resize(320, 240) }
+  late.click("Carry on")
+  wait_for_dawn(late)
+  expect late.is_visible("Summer 1") and all_that_is_saved(late) == saved
+  late.click("Go on")
+  expect late.screen() == one.screen()
+}
+
+test "a late pick leaves alone whatever another tab has saved, even if it never heard of that" {
+  set_time_limit(5m)
+  tab = resume(Season { nights_done: 5 })
+  pick_the_east_scrape(tab, :mouse)
+  (elsewhere, screen) = each(
+    (Season { ..dusk_of(2, :west), nights_done: 1 }, "Summer 2 · Night 2 of 5"),
+    (Season { ..dusk_of(2, :west), nights_done: 5 }, "4 chicks on the shingle"),
+    (Season {}, "Begin the first night"),
+  )
+  tab.store(:local, "season", json.encode(elsewhere), is_heard: false)
+  tab.store(:local, "map", "another tab's", is_heard: false)
+  saved = all_that_is_saved(tab)
+  tab.click("Nest here")
+  expect tab.is_visible(screen) and all_that_is_saved(tab) == saved
+}
