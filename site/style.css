@@ -72,6 +72,12 @@ button.primary:hover { background: #ffe08c; }
 .cast li { margin: 0; padding-left: 0.75rem; border-left: 4px solid; }
 .cast em { color: var(--pink); }
 
+.tally { display: grid; grid-template-columns: repeat(5, auto); gap: 0.4rem min(1.1rem, 2.5vw); }
+.tally :not(.sum) + .sum { grid-column: 1; }
+.tally dt { color: #c3c9dc; font-size: 0.75rem; }
+.tally dd { margin: 0; font: min(1.2rem, 4.6vw) / 1.2 var(--font-heading); }
+.tally .sum dd { color: var(--gold); }
+
 .keys { display: grid; grid-template-columns: auto 1fr; gap: 0.55rem 1rem; font-size: 0.9rem; }
 .keys dt { color: #c3c9dc; white-space: nowrap; }
 .keys dd { margin: 0; }

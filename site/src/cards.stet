@@ -99,6 +99,7 @@ pub view Ending() {
       </p>
       <p>"There was never anything wrong with the wing."</p>
     }
+    <Tally/>
     <div class="row">
       if game.progress.can_come_back() {
         <button class="primary" autofocus on.click={game.come_back()}>
@@ -112,6 +113,18 @@ pub view Ending() {
       }
     </div>
   </section>
+}
+
+view Tally() {
+  <dl class="tally" aria-label="Her chicks">
+    for i, chicks in game.progress.broods() key i {
+      <div><dt>"Summer {i + 1}"</dt><dd>{chicks.with_noun("chick", "chicks")}</dd></div>
+    }
+    <div class="sum"><dt>"Total"</dt><dd>"{game.progress.total()}"</dd></div>
+    if game.best is some(best) {
+      <div class="sum"><dt>"Best life"</dt><dd>"{best}"</dd></div>
+    }
+  </dl>
 }
 
 pub view Paused() {

@@ -27,6 +27,10 @@ pub live last_night: Record? = if @saved_map.value?.season == @saved.value {
   none
 }
 
+// The best total outlasts the life that set it, so it's saved apart too.
+live saved_best = storage.slot<Int?>("best", none)
+pub live best: Int? = @progress.best_after(@saved_best.value)
+
 // This is the season as it stood at dusk.
 pub var progress: Season = @saved.value
 pub var tonight = @progress.next_night()
@@ -83,8 +87,12 @@ fn follow_other_tab() {
 }
 
 pub fn start_over() {
+  life = @progress
   drop_map()
   @saved.set(Season {})
+
+  // Her last dawn has done this already, unless there was no room then.
+  keep_best(life)
   begin(Season {})
 }
 
@@ -121,7 +129,11 @@ task run_night {
   next = @progress.after(@tonight)
   is_latest = save(next)
   @on_show = Record(next, @tonight)
-  if is_latest { @saved_map.set(@on_show) }
+  if is_latest {
+    keep_best(next)
+    @saved_map.set(@on_show)
+  }
+
   @phase = :dawn
 }
 
@@ -137,6 +149,10 @@ fn save(next: Season) -> Bool {
     if not next.is_behind(it) { it = next }
     it == next
   })
+}
+
+fn keep_best(life: Season) {
+  if life.ends_her_life() { @saved_best.change(it => it = life.best_after(it)) }
 }
 
 // Saving over a map that can't be read would leave a copy of it, so this removes the key.

@@ -75,6 +75,7 @@ test "an old save is summer 1 with its map, and nothing changes until she nests 
   load_old_save(tab)
   (ending, saved) = (tab.screen(), all_that_is_saved(tab))
   expect tab.is_visible("3 chicks on the shingle") and not tab.is_visible("Lay a new clutch")
+  expect tab.texts(css(".tally div > *")) == ["Summer 1", "3 chicks", "Total", "3"]
 
   pick_the_east_scrape(tab, means)
   reload(tab)

@@ -128,6 +128,34 @@ pub fn Season.confirm_pick(edit self, summer: Int, pick: Pick) {
   if @awaits_pick_after(summer) { self = @next_summer(pick) }
 }
 
+// The chicks of each summer so far, once this one is over.
+pub fn Season.broods(self) -> List<Int> {
+  @winters.map(winter => Int(winter.chicks)) + [Int(@eggs)]
+}
+
+pub fn Season.total(self) -> Int {
+  claim result == @winters.sum(winter => winter.chicks) + @eggs
+
+  @broods().sum()
+}
+
+pub fn Season.ends_her_life(self) -> Bool { @is_over() and @summer() == summer_count }
+
+// The best total of any finished life, given the best before this one.
+pub fn Season.best_after(self, best: Int?) -> Int? {
+  claim if @winters.size == 4 and (@eggs == 0 or @nights_done == 5) {
+    result == max(best else @total(), @total())
+  } else {
+    result == best
+  }
+
+  // No life takes a best away.
+  claim if best is some(earlier) { result is some(now) and now >= earlier }
+
+  if not @ends_her_life() or (best is some(earlier) and earlier > @total()) { return best }
+  @total()
+}
+
 pub fn Season.is_behind(self, other: Season) -> Bool {
   claim if @winters.size == other.winters.size {
     result == (@nights_done < other.nights_done)

@@ -1,0 +1,91 @@
+// What each summer's ending offers, and the count of her chicks.
+import json
+import test_tabs { BrowserTab, css }
+import ./driver { resume, resume_on_phone, wait_for_dawn }
+import ./rules/point { Point }
+import ./rules/season { Season, Winter }
+
+with test_tabs
+
+// The ending of the last of these summers.
+fn ending_after(broods: [Int]) -> Season {
+  Season {
+    nights_done: 5,
+    eggs: broods[broods.size - 1],
+    winters: broods[..broods.size - 1].map(chicks => Winter { chicks, pick: :west }),
+  }
+}
+
+fn load(tab: BrowserTab, saved: Season) {
+  tab.store(:local, "season", json.encode(saved))
+  tab.reload()
+  tab.set_frame_rate(4)
+}
+
+fn tally(tab: BrowserTab) -> Text { tab.texts(css(".tally div > *")).join(" ") }
+
+fn buttons(tab: BrowserTab) -> List<Text> { tab.texts(css(".story button")) }
+
+test "a life is counted summer by summer, and only a finished one can be the best" {
+  set_time_limit(5m)
+  tab = resume(ending_after([4]))
+  for chicks in [0, 3, 2, 4] {
+    expect buttons(tab) == ["Come back next summer", "Start over"]
+    expect not tab.is_visible("Best life")
+    for button in ["Come back next summer", "Middle scrape", "Nest here"] { tab.click(button) }
+    dusk = json.decode<Season>(tab.stored(:local, "season") else "")
+    load(tab, Season { ..dusk, nights_done: if chicks == 0 { 2 } else { 5 }, eggs: chicks })
+    if chicks == 0 {
+      expect tally(tab) == "Summer 1 4 chicks Summer 2 0 chicks Total 4"
+    }
+  }
+
+  expect tally(tab)
+    == "Summer 1 4 chicks Summer 2 0 chicks Summer 3 3 chicks Summer 4 2 chicks Summer 5 4 chicks Total 13 Best life 13"
+  expect buttons(tab) == ["Lay a new clutch"]
+  tab.click("Lay a new clutch")
+  expect tab.is_visible("Summer 1 of 5") and tab.is_visible("Begin the first night")
+  dusk = json.decode<Season>(tab.stored(:local, "season") else "")
+  expect dusk == Season {} and dusk.nest() == Point(1000.0, 640.0)
+
+  load(tab, ending_after([4, 4, 4, 4]))
+  expect tally(tab).ends_with("Total 16 Best life 13")
+  tab.click("Start over")
+  tab.click("Cancel")
+  expect tally(tab).ends_with("Total 16 Best life 13")
+  tab.click("Start over")
+  tab.click("Give it up")
+  expect tab.is_visible("Begin the first night")
+
+  load(tab, ending_after([1, 2, 3, 4, 1]))
+  expect tally(tab).ends_with("Summer 5 1 chick Total 11 Best life 13")
+  tab.click("Lay a new clutch")
+  load(tab, ending_after([2]))
+  expect tally(tab) == "Summer 1 2 chicks Total 2 Best life 13"
+}
+
+test "her last dawn saves the best, even if her eggs are lost before the fifth night" {
+  set_time_limit(120s)
+  tab = resume(Season { ..ending_after([4, 4, 4, 3, 1]), nights_done: 0 })
+  tab.resize(320, 240)
+  (earlier, best) = each(("14", 15), ("16", 16), ("damaged", 15))
+  tab.store(:local, "best", earlier, is_heard: false)
+  tab.click("Begin night 1")
+  wait_for_dawn(tab)
+  expect tab.stored(:local, "best") == "{best}"
+  tab.click("Go on")
+  expect tally(tab).ends_with("Summer 5 0 chicks Total 15 Best life {best}")
+  expect buttons(tab) == ["Lay a new clutch", "Last night's map"]
+}
+
+test "on a phone held either way, a long life's tally and its buttons need no scrolling" {
+  set_time_limit(120s)
+  (width, height) = each((390, 800), (800, 390))
+  broods: List<Int> = each([4, 4, 4, 0], [4, 4, 4, 4, 4])
+  tab = resume_on_phone(ending_after(broods), width, height)
+  tab.store(:local, "best", "20")
+  expect tab.is_visible("Best life")
+  for box in tab.bounding_boxes(css(".story :is(h1, .tally div, button)")) {
+    expect 0.0 <= box.x <= F64(width) - box.width and 0.0 <= box.y <= F64(height) - box.height
+  }
+}
