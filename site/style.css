@@ -105,6 +105,16 @@ dialog { background: #1a2040; color: var(--cream); }
   .lead { font-size: 1.15rem; }
 }
 
+/* A later summer's dusk can have much more to say. */
+@media (max-height: 720px) and (orientation: landscape) {
+  .story.crowded { gap: 0.6rem; padding-block: 0.75rem; }
+}
+
+@media (max-height: 500px) and (orientation: landscape) {
+  .story.crowded { gap: 0.35rem; width: min(52rem, 94%); }
+  .crowded .cast { gap: 0.3rem; }
+}
+
 /* What's shown during a night. */
 
 .hud {

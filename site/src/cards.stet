@@ -21,7 +21,7 @@ pub view Title() {
 }
 
 pub view Dusk() {
-  <section class="story">
+  <section class="story" class.crowded={game.progress.summer() > 1 and game.plan.arrivals.size > 2}>
     <p class="eyebrow">
       "Summer {game.progress.summer()} · Night {game.night_number} of {night_count}"
     </p>

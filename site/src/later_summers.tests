@@ -2,7 +2,7 @@
 import json
 import test_tabs { BrowserTab, css, role, wait }
 import ./art/camera { Camera }
-import ./driver { act_until, dusk_of, resume, wait_for_dawn }
+import ./driver { act_until, dusk_of, resume, resume_on_phone, wait_for_dawn }
 import ./rules/mind { Memory }
 import ./rules/night { Night }
 import ./rules/players { seasoned }
@@ -122,4 +122,17 @@ test "once a fox has seen the new nest, dusk says so and no more of the old one"
   later = resume(Season { ..saved, nights_done: 4 })
   expect later.texts(css(".cast li"))[2]
     == "Flint is a long jumper. He knows no tricks. He knows where the nest is."
+}
+
+test "the dusks with most to say fit a phone held either way, and a small window" {
+  set_time_limit(5m)
+  memory = Memory { tricks: List.filled(12, first_nest), old_scrape: first_nest }
+  (summer, nights_done) = each((3, 3), (4, 1), (4, 4), (5, 4))
+  tab = resume_on_phone(Season { ..dusk_of(summer, :east, memory: memory), nights_done }, 800, 390)
+  for (width, height) in [(800, 390), (390, 800), (1000, 600)] {
+    tab.resize(width, height)
+    for box in tab.bounding_boxes(css(".story > *")) {
+      expect 0.0 <= box.y <= F64(height) - box.height
+    }
+  }
 }
