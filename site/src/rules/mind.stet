@@ -188,6 +188,13 @@ pub fn Mind.think(edit self, place: Point, sensed: Senses, is_fed: Bool) {
       and @doubts.marks[old @doubts.marks.size].percent == min(100, old @doubts.percent + 10)
   }
 
+  // Nothing else is ever marked as that.
+  claim if not finds_it_empty(old self, sensed) {
+    every i in old @doubts.marks.size..@doubts.marks.size {
+      @doubts.marks[i].cause != :empty_scrape
+    }
+  }
+
   // With that given up, and no other sign of the eggs, he has no wish for them at all.
   claim if not @has_nest_lead() { @nest_pull == 0.0 and @attention.ears != :nest }
 

@@ -36,7 +36,15 @@ pub fn Season.is_over(self) -> Bool { @eggs == 0 or @nights_done == night_count 
 
 pub fn Season.summer(self) -> Int { @winters.size + 1 }
 
-pub fn Season.nest(self) -> Point { @nest_in(@summer()) }
+pub fn Season.nest(self) -> Point {
+  claim if @winters.last() is some(winter) {
+    identical(result, summers.scrape(@winters.size + 1, winter.pick))
+  } else {
+    identical(result, plans.nest())
+  }
+
+  @nest_in(@summer())
+}
 
 pub fn Season.hollow(self) -> Point? {
   if @summer() == 1 { none } else { @nest_in(@summer() - 1) }
