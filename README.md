@@ -1,19 +1,21 @@
 # The Broken Wing Act
 
-A game in a web page. You're a ringed plover with four eggs to keep for five nights. Limp just ahead
-of each fox and lead him away from the nest, until he smells a washed-up fish and settles for that.
-Dawn brings a map of the chases, which you can replay, with each fox's doubts pinned on it.
+A game in a web page. You're a ringed plover with four eggs to keep for five nights, in each of five
+summers. Limp just ahead of each fox and lead him away from the nest, until he smells a washed-up fish
+and settles for that. Dawn brings a map of the chases, which you can replay, with each fox's doubts
+pinned on it.
 
 | To | Keys | Touch |
 |-|-|-|
 | Run | Arrows or WASD | Slide a thumb anywhere |
 | Drag a wing | Hold Space or Z | Hold **Drag wing** |
 | Fly | F or X | Tap **Fly** |
+| Pick a scrape | Space or the arrows, then Enter | Tap it, then **Nest here** |
 | Pause, mute | P or Escape, M | The buttons at the top |
 
 Limp between his red ring, where he pounces, and his gold one, where he loses interest. He gains on
-a limp, so run in short bursts. Every flight adds to his doubt, and doubt shrinks the gold ring. The
-season is saved in the browser at each dawn, and **Last night's map** opens the latest dawn again.
+a limp, so run in short bursts. Every flight adds to his doubt, and doubt shrinks the gold ring. Her
+life is saved in the browser at each dawn, and **Last night's map** opens the latest dawn again.
 
 It's written in Stet, whose pages are experimental. It has been tried only in Chromium.
 
@@ -45,13 +47,13 @@ It's written in Stet, whose pages are experimental. It has been tried only in Ch
   and arrives knowing no more than that. On the beach, what's around him changes his mind and moves
   him only through his senses, and a nest or a bird that he can't sense could be in any other such
   place for all he can tell. He believes that each thing is where he last sensed it, and never wants
-  one that he has had no sign of. He sees every flight, and otherwise sees her or the nest just when
-  it's near enough and the view is clear. The code that thinks for him and moves him never calls the
-  function that gives the nest's place.
+  one that he has had no sign of. He sees every flight, and otherwise sees her, the nest or last
+  summer's hollow just when it's near enough and the view is clear. The code that thinks for him and
+  moves him never calls the functions that give the scrapes' places.
 - Proved: no place sways his choice in itself, so a copy of the nest's place is no use to him. Two
   foxes in the same state of mind, who sense the same things and are as far from her, choose alike
-  wherever they are. Place counts only for whether he's at a stop on his round, and whether she's at
-  the spot of an old trick.
+  wherever they are. Place counts only for whether he's at a stop on his round, whether she's at the
+  spot of an old trick, and whether a hollow is where he remembers last summer's nest.
 - Only tested: where the scent reaches, what a boulder hides, how those two things are judged, and
   that he turns, paces himself and pounces alike all over the beach.
 
@@ -67,7 +69,8 @@ It's written in Stet, whose pages are experimental. It has been tried only in Ch
 
 **His ears show his interest before he changes course.** His course is what he's making for: the
 bird, the nest, a fish, home or the next stop on his round. Stepping round a boulder isn't a change
-of course, and nor is wheeling after her, or turning on other fresh news of what he's already after.
+of course, and nor is wheeling after her, or turning on other fresh news of what he's already after,
+as when a smell of the eggs takes him off his way to the old scrape.
 - Proved: his course changes only to what his ears have shown for the last 0.6 seconds. He steers
   only for his course. Every leap follows half a second's crouch, which he begins only when his ears
   and his course are both on her. Apart from that, his ears affect neither his turning nor his pace.
@@ -95,10 +98,45 @@ of course, and nor is wheeling after her, or turning on other fresh news of what
 
 **Later foxes remember old tricks.**
 - Proved: he remembers just the takeoffs that he saw and, from each visit, where he last saw her
-  limp before he first turned to follow. He brings all that he went home with to his next night. He
-  arrives with 4 points of doubt for each trick, up to 40, and gains 10, up to 100, if he sees her
-  limp at a spot that he's still watching.
+  limp before he first turned to follow. He brings all that he went home with to his next night of
+  the summer, and keeps what he saw from the dunes if the eggs ran out before his turn. He arrives
+  with 4 points of doubt for each trick, up to 40, and gains 10, up to 100, if he sees her limp at a
+  spot that he's still watching.
 - Only tested: saving his memory, and that he stops watching a spot once he has caught her there.
+
+**A fox remembers last summer's scrape, until he learns better.**
+- Proved: a winter leaves him just his last three tricks, and the place of a nest that he saw that
+  summer. When he's after the eggs he aims for that place only if he has neither seen them nor, on this
+  visit, smelled them. He forgets it just when he sees the new nest or sees it empty. Seeing it empty
+  adds 10 to his doubt, up to 100, with a mark that nothing else leaves, and if he has no other sign of
+  the eggs his ears leave them at once. A hollow changes nothing in a fox who remembers no old scrape.
+- Only tested: that it draws him just as hard as a remembered nest, and what dusk says of it.
+
+**Her pick tells the foxes nothing.**
+- Proved: whichever she picks, they begin the summer with the same memories, and each night has the
+  same wind, fish and rounds. Each night's nest is the scrape that she picked. After that, the proofs
+  of his senses apply.
+- Only tested: that the scrapes are far enough apart, that each forecast is true, and that the nest,
+  its scent and the hollow are drawn where they are.
+
+**From every scrape, good play hatches all four eggs, and doing nothing loses them all.**
+- Only tested: one stand-in player, who changes her keys four times a second, hatches all 20 eggs in
+  each of the 81 lives that can be picked, and an idle one hatches none. Each scrape is also tried
+  after each of last summer's, with foxes who remember nothing and foxes who remember all they can. No
+  person has played the later summers.
+
+**With no fish left, she's told to hold him off, and for how long.**
+- Proved: there's a count just while no fish is left and a fox with an empty mouth hasn't given up, and
+  it's what is left of his 70 seconds, rounded up.
+- Only tested: that his panel shows it, the advice, and dusk's warning.
+
+**The first pick stands, and so does her best.**
+- Proved: a pick changes a season only if that's at the end of the summer that it was made in, and never
+  changes an earlier pick or an earlier summer's chicks. A later summer is further on than any night of
+  an earlier one. The total is the sum of her summers' chicks. Only a fifth ending changes the best,
+  and never lowers it.
+- Only tested: that the page goes by those rules when it saves, with up to three tabs, that older
+  saves open, and what each ending lists and offers.
 
 **The map marks each doubt where and when he had it.**
 - Proved: every doubt, of any kind, is recorded with his place and the time, and stays so until dawn.
@@ -107,7 +145,8 @@ of course, and nor is wheeling after her, or turning on other fresh news of what
   past the crest of the dunes.
 - Only tested: which reason he gives, how pins and trails are drawn, that the map reaches the crest,
   that no number hides another doubt, and when a replay brings each pin in or takes an egg out. One
-  test plays a night with all seven kinds of doubt, and reads them back from the map.
+  test plays a night with seven kinds of doubt, and reads them back from the map. Another does that
+  for the empty scrape.
 - Only tested too: that in windows from 320 wide the names are at least 11 pixels in size and clear of
   each other, that no button lies on the map, that her trail shows on top of his, and that each fox's
   pins have their own shape.
@@ -121,7 +160,7 @@ from the same record of the night.
 The proofs say nothing of a call that panics, and they measure distance with the game's own code,
 which is only tested. These are only tested too: that the page runs and saves the rules' own night,
 that a limp slows her and tempts him, that he loses interest when she's too far ahead, that every
-night ends, and that all four eggs can be saved. Which sounds play is tested, but nobody has listened
+night ends, and that the first summer plays as it always has. Which sounds play is tested, but nobody has listened
 to them.
 
 ## Where the brief was silent
@@ -145,8 +184,15 @@ to them.
 - Tabs share one season. A night that has begun plays on to its dawn, and is then saved unless
   another tab has got further.
 - Only the latest night's map is kept, and it's offered only beside the season that its night left,
-  whichever tab played it. Starting over or laying a new clutch drops it. A map that's already open
-  stays open whatever another tab does, and **Go on** then leads to the saved season.
+  whichever tab played it. Starting over, laying a new clutch or nesting drops it. A map that's already
+  open stays open whatever another tab does, and **Go on** then leads to the saved season.
+- The scrapes on offer stay open in the same way. If another tab has moved on or started over, **Nest
+  here** saves nothing, and both it and **Back** lead to the saved season.
+- Each summer offers the same three scrapes, whichever she had before, and none is picked to begin with.
+- A life is finished at its fifth ending, even if that summer's eggs were all lost. The best is saved
+  apart from the life, so a damaged save doesn't cost it.
+- A fox can find the old scrape empty whatever he's after, even as she leads him past it.
+- Winds are named for where they come from, and the dunes are to the north.
 - A map that can't be stored or read is left out, with no notice, and the season goes on.
 - On the map, Bracken's pins are discs, Sorrel's diamonds, Flint's squares and Old Ash's shields.
 - If several fingers are on the beach, the one whose stick is pushed furthest steers.
@@ -155,9 +201,12 @@ to them.
 
 ## The code
 
-In site/src, rules/ is the game with no page in it, and mind.stet is the place to start. art/ paints
-the canvas, shot.stet aims the camera, dawn/ has the map, and game.stet has the state and the saves.
+In site/src, rules/ is the game with no page in it, and mind.stet is the place to start. The first
+summer's nights are in plans.stet, and the rest in summers.stet. art/ paints the canvas, shot.stet aims
+the camera, dawn/ has the map, picker.stet offers the scrapes, and game.stet has the state and the saves.
 
 The page uses Stet's look, icons, dialog, tabs, shortcuts and zoomable. Running and limping don't go
 through shortcuts, which hears presses and not held keys, so the list of keys is written by hand. The
-line of advice isn't a toast, since it has to last just as long as it's true.
+line of advice isn't a toast, since it has to last just as long as it's true. The count of her
+chicks isn't a data_table, since it's at most seven labeled numbers with nothing to sort or filter, and
+the scrapes are the browser's own radio buttons, which need no list_keys.
