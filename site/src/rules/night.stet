@@ -219,6 +219,12 @@ fn Night.wait_for_fox(edit self) {
 }
 
 fn Night.move_fox(edit self) {
+  // `step` claims this too, and its proof is much quicker with it here.
+  claim if old @visit is some(before) and @visit is some(after) {
+    is_fair_warning(before.fox.mind.attention, after.fox.mind.attention)
+      and after.fox.mind.doubts.percent >= before.fox.mind.doubts.percent
+  }
+
   scene = Scene {
     bird: @bird.place,
     pose: @bird.pose,
