@@ -23,6 +23,22 @@ It's written in Stet, whose pages are experimental. It has been tried only in Ch
     stet test           # needs Node 22.15 or later, and Chromium
     stet prove
 
+## A flight at full doubt
+
+- If she takes off, by choice or by bolting, when the fox on the beach already has a doubt of 100, he
+  sees through her for five seconds. The flight that brings him to 100 doesn't count, and each further
+  takeoff starts the five seconds again.
+- For that time no limp tempts him, and "Wants you" is 0. He finishes any pounce that he has begun, and
+  starts no other. After his ears' usual warning he leaves her for the nest, at his usual pace.
+- **He can't make for a nest that he has had no sign of,** since he goes only by what he has seen and
+  smelled. So he makes for the nest if he has seen it, or else follows his last whiff of it, or else
+  makes for last summer's scrape. With none of those, he goes back to his round.
+- Meanwhile his gold ring isn't drawn, and the advice says that he's seen through her, unless it's
+  about a pounce or feathers. If he stops following her, the map's reason is "Saw through the act",
+  whatever first turned his ears.
+- A fox who has smelled a fish, has something in his mouth or has given up doesn't see through her, and
+  any of those ends the five seconds early. His 70 seconds run on throughout.
+
 ## Her five summers
 
 - She has five summers, each with four eggs and five nights that are the same for every player. The
@@ -174,8 +190,8 @@ to them.
   nothing, even if his way home crosses the nest.
 - She's never killed. A fox who catches her gets feathers, and she bolts. That counts as a flight,
   and she can't limp for two seconds after she lands.
-- When he gives her up, the map names what last spoiled her act. If she's limping within range and he
-  turns to the nest, it says that he wanted the eggs more.
+- When he gives her up without seeing through her, the map names what last spoiled her act. If she's
+  limping within range and he turns to the nest, it says that he wanted the eggs more.
 - A fox is hunting until he turns for home. For that long the view keeps him and the plover in the
   strip between the top panels and the bottom ones, and draws back if they're too far apart for that.
   He can still be out of view to one side. Beyond the beach there are dunes on three sides, and sea.
