@@ -20,6 +20,9 @@ const loyalty = 0.04
 
 const patience = 70 * second
 
+// A flight that he sees at full doubt leaves him seeing through her for this long.
+const seeing_through_time = 5 * second
+
 const tricks_kept_over_winter = 3
 
 // What he keeps from one night to the next: where he saw each trick, oldest first, and the nest if
@@ -51,6 +54,8 @@ pub type Mind {
   pub readonly suspect_spots: List<Point>,
   // The ticks since he arrived.
   pub readonly time: Int = 0,
+  // This counts down the ticks for which he sees through her.
+  pub readonly seeing_through_left: Int = 0,
   pub readonly round: List<Point>,
   next_stop: Int = 0,
   has_been_lured: Bool = false,
@@ -93,6 +98,7 @@ pub spec fn Mind.knows_only(self, memory: Memory) -> Bool {
     and @smelled_fish is none
     and @found_empty is none
     and not @has_been_lured
+    and @seeing_through_left == 0
     and @bird_pull == 0.0
     and @nest_pull == 0.0
     and @attention.ears == :round(0)
@@ -212,6 +218,9 @@ pub fn Mind.think(edit self, place: Point, sensed: Senses, is_fed: Bool) {
 
   @time += 1
   @take_note(place, sensed)
+
+  // This goes before any new doubt, so that the flight that brings him to 100 doesn't count.
+  @seeing_through_left = @next_seeing_through(sensed.bird, is_fed)
   if @sees_old_scrape(sensed) { @give_up_old_scrape(place) }
   if sensed.bird is some(bird) { @judge(place, bird) }
   if @letdown(place, sensed.bird) is some(cause) { @last_letdown = cause }
@@ -231,6 +240,8 @@ fn Mind.has_nest_lead(self) -> Bool {
 }
 
 pub fn Mind.has_given_up(self) -> Bool { @time > patience }
+
+pub fn Mind.sees_through_her(self) -> Bool { @seeing_through_left > 0 }
 
 // The seconds until he gives up, rounded up.
 pub fn Mind.seconds_of_patience(self) -> Int { (patience - @time).ceil_div(second) }
@@ -293,6 +304,12 @@ fn Mind.is_at_stop(self, place: Point) -> Bool {
   place.distance_to(@aim(:round(@next_stop), place)) < 55.0
 }
 
+fn Mind.next_seeing_through(self, sighting: Sighting?, is_fed: Bool) -> Int {
+  if is_fed or @has_given_up() or @smelled_fish is not none { return 0 }
+  if sighting?.pose == :taking_off and @doubts.percent == 100 { return seeing_through_time }
+  max(0, @seeing_through_left - 1)
+}
+
 fn Mind.judge(edit self, place: Point, bird: Sighting) {
   // `think` claims this too, and its proof is much quicker with it here.
   claim if bird.pose == :limping
@@ -335,6 +352,7 @@ fn Mind.next_bird_pull(self, place: Point, sighting: Sighting?) -> F64 {
     -0.01 <= result <= 0.8
   }
 
+  if @sees_through_her() { return 0.0 }
   cooling = 0.3 + F64(@doubts.percent) / 400.0
   ease(@bird_pull, @allure(place, sighting), cooling)
 }
@@ -401,6 +419,7 @@ spec data Grounds {
   nest_pull: F64,
   doubt: Int,
   time: Int,
+  seeing_through_left: Int,
   next_stop: Int,
   is_at_stop: Bool,
   has_fresh_lead: Bool,
@@ -421,6 +440,7 @@ spec fn Mind.grounds(self, place: Point, sensed: Senses) -> Grounds {
     nest_pull: @nest_pull,
     doubt: @doubts.percent,
     time: @time,
+    seeing_through_left: @seeing_through_left,
     next_stop: @next_stop,
     is_at_stop: @is_at_stop(place),
     has_fresh_lead: @memory.nest is not none or @scent_lead is not none,

@@ -71,6 +71,7 @@ test "each flight makes him doubt her, until the same limp no longer works" {
 test "even a fox who's full of doubt can be drawn on" {
   var fox = new_mind()
   for _ in 0..9 { fox.think(here, bird_at(100.0, :taking_off), false) }
+  fox.dwell_on(bird_at(120.0, :sound), 5)
   fox.dwell_on(bird_at(120.0, :limping), 2)
   expect fox.doubts.percent == 100 and fox.attention.course == :bird
 }

@@ -158,3 +158,10 @@ fn cost_of(way: Point, game: Night, hunter: Fox) -> F64 {
 
   cost
 }
+
+// She plays as `seasoned` does, except that she flies whenever he comes close.
+pub fn flighty(game: Night) -> Wish {
+  wish = seasoned(game)
+  hunter = game.visit?.fox else return wish
+  Wish { ..wish, flies: wish.flies or hunter.place.distance_to(game.bird.place) < 125.0 }
+}

@@ -1,5 +1,5 @@
 import ./senses
-import ./players { absent, fickle, play_out, seasoned, skilled }
+import ./players { absent, fickle, flighty, play_out, seasoned, skilled }
 import ./plover { Wish }
 
 fn play_night(edit season: Season, player: fn(Night) -> Wish) -> Night {
@@ -177,4 +177,40 @@ test "once the fish are gone, a fox who's held off for 70 seconds goes home with
   game = play_night(edit season, seasoned)
   expect game.finished.map(past => past.fox.haul) == [some(:fish), none] and season.eggs == 4
   expect game.finished[1].tracks.first_where(it => it.course == :home)?.time == 70 * 120 + 76
+}
+
+// She flies freely, until a hunting fox at 100 sees her take off. This gives the ticks until then,
+// or until dawn, with a checksum of where each fox was and what he wanted at every one of them.
+fn until_a_flight_at_100(dusk: Season) -> (Int, Int) {
+  var game = dusk.next_night(), ticks = 0, sum = 0.0
+  while not game.is_over() {
+    is_sure = game.visit?.fox.mind is some(it)
+      and it.doubts.percent == 100
+      and it.attention.ears is not :fish | :home
+    game.step(flighty(game))
+    if is_sure and game.bird.pose == :taking_off { break }
+    ticks += 1
+    if game.visit?.fox is some(it) {
+      sum += it.place.x + it.place.y + 100.0 * it.mind.bird_pull + F64(it.mind.doubts.percent)
+    }
+  }
+
+  (ticks, sum.to_int_clamped())
+}
+
+// These were recorded from the game as it was before any fox could see through her.
+test "until a hunting fox at 100 sees her take off, each night plays as it did before" {
+  nights = List.filled_by(25, i => Season {
+    nights_done: i % 5,
+    memories: List.filled(4, Memory { tricks: List.filled(i % 11, Point(1000.0, 300.0)) }),
+    winters: List.filled(i / 5, Winter { chicks: 4, pick: Pick.all[i % 3] }),
+  })
+
+  expect nights.map(until_a_flight_at_100) == [
+    (2583, 2328230), (1307, 1886463), (5493, 7194646), (2034, 3304265), (3443, 5989857),
+    (1730, 1366057), (1506, 2770084), (1645, 1115245), (1157, 1976786), (1272, 776271),
+    (1313, 1493731), (1987, 2641645), (1961, 2789240), (2949, 3740887), (1715, 2088471),
+    (1668, 2578988), (1520, 2155268), (1446, 1890627), (1380, 1829834), (1035, 1165329),
+    (1804, 1581650), (1041, 788608), (5649, 7403529), (5756, 7648607), (3646, 5900451),
+  ]
 }
