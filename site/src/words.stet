@@ -14,6 +14,7 @@ pub table thought(cause: Cause) -> Str {
   :lost_sight    => "Where did she go?"
   :looked_well   => "She looks well enough."
   :prefers_eggs  => "Eggs don't run."
+  :saw_through   => "That wing was never broken."
 }
 
 pub fn explanation(cause: Cause) -> Text {
@@ -26,6 +27,7 @@ pub fn explanation(cause: Cause) -> Text {
     :lost_sight => "Lost sight of you"
     :looked_well => "Thought you looked well"
     :prefers_eggs => "Wanted the eggs more"
+    :saw_through => "Saw through the act"
   }
 }
 

@@ -12,11 +12,12 @@ pub type Cause =
   | lost_sight
   | looked_well
   | prefers_eggs
+  | saw_through
 
 pub Cause is Json
 
 pub spec fn Cause.is_reason_to_give_up(self) -> Bool {
-  self is :too_far | :lost_sight | :looked_well | :prefers_eggs
+  self is :too_far | :lost_sight | :looked_well | :prefers_eggs | :saw_through
 }
 
 // Old tricks alone never take him past 40%, so that a bad night doesn't spoil the whole season.
@@ -25,7 +26,7 @@ fn weight(cause: Cause) -> Int {
     :old_tricks(count) => min(count, 10) * 4
     :flight => 15
     :same_spot | :empty_scrape => 10
-    :too_far | :lost_sight | :looked_well | :prefers_eggs => 5
+    :too_far | :lost_sight | :looked_well | :prefers_eggs | :saw_through => 5
   }
 }
 

@@ -407,6 +407,7 @@ fn Mind.letdown(self, place: Point, sighting: Sighting?) -> Cause? {
 
 // By the time that he turns away she may have mended her act, too late.
 fn Mind.reason_to_give_up(self, place: Point, sighting: Sighting?) -> Cause {
+  if @sees_through_her() { return :saw_through }
   is_tempting = @letdown(place, sighting) is none
   if is_tempting and @attention.course == :nest { :prefers_eggs } else { @last_letdown }
 }

@@ -1,4 +1,5 @@
 // What a flight costs her with a fox whose doubt is already 100.
+import ./doubts { Cause }
 import ./fox { Fox }
 import ./mind { Memory, Mind }
 import ./night { Night, chased_by_sorrel }
@@ -20,6 +21,12 @@ pub fn fox_in(game: Night) -> Fox { game.visit?.fox else panic("he has gone") }
 pub fn limping_by(gap: F64, game: Night) -> Wish {
   way = fox_in(game).place + Point(-gap, 0.0) - game.bird.place
   Wish { heading: way / 4.0, drags_wing: way.length() < 8.0 }
+}
+
+// The causes of his latest doubts, each with the doubt that it left him.
+fn last_doubts(game: Night, count: Int) -> List<(Cause, Int)> {
+  marks = fox_in(game).mind.doubts.marks
+  marks[marks.size - count..].map(mark => (mark.cause, mark.percent))
 }
 
 fn limp_for(edit game: Night, gap: F64, ticks: Int) {
@@ -106,6 +113,30 @@ test "a second flight, three seconds after the first, has him seeing through her
   take_off(edit game)
   expect_seen_through(edit game, 100.0, 5 * second)
   expect not fox_in(game).mind.sees_through_her()
+  expect last_doubts(game, 3) == [(:flight, 100), (:saw_through, 100), (:flight, 100)]
+}
+
+test "if his ears have already left her when she flies, the reason is still that he saw through her" {
+  var game = far_chase(4)
+  while fox_in(game).mind.attention.ears == :bird { game.step(Wish { heading: Point(-1.0, 0.0) }) }
+  take_off(edit game)
+  limp_for(edit game, 100.0, second)
+  expect last_doubts(game, 2) == [(:flight, 100), (:saw_through, 100)]
+}
+
+test "a fox who wasn't following her has no reason to give, and one who follows again has his usual ones" {
+  var game = far_chase(4)
+  while fox_in(game).mind.attention.course == :bird {
+    game.step(Wish { heading: Point(-1.0, 0.0) })
+  }
+
+  take_off(edit game)
+  limp_for(edit game, 100.0, 7 * second)
+  while fox_in(game).mind.attention.course == :bird {
+    game.step(Wish { heading: Point(-1.0, 0.0) })
+  }
+
+  expect last_doubts(game, 3) == [(:too_far, 100), (:flight, 100), (:too_far, 100)]
 }
 
 // These are the ways from the nest that are clear of its scent, where she can't hold him at 100.
@@ -216,6 +247,7 @@ test "he goes by what he knows of the nest, and with no sign of it he goes back 
   mind.think(here, Senses { ..sensed, bird: flight.bird }, false)
   for _ in 0..second { mind.think(here, limp, false) }
   expect mind.sees_through_her() and mind.aim(mind.attention.course, here) == aim
+  expect mind.doubts.marks.last()?.cause == :saw_through
 }
 
 test "a fish, a mouthful or the end of his 70 seconds ends it, and no flight starts it again" {
