@@ -23,6 +23,10 @@ fn about_fox(hunter: Fox, bird: Plover, has_fish: Bool) -> Text {
   }
 
   if hunter.gait is :crouching(_) | :leaping(_) { return "He's pouncing! Run aside, or fly." }
+  if hunter.mind.sees_through_her() {
+    return "He's seen through you. Get ahead of him, and try again."
+  }
+
   match (attention.ears, attention.course) {
     (:bird, :bird) if hunter.place.distance_to(bird.place) > hunter.mind.chase_range() =>
       "You're too far ahead. Let him catch up."

@@ -1,8 +1,10 @@
 import ./driver { dusk_of }
+import ./rules/night { chased_by_sorrel }
 import ./rules/players { absent, fickle, fresh_night, leading_to, seasoned, skilled }
 import ./rules/plover { Wish }
 import ./rules/point { Point }
 import ./rules/season { Season }
+import ./rules/seeing_through { be_caught, far_chase, fish_smelled, fox_in, limping_by, take_off }
 import ./rules/summers { Pick }
 import ./rules/ticks { second }
 
@@ -76,4 +78,51 @@ test "however she plays once the fish are gone, she's never told to lead him to 
     + lines_without_fish(dusk, fickle)
     + lines_without_fish(dusk, absent)
   expect lines.all(line => not line.replace("No fish left.", "").contains("fish"))
+}
+
+const seen_through = "He's seen through you. Get ahead of him, and try again."
+
+// Each line that she's told as she limps 100 from him, with the ticks for which it shows.
+fn spells(take game: Night, ticks: Int) -> List<(Text, Int)> {
+  var found = List<(Text, Int)>()
+  for _ in 0..ticks {
+    if found.last()?.0 != advice(game) { found.push((advice(game), 0)) }
+    found[found.size - 1].1 += 1
+    game.step(limping_by(100.0, game))
+  }
+
+  found
+}
+
+test "after a flight at 100, she's told for five seconds that he has seen through her" {
+  var game = far_chase(4)
+  take_off(edit game)
+  expect spells(game, 6 * second)[0] == (seen_through, 5 * second)
+}
+
+test "the feathers come first after a bolt" {
+  var game = far_chase(4)
+  be_caught(edit game)
+  expect spells(game, 6 * second)[..2]
+    == [("He got a mouthful of feathers! You're too shaken to act.", 336), (seen_through, 264)]
+}
+
+test "a pounce that he has begun comes first too" {
+  var game = far_chase(4)
+  while fox_in(game).gait != :crouching(30) { game.step(Wish { drags_wing: true }) }
+  take_off(edit game)
+  expect spells(game, 6 * second)[..2]
+    == [("He's pouncing! Run aside, or fly.", 65), (seen_through, 535)]
+}
+
+test "an egg that he takes in the five seconds is told of at once" {
+  var game = chased_by_sorrel(4, Point(1120.0, 640.0), Point(100.0, 0.0))
+  take_off(edit game)
+  expect spells(game, 5 * second).map(it => it.0) == [seen_through, "He has taken an egg."]
+}
+
+test "she isn't told so after the flight that brings him to 100, or once he has smelled a fish" {
+  var game = if each(true, false) { far_chase(3) } else { fish_smelled() }
+  take_off(edit game)
+  expect spells(game, 5 * second).all(it => it.0 != seen_through)
 }

@@ -6,7 +6,7 @@ import ./rules/night { Night }
 import ./rules/plover { Wish }
 import ./rules/point { Point }
 import ./rules/season { Season }
-import ./rules/seeing_through { fox_in }
+import ./rules/seeing_through { fox_in, limping_by }
 import ./rules/ticks { second }
 
 with test_tabs
@@ -46,7 +46,7 @@ fn is_far_chase(game: Night) -> Bool {
 }
 
 // This plays until he's following her near (1600, 280), with a doubt of 100.
-fn chased_at_full_doubt() -> (BrowserTab, Night) {
+pub fn chased_at_full_doubt() -> (BrowserTab, Night) {
   tab = resume(wary_sorrel())
   tab.resize(320, 240)
   tab.click("Begin night 2")
@@ -54,6 +54,35 @@ fn chased_at_full_doubt() -> (BrowserTab, Night) {
   act_until(tab, edit twin, wearing_him_out, is_far_chase)
   expect twin.finished.is_empty() and fox_in(twin).place.distance_to(Point(1600.0, 280.0)) < 100.0
   (tab, twin)
+}
+
+// She limps 100 from him for this many ticks, the first of which may be a takeoff.
+pub fn limp_on(tab: BrowserTab, edit twin: Night, ticks: Int, flies: Bool = false) {
+  start = fox_in(twin).mind.time
+  act_until(
+    tab,
+    edit twin,
+    now => Wish { ..limping_by(100.0, now), flies: flies and fox_in(now).mind.time == start },
+    now => fox_in(now).mind.time >= start + ticks,
+  )
+}
+
+fn wants_you(tab: BrowserTab) -> Text? {
+  tab.attribute(css("[aria-label='Wants you']"), "aria-valuenow")
+}
+
+test "for five seconds the page says that he has seen through her, and that he doesn't want her" {
+  set_time_limit(5m)
+  var (tab, twin) = chased_at_full_doubt()
+  expect wants_you(tab) is some(percent) and percent != "0"
+  for frame in 0..20 {
+    limp_on(tab, edit twin, second / 4, flies: frame == 0)
+    expect wants_you(tab) == "0" and tab.is_visible("Ears on the eggs")
+    expect tab.texts(css(".coach")) == ["He's seen through you. Get ahead of him, and try again."]
+  }
+
+  limp_on(tab, edit twin, second / 4)
+  expect not tab.has_text(css(".coach"), "seen through")
 }
 
 test "the map pins each flight at 100 and one 'Saw through the act', and has them after a reload" {

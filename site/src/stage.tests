@@ -1,12 +1,14 @@
 import test_tabs { BrowserTab, css, wait }
 import ./art/camera { Camera }
 import ./driver { act_until, clearing_in, resume, start_game, wary_season }
+import ./full_doubt { chased_at_full_doubt, limp_on }
 import ./look { Sign, sign_of }
 import ./rules/fox { Fox }
 import ./rules/night { Night }
 import ./rules/players { fickle, fresh_night, from_behind, skilled }
 import ./rules/plover { Wish }
 import ./rules/season { Season }
+import ./rules/ticks { second }
 
 with test_tabs
 
@@ -42,6 +44,13 @@ fn color_on_beach(tab: BrowserTab, lens: Camera, place: Point) -> Text {
 fn redness(tab: BrowserTab, lens: Camera, place: Point) -> Int {
   pixel = lens.to_screen(place)
   tab.color_at(css("canvas"), pixel.x, pixel.y).r
+}
+
+// The ring has a dash every 12 units.
+fn has_ring(tab: BrowserTab, lens: Camera, twin: Night, radius: F64) -> Bool {
+  [0.0, 2.0, 4.0, 6.0, 8.0, 10.0].any(
+    along => redness(tab, lens, fox_in(twin).place + Point(along, radius)) > 150
+  )
 }
 
 // A pause holds him still while the camera settles, part of the way from her to him.
@@ -156,11 +165,27 @@ test "the beach shows the eggs that are left, and a gold ring that his doubt has
   )
   expect is_egg == [true, true, false, false]
 
-  // Each point of doubt takes 1.1 from a radius of 250. The ring has a dash every 12 units.
-  is_ring = [190.0, 200.5, 250.0].map(
-    radius => [0.0, 2.0, 4.0, 6.0, 8.0, 10.0].any(
-      along => redness(tab, lens, fox_in(twin).place + Point(along, radius)) > 150
-    )
-  )
-  expect is_ring == [false, true, false]
+  // Each point of doubt takes 1.1 from a radius of 250.
+  expect [190.0, 200.5, 250.0].map(radius => has_ring(tab, lens, twin, radius))
+    == [false, true, false]
+}
+
+test "his gold ring isn't drawn while he sees through her, and then it's back at 140" {
+  set_time_limit(5m)
+  var (tab, twin) = chased_at_full_doubt()
+  tab.resize(1000, 600)
+
+  // These stop just before the flight, as he starts to turn, and on each side of the five seconds.
+  for (ticks, is_drawn) in [
+    (0, true),
+    (second / 4, false),
+    (second * 19 / 4, false),
+    (second / 4, true),
+  ] {
+    limp_on(tab, edit twin, ticks, flies: not fox_in(twin).mind.sees_through_her())
+    lens = hold_still(tab, twin)
+    expect [130.0, 140.0, 150.0].map(radius => has_ring(tab, lens, twin, radius))
+      == [false, is_drawn, false]
+    tab.press("p")
+  }
 }

@@ -38,12 +38,15 @@ pub fn draw_scent(pen: Pen, nest: Point, wind: Point, time: F64) {
 // She tempts him from inside the gold ring, and he pounces if she's inside the red one.
 pub fn draw_ranges(pen: Pen, hunter: Fox) {
   is_following = hunter.mind.attention.course == :bird
-  range = hunter.mind.chase_range()
-  dot(pen, hunter.place, range, "rgb(255 212 94 / {0.02 + hunter.mind.bird_pull * 0.04})")
-  pen.save()
-  if not is_following { pen.set_line_dash([3.0, 9.0]) }
-  ring(pen, hunter.place, range, "rgb(255 212 94 / 0.7)", 2.0)
-  pen.restore()
+  if not hunter.mind.sees_through_her() {
+    range = hunter.mind.chase_range()
+    dot(pen, hunter.place, range, "rgb(255 212 94 / {0.02 + hunter.mind.bird_pull * 0.04})")
+    pen.save()
+    if not is_following { pen.set_line_dash([3.0, 9.0]) }
+    ring(pen, hunter.place, range, "rgb(255 212 94 / 0.7)", 2.0)
+    pen.restore()
+  }
+
   if is_following {
     alarm = if hunter.gait is :crouching(_) { 0.45 } else { 0.12 }
     dot(pen, hunter.place, fox.pounce_range, "rgb(255 70 50 / {alarm})")
