@@ -94,6 +94,11 @@ pub fn Fox.step(edit self, sensed: Senses) {
   // A pounce never comes out of the blue.
   claim is_fair_pounce(old @gait, self)
 
+  // He finishes any that he has begun, but begins none while he sees through her.
+  claim if old @gait is :crouching(_) { @gait is :crouching(_) | :leaping(_) }
+  claim if old @gait is :leaping(left) and left > 1 { @gait == :leaping(left - 1) }
+  claim if old @gait == :walking and @mind.sees_through_her() { @gait == :walking }
+
   @mind.think(@place, sensed, @haul is not none)
   @gait = @next_gait(sensed)
   @steer()

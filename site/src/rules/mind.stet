@@ -68,7 +68,10 @@ pub type Mind {
   // have given their warning.
   found_empty: Point? = none,
 }
-  claim @last_letdown.is_reason_to_give_up()
+  claim @last_letdown.is_reason_to_give_up() and @last_letdown != :saw_through
+  // Only a fox who's full of doubt sees through her, and never with more than five seconds to go.
+  claim 0 <= @seeing_through_left <= 5 * second
+  claim if @seeing_through_left > 0 { @doubts.percent == 100 }
   // He never wants, or makes for, a thing that he has had no sign of.
   claim if not @has_nest_lead() and @found_empty is none {
     @nest_pull == 0.0 and not @attention.is_on(:nest)
@@ -169,6 +172,28 @@ spec fn Mind.wants_most(self, interest: Interest) -> Bool {
   }
 }
 
+// Five seconds are 600 ticks, of which the takeoff's own is the first.
+pub spec fn has_timed_her(before: Mind, after: Mind, takes_off: Bool, is_fed: Bool) -> Bool {
+  after.seeing_through_left
+    == if is_fed or after.smelled_fish is not none or after.time > 70 * second {
+      0
+    } else if takes_off and before.doubts.percent == 100 {
+      600
+    } else {
+      max(0, before.seeing_through_left - 1)
+    }
+}
+
+// While he sees through her he has no wish for her at all. His ears are on the eggs if he wants
+// them more than his round, and otherwise on that.
+pub spec fn Mind.ignores_her_while_seeing_through(self) -> Bool {
+  if @seeing_through_left > 0 {
+    @bird_pull == 0.0
+      and @attention.ears is :nest | :round(_)
+      and if @nest_pull > 0.15 { @attention.ears == :nest }
+  }
+}
+
 pub fn Mind.think(edit self, place: Point, sensed: Senses, is_fed: Bool) {
   claim is_fair_warning(old @attention, @attention)
   claim has_learned_only(old self, self, place, sensed)
@@ -209,6 +234,19 @@ pub fn Mind.think(edit self, place: Point, sensed: Senses, is_fed: Bool) {
     @doubts.marks.size > old @doubts.marks.size
       and @doubts.marks.last() is some(mark)
       and mark.cause.is_reason_to_give_up()
+  }
+
+  // A takeoff that finds him hunting at 100 has him see through her for five seconds, and nothing
+  // else does.
+  claim has_timed_her(old self, self, sensed.bird?.pose == :taking_off, is_fed)
+  claim @ignores_her_while_seeing_through()
+
+  // If he leaves her meanwhile, that's the reason that the map is given, and it's given for nothing
+  // else.
+  claim if @sees_through_her() and old @attention.course == :bird and @attention.course != :bird {
+    @doubts.marks.last()?.cause == :saw_through
+  } else {
+    every i in old @doubts.marks.size..@doubts.marks.size { @doubts.marks[i].cause != :saw_through }
   }
 
   // For as long as he's hunting, his ears are on what he wants most.

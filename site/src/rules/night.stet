@@ -2,7 +2,7 @@
 import ./attention { is_fair_warning }
 import ./doubts { are_marked_at }
 import ./fox { Fox, Name }
-import ./mind { Memory }
+import ./mind { Memory, has_timed_her }
 import ./plans { Arrival, Plan }
 import ./plover { Plover, Wish }
 import ./point { Point }
@@ -126,6 +126,14 @@ pub fn Night.step(edit self, wish: Wish) {
       and @bird.pose.is_airborne()
       and not old @bird.pose.is_airborne() {
     after.fox.mind.doubts.percent >= min(100, before.fox.mind.doubts.percent + 15)
+  }
+
+  // Each flight that he sees at 100 starts five seconds in which no limp tempts him, and they run
+  // down whatever else she does.
+  claim if old @visit is some(before) and @visit is some(after) {
+    takes_off = @bird.pose.is_airborne() and not old @bird.pose.is_airborne()
+    has_timed_her(before.fox.mind, after.fox.mind, takes_off, before.fox.haul is not none)
+      and after.fox.mind.ignores_her_while_seeing_through()
   }
 
   // Every doubt, whatever its cause, is marked where he stood and with the ticks since he came.
