@@ -56,13 +56,17 @@ pub fn chased_at_full_doubt() -> (BrowserTab, Night) {
   (tab, twin)
 }
 
-// She limps 100 from him for this many ticks, the first of which may be a takeoff.
+// She limps about 100 from him for this many ticks, the first of which may be a takeoff.
 pub fn limp_on(tab: BrowserTab, edit twin: Night, ticks: Int, flies: Bool = false) {
   start = fox_in(twin).mind.time
   act_until(
     tab,
     edit twin,
-    now => Wish { ..limping_by(100.0, now), flies: flies and fox_in(now).mind.time == start },
+    now => Wish {
+      ..limping_by(100.0, now),
+      drags_wing: 90.0 < now.bird.place.distance_to(fox_in(now).place) < 130.0,
+      flies: flies and fox_in(now).mind.time == start,
+    },
     now => fox_in(now).mind.time >= start + ticks,
   )
 }
@@ -75,14 +79,20 @@ test "for five seconds the page says that he has seen through her, and that he d
   set_time_limit(5m)
   var (tab, twin) = chased_at_full_doubt()
   expect wants_you(tab) is some(percent) and percent != "0"
+  var limps = 0
   for frame in 0..20 {
     limp_on(tab, edit twin, second / 4, flies: frame == 0)
+    if tab.name_of(css("canvas")).ends_with("dragging a wing") { limps += 1 }
     expect wants_you(tab) == "0" and tab.is_visible("Ears on the eggs")
     expect tab.texts(css(".coach")) == ["He's seen through you. Get ahead of him, and try again."]
   }
 
+  expect limps >= 4
   limp_on(tab, edit twin, second / 4)
   expect not tab.has_text(css(".coach"), "seen through")
+  limp_on(tab, edit twin, second * 7 / 4)
+  expect wants_you(tab) is some(renewed) and renewed != "0"
+  expect tab.is_visible("Ears on you") and fox_in(twin).mind.attention.course == :bird
 }
 
 test "the map pins each flight at 100 and one 'Saw through the act', and has them after a reload" {
