@@ -14,8 +14,9 @@ pinned on it.
 | Pause, mute | P or Escape, M | The buttons at the top |
 
 Limp between his red ring, where he pounces, and his gold one, where he loses interest. He gains on
-a limp, so run in short bursts. Every flight adds to his doubt, and doubt shrinks the gold ring. Her
-life is saved in the browser at each dawn, and **Last night's map** opens the latest dawn again.
+a limp, so run in short bursts. Every flight adds to his doubt, and doubt shrinks the gold ring. Once
+it's full, a flight makes him see through her for five seconds. Her life is saved in the browser at
+each dawn, and **Last night's map** opens the latest dawn again.
 
 It's written in Stet, whose pages are experimental. It has been tried only in Chromium.
 
@@ -112,6 +113,21 @@ as when a smell of the eggs takes him off his way to the old scrape.
   doubt never falls during a visit.
 - Only tested: that doubt makes him harder to tempt, and shrinks the gold ring.
 
+**No limp tempts a fox who's seeing through her, and that never outlasts five seconds from her last
+takeoff.**
+- Proved: he arrives not seeing through her. A takeoff, chosen or not, sets the five seconds going just
+  if his doubt was already 100, his mouth is empty, he has smelled no fish and he hasn't given up.
+  They run down tick by tick, and only a mouthful, a fish's smell or giving up ends them sooner.
+  Meanwhile his wish for her is 0, he begins no pounce, and his ears are on the eggs or his round,
+  and on the eggs if he wants them more. A crouch always leads to a leap, which is never cut short. If
+  he leaves her in that time the reason marked is that he saw through her, and that's never marked
+  otherwise.
+- Only tested: his path and pace to the nest, that she can tempt him again afterward, and the ring, the
+  panel, the advice and the pins.
+- Only tested too: that until a hunting fox at 100 sees her take off, every night plays as it did before
+  this rule. A stand-in who flies freely plays each of the 25 nights up to that moment, and a checksum
+  of every tick is compared with the earlier game's.
+
 **Later foxes remember old tricks.**
 - Proved: he remembers just the takeoffs that he saw and, from each visit, where he last saw her
   limp before he first turned to follow. He brings all that he went home with to his next night of
@@ -159,10 +175,10 @@ as when a smell of the eggs takes him off his way to the old scrape.
   Giving her up for the nest or his round always leaves one. The tracks are where they both really
   were, and each doubt gets one pin, under its own fox's name. No step takes him off the beach or
   past the crest of the dunes.
-- Only tested: which reason he gives, how pins and trails are drawn, that the map reaches the crest,
-  that no number hides another doubt, and when a replay brings each pin in or takes an egg out. One
-  test plays a night with seven kinds of doubt, and reads them back from the map. Another does that
-  for the empty scrape.
+- Only tested: which reason he gives when he isn't seeing through her, how pins and trails are drawn,
+  that the map reaches the crest, that no number hides another doubt, and when a replay brings each pin
+  in or takes an egg out. One test plays a night with seven kinds of doubt, and reads them back from
+  the map. Another does that for the empty scrape, and a third for seeing through the act.
 - Only tested too: that in windows from 320 wide the names are at least 11 pixels in size and clear of
   each other, that no button lies on the map, that her trail shows on top of his, and that each fox's
   pins have their own shape.
