@@ -63,26 +63,28 @@ It's written in Stet, whose pages are experimental. It has been tried only in Ch
 - Proved: he begins each night with his own memory, learns of nothing in the dunes but her flights,
   and arrives knowing no more than that. On the beach, what's around him changes his mind and moves
   him only through his senses, and a nest or a bird that he can't sense could be in any other such
-  place for all he can tell. He believes that each thing is where he last sensed it, and never wants
-  one that he has had no sign of. He sees every flight, and otherwise sees her, the nest or last
-  summer's hollow just when it's near enough and the view is clear. The code that thinks for him and
-  moves him never calls the functions that give the scrapes' places.
-- Proved: no place sways his choice in itself, so a copy of the nest's place is no use to him. Two
-  foxes in the same state of mind, who sense the same things and are as far from her, choose alike
-  wherever they are. Place counts only for whether he's at a stop on his round, whether she's at the
-  spot of an old trick, and whether a hollow is where he remembers last summer's nest.
-- Only tested: where the scent reaches, what a boulder hides, how those two things are judged, and
-  that he turns, paces himself and pounces alike all over the beach.
+  place for all he can tell. He believes that each thing is where he last sensed it. He never wants her
+  until he has seen her limp, nor a fish until he has smelled one. He sees every flight, and otherwise
+  sees her, the nest or last summer's hollow just when it's near enough and the view is clear. The code
+  that thinks for him and moves him never looks up where a scrape is.
+- Proved: he can't feel where the nest is. Two foxes in the same state of mind, who sense the same
+  things and are as far from her, choose alike wherever they are. Place counts only for whether he's at
+  a stop on his round, whether she's at the spot of an old trick, and whether a hollow is where he
+  remembers last summer's nest.
+- Only tested: that he never wants the eggs without a sight, smell or memory of them. So are where the
+  scent reaches and which way it leads him, what a boulder hides, what counts as being at a stop or at
+  an old trick's spot, and that he turns, paces himself and pounces alike all over the beach.
 
 **He weighs the bird against his evidence of the nest, and seeing the eggs counts for most.**
-- Proved: in the sum that sets his wish for the eggs, seeing them raises it to at least 85%. A smell
-  raises it to at least 30% but never past 75%, and a memory never past 30%. Once eggs in sight have
-  him at 85%, with his wish for her at 80% or less, no limp from 160 or more away turns his ears to
-  her. Until he's fed, smells a fish or gives up, his ears are on what he wants most, give or take 4
-  points.
-- Only tested: that a whiff's strength is from 0 to 1, which those proofs take for granted, and how
-  fast each wish fades. Tests find just how near she has to limp, for five kinds of evidence at three
-  levels of doubt, and compare three whole seasons with a record of how they went.
+- Proved, of the sum that sets "Wants eggs": while he sees them it climbs to at least 85%. A smell
+  raises it to at least 30% but never past 75%, and a memory never past 30%.
+- Proved: while he sees the eggs, with "Wants eggs" at 85% or more and "Wants you" at 80% or less, no
+  limp from 160 or more away turns his ears to her. Until he's fed, smells a fish or gives up, his ears
+  are on what he wants most, give or take 4 points.
+- Only tested: that a nest he only remembers draws him at all, how fast each wish fades, and that a
+  whiff's strength is from 0 to 1, which those proofs take for granted. Tests find just how near she has
+  to limp, for five kinds of evidence at three levels of doubt, and compare three whole seasons with a
+  record of how they went.
 
 **His ears show his interest before he changes course.** His course is what he's making for: the
 bird, the nest, a fish, home or the next stop on his round. Stepping round a boulder isn't a change
@@ -96,11 +98,11 @@ as when a smell of the eggs takes him off his way to the old scrape.
   check his bubble and the panel. They include leaving her for the nest.
 
 **No advice, panel or button covers a hunting fox's head or bubble, or the plover.**
-- Proved: given a strip of the beach and a strip of the window, of any size that a real window has,
-  the camera shows the first within the second.
-- Only tested: that the first holds them both, that no panel enters the second, and that no badge or
+- Proved: in a window of any real size, the camera fits the strip of beach that it's given, from top
+  to bottom, into the gap that it's given.
+- Only tested: that the strip holds both animals, that no panel enters the gap, and that no badge or
   word on the canvas hides him. Tests check every frame of chases in windows of six sizes, by touch
-  and by keys.
+  and by keys. He can still be out of view to one side.
 
 **Eggs are lost only when a fox reaches them, one per visit.**
 - Proved: an egg goes just when a fox with an empty mouth is at the nest within 70 seconds of
@@ -118,12 +120,11 @@ takeoff.**
 - Proved: he arrives not seeing through her. A takeoff, chosen or not, sets the five seconds going just
   if his doubt was already 100, his mouth is empty, he has smelled no fish and he hasn't given up.
   They run down tick by tick, and only a mouthful, a fish's smell or giving up ends them sooner.
-  Meanwhile his wish for her is 0, he begins no pounce, and his ears are on the eggs or his round,
-  and on the eggs if he wants them more. A crouch always leads to a leap, which is never cut short. If
-  he leaves her in that time the reason marked is that he saw through her, and that's never marked
-  otherwise.
-- Only tested: his path and pace to the nest, that she can tempt him again afterward, and the ring, the
-  panel, the advice and the pins.
+- Proved: meanwhile his wish for her is 0, and his ears are on the eggs or his round. He begins no
+  pounce, but doesn't break off a crouch or a leap. If he leaves her in that time the reason marked is
+  that he saw through her, and that's never marked otherwise.
+- Only tested: that he then makes for the nest, his path and pace, that she can tempt him again
+  afterward, and the ring, the panel, the advice and the pins.
 - Only tested too: that until a hunting fox at 100 sees her take off, every night plays as it did before
   this rule. A stand-in who flies freely plays each of the 25 nights up to that moment, and a checksum
   of every tick is compared with the earlier game's.
@@ -134,7 +135,8 @@ takeoff.**
   the summer, and keeps what he saw from the dunes if the eggs ran out before his turn. He arrives
   with 4 points of doubt for each trick, up to 40, and gains 10, up to 100, if he sees her limp at a
   spot that he's still watching.
-- Only tested: saving his memory, and that he stops watching a spot once he has caught her there.
+- Only tested: saving his memory, and that he watches each old trick's spot until he has caught her
+  there, and no longer.
 
 **A fox remembers last summer's scrape, until he learns better.**
 - Proved: a winter leaves him just his last three tricks, and the place of a nest that he saw that
@@ -169,6 +171,8 @@ takeoff.**
   and never lowers it.
 - Only tested: that the page goes by those rules when it saves, with up to three tabs, that older
   saves open, and what each ending lists and offers.
+- Those rules don't cover a night that was left running in another tab. Its dawn can replace the same
+  night's saved result, or a new life that hasn't got as far.
 
 **The map marks each doubt where and when he had it.**
 - Proved: every doubt, of any kind, is recorded with his place and the time, and stays so until dawn.
@@ -187,13 +191,16 @@ takeoff.**
 from the same record of the night.
 - Proved: the record has each visit in turn, with its fox's name, haul, doubts and tracks.
 - Only tested: that it reads back from storage, that it's the saved season's whatever two tabs do,
-  that looking changes nothing, and that a damaged map or a full store costs the season nothing.
+  that looking changes nothing, and that a map that's damaged or won't fit costs the season nothing. If
+  the season itself won't fit, the page says so and plays on, and a reload goes back to the last save.
 
-The proofs say nothing of a call that panics, and they measure distance with the game's own code,
-which is only tested. These are only tested too: that the page runs and saves the rules' own night,
-that a limp slows her and tempts him, that he loses interest when she's too far ahead, that every
-night ends, and that the first summer plays as it always has. Which sounds play is tested, but nobody has listened
-to them.
+No proof says that a fox gets to where he's going, and one can be stuck at the edge of the scent, as
+REVIEWS.md shows. The proofs say nothing of a call that panics, and they measure distance with the
+game's own code, which is only tested.
+
+These are only tested too: that the page runs and saves the rules' own night, that a limp slows her and
+tempts him, that he loses interest when she's too far ahead, that every night ends, and that the first
+summer plays as it always has. Which sounds play is tested, but nobody has listened to them.
 
 ## Where the brief was silent
 
