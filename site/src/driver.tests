@@ -10,6 +10,8 @@ import ./rules/point { Point }
 import ./rules/season { Season, Winter }
 import ./rules/summers { Pick }
 
+pub const doesnt_count = "Another tab has moved on, so this night doesn't count."
+
 // A small window and a low frame rate keep a whole night quick to draw.
 pub fn open_game() -> BrowserTab {
   tab = open_tab("/")
@@ -51,6 +53,10 @@ pub fn resume_on_phone(saved: Season, width: Int, height: Int) -> BrowserTab {
   tab.reload()
   tab.set_frame_rate(4)
   tab
+}
+
+pub fn all_that_is_saved(tab: BrowserTab) -> List<(Text, Text?)> {
+  tab.stored_keys(:local).map(key => (key, tab.stored(:local, key)))
 }
 
 // Each fox knows a trick from near where she first meets Bracken.

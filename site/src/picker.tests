@@ -1,6 +1,6 @@
 import json
 import test_tabs { BrowserTab, css, role, wait }
-import ./driver { dusk_of, open_game, resume, resume_on_phone, wait_for_dawn }
+import ./driver { all_that_is_saved, dusk_of, open_game, resume, resume_on_phone, wait_for_dawn }
 
 with test_tabs
 
@@ -19,10 +19,6 @@ fn load_old_save(tab: BrowserTab) {
 fn reload(tab: BrowserTab) {
   tab.reload()
   tab.set_frame_rate(4)
-}
-
-fn all_that_is_saved(tab: BrowserTab) -> List<(Text, Text?)> {
-  tab.stored_keys(:local).map(key => (key, tab.stored(:local, key)))
 }
 
 fn saved_nest(tab: BrowserTab) -> Point {
