@@ -1,7 +1,10 @@
 // Last night's map, opened again from a dusk or the ending.
+import json
 import random
 import test_tabs { BoundingBox, BrowserTab, css, role, wait }
-import ./driver { open_game, resume, start_game, wait_for_dawn, wary_season }
+import ./driver {
+  all_that_is_saved, doesnt_count, open_game, resume, start_game, wait_for_dawn, wary_season,
+}
 import ./rules/season { Season }
 
 with test_tabs
@@ -114,40 +117,52 @@ test "a save from before maps were kept opens as it did, with no map" {
 // `go_on` takes a tab's next step: it begins a night and pauses it, or plays that night out.
 type Step = go_on | reload | start_over
 
+fn saved_life(tab: BrowserTab) -> Season {
+  json.decode<Season>(tab.stored(:local, "season") else return Season {})
+}
+
 // Two tabs take these steps. The second runs her about, so its maps differ even when its season
-// doesn't.
+// doesn't. A dawn saves its night just if the saved life is as it was at that night's dusk.
 fn expect_the_saved_seasons_map(steps: [(Int, Step)]) {
   tabs = [open_game(), open_game()]
   for tab in tabs { tab.resize(320, 240) }
-  var nights_saved = 0, kept: Sheet? = none
-  var night_begun: List<Int?> = [none, none]
+  var kept: Sheet? = none
+  var life_at_dusk: List<Season?> = [none, none]
   for (which, step) in steps {
     tab = tabs[which]
     if step == :reload {
       tab.reload()
       tab.set_frame_rate(4)
-      night_begun[which] = none
-    } else if night_begun[which] is some(number) {
+      life_at_dusk[which] = none
+    } else if life_at_dusk[which] is some(dusk) {
+      (counts, before) = (saved_life(tab) == dusk, all_that_is_saved(tab))
       tab.click("Carry on")
       if which == 1 { tab.key_down("left") }
       wait_for_dawn(tab)
       if which == 1 { tab.key_up("left") }
-      if number >= nights_saved { (nights_saved, kept) = (number, some(sheet(tab))) }
+      if counts {
+        expect saved_life(tab).nights_done == dusk.nights_done + 1
+        kept = sheet(tab)
+      } else {
+        expect all_that_is_saved(tab) == before
+      }
+
+      expect tab.is_visible(doesnt_count) == not counts
       tab.click("Go on")
-      night_begun[which] = none
+      life_at_dusk[which] = none
     } else if tab.is_visible("Come back next summer")
-        or (step == :start_over and nights_saved > 0) {
+        or (step == :start_over and saved_life(tab).nights_done > 0) {
       tab.click("Start over")
       tab.click("Give it up")
-      (nights_saved, kept) = (0, none)
+      kept = none
     } else {
       tab.click(css(".story .primary"))
       tab.press("p")
-      night_begun[which] = nights_saved + 1
+      life_at_dusk[which] = saved_life(tab)
     }
 
     for i, other in tabs {
-      if night_begun[i] is none { expect_map(other, kept) }
+      if life_at_dusk[i] is none { expect_map(other, kept) }
     }
   }
 }
@@ -173,10 +188,20 @@ test "whatever two tabs do, both offer the map of the saved season's latest nigh
   expect_the_saved_seasons_map(steps)
 }
 
-test "when two tabs play the same night the later map stands, and a night that's overtaken has none" {
+test "when two tabs play the same night the first map stands, and a night that's overtaken has none" {
   set_time_limit(5m)
   turns: List<Int> = each([0, 1, 0, 1], [0, 1, 1, 1, 1, 0])
   expect_the_saved_seasons_map(turns.map(which => (which, Step.go_on)))
+}
+
+test "a night from before starting over counts only if the saved life is just the same again" {
+  set_time_limit(5m)
+  steps: List<(Int, Step)> = each(
+    [(0, :go_on), (1, :go_on), (1, :go_on), (1, :start_over), (0, :go_on)],
+    [(1, :go_on), (1, :go_on), (0, :go_on), (1, :start_over), (0, :go_on)],
+  )
+
+  expect_the_saved_seasons_map(steps)
 }
 
 fn at_second_dusk() -> BrowserTab {
