@@ -54,8 +54,11 @@ It's written in Stet, whose pages are experimental. It has been tried only in Ch
   within 85, which adds 10 to his doubt.
 - Some nights have fewer fish than foxes. Once the fish are gone she has to hold each fox off for his
   70 seconds, which his panel counts down.
-- Older saves open as summer 1. Tabs share one life, in which a later summer is further on, and the
-  first pick that's confirmed stands.
+- Older saves open as summer 1. Tabs share one life, in which the first dawn stands, as does the first
+  pick that's confirmed.
+- A night counts only if, at its dawn, the saved life is just as it was at that night's dusk. One that
+  doesn't count changes no saved life, map or best. Its dawn shows its map and says so, and **Go on**
+  leads to the saved life. A browser that can't save lets her play on, and doesn't say that.
 
 ## The rules that it keeps
 
@@ -164,15 +167,15 @@ takeoff.**
   it's what is left of his 70 seconds, rounded up.
 - Only tested: that his panel shows it, the advice, and dusk's warning.
 
-**The first pick stands, and so does her best.**
+**The first dawn stands, and so do the first pick and her best.**
+- Proved: a night's result replaces a season just if that's the same as it was at the night's dusk.
 - Proved: a pick changes a season only if that's at the end of the summer that it was made in, and never
-  changes an earlier pick or an earlier summer's chicks. A later summer is further on than any night of
-  an earlier one. The total is the sum of her summers' chicks. Only a fifth ending changes the best,
-  and never lowers it.
-- Only tested: that the page goes by those rules when it saves, with up to three tabs, that older
-  saves open, and what each ending lists and offers.
-- Those rules don't cover a night that was left running in another tab. Its dawn can replace the same
-  night's saved result, or a new life that hasn't got as far.
+  changes an earlier pick or an earlier summer's chicks. The total is the sum of her summers' chicks.
+  Only a fifth ending changes the best, and never lowers it.
+- Only tested: that the page goes by those rules when it saves, with up to three tabs, that a night
+  that doesn't count says so and leaves the map and the best alone, that older saves open, and what
+  each ending lists and offers. A browser has no lock on its storage, so of two saves within a few
+  milliseconds, either may stand.
 
 **The map marks each doubt where and when he had it.**
 - Proved: every doubt, of any kind, is recorded with his place and the time, and stays so until dawn.
@@ -220,8 +223,8 @@ summer plays as it always has. Which sounds play is tested, but nobody has liste
   He can still be out of view to one side. Beyond the beach there are dunes on three sides, and sea.
   The stick is drawn wherever a thumb lands, and the pause's dialog does cover the beach.
 - A reload in the middle of a night goes back to its dusk.
-- Tabs share one season. A night that has begun plays on to its dawn, and is then saved unless
-  another tab has got further.
+- A night that has begun plays on to its dawn, whatever another tab does. Lives are compared by what's
+  in them, so her very first night still counts if another tab has played and then started over.
 - Only the latest night's map is kept, and it's offered only beside the season that its night left,
   whichever tab played it. Starting over, laying a new clutch or nesting drops it. A map that's already
   open stays open whatever another tab does, and **Go on** then leads to the saved season.

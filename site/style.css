@@ -337,6 +337,7 @@ dialog { background: #1a2040; color: var(--cream); }
 :is(.dawn, .picker) hgroup { display: grid; gap: 0; margin: 0; }
 :is(.dawn, .picker) .eyebrow { color: #8a5a00; line-height: 1; }
 .dawn p, .dawn figure, .picker p { margin: 0; }
+.overtaken { flex-basis: 100%; color: #a3204a; font-size: 0.9rem; font-weight: 600; }
 .dawn > button { grid-area: onward; align-self: center; }
 .dawn [role=tablist] { grid-area: tabs; }
 

@@ -39,6 +39,9 @@ pub var phase = opening_phase(@progress)
 // The night whose map is open.
 pub var on_show: Record? = none
 
+// Whether this is the dawn of a night that doesn't count.
+pub var is_overtaken = false
+
 pub live night_number = min(@progress.nights_done + 1, night_count)
 pub live is_very_first_night = @progress.summer() == 1 and @night_number == 1
 pub live plan = @progress.plan(@night_number)
@@ -100,6 +103,7 @@ fn begin(next: Season) {
   @progress = next
   @tonight = next.next_night()
   @on_show = none
+  @is_overtaken = false
   @phase = opening_phase(next)
 }
 
@@ -127,9 +131,9 @@ task run_night {
   }
 
   next = @progress.after(@tonight)
-  is_latest = save(next)
+  @is_overtaken = not save(next)
   @on_show = Record(next, @tonight)
-  if is_latest {
+  if not @is_overtaken {
     keep_best(next)
     @saved_map.set(@on_show)
   }
@@ -137,18 +141,17 @@ task run_night {
   @phase = :dawn
 }
 
-// If another tab has got further meanwhile, its season and its map stand, and this gives false.
+// If another tab has changed the season since dusk, that and its map stand, and this gives false.
+// A save that the browser refuses still changes this tab's slot, so her next night counts too.
 fn save(next: Season) -> Bool {
+  dusk = @progress
   @saved.read_again()
   @saved_map.read_again()
-  if next.is_behind(@saved.value) { return false }
+  if @saved.value != dusk { return false }
 
   // The old map goes first, in case the season needs its room.
   drop_map()
-  @saved.change(it => {
-    if not next.is_behind(it) { it = next }
-    it == next
-  })
+  @saved.change(it => it.confirm_night(dusk, next))
 }
 
 fn keep_best(life: Season) {

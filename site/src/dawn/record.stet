@@ -1,4 +1,4 @@
-// All that a dawn shows of its night. The dawn's page is drawn from this, and from nothing else.
+// All that a dawn shows of its night. Its map and stories are drawn from this and nothing else.
 import json { Json }
 import ../rules/doubts { Doubt }
 import ../rules/fox { Haul, Name }

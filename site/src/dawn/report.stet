@@ -22,6 +22,11 @@ pub view Dawn(last_night: Record) {
       <hgroup><p class="eyebrow">"Summer {last_night.season.summer()}"</p><h1>"Dawn"</h1></hgroup>
       <p class="lead">{words.night_summary(last_night)}</p>
       <Eggs count={last_night.season.eggs}/>
+      if game.is_overtaken {
+        <p class="overtaken" role="status">
+          "Another tab has moved on, so this night doesn't count."
+        </p>
+      }
     </header>
     <tabs.Tabs
       id="foxes"

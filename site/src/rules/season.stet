@@ -96,6 +96,17 @@ pub fn Season.after(self, last_night: Night) -> Season {
   Season { ..self, nights_done: @nights_done + 1, eggs: last_night.eggs, memories }
 }
 
+// A night has taken her from `dusk` to `dawn`, and this gives whether it counts. Another tab may
+// have moved this season on meanwhile, or started it over.
+pub fn Season.confirm_night(edit self, dusk: Season, dawn: Season) -> Bool {
+  claim result == (old self == dusk)
+  claim identical(self, if result { dawn } else { old self })
+
+  if self != dusk { return false }
+  self = dawn
+  true
+}
+
 pub fn Season.can_come_back(self) -> Bool { @is_over() and @summer() < summer_count }
 
 pub fn Season.next_summer(self, pick: Pick) -> Season {
@@ -162,16 +173,6 @@ pub fn Season.best_after(self, best: Int?) -> Int? {
 
   if not @ends_her_life() or (best is some(earlier) and earlier > @total()) { return best }
   @total()
-}
-
-pub fn Season.is_behind(self, other: Season) -> Bool {
-  claim if @winters.size == other.winters.size {
-    result == (@nights_done < other.nights_done)
-  } else {
-    result == (@winters.size < other.winters.size)
-  }
-
-  (@summer(), @nights_done) < (other.summer(), other.nights_done)
 }
 
 // Whichever scrape she picks, the foxes begin the summer with the same memories, and each of its
