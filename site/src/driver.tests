@@ -4,7 +4,7 @@ import test_tabs { BrowserTab, becomes_true, css, open_blank_tab, open_tab, wait
 import ./art/camera { Band }
 import ./rules/mind { Memory }
 import ./rules/night { Night }
-import ./rules/players { skilled }
+import ./rules/players { on_keyboard, skilled }
 import ./rules/plover { Wish }
 import ./rules/point { Point }
 import ./rules/season { Season, Winter }
@@ -103,11 +103,6 @@ pub fn act_until(
   }
 
   for key in held { tab.key_up(key) }
-}
-
-fn on_keyboard(wish: Wish) -> Wish {
-  way = wish.heading.limited_to(1.0) * 1.3
-  Wish { ..wish, heading: Point(way.x.round(), way.y.round()) }
 }
 
 fn keys_for(wish: Wish) -> List<Text> {

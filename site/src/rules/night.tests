@@ -20,6 +20,15 @@ pub fn chased_by_sorrel(flights: Int, place: Point, lead: Point) -> Night {
   game
 }
 
+// The night's first fox has just come, and the two of them are put at these places.
+pub fn meeting(take game: Night, his: Point, hers: Point) -> Night {
+  while game.visit is none { game.step(Wish {}) }
+  game.bird = Plover { place: hers }
+  edit current = game.visit else panic("he hasn't come")
+  current.fox.place = his
+  game
+}
+
 test "left alone, every fox finds the nest, and takes just one egg" {
   index = each(0..5)
   var game = fresh_night(index)

@@ -21,6 +21,12 @@ pub fn play_out(edit game: Night, player: fn(Night) -> Wish) {
   }
 }
 
+// The keys can steer her only eight ways.
+pub fn on_keyboard(wish: Wish) -> Wish {
+  way = wish.heading.limited_to(1.0) * 1.3
+  Wish { ..wish, heading: Point(way.x.round(), way.y.round()) }
+}
+
 // She stands idle at the water's edge.
 pub fn absent(game: Night) -> Wish { Wish { heading: Point(1000.0, 2000.0) - game.bird.place } }
 

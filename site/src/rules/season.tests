@@ -2,7 +2,7 @@ import ./senses
 import ./players { absent, fickle, flighty, play_out, seasoned, skilled }
 import ./plover { Wish }
 
-fn play_night(edit season: Season, player: fn(Night) -> Wish) -> Night {
+pub fn play_night(edit season: Season, player: fn(Night) -> Wish) -> Night {
   var game = season.next_night()
   play_out(edit game, player)
   season = season.after(game)
