@@ -20,7 +20,7 @@ pub fn chased_by_sorrel(flights: Int, place: Point, lead: Point) -> Night {
   game
 }
 
-// The night's first fox has just come, and the two of them are put at these places.
+// Once a fox has come, the two of them are put at these places.
 pub fn meeting(take game: Night, his: Point, hers: Point) -> Night {
   while game.visit is none { game.step(Wish {}) }
   game.bird = Plover { place: hers }

@@ -1,10 +1,16 @@
 // While she stands idle, no hunting fox stays within 30 of one spot for five seconds.
+import math { tau }
+import random { Rng }
+import ./beach
 import ./fox { Fox }
+import ./mind { Memory }
 import ./night { Night, meeting }
 import ./players { leading_to, on_keyboard, seasoned }
 import ./plover { Wish }
 import ./point { Point }
 import ./season { Season, Winter, play_night }
+import ./senses { plume_edge, plume_length }
+import ./summers { Pick }
 import ./ticks { second }
 
 fn hunter_in(game: Night) -> Fox? {
@@ -76,13 +82,75 @@ test "a fox who has been pouncing on the spot in a corner moves on once she stop
   corner = Point(1970.0, 940.0)
   var game = meeting(Season { nights_done: 4 }.next_night(), Point(1880.0, 880.0), corner)
   for _ in 0..100 {
-    for _ in 0..second / 10 {
-      game.step(Wish { heading: Point(1.0, 0.0), drags_wing: true })
-    }
-
+    for _ in 0..second / 10 { game.step(Wish { heading: Point(1.0, 0.0), drags_wing: true }) }
     var left_alone = copy game
     expect_him_to_keep_going(edit left_alone)
   }
 
   expect game.visit?.fox.place.distance_to(corner) is some(gap) and gap < 80.0
+}
+
+fn any_dusk(edit rng: Rng) -> Season {
+  winters = List.filled_by(rng.below(5), _ => Winter { chicks: 4, pick: Pick.all[rng.below(3)] })
+  Season { nights_done: rng.below(5), winters }
+}
+
+fn around(edit rng: Rng, center: Point, radius: F64) -> Point {
+  place = center + Point.at_angle(rng.float() * tau) * (rng.float() * radius)
+  beach.on_shingle(beach.clear_of_boulders(place, 20.0))
+}
+
+// Half of these are at the scent's very edge, where a fox who's led out of it has his last whiff.
+fn in_the_scent(edit rng: Rng, game: Night) -> Point {
+  across = (rng.float() * 4.0 - 2.0).clamp(-0.999, 0.999) * plume_edge.acos()
+  game.nest + Point.at_angle(game.wind.angle() + across) * (rng.float() * plume_length)
+}
+
+test "wherever he had his last whiff, and wherever she then leaves him, he goes on to the eggs" {
+  set_time_limit(5m)
+  var rng = random.new(each(0..4)), tried = 0
+  while tried < 500 {
+    dusk = any_dusk(edit rng).next_night()
+    whiff = in_the_scent(edit rng, dusk)
+    if beach.on_shingle(beach.clear_of_boulders(whiff, 20.0)) != whiff { continue }
+    var game = meeting(dusk, whiff, dusk.bird.place)
+    game.step(Wish {})
+    game = meeting(game, around(edit rng, whiff, 300.0), dusk.bird.place)
+    expect_him_to_keep_going(edit game)
+    expect game.visit?.fox.haul is not none
+    tried += 1
+  }
+}
+
+// These are the places where a fox can come to a stop: boulders, edges, corners and the scent.
+fn awkward_place(edit rng: Rng, game: Night) -> Point {
+  match rng.below(4) {
+    0 => around(edit rng, beach.boulders[rng.below(beach.boulders.size)].center, 110.0)
+    1 => around(edit rng, Point(1000.0, 565.0), 2500.0)
+    2 => around(edit rng, Point(F64(rng.below(2) * 2000), F64(190 + rng.below(2) * 750)), 60.0)
+    else => around(edit rng, in_the_scent(edit rng, game), 60.0)
+  }
+}
+
+test "however she has limped, run and flown, he keeps going from whenever she lets go" {
+  set_time_limit(5m)
+  var rng = random.new(each(0..4))
+  for _ in 0..40 {
+    var dusk = any_dusk(edit rng)
+    memories = [Memory {}, Memory { nest: dusk.nest() }, Memory { old_scrape: dusk.hollow() }]
+    dusk.memories = List.filled(4, memories[rng.below(3)])
+    post = awkward_place(edit rng, dusk.next_night())
+    var game = meeting(dusk.next_night(), around(edit rng, post, 220.0), post)
+    for _ in 0..24 {
+      heading = if rng.chance(0.2) {
+        Point.at_angle(rng.float() * tau)
+      } else {
+        (post - game.bird.place) / 20.0
+      }
+
+      press(edit game, Wish { heading, drags_wing: rng.chance(0.9), flies: rng.chance(0.03) })
+      var left_alone = copy game
+      expect_him_to_keep_going(edit left_alone)
+    }
+  }
 }
