@@ -23,7 +23,10 @@ pub const pounce_range = 80.0
 const crouch_time = second / 2
 const leap_time = second * 3 / 10
 const recovery_time = second * 3 / 5
-const girth = 20.0
+pub const girth = 20.0
+
+// He stops when he's this near to what he's making for.
+pub const arrival_range = 8.0
 
 pub type Haul = egg | fish
 pub Haul is Json
@@ -142,7 +145,7 @@ fn Fox.steer(edit self) {
   }
 
   aim = @mind.aim(@mind.attention.course, @place)
-  has_arrived = @place.distance_to(aim) < 8.0
+  has_arrived = @place.distance_to(aim) < arrival_range
   bearing = way_around_boulders(@place, aim)
   if not has_arrived and not @is_about_to_leap() {
     @facing = turn_toward(@facing, bearing, 4.5 * tick)

@@ -6,6 +6,7 @@ import ./plover { Pose }
 import ./point { Point }
 import ./senses { Senses, Sighting }
 import ./ticks { second, tick }
+import ./trail { Trail, has_gone_by_smell }
 
 // She's as tempting as she can be from this near.
 const easy_distance = 90.0
@@ -62,7 +63,7 @@ pub type Mind {
   last_letdown: Cause = :lost_sight,
   last_seen_bird: Point? = none,
   last_seen_limp: Point? = none,
-  scent_lead: Point? = none,
+  trail: Trail? = none,
   smelled_fish: Point? = none,
   // The old scrape that he has found empty on this visit. His feet go on toward it until his ears
   // have given their warning.
@@ -97,7 +98,7 @@ pub spec fn Mind.knows_only(self, memory: Memory) -> Bool {
     and identical(@suspect_spots, memory.tricks)
     and @last_seen_bird is none
     and @last_seen_limp is none
-    and @scent_lead is none
+    and @trail is none
     and @smelled_fish is none
     and @found_empty is none
     and not @has_been_lured
@@ -108,7 +109,7 @@ pub spec fn Mind.knows_only(self, memory: Memory) -> Bool {
     and @attention.course == :round(0)
 }
 
-// He believes that each thing is where he last sensed it. A whiff gives him a point 80 units up it.
+// He believes that each thing is where he last sensed it.
 pub spec fn has_learned_only(before: Mind, after: Mind, place: Point, sensed: Senses) -> Bool {
   identical(after.memory.nest, latest(sensed.nest, before.memory.nest))
     and identical(
@@ -126,10 +127,7 @@ pub spec fn has_learned_only(before: Mind, after: Mind, place: Point, sensed: Se
     and identical(after.last_seen_bird, latest(sensed.bird?.place, before.last_seen_bird))
     and identical(after.last_seen_limp, latest(limp_in(sensed), before.last_seen_limp))
     and identical(after.smelled_fish, latest(sensed.fish, before.smelled_fish))
-    and identical(
-      after.scent_lead,
-      latest(sensed.whiff.map(whiff => place + whiff.from * 80.0), before.scent_lead),
-    )
+    and has_gone_by_smell(before.trail, after.trail, place, sensed.whiff)
     and identical(after.round, before.round)
     and identical(after.memory.tricks, before.memory.tricks + tricks_learned(before, after, sensed))
     and after.has_been_lured == (before.has_been_lured or after.attention.course == :bird)
@@ -274,7 +272,7 @@ pub fn Mind.think(edit self, place: Point, sensed: Senses, is_fed: Bool) {
 }
 
 fn Mind.has_nest_lead(self) -> Bool {
-  @memory.nest is not none or @scent_lead is not none or @memory.old_scrape is not none
+  @memory.nest is not none or @trail is not none or @memory.old_scrape is not none
 }
 
 pub fn Mind.has_given_up(self) -> Bool { @time > patience }
@@ -294,13 +292,13 @@ pub fn Mind.aim(self, interest: Interest, place: Point) -> Point {
   claim if interest == :home { identical(result, Point(place.x, 0.0)) }
   claim if interest == :bird and @last_seen_bird is some(seen) { identical(result, seen) }
   claim if interest == :fish and @smelled_fish is some(smelled) { identical(result, smelled) }
-  claim if interest == :nest and latest(@memory.nest, @scent_lead) is some(lead) {
+  claim if interest == :nest and latest(@memory.nest, @trail?.lead) is some(lead) {
     identical(result, lead)
   }
 
   // Last summer's place counts only while he has neither seen nor smelled the eggs.
   claim if interest == :nest
-      and latest(@memory.nest, @scent_lead) is none
+      and latest(@memory.nest, @trail?.lead) is none
       and latest(@memory.old_scrape, @found_empty) is some(scrape) {
     identical(result, scrape)
   }
@@ -308,7 +306,7 @@ pub fn Mind.aim(self, interest: Interest, place: Point) -> Point {
   match interest {
     :round(stop) => @round[stop % @round.size]
     :bird => @last_seen_bird else place
-    :nest => @memory.nest else @scent_lead else @memory.old_scrape else @found_empty else place
+    :nest => @memory.nest else @trail?.lead else @memory.old_scrape else @found_empty else place
     :fish => @smelled_fish else place
     :home => Point(place.x, 0.0)
   }
@@ -322,7 +320,12 @@ fn Mind.take_note(edit self, place: Point, sensed: Senses) {
     @memory.old_scrape = none
   }
 
-  if sensed.whiff is some(whiff) { @scent_lead = place + whiff.from * 80.0 }
+  if sensed.whiff is some(whiff) {
+    @trail = Trail(place, whiff)
+  } else if edit @trail is some(stale) {
+    stale.follow(place, @attention.ears == :nest)
+  }
+
   if sensed.fish is some(fish) { @smelled_fish = fish }
   if @is_at_stop(place) { @next_stop += 1 }
 }
@@ -482,7 +485,7 @@ spec fn Mind.grounds(self, place: Point, sensed: Senses) -> Grounds {
     seeing_through_left: @seeing_through_left,
     next_stop: @next_stop,
     is_at_stop: @is_at_stop(place),
-    has_fresh_lead: @memory.nest is not none or @scent_lead is not none,
+    has_fresh_lead: @memory.nest is not none or @trail is not none,
     has_old_scrape: @memory.old_scrape is not none,
     has_smelled_fish: @smelled_fish is not none,
     bird: sensed.bird.map(bird => (place.distance_to(bird.place), bird.pose)),

@@ -82,7 +82,10 @@ test "a fox who has been pouncing on the spot in a corner moves on once she stop
   corner = Point(1970.0, 940.0)
   var game = meeting(Season { nights_done: 4 }.next_night(), Point(1880.0, 880.0), corner)
   for _ in 0..100 {
-    for _ in 0..second / 10 { game.step(Wish { heading: Point(1.0, 0.0), drags_wing: true }) }
+    for _ in 0..second / 10 {
+      game.step(Wish { heading: Point(1.0, 0.0), drags_wing: true })
+    }
+
     var left_alone = copy game
     expect_him_to_keep_going(edit left_alone)
   }

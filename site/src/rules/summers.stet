@@ -30,8 +30,7 @@ pub fn scrape(summer: Int, pick: Pick) -> Point {
 
 pub fn plan(summer: Int, night: Int) -> Plan { nights[summer - 1][night - 1] }
 
-// A wind that blows this many degrees clockwise from the east. If a boulder lies on the edge of the
-// scent, a fox can lose the trail behind it and stand there, so each wind is tested for that.
+// A wind that blows this many degrees clockwise from the east.
 fn blowing(degrees: Int) -> Point { Point.at_angle(F64(degrees).to_radians()) }
 
 const nights: List<List<Plan>> = [
