@@ -40,6 +40,16 @@ It's written in Stet, whose pages are experimental. It has been tried only in Ch
 - A fox who has smelled a fish, has something in his mouth or has given up doesn't see through her, and
   any of those ends the five seconds early. His 70 seconds run on throughout.
 
+## A fox who gets nowhere
+
+- A whiff tells him which way the eggs are, and he makes for a point 80 up it. If he has had no fresh
+  one after half a second there, or he comes up to a boulder and finds the point under it, he makes for
+  the next point, 80 further along the same line. So a whiff brings him to the eggs in the end, unless
+  she draws him off.
+- If a boulder or the beach's edge stops a leap within 60 of where his last one ended, he's balked until
+  he has gone 60 from there. Meanwhile he loses interest in her the moment that she isn't limping in his
+  sight, and turns away after his ears' usual warning.
+
 ## Her five summers
 
 - She has five summers, each with four eggs and five nights that are the same for every player. The
@@ -66,14 +76,15 @@ It's written in Stet, whose pages are experimental. It has been tried only in Ch
 - Proved: he begins each night with his own memory, learns of nothing in the dunes but her flights,
   and arrives knowing no more than that. On the beach, what's around him changes his mind and moves
   him only through his senses, and a nest or a bird that he can't sense could be in any other such
-  place for all he can tell. He believes that each thing is where he last sensed it. He never wants her
+  place for all he can tell. He believes that each thing is where he last saw it, a fish where he
+  smelled it, and that eggs he has only smelled lie along the line of his last whiff. He never wants her
   until he has seen her limp, nor a fish until he has smelled one. He sees every flight, and otherwise
   sees her, the nest or last summer's hollow just when it's near enough and the view is clear. The code
   that thinks for him and moves him never looks up where a scrape is.
 - Proved: he can't feel where the nest is. Two foxes in the same state of mind, who sense the same
   things and are as far from her, choose alike wherever they are. Place counts only for whether he's at
-  a stop on his round, whether she's at the spot of an old trick, and whether a hollow is where he
-  remembers last summer's nest.
+  a stop on his round, whether he's balked, whether she's at the spot of an old trick, and whether a
+  hollow is where he remembers last summer's nest.
 - Only tested: that he never wants the eggs without a sight, smell or memory of them. So are where the
   scent reaches and which way it leads him, what a boulder hides, what counts as being at a stop or at
   an old trick's spot, and that he turns, paces himself and pounces alike all over the beach.
@@ -92,13 +103,22 @@ It's written in Stet, whose pages are experimental. It has been tried only in Ch
 **His ears show his interest before he changes course.** His course is what he's making for: the
 bird, the nest, a fish, home or the next stop on his round. Stepping round a boulder isn't a change
 of course, and nor is wheeling after her, or turning on other fresh news of what he's already after,
-as when a smell of the eggs takes him off his way to the old scrape.
+as when a smell of the eggs takes him off his way to the old scrape, or going on along a whiff's line.
 - Proved: his course changes only to what his ears have shown for the last 0.6 seconds. He steers
   only for his course. Every leap follows half a second's crouch, which he begins only when his ears
   and his course are both on her. Apart from that, his ears affect neither his turning nor his pace.
 - Only tested: the geometry of turning and of stepping round a boulder, and everything that's drawn.
   At nine pairs of course and ears, tests read the ears' color and direction from the canvas, and
   check his bubble and the panel. They include leaving her for the nest.
+
+**While she stands idle, no hunting fox stays within 30 of one spot for five seconds.**
+- Only tested: the rule itself. She lets go after 2,000 drawn whiffs, each of which has to end in a
+  meal, and at every quarter second of 160 drawn chases round the boulders, the edges and the scent.
+- Proved: he moves on from a whiff's point only after half a second within 8 of it, or at a boulder. He's
+  balked only from the end of a leap within 60 of his last, and then his ears aren't on her unless he
+  sees her limp.
+- Only tested too: that until he meets a boulder or stalls, a night plays as it did before this rule. The
+  three recorded seasons and the 25 nights' checksums are unchanged.
 
 **No advice, panel or button covers a hunting fox's head or bubble, or the plover.**
 - Proved: in a window of any real size, the camera fits the strip of beach that it's given, from top
@@ -197,9 +217,8 @@ from the same record of the night.
   that looking changes nothing, and that a map that's damaged or won't fit costs the season nothing. If
   the season itself won't fit, the page says so and plays on, and a reload goes back to the last save.
 
-No proof says that a fox gets to where he's going, and one can be stuck at the edge of the scent, as
-REVIEWS.md shows. The proofs say nothing of a call that panics, and they measure distance with the
-game's own code, which is only tested.
+No proof says that a fox gets to where he's going. The proofs say nothing of a call that panics, and
+they measure distance with the game's own code, which is only tested.
 
 These are only tested too: that the page runs and saves the rules' own night, that a limp slows her and
 tempts him, that he loses interest when she's too far ahead, that every night ends, and that the first

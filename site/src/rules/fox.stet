@@ -28,6 +28,9 @@ pub const girth = 20.0
 // He stops when he's this near to what he's making for.
 pub const arrival_range = 8.0
 
+// A fox who's within this of his last landing has got nowhere since.
+const landing_range = 60.0
+
 pub type Haul = egg | fish
 pub Haul is Json
 
@@ -42,6 +45,10 @@ pub data Fox {
   speed: F64 = 0.0,
   gait: Gait = :walking,
   haul: Haul? = none,
+  // Where his last leap ended, for as long as he stays near it.
+  landing: Point? = none,
+  // That leap was stopped short, and left him where the one before had, as in a corner.
+  is_balked: Bool = false,
 }
 
 pub fn Fox.new(name: Name, place: Point, round: [Point], memory: Memory) -> Fox {
@@ -102,11 +109,30 @@ pub fn Fox.step(edit self, sensed: Senses) {
   claim if old @gait is :leaping(left) and left > 1 { @gait == :leaping(left - 1) }
   claim if old @gait == :walking and @mind.sees_through_her() { @gait == :walking }
 
-  @mind.think(@place, sensed, @haul is not none)
+  // He's balked only from the end of a leap that has got him nowhere, until he has moved on.
+  claim if @is_balked {
+    old @landing is some(spot)
+      and spot.distance_to(@place) <= 60.0
+      and (old @is_balked or @gait == :leaping(1))
+  }
+
+  @mind.think(@place, sensed, @haul is not none, is_balked: @is_balked)
   @gait = @next_gait(sensed)
   @steer()
-  stride = Point.at_angle(@facing) * (@speed * tick)
-  @place = beach.on_land(beach.clear_of_boulders(@place + stride, girth))
+  ahead = @place + Point.at_angle(@facing) * (@speed * tick)
+  @place = beach.on_land(beach.clear_of_boulders(ahead, girth))
+  @note_landing(@place != ahead)
+}
+
+fn Fox.note_landing(edit self, is_blocked: Bool) {
+  is_near = @landing is some(spot) and spot.distance_to(@place) <= landing_range
+  if @gait == :leaping(1) {
+    @landing = @place
+    @is_balked = is_near and is_blocked
+  } else if not is_near {
+    @landing = none
+    @is_balked = false
+  }
 }
 
 pub fn Fox.snaps_at(self, bird: Point) -> Bool {

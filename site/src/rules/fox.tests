@@ -188,6 +188,27 @@ test "a pounce at the water's edge doesn't carry him out to sea" {
   }
 }
 
+// She's at the water's edge, and he has just finished this many pounces at her.
+fn after_pounces(count: Int, limp: Senses) -> Fox {
+  var fox = Fox(:flint, Point(1000.0, 800.0), [Point(1000.0, 900.0)], Memory {})
+  for _ in 0..count {
+    while fox.gait is not :leaping(_) { fox.step(limp) }
+    while fox.gait is :leaping(_) { fox.step(limp) }
+  }
+
+  fox
+}
+
+test "after a second pounce on one spot, he loses interest just as she stops limping" {
+  place = Point(1000.0, 940.0)
+  pounces = each(1, 2, 4)
+  var fox = after_pounces(pounces, Senses { bird: Sighting { place, pose: :limping } })
+  expect fox.mind.attention.ears == :bird and fox.mind.bird_pull > 0.9
+  fox.step(Senses { bird: Sighting { place, pose: :sound } })
+  expect (fox.mind.attention.ears == :bird) == (pounces == 1)
+  expect fox.mind.attention.course == :bird
+}
+
 test "a bird who limped all along is never said to have looked well" {
   var causes = Set<Cause>()
   for lead in 260..480 by 4 {

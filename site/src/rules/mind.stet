@@ -192,7 +192,8 @@ pub spec fn Mind.ignores_her_while_seeing_through(self) -> Bool {
   }
 }
 
-pub fn Mind.think(edit self, place: Point, sensed: Senses, is_fed: Bool) {
+// He `is_balked` while his pounces are getting him nowhere.
+pub fn Mind.think(edit self, place: Point, sensed: Senses, is_fed: Bool, is_balked: Bool = false) {
   claim is_fair_warning(old @attention, @attention)
   claim has_learned_only(old self, self, place, sensed)
   claim @time == old @time + 1 and are_marked_at(old @doubts, @doubts, place, @time)
@@ -252,6 +253,11 @@ pub fn Mind.think(edit self, place: Point, sensed: Senses, is_fed: Bool) {
     @wants_most(@attention.ears)
   }
 
+  // If he's balked, nothing but a limp keeps his ears on her.
+  claim if is_balked and sensed.bird?.pose != :limping {
+    @bird_pull == 0.0 and @attention.ears != :bird
+  }
+
   @time += 1
   @take_note(place, sensed)
 
@@ -260,7 +266,7 @@ pub fn Mind.think(edit self, place: Point, sensed: Senses, is_fed: Bool) {
   if @sees_old_scrape(sensed) { @give_up_old_scrape(place) }
   if sensed.bird is some(bird) { @judge(place, bird) }
   if @letdown(place, sensed.bird) is some(cause) { @last_letdown = cause }
-  @bird_pull = @next_bird_pull(place, sensed.bird)
+  @bird_pull = @next_bird_pull(place, sensed.bird, is_balked)
   @nest_pull = @next_nest_pull(sensed)
 
   was_following = @attention.course == :bird
@@ -385,7 +391,7 @@ fn Mind.allure(self, place: Point, sighting: Sighting?) -> F64 {
 }
 
 // He warms to her quickly and cools slowly, but less slowly the more he doubts.
-fn Mind.next_bird_pull(self, place: Point, sighting: Sighting?) -> F64 {
+fn Mind.next_bird_pull(self, place: Point, sighting: Sighting?, is_balked: Bool) -> F64 {
   // From a distance she never gets as strong a hold on him as eggs in plain sight do.
   claim if sighting is some(bird)
       and place.distance_to(bird.place) >= 160.0
@@ -393,7 +399,7 @@ fn Mind.next_bird_pull(self, place: Point, sighting: Sighting?) -> F64 {
     -0.01 <= result <= 0.8
   }
 
-  if @sees_through_her() { return 0.0 }
+  if @sees_through_her() or (is_balked and sighting?.pose != :limping) { return 0.0 }
   cooling = 0.3 + F64(@doubts.percent) / 400.0
   ease(@bird_pull, @allure(place, sighting), cooling)
 }
@@ -509,6 +515,7 @@ pub fn no_place_sways_him(
   there: Point,
   also_sensed: Senses,
   is_fed: Bool,
+  is_balked: Bool,
 ) {
   proved require identical(one.grounds(here, sensed), other.grounds(there, also_sensed))
 
@@ -517,8 +524,8 @@ pub fn no_place_sways_him(
   claim identical(one.bird_pull, other.bird_pull)
   claim identical(one.attention, other.attention)
 
-  one.think(here, sensed, is_fed)
-  other.think(there, also_sensed, is_fed)
+  one.think(here, sensed, is_fed, is_balked: is_balked)
+  other.think(there, also_sensed, is_fed, is_balked: is_balked)
 }
 
 // A hollow means nothing to a fox who doesn't remember it. This too is only here to be proved.
@@ -528,18 +535,24 @@ pub fn a_stranger_passes_the_hollow_by(
   place: Point,
   sensed: Senses,
   is_fed: Bool,
+  is_balked: Bool,
 ) {
   proved require identical(one, other) and one.memory.old_scrape is none
 
   claim identical(one, other)
 
-  one.think(place, sensed, is_fed)
-  other.think(place, Senses { ..sensed, hollow: none }, is_fed)
+  one.think(place, sensed, is_fed, is_balked: is_balked)
+  other.think(place, Senses { ..sensed, hollow: none }, is_fed, is_balked: is_balked)
 }
 
 // Once eggs in plain sight have hold of him, they keep it for as long as she stays 160 away. This
 // too is only here to be proved.
-pub fn no_distant_limp_draws_him_off_the_eggs(edit fox: Mind, place: Point, sensed: Senses) {
+pub fn no_distant_limp_draws_him_off_the_eggs(
+  edit fox: Mind,
+  place: Point,
+  sensed: Senses,
+  is_balked: Bool,
+) {
   proved require sensed.nest is not none
   proved require sensed.bird is some(bird) and place.distance_to(bird.place) >= 160.0
   proved require 0.0 <= (sensed.whiff?.strength else 0.0) <= 1.0
@@ -547,7 +560,7 @@ pub fn no_distant_limp_draws_him_off_the_eggs(edit fox: Mind, place: Point, sens
 
   claim fox.is_held_by_the_eggs() and fox.attention.ears != :bird
 
-  fox.think(place, sensed, false)
+  fox.think(place, sensed, false, is_balked: is_balked)
 }
 
 spec fn Mind.is_held_by_the_eggs(self) -> Bool {

@@ -81,16 +81,18 @@ test "Old Ash gets past the boulder by the shore too" {
 test "a fox who has been pouncing on the spot in a corner moves on once she stops limping" {
   corner = Point(1970.0, 940.0)
   var game = meeting(Season { nights_done: 4 }.next_night(), Point(1880.0, 880.0), corner)
+  var was_in_the_corner = false
   for _ in 0..100 {
     for _ in 0..second / 10 {
       game.step(Wish { heading: Point(1.0, 0.0), drags_wing: true })
     }
 
+    if game.visit?.fox.place == corner { was_in_the_corner = true }
     var left_alone = copy game
     expect_him_to_keep_going(edit left_alone)
   }
 
-  expect game.visit?.fox.place.distance_to(corner) is some(gap) and gap < 80.0
+  expect was_in_the_corner
 }
 
 fn any_dusk(edit rng: Rng) -> Season {
