@@ -1,0 +1,57 @@
+// The night's panels and buttons fit any window of at least 320 by 320.
+import test_tabs { BoundingBox, BrowserTab, css, wait }
+import ./driver { start_on_phone }
+
+with test_tabs
+
+fn is_inside(inner: BoundingBox, outer: BoundingBox) -> Bool {
+  outer.x <= inner.x
+    and outer.y <= inner.y
+    and inner.x + inner.width <= outer.x + outer.width
+    and inner.y + inner.height <= outer.y + outer.height
+}
+
+fn expect_apart(boxes: [BoundingBox], outer: BoundingBox) {
+  for i, box in boxes {
+    expect is_inside(box, outer)
+    expect not boxes[..i].any(other => other.overlaps(box))
+  }
+}
+
+fn expect_the_panels_to_fit(tab: BrowserTab, width: Int, height: Int) {
+  window = BoundingBox { x: 0.0, y: 0.0, width: F64(width), height: F64(height) }
+  expect_apart(tab.bounding_boxes(css(".hud .glass, .clearing")), window)
+
+  // The camera's claim holds for a clearing of 40 or more.
+  expect tab.bounding_box(css(".clearing")).height >= 40.0
+
+  expect_apart(tab.bounding_boxes(css(".hud header > *")), tab.bounding_box(css(".hud header")))
+  parts = css(".fox-panel :is(.face, small, h2, p, .meters > *)")
+  expect_apart(tab.bounding_boxes(parts), tab.bounding_box(css(".fox-panel")))
+  expect not tab.overflows_horizontally(css(".hud .glass, .fox-panel :is(div, p, h2)"))
+  expect tab.bounding_boxes(css(".meter")).count(meter => meter.width >= 24.0) == 3
+}
+
+test "in a small touch window, the panels fit, and a finger can work each button" {
+  set_time_limit(120s)
+  (width, height) = each((600, 520), (640, 540), (320, 568), (360, 320))
+  tab = start_on_phone(width, height)
+  wait(3s)
+  expect tab.is_visible("Ears on his round")
+  expect_the_panels_to_fit(tab, width, height)
+
+  // Four lines of the smallest advice would take 83 pixels.
+  expect tab.bounding_box(
+    css(".coach", text: "Get inside his gold ring, and drag your wing.")
+  ).height < 80.0
+
+  tab.finger_down("Drag wing", 40.0, 40.0)
+  wait(500ms)
+  expect tab.name_of(css("canvas")).ends_with("dragging a wing")
+  tab.finger_up()
+  tab.tap("Fly")
+  wait(500ms)
+  expect tab.name_of(css("canvas")).ends_with("in flight")
+  for button in ["Turn the sound off", "Turn the sound on", "Pause", "Carry on"] { tab.tap(button) }
+  expect not tab.is_visible("Carry on")
+}
