@@ -1,6 +1,8 @@
 // The night's panels and buttons fit any window of at least 320 by 320.
 import test_tabs { BoundingBox, BrowserTab, css, wait }
-import ./driver { start_on_phone }
+import ./driver { act_until, dusk_of, resume, resume_on_phone, start_on_phone }
+import ./rules/players { seasoned }
+import ./rules/season { Season }
 
 with test_tabs
 
@@ -54,4 +56,38 @@ test "in a small touch window, the panels fit, and a finger can work each button
   expect tab.name_of(css("canvas")).ends_with("in flight")
   for button in ["Turn the sound off", "Turn the sound on", "Pause", "Carry on"] { tab.tap(button) }
   expect not tab.is_visible("Carry on")
+}
+
+// These have each side of every size at which the layout changes.
+const widths = [
+  320, 340, 360, 400, 480, 500, 501, 559, 560, 600, 700, 799, 800, 899, 900, 1280, 2560,
+]
+
+const heights = [320, 360, 420, 500, 501, 560, 700, 900, 1440]
+
+fn expect_them_to_fit_any_window(tab: BrowserTab) {
+  for width in widths {
+    for height in heights {
+      tab.resize(width, height)
+      expect_the_panels_to_fit(tab, width, height)
+    }
+  }
+
+  tab.resize(320, 320)
+}
+
+test "in any window, by touch or by keys, the panels fit and leave room for the chase" {
+  set_time_limit(10m)
+  dusk = Season { ..dusk_of(2, :middle), nights_done: 2 }
+  tab = if each(true, false) { resume_on_phone(dusk, 320, 320) } else { resume(dusk) }
+  tab.resize(320, 320)
+  tab.click("Begin night 3")
+  var twin = dusk.next_night()
+  act_until(tab, edit twin, seasoned, now => now.visit is not none)
+  expect_them_to_fit_any_window(tab)
+
+  // With no fish left, his panel and the advice are at their fullest.
+  act_until(tab, edit twin, seasoned, now => now.seconds_to_hold() is not none)
+  expect tab.is_visible("No fish left. Limp inside his gold ring to hold him off.")
+  expect_them_to_fit_any_window(tab)
 }
