@@ -124,8 +124,11 @@ as when a smell of the eggs takes him off his way to the old scrape, or going on
 - Proved: in a window of any real size, the camera fits the strip of beach that it's given, from top
   to bottom, into the gap that it's given.
 - Only tested: that the strip holds both animals, that no panel enters the gap, and that no badge or
-  word on the canvas hides him. Tests check every frame of chases in windows of six sizes, by touch
+  word on the canvas hides him. Tests check every frame of chases in windows of eight sizes, by touch
   and by keys. He can still be out of view to one side.
+- Only tested too: that in a window of at least 320 by 320 the night's panels and buttons are wholly on
+  the screen and clear of each other, and each holds its own words and meters. Tests try 153 sizes, by
+  touch and by keys.
 
 **Eggs are lost only when a fox reaches them, one per visit.**
 - Proved: an egg goes just when a fox with an empty mouth is at the nest within 70 seconds of

@@ -111,6 +111,9 @@ dialog { background: #1a2040; color: var(--cream); }
 }
 
 @media (max-height: 500px) and (orientation: landscape) {
+  .story { gap: 0.5rem; padding-block: 0.75rem; padding-right: 6rem; font-size: 0.85rem; }
+  .lead { font-size: 1.05rem; }
+  .keys { gap: 0.2rem 0.7rem; font-size: 0.8rem; }
   .story.crowded { gap: 0.35rem; width: min(52rem, 94%); }
   .crowded .cast { gap: 0.3rem; }
 }
@@ -203,17 +206,6 @@ dialog { background: #1a2040; color: var(--cream); }
 .ears-fish .ear { transform: rotate(-25deg); }
 .ears-home .ear { transform: rotate(-35deg) scale(0.9, 0.6); }
 
-@media (orientation: portrait) {
-  .hud {
-    grid-template:
-      "night tools" auto "clearing clearing" minmax(3rem, 1fr) "coach coach" auto
-      "fox fox" 5rem / 1fr auto;
-    padding: 0.6rem;
-  }
-
-  .coach { place-self: end center; font-size: 1rem; text-align: center; }
-}
-
 /* Controls for fingers. */
 
 .hud > * { position: relative; }
@@ -265,30 +257,8 @@ dialog { background: #1a2040; color: var(--cream); }
   }
 }
 
-@media (any-pointer: coarse) and (orientation: portrait) {
-  .hud {
-    grid-template:
-      "night tools" auto "coach coach" auto "clearing clearing" minmax(3rem, 1fr)
-      "fox fox" auto / 1fr auto;
-    gap: 0.3rem;
-  }
-
-  .thumb-buttons { grid-area: fox; }
-  .coach { padding: 0.3rem 0.6rem; font-size: 0.9rem; }
-
-  .fox-panel {
-    grid-template-columns: 2.6rem 1fr;
-    row-gap: 0;
-    width: calc(100% - 10.8rem);
-    padding-right: 0.5rem;
-  }
-
-  .fox-panel .face { grid-row: span 2; }
-  .fox-panel :is(small, h2) { display: none; }
-  .meters { row-gap: 0; }
-}
-
-@media (max-height: 500px) and (orientation: landscape) {
+/* A short window has the advice at the top, if there's room for it there. */
+@media (max-height: 500px) and (min-width: 560px) {
   .hud {
     grid-template:
       "night coach tools" auto "clearing clearing clearing" minmax(3rem, 1fr)
@@ -299,9 +269,54 @@ dialog { background: #1a2040; color: var(--cream); }
   .coach { place-self: start center; font-size: 0.95rem; }
   .fox-panel { width: 24rem; scale: 0.8; transform-origin: bottom left; }
   .thumb-buttons { grid-area: 3 / 1 / 4 / -1; }
-  .story { gap: 0.5rem; padding-block: 0.75rem; padding-right: 6rem; font-size: 0.85rem; }
-  .lead { font-size: 1.05rem; }
-  .keys { gap: 0.2rem 0.7rem; font-size: 0.8rem; }
+}
+
+/* A window that's upright, or too narrow for either of those, gives the advice a row of its own. */
+@media (orientation: portrait), (width < 560px), (width < 800px) and (height > 500px) {
+  .hud {
+    grid-template:
+      "night tools" auto "clearing clearing" minmax(3rem, 1fr) "coach coach" auto
+      "fox fox" minmax(5rem, auto) / 1fr auto;
+    padding: 0.6rem;
+  }
+
+  .coach { place-self: end center; font-size: 1rem; text-align: center; }
+
+  @media (width < 380px) {
+    .hud header { gap: 0.5rem; padding-inline: 0.6rem; }
+    .fox-panel { grid-template-columns: 2.6rem 7.2rem 1fr; padding-right: 0.5rem; }
+  }
+
+  @media (any-pointer: coarse) {
+    .hud {
+      grid-template:
+        "night tools" auto "coach coach" auto "clearing clearing" minmax(3rem, 1fr)
+        "fox fox" auto / 1fr auto;
+      gap: 0.3rem;
+    }
+
+    .thumb-buttons { grid-area: fox; }
+    .coach { padding: 0.3rem 0.6rem; font-size: 0.9rem; }
+
+    .fox-panel {
+      grid-template-columns: 2.6rem 1fr;
+      row-gap: 0;
+      width: calc(100% - 10.8rem);
+      padding-right: 0.5rem;
+    }
+
+    .fox-panel .face { grid-row: span 2; }
+    .fox-panel :is(small, h2) { display: none; }
+    .meters { row-gap: 0; }
+
+    /* Beside the buttons, the meters need the panel's whole width. */
+    @media (width < 390px) {
+      .fox-panel { grid-template-columns: 2rem 1fr; }
+      .fox-panel .face { grid-row: auto; }
+      .fox-panel p { line-height: 1.1; white-space: normal; }
+      .meters { grid-column: 1 / -1; line-height: 1.3; }
+    }
+  }
 }
 
 /* The dawn's report. Scrapes are picked on the same paper. */

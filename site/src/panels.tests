@@ -60,7 +60,7 @@ test "in a small touch window, the panels fit, and a finger can work each button
 
 // These have each side of every size at which the layout changes.
 const widths = [
-  320, 340, 360, 400, 480, 500, 501, 559, 560, 600, 700, 799, 800, 899, 900, 1280, 2560,
+  320, 340, 360, 379, 380, 389, 390, 480, 501, 559, 560, 600, 700, 799, 800, 1280, 2560,
 ]
 
 const heights = [320, 360, 420, 500, 501, 560, 700, 900, 1440]

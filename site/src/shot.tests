@@ -43,8 +43,14 @@ fn is_painted_over(tab: BrowserTab, lens: Camera, hunter: Fox) -> Bool {
 }
 
 // Plays the first night until the fox turns for home, with a twin of the page's camera. The canvas
-// is read back at each frame, to be sure that the twin has her where she's really drawn.
-fn expect_a_clear_chase(tab: BrowserTab, screen: Point, player: fn(Night) -> Wish) -> Night {
+// is read back at each frame, to be sure that the twin has her where she's really drawn, or at one
+// of these `offsets` from there.
+fn expect_a_clear_chase(
+  tab: BrowserTab,
+  screen: Point,
+  player: fn(Night) -> Wish,
+  offsets: [Point] = [Point {}],
+) -> Night {
   var twin = fresh_night(0), frames = 0, frames_matched = 0
   var framing = of_chase(twin), wanted_before = of_chase(twin)
   act_until(tab, edit twin, player, now => {
@@ -62,7 +68,10 @@ fn expect_a_clear_chase(tab: BrowserTab, screen: Point, player: fn(Night) -> Wis
 
     expect not is_painted_over(tab, lens, hunter)
     frames += 1
-    if is_plover_at(tab, lens.to_screen(now.bird.place)) { frames_matched += 1 }
+    if offsets.any(it => is_plover_at(tab, lens.to_screen(now.bird.place) + it)) {
+      frames_matched += 1
+    }
+
     false
   })
 
@@ -92,6 +101,7 @@ test "in any window, nothing covers either of them, however far from him she wai
     (800, 390, true, Point(1970.0, 940.0)),
     (667, 375, true, Point(1046.0, 626.0)),
     (1024, 768, true, Point(700.0, 940.0)),
+    (600, 520, true, Point(1300.0, 940.0)),
     (390, 800, false, Point(1100.0, 190.0)),
     (800, 390, false, Point(1800.0, 190.0)),
     (1000, 600, false, Point(30.0, 940.0)),
@@ -99,6 +109,19 @@ test "in any window, nothing covers either of them, however far from him she wai
   tab = if has_touch { start_on_phone(width, height) } else { start_game() }
   tab.resize(width, height)
   _ = expect_a_clear_chase(tab, Point(F64(width), F64(height)), now => waiting_at(post, now))
+}
+
+test "in the smallest window too, nothing covers either of them" {
+  set_time_limit(120s)
+
+  // She's only a few pixels across here, so her middle one can be blended with the beach.
+  offsets = [Point {}, Point(1.0, 0.0), Point(-1.0, 0.0), Point(0.0, 1.0), Point(0.0, -1.0)]
+  _ = expect_a_clear_chase(
+    start_on_phone(320, 320),
+    Point(320.0, 320.0),
+    now => waiting_at(Point(1100.0, 700.0), now),
+    offsets: offsets,
+  )
 }
 
 test "the badge that points to a fish doesn't hide a fox who passes it" {
