@@ -20,11 +20,12 @@ CHROMIUM = (
 )
 
 # The page's frames go on, but the time that they're given moves only during `play`. So the picture
-# holds still whether or not the game is paused.
+# holds still whether or not the game is paused. While it's `hidden` it gets none, like a hidden tab.
 PRELUDE = """
 const nextFrame = requestAnimationFrame.bind(window);
-let clock = 0;
-window.requestAnimationFrame = draw => nextFrame(() => draw(clock));
+let clock = 0, hidden = false;
+window.requestAnimationFrame = draw =>
+  nextFrame(() => hidden ? requestAnimationFrame(draw) : draw(clock));
 async function nextFrames(count, step = 0) {
   for (let i = 0; i < count; i++) {
     clock += step;
@@ -108,7 +109,7 @@ class Tab:
         return self.run(f"return difference('{earlier}', '{self.picture()}')")
 
     def restart_graphics(self):
-        """Returns a few frames after the canvas is back."""
+        """Shows the page again, and returns a few frames after its canvas is back."""
         self.run("""
           window.restored = new Promise(resolve => {
             const limit = setTimeout(resolve, 30000, false);
@@ -120,7 +121,7 @@ class Tab:
         self.call("Browser.crashGpuProcess")
         if not self.run("return restored"):
             skip("This Chromium doesn't lose a canvas with its graphics process.")
-        self.run("await nextFrames(10)")
+        self.run("await nextFrames(5); hidden = false; await nextFrames(5)")
 
 
 @contextlib.contextmanager
@@ -174,6 +175,17 @@ def check_a_paused_night(address):
         tab.run("while (!document.querySelector('.face.ears-nest')) await play(1)")
 
 
+def check_a_screen(address, when, steps="", save=None):
+    with open_game(address, save) as tab:
+        tab.run(steps + "; await play(3)")
+        before = tab.picture()
+        tab.restart_graphics()
+        expect_the_same(tab, before, when)
+        tab.run("hidden = true")
+        tab.restart_graphics()
+        expect_the_same(tab, before, f"{when}, the second time and while hidden")
+
+
 class QuietHandler(http.server.SimpleHTTPRequestHandler):
     def log_message(self, *_):
         pass
@@ -186,4 +198,8 @@ handler = functools.partial(QuietHandler, directory=os.environ["SITE"])
 server = http.server.ThreadingHTTPServer(("127.0.0.1", 0), handler)
 threading.Thread(target=server.serve_forever, daemon=True).start()
 site = f"http://127.0.0.1:{server.server_port}/"
+check_a_screen(site, "during a night", steps="await press('Begin the first night')")
+check_a_screen(site, "at the title")
+check_a_screen(site, "at a dusk", save={"nights_done": 1})
+check_a_screen(site, "at an ending", save={"nights_done": 5})
 check_a_paused_night(site)
