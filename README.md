@@ -21,7 +21,7 @@ each dawn, and **Last night's map** opens the latest dawn again.
 It's written in Stet, whose pages are experimental. It has been tried only in Chromium.
 
     stet run --watch    # serves it, and prints the address
-    stet test           # needs Node 22.15 or later, and Chromium
+    stet test           # needs Node 22.15 or later, and Chromium. --scripts needs Python too
     stet prove
 
 ## A flight at full doubt
@@ -224,8 +224,9 @@ No proof says that a fox gets to where he's going. The proofs say nothing of a c
 they measure distance with the game's own code, which is only tested.
 
 These are only tested too: that the page runs and saves the rules' own night, that a limp slows her and
-tempts him, that he loses interest when she's too far ahead, that every night ends, and that the first
-summer plays as it always has. Which sounds play is tested, but nobody has listened to them.
+tempts him, that he loses interest when she's too far ahead, that every night ends, that the first
+summer plays as it always has, and that the whole picture comes back when the browser restarts its
+graphics. Which sounds play is tested, but nobody has listened to them.
 
 ## Where the brief was silent
 

@@ -29,13 +29,14 @@ table describe(pose: Pose) -> Str {
 
 fn animate(canvas: HTMLCanvasElement) {
   pen = canvas.get_context("2d") else return
-  backdrop = ground.paint() else return
+  var backdrop = ground.paint() else return
   var framing = shot.wanted
   var last_time = 0.0
   loop {
     time = await Window.next_frame() / 1000.0
     framing = framing.eased_toward(shot.wanted, time - last_time)
     last_time = time
+    if backdrop.is_wiped() and ground.paint() is some(fresh) { backdrop = fresh }
     lens = framing.camera(fit_to_window(canvas, pen), clearing())
     origin = lens.to_screen(Point {})
     placed(

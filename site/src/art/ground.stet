@@ -1,4 +1,4 @@
-// The parts of the beach that never move. They're painted once, in daylight colors.
+// The parts of the beach that never move. They're painted ahead, in daylight colors, and kept.
 import browser
 import math { tau }
 import random { Rng }
@@ -20,7 +20,7 @@ const thicket_size = Point(450.0, 225.0)
 const overhang = Point(40.0, 40.0)
 
 // A painting of the part of the ground that begins at `corner`.
-data Picture { canvas: HTMLCanvasElement, corner: Point, size: Point }
+data Picture { canvas: HTMLCanvasElement, pen: Pen, corner: Point, size: Point }
 
 fn paint_picture(from: Point, to: Point, paint_it: fn(Pen)) -> Picture? {
   (corner, size) = (from - overhang, to - from + overhang * 2.0)
@@ -31,8 +31,12 @@ fn paint_picture(from: Point, to: Point, paint_it: fn(Pen)) -> Picture? {
   pen.scale(detail, detail)
   pen.translate(-corner.x, -corner.y)
   paint_it(pen)
-  Picture { canvas, corner, size }
+  Picture { canvas, pen, corner, size }
 }
+
+// When the browser restarts its graphics it blanks the canvas, and resets the scale of its pen.
+// That can still be seen afterward, so a tab that was hidden at the time doesn't miss it.
+fn Picture.is_wiped(self) -> Bool { @pen.get_transform().is_identity }
 
 fn Picture.draw(self, pen: Pen, shift: Point) {
   pen.draw_image(@canvas, @corner.x + shift.x, @corner.y + shift.y, @size.x, @size.y)
@@ -50,6 +54,8 @@ pub fn paint() -> Backdrop? {
     thicket: try paint_picture(Point {}, thicket_size, pen => paint_thicket(pen)),
   }
 }
+
+pub fn Backdrop.is_wiped(self) -> Bool { @cove.is_wiped() or @thicket.is_wiped() }
 
 // Covers the view between these two corners, down to where the sea hides it.
 pub fn Backdrop.draw(self, pen: Pen, from: Point, to: Point) {
