@@ -1,5 +1,5 @@
 import json
-import test_tabs { BrowserTab, css, role, wait }
+import test_tabs { BoundingBox, BrowserTab, css, role, wait }
 import ./driver { all_that_is_saved, dusk_of, open_game, resume, resume_on_phone, wait_for_dawn }
 
 with test_tabs
@@ -129,7 +129,7 @@ test "in any window, each scrape is at its place on the map, and clear of the ot
     tab.resize(width, height)
     sheet = tab.bounding_box(css(".map"))
     marks = Pick.all.map(pick => tab.bounding_box(pick.title))
-    middles = marks.map(it => Point(it.x + it.width / 2.0, it.y + it.height / 2.0))
+    middles = marks.map(middle_of)
     for i, pick in Pick.all {
       place = (summers.scrape(summer + 1, pick) + Point(0.0, 15.0)) * (sheet.width / 2000.0)
       expect middles[i].distance_to(Point(sheet.x, sheet.y) + place) < 1.0
@@ -141,6 +141,32 @@ test "in any window, each scrape is at its place on the map, and clear of the ot
       expect 0.0 <= box.x <= F64(width) - box.width and 0.0 <= box.y <= F64(height) - box.height
     }
   }
+}
+
+fn middle_of(box: BoundingBox) -> Point { Point(box.x + box.width / 2.0, box.y + box.height / 2.0) }
+
+fn expect_scrapes_to_suit_a_finger(tab: BrowserTab) {
+  marks = Pick.all.map(pick => tab.bounding_box(pick.title))
+  for i, mark in marks {
+    expect mark.width >= 24.0 and mark.height >= 24.0
+    expect marks[..i].all(other => middle_of(other).distance_to(middle_of(mark)) > mark.width)
+  }
+}
+
+test "in a small touch window, a tap picks just the scrape that it's on" {
+  set_time_limit(120s)
+  (width, height, nest) =
+    each((360, 320, Pick.west), (412, 380, Pick.middle), (320, 256, Pick.east))
+  tab = resume_on_phone(Season { ..dusk_of(4, :west), nights_done: 5 }, width, height)
+  tab.tap("Come back next summer")
+  expect_scrapes_to_suit_a_finger(tab)
+  for pick in Pick.all[..] + [nest] {
+    tab.tap(pick.title)
+    expect Pick.all.filter(other => tab.is_checked(other.title)) == [pick]
+  }
+
+  tab.tap("Nest here")
+  expect tab.is_visible("Summer 5 · Night 1 of 5") and saved_nest(tab) == summers.scrape(5, nest)
 }
 
 test "she can come back even if the browser can't save it" {
