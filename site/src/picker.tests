@@ -169,6 +169,24 @@ test "in a small touch window, a tap picks just the scrape that it's on" {
   expect tab.is_visible("Summer 5 · Night 1 of 5") and saved_nest(tab) == summers.scrape(5, nest)
 }
 
+test "in any window at least 320 wide, however short, a finger can get to each scrape" {
+  set_time_limit(10m)
+  ending = Season { ..dusk_of(each(1..5), :east), nights_done: 5 }
+  tab = resume_on_phone(ending, 320, 568)
+  tab.tap("Come back next summer")
+  for width in [320, 412, 501, 559, 560, 700, 1280] {
+    for height in [100, 200, 320, 450, 451, 501, 900] {
+      tab.resize(width, height)
+      expect_scrapes_to_suit_a_finger(tab)
+      expect not tab.overflows_horizontally(css(".picker"))
+      for pick in Pick.all {
+        tab.tap(pick.title)
+        expect tab.is_checked(pick.title)
+      }
+    }
+  }
+}
+
 test "she can come back even if the browser can't save it" {
   set_time_limit(120s)
   tab = resume(Season { nights_done: 5 })
