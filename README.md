@@ -177,7 +177,8 @@ takeoff.**
   same wind, fish and rounds. Each night's nest is the scrape that she picked. After that, the proofs
   of his senses apply.
 - Only tested: that the scrapes are far enough apart, that each forecast is true, and that the nest,
-  its scent and the hollow are drawn where they are.
+  its scent and the hollow are drawn where they are. So is that in a window at least 320 wide each
+  scrape is at least 24 pixels across and clear of the others, though the sheet may scroll.
 
 **From every scrape, good play hatches all four eggs, and doing nothing loses them all.**
 - Only tested: one stand-in player, who changes her keys four times a second, hatches all 20 eggs in

@@ -475,15 +475,23 @@ dialog { background: #1a2040; color: var(--cream); }
 
 .picker {
   grid-template:
-    "beach title" auto "beach outlook" minmax(0, 1fr) "beach buttons" auto / minmax(0, 1fr) 15.5rem;
+    "beach title" auto "beach outlook" minmax(3rem, 1fr) "beach buttons" auto / minmax(0, 1fr) 15.5rem;
   height: min(94vh, max(52vw - 8rem, 26rem), 44rem);
+  overflow-y: auto;
 }
 
 .picker > hgroup { grid-area: title; }
 .picker h1 { font-size: 2.2rem; }
 .picker > .row { grid-area: buttons; }
 .picker button.primary:disabled { opacity: 0.5; }
-.picker .beach { grid-area: beach; position: relative; place-self: center; width: min(100%, 160vh); }
+
+/* The scrapes shrink with the beach, so in a short window the sheet scrolls instead. */
+.picker .beach {
+  grid-area: beach;
+  position: relative;
+  place-self: safe center;
+  width: min(100%, max(160vh, 17.5rem));
+}
 
 .picker .beach input {
   position: absolute;
@@ -514,11 +522,15 @@ dialog { background: #1a2040; color: var(--cream); }
   .winds { gap: 0.1rem; }
 }
 
-@media (orientation: portrait) {
+@media (orientation: portrait), (width < 560px) {
   .picker {
     grid-template: "title" auto "beach" auto "outlook" minmax(0, 1fr) "buttons" auto / minmax(0, 1fr);
     height: fit-content;
     max-height: 96%;
     padding: 1rem 0.75rem;
+  }
+
+  @media (max-height: 450px) {
+    .picker { grid-template-rows: repeat(4, max-content); }
   }
 }

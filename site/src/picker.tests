@@ -173,6 +173,7 @@ test "in any window at least 320 wide, however short, a finger can get to each s
   set_time_limit(10m)
   ending = Season { ..dusk_of(each(1..5), :east), nights_done: 5 }
   tab = resume_on_phone(ending, 320, 568)
+  tab.set_frame_rate(1)
   tab.tap("Come back next summer")
   for width in [320, 412, 501, 559, 560, 700, 1280] {
     for height in [100, 200, 320, 450, 451, 501, 900] {
@@ -180,6 +181,9 @@ test "in any window at least 320 wide, however short, a finger can get to each s
       expect_scrapes_to_suit_a_finger(tab)
       expect not tab.overflows_horizontally(css(".picker"))
       for pick in Pick.all {
+        // Scrolling can put this where the last one was, and a quick tap there is taken for a
+        // double.
+        wait(1s)
         tab.tap(pick.title)
         expect tab.is_checked(pick.title)
       }
