@@ -118,6 +118,10 @@ dialog { background: #1a2040; color: var(--cream); }
   .crowded .cast { gap: 0.3rem; }
 }
 
+@media (width < 560px) and (orientation: landscape) {
+  .story, .story.crowded { width: 100%; padding-inline: 1.25rem; background: var(--glass); }
+}
+
 /* What's shown during a night. */
 
 .hud {
@@ -466,7 +470,9 @@ dialog { background: #1a2040; color: var(--cream); }
     height: 96%;
     padding: 1rem 0.75rem;
   }
+}
 
+@media (orientation: portrait), (width < 560px) {
   .dawn [role=tabpanel] { grid-template-columns: minmax(0, 1fr); align-content: start; }
   .dawn figure { position: static; }
 }

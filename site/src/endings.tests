@@ -89,3 +89,13 @@ test "on a phone held either way, a long life's tally and its buttons need no sc
     expect 0.0 <= box.x <= F64(width) - box.width and 0.0 <= box.y <= F64(height) - box.height
   }
 }
+
+test "in a narrow window that's wider than it's tall, no dawn or ending is cut off at the side" {
+  set_time_limit(120s)
+  tab = resume_on_phone(Season { ..ending_after([4, 4, 4, 1]), nights_done: 0 }, 320, 256)
+  tab.tap("Begin night 1")
+  wait_for_dawn(tab)
+  expect not tab.overflows_horizontally(css(".dawn [role=tabpanel]"))
+  tab.tap("Go on")
+  expect tab.is_visible("Come back next summer") and not tab.overflows_horizontally(css(".story"))
+}
