@@ -42,10 +42,10 @@ It's written in Stet, whose pages are experimental. It has been tried only in Ch
 
 ## A fox who gets nowhere
 
-- A whiff tells him which way the eggs are, and he makes for a point 80 up it. If he has had no fresh
-  one after half a second there, or he comes up to a boulder and finds the point under it, he makes for
-  the next point, 80 further along the same line. So a whiff brings him to the eggs in the end, unless
-  she draws him off.
+- A whiff tells him which way the eggs are, and he makes for a point 80 up it. If he's there with no
+  fresh one, and has been within 60 of it for two seconds, he makes for the next point, 80 further along
+  the same line. He does so at once if he comes up to a boulder and finds the point under it. So a whiff
+  leads him on to the eggs, unless she draws him off.
 - If a boulder or the beach's edge stops a leap within 60 of where his last one ended, he's balked until
   he has gone 60 from there. Meanwhile he loses interest in her the moment that she isn't limping in his
   sight, and turns away after his ears' usual warning.
@@ -114,7 +114,7 @@ as when a smell of the eggs takes him off his way to the old scrape, or going on
 **While she stands idle, no hunting fox stays within 30 of one spot for five seconds.**
 - Only tested: the rule itself. She lets go after 2,000 drawn whiffs, each of which has to end in a
   meal, and at every quarter second of 160 drawn chases round the boulders, the edges and the scent.
-- Proved: he moves on from a whiff's point only after half a second within 8 of it, or at a boulder. He's
+- Proved: he moves on from a whiff's point only after two seconds within 60 of it, or at a boulder. He's
   balked only from the end of a leap within 60 of his last, and then his ears aren't on her unless he
   sees her limp.
 - Only tested too: that until he meets a boulder or stalls, a night plays as it did before this rule. The

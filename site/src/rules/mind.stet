@@ -329,7 +329,7 @@ fn Mind.take_note(edit self, place: Point, sensed: Senses) {
   if sensed.whiff is some(whiff) {
     @trail = Trail(place, whiff)
   } else if edit @trail is some(stale) {
-    stale.follow(place, @attention.ears == :nest)
+    stale.follow(place, @attention.course == :nest)
   }
 
   if sensed.fish is some(fish) { @smelled_fish = fish }

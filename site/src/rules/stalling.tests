@@ -95,6 +95,16 @@ test "a fox who has been pouncing on the spot in a corner moves on once she stop
   expect was_in_the_corner
 }
 
+test "a fox who's led just past where his last whiff ends doesn't linger on his way back and forth" {
+  dusk = Season { nights_done: 4, winters: List.filled(2, Winter { chicks: 4, pick: :middle }) }
+  var game = meeting(dusk.next_night(), Point(1288.0, 930.0), Point(1428.0, 890.0))
+  for i in 0..8 {
+    press(edit game, Wish { heading: Point(1.0, 0.0), drags_wing: i < 6 })
+  }
+
+  expect_him_to_take_an_egg(game)
+}
+
 fn any_dusk(edit rng: Rng) -> Season {
   winters = List.filled_by(rng.below(5), _ => Winter { chicks: 4, pick: Pick.all[rng.below(3)] })
   Season { nights_done: rng.below(5), winters }

@@ -7,11 +7,13 @@ import ./ticks { second }
 
 const stretch = 80.0
 
-// This is long enough for him to come to a stop, which may yet bring him back into the scent.
-const sniffing_time = second / 2
+// He casts about this near to the lead for this long. If he has walked straight up to it, that
+// leaves him time to come to a stop, which may yet bring him back into the scent.
+const casting_range = 60.0
+const casting_time = 2 * second
 
-// He makes for `lead`, which lies along `way` from where he had the whiff. He has been there, at a
-// loss, for `stalled_for` ticks.
+// He makes for `lead`, which lies along `way` from where he had the whiff. He has been near it,
+// with no fresh one, for `stalled_for` ticks.
 pub data Trail { lead: Point, way: Point, stalled_for: Int = 0 }
 
 pub fn Trail.new(place: Point, whiff: Whiff) -> Trail {
@@ -19,7 +21,7 @@ pub fn Trail.new(place: Point, whiff: Whiff) -> Trail {
 }
 
 // A whiff gives him a point 80 units up it. With no fresh one he keeps that point until he has been
-// at it for half a second, or is at a boulder. Then he may take the next, 80 along the same line.
+// within 60 of it for two seconds, or is at a boulder. Then he may take the next, 80 further on.
 pub spec fn has_gone_by_smell(before: Trail?, after: Trail?, place: Point, whiff: Whiff?) -> Bool {
   if whiff is some(fresh) {
     return identical(after, some(Trail { lead: place + fresh.from * 80.0, way: fresh.from }))
@@ -27,20 +29,21 @@ pub spec fn has_gone_by_smell(before: Trail?, after: Trail?, place: Point, whiff
 
   earlier = before else return after is none
   later = after else return false
-  waited = if place.distance_to(earlier.lead) < 8.0 { earlier.stalled_for + 1 } else { 0 }
+  waited = if place.distance_to(earlier.lead) < 60.0 { earlier.stalled_for + 1 } else { 0 }
   is_at_boulder = beach.boulders.any(it => it.center.distance_to(place) < it.radius + 28.0)
   identical(later.way, earlier.way)
     and (later.stalled_for == 0 or later.stalled_for == waited)
     and (identical(later.lead, earlier.lead)
-      or ((waited >= 60 or is_at_boulder)
+      or ((waited >= 240 or is_at_boulder)
         and identical(later.lead, earlier.lead + earlier.way * 80.0)))
 }
 
 // Call this at each tick that brings no fresh whiff.
-pub fn Trail.follow(edit self, place: Point, wants_eggs: Bool) {
-  has_arrived = place.distance_to(@lead) < arrival_range
-  @stalled_for = if wants_eggs and has_arrived { @stalled_for + 1 } else { 0 }
-  if @stalled_for >= sniffing_time or beach.boulders.any(it => @is_cut_off_by(it, place)) {
+pub fn Trail.follow(edit self, place: Point, is_his_course: Bool) {
+  distance = place.distance_to(@lead)
+  @stalled_for = if distance < casting_range { @stalled_for + 1 } else { 0 }
+  has_run_out = is_his_course and distance < arrival_range and @stalled_for >= casting_time
+  if has_run_out or beach.boulders.any(it => @is_cut_off_by(it, place)) {
     self = Trail { lead: @lead + @way * stretch, way: @way }
   }
 }
