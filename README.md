@@ -76,8 +76,8 @@ It's written in Stet, whose pages are experimental. It has been tried only in Ch
 - Proved: he begins each night with his own memory, learns of nothing in the dunes but her flights,
   and arrives knowing no more than that. On the beach, what's around him changes his mind and moves
   him only through his senses, and a nest or a bird that he can't sense could be in any other such
-  place for all he can tell. He believes that each thing is where he last saw it, a fish where he
-  smelled it, and that eggs he has only smelled lie along the line of his last whiff. He never wants her
+  place for all he can tell. He believes that each thing is where he last sensed it, and that eggs he
+  has only smelled lie along the line of his last whiff. He never wants her
   until he has seen her limp, nor a fish until he has smelled one. He sees every flight, and otherwise
   sees her, the nest or last summer's hollow just when it's near enough and the view is clear. The code
   that thinks for him and moves him never looks up where a scrape is.
@@ -103,7 +103,7 @@ It's written in Stet, whose pages are experimental. It has been tried only in Ch
 **His ears show his interest before he changes course.** His course is what he's making for: the
 bird, the nest, a fish, home or the next stop on his round. Stepping round a boulder isn't a change
 of course, and nor is wheeling after her, or turning on other fresh news of what he's already after,
-as when a smell of the eggs takes him off his way to the old scrape, or going on along a whiff's line.
+as when a smell of the eggs takes him off his way to the old scrape. Nor is going on along a whiff's line.
 - Proved: his course changes only to what his ears have shown for the last 0.6 seconds. He steers
   only for his course. Every leap follows half a second's crouch, which he begins only when his ears
   and his course are both on her. Apart from that, his ears affect neither his turning nor his pace.
@@ -117,8 +117,8 @@ as when a smell of the eggs takes him off his way to the old scrape, or going on
 - Proved: he moves on from a whiff's point only after two seconds within 60 of it, or at a boulder. He's
   balked only from the end of a leap within 60 of his last, and then his ears aren't on her unless he
   sees her limp.
-- Only tested too: that until he meets a boulder or stalls, a night plays as it did before this rule. The
-  three recorded seasons and the 25 nights' checksums are unchanged.
+- Only tested too: that until he meets a boulder, or gets nowhere in one of those ways, a night plays as
+  it did before this rule. Three recorded seasons and the checksums of 25 nights are compared.
 
 **No advice, panel or button covers a hunting fox's head or bubble, or the plover.**
 - Proved: in a window of any real size, the camera fits the strip of beach that it's given, from top
@@ -228,6 +228,14 @@ These are only tested too: that the page runs and saves the rules' own night, th
 tempts him, that he loses interest when she's too far ahead, that every night ends, that the first
 summer plays as it always has, and that the whole picture comes back when the browser restarts its
 graphics. Which sounds play is tested, but nobody has listened to them.
+
+## Limits
+
+- An exact beat of the wing can freeze a fox, since his ears never settle for 0.6 seconds. It takes a
+  machine's timing.
+- **Lay a new clutch** doesn't ask first. It drops her last tally and map, and keeps only the best.
+- In a very short window, **Replay** can need scrolling to.
+- A key that's held through a pause may need pressing again.
 
 ## Where the brief was silent
 
