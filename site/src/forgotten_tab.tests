@@ -92,6 +92,12 @@ test "with storage full from the start, every night counts" {
   tab.set_storage_full(true)
   for button in ["Begin the first night", "Begin night 2"] {
     tab.click(button)
+
+    // Each of these could have the tab look at the storage again, which lacks her last night.
+    tab.hide()
+    tab.show()
+    tab.store(:local, "best", none)
+    tab.click("Carry on")
     wait_for_dawn(tab)
     expect not tab.is_visible(doesnt_count)
     tab.click("Go on")
