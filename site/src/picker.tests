@@ -160,6 +160,9 @@ test "in a small touch window, a tap picks just the scrape that it's on" {
   tab = resume_on_phone(Season { ..dusk_of(4, :west), nights_done: 5 }, width, height)
   tab.tap("Come back next summer")
   expect_scrapes_to_suit_a_finger(tab)
+
+  // A scrape can appear where that button was, and a quick tap there is taken for a double.
+  wait(1s)
   for pick in Pick.all[..] + [nest] {
     tab.tap(pick.title)
     expect Pick.all.filter(other => tab.is_checked(other.title)) == [pick]
