@@ -116,7 +116,8 @@ pub fn Fox.step(edit self, sensed: Senses) {
       and (old @is_balked or @gait == :leaping(1))
   }
 
-  claim @landing is none or identical(@landing, if @gait == :leaping(1) { some(@place) } else { old @landing })
+  claim @landing is none
+    or identical(@landing, if @gait == :leaping(1) { some(@place) } else { old @landing })
   claim if old @is_balked and sensed.bird?.pose != :limping { @mind.attention.ears != :bird }
 
   @mind.think(@place, sensed, @haul is not none, is_balked: @is_balked)
