@@ -50,6 +50,44 @@ test "she drags her wing for as long as either of its keys is held" {
   expect tab.name_of(css("canvas")) == "A plover on a shingle beach, looking well"
 }
 
+// She runs for a second with each of these keys, and then flies. This gives her trails at dawn.
+fn trails_after(running_keys: [Str], flying_key: Str) -> List<Text?> {
+  tab = resume(Season {})
+  tab.click("Begin the first night")
+  for key in running_keys {
+    tab.key_down(key)
+    wait(1s)
+    tab.key_up(key)
+  }
+
+  tab.press(flying_key)
+  wait_for_dawn(tab)
+  expect tab.count(css(".pin")) == 1 and tab.texts(css(".stories li span")) == ["Saw you fly"]
+  trails = [".pose-sound:nth-child(1 of .pose-sound)", ".pose-flying"].map(
+    trail => tab.attribute(css(".map {trail}"), "points")
+  )
+  tab.close()
+  trails
+}
+
+test "WASD and X do just what the arrows and F do" {
+  set_time_limit(120s)
+  by_letters = trails_after(["w", "a", "s", "d"], "x")
+  expect not by_letters.has(none)
+  expect by_letters == trails_after(["up", "left", "down", "right"], "f")
+}
+
+test "with Ctrl, Alt or Meta held, X doesn't make her fly" {
+  set_time_limit(120s)
+  tab = start_game()
+  tab.press(each("ctrl+x", "alt+x", "meta+x"))
+  wait(750ms)
+  expect tab.name_of(css("canvas")).ends_with("looking well")
+  tab.press("x")
+  wait(500ms)
+  expect tab.name_of(css("canvas")).ends_with("in flight")
+}
+
 test "holding the key down makes just one flight" {
   set_time_limit(120s)
   tab = start_game()

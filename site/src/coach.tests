@@ -1,4 +1,5 @@
 import ./driver { dusk_of }
+import ./rules/mind { Memory }
 import ./rules/night { chased_by_sorrel }
 import ./rules/players { absent, fickle, fresh_night, leading_to, seasoned, skilled }
 import ./rules/plover { Wish }
@@ -33,6 +34,32 @@ test "the coach talks a player through a good chase" {
 test "the coach warns before an egg goes" {
   expect lines_heard(absent)[2..4]
     == ["He's after the eggs! Limp close to draw him off.", "He has taken an egg."]
+}
+
+test "when she runs straight away from a fox who's following, she's told each stage of losing him" {
+  var game = fresh_night(0)
+  while game.visit?.fox.mind.attention.course != :bird { game.step(skilled(game)) }
+  for _ in 0..second { game.step(skilled(game)) }
+  expect fox_in(game).mind.doubts.percent == 0
+
+  var lines: List<Text> = [advice(game)]
+  while lines.size < 4 {
+    was_in_range = game.bird.place.distance_to(fox_in(game).place) <= 250.0
+    game.step(Wish { heading: game.bird.place - fox_in(game).place })
+    passes_250 = was_in_range and game.bird.place.distance_to(fox_in(game).place) > 250.0
+    if lines.last() != advice(game) {
+      lines.push(advice(game))
+      expect passes_250 == (lines.size == 2)
+    }
+  }
+
+  expect lines == [
+    "Lead him to a fish. Run when he's close, then limp again.",
+    "You're too far ahead. Let him catch up.",
+    "His ears are turning away! Limp closer.",
+    "Get inside his gold ring, and drag your wing.",
+  ]
+  expect fox_in(game).mind.doubts.percent == 5
 }
 
 // She keeps him to the west for this many seconds, and then leads him east, below the nest.
@@ -98,6 +125,27 @@ test "after a flight at 100, she's told for five seconds that he has seen throug
   var game = far_chase(4)
   take_off(edit game)
   expect spells(game, 6 * second)[0] == (seen_through, 5 * second)
+}
+
+test "a fox with no sign of the nest sees through her fifth flight, and keeps to his round" {
+  var dusk = Season {}
+  dusk.memories[0] = Memory { tricks: List.filled(10, Point(100.0, 250.0)) }
+  var game = dusk.next_night(), at_takeoffs = List<(Int, Text)>()
+  while game.visit is none { game.step(Wish {}) }
+  expect fox_in(game).name == :bracken and fox_in(game).mind.doubts.percent == 40
+  while at_takeoffs.size < 5 {
+    game.step(Wish { flies: true })
+    if game.bird.pose == :taking_off {
+      at_takeoffs.push((fox_in(game).mind.doubts.percent, advice(game)))
+    }
+  }
+
+  usual = "Get inside his gold ring, and drag your wing."
+  expect at_takeoffs == [(55, usual), (70, usual), (85, usual), (100, usual), (100, seen_through)]
+  for _ in 0..3 * second {
+    game.step(Wish {})
+    expect advice(game) == seen_through and fox_in(game).mind.attention.ears is :round(_)
+  }
 }
 
 test "the feathers come first after a bolt" {

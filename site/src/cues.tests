@@ -1,9 +1,11 @@
 import ./rules/players { absent, fresh_night, skilled }
 import ./rules/plover { Wish }
+import ./rules/point { Point }
 
-fn heard(player: fn(Night) -> Wish) -> List<Cue> {
+// The sounds of night 1, up to and including the first tick that `is_last` accepts.
+fn heard(player: fn(Night) -> Wish, is_last: fn(Night) -> Bool) -> List<Cue> {
   var game = fresh_night(0), found = List<Cue>()
-  while not game.is_over() {
+  while not is_last(game) {
     before = audible(game)
     game.step(player(game))
     found += between(before, audible(game))
@@ -13,6 +15,13 @@ fn heard(player: fn(Night) -> Wish) -> List<Cue> {
 }
 
 test "each turn of a chase sounds once" {
-  expect heard(absent) == [:scented, :egg_lost]
-  expect heard(skilled).filter(cue => cue != :peep) == [:hooked, :fish_taken]
+  expect heard(absent, Night.is_over) == [:scented, :egg_lost]
+  expect heard(skilled, Night.is_over).filter(cue => cue != :peep) == [:hooked, :fish_taken]
+}
+
+test "a bird who limps until she's caught hears him hooked, his growl and her own wings" {
+  expect heard(
+    game => Wish { heading: Point(1000.0, 400.0) - game.bird.place, drags_wing: true },
+    game => game.bird.is_bolting(),
+  ) == [:peep, :hooked, :growl, :wingbeats]
 }

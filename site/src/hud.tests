@@ -23,6 +23,21 @@ test "the panel shows his ears turn to the eggs before one goes" {
   expect tab.name_of(css(".eggs")) == "3 of 4 eggs" and tab.count(css(".eggs .lost")) == 1
 }
 
+test "the panel names each fox in his turn, and is gone between them" {
+  set_time_limit(120s)
+  tab = resume(Season { nights_done: 1 })
+  tab.click("Begin night 2")
+  var shown = List<Text>()
+  while not tab.is_visible("Dawn") {
+    heading = tab.texts(css(".fox-panel :is(small, h2)")).join(", ")
+    expect tab.is_visible(css(".fox-panel")) == (heading != "")
+    if shown.last() != heading { shown.push(heading) }
+    wait(1s)
+  }
+
+  expect shown == ["", "Fox 1 of 2, Sorrel", "", "Fox 2 of 2, Bracken", ""]
+}
+
 test "each flight adds to the doubt that's shown" {
   set_time_limit(120s)
   tab = start_game()

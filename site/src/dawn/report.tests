@@ -1,5 +1,5 @@
 import test_tabs { BrowserTab, css, role, wait }
-import ../driver { act_out, act_until, resume, start_game, wait_for_dawn, wary_season }
+import ../driver { act_out, act_until, dusk_of, resume, start_game, wait_for_dawn, wary_season }
 import ../rules/night { Night }
 import ../rules/players { fickle, fresh_night, from_behind, play_out }
 import ../rules/plover { Wish }
@@ -147,6 +147,32 @@ test "a replay brings each doubt in at its time, and the slider takes over from 
   tab.click("Replay")
   wait(10s)
   expect tab.count(css(".map .course-nest")) == 1 and tab.count(css(".counters")) == 0
+}
+
+test "Stop holds a replay where it is, and Replay goes on from there" {
+  set_time_limit(120s)
+  tab = resume(dusk_of(2, :west))
+  tab.click("Begin night 1")
+  wait_for_dawn(tab)
+  tab.click("Replay")
+  wait(1s)
+  tab.click("Stop")
+  expect tab.value("Time of night") == "25"
+  wait(2s)
+  expect tab.value("Time of night") == "25"
+  tab.click("Replay")
+  wait(1s)
+  expect tab.value("Time of night") == "50"
+}
+
+test "the legend has eight entries, and from summer 2 a ninth for last summer's scrape" {
+  set_time_limit(120s)
+  (summer, count, last) = each((1, 8, "flying"), (2, 9, "Last summer's scrape"))
+  tab = resume(Season { ..dusk_of(summer, :west), nights_done: 1 })
+  tab.click("Begin night 2")
+  wait_for_dawn(tab)
+  entries = tab.texts(css(".legend li"))
+  expect entries.size == count and entries[7] == "flying" and entries.last() == last
 }
 
 test "a fox's tab shows his chase alone" {
