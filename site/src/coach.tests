@@ -1,5 +1,5 @@
 import ./driver { dusk_of }
-import ./rules/mind { Memory }
+import ./rules/memory { Memory }
 import ./rules/night { chased_by_sorrel }
 import ./rules/players { absent, fickle, fresh_night, leading_to, seasoned, skilled }
 import ./rules/plover { Wish }

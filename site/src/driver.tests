@@ -2,7 +2,7 @@
 import json
 import test_tabs { BrowserTab, becomes_true, css, open_blank_tab, open_tab, wait }
 import ./art/camera { Band }
-import ./rules/mind { Memory }
+import ./rules/memory { Memory }
 import ./rules/night { Night }
 import ./rules/players { on_keyboard, skilled }
 import ./rules/plover { Wish }

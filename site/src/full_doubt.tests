@@ -1,7 +1,7 @@
 // What the page shows of a fox who sees through her.
 import test_tabs { BrowserTab, css, role }
 import ./driver { act_until, resume, wait_for_dawn }
-import ./rules/mind { Memory }
+import ./rules/memory { Memory }
 import ./rules/night { Night }
 import ./rules/plover { Wish }
 import ./rules/point { Point }

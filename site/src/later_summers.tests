@@ -3,7 +3,7 @@ import json
 import test_tabs { BrowserTab, css, role, wait }
 import ./art/camera { Camera }
 import ./driver { act_until, dusk_of, resume, resume_on_phone, wait_for_dawn }
-import ./rules/mind { Memory }
+import ./rules/memory { Memory }
 import ./rules/night { Night }
 import ./rules/players { seasoned }
 import ./rules/plover { Wish }

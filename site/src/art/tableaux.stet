@@ -1,7 +1,7 @@
 // The little scenes that play behind the title and the ending.
 import math { pi }
 import ../rules/fox { Fox }
-import ../rules/mind { Memory }
+import ../rules/memory { Memory }
 import ../rules/plans
 import ../rules/plover { Plover }
 import ../rules/point { Point }

@@ -1,6 +1,6 @@
 import random
 import ../rules/attention { Interest }
-import ../rules/mind { Memory }
+import ../rules/memory { Memory }
 import ../rules/night { Night }
 import ../rules/players { fickle, fresh_night, play_out }
 import ../rules/plover { Wish }

@@ -2,7 +2,8 @@
 import json { Json }
 import ./attention { is_fair_warning }
 import ./beach
-import ./mind { Memory, Mind, has_learned_only }
+import ./memory { Memory }
+import ./mind { Mind, has_learned_only }
 import ./plans
 import ./point { Point, turn_between, turn_toward }
 import ./senses { Senses }

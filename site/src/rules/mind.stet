@@ -1,12 +1,14 @@
 // How a fox makes up his mind. He's given his own place and his senses, and never the scene itself.
-import json { Json }
 import ./attention { Attention, Interest, is_fair_warning }
 import ./doubts { Cause, Doubts, are_marked_at }
+import ./memory { Memory }
 import ./plover { Pose }
 import ./point { Point }
 import ./senses { Senses, Sighting }
 import ./ticks { second, tick }
 import ./trail { Trail, has_gone_by_smell }
+
+part mind_proofs
 
 // She's as tempting as she can be from this near.
 const easy_distance = 90.0
@@ -23,27 +25,6 @@ const patience = 70 * second
 
 // A flight that he sees at full doubt leaves him seeing through her for this long.
 const seeing_through_time = 5 * second
-
-const tricks_kept_over_winter = 3
-
-// What he keeps from one night to the next: where he saw each trick, oldest first, and the nest if
-// he's found it this summer. `old_scrape` is where he saw it last summer, until he learns better.
-pub data Memory { tricks: List<Point> = [], nest: Point? = none, old_scrape: Point? = none }
-pub Memory is Json
-
-pub fn Memory.after_winter(self) -> Memory {
-  claim has_wintered(self, result)
-
-  Memory { tricks: @tricks[max(0, @tricks.size - tricks_kept_over_winter)..], old_scrape: @nest }
-}
-
-// He keeps his last three tricks, and the place of a nest that he saw that very summer.
-pub spec fn has_wintered(before: Memory, after: Memory) -> Bool {
-  after.nest is none
-    and identical(after.old_scrape, before.nest)
-    and after.tricks.size == min(3, before.tricks.size)
-    and identical(after.tricks, before.tricks[before.tricks.size - after.tricks.size..])
-}
 
 pub type Mind {
   pub readonly attention: Attention = Attention(),
@@ -457,112 +438,4 @@ fn Mind.reason_to_give_up(self, place: Point, sighting: Sighting?) -> Cause {
   if @sees_through_her() { return :saw_through }
   is_tempting = @letdown(place, sighting) is none
   if is_tempting and @attention.course == :nest { :prefers_eggs } else { @last_letdown }
-}
-
-// All that he has to go on at one tick, with no place in it: only how far she is, and what he has
-// had signs of.
-spec data Grounds {
-  attention: Attention,
-  bird_pull: F64,
-  nest_pull: F64,
-  doubt: Int,
-  time: Int,
-  seeing_through_left: Int,
-  next_stop: Int,
-  is_at_stop: Bool,
-  has_fresh_lead: Bool,
-  has_old_scrape: Bool,
-  has_smelled_fish: Bool,
-  bird: (F64, Pose)?,
-  is_at_suspect_spot: Bool,
-  sees_nest: Bool,
-  sees_old_scrape: Bool,
-  whiff: F64?,
-  smells_fish: Bool,
-}
-
-spec fn Mind.grounds(self, place: Point, sensed: Senses) -> Grounds {
-  Grounds {
-    attention: @attention,
-    bird_pull: @bird_pull,
-    nest_pull: @nest_pull,
-    doubt: @doubts.percent,
-    time: @time,
-    seeing_through_left: @seeing_through_left,
-    next_stop: @next_stop,
-    is_at_stop: @is_at_stop(place),
-    has_fresh_lead: @memory.nest is not none or @trail is not none,
-    has_old_scrape: @memory.old_scrape is not none,
-    has_smelled_fish: @smelled_fish is not none,
-    bird: sensed.bird.map(bird => (place.distance_to(bird.place), bird.pose)),
-    is_at_suspect_spot: sensed.bird is some(bird)
-      and @suspect_spots.any(spot => is_same_spot(spot, bird.place)),
-    sees_nest: sensed.nest is not none,
-    sees_old_scrape: @sees_old_scrape(sensed),
-    whiff: sensed.whiff?.strength,
-    smells_fish: sensed.fish is not none,
-  }
-}
-
-// Two foxes with the same grounds make the same choice, wherever they and all that they've sensed
-// may be. So no place on the beach, such as the nest's, can count for anything in itself. This is
-// here to be proved, and nothing calls it.
-pub fn no_place_sways_him(
-  edit one: Mind,
-  here: Point,
-  sensed: Senses,
-  edit other: Mind,
-  there: Point,
-  also_sensed: Senses,
-  is_fed: Bool,
-  is_balked: Bool,
-) {
-  proved require identical(one.grounds(here, sensed), other.grounds(there, also_sensed))
-
-  claim one.doubts.percent == other.doubts.percent and one.next_stop == other.next_stop
-  claim identical(one.nest_pull, other.nest_pull)
-  claim identical(one.bird_pull, other.bird_pull)
-  claim identical(one.attention, other.attention)
-
-  one.think(here, sensed, is_fed, is_balked: is_balked)
-  other.think(there, also_sensed, is_fed, is_balked: is_balked)
-}
-
-// A hollow means nothing to a fox who doesn't remember it. This too is only here to be proved.
-pub fn a_stranger_passes_the_hollow_by(
-  edit one: Mind,
-  edit other: Mind,
-  place: Point,
-  sensed: Senses,
-  is_fed: Bool,
-  is_balked: Bool,
-) {
-  proved require identical(one, other) and one.memory.old_scrape is none
-
-  claim identical(one, other)
-
-  one.think(place, sensed, is_fed, is_balked: is_balked)
-  other.think(place, Senses { ..sensed, hollow: none }, is_fed, is_balked: is_balked)
-}
-
-// Once eggs in plain sight have hold of him, they keep it for as long as she stays 160 away. This
-// too is only here to be proved.
-pub fn no_distant_limp_draws_him_off_the_eggs(
-  edit fox: Mind,
-  place: Point,
-  sensed: Senses,
-  is_balked: Bool,
-) {
-  proved require sensed.nest is not none
-  proved require sensed.bird is some(bird) and place.distance_to(bird.place) >= 160.0
-  proved require 0.0 <= (sensed.whiff?.strength else 0.0) <= 1.0
-  proved require fox.is_held_by_the_eggs()
-
-  claim fox.is_held_by_the_eggs() and fox.attention.ears != :bird
-
-  fox.think(place, sensed, false, is_balked: is_balked)
-}
-
-spec fn Mind.is_held_by_the_eggs(self) -> Bool {
-  0.85 <= @nest_pull <= 1.0 and -0.01 <= @bird_pull <= 0.8
 }

@@ -2,7 +2,8 @@
 import ./attention { is_fair_warning }
 import ./doubts { are_marked_at }
 import ./fox { Fox, Name }
-import ./mind { Memory, has_timed_her }
+import ./memory { Memory }
+import ./mind { has_timed_her }
 import ./plans { Arrival, Plan }
 import ./plover { Plover, Wish }
 import ./point { Point }

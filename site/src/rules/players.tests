@@ -1,7 +1,7 @@
 // Stand-ins for a person at the keys.
 import ./beach
 import ./fox { Fox, Name }
-import ./mind { Memory }
+import ./memory { Memory }
 import ./night { Night }
 import ./plans
 import ./plover { Wish }

@@ -2,7 +2,7 @@
 // summer to the next.
 import json { Json }
 import ./fox { Name }
-import ./mind { Memory, has_wintered }
+import ./memory { Memory, has_wintered }
 import ./night { Night }
 import ./plans { Plan }
 import ./point { Point }

@@ -1,7 +1,8 @@
 // What a flight costs her with a fox whose doubt is already 100.
 import ./doubts { Cause }
 import ./fox { Fox }
-import ./mind { Memory, Mind }
+import ./memory { Memory }
+import ./mind { Mind }
 import ./night { Night, chased_by_sorrel }
 import ./plover { Wish }
 import ./point { Point }

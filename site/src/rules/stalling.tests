@@ -3,7 +3,7 @@ import math { tau }
 import random { Rng }
 import ./beach
 import ./fox { Fox }
-import ./mind { Memory }
+import ./memory { Memory }
 import ./night { Night, meeting }
 import ./players { leading_to, on_keyboard, seasoned }
 import ./plover { Wish }

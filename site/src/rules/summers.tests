@@ -1,7 +1,7 @@
 import ../words
 import ./beach
 import ./fox { Fox, Name }
-import ./mind { Memory }
+import ./memory { Memory }
 import ./night { Night }
 import ./players { play_out }
 import ./plover { Wish }

@@ -1,6 +1,6 @@
 import math { pi }
 import ./doubts { Doubt }
-import ./mind { Memory }
+import ./memory { Memory }
 
 fn scene_with(nest: Point) -> Scene {
   Scene { bird: Point(100.0, 900.0), pose: :sound, nest, wind: Point(0.0, 1.0), fish: [] }
