@@ -48,12 +48,12 @@ view FoxPanel(hunter: Fox) {
     <div class="meters">
       <Meter
         label="Wants you"
-        percent={as_percent(hunter.mind.bird_pull)}
+        percent={as_percent(hunter.mind.pulls.bird)}
         color={look.Sign.bird.color}
       />
       <Meter
         label="Wants eggs"
-        percent={as_percent(hunter.mind.nest_pull)}
+        percent={as_percent(hunter.mind.pulls.nest)}
         color={look.Sign.nest.color}
       />
       <Meter label="Doubt" percent={hunter.mind.doubts.percent} color={look.doubt_color}/>

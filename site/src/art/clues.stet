@@ -40,7 +40,7 @@ pub fn draw_ranges(pen: Pen, hunter: Fox) {
   is_following = hunter.mind.attention.course == :bird
   if not hunter.mind.sees_through_her() {
     range = hunter.mind.chase_range()
-    dot(pen, hunter.place, range, "rgb(255 212 94 / {0.02 + hunter.mind.bird_pull * 0.04})")
+    dot(pen, hunter.place, range, "rgb(255 212 94 / {0.02 + hunter.mind.pulls.bird * 0.04})")
     pen.save()
     if not is_following { pen.set_line_dash([3.0, 9.0]) }
     ring(pen, hunter.place, range, "rgb(255 212 94 / 0.7)", 2.0)

@@ -201,7 +201,7 @@ pub proof fn his_ears_never_steer_him(hunter: Fox, other: Mind) {
 
   require other.attention.course == course
   require identical(other.aim(course, hunter.place), hunter.mind.aim(course, hunter.place))
-  require identical(other.bird_pull, hunter.mind.bird_pull)
+  require identical(other.pulls.bird, hunter.mind.pulls.bird)
 
   claim identical(as_he_is.facing, otherwise.facing) and identical(as_he_is.speed, otherwise.speed)
 }
@@ -214,7 +214,7 @@ fn Fox.top_speed(self) -> F64 {
   usual = match @mind.attention.course {
     :round(_) => 62.0
     :nest => 52.0
-    :bird => 48.0 + 66.0 * @mind.bird_pull
+    :bird => 48.0 + 66.0 * @mind.pulls.bird
     :fish => 110.0
     :home => 230.0
   }

@@ -203,7 +203,7 @@ test "after a second pounce on one spot, he loses interest just as she stops lim
   place = Point(1000.0, 940.0)
   pounces = each(1, 2, 4)
   var fox = after_pounces(pounces, Senses { bird: Sighting { place, pose: :limping } })
-  expect fox.mind.attention.ears == :bird and fox.mind.bird_pull > 0.9
+  expect fox.mind.attention.ears == :bird and fox.mind.pulls.bird > 0.9
   fox.step(Senses { bird: Sighting { place, pose: :sound } })
   expect (fox.mind.attention.ears == :bird) == (pounces == 1)
   expect fox.mind.attention.course == :bird

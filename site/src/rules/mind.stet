@@ -4,22 +4,15 @@ import ./doubts { Cause, Doubts, are_marked_at }
 import ./memory { Memory }
 import ./plover { Pose }
 import ./point { Point }
+import ./pulls { Pulls }
 import ./senses { Senses, Sighting }
-import ./ticks { second, tick }
+import ./ticks { second }
 import ./trail { Trail, has_gone_by_smell }
 
 part mind_proofs
 
-// She's as tempting as she can be from this near.
-const easy_distance = 90.0
-
 // He recognizes a trick that's played this near to where he saw one before.
 pub const same_spot_radius = 85.0
-
-// The bird, the nest and his round each pull at him with a strength from 0 to 1. Whichever has his
-// ears gets a little extra, so that he doesn't dither.
-pub const round_pull = 0.15
-const loyalty = 0.04
 
 const patience = 70 * second
 
@@ -30,8 +23,7 @@ pub type Mind {
   pub readonly attention: Attention = Attention(),
   pub readonly doubts: Doubts,
   pub readonly memory: Memory,
-  pub readonly bird_pull: F64 = 0.0,
-  pub readonly nest_pull: F64 = 0.0,
+  pub readonly pulls: Pulls = Pulls {},
   // The places of old tricks that he hasn't yet caught her repeating.
   pub readonly suspect_spots: List<Point>,
   // The ticks since he arrived.
@@ -56,12 +48,12 @@ pub type Mind {
   claim if @seeing_through_left > 0 { @doubts.percent == 100 }
   // He never wants, or makes for, a thing that he has had no sign of.
   claim if not @has_nest_lead() and @found_empty is none {
-    @nest_pull == 0.0 and not @attention.is_on(:nest)
+    @pulls.nest == 0.0 and not @attention.is_on(:nest)
   }
-  claim if @last_seen_bird is none { @bird_pull == 0.0 and not @attention.is_on(:bird) }
+  claim if @last_seen_bird is none { @pulls.bird == 0.0 and not @attention.is_on(:bird) }
   claim if @smelled_fish is none { not @attention.is_on(:fish) }
   // Nor does he want her until he has seen her limp.
-  claim if @last_seen_limp is none { @bird_pull == 0.0 and not @attention.is_on(:bird) }
+  claim if @last_seen_limp is none { @pulls.bird == 0.0 and not @attention.is_on(:bird) }
 
 pub fn Mind.new(place: Point, round: [Point], memory: Memory) -> Mind {
   // He arrives in doubt just if he has seen a trick before.
@@ -84,8 +76,8 @@ pub spec fn Mind.knows_only(self, memory: Memory) -> Bool {
     and @found_empty is none
     and not @has_been_lured
     and @seeing_through_left == 0
-    and @bird_pull == 0.0
-    and @nest_pull == 0.0
+    and @pulls.bird == 0.0
+    and @pulls.nest == 0.0
     and @attention.ears == :round(0)
     and @attention.course == :round(0)
 }
@@ -139,18 +131,6 @@ spec fn latest(news: Point?, belief: Point?) -> Point? {
   if news is none { belief } else { news }
 }
 
-// Nothing pulls at him harder than this does, by more than his loyalty to it. Pulls that aren't
-// numbers can't be compared.
-spec fn Mind.wants_most(self, interest: Interest) -> Bool {
-  if @bird_pull.is_nan() or @nest_pull.is_nan() { return true }
-  match interest {
-    :bird => @bird_pull + 0.04 >= max(@nest_pull, 0.15)
-    :nest => @nest_pull + 0.04 >= max(@bird_pull, 0.15)
-    :round(_) => @bird_pull <= 0.15 and @nest_pull <= 0.15
-    :fish | :home => false
-  }
-}
-
 // Five seconds are 600 ticks, of which the takeoff's own is the first.
 pub spec fn has_timed_her(before: Mind, after: Mind, takes_off: Bool, is_fed: Bool) -> Bool {
   after.seeing_through_left
@@ -167,9 +147,9 @@ pub spec fn has_timed_her(before: Mind, after: Mind, takes_off: Bool, is_fed: Bo
 // them more than his round, and otherwise on that.
 pub spec fn Mind.ignores_her_while_seeing_through(self) -> Bool {
   if @seeing_through_left > 0 {
-    @bird_pull == 0.0
+    @pulls.bird == 0.0
       and @attention.ears is :nest | :round(_)
-      and if @nest_pull > 0.15 { @attention.ears == :nest }
+      and if @pulls.nest > 0.15 { @attention.ears == :nest }
   }
 }
 
@@ -207,7 +187,7 @@ pub fn Mind.think(edit self, place: Point, sensed: Senses, is_fed: Bool, is_balk
   }
 
   // With that given up, and no other sign of the eggs, he has no wish for them at all.
-  claim if not @has_nest_lead() { @nest_pull == 0.0 and @attention.ears != :nest }
+  claim if not @has_nest_lead() { @pulls.nest == 0.0 and @attention.ears != :nest }
 
   // When he gives her up for the eggs or his round, the map is told why.
   claim if old @attention.course == :bird and @attention.course is :nest | :round(_) {
@@ -231,12 +211,12 @@ pub fn Mind.think(edit self, place: Point, sensed: Senses, is_fed: Bool, is_balk
 
   // For as long as he's hunting, his ears are on what he wants most.
   claim if not is_fed and @time <= 70 * second and @smelled_fish is none {
-    @wants_most(@attention.ears)
+    @pulls.favor(@attention.ears)
   }
 
   // If he's balked, nothing but a limp keeps his ears on her.
   claim if is_balked and sensed.bird?.pose != :limping {
-    @bird_pull == 0.0 and @attention.ears != :bird
+    @pulls.bird == 0.0 and @attention.ears != :bird
   }
 
   @time += 1
@@ -247,8 +227,7 @@ pub fn Mind.think(edit self, place: Point, sensed: Senses, is_fed: Bool, is_balk
   if @sees_old_scrape(sensed) { @give_up_old_scrape(place) }
   if sensed.bird is some(bird) { @judge(place, bird) }
   if @letdown(place, sensed.bird) is some(cause) { @last_letdown = cause }
-  @bird_pull = @next_bird_pull(place, sensed.bird, is_balked)
-  @nest_pull = @next_nest_pull(sensed)
+  @weigh(place, sensed, is_balked)
 
   was_following = @attention.course == :bird
   @attention.attend(@wanted(is_fed))
@@ -269,8 +248,8 @@ pub fn Mind.sees_through_her(self) -> Bool { @seeing_through_left > 0 }
 // The seconds until he gives up, rounded up.
 pub fn Mind.seconds_of_patience(self) -> Int { (patience - @time).ceil_div(second) }
 
-// Beyond this distance, she doesn't look worth chasing.
-pub fn Mind.chase_range(self) -> F64 { 250.0 - 1.1 * F64(@doubts.percent) }
+// The radius of his gold ring.
+pub fn Mind.chase_range(self) -> F64 { pulls.chase_range(@doubts.percent) }
 
 // Where he believes that he'll find something, when he's standing at `place`.
 pub fn Mind.aim(self, interest: Interest, place: Point) -> Point {
@@ -301,7 +280,7 @@ pub fn Mind.aim(self, interest: Interest, place: Point) -> Point {
 
 fn Mind.take_note(edit self, place: Point, sensed: Senses) {
   if sensed.bird is some(bird) { @last_seen_bird = bird.place }
-  if sensed.bird is some(bird) and bird.pose == :limping { @last_seen_limp = bird.place }
+  if sensed.limp() is some(spot) { @last_seen_limp = spot }
   if sensed.nest is some(nest) {
     @memory.nest = nest
     @memory.old_scrape = none
@@ -362,68 +341,21 @@ fn Mind.remember_lure(edit self) {
   @has_been_lured = true
 }
 
-// How easy a catch she looks at this moment, from 0 to 1.
-fn Mind.allure(self, place: Point, sighting: Sighting?) -> F64 {
-  bird = sighting else return 0.0
-  distance = place.distance_to(bird.place)
-  if bird.pose != :limping or distance > @chase_range() { return 0.0 }
-  lead = max(0.0, distance - easy_distance) / (@chase_range() - easy_distance)
-  (1.0 - 0.55 * lead) * (1.0 - F64(@doubts.percent) / 220.0)
-}
-
-// He warms to her quickly and cools slowly, but less slowly the more he doubts.
-fn Mind.next_bird_pull(self, place: Point, sighting: Sighting?, is_balked: Bool) -> F64 {
-  // From a distance she never gets as strong a hold on him as eggs in plain sight do.
-  claim if sighting is some(bird)
-      and place.distance_to(bird.place) >= 160.0
-      and -0.01 <= @bird_pull <= 0.8 {
-    -0.01 <= result <= 0.8
-  }
-
-  if @sees_through_her() or (is_balked and sighting?.pose != :limping) { return 0.0 }
-  cooling = 0.3 + F64(@doubts.percent) / 400.0
-  ease(@bird_pull, @allure(place, sighting), cooling)
-}
-
-fn Mind.next_nest_pull(self, sensed: Senses) -> F64 {
-  // Seeing the eggs draws him further than any smell of them does, and a smell further than any
-  // memory.
-  spec is_in_range = 0.0 <= @nest_pull <= 1.0 and 0.0 <= (sensed.whiff?.strength else 0.0) <= 1.0
-  claim if is_in_range and sensed.nest is not none { min(@nest_pull + 0.01, 0.85) <= result <= 1.0 }
-  claim if is_in_range and sensed.nest is none { result <= max(@nest_pull, 0.75) }
-  claim if is_in_range and sensed.whiff is not none { result >= min(@nest_pull + 0.01, 0.3) }
-  claim if is_in_range and sensed.nest is none and sensed.whiff is none {
-    result <= max(@nest_pull, 0.3)
-  }
-
-  evidence = if sensed.nest is not none {
-    0.9
-  } else if sensed.whiff is some(whiff) {
-    0.32 + 0.4 * whiff.strength
-  } else if @has_nest_lead() {
-    0.27
+fn Mind.weigh(edit self, place: Point, sensed: Senses, is_balked: Bool) {
+  limp = sensed.limp()
+  if @sees_through_her() or (is_balked and limp is none) {
+    @pulls.bird = 0.0
   } else {
-    // This drops at once, so that a scrape that he has given up can't draw him back.
-    return 0.0
+    @pulls.weigh_bird(limp.map(spot => place.distance_to(spot)), @doubts.percent)
   }
 
-  ease(@nest_pull, evidence, 0.12)
-}
-
-fn ease(pull: F64, goal: F64, cooling: F64) -> F64 {
-  pull + (goal - pull).clamp(-cooling * tick, 1.3 * tick)
+  @pulls.weigh_nest(sensed, @has_nest_lead())
 }
 
 fn Mind.wanted(self, is_fed: Bool) -> Interest {
-  // `think` claims this too, and its proof is much quicker with it here.
-  claim if not is_fed and @time <= 70 * second and @smelled_fish is none { @wants_most(result) }
-
   if is_fed or @has_given_up() { return :home }
   if @smelled_fish is not none { return :fish }
-  bird = @bird_pull + (if @attention.ears == :bird { loyalty } else { 0.0 })
-  nest = @nest_pull + (if @attention.ears == :nest { loyalty } else { 0.0 })
-  if bird > nest and bird > round_pull { return :bird }
-  if nest > round_pull { :nest } else { :round(@next_stop) }
+  @pulls.strongest(@attention.ears, @next_stop)
 }
 
 // What spoils her act at this moment, if anything does.

@@ -218,7 +218,7 @@ test "the old scrape draws him just as a remembered nest does" (acts: List<(Pose
       other.think(here, bird_at(F64(distance) * 1.5, pose), false)
     }
 
-    expect (one.attention, one.nest_pull) == (other.attention, other.nest_pull)
+    expect (one.attention, one.pulls.nest) == (other.attention, other.pulls.nest)
     expect one.aim(:nest, here) == other.aim(:nest, here)
   }
 }

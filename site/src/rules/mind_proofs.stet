@@ -6,8 +6,7 @@ part of mind
 // had signs of.
 spec data Grounds {
   attention: Attention,
-  bird_pull: F64,
-  nest_pull: F64,
+  pulls: Pulls,
   doubt: Int,
   time: Int,
   seeing_through_left: Int,
@@ -27,8 +26,7 @@ spec data Grounds {
 spec fn Mind.grounds(self, place: Point, sensed: Senses) -> Grounds {
   Grounds {
     attention: @attention,
-    bird_pull: @bird_pull,
-    nest_pull: @nest_pull,
+    pulls: @pulls,
     doubt: @doubts.percent,
     time: @time,
     seeing_through_left: @seeing_through_left,
@@ -62,8 +60,8 @@ pub fn no_place_sways_him(
   proved require identical(one.grounds(here, sensed), other.grounds(there, also_sensed))
 
   claim one.doubts.percent == other.doubts.percent and one.next_stop == other.next_stop
-  claim identical(one.nest_pull, other.nest_pull)
-  claim identical(one.bird_pull, other.bird_pull)
+  claim identical(one.pulls.nest, other.pulls.nest)
+  claim identical(one.pulls.bird, other.pulls.bird)
   claim identical(one.attention, other.attention)
 
   one.think(here, sensed, is_fed, is_balked: is_balked)
@@ -105,5 +103,5 @@ pub fn no_distant_limp_draws_him_off_the_eggs(
 }
 
 spec fn Mind.is_held_by_the_eggs(self) -> Bool {
-  0.85 <= @nest_pull <= 1.0 and -0.01 <= @bird_pull <= 0.8
+  0.85 <= @pulls.nest <= 1.0 and -0.01 <= @pulls.bird <= 0.8
 }

@@ -59,7 +59,7 @@ pub fn fickle(game: Night) -> Wish {
   away = game.bird.place - hunter.place
 
   // He can't prefer the eggs until he has smelled them.
-  if so_far.has(:too_far) and hunter.mind.nest_pull < 0.5 {
+  if so_far.has(:too_far) and hunter.mind.pulls.nest < 0.5 {
     return Wish { ..careful, drags_wing: false }
   }
 

@@ -191,7 +191,7 @@ fn until_a_flight_at_100(dusk: Season) -> (Int, Int) {
     if is_sure and game.bird.pose == :taking_off { break }
     ticks += 1
     if game.visit?.fox is some(it) {
-      sum += it.place.x + it.place.y + 100.0 * it.mind.bird_pull + F64(it.mind.doubts.percent)
+      sum += it.place.x + it.place.y + 100.0 * it.mind.pulls.bird + F64(it.mind.doubts.percent)
     }
   }
 

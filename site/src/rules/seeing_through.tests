@@ -44,7 +44,7 @@ fn expect_seen_through(edit game: Night, gap: F64, ticks: Int) {
   var limps = 0
   for _ in 0..ticks {
     hunter = fox_in(game)
-    expect hunter.mind.sees_through_her() and hunter.mind.bird_pull == 0.0
+    expect hunter.mind.sees_through_her() and hunter.mind.pulls.bird == 0.0
     expect hunter.mind.attention.ears == :nest and hunter.gait is :walking | :recovering(_)
     if game.bird.pose == :limping and game.bird.place.distance_to(hunter.place) < gap + 10.0 {
       limps += 1
@@ -95,10 +95,10 @@ test "the flight that brings him to 100 doesn't count, but the next one does" {
 
   var warmed = 0
   for _ in 0..5 * second {
-    before = fox_in(game).mind.bird_pull
+    before = fox_in(game).mind.pulls.bird
     expect not fox_in(game).mind.sees_through_her()
     limp_for(edit game, 100.0, 1)
-    if fox_in(game).mind.bird_pull > before { warmed += 1 }
+    if fox_in(game).mind.pulls.bird > before { warmed += 1 }
   }
 
   expect warmed > 0 and fox_in(game).mind.attention.course == :bird
@@ -194,7 +194,7 @@ pub fn fish_smelled() -> Night {
 test "a fox who has smelled a fish still takes it" {
   var game = fish_smelled()
   take_off(edit game)
-  expect fox_in(game).mind.bird_pull > 0.4
+  expect fox_in(game).mind.pulls.bird > 0.4
   while game.visit is some(current) {
     expect not current.fox.mind.sees_through_her()
     game.step(Wish {})
@@ -219,7 +219,7 @@ test "a fox who watched twelve flights from the dunes arrives at 40, and can be 
 
   expect fox_in(game).mind.doubts.percent == 40 and not fox_in(game).mind.sees_through_her()
   game.step(Wish { drags_wing: true })
-  expect fox_in(game).mind.bird_pull > 0.0
+  expect fox_in(game).mind.pulls.bird > 0.0
 }
 
 const here = Point(500.0, 500.0)

@@ -38,6 +38,11 @@ pub data Senses {
   fish: Point? = none,
 }
 
+// Where she is, if he can see her limping.
+pub fn Senses.limp(self) -> Point? {
+  if @bird is some(bird) and bird.pose == :limping { bird.place } else { none }
+}
+
 pub fn sense(fox: Point, scene: Scene) -> Senses {
   // He sees every flight. On the ground, he never sees her from afar or through a boulder.
   claim if scene.pose.is_airborne() { result.bird?.pose == scene.pose }
