@@ -159,7 +159,8 @@ test "a season whose last night is played well at the keys ends with four chicks
   stored = json.decode<Season>(tab.stored(:local, "season") else "")
   expect (stored.nights_done, stored.eggs) == (5, 4)
   for past in twin.finished {
-    expect stored.memories[Int(past.fox.name)].tricks.size == past.fox.mind.memory.tricks.size
+    expect stored.memories[Int(past.fox.name)].tricks.size
+      == past.fox.mind.beliefs.memory.tricks.size
   }
 
   tab.click("Go on")

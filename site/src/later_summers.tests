@@ -85,7 +85,10 @@ fn flint_remembering(pick: Pick) -> Season {
 
 // She keeps still until Flint has found the old scrape empty.
 fn letting_flint_look(game: Night) -> Wish {
-  if game.visit?.fox is some(it) and it.mind.memory.old_scrape is not none { return Wish {} }
+  if game.visit?.fox is some(it) and it.mind.beliefs.memory.old_scrape is not none {
+    return Wish {}
+  }
+
   seasoned(game)
 }
 

@@ -27,7 +27,7 @@ fn fox_in(twin: Night) -> Fox { twin.visit?.fox else panic("he has gone") }
 fn true_place(twin: Night) -> Point {
   hunter = fox_in(twin)
   match hunter.mind.attention.ears {
-    :round(stop) => hunter.mind.round[stop]
+    :round(stop) => hunter.mind.beliefs.round[stop]
     :bird => twin.bird.place
     :nest => Point(1000.0, 640.0)
     :fish => twin.fish.first_where(it => it.distance_to(hunter.place) < 100.0) else panic("no fish")

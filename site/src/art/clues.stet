@@ -1,8 +1,8 @@
 // Draws what's in a fox's head, and what might get into it.
 import browser
 import ../look { Sign, doubt_color, sign_of }
+import ../rules/beliefs { same_spot_radius }
 import ../rules/fox { Fox }
-import ../rules/mind { same_spot_radius }
 import ../rules/point { Point }
 import ../rules/senses { plume_edge, plume_length }
 import ../rules/ticks { in_seconds }

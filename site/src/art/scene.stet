@@ -53,7 +53,7 @@ fn draw_visit(pen: Pen, current: Visit, time: F64) {
   hunter = current.fox
   draw_tracks(pen, current)
   if hunter.mind.attention.ears is not :fish | :home {
-    for spot in hunter.mind.suspect_spots { clues.draw_suspect_spot(pen, spot) }
+    for spot in hunter.mind.beliefs.suspect_spots { clues.draw_suspect_spot(pen, spot) }
     clues.draw_ranges(pen, hunter)
   }
 

@@ -2,8 +2,9 @@
 import json { Json }
 import ./attention { is_fair_warning }
 import ./beach
+import ./beliefs { has_learned_only }
 import ./memory { Memory }
-import ./mind { Mind, has_learned_only }
+import ./mind { Mind }
 import ./plans
 import ./point { Point, turn_between, turn_toward }
 import ./senses { Senses }
@@ -61,7 +62,7 @@ pub fn Fox.new(name: Name, place: Point, round: [Point], memory: Memory) -> Fox 
 
 // He goes only the way that he faces, and turns only toward his course, wherever his ears are.
 spec fn has_kept_to_his_course(before: Fox, after: Fox) -> Bool {
-  aim = after.mind.aim(after.mind.attention.course, before.place)
+  aim = after.mind.beliefs.aim(after.mind.attention.course, before.place)
   turned = turn_toward(before.facing, way_around_boulders(before.place, aim), 4.5 * tick)
   stride = Point.at_angle(after.facing) * (after.speed * tick)
   (identical(after.facing, turned)
@@ -92,7 +93,13 @@ spec fn is_fair_pounce(before: Gait, after: Fox) -> Bool {
 
 pub fn Fox.step(edit self, sensed: Senses) {
   claim is_fair_warning(old @mind.attention, @mind.attention)
-  claim has_learned_only(old @mind, @mind, old @place, sensed)
+  claim has_learned_only(
+    old @mind.beliefs,
+    @mind.beliefs,
+    old @place,
+    sensed,
+    @mind.attention.course,
+  )
   claim @haul == old @haul and @name == old @name
   claim has_kept_to_his_course(old self, self)
   claim has_only_steered(old self, self)
@@ -150,7 +157,9 @@ pub fn Fox.is_gone(self) -> Bool {
 }
 
 // The way to the thing that his ears are on.
-pub fn Fox.ear_angle(self) -> F64 { (@mind.aim(@mind.attention.ears, @place) - @place).angle() }
+pub fn Fox.ear_angle(self) -> F64 {
+  (@mind.beliefs.aim(@mind.attention.ears, @place) - @place).angle()
+}
 
 fn Fox.next_gait(self, sensed: Senses) -> Gait {
   match @gait {
@@ -175,7 +184,7 @@ fn Fox.steer(edit self) {
     return
   }
 
-  aim = @mind.aim(@mind.attention.course, @place)
+  aim = @mind.beliefs.aim(@mind.attention.course, @place)
   has_arrived = @place.distance_to(aim) < arrival_range
   bearing = way_around_boulders(@place, aim)
   if not has_arrived and not @is_about_to_leap() {
@@ -200,7 +209,10 @@ pub proof fn his_ears_never_steer_him(hunter: Fox, other: Mind) {
   spec otherwise = after_steering(Fox { ..hunter, mind: other })
 
   require other.attention.course == course
-  require identical(other.aim(course, hunter.place), hunter.mind.aim(course, hunter.place))
+  require identical(
+    other.beliefs.aim(course, hunter.place),
+    hunter.mind.beliefs.aim(course, hunter.place),
+  )
   require identical(other.pulls.bird, hunter.mind.pulls.bird)
 
   claim identical(as_he_is.facing, otherwise.facing) and identical(as_he_is.speed, otherwise.speed)

@@ -1,5 +1,7 @@
 // How a fox makes up his mind. He's given his own place and his senses, and never the scene itself.
+// Each tick he updates his beliefs, judges her act, weighs what pulls at him, and turns his ears.
 import ./attention { Attention, Interest, is_fair_warning }
+import ./beliefs { Beliefs, finds_it_empty, has_learned_only }
 import ./doubts { Cause, Doubts, are_marked_at }
 import ./memory { Memory }
 import ./plover { Pose }
@@ -7,12 +9,8 @@ import ./point { Point }
 import ./pulls { Pulls }
 import ./senses { Senses, Sighting }
 import ./ticks { second }
-import ./trail { Trail, has_gone_by_smell }
 
 part mind_proofs
-
-// He recognizes a trick that's played this near to where he saw one before.
-pub const same_spot_radius = 85.0
 
 const patience = 70 * second
 
@@ -20,40 +18,28 @@ const patience = 70 * second
 const seeing_through_time = 5 * second
 
 pub type Mind {
-  pub readonly attention: Attention = Attention(),
+  pub readonly beliefs: Beliefs,
   pub readonly doubts: Doubts,
-  pub readonly memory: Memory,
   pub readonly pulls: Pulls = Pulls {},
-  // The places of old tricks that he hasn't yet caught her repeating.
-  pub readonly suspect_spots: List<Point>,
+  pub readonly attention: Attention = Attention(),
   // The ticks since he arrived.
   pub readonly time: Int = 0,
   // This counts down the ticks for which he sees through her.
   pub readonly seeing_through_left: Int = 0,
-  pub readonly round: List<Point>,
-  next_stop: Int = 0,
-  has_been_lured: Bool = false,
   last_letdown: Cause = :lost_sight,
-  last_seen_bird: Point? = none,
-  last_seen_limp: Point? = none,
-  trail: Trail? = none,
-  smelled_fish: Point? = none,
-  // The old scrape that he has found empty on this visit. His feet go on toward it until his ears
-  // have given their warning.
-  found_empty: Point? = none,
 }
   claim @last_letdown.is_reason_to_give_up() and @last_letdown != :saw_through
   // Only a fox who's full of doubt sees through her, and never with more than five seconds to go.
   claim 0 <= @seeing_through_left <= 5 * second
   claim if @seeing_through_left > 0 { @doubts.percent == 100 }
   // He never wants, or makes for, a thing that he has had no sign of.
-  claim if not @has_nest_lead() and @found_empty is none {
+  claim if not @beliefs.has_nest_lead() and @beliefs.found_empty is none {
     @pulls.nest == 0.0 and not @attention.is_on(:nest)
   }
-  claim if @last_seen_bird is none { @pulls.bird == 0.0 and not @attention.is_on(:bird) }
-  claim if @smelled_fish is none { not @attention.is_on(:fish) }
+  claim if @beliefs.last_seen_bird is none { @pulls.bird == 0.0 and not @attention.is_on(:bird) }
+  claim if @beliefs.smelled_fish is none { not @attention.is_on(:fish) }
   // Nor does he want her until he has seen her limp.
-  claim if @last_seen_limp is none { @pulls.bird == 0.0 and not @attention.is_on(:bird) }
+  claim if @beliefs.last_seen_limp is none { @pulls.bird == 0.0 and not @attention.is_on(:bird) }
 
 pub fn Mind.new(place: Point, round: [Point], memory: Memory) -> Mind {
   // He arrives in doubt just if he has seen a trick before.
@@ -62,19 +48,12 @@ pub fn Mind.new(place: Point, round: [Point], memory: Memory) -> Mind {
 
   var first_doubts = Doubts()
   if memory.tricks.size > 0 { first_doubts.add(:old_tricks(memory.tricks.size), place, 0) }
-  Mind { doubts: first_doubts, memory, suspect_spots: memory.tricks, round }
+  Mind { beliefs: Beliefs(round, memory), doubts: first_doubts }
 }
 
 // Beyond this memory he has no news of anything, and no leaning toward it.
 pub spec fn Mind.knows_only(self, memory: Memory) -> Bool {
-  identical(@memory, memory)
-    and identical(@suspect_spots, memory.tricks)
-    and @last_seen_bird is none
-    and @last_seen_limp is none
-    and @trail is none
-    and @smelled_fish is none
-    and @found_empty is none
-    and not @has_been_lured
+  @beliefs.hold_only(memory)
     and @seeing_through_left == 0
     and @pulls.bird == 0.0
     and @pulls.nest == 0.0
@@ -82,59 +61,10 @@ pub spec fn Mind.knows_only(self, memory: Memory) -> Bool {
     and @attention.course == :round(0)
 }
 
-// He believes that each thing is where he last sensed it.
-pub spec fn has_learned_only(before: Mind, after: Mind, place: Point, sensed: Senses) -> Bool {
-  identical(after.memory.nest, latest(sensed.nest, before.memory.nest))
-    and identical(
-      after.memory.old_scrape,
-      if sensed.nest is not none or finds_it_empty(before, sensed) {
-        none
-      } else {
-        before.memory.old_scrape
-      },
-    )
-    and identical(
-      after.found_empty,
-      if finds_it_empty(before, sensed) { before.memory.old_scrape } else { before.found_empty },
-    )
-    and identical(after.last_seen_bird, latest(sensed.bird?.place, before.last_seen_bird))
-    and identical(after.last_seen_limp, latest(limp_in(sensed), before.last_seen_limp))
-    and identical(after.smelled_fish, latest(sensed.fish, before.smelled_fish))
-    and has_gone_by_smell(before.trail, after.trail, place, sensed.whiff)
-    and identical(after.round, before.round)
-    and identical(after.memory.tricks, before.memory.tricks + tricks_learned(before, after, sensed))
-    and after.has_been_lured == (before.has_been_lured or after.attention.course == :bird)
-}
-
-// He sees a hollow where he remembers last summer's nest, and hasn't seen this summer's.
-spec fn finds_it_empty(before: Mind, sensed: Senses) -> Bool {
-  sensed.nest is none and sensed.hollow is not none and sensed.hollow == before.memory.old_scrape
-}
-
-// He forgets no trick, and gains just each takeoff that he sees, and the limp that first lures him.
-spec fn tricks_learned(before: Mind, after: Mind, sensed: Senses) -> [Point] {
-  flights: [Point] = if sensed.bird is some(bird) and bird.pose == :taking_off {
-    [bird.place]
-  } else {
-    []
-  }
-
-  is_first_lure = after.attention.course == :bird and not before.has_been_lured
-  if is_first_lure and after.last_seen_limp is some(spot) { flights + [spot] } else { flights }
-}
-
-spec fn limp_in(sensed: Senses) -> Point? {
-  if sensed.bird is some(bird) and bird.pose == :limping { bird.place } else { none }
-}
-
-spec fn latest(news: Point?, belief: Point?) -> Point? {
-  if news is none { belief } else { news }
-}
-
 // Five seconds are 600 ticks, of which the takeoff's own is the first.
 pub spec fn has_timed_her(before: Mind, after: Mind, takes_off: Bool, is_fed: Bool) -> Bool {
   after.seeing_through_left
-    == if is_fed or after.smelled_fish is not none or after.time > 70 * second {
+    == if is_fed or after.beliefs.smelled_fish is not none or after.time > 70 * second {
       0
     } else if takes_off and before.doubts.percent == 100 {
       600
@@ -156,7 +86,7 @@ pub spec fn Mind.ignores_her_while_seeing_through(self) -> Bool {
 // He `is_balked` while his pounces are getting him nowhere.
 pub fn Mind.think(edit self, place: Point, sensed: Senses, is_fed: Bool, is_balked: Bool = false) {
   claim is_fair_warning(old @attention, @attention)
-  claim has_learned_only(old self, self, place, sensed)
+  claim has_learned_only(old @beliefs, @beliefs, place, sensed, @attention.course)
   claim @time == old @time + 1 and are_marked_at(old @doubts, @doubts, place, @time)
 
   // His doubt never fades, and each flight adds to it until it's full.
@@ -168,26 +98,26 @@ pub fn Mind.think(edit self, place: Point, sensed: Senses, is_fed: Bool, is_balk
   // A limp at the place of an old trick adds to it too.
   claim if sensed.bird is some(bird)
       and bird.pose == :limping
-      and (old @suspect_spots).any(spot => spot.distance_to(bird.place) < 85.0) {
+      and (old @beliefs.suspect_spots).any(spot => spot.distance_to(bird.place) < 85.0) {
     @doubts.percent >= min(100, old @doubts.percent + 10)
   }
 
   // So does finding the old scrape empty, and that's marked.
-  claim if finds_it_empty(old self, sensed) {
+  claim if finds_it_empty(old @beliefs, sensed) {
     @doubts.marks.size > old @doubts.marks.size
       and @doubts.marks[old @doubts.marks.size].cause == :empty_scrape
       and @doubts.marks[old @doubts.marks.size].percent == min(100, old @doubts.percent + 10)
   }
 
   // Nothing else is ever marked as that.
-  claim if not finds_it_empty(old self, sensed) {
+  claim if not finds_it_empty(old @beliefs, sensed) {
     every i in old @doubts.marks.size..@doubts.marks.size {
       @doubts.marks[i].cause != :empty_scrape
     }
   }
 
   // With that given up, and no other sign of the eggs, he has no wish for them at all.
-  claim if not @has_nest_lead() { @pulls.nest == 0.0 and @attention.ears != :nest }
+  claim if not @beliefs.has_nest_lead() { @pulls.nest == 0.0 and @attention.ears != :nest }
 
   // When he gives her up for the eggs or his round, the map is told why.
   claim if old @attention.course == :bird and @attention.course is :nest | :round(_) {
@@ -210,7 +140,7 @@ pub fn Mind.think(edit self, place: Point, sensed: Senses, is_fed: Bool, is_balk
   }
 
   // For as long as he's hunting, his ears are on what he wants most.
-  claim if not is_fed and @time <= 70 * second and @smelled_fish is none {
+  claim if not is_fed and @time <= 70 * second and @beliefs.smelled_fish is none {
     @pulls.favor(@attention.ears)
   }
 
@@ -220,25 +150,25 @@ pub fn Mind.think(edit self, place: Point, sensed: Senses, is_fed: Bool, is_balk
   }
 
   @time += 1
-  @take_note(place, sensed)
+  @beliefs.take_note(place, sensed, @attention.course)
 
   // This goes before any new doubt, so that the flight that brings him to 100 doesn't count.
   @seeing_through_left = @next_seeing_through(sensed.bird, is_fed)
-  if @sees_old_scrape(sensed) { @give_up_old_scrape(place) }
+  if @beliefs.sees_old_scrape(sensed) {
+    @beliefs.give_up_old_scrape()
+    @doubts.add(:empty_scrape, place, @time)
+  }
+
   if sensed.bird is some(bird) { @judge(place, bird) }
   if @letdown(place, sensed.bird) is some(cause) { @last_letdown = cause }
   @weigh(place, sensed, is_balked)
 
   was_following = @attention.course == :bird
   @attention.attend(@wanted(is_fed))
-  if @attention.course == :bird { @remember_lure() }
+  if @attention.course == :bird { @beliefs.remember_lure() }
   if was_following and @attention.course is :nest | :round(_) {
     @doubts.add(@reason_to_give_up(place, sensed.bird), place, @time)
   }
-}
-
-fn Mind.has_nest_lead(self) -> Bool {
-  @memory.nest is not none or @trail is not none or @memory.old_scrape is not none
 }
 
 pub fn Mind.has_given_up(self) -> Bool { @time > patience }
@@ -251,68 +181,8 @@ pub fn Mind.seconds_of_patience(self) -> Int { (patience - @time).ceil_div(secon
 // The radius of his gold ring.
 pub fn Mind.chase_range(self) -> F64 { pulls.chase_range(@doubts.percent) }
 
-// Where he believes that he'll find something, when he's standing at `place`.
-pub fn Mind.aim(self, interest: Interest, place: Point) -> Point {
-  // That doesn't depend on what his ears are on.
-  claim if interest is :round(stop) and 0 <= stop < @round.size { identical(result, @round[stop]) }
-  claim if interest == :home { identical(result, Point(place.x, 0.0)) }
-  claim if interest == :bird and @last_seen_bird is some(seen) { identical(result, seen) }
-  claim if interest == :fish and @smelled_fish is some(smelled) { identical(result, smelled) }
-  claim if interest == :nest and latest(@memory.nest, @trail?.lead) is some(lead) {
-    identical(result, lead)
-  }
-
-  // Last summer's place counts only while he has neither seen nor smelled the eggs.
-  claim if interest == :nest
-      and latest(@memory.nest, @trail?.lead) is none
-      and latest(@memory.old_scrape, @found_empty) is some(scrape) {
-    identical(result, scrape)
-  }
-
-  match interest {
-    :round(stop) => @round[stop % @round.size]
-    :bird => @last_seen_bird else place
-    :nest => @memory.nest else @trail?.lead else @memory.old_scrape else @found_empty else place
-    :fish => @smelled_fish else place
-    :home => Point(place.x, 0.0)
-  }
-}
-
-fn Mind.take_note(edit self, place: Point, sensed: Senses) {
-  if sensed.bird is some(bird) { @last_seen_bird = bird.place }
-  if sensed.limp() is some(spot) { @last_seen_limp = spot }
-  if sensed.nest is some(nest) {
-    @memory.nest = nest
-    @memory.old_scrape = none
-  }
-
-  if sensed.whiff is some(whiff) {
-    @trail = Trail(place, whiff)
-  } else if edit @trail is some(stale) {
-    stale.follow(place, @attention.course == :nest)
-  }
-
-  if sensed.fish is some(fish) { @smelled_fish = fish }
-  if @is_at_stop(place) { @next_stop += 1 }
-}
-
-fn Mind.sees_old_scrape(self, sensed: Senses) -> Bool {
-  sensed.hollow is some(hollow) and @memory.old_scrape == hollow
-}
-
-fn Mind.give_up_old_scrape(edit self, place: Point) {
-  proved require @memory.old_scrape is not none
-
-  @found_empty = @memory.old_scrape.take()
-  @doubts.add(:empty_scrape, place, @time)
-}
-
-fn Mind.is_at_stop(self, place: Point) -> Bool {
-  place.distance_to(@aim(:round(@next_stop), place)) < 55.0
-}
-
 fn Mind.next_seeing_through(self, sighting: Sighting?, is_fed: Bool) -> Int {
-  if is_fed or @has_given_up() or @smelled_fish is not none { return 0 }
+  if is_fed or @has_given_up() or @beliefs.smelled_fish is not none { return 0 }
   if sighting?.pose == :taking_off and @doubts.percent == 100 { return seeing_through_time }
   max(0, @seeing_through_left - 1)
 }
@@ -320,25 +190,16 @@ fn Mind.next_seeing_through(self, sighting: Sighting?, is_fed: Bool) -> Int {
 fn Mind.judge(edit self, place: Point, bird: Sighting) {
   // `think` claims this too, and its proof is much quicker with it here.
   claim if bird.pose == :limping
-      and (old @suspect_spots).any(spot => spot.distance_to(bird.place) < 85.0) {
+      and (old @beliefs.suspect_spots).any(spot => spot.distance_to(bird.place) < 85.0) {
     @doubts.percent >= min(100, old @doubts.percent + 10)
   }
 
   if bird.pose == :taking_off {
     @doubts.add(:flight, place, @time)
-    @memory.tricks.push(bird.place)
-  } else if bird.pose == :limping and @suspect_spots.any(spot => is_same_spot(spot, bird.place)) {
+  } else if bird.pose == :limping and @beliefs.is_suspect(bird.place) {
     @doubts.add(:same_spot, place, @time)
-    @suspect_spots.retain(spot => not is_same_spot(spot, bird.place))
+    @beliefs.stop_suspecting(bird.place)
   }
-}
-
-fn is_same_spot(a: Point, b: Point) -> Bool { a.distance_to(b) < same_spot_radius }
-
-// The limp that first draws him in is a trick too, and he'll know it next time.
-fn Mind.remember_lure(edit self) {
-  if not @has_been_lured and @last_seen_limp is some(spot) { @memory.tricks.push(spot) }
-  @has_been_lured = true
 }
 
 fn Mind.weigh(edit self, place: Point, sensed: Senses, is_balked: Bool) {
@@ -349,13 +210,13 @@ fn Mind.weigh(edit self, place: Point, sensed: Senses, is_balked: Bool) {
     @pulls.weigh_bird(limp.map(spot => place.distance_to(spot)), @doubts.percent)
   }
 
-  @pulls.weigh_nest(sensed, @has_nest_lead())
+  @pulls.weigh_nest(sensed, @beliefs.has_nest_lead())
 }
 
 fn Mind.wanted(self, is_fed: Bool) -> Interest {
   if is_fed or @has_given_up() { return :home }
-  if @smelled_fish is not none { return :fish }
-  @pulls.strongest(@attention.ears, @next_stop)
+  if @beliefs.smelled_fish is not none { return :fish }
+  @pulls.strongest(@attention.ears, @beliefs.next_stop)
 }
 
 // What spoils her act at this moment, if anything does.

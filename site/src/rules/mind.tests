@@ -54,7 +54,7 @@ test "he gives up on her, and the reason is marked" {
 test "she has to limp closer to draw him off a strong scent" {
   var fox = new_mind()
   fox.dwell_on(with_scent(bird_at(240.0, :limping)), 2)
-  expect fox.attention.course == :nest and fox.aim(:nest, here) == Point(420.0, 500.0)
+  expect fox.attention.course == :nest and fox.beliefs.aim(:nest, here) == Point(420.0, 500.0)
   fox.dwell_on(with_scent(bird_at(120.0, :limping)), 2)
   expect fox.attention.course == :bird
 }
@@ -63,7 +63,7 @@ test "each flight makes him doubt her, until the same limp no longer works" {
   var fox = new_mind()
   for _ in 0..3 { fox.think(here, bird_at(210.0, :taking_off), false) }
   expect fox.doubts.marks.map(mark => mark.percent) == [15, 30, 45]
-  expect fox.memory.tricks.size == 3
+  expect fox.beliefs.memory.tricks.size == 3
   fox.dwell_on(bird_at(210.0, :limping), 2)
   expect fox.attention.course == :round(0)
 }
@@ -79,9 +79,9 @@ test "even a fox who's full of doubt can be drawn on" {
 test "he remembers where he was lured, and knows the spot next time" {
   var first = new_mind()
   first.dwell_on(bird_at(150.0, :limping), 3)
-  expect first.causes().is_empty() and first.memory.tricks == [Point(650.0, 500.0)]
+  expect first.causes().is_empty() and first.beliefs.memory.tricks == [Point(650.0, 500.0)]
 
-  var later = new_mind(memory: first.memory)
+  var later = new_mind(memory: first.beliefs.memory)
   later.dwell_on(bird_at(-150.0, :limping), 1)
   expect later.causes() == [:old_tricks(1)]
   later.dwell_on(bird_at(170.0, :limping), 3)
@@ -93,7 +93,7 @@ test "he knows the spot where she limped, though she had run on by the time he t
   var first = new_mind()
   for _ in 0..second / 2 { first.think(here, bird_at(100.0, :limping), false) }
   first.dwell_on(bird_at(200.0, :sound), 1)
-  expect first.memory.tricks == [Point(600.0, 500.0)]
+  expect first.beliefs.memory.tricks == [Point(600.0, 500.0)]
 }
 
 test "each trick that he remembers is where he saw her limp or take off" (acts: List<(Pose, u8)>) {
@@ -106,7 +106,7 @@ test "each trick that he remembers is where he saw her limp or take off" (acts: 
     }
   }
 
-  expect fox.memory.tricks.all(trick => played.has(trick))
+  expect fox.beliefs.memory.tricks.all(trick => played.has(trick))
 }
 
 test "catching her at one old spot leaves him watching the others" {
@@ -125,9 +125,9 @@ test "he heads for the nest unprompted only if he has seen it before" {
   expect first.attention.course == :round(0)
   first.dwell_on(Senses { nest }, 1)
 
-  var later = new_mind(memory: first.memory)
+  var later = new_mind(memory: first.beliefs.memory)
   later.dwell_on(Senses {}, 1)
-  expect later.attention.course == :nest and later.aim(:nest, here) == nest
+  expect later.attention.course == :nest and later.beliefs.aim(:nest, here) == nest
 }
 
 test "he goes home when his patience runs out" {
@@ -219,7 +219,7 @@ test "the old scrape draws him just as a remembered nest does" (acts: List<(Pose
     }
 
     expect (one.attention, one.pulls.nest) == (other.attention, other.pulls.nest)
-    expect one.aim(:nest, here) == other.aim(:nest, here)
+    expect one.beliefs.aim(:nest, here) == other.beliefs.aim(:nest, here)
   }
 }
 
@@ -238,8 +238,8 @@ test "a fox who has smelled the eggs keeps to the smell when he finds the old sc
   var fox = new_mind(memory: Memory { old_scrape })
   fox.think(here, with_scent(Senses {}), false)
   fox.dwell_on(Senses { hollow: old_scrape }, 5)
-  expect fox.causes() == [:empty_scrape] and fox.memory == Memory {}
-  expect fox.attention.course == :nest and fox.aim(:nest, here) == Point(420.0, 500.0)
+  expect fox.causes() == [:empty_scrape] and fox.beliefs.memory == Memory {}
+  expect fox.attention.course == :nest and fox.beliefs.aim(:nest, here) == Point(420.0, 500.0)
 }
 
 test "an empty scrape takes his doubt no further than 100" {

@@ -30,16 +30,16 @@ spec fn Mind.grounds(self, place: Point, sensed: Senses) -> Grounds {
     doubt: @doubts.percent,
     time: @time,
     seeing_through_left: @seeing_through_left,
-    next_stop: @next_stop,
-    is_at_stop: @is_at_stop(place),
-    has_fresh_lead: @memory.nest is not none or @trail is not none,
-    has_old_scrape: @memory.old_scrape is not none,
-    has_smelled_fish: @smelled_fish is not none,
+    next_stop: @beliefs.next_stop,
+    is_at_stop: @beliefs.is_at_stop(place),
+    has_fresh_lead: @beliefs.memory.nest is not none or @beliefs.trail is not none,
+    has_old_scrape: @beliefs.memory.old_scrape is not none,
+    has_smelled_fish: @beliefs.smelled_fish is not none,
     bird: sensed.bird.map(bird => (place.distance_to(bird.place), bird.pose)),
     is_at_suspect_spot: sensed.bird is some(bird)
-      and @suspect_spots.any(spot => is_same_spot(spot, bird.place)),
+      and @beliefs.suspect_spots.any(spot => beliefs.is_same_spot(spot, bird.place)),
     sees_nest: sensed.nest is not none,
-    sees_old_scrape: @sees_old_scrape(sensed),
+    sees_old_scrape: @beliefs.sees_old_scrape(sensed),
     whiff: sensed.whiff?.strength,
     smells_fish: sensed.fish is not none,
   }
@@ -59,7 +59,8 @@ pub fn no_place_sways_him(
 ) {
   proved require identical(one.grounds(here, sensed), other.grounds(there, also_sensed))
 
-  claim one.doubts.percent == other.doubts.percent and one.next_stop == other.next_stop
+  claim one.doubts.percent == other.doubts.percent
+    and one.beliefs.next_stop == other.beliefs.next_stop
   claim identical(one.pulls.nest, other.pulls.nest)
   claim identical(one.pulls.bird, other.pulls.bird)
   claim identical(one.attention, other.attention)
@@ -77,7 +78,7 @@ pub fn a_stranger_passes_the_hollow_by(
   is_fed: Bool,
   is_balked: Bool,
 ) {
-  proved require identical(one, other) and one.memory.old_scrape is none
+  proved require identical(one, other) and one.beliefs.memory.old_scrape is none
 
   claim identical(one, other)
 

@@ -163,10 +163,10 @@ pub fn Night.step(edit self, wish: Wish) {
     (old @watchers).first() is some(watcher)
       and begun.fox.name == watcher.arrival.name
       and identical(begun.fox.place, watcher.arrival.lookout)
-      and identical(begun.fox.mind.round, watcher.arrival.round)
-      and has_only_watched(watcher.memory, begun.fox.mind.memory, @bird)
-      and begun.fox.mind.knows_only(begun.fox.mind.memory)
-      and begun.fox.mind.doubts.percent == min(40, 4 * begun.fox.mind.memory.tricks.size)
+      and identical(begun.fox.mind.beliefs.round, watcher.arrival.round)
+      and has_only_watched(watcher.memory, begun.fox.mind.beliefs.memory, @bird)
+      and begun.fox.mind.knows_only(begun.fox.mind.beliefs.memory)
+      and begun.fox.mind.doubts.percent == min(40, 4 * begun.fox.mind.beliefs.memory.tricks.size)
   }
 
   // A visit goes into the night's record just as it ended, and is never changed there.

@@ -65,7 +65,7 @@ test "a fox learns nothing from the raids of those who came before him" {
   for raids in 0..4 {
     while game.finished.size < raids or game.visit is none { game.step(absent(game)) }
     expect game.eggs == 4 - raids
-    expect game.visit?.fox.mind.memory == Memory {}
+    expect game.visit?.fox.mind.beliefs.memory == Memory {}
   }
 }
 

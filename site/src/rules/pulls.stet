@@ -82,7 +82,10 @@ pub fn Pulls.weigh_nest(edit self, sensed: Senses, has_lead: Bool) {
 
 fn evidence(sensed: Senses, has_lead: Bool) -> F64? {
   if sensed.nest is not none { return sight_of_eggs }
-  if sensed.whiff is some(whiff) { return faintest_whiff + added_by_a_full_whiff * whiff.strength }
+  if sensed.whiff is some(whiff) {
+    return faintest_whiff + added_by_a_full_whiff * whiff.strength
+  }
+
   if has_lead { memory_of_eggs } else { none }
 }
 

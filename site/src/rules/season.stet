@@ -79,7 +79,8 @@ pub fn Season.after(self, last_night: Night) -> Season {
   claim every name: Name {
     if last_night.finished.any(past => past.fox.name == name) {
       any past in last_night.finished {
-        past.fox.name == name and identical(result.memories[Int(name)], past.fox.mind.memory)
+        past.fox.name == name
+          and identical(result.memories[Int(name)], past.fox.mind.beliefs.memory)
       }
     } else if last_night.watchers.any(watcher => watcher.arrival.name == name) {
       any watcher in last_night.watchers {
@@ -92,7 +93,7 @@ pub fn Season.after(self, last_night: Night) -> Season {
 
   var memories = @memories
   for watcher in last_night.watchers { memories[Int(watcher.arrival.name)] = watcher.memory }
-  for past in last_night.finished { memories[Int(past.fox.name)] = past.fox.mind.memory }
+  for past in last_night.finished { memories[Int(past.fox.name)] = past.fox.mind.beliefs.memory }
   Season { ..self, nights_done: @nights_done + 1, eggs: last_night.eggs, memories }
 }
 

@@ -247,7 +247,7 @@ test "he goes by what he knows of the nest, and with no sign of it he goes back 
   var mind = sure_mind(memory)
   mind.think(here, Senses { ..sensed, bird: flight.bird }, false)
   for _ in 0..second { mind.think(here, limp, false) }
-  expect mind.sees_through_her() and mind.aim(mind.attention.course, here) == aim
+  expect mind.sees_through_her() and mind.beliefs.aim(mind.attention.course, here) == aim
   expect mind.doubts.marks.last()?.cause == :saw_through
 }
 

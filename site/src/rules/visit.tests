@@ -44,7 +44,7 @@ test "he makes for last summer's scrape, finds it empty, and goes back to his ro
   scene = moved_to(Point(1660.0, 870.0), Point(1.0, 0.0))
   var current = flints_return(), eggs = 4
   while current.fox.mind.attention.ears != :nest { current.step(scene, edit eggs) }
-  expect current.fox.mind.aim(:nest, current.fox.place) == old_scrape
+  expect current.fox.mind.beliefs.aim(:nest, current.fox.place) == old_scrape
   for _ in 0..72 {
     expect current.fox.mind.attention.course == :round(0)
     current.step(scene, edit eggs)
@@ -71,7 +71,7 @@ test "he makes for last summer's scrape, finds it empty, and goes back to his ro
   }
 
   expect current.fox.mind.doubts.marks == [Doubt { cause: :empty_scrape, place, time, percent: 10 }]
-  expect eggs == 4 and current.fox.mind.memory == Memory {}
+  expect eggs == 4 and current.fox.mind.beliefs.memory == Memory {}
 }
 
 test "a smell of the new eggs turns him from the old scrape, and the sight of them replaces it" {
@@ -82,12 +82,12 @@ test "a smell of the new eggs turns him from the old scrape, and the sight of th
   while sense(current.fox.place, scene).whiff is none { current.step(scene, edit eggs) }
   expect current.fox.mind.attention.course == :nest
   expect current.fox.place.distance_to(old_scrape).is_near(200.0, 10.0)
-  while current.fox.mind.memory.nest is none {
+  while current.fox.mind.beliefs.memory.nest is none {
     current.step(scene, edit eggs)
     expect current.fox.place.distance_to(old_scrape) > 150.0
   }
 
-  expect current.fox.mind.memory == Memory { nest }
+  expect current.fox.mind.beliefs.memory == Memory { nest }
   current.fox.place = old_scrape
   current.step(scene, edit eggs)
   expect current.fox.mind.doubts.percent == 0
@@ -96,7 +96,7 @@ test "a smell of the new eggs turns him from the old scrape, and the sight of th
 test "a smell lasts only for its visit, and an old scrape only for its summer" {
   var current = flints_return(), eggs = 4
   current.step(moved_to(Point(1330.0, 300.0), Point(-1.0, 0.0)), edit eggs)
-  memory = current.fox.mind.memory
+  memory = current.fox.mind.beliefs.memory
   expect memory == Memory { old_scrape } and memory.after_winter() == Memory {}
 }
 
