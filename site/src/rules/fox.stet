@@ -3,6 +3,7 @@ import json { Json }
 import ./attention { is_fair_warning }
 import ./beach
 import ./beliefs { has_learned_only }
+import ./footing { Stride, arrival_range, girth }
 import ./memory { Memory }
 import ./mind { Mind }
 import ./plans
@@ -25,13 +26,6 @@ pub const pounce_range = 80.0
 const crouch_time = second / 2
 const leap_time = second * 3 / 10
 const recovery_time = second * 3 / 5
-pub const girth = 20.0
-
-// He stops when he's this near to what he's making for.
-pub const arrival_range = 8.0
-
-// A fox who's within this of his last landing has got nowhere since.
-const landing_range = 60.0
 
 pub type Haul = egg | fish
 pub Haul is Json
@@ -47,10 +41,6 @@ pub data Fox {
   speed: F64 = 0.0,
   gait: Gait = :walking,
   haul: Haul? = none,
-  // Where his last leap ended, for as long as he stays near it.
-  landing: Point? = none,
-  // That leap was stopped short, and left him where the one before had, as in a corner.
-  is_balked: Bool = false,
 }
 
 pub fn Fox.new(name: Name, place: Point, round: [Point], memory: Memory) -> Fox {
@@ -118,33 +108,30 @@ pub fn Fox.step(edit self, sensed: Senses) {
   claim if old @gait == :walking and @mind.sees_through_her() { @gait == :walking }
 
   // He's balked only from the end of a leap that has got him nowhere, until he has moved on.
-  claim if @is_balked {
-    old @landing is some(spot)
+  spec before = old @mind.footing
+  claim if @mind.footing.is_balked {
+    before.landing is some(spot)
       and spot.distance_to(@place) <= 60.0
-      and (old @is_balked or @gait == :leaping(1))
+      and (before.is_balked or @gait == :leaping(1))
   }
 
-  claim @landing is none
-    or identical(@landing, if @gait == :leaping(1) { some(@place) } else { old @landing })
-  claim if old @is_balked and sensed.bird?.pose != :limping { @mind.attention.ears != :bird }
+  claim @mind.footing.landing is none
+    or identical(
+      @mind.footing.landing,
+      if @gait == :leaping(1) { some(@place) } else { before.landing },
+    )
+  claim if before.is_balked and sensed.bird?.pose != :limping { @mind.attention.ears != :bird }
 
-  @mind.think(@place, sensed, @haul is not none, is_balked: @is_balked)
+  @mind.think(@place, sensed, @haul is not none)
   @gait = @next_gait(sensed)
   @steer()
   ahead = @place + Point.at_angle(@facing) * (@speed * tick)
   @place = beach.on_land(beach.clear_of_boulders(ahead, girth))
-  @note_landing(@place != ahead)
-}
-
-fn Fox.note_landing(edit self, is_blocked: Bool) {
-  is_near = @landing is some(spot) and spot.distance_to(@place) <= landing_range
-  if @gait == :leaping(1) {
-    @landing = @place
-    @is_balked = is_near and is_blocked
-  } else if not is_near {
-    @landing = none
-    @is_balked = false
-  }
+  @mind.note_stride(Stride {
+    place: @place,
+    ends_leap: @gait == :leaping(1),
+    is_blocked: @place != ahead,
+  })
 }
 
 pub fn Fox.snaps_at(self, bird: Point) -> Bool {

@@ -3,6 +3,7 @@
 import ./attention { Attention, Interest, is_fair_warning }
 import ./beliefs { Beliefs, finds_it_empty, has_learned_only }
 import ./doubts { Cause, Doubts, are_marked_at }
+import ./footing { Footing, Stride }
 import ./memory { Memory }
 import ./plover { Pose }
 import ./point { Point }
@@ -20,6 +21,7 @@ const seeing_through_time = 5 * second
 pub type Mind {
   pub readonly beliefs: Beliefs,
   pub readonly doubts: Doubts,
+  pub readonly footing: Footing = Footing(),
   pub readonly pulls: Pulls = Pulls {},
   pub readonly attention: Attention = Attention(),
   // The ticks since he arrived.
@@ -54,6 +56,8 @@ pub fn Mind.new(place: Point, round: [Point], memory: Memory) -> Mind {
 // Beyond this memory he has no news of anything, and no leaning toward it.
 pub spec fn Mind.knows_only(self, memory: Memory) -> Bool {
   @beliefs.hold_only(memory)
+    and @footing.landing is none
+    and not @footing.is_balked
     and @seeing_through_left == 0
     and @pulls.bird == 0.0
     and @pulls.nest == 0.0
@@ -83,8 +87,7 @@ pub spec fn Mind.ignores_her_while_seeing_through(self) -> Bool {
   }
 }
 
-// He `is_balked` while his pounces are getting him nowhere.
-pub fn Mind.think(edit self, place: Point, sensed: Senses, is_fed: Bool, is_balked: Bool = false) {
+pub fn Mind.think(edit self, place: Point, sensed: Senses, is_fed: Bool) {
   claim is_fair_warning(old @attention, @attention)
   claim has_learned_only(old @beliefs, @beliefs, place, sensed, @attention.course)
   claim @time == old @time + 1 and are_marked_at(old @doubts, @doubts, place, @time)
@@ -145,7 +148,7 @@ pub fn Mind.think(edit self, place: Point, sensed: Senses, is_fed: Bool, is_balk
   }
 
   // If he's balked, nothing but a limp keeps his ears on her.
-  claim if is_balked and sensed.bird?.pose != :limping {
+  claim if old @footing.is_balked and sensed.bird?.pose != :limping {
     @pulls.bird == 0.0 and @attention.ears != :bird
   }
 
@@ -161,7 +164,15 @@ pub fn Mind.think(edit self, place: Point, sensed: Senses, is_fed: Bool, is_balk
 
   if sensed.bird is some(bird) { @judge(place, bird) }
   if @letdown(place, sensed.bird) is some(cause) { @last_letdown = cause }
-  @weigh(place, sensed, is_balked)
+
+  limp = sensed.limp()
+  if @sees_through_her() or (@footing.is_balked and limp is none) {
+    @pulls.bird = 0.0
+  } else {
+    @pulls.weigh_bird(limp.map(spot => place.distance_to(spot)), @doubts.percent)
+  }
+
+  @pulls.weigh_nest(sensed, @beliefs.has_nest_lead())
 
   was_following = @attention.course == :bird
   @attention.attend(@wanted(is_fed))
@@ -170,6 +181,9 @@ pub fn Mind.think(edit self, place: Point, sensed: Senses, is_fed: Bool, is_balk
     @doubts.add(@reason_to_give_up(place, sensed.bird), place, @time)
   }
 }
+
+// Call this after each tick's movement.
+pub fn Mind.note_stride(edit self, stride: Stride) { @footing.note(stride) }
 
 pub fn Mind.has_given_up(self) -> Bool { @time > patience }
 
@@ -200,17 +214,6 @@ fn Mind.judge(edit self, place: Point, bird: Sighting) {
     @doubts.add(:same_spot, place, @time)
     @beliefs.stop_suspecting(bird.place)
   }
-}
-
-fn Mind.weigh(edit self, place: Point, sensed: Senses, is_balked: Bool) {
-  limp = sensed.limp()
-  if @sees_through_her() or (is_balked and limp is none) {
-    @pulls.bird = 0.0
-  } else {
-    @pulls.weigh_bird(limp.map(spot => place.distance_to(spot)), @doubts.percent)
-  }
-
-  @pulls.weigh_nest(sensed, @beliefs.has_nest_lead())
 }
 
 fn Mind.wanted(self, is_fed: Bool) -> Interest {

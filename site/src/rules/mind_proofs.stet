@@ -12,6 +12,7 @@ spec data Grounds {
   seeing_through_left: Int,
   next_stop: Int,
   is_at_stop: Bool,
+  is_balked: Bool,
   has_fresh_lead: Bool,
   has_old_scrape: Bool,
   has_smelled_fish: Bool,
@@ -32,6 +33,7 @@ spec fn Mind.grounds(self, place: Point, sensed: Senses) -> Grounds {
     seeing_through_left: @seeing_through_left,
     next_stop: @beliefs.next_stop,
     is_at_stop: @beliefs.is_at_stop(place),
+    is_balked: @footing.is_balked,
     has_fresh_lead: @beliefs.memory.nest is not none or @beliefs.trail is not none,
     has_old_scrape: @beliefs.memory.old_scrape is not none,
     has_smelled_fish: @beliefs.smelled_fish is not none,
@@ -55,7 +57,6 @@ pub fn no_place_sways_him(
   there: Point,
   also_sensed: Senses,
   is_fed: Bool,
-  is_balked: Bool,
 ) {
   proved require identical(one.grounds(here, sensed), other.grounds(there, also_sensed))
 
@@ -65,8 +66,8 @@ pub fn no_place_sways_him(
   claim identical(one.pulls.bird, other.pulls.bird)
   claim identical(one.attention, other.attention)
 
-  one.think(here, sensed, is_fed, is_balked: is_balked)
-  other.think(there, also_sensed, is_fed, is_balked: is_balked)
+  one.think(here, sensed, is_fed)
+  other.think(there, also_sensed, is_fed)
 }
 
 // A hollow means nothing to a fox who doesn't remember it.
@@ -76,23 +77,17 @@ pub fn a_stranger_passes_the_hollow_by(
   place: Point,
   sensed: Senses,
   is_fed: Bool,
-  is_balked: Bool,
 ) {
   proved require identical(one, other) and one.beliefs.memory.old_scrape is none
 
   claim identical(one, other)
 
-  one.think(place, sensed, is_fed, is_balked: is_balked)
-  other.think(place, Senses { ..sensed, hollow: none }, is_fed, is_balked: is_balked)
+  one.think(place, sensed, is_fed)
+  other.think(place, Senses { ..sensed, hollow: none }, is_fed)
 }
 
 // Once eggs in plain sight have hold of him, they keep it for as long as she stays 160 away.
-pub fn no_distant_limp_draws_him_off_the_eggs(
-  edit fox: Mind,
-  place: Point,
-  sensed: Senses,
-  is_balked: Bool,
-) {
+pub fn no_distant_limp_draws_him_off_the_eggs(edit fox: Mind, place: Point, sensed: Senses) {
   proved require sensed.nest is not none
   proved require sensed.bird is some(bird) and place.distance_to(bird.place) >= 160.0
   proved require 0.0 <= (sensed.whiff?.strength else 0.0) <= 1.0
@@ -100,7 +95,7 @@ pub fn no_distant_limp_draws_him_off_the_eggs(
 
   claim fox.is_held_by_the_eggs() and fox.attention.ears != :bird
 
-  fox.think(place, sensed, false, is_balked: is_balked)
+  fox.think(place, sensed, false)
 }
 
 spec fn Mind.is_held_by_the_eggs(self) -> Bool {

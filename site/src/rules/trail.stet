@@ -1,6 +1,6 @@
 // What a fox makes of his last whiff of the eggs, which told him their way but not how far.
 import ./beach { Boulder }
-import ./fox { arrival_range, girth }
+import ./footing { arrival_range, girth }
 import ./point { Point }
 import ./senses { Whiff }
 import ./ticks { second }
