@@ -3,8 +3,8 @@ import widgets/dialog
 import ./game
 import ./hotkeys
 import ./look { Sign, coat, doubt_color }
-import ./rules/season { clutch, night_count }
-import ./rules/summers { summer_count }
+import ./rules/season { clutch }
+import ./rules/summers { night_count, summer_count }
 import ./words
 
 pub view Title() {

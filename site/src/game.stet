@@ -3,10 +3,10 @@ import storage
 import ./controls
 import ./cues
 import ./dawn/record { Record }
-import ./sound
-import ./rules/season { Season, night_count }
-import ./rules/summers { Pick }
+import ./rules/season { Season }
+import ./rules/summers { Pick, night_count }
 import ./rules/ticks { tick }
+import ./sound
 
 // While she's `looking_back`, last night's map is open again. While she's `picking`, next
 // summer's scrapes are on offer.

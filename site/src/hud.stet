@@ -5,7 +5,7 @@ import ./game
 import ./look { sign_of }
 import ./portrait { Eggs, FoxFace }
 import ./rules/fox { Fox }
-import ./rules/season { night_count }
+import ./rules/summers { night_count }
 import ./sound
 import ./touch { TouchControls }
 

@@ -4,8 +4,8 @@ import ./dawn/map { Hollow, Land, Scent, map_height, top }
 import ./game
 import ./rules/beach
 import ./rules/point { Point }
-import ./rules/season { Season, night_count }
-import ./rules/summers { Pick }
+import ./rules/season { Season }
+import ./rules/summers { Pick, night_count }
 import ./words
 
 pub view Picker(ending: Season) {

@@ -2,12 +2,8 @@
 import ./art/camera { Band, Camera }
 import ./game
 import ./rules/night { Night }
-import ./rules/plans
 import ./rules/point { Point }
-
-// Between nights, each shot is framed round her first nest, and then moved to this summer's. So a
-// nest is always in the same part of the window, even if that shows what's beyond the beach.
-const first_nest: Point = plans.nest()
+import ./rules/summers { first_nest }
 
 // When `aside` is 1, the focus is off center, to leave room for words. `cast` is the strip of beach
 // that has to be kept clear of any panels.
@@ -17,30 +13,32 @@ pub data Shot {
   closeness: F64 = 1.0,
   aside: F64 = 0.0,
   daylight: F64 = 0.0,
-  cast: Band = strip_round(first_nest.y),
+  cast: Band = strip_round(first_nest().y),
 }
 
 pub Shot is vector
 
-live move = game.progress.nest() - first_nest
+// Between nights, each shot is framed round her first nest, and then moved to this summer's. So a
+// nest is always in the same part of the window, even if that shows what's beyond the beach.
+live move = game.progress.nest() - first_nest()
 
 pub live wanted: Shot = match game.phase {
   :dusk if game.is_very_first_night => Shot {
-    focus: first_nest - Point(12.0, 30.0),
+    focus: first_nest() - Point(12.0, 30.0),
     closeness: 2.5,
     aside: 1.0,
     daylight: 0.35,
   }
   :dusk => Shot {
-    focus: first_nest - Point(0.0, 150.0),
+    focus: first_nest() - Point(0.0, 150.0),
     moved_by: @move,
     aside: 1.0,
     daylight: 0.35,
   }
   :playing | :paused => of_chase(game.tonight)
-  :dawn | :looking_back | :picking => Shot { focus: first_nest, moved_by: @move, daylight: 0.85 }
+  :dawn | :looking_back | :picking => Shot { focus: first_nest(), moved_by: @move, daylight: 0.85 }
   :ending => Shot {
-    focus: first_nest,
+    focus: first_nest(),
     moved_by: @move,
     closeness: 2.5,
     aside: 1.0,

@@ -2,31 +2,30 @@
 import math { pi }
 import ../rules/fox { Fox }
 import ../rules/memory { Memory }
-import ../rules/plans
 import ../rules/plover { Plover }
 import ../rules/point { Point }
 import ../rules/season { Season, clutch }
 import ../rules/senses { Senses, Sighting }
+import ../rules/summers { first_nest }
 import ../rules/ticks { second }
 import ./brush { Pen }
 import ./fox_art
 import ./plover_art
 import ./props
 
-const first_nest: Point = plans.nest()
-const actress = Plover { place: first_nest + Point(75.0, -85.0), facing: -0.2, pose: :limping }
+const actress = Plover { place: first_nest() + Point(75.0, -85.0), facing: -0.2, pose: :limping }
 const audience: Fox = rapt_fox()
 
 // His ears can't be posed, so he's really shown the act.
 fn rapt_fox() -> Fox {
-  var hunter = Fox(:bracken, first_nest + Point(-45.0, -62.0), [actress.place], Memory {})
+  var hunter = Fox(:bracken, first_nest() + Point(-45.0, -62.0), [actress.place], Memory {})
   sensed = Senses { bird: Sighting { place: actress.place, pose: :limping } }
   for _ in 0..second { hunter.mind.think(hunter.place, sensed, false) }
   hunter
 }
 
 pub fn draw_act(pen: Pen, time: F64) {
-  props.draw_nest(pen, first_nest + Point(-50.0, 25.0), clutch)
+  props.draw_nest(pen, first_nest() + Point(-50.0, 25.0), clutch)
   fox_art.draw(pen, audience, time)
   plover_art.draw(pen, actress, time * 0.6)
 }

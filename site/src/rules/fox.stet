@@ -6,7 +6,6 @@ import ./beliefs { has_learned_only }
 import ./footing { Stride, arrival_range, girth }
 import ./memory { Memory }
 import ./mind { Mind }
-import ./plans
 import ./point { Point, turn_between, turn_toward }
 import ./senses { Senses }
 import ./summers
@@ -44,7 +43,6 @@ pub data Fox {
 }
 
 pub fn Fox.new(name: Name, place: Point, round: [Point], memory: Memory) -> Fox {
-  claim never uses plans.nest
   claim never uses summers.scrape
 
   Fox { name, place, facing: (round[0] - place).angle(), mind: Mind(place, round, memory) }
@@ -93,7 +91,6 @@ pub fn Fox.step(edit self, sensed: Senses) {
   claim @haul == old @haul and @name == old @name
   claim has_kept_to_his_course(old self, self)
   claim has_only_steered(old self, self)
-  claim never uses plans.nest
   claim never uses summers.scrape
 
   // He never leaves the part of the beach where both the canvas and the map have room to show him.

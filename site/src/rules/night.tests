@@ -1,5 +1,6 @@
 import ./players { absent, fresh_night, play_out, skilled }
 import ./senses { Senses, Sighting }
+import ./summers
 
 // It's night 2, and Sorrel knows where the nest is. Ten old tricks and these flights have given him
 // his doubt. He's at `place`, and is following her as she limps `lead` ahead of him.
@@ -98,7 +99,7 @@ test "whatever she does, dawn comes" (moves: List<(i8, i8, Bool, Bool)>, number:
 
 test "she starts beside the nest wherever it is, and that's where an egg is taken" {
   nest = Point(1330.0, 580.0)
-  var game = Night(plans.nights[0], nest, none, 4, Name.all.map(_ => Memory {}))
+  var game = Night(summers.plan(1, 1), nest, none, 4, Name.all.map(_ => Memory {}))
   expect game.bird.place == Point(1376.0, 566.0)
   while game.eggs == 4 { game.step(Wish {}) }
   expect game.visit is some(raid) and raid.fox.place.distance_to(nest) < 38.0

@@ -3,14 +3,14 @@ import ./beach
 import ./fox { Fox, Name }
 import ./memory { Memory }
 import ./night { Night }
-import ./plans
 import ./plover { Wish }
 import ./point { Point, turn_toward }
 import ./senses { whiff_at }
+import ./summers
 import ./ticks { second }
 
 pub fn fresh_night(index: Int, eggs: Size = 4) -> Night {
-  Night(plans.nights[index], plans.nest(), none, eggs, Name.all.map(_ => Memory {}))
+  Night(summers.plan(1, index + 1), summers.first_nest(), none, eggs, Name.all.map(_ => Memory {}))
 }
 
 // The player gets to change the keys only four times a second.

@@ -6,10 +6,9 @@ import ./memory { Memory, has_wintered }
 import ./night { Night }
 import ./plans { Plan }
 import ./point { Point }
-import ./summers { Pick, summer_count }
+import ./summers { Pick, night_count, summer_count }
 
 pub const clutch = 4
-pub const night_count = 5
 
 type EggCount = Int where 0 <= it <= clutch
 type NightCount = Int where 0 <= it <= night_count
@@ -37,11 +36,7 @@ pub fn Season.is_over(self) -> Bool { @eggs == 0 or @nights_done == night_count 
 pub fn Season.summer(self) -> Int { @winters.size + 1 }
 
 pub fn Season.nest(self) -> Point {
-  claim if @winters.last() is some(winter) {
-    identical(result, summers.scrape(@winters.size + 1, winter.pick))
-  } else {
-    identical(result, plans.nest())
-  }
+  claim identical(result, summers.scrape(@winters.size + 1, @winters.last()?.pick))
 
   @nest_in(@summer())
 }
@@ -51,7 +46,7 @@ pub fn Season.hollow(self) -> Point? {
 }
 
 fn Season.nest_in(self, summer: Int) -> Point {
-  if summer == 1 { plans.nest() } else { summers.scrape(summer, @winters[summer - 2].pick) }
+  summers.scrape(summer, @winters[..summer - 1].last()?.pick)
 }
 
 pub fn Season.plan(self, night: Int) -> Plan { summers.plan(@summer(), night) }
@@ -187,5 +182,3 @@ pub proof fn her_pick_tells_the_foxes_nothing(ending: Season, pick: Pick, other:
   claim identical(here.memories, there.memories) and identical(here.hollow(), there.hollow())
   claim identical(here.plan(night), there.plan(night))
 }
-
-expect plans.nights.size == night_count

@@ -26,7 +26,7 @@ test "an unguarded nest is empty by the third dawn" {
 test "a fox remembers only what he saw for himself" {
   var season = Season {}
   _ = play_night(edit season, absent)
-  expect season.memories.map(memory => memory.nest) == [plans.nest(), none, none, none]
+  expect season.memories.map(memory => memory.nest) == [first_nest, none, none, none]
 
   season = Season {}
   _ = play_night(edit season, skilled)

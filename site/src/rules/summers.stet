@@ -1,9 +1,12 @@
-// What her later summers bring. Their nights don't depend on the scrape that she picks.
+// Where she nests in each of her five summers, and what its nights bring. Those don't depend on the
+// scrape that she picks.
 import json { Json }
-import ./plans { Plan, arrival }
+import ./fox { Name }
+import ./plans { Arrival, Plan }
 import ./point { Point }
 
 pub const summer_count = 5
+pub const night_count = 5
 
 // The three scrapes that she's offered after each winter.
 pub table Pick | title: Str {
@@ -14,31 +17,95 @@ pub table Pick | title: Str {
 
 pub Pick is Json
 
-// Like `plans.nest`, this is a function so that a claim can keep the foxes from it.
-pub fn scrape(summer: Int, pick: Pick) -> Point {
-  require 2 <= summer <= summer_count
+// Every place where she can nest. Her first summer has just one, so she has no pick then.
+//
+// This is a function so that a claim can keep the foxes from it. No claim can see a constant's use,
+// so none of its answers may be kept in a constant that a fox's code could reach.
+pub fn scrape(summer: Int, pick: Pick?) -> Point {
+  require 1 <= summer <= summer_count and (pick is none) == (summer == 1)
 
-  offers = [
+  offers: [[Point]] = [
+    [Point(1000.0, 640.0)],
     [Point(780.0, 560.0), Point(1000.0, 860.0), Point(1220.0, 540.0)],
     [Point(1430.0, 660.0), Point(1660.0, 870.0), Point(1780.0, 500.0)],
     [Point(330.0, 720.0), Point(560.0, 510.0), Point(760.0, 810.0)],
     [Point(940.0, 500.0), Point(1090.0, 780.0), Point(1330.0, 580.0)],
   ]
 
-  offers[summer - 2][Int(pick)]
+  offers[summer - 1][if pick is some(chosen) { Int(chosen) } else { 0 }]
 }
 
+pub fn first_nest() -> Point { scrape(1, none) }
+
 pub fn plan(summer: Int, night: Int) -> Plan { nights[summer - 1][night - 1] }
+
+fn arrival(name: Name, x: F64, stops: [(F64, F64)]) -> Arrival {
+  Arrival { name, lookout: Point(x, 130.0), round: stops.map(stop => Point(stop.0, stop.1)) }
+}
 
 // A wind that blows this many degrees clockwise from the east.
 fn blowing(degrees: Int) -> Point { Point.at_angle(F64(degrees).to_radians()) }
 
 const nights: List<List<Plan>> = [
-  plans.nights,
+  first_summer,
   second_summer,
   third_summer,
   fourth_summer,
   fifth_summer,
+]
+
+const first_summer: List<Plan> = [
+  Plan {
+    title: "A young fox",
+    forecast: "A west wind carries the smell of the eggs across Bracken's path.",
+    wind: Point(0.96, -0.28),
+    fish: [Point(1860.0, 880.0), Point(150.0, 870.0)],
+    arrivals: [arrival(:bracken, 900.0, [(1000.0, 330.0), (1340.0, 420.0), (1400.0, 850.0)])],
+  },
+  Plan {
+    title: "Eyes in the dunes",
+    forecast: "Sorrel comes first. Bracken watches from the dunes, and will see every flight.",
+    wind: Point(-0.96, -0.28),
+    fish: [Point(130.0, 860.0), Point(1780.0, 900.0)],
+    arrivals: [
+      arrival(:sorrel, 1100.0, [(1000.0, 290.0), (620.0, 300.0), (680.0, 850.0)]),
+      arrival(:bracken, 1330.0, [(1250.0, 330.0), (880.0, 300.0), (760.0, 850.0)]),
+    ],
+  },
+  Plan {
+    title: "The long jumper",
+    forecast: "Flint leaps further than you can run. When he crouches, dodge to one side.",
+    wind: Point(0.6, 0.8),
+    fish: [Point(1910.0, 830.0), Point(1700.0, 905.0), Point(110.0, 880.0)],
+    arrivals: [
+      arrival(:flint, 1150.0, [(1330.0, 400.0), (1400.0, 880.0), (900.0, 880.0)]),
+      arrival(:bracken, 620.0, [(640.0, 520.0), (800.0, 860.0), (1300.0, 880.0)]),
+      arrival(:sorrel, 880.0, [(950.0, 330.0), (1330.0, 560.0), (1080.0, 880.0)]),
+    ],
+  },
+  Plan {
+    title: "A wind off the sea",
+    forecast: "The scent lies between the foxes and the fish. Limp close as you cross it, or go round by the shore.",
+    wind: Point(0.0, -1.0),
+    fish: [Point(90.0, 800.0), Point(230.0, 905.0), Point(400.0, 905.0)],
+    arrivals: [
+      arrival(:ash, 1420.0, [(1380.0, 320.0), (600.0, 280.0)]),
+      arrival(:sorrel, 1680.0, [(1620.0, 330.0), (600.0, 260.0)]),
+      arrival(:flint, 1280.0, [(1400.0, 300.0), (600.0, 250.0)]),
+    ],
+  },
+  Plan {
+    title: "The eggs are peeping",
+    forecast: "They hatch at dawn. All four foxes are out, and none has forgotten a trick.",
+    wind: Point(-0.6, -0.8),
+    fish: [Point(100.0, 890.0), Point(1620.0, 905.0), Point(1790.0, 900.0), Point(1930.0, 800.0)],
+    arrivals: [
+      arrival(:bracken, 1080.0, [(1120.0, 330.0), (500.0, 300.0)]),
+      arrival(:flint, 1400.0, [(1330.0, 360.0), (500.0, 290.0)]),
+      arrival(:sorrel, 440.0, [(450.0, 330.0), (470.0, 600.0), (900.0, 500.0)]),
+      arrival(:ash, 1600.0, [(1560.0, 320.0), (500.0, 290.0)]),
+    ],
+  },
 ]
 
 const second_summer: List<Plan> = [
@@ -268,3 +335,5 @@ const fifth_summer: List<Plan> = [
     ],
   },
 ]
+
+expect nights.size == summer_count and nights.all(summer => summer.size == night_count)

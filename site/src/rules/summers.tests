@@ -10,7 +10,7 @@ import ./ticks { second }
 import ./visit { Visit }
 
 fn offers(summer: Int) -> List<Point> {
-  if summer == 1 { [plans.nest()] } else { Pick.all.map(pick => scrape(summer, pick)) }
+  if summer == 1 { [first_nest()] } else { Pick.all.map(pick => scrape(summer, pick)) }
 }
 
 test "each summer's scrapes are new, 300 apart, and 200 from any that she could have had last" {
@@ -23,8 +23,8 @@ test "each summer's scrapes are new, 300 apart, and 200 from any that she could 
 }
 
 // Her chicks circle within 90 of the nest, and a fox sees it from 85.
-test "every scrape is on open shingle, and as far from the fish as the first one was" {
-  summer = each(2..=5)
+test "every scrape is on open shingle, and over 650 from every fish of its summer" {
+  summer = each(1..=5)
   place = each(offers(summer))
   expect beach.on_shingle(place) == place and 400.0 < place.y <= 870.0
   expect beach.boulders.all(it => it.center.distance_to(place) > it.radius + 105.0)
