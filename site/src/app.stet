@@ -21,7 +21,7 @@ view Page() {
       :playing | :paused => <Hud/>
       :dawn | :looking_back => if game.on_show is some(record) { <Dawn last_night={record}/> }
       :ending => <cards.Ending/>
-      :picking => <Picker ending={game.progress}/>
+      :picking => <Picker ending={game.life}/>
     }
     if game.phase == :paused { <cards.Paused/> }
     <dialog.ConfirmDialog/>

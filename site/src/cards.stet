@@ -3,7 +3,7 @@ import widgets/dialog
 import ./game
 import ./hotkeys
 import ./look { Sign, coat, doubt_color }
-import ./rules/season { clutch }
+import ./rules/life { clutch }
 import ./rules/summers { night_count, summer_count }
 import ./words
 
@@ -21,9 +21,9 @@ pub view Title() {
 }
 
 pub view Dusk() {
-  <section class="story" class.crowded={game.progress.summer() > 1 and game.plan.arrivals.size > 2}>
+  <section class="story" class.crowded={game.life.summer() > 1 and game.plan.arrivals.size > 2}>
     <p class="eyebrow">
-      "Summer {game.progress.summer()} · Night {game.night_number} of {night_count}"
+      "Summer {game.life.summer()} · Night {game.night_number} of {night_count}"
     </p>
     <h1>{game.plan.title}</h1>
     <p class="lead">{game.plan.forecast}</p>
@@ -79,12 +79,12 @@ fn ask_to_start_over() {
 }
 
 pub view Ending() {
-  live chicks = game.progress.eggs
+  live chicks = game.life.eggs
 
   <section class="story">
     if @chicks == 0 {
       <h1>"An empty scrape"</h1>
-      <p class="lead">"The last egg went on night {game.progress.nights_done}."</p>
+      <p class="lead">"The last egg went on night {game.life.nights_done}."</p>
       <p>
         "Plovers lay again. Meet each fox before he finds the scent, and fly only when you must."
       </p>
@@ -101,7 +101,7 @@ pub view Ending() {
     }
     <Tally/>
     <div class="row">
-      if game.progress.can_come_back() {
+      if game.life.can_come_back() {
         <button class="primary" autofocus on.click={game.come_back()}>
           "Come back next summer"
         </button>
@@ -117,10 +117,10 @@ pub view Ending() {
 
 view Tally() {
   <dl class="tally" aria-label="Her chicks">
-    for i, chicks in game.progress.broods() key i {
+    for i, chicks in game.life.broods() key i {
       <div><dt>"Summer {i + 1}"</dt><dd>{chicks.with_noun("chick", "chicks")}</dd></div>
     }
-    <div class="sum"><dt>"Total"</dt><dd>"{game.progress.total()}"</dd></div>
+    <div class="sum"><dt>"Total"</dt><dd>"{game.life.total()}"</dd></div>
     if game.best is some(best) {
       <div class="sum"><dt>"Best life"</dt><dd>"{best}"</dd></div>
     }

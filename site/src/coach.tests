@@ -1,10 +1,10 @@
 import ./driver { dusk_of }
+import ./rules/life { Life }
 import ./rules/memory { Memory }
 import ./rules/night { chased_by_sorrel }
 import ./rules/players { absent, fickle, fresh_night, leading_to, seasoned, skilled }
 import ./rules/plover { Wish }
 import ./rules/point { Point }
-import ./rules/season { Season }
 import ./rules/seeing_through { be_caught, far_chase, fish_smelled, fox_in, limping_by, take_off }
 import ./rules/summers { Pick }
 import ./rules/ticks { second }
@@ -76,7 +76,7 @@ test "a fox who's said to go home hungry does, even if the nest is on his way" {
 }
 
 // What she's told on a night, from the time that a fox is hunting with no fish left.
-fn lines_without_fish(dusk: Season, player: fn(Night) -> Wish) -> List<Text> {
+fn lines_without_fish(dusk: Life, player: fn(Night) -> Wish) -> List<Text> {
   var game = dusk.next_night(), lines = List<Text>()
   while game.seconds_to_hold() is none { game.step(seasoned(game)) }
   while not game.is_over() {
@@ -88,7 +88,7 @@ fn lines_without_fish(dusk: Season, player: fn(Night) -> Wish) -> List<Text> {
 }
 
 test "with no fish left, the coach says to hold him off" {
-  expect lines_without_fish(Season { ..dusk_of(2, :middle), nights_done: 2 }, seasoned) == [
+  expect lines_without_fish(Life { ..dusk_of(2, :middle), nights_done: 2 }, seasoned) == [
     "No fish left. Limp inside his gold ring to hold him off.",
     "His ears are on you. Keep limping.",
     "No fish left. Hold him off until he gives up.",
@@ -100,7 +100,7 @@ test "with no fish left, the coach says to hold him off" {
 
 test "however she plays once the fish are gone, she's never told to lead him to one" {
   (summer, nights_done) = each((2, 2), (3, 1), (4, 3), (5, 3))
-  dusk = Season { ..dusk_of(summer, each(Pick.all)), nights_done }
+  dusk = Life { ..dusk_of(summer, each(Pick.all)), nights_done }
   lines = lines_without_fish(dusk, seasoned)
     + lines_without_fish(dusk, fickle)
     + lines_without_fish(dusk, absent)
@@ -128,7 +128,7 @@ test "after a flight at 100, she's told for five seconds that he has seen throug
 }
 
 test "a fox with no sign of the nest sees through her fifth flight, and keeps to his round" {
-  var dusk = Season {}
+  var dusk = Life {}
   dusk.memories[0] = Memory { tricks: List.filled(10, Point(100.0, 250.0)) }
   var game = dusk.next_night(), at_takeoffs = List<(Int, Text)>()
   while game.visit is none { game.step(Wish {}) }

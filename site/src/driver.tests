@@ -2,12 +2,12 @@
 import json
 import test_tabs { BrowserTab, becomes_true, css, open_blank_tab, open_tab, wait }
 import ./art/camera { Band }
+import ./rules/life { Life, Winter }
 import ./rules/memory { Memory }
 import ./rules/night { Night }
 import ./rules/players { on_keyboard, skilled }
 import ./rules/plover { Wish }
 import ./rules/point { Point }
-import ./rules/season { Season, Winter }
 import ./rules/summers { Pick }
 
 pub const doesnt_count = "Another tab has moved on, so this night doesn't count."
@@ -36,7 +36,7 @@ pub fn start_on_phone(width: Int, height: Int) -> BrowserTab {
   tab
 }
 
-pub fn resume(saved: Season) -> BrowserTab {
+pub fn resume(saved: Life) -> BrowserTab {
   tab = open_game()
   tab.store(:local, "season", json.encode(saved))
   tab.reload()
@@ -44,7 +44,7 @@ pub fn resume(saved: Season) -> BrowserTab {
   tab
 }
 
-pub fn resume_on_phone(saved: Season, width: Int, height: Int) -> BrowserTab {
+pub fn resume_on_phone(saved: Life, width: Int, height: Int) -> BrowserTab {
   tab = open_blank_tab()
   tab.add_touch_screen()
   tab.resize(width, height)
@@ -60,8 +60,8 @@ pub fn all_that_is_saved(tab: BrowserTab) -> List<(Text, Text?)> {
 }
 
 // Each fox knows a trick from near where she first meets Bracken.
-pub fn wary_season() -> Season {
-  Season { memories: List.filled(4, Memory { tricks: [Point(900.0, 300.0)] }) }
+pub fn wary_life() -> Life {
+  Life { memories: List.filled(4, Memory { tricks: [Point(900.0, 300.0)] }) }
 }
 
 // The strip of the window that the night's panels leave for the chase.
@@ -120,8 +120,8 @@ fn keys_for(wish: Wish) -> List<Text> {
 }
 
 // The first dusk of a later summer, in which every fox has this memory.
-pub fn dusk_of(summer: Int, pick: Pick, memory: Memory = Memory {}) -> Season {
-  Season {
+pub fn dusk_of(summer: Int, pick: Pick, memory: Memory = Memory {}) -> Life {
+  Life {
     memories: List.filled(4, memory),
     winters: List.filled(summer - 1, Winter { chicks: 3, pick }),
   }

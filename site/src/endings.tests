@@ -2,21 +2,21 @@
 import json
 import test_tabs { BrowserTab, css }
 import ./driver { resume, resume_on_phone, wait_for_dawn }
+import ./rules/life { Life, Winter }
 import ./rules/point { Point }
-import ./rules/season { Season, Winter }
 
 with test_tabs
 
 // The ending of the last of these summers.
-fn ending_after(broods: [Int]) -> Season {
-  Season {
+fn ending_after(broods: [Int]) -> Life {
+  Life {
     nights_done: 5,
     eggs: broods[broods.size - 1],
     winters: broods[..broods.size - 1].map(chicks => Winter { chicks, pick: :west }),
   }
 }
 
-fn load(tab: BrowserTab, saved: Season) {
+fn load(tab: BrowserTab, saved: Life) {
   tab.store(:local, "season", json.encode(saved))
   tab.reload()
   tab.set_frame_rate(4)
@@ -33,8 +33,8 @@ test "a life is counted summer by summer, and only a finished one can be the bes
     expect buttons(tab) == ["Come back next summer", "Start over"]
     expect not tab.is_visible("Best life")
     for button in ["Come back next summer", "Middle scrape", "Nest here"] { tab.click(button) }
-    dusk = json.decode<Season>(tab.stored(:local, "season") else "")
-    load(tab, Season { ..dusk, nights_done: if chicks == 0 { 2 } else { 5 }, eggs: chicks })
+    dusk = json.decode<Life>(tab.stored(:local, "season") else "")
+    load(tab, Life { ..dusk, nights_done: if chicks == 0 { 2 } else { 5 }, eggs: chicks })
     if chicks == 0 {
       expect tally(tab) == "Summer 1 4 chicks Summer 2 0 chicks Total 4"
     }
@@ -45,8 +45,8 @@ test "a life is counted summer by summer, and only a finished one can be the bes
   expect buttons(tab) == ["Lay a new clutch"]
   tab.click("Lay a new clutch")
   expect tab.is_visible("Summer 1 of 5") and tab.is_visible("Begin the first night")
-  dusk = json.decode<Season>(tab.stored(:local, "season") else "")
-  expect dusk == Season {} and dusk.nest() == Point(1000.0, 640.0)
+  dusk = json.decode<Life>(tab.stored(:local, "season") else "")
+  expect dusk == Life {} and dusk.nest() == Point(1000.0, 640.0)
 
   load(tab, ending_after([4, 4, 4, 4]))
   expect tally(tab).ends_with("Total 16 Best life 13")
@@ -66,7 +66,7 @@ test "a life is counted summer by summer, and only a finished one can be the bes
 
 test "her last dawn saves the best, even if her eggs are lost before the fifth night" {
   set_time_limit(120s)
-  tab = resume(Season { ..ending_after([4, 4, 4, 3, 1]), nights_done: 0 })
+  tab = resume(Life { ..ending_after([4, 4, 4, 3, 1]), nights_done: 0 })
   tab.resize(320, 240)
   (earlier, best) = each(("14", 15), ("16", 16), ("damaged", 15))
   tab.store(:local, "best", earlier, is_heard: false)
@@ -92,7 +92,7 @@ test "on a phone held either way, a long life's tally and its buttons need no sc
 
 test "in a narrow window that's wider than it's tall, no dawn or ending is cut off at the side" {
   set_time_limit(120s)
-  tab = resume_on_phone(Season { ..ending_after([4, 4, 4, 1]), nights_done: 0 }, 320, 256)
+  tab = resume_on_phone(Life { ..ending_after([4, 4, 4, 1]), nights_done: 0 }, 320, 256)
   tab.tap("Begin night 1")
   wait_for_dawn(tab)
   expect not tab.overflows_horizontally(css(".dawn [role=tabpanel]"))

@@ -4,14 +4,14 @@ import test_tabs { BrowserTab, css }
 import ./driver {
   act_until, all_that_is_saved, doesnt_count, dusk_of, open_game, resume, wait_for_dawn,
 }
+import ./rules/life { Life }
 import ./rules/players { seasoned }
-import ./rules/season { Season }
 
 with test_tabs
 
 const map_button = "Last night's map"
 
-fn left_paused(dusk: Season) -> BrowserTab {
+fn left_paused(dusk: Life) -> BrowserTab {
   tab = resume(dusk)
   tab.resize(320, 240)
   tab.click(css(".story .primary"))
@@ -50,7 +50,7 @@ test "a forgotten tab's dawn leaves alone a life that was begun since" {
   expect all_that_is_saved(tab) == saved
 }
 
-fn carry_on_to_dawn(tab: BrowserTab, dusk: Season, keeps_her_eggs: Bool) {
+fn carry_on_to_dawn(tab: BrowserTab, dusk: Life, keeps_her_eggs: Bool) {
   tab.click("Carry on")
   if keeps_her_eggs {
     var twin = dusk.next_night()
@@ -65,7 +65,7 @@ test "of two tabs' last nights the first dawn stands, whether it's the better or
   set_time_limit(10m)
   (first_keeps_them, ending, total) =
     each((false, "An empty scrape", 12), (true, "4 chicks on the shingle", 16))
-  dusk = Season { ..dusk_of(5, :middle), nights_done: 4 }
+  dusk = Life { ..dusk_of(5, :middle), nights_done: 4 }
   (late, first) = (left_paused(dusk), left_paused(dusk))
   late.hide()
   carry_on_to_dawn(first, dusk, first_keeps_them)
@@ -87,7 +87,7 @@ test "of two tabs' last nights the first dawn stands, whether it's the better or
 
 test "with storage full from the start, every night counts" {
   set_time_limit(5m)
-  tab = if each(true, false) { open_game() } else { resume(Season {}) }
+  tab = if each(true, false) { open_game() } else { resume(Life {}) }
   tab.resize(320, 240)
   tab.set_storage_full(true)
   for button in ["Begin the first night", "Begin night 2"] {
@@ -109,7 +109,7 @@ test "with storage full from the start, every night counts" {
 test "a tab that only opens the dusk, or reloads it, doesn't stop a night from counting" {
   set_time_limit(5m)
   nights_done = each(0, 1)
-  tab = if nights_done == 0 { open_game() } else { resume(Season { nights_done }) }
+  tab = if nights_done == 0 { open_game() } else { resume(Life { nights_done }) }
   tab.resize(320, 240)
   tab.click(css(".story .primary"))
   onlooker = open_game()
@@ -118,6 +118,6 @@ test "a tab that only opens the dusk, or reloads it, doesn't stop a night from c
   onlooker.set_frame_rate(4)
   wait_for_dawn(tab)
   expect not tab.is_visible(doesnt_count)
-  expect json.decode<Season>(tab.stored(:local, "season") else "").nights_done == nights_done + 1
+  expect json.decode<Life>(tab.stored(:local, "season") else "").nights_done == nights_done + 1
   expect onlooker.is_visible("Begin night {nights_done + 2}") and onlooker.is_visible(map_button)
 }

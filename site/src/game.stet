@@ -3,7 +3,7 @@ import storage
 import ./controls
 import ./cues
 import ./dawn/record { Record }
-import ./rules/season { Season }
+import ./rules/life as life { Life }
 import ./rules/summers { Pick, night_count }
 import ./rules/ticks { tick }
 import ./sound
@@ -12,16 +12,16 @@ import ./sound
 // summer's scrapes are on offer.
 pub type Phase = dusk | playing | paused | dawn | looking_back | ending | picking
 
-// The season is saved at each dawn and each pick. Another tab's save is taken up between nights,
+// The life is saved at each dawn and each pick. Another tab's save is taken up between nights,
 // and never in the middle of one.
-live saved = storage.slot("season", Season {}, on.outside_change: follow_other_tab())
+live saved = storage.slot("season", Life {}, on.outside_change: follow_other_tab())
 
-// The latest night's map is saved apart from the season, so that no trouble with it can cost that.
+// The latest night's map is saved apart from the life, so that no trouble with it can cost that.
 const map_key = "map"
 live saved_map = storage.slot<Record?>(map_key, none, shows_notice: false)
 
-// A map counts only beside the very season that its night left.
-pub live last_night: Record? = if @saved_map.value?.season == @saved.value {
+// A map counts only beside the very life that its night left.
+pub live last_night: Record? = if @saved_map.value?.life == @saved.value {
   @saved_map.value
 } else {
   none
@@ -29,12 +29,12 @@ pub live last_night: Record? = if @saved_map.value?.season == @saved.value {
 
 // The best total outlasts the life that set it, so it's saved apart too.
 live saved_best = storage.slot<Int?>("best", none)
-pub live best: Int? = @progress.best_after(@saved_best.value)
+pub live best: Int? = @life.best_after(@saved_best.value)
 
-// This is the season as it stood at dusk.
-pub var progress: Season = @saved.value
-pub var tonight = @progress.next_night()
-pub var phase = opening_phase(@progress)
+// This is the life as it stood at dusk.
+pub var life: Life = @saved.value
+pub var tonight = @life.next_night()
+pub var phase = opening_phase(@life)
 
 // The night whose map is open.
 pub var on_show: Record? = none
@@ -42,9 +42,9 @@ pub var on_show: Record? = none
 // Whether this is the dawn of a night that doesn't count.
 pub var is_overtaken = false
 
-pub live night_number = min(@progress.nights_done + 1, night_count)
-pub live is_very_first_night = @progress.summer() == 1 and @night_number == 1
-pub live plan = @progress.plan(@night_number)
+pub live night_number = min(@life.nights_done + 1, night_count)
+pub live is_very_first_night = @life.summer() == 1 and @night_number == 1
+pub live plan = @life.plan(@night_number)
 
 pub fn play() {
   if @phase is not :dusk | :paused { return }
@@ -63,19 +63,19 @@ pub fn look_back() {
   @phase = :looking_back
 }
 
-// A map stays open whatever another tab does, and then leads to the saved season.
+// A map stays open whatever another tab does, and then leads to the saved life.
 pub fn leave_map() {
   if @phase is :dawn | :looking_back | :picking { begin(@saved.value) }
 }
 
 pub fn come_back() {
-  if @phase == :ending and @progress.can_come_back() { @phase = :picking }
+  if @phase == :ending and @life.can_come_back() { @phase = :picking }
 }
 
 // If another tab has picked first, its scrape stands, and so does any map that it has saved since.
 pub fn nest_at(pick: Pick) {
   if @phase != :picking { return }
-  summer = @progress.summer()
+  summer = @life.summer()
   @saved.read_again()
   if @saved.value.awaits_pick_after(summer) {
     drop_map()
@@ -90,25 +90,25 @@ fn follow_other_tab() {
 }
 
 pub fn start_over() {
-  life = @progress
+  given_up = @life
   drop_map()
-  @saved.set(Season {})
+  @saved.set(Life {})
 
   // Her last dawn has done this already, unless there was no room then.
-  keep_best(life)
-  begin(Season {})
+  keep_best(given_up)
+  begin(Life {})
 }
 
-fn begin(next: Season) {
-  @progress = next
+fn begin(next: Life) {
+  @life = next
   @tonight = next.next_night()
   @on_show = none
   @is_overtaken = false
   @phase = opening_phase(next)
 }
 
-fn opening_phase(so_far: Season) -> Phase {
-  if so_far.is_over() { :ending } else { :dusk }
+fn opening_phase(life: Life) -> Phase {
+  if life.is_summer_over() { :ending } else { :dusk }
 }
 
 // A frame that takes more seconds than this counts as this long, so that a stall can't cost an egg.
@@ -130,7 +130,7 @@ task run_night {
     }
   }
 
-  next = @progress.after(@tonight)
+  next = @life.after(@tonight)
   @is_overtaken = not save(next)
   @on_show = Record(next, @tonight)
   if not @is_overtaken {
@@ -141,21 +141,21 @@ task run_night {
   @phase = :dawn
 }
 
-// If another tab has changed the season since dusk, that and its map stand, and this gives false.
+// If another tab has changed the life since dusk, that and its map stand, and this gives false.
 // A save that the browser refuses still changes this tab's slot, so her next night counts too.
-fn save(next: Season) -> Bool {
-  dusk = @progress
+fn save(next: Life) -> Bool {
+  dusk = @life
   @saved.read_again()
   @saved_map.read_again()
   if @saved.value != dusk { return false }
 
-  // The old map goes first, in case the season needs its room.
+  // The old map goes first, in case the life needs its room.
   drop_map()
   @saved.change(it => it.confirm_night(dusk, next))
 }
 
-fn keep_best(life: Season) {
-  if life.ends_her_life() { @saved_best.change(it => it = life.best_after(it)) }
+fn keep_best(life: Life) {
+  if life.is_finished() { @saved_best.change(it => it = life.best_after(it)) }
 }
 
 // Saving over a map that can't be read would leave a copy of it, so this removes the key.

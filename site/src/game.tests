@@ -1,6 +1,6 @@
 import json
 import test_tabs { becomes_true, css, wait }
-import ./driver { act_out, dusk_of, open_game, resume, start_game, wait_for_dawn, wary_season }
+import ./driver { act_out, dusk_of, open_game, resume, start_game, wait_for_dawn, wary_life }
 import ./rules/players { play_out, skilled }
 
 with test_tabs
@@ -19,7 +19,7 @@ test "a reload at dawn goes on to the next night, with the egg still lost" {
 
 test "a reload in the middle of a night goes back to its dusk" {
   set_time_limit(120s)
-  tab = resume(Season { nights_done: 1, eggs: 3 })
+  tab = resume(Life { nights_done: 1, eggs: 3 })
   tab.click("Begin night 2")
   tab.press("f")
   expect becomes_true(1m, () => tab.name_of(css(".eggs")) == "2 of 4 eggs")
@@ -50,7 +50,7 @@ test "a save that makes no sense gives a new season" {
 
 test "starting over asks first, and then forgets the save" {
   set_time_limit(120s)
-  tab = resume(Season { nights_done: 2 })
+  tab = resume(Life { nights_done: 2 })
   tab.click("Start over")
   tab.click("Cancel")
   expect tab.is_visible("Begin night 3")
@@ -90,10 +90,10 @@ test "a night that was left paused in one tab doesn't undo those played in anoth
   expect tab.is_visible("Begin night 3")
 }
 
-test "from any screen, a tab goes on to the season that another has saved, and leaves that whole" {
+test "from any screen, a tab goes on to the life that another has saved, and leaves that whole" {
   set_time_limit(5m)
   left_at = each(Phase.all)
-  tab = resume(Season { nights_done: if left_at is :ending | :picking { 5 } else { 0 } })
+  tab = resume(Life { nights_done: if left_at is :ending | :picking { 5 } else { 0 } })
   tab.resize(320, 240)
   if left_at == :picking { tab.click("Come back next summer") }
   has_begun = left_at is :playing | :paused | :dawn | :looking_back
@@ -105,7 +105,7 @@ test "from any screen, a tab goes on to the season that another has saved, and l
     tab.click("Last night's map")
   }
 
-  elsewhere = Season { ..wary_season(), nights_done: 3, eggs: 2 }
+  elsewhere = Life { ..wary_life(), nights_done: 3, eggs: 2 }
   tab.store(:local, "season", json.encode(elsewhere))
   if left_at == :paused { tab.click("Carry on") }
   if left_at == :picking { tab.click("Back") }
@@ -115,15 +115,15 @@ test "from any screen, a tab goes on to the season that another has saved, and l
     tab.click("Go on")
   }
 
-  expect json.decode<Season>(tab.stored(:local, "season") else "") == elsewhere
+  expect json.decode<Life>(tab.stored(:local, "season") else "") == elsewhere
   expect not tab.is_visible("Last night's map")
   tab.click("Begin night 4")
   expect tab.name_of(css(".eggs")) == "2 of 4 eggs"
 }
 
-test "a season goes on even if the browser can't save it" {
+test "a life goes on even if the browser can't save it" {
   set_time_limit(120s)
-  tab = resume(Season { ..dusk_of(5, :west), nights_done: 5 })
+  tab = resume(Life { ..dusk_of(5, :west), nights_done: 5 })
   tab.resize(320, 240)
   tab.set_storage_full(true)
   tab.click("Lay a new clutch")
@@ -135,28 +135,28 @@ test "a season goes on even if the browser can't save it" {
 
 test "the ending counts the chicks" {
   set_time_limit(120s)
-  tab = resume(Season { nights_done: 5, eggs: 1 })
+  tab = resume(Life { nights_done: 5, eggs: 1 })
   expect tab.is_visible("1 chick on the shingle") and tab.is_visible("1 of your 4 eggs hatched.")
 }
 
-test "a season whose last night is played well at the keys ends with four chicks" {
+test "a summer whose last night is played well at the keys ends with four chicks" {
   set_time_limit(5m)
-  var so_far = Season {}
+  var dusk = Life {}
   for _ in 0..4 {
-    var earlier = so_far.next_night()
+    var earlier = dusk.next_night()
     play_out(edit earlier, skilled)
-    so_far = so_far.after(earlier)
+    dusk = dusk.after(earlier)
   }
 
-  tab = resume(so_far)
+  tab = resume(dusk)
   tab.click("Begin night 5")
   tab.resize(320, 240)
-  var twin = so_far.next_night()
+  var twin = dusk.next_night()
   act_out(tab, edit twin)
   expect tab.is_visible("Night 5 is over, and no egg was lost.")
 
   // The save has what each fox learned tonight, on top of what he knew.
-  stored = json.decode<Season>(tab.stored(:local, "season") else "")
+  stored = json.decode<Life>(tab.stored(:local, "season") else "")
   expect (stored.nights_done, stored.eggs) == (5, 4)
   for past in twin.finished {
     expect stored.memories[Int(past.fox.name)].tricks.size
@@ -182,8 +182,8 @@ test "a slow frame counts as a quarter of a second at most" {
 
 test "dusk explains the blue feathers just if one of its foxes remembers a trick" {
   set_time_limit(120s)
-  (dusk, is_explained) = each((wary_season(), true), (Season {}, false))
-  tab = resume(Season { ..dusk, nights_done: 1 })
+  (dusk, is_explained) = each((wary_life(), true), (Life {}, false))
+  tab = resume(Life { ..dusk, nights_done: 1 })
   expect tab.is_visible("Begin night 2")
   expect tab.is_visible(
     "A blue feather marks each trick that a fox remembers. Limp there again, and he'll doubt you."
@@ -192,5 +192,5 @@ test "dusk explains the blue feathers just if one of its foxes remembers a trick
 
 test "an ending with four chicks is called flawless" {
   set_time_limit(120s)
-  expect resume(Season { nights_done: 5 }).is_visible("Every egg hatched. It was a flawless run.")
+  expect resume(Life { nights_done: 5 }).is_visible("Every egg hatched. It was a flawless run.")
 }

@@ -1,7 +1,7 @@
 import test_tabs { BrowserTab, becomes_true, css, role, wait }
 import ./driver { act_until, dusk_of, resume, resume_on_phone, start_game }
+import ./rules/life { Life }
 import ./rules/players { seasoned }
-import ./rules/season { Season }
 
 with test_tabs
 
@@ -25,7 +25,7 @@ test "the panel shows his ears turn to the eggs before one goes" {
 
 test "the panel names each fox in his turn, and is gone between them" {
   set_time_limit(120s)
-  tab = resume(Season { nights_done: 1 })
+  tab = resume(Life { nights_done: 1 })
   tab.click("Begin night 2")
   var shown = List<Text>()
   while not tab.is_visible("Dawn") {
@@ -70,7 +70,7 @@ test "the sound stays off after a reload" {
 }
 
 // Flint and then Bracken come, and there's one fish.
-fn mean_tide() -> Season { Season { ..dusk_of(2, :middle), nights_done: 2 } }
+fn mean_tide() -> Life { Life { ..dusk_of(2, :middle), nights_done: 2 } }
 
 test "dusk says when there are fewer fish than foxes, and only then" {
   set_time_limit(120s)

@@ -3,12 +3,12 @@ import json
 import test_tabs { BrowserTab, css, role, wait }
 import ./art/camera { Camera }
 import ./driver { act_until, dusk_of, resume, resume_on_phone, wait_for_dawn }
+import ./rules/life { Life }
 import ./rules/memory { Memory }
 import ./rules/night { Night }
 import ./rules/players { seasoned }
 import ./rules/plover { Wish }
 import ./rules/point { Point }
-import ./rules/season { Season }
 import ./rules/summers { Pick }
 
 with test_tabs
@@ -77,7 +77,7 @@ test "the map has the new nest, its scent and the hollow, and names the summer" 
 }
 
 // Only Flint saw last summer's nest. He's the second to come on night 1, and the first on night 3.
-fn flint_remembering(pick: Pick) -> Season {
+fn flint_remembering(pick: Pick) -> Life {
   var dusk = dusk_of(2, pick)
   dusk.memories[2] = Memory { old_scrape: first_nest }
   dusk
@@ -110,19 +110,19 @@ test "a fox who finds the old scrape empty has a pin for it, and then forgets it
   spot = ["cx", "cy"].filter_map(name => tab.attribute(css(".pin .spot"), name)?.to_float())
   expect Point(spot[0], spot[1]).distance_to(first_nest).is_near(84.7, 0.3)
 
-  saved = json.decode<Season>(tab.stored(:local, "season") else "")
-  later = resume(Season { ..saved, nights_done: 2 })
+  saved = json.decode<Life>(tab.stored(:local, "season") else "")
+  later = resume(Life { ..saved, nights_done: 2 })
   expect later.texts(css(".cast li"))[0] == "Flint is a long jumper. He remembers 1 trick."
 }
 
 test "once a fox has seen the new nest, dusk says so and no more of the old one" {
   set_time_limit(120s)
-  tab = resume(Season { ..flint_remembering(:east), nights_done: 2 })
+  tab = resume(Life { ..flint_remembering(:east), nights_done: 2 })
   tab.resize(320, 240)
   tab.click("Begin night 3")
   wait_for_dawn(tab)
-  saved = json.decode<Season>(tab.stored(:local, "season") else "")
-  later = resume(Season { ..saved, nights_done: 4 })
+  saved = json.decode<Life>(tab.stored(:local, "season") else "")
+  later = resume(Life { ..saved, nights_done: 4 })
   expect later.texts(css(".cast li"))[2]
     == "Flint is a long jumper. He knows no tricks. He knows where the nest is."
 }
@@ -131,7 +131,7 @@ test "the dusks with most to say fit a phone held either way, and a small window
   set_time_limit(5m)
   memory = Memory { tricks: List.filled(12, first_nest), old_scrape: first_nest }
   (summer, nights_done) = each((3, 3), (4, 1), (4, 4), (5, 4))
-  tab = resume_on_phone(Season { ..dusk_of(summer, :east, memory: memory), nights_done }, 800, 390)
+  tab = resume_on_phone(Life { ..dusk_of(summer, :east, memory: memory), nights_done }, 800, 390)
   for (width, height) in [(800, 390), (390, 800), (1000, 600)] {
     tab.resize(width, height)
     for box in tab.bounding_boxes(css(".story > *")) {

@@ -3,9 +3,9 @@ import json
 import random
 import test_tabs { BoundingBox, BrowserTab, css, role, wait }
 import ./driver {
-  all_that_is_saved, doesnt_count, open_game, resume, start_game, wait_for_dawn, wary_season,
+  all_that_is_saved, doesnt_count, open_game, resume, start_game, wait_for_dawn, wary_life,
 }
-import ./rules/season { Season }
+import ./rules/life { Life }
 
 with test_tabs
 
@@ -55,7 +55,7 @@ test "after a reload, night 2's dusk still has night 1's map" {
 
 test "a reload halfway through night 3 leaves night 2's map just as its dawn showed it" {
   set_time_limit(5m)
-  tab = resume(Season { ..wary_season(), nights_done: 1 })
+  tab = resume(Life { ..wary_life(), nights_done: 1 })
   tab.click("Begin night 2")
   tab.key_down("up")
   tab.key_down("space")
@@ -78,7 +78,7 @@ test "a reload halfway through night 3 leaves night 2's map just as its dawn sho
 
 test "the ending has the last night's map, until she starts over" {
   set_time_limit(120s)
-  tab = resume(Season { nights_done: 2, eggs: 1 })
+  tab = resume(Life { nights_done: 2, eggs: 1 })
   tab.click("Begin night 3")
   wait_for_dawn(tab)
   tab.click("Go on")
@@ -97,7 +97,7 @@ test "the ending has the last night's map, until she starts over" {
 
 test "a save from before maps were kept opens as it did, with no map" {
   set_time_limit(120s)
-  tab = resume(Season {})
+  tab = resume(Life {})
   tab.store(
     :local,
     "season",
@@ -117,17 +117,17 @@ test "a save from before maps were kept opens as it did, with no map" {
 // `go_on` takes a tab's next step: it begins a night and pauses it, or plays that night out.
 type Step = go_on | reload | start_over
 
-fn saved_life(tab: BrowserTab) -> Season {
-  json.decode<Season>(tab.stored(:local, "season") else return Season {})
+fn saved_life(tab: BrowserTab) -> Life {
+  json.decode<Life>(tab.stored(:local, "season") else return Life {})
 }
 
-// Two tabs take these steps. The second runs her about, so its maps differ even when its season
+// Two tabs take these steps. The second runs her about, so its maps differ even when its life
 // doesn't. A dawn saves its night just if the saved life is as it was at that night's dusk.
-fn expect_the_saved_seasons_map(steps: [(Int, Step)]) {
+fn expect_the_saved_lifes_map(steps: [(Int, Step)]) {
   tabs = [open_game(), open_game()]
   for tab in tabs { tab.resize(320, 240) }
   var kept: Sheet? = none
-  var life_at_dusk: List<Season?> = [none, none]
+  var life_at_dusk: List<Life?> = [none, none]
   for (which, step) in steps {
     tab = tabs[which]
     if step == :reload {
@@ -178,20 +178,20 @@ fn expect_map(tab: BrowserTab, kept: Sheet?) {
   expect (tab.screen(), tab.stored(:local, "season")) == before
 }
 
-test "whatever two tabs do, both offer the map of the saved season's latest night" {
+test "whatever two tabs do, both offer the map of the saved life's latest night" {
   set_time_limit(10m)
   var rng = random.new(each(0..4))
   steps = List.filled_by(14, _ => {
     (rng.below(2), [Step.reload, :start_over, :go_on, :go_on, :go_on, :go_on][rng.below(6)])
   })
 
-  expect_the_saved_seasons_map(steps)
+  expect_the_saved_lifes_map(steps)
 }
 
 test "when two tabs play the same night the first map stands, and a night that's overtaken has none" {
   set_time_limit(5m)
   turns: List<Int> = each([0, 1, 0, 1], [0, 1, 1, 1, 1, 0])
-  expect_the_saved_seasons_map(turns.map(which => (which, Step.go_on)))
+  expect_the_saved_lifes_map(turns.map(which => (which, Step.go_on)))
 }
 
 test "a night from before starting over counts only if the saved life is just the same again" {
@@ -201,7 +201,7 @@ test "a night from before starting over counts only if the saved life is just th
     [(1, :go_on), (1, :go_on), (0, :go_on), (1, :start_over), (0, :go_on)],
   )
 
-  expect_the_saved_seasons_map(steps)
+  expect_the_saved_lifes_map(steps)
 }
 
 fn at_second_dusk() -> BrowserTab {
@@ -212,10 +212,10 @@ fn at_second_dusk() -> BrowserTab {
   tab
 }
 
-test "a damaged map is left out, and costs the season nothing" {
+test "a damaged map is left out, and costs the life nothing" {
   set_time_limit(5m)
   tab = at_second_dusk()
-  season = tab.stored(:local, "season")
+  life = tab.stored(:local, "season")
   sound = tab.stored(:local, "map") else panic("no map")
   (start, chases) = sound.cut_text(`"chases":[`)
   chase = (chases else "").strip_suffix("]}") else panic("no chase")
@@ -233,7 +233,7 @@ test "a damaged map is left out, and costs the season nothing" {
     tab.store(:local, "map", damaged)
     tab.reload()
     expect tab.is_visible("Begin night 2") and not tab.is_visible(map_button)
-    expect tab.stored(:local, "season") == season
+    expect tab.stored(:local, "season") == life
   }
 
   tab.set_frame_rate(4)
@@ -248,10 +248,10 @@ test "a damaged map is left out, and costs the season nothing" {
 // Chromium has room for this many characters of keys and values.
 const storage_room = 5 * 1024 * 1024
 
-test "with storage all but full, the season takes the old map's room and is saved" {
+test "with storage all but full, the life takes the old map's room and is saved" {
   set_time_limit(5m)
   tab = at_second_dusk()
-  season_size = tab.stored(:local, "season")?.size else panic("no season")
+  life_size = tab.stored(:local, "season")?.size else panic("no season")
   used = tab.stored_keys(:local).sum(key => key.size + (tab.stored(:local, key)?.size else 0))
   tab.store(:local, "x", "x".repeat(storage_room - used - 1000))
 
@@ -262,7 +262,7 @@ test "with storage all but full, the season takes the old map's room and is save
     wait(1500ms)
   }
 
-  expect (tab.stored(:local, "season")?.size else 0) > season_size + 1000
+  expect (tab.stored(:local, "season")?.size else 0) > life_size + 1000
   expect tab.is_visible("Night 2 is over, and it cost you 2 eggs.") and tab.count(role(:alert)) == 0
 
   // Two foxes' chases need more room than one's did.
@@ -272,7 +272,7 @@ test "with storage all but full, the season takes the old map's room and is save
 
 test "an overtaken night leaves the saved map alone, even if its tab never heard of that" {
   set_time_limit(5m)
-  tab = resume(Season { nights_done: 1 })
+  tab = resume(Life { nights_done: 1 })
   tab.resize(320, 240)
   tab.click("Begin night 2")
   wait_for_dawn(tab)

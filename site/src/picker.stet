@@ -3,12 +3,12 @@ import icons { Icon }
 import ./dawn/map { Hollow, Land, Scent, map_height, top }
 import ./game
 import ./rules/beach
+import ./rules/life { Life }
 import ./rules/point { Point }
-import ./rules/season { Season }
 import ./rules/summers { Pick, night_count }
 import ./words
 
-pub view Picker(ending: Season) {
+pub view Picker(ending: Life) {
   var chosen: Pick? = none
   live summer = ending.summer() + 1
   live winds = List.filled_by(night_count, i => summers.plan(@summer, i + 1).wind)

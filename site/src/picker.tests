@@ -7,12 +7,12 @@ with test_tabs
 const map_button = "Last night's map"
 
 // The game wrote these before it had summers. The map is cut down to two tracks of one chase.
-const old_season = `{"nights_done":5,"eggs":3,"memories":[{"tricks":[{"x":1143.1400027640027,"y":301.38377676990086}],"nest":{"x":1000,"y":640}},{"tricks":[]},{"tricks":[{"x":1456.0116832804958,"y":361.7764963270975}]},{"tricks":[]}]}`
+const old_life = `{"nights_done":5,"eggs":3,"memories":[{"tricks":[{"x":1143.1400027640027,"y":301.38377676990086}],"nest":{"x":1000,"y":640}},{"tricks":[]},{"tricks":[{"x":1456.0116832804958,"y":361.7764963270975}]},{"tricks":[]}]}`
 const old_chases = `[{"name":"ash","haul":"fish","doubts":[],"tracks":[{"time":1,"fox":{"x":1599.9948998099658,"y":130.02422590266303},"course":{"round":0},"bird":{"x":788.1889512593891,"y":684.3548985746294},"pose":"sound","eggs":3},{"time":16,"fox":{"x":1599.431910407558,"y":132.6984255640995},"course":{"round":0},"bird":{"x":805.7110882742768,"y":676.0865915332828},"pose":"sound","eggs":3}]}]`
 
 fn load_old_save(tab: BrowserTab) {
-  tab.store(:local, "season", old_season)
-  tab.store(:local, "map", `{"season":` + old_season + `,"chases":` + old_chases + "}")
+  tab.store(:local, "season", old_life)
+  tab.store(:local, "map", `{"season":` + old_life + `,"chases":` + old_chases + "}")
   reload(tab)
 }
 
@@ -22,7 +22,7 @@ fn reload(tab: BrowserTab) {
 }
 
 fn saved_nest(tab: BrowserTab) -> Point {
-  json.decode<Season>(tab.stored(:local, "season") else "").nest()
+  json.decode<Life>(tab.stored(:local, "season") else "").nest()
 }
 
 type Means = keys | mouse | upright_phone | sideways_phone
@@ -64,8 +64,8 @@ test "an old save is summer 1 with its map, and nothing changes until she nests 
   means = each(Means.all)
   tab = match means {
     :keys | :mouse => open_game()
-    :upright_phone => resume_on_phone(Season {}, 390, 800)
-    :sideways_phone => resume_on_phone(Season {}, 800, 390)
+    :upright_phone => resume_on_phone(Life {}, 390, 800)
+    :sideways_phone => resume_on_phone(Life {}, 800, 390)
   }
 
   load_old_save(tab)
@@ -103,7 +103,7 @@ test "an old save is summer 1 with its map, and nothing changes until she nests 
 
 test "she's shown last summer's scrape, the five coming winds, and the scent from her pick" {
   set_time_limit(120s)
-  tab = resume(Season { ..dusk_of(2, :west), nights_done: 5 })
+  tab = resume(Life { ..dusk_of(2, :west), nights_done: 5 })
   tab.click("Come back next summer")
   expect tab.is_visible("Summer 3") and tab.count(css(".hollow[cx='780'][cy='560']")) == 1
   expect tab.texts(css(".winds li")) == [
@@ -121,7 +121,7 @@ test "she's shown last summer's scrape, the five coming winds, and the scent fro
 test "in any window, each scrape is at its place on the map, and clear of the others" {
   set_time_limit(5m)
   summer = each(1..5)
-  tab = resume(Season { ..dusk_of(summer, :east), nights_done: 5 })
+  tab = resume(Life { ..dusk_of(summer, :east), nights_done: 5 })
   tab.click("Come back next summer")
   for (width, height) in [
     (320, 568), (390, 800), (768, 1024), (568, 320), (800, 390), (1920, 1080),
@@ -157,7 +157,7 @@ test "in a small touch window, a tap picks just the scrape that it's on" {
   set_time_limit(120s)
   (width, height, nest) =
     each((360, 320, Pick.west), (412, 380, Pick.middle), (320, 256, Pick.east))
-  tab = resume_on_phone(Season { ..dusk_of(4, :west), nights_done: 5 }, width, height)
+  tab = resume_on_phone(Life { ..dusk_of(4, :west), nights_done: 5 }, width, height)
   tab.tap("Come back next summer")
   expect_scrapes_to_suit_a_finger(tab)
 
@@ -174,7 +174,7 @@ test "in a small touch window, a tap picks just the scrape that it's on" {
 
 test "in any window at least 320 wide, however short, a finger can get to each scrape" {
   set_time_limit(10m)
-  ending = Season { ..dusk_of(each(1..5), :east), nights_done: 5 }
+  ending = Life { ..dusk_of(each(1..5), :east), nights_done: 5 }
   tab = resume_on_phone(ending, 320, 568)
   tab.set_frame_rate(1)
   tab.tap("Come back next summer")
@@ -196,7 +196,7 @@ test "in any window at least 320 wide, however short, a finger can get to each s
 
 test "she can come back even if the browser can't save it" {
   set_time_limit(120s)
-  tab = resume(Season { nights_done: 5 })
+  tab = resume(Life { nights_done: 5 })
   tab.resize(320, 240)
   tab.set_storage_full(true)
   pick_the_east_scrape(tab, :mouse)
@@ -209,12 +209,12 @@ test "she can come back even if the browser can't save it" {
 
 test "of two tabs' picks the first stands, and a third tab's old night changes nothing" {
   set_time_limit(5m)
-  late = resume(Season { nights_done: 4 })
+  late = resume(Life { nights_done: 4 })
   late.resize(320, 240)
   late.click("Begin night 5")
   late.press("p")
 
-  (one, other) = (resume(Season { nights_done: 5, eggs: 3 }), open_game())
+  (one, other) = (resume(Life { nights_done: 5, eggs: 3 }), open_game())
   for tab in [one, other] { tab.click("Come back next summer") }
   one.click("West scrape")
   other.click("East scrape")
@@ -234,12 +234,12 @@ test "of two tabs' picks the first stands, and a third tab's old night changes n
 
 test "a late pick leaves alone whatever another tab has saved, even if it never heard of that" {
   set_time_limit(5m)
-  tab = resume(Season { nights_done: 5 })
+  tab = resume(Life { nights_done: 5 })
   pick_the_east_scrape(tab, :mouse)
   (elsewhere, screen) = each(
-    (Season { ..dusk_of(2, :west), nights_done: 1 }, "Summer 2 · Night 2 of 5"),
-    (Season { ..dusk_of(2, :west), nights_done: 5 }, "4 chicks on the shingle"),
-    (Season {}, "Begin the first night"),
+    (Life { ..dusk_of(2, :west), nights_done: 1 }, "Summer 2 · Night 2 of 5"),
+    (Life { ..dusk_of(2, :west), nights_done: 5 }, "4 chicks on the shingle"),
+    (Life {}, "Begin the first night"),
   )
   tab.store(:local, "season", json.encode(elsewhere), is_heard: false)
   tab.store(:local, "map", "another tab's", is_heard: false)

@@ -2,7 +2,7 @@
 import ./art/props { egg_outline }
 import ./look { Sign, coat }
 import ./rules/fox { Name }
-import ./rules/season { clutch }
+import ./rules/life { clutch }
 
 // The style sheet sets his ears differently for each sign, so they can be read without the color.
 pub view FoxFace(name: Name, ears: Sign) {

@@ -20,7 +20,7 @@ pub Shot is vector
 
 // Between nights, each shot is framed round her first nest, and then moved to this summer's. So a
 // nest is always in the same part of the window, even if that shows what's beyond the beach.
-live move = game.progress.nest() - first_nest()
+live move = game.life.nest() - first_nest()
 
 pub live wanted: Shot = match game.phase {
   :dusk if game.is_very_first_night => Shot {
@@ -42,7 +42,7 @@ pub live wanted: Shot = match game.phase {
     moved_by: @move,
     closeness: 2.5,
     aside: 1.0,
-    daylight: if game.progress.eggs > 0 { 1.0 } else { 0.3 },
+    daylight: if game.life.eggs > 0 { 1.0 } else { 0.3 },
   }
 }
 

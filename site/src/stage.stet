@@ -65,7 +65,7 @@ fn draw_cast(pen: Pen, time: F64) {
     :paused => scene.draw_night(pen, game.tonight, 0.0)
     // The coming night has no place behind the last one's map, nor the last nest behind the next.
     :looking_back | :picking => {}
-    :ending => tableaux.draw_family(pen, game.progress, time)
+    :ending => tableaux.draw_family(pen, game.life, time)
   }
 }
 

@@ -1,13 +1,13 @@
 import test_tabs { BrowserTab, css, wait }
 import ./art/camera { Camera }
-import ./driver { act_until, clearing_in, resume, start_game, wary_season }
+import ./driver { act_until, clearing_in, resume, start_game, wary_life }
 import ./full_doubt { chased_at_full_doubt, limp_on }
 import ./look { Sign, sign_of }
 import ./rules/fox { Fox }
+import ./rules/life { Life }
 import ./rules/night { Night }
 import ./rules/players { fickle, fresh_night, from_behind, skilled }
 import ./rules/plover { Wish }
-import ./rules/season { Season }
 import ./rules/ticks { second }
 
 with test_tabs
@@ -101,9 +101,9 @@ test "his ears are drawn pink, and turned to the nest, while he's still on his r
 
 // Each warning is his course, and what his ears have turned to meanwhile.
 fn expect_warnings(player: fn(Night) -> Wish, warnings: [(Sign, Sign)]) {
-  tab = resume(wary_season())
+  tab = resume(wary_life())
   tab.click("Begin the first night")
-  var twin = wary_season().next_night()
+  var twin = wary_life().next_night()
   for warning in warnings {
     act_until(
       tab,
@@ -132,7 +132,7 @@ test "his ears are drawn on a fish, and then on home, before he leaves her" {
 
 test "his ears still show when a pounce carries him into the dunes" {
   set_time_limit(120s)
-  third = Season { nights_done: 2 }
+  third = Life { nights_done: 2 }
   tab = resume(third)
   tab.click("Begin night 3")
   var twin = third.next_night()
@@ -147,7 +147,7 @@ test "his ears still show when a pounce carries him into the dunes" {
 
 test "the beach shows the eggs that are left, and a gold ring that his doubt has shrunk" {
   set_time_limit(120s)
-  robbed = Season { nights_done: 1, eggs: 3 }
+  robbed = Life { nights_done: 1, eggs: 3 }
   tab = resume(robbed)
   tab.click("Begin night 2")
   var twin = robbed.next_night()

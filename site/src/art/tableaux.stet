@@ -1,10 +1,10 @@
 // The little scenes that play behind the title and the ending.
 import math { pi }
 import ../rules/fox { Fox }
+import ../rules/life { Life, clutch }
 import ../rules/memory { Memory }
 import ../rules/plover { Plover }
 import ../rules/point { Point }
-import ../rules/season { Season, clutch }
 import ../rules/senses { Senses, Sighting }
 import ../rules/summers { first_nest }
 import ../rules/ticks { second }
@@ -31,7 +31,7 @@ pub fn draw_act(pen: Pen, time: F64) {
 }
 
 // She leads her chicks round the empty nest, or stands beside it if there are none.
-pub fn draw_family(pen: Pen, ending: Season, time: F64) {
+pub fn draw_family(pen: Pen, ending: Life, time: F64) {
   (nest, chicks) = (ending.nest(), ending.eggs)
   if ending.hollow() is some(hollow) { props.draw_hollow(pen, hollow) }
   props.draw_nest(pen, nest, 0)

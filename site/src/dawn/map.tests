@@ -4,8 +4,8 @@ import ../driver { dusk_of, resume, wait_for_dawn }
 import ../rules/attention { Interest }
 import ../rules/doubts { Doubt }
 import ../rules/fox { Name }
+import ../rules/life { Life }
 import ../rules/players { play_out, seasoned, skilled }
-import ../rules/season { Season }
 import ./record { Record }
 
 with test_tabs
@@ -30,7 +30,7 @@ fn expect_legible_names(tab: BrowserTab) {
 }
 
 fn fourth_dawn() -> BrowserTab {
-  tab = resume(Season { nights_done: 3 })
+  tab = resume(Life { nights_done: 3 })
   tab.click("Begin night 4")
   tab.resize(320, 240)
   wait_for_dawn(tab)
@@ -55,20 +55,20 @@ test "at night 4's dawn on a phone, all three names can be read" {
 }
 
 fn open_map(record: Record) -> BrowserTab {
-  tab = resume(record.season)
+  tab = resume(record.life)
   tab.store(:local, "map", json.encode(record))
   tab.click("Last night's map")
   tab
 }
 
-// The record of this night, in a season that's played well.
+// The record of this night, in a summer that's played well.
 fn well_played(number: Int) -> Record {
-  var so_far = Season {}
+  var life = Life {}
   loop {
-    var game = so_far.next_night()
+    var game = life.next_night()
     play_out(edit game, skilled)
-    so_far = so_far.after(game)
-    if so_far.nights_done == number { return Record(so_far, game) }
+    life = life.after(game)
+    if life.nights_done == number { return Record(life, game) }
   }
 }
 
@@ -100,7 +100,7 @@ test "on any night's map in any window, the names can be read and nothing lies o
 
 test "on every later night's map, the names can be read on the smallest phone" {
   set_time_limit(5m)
-  dusk = Season { ..dusk_of(each(2..=5), :middle), nights_done: each(0..5) }
+  dusk = Life { ..dusk_of(each(2..=5), :middle), nights_done: each(0..5) }
   var game = dusk.next_night()
   play_out(edit game, seasoned)
   tab = open_map(Record(dusk.after(game), game))
@@ -139,7 +139,7 @@ fn in_her_track() -> Record {
     Chase { name, haul: none, doubts: [doubt], tracks }
   })
 
-  Record { season: Season { nights_done: 5 }, chases }
+  Record { life: Life { nights_done: 5 }, chases }
 }
 
 // How wide a kind of trail is in pixels, whatever the map's size, and how it's dashed.

@@ -2,9 +2,9 @@
 import json { Json }
 import ../rules/doubts { Doubt }
 import ../rules/fox { Haul, Name }
+import ../rules/life { Life, clutch }
 import ../rules/night { Night }
 import ../rules/plans { Plan }
-import ../rules/season { Season, clutch }
 import ../rules/visit { Track, Visit, track_interval }
 
 // What's told of one fox's visit.
@@ -26,11 +26,12 @@ pub fn Chase.ticks_following(self) -> Int {
   @tracks.count(track => track.course == :bird) * track_interval
 }
 
-// `season` is as the night left it. A saved record that the page couldn't draw isn't read.
-pub data Record { season: Season, chases: List<Chase> }
-  where season.nights_done >= 1 and can_be_drawn(chases)
+// `life` is as the night left it. A saved record that the page couldn't draw isn't read.
+pub data Record { life: Life, chases: List<Chase> }
+  where life.nights_done >= 1 and can_be_drawn(chases)
 
-pub Record is Json
+// A life is saved under its old name, so that earlier saves still open.
+pub Record is Json { life as "season" }
 
 fn can_be_drawn(chases: [Chase]) -> Bool {
   not chases.is_empty()
@@ -39,8 +40,8 @@ fn can_be_drawn(chases: [Chase]) -> Bool {
     and chases.all(chase => chase.tracks.all(track => 0 <= track.eggs <= clutch))
 }
 
-pub fn Record.new(season: Season, last_night: Night) -> Record {
-  claim identical(result.season, season)
+pub fn Record.new(life: Life, last_night: Night) -> Record {
+  claim identical(result.life, life)
 
   // Every visit is there in its turn, with the fox's own name, haul, doubts and tracks.
   claim result.chases.size == last_night.finished.size
@@ -51,9 +52,9 @@ pub fn Record.new(season: Season, last_night: Night) -> Record {
       and identical(result.chases[i].tracks, past.tracks)
   }
 
-  Record { season, chases: last_night.finished.map(past => Chase(past)) }
+  Record { life, chases: last_night.finished.map(past => Chase(past)) }
 }
 
-pub fn Record.night_number(self) -> Int { @season.nights_done }
-pub fn Record.plan(self) -> Plan { @season.plan(@night_number()) }
+pub fn Record.night_number(self) -> Int { @life.nights_done }
+pub fn Record.plan(self) -> Plan { @life.plan(@night_number()) }
 pub fn Record.eggs_lost(self) -> Int { @chases.count(chase => chase.haul == :egg) }

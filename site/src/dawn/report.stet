@@ -19,9 +19,9 @@ pub view Dawn(last_night: Record) {
   // The sheet takes the focus, and not its button, since Space may still be held from the chase.
   <section class="dawn light" aria-label="The night's chases" tabindex="-1" autofocus>
     <header>
-      <hgroup><p class="eyebrow">"Summer {last_night.season.summer()}"</p><h1>"Dawn"</h1></hgroup>
+      <hgroup><p class="eyebrow">"Summer {last_night.life.summer()}"</p><h1>"Dawn"</h1></hgroup>
       <p class="lead">{words.night_summary(last_night)}</p>
-      <Eggs count={last_night.season.eggs}/>
+      <Eggs count={last_night.life.eggs}/>
       if game.is_overtaken {
         <p class="overtaken" role="status">
           "Another tab has moved on, so this night doesn't count."
@@ -71,8 +71,8 @@ view Replay(last_night: Record, chases: [Chase], pins: [Pin]) {
     <Zoomable label="The map" zoom={edit @zoom}>
       <ChaseMap
         plan={last_night.plan()}
-        nest={last_night.season.nest()}
-        hollow={last_night.season.hollow()}
+        nest={last_night.life.nest()}
+        hollow={last_night.life.hollow()}
         eggs={chart.eggs_at(chases, @moment)}
         chases={@shown}
         captions={@captions[..@shown.size]}
@@ -95,7 +95,7 @@ view Replay(last_night: Record, chases: [Chase], pins: [Pin]) {
         on.input={play.stop()}
       />
     </div>
-    <Legend has_hollow={last_night.season.hollow() is not none}/>
+    <Legend has_hollow={last_night.life.hollow() is not none}/>
   </figure>
 }
 

@@ -1,10 +1,10 @@
 import test_tabs { BrowserTab, css, role, wait }
-import ../driver { act_out, act_until, dusk_of, resume, start_game, wait_for_dawn, wary_season }
+import ../driver { act_out, act_until, dusk_of, resume, start_game, wait_for_dawn, wary_life }
+import ../rules/life { Life }
 import ../rules/night { Night }
 import ../rules/players { fickle, fresh_night, from_behind, play_out }
 import ../rules/plover { Wish }
 import ../rules/point { Point }
-import ../rules/season { Season }
 
 with test_tabs
 
@@ -44,10 +44,10 @@ test "the map marks a doubt where the fox was when he had it" {
 
 test "every kind of doubt is pinned on his trail, and appears as the replay brings him there" {
   set_time_limit(5m)
-  tab = resume(wary_season())
+  tab = resume(wary_life())
   tab.click("Begin the first night")
   tab.resize(320, 240)
-  var twin = wary_season().next_night()
+  var twin = wary_life().next_night()
   act_until(tab, edit twin, fickle, _ => false)
   expect tab.texts(css(".stories li span")) == [
     "Remembered 1 old trick",
@@ -91,7 +91,7 @@ fn fluttering(game: Night) -> Wish {
 
 test "a doubt is on the map even if a pounce has carried him far into the dunes" {
   set_time_limit(120s)
-  third = Season { nights_done: 2, eggs: 1 }
+  third = Life { nights_done: 2, eggs: 1 }
   tab = resume(third)
   tab.click("Begin night 3")
   var twin = third.next_night()
@@ -168,7 +168,7 @@ test "Stop holds a replay where it is, and Replay goes on from there" {
 test "the legend has eight entries, and from summer 2 a ninth for last summer's scrape" {
   set_time_limit(120s)
   (summer, count, last) = each((1, 8, "flying"), (2, 9, "Last summer's scrape"))
-  tab = resume(Season { ..dusk_of(summer, :west), nights_done: 1 })
+  tab = resume(Life { ..dusk_of(summer, :west), nights_done: 1 })
   tab.click("Begin night 2")
   wait_for_dawn(tab)
   entries = tab.texts(css(".legend li"))
@@ -198,7 +198,7 @@ test "a fox's tab shows his chase alone" {
 
 test "in any replay, each egg stays in the nest until the moment that a fox gets there" {
   set_time_limit(5m)
-  tab = resume(Season { nights_done: 1, eggs: 3 })
+  tab = resume(Life { nights_done: 1, eggs: 3 })
   tab.click("Begin night 2")
   wait_for_dawn(tab)
   var twin = fresh_night(1, eggs: 3)

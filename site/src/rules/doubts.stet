@@ -20,7 +20,7 @@ pub spec fn Cause.is_reason_to_give_up(self) -> Bool {
   self is :too_far | :lost_sight | :looked_well | :prefers_eggs | :saw_through
 }
 
-// Old tricks alone never take him past 40%, so that a bad night doesn't spoil the whole season.
+// Old tricks alone never take him past 40%, so that a bad night doesn't spoil the whole summer.
 fn weight(cause: Cause) -> Int {
   match cause {
     :old_tricks(count) => min(count, 10) * 4

@@ -3,12 +3,12 @@ import math { tau }
 import random { Rng }
 import ./beach
 import ./fox { Fox }
+import ./life { Life, Winter, play_night }
 import ./memory { Memory }
 import ./night { Night, meeting }
 import ./players { leading_to, on_keyboard, seasoned }
 import ./plover { Wish }
 import ./point { Point }
-import ./season { Season, Winter, play_night }
 import ./senses { plume_edge, plume_length }
 import ./summers { Pick }
 import ./ticks { second }
@@ -24,7 +24,7 @@ fn press(edit game: Night, wish: Wish) {
 }
 
 // She leads the night's first fox to within 50 of each of these places in turn.
-fn led_by_way_of(dusk: Season, goals: [Point]) -> Night {
+fn led_by_way_of(dusk: Life, goals: [Point]) -> Night {
   var game = dusk.next_night()
   for goal in goals {
     while not (game.visit is some(it) and it.fox.place.distance_to(goal) < 50.0) {
@@ -57,15 +57,15 @@ fn expect_him_to_take_an_egg(take game: Night) {
 }
 
 test "Old Ash steps round the boulder where his last whiff ends, and takes an egg" {
-  var season = Season {}
-  while not season.is_over() { _ = play_night(edit season, _ => Wish {}) }
-  season = season.next_summer(:east)
-  for _ in 0..3 { _ = play_night(edit season, seasoned) }
-  expect_him_to_take_an_egg(led_by_way_of(season, [Point(640.0, 450.0), Point(640.0, 250.0)]))
+  var life = Life {}
+  while not life.is_summer_over() { _ = play_night(edit life, _ => Wish {}) }
+  life = life.next_summer(:east)
+  for _ in 0..3 { _ = play_night(edit life, seasoned) }
+  expect_him_to_take_an_egg(led_by_way_of(life, [Point(640.0, 450.0), Point(640.0, 250.0)]))
 }
 
-fn at_the_middle_scrape(night: Int) -> Season {
-  Season { nights_done: night - 1, winters: [Winter { chicks: 4, pick: :middle }] }
+fn at_the_middle_scrape(night: Int) -> Life {
+  Life { nights_done: night - 1, winters: [Winter { chicks: 4, pick: :middle }] }
 }
 
 test "Bracken goes on from where his last whiff ends, in the open and just out of the scent" {
@@ -80,7 +80,7 @@ test "Old Ash gets past the boulder by the shore too" {
 
 test "a fox who has been pouncing on the spot in a corner moves on once she stops limping" {
   corner = Point(1970.0, 940.0)
-  var game = meeting(Season { nights_done: 4 }.next_night(), Point(1880.0, 880.0), corner)
+  var game = meeting(Life { nights_done: 4 }.next_night(), Point(1880.0, 880.0), corner)
   var was_in_the_corner = false
   for _ in 0..100 {
     for _ in 0..second / 10 {
@@ -96,7 +96,7 @@ test "a fox who has been pouncing on the spot in a corner moves on once she stop
 }
 
 test "a fox who's led just past where his last whiff ends doesn't linger on his way back and forth" {
-  dusk = Season { nights_done: 4, winters: List.filled(2, Winter { chicks: 4, pick: :middle }) }
+  dusk = Life { nights_done: 4, winters: List.filled(2, Winter { chicks: 4, pick: :middle }) }
   var game = meeting(dusk.next_night(), Point(1288.0, 930.0), Point(1428.0, 890.0))
   for i in 0..8 {
     press(edit game, Wish { heading: Point(1.0, 0.0), drags_wing: i < 6 })
@@ -105,9 +105,9 @@ test "a fox who's led just past where his last whiff ends doesn't linger on his 
   expect_him_to_take_an_egg(game)
 }
 
-fn any_dusk(edit rng: Rng) -> Season {
+fn any_dusk(edit rng: Rng) -> Life {
   winters = List.filled_by(rng.below(5), _ => Winter { chicks: 4, pick: Pick.all[rng.below(3)] })
-  Season { nights_done: rng.below(5), winters }
+  Life { nights_done: rng.below(5), winters }
 }
 
 fn around(edit rng: Rng, center: Point, radius: F64) -> Point {

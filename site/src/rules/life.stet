@@ -1,5 +1,4 @@
-// What's carried from one night to the next, until the eggs hatch or are all gone, and from one
-// summer to the next.
+// Her life of five summers: all that's carried from one night to the next, and over each winter.
 import json { Json }
 import ./fox { Name }
 import ./memory { Memory, has_wintered }
@@ -22,48 +21,49 @@ pub Winter is Json
 
 type Winters = List<Winter> where it.size < summer_count
 
-pub data Season {
+// `nights_done` and `eggs` are this summer's.
+pub data Life {
   nights_done: NightCount = 0,
   eggs: EggCount = clutch,
   memories: Memories = List.filled(Name.all.size, Memory {}),
   winters: Winters = [],
 }
 
-pub Season is Json
+pub Life is Json
 
-pub fn Season.is_over(self) -> Bool { @eggs == 0 or @nights_done == night_count }
+pub fn Life.is_summer_over(self) -> Bool { @eggs == 0 or @nights_done == night_count }
 
-pub fn Season.summer(self) -> Int { @winters.size + 1 }
+pub fn Life.summer(self) -> Int { @winters.size + 1 }
 
-pub fn Season.nest(self) -> Point {
+pub fn Life.nest(self) -> Point {
   claim identical(result, summers.scrape(@winters.size + 1, @winters.last()?.pick))
 
   @nest_in(@summer())
 }
 
-pub fn Season.hollow(self) -> Point? {
+pub fn Life.hollow(self) -> Point? {
   if @summer() == 1 { none } else { @nest_in(@summer() - 1) }
 }
 
-fn Season.nest_in(self, summer: Int) -> Point {
+fn Life.nest_in(self, summer: Int) -> Point {
   summers.scrape(summer, @winters[..summer - 1].last()?.pick)
 }
 
-pub fn Season.plan(self, night: Int) -> Plan { summers.plan(@summer(), night) }
+pub fn Life.plan(self, night: Int) -> Plan { summers.plan(@summer(), night) }
 
-// Once the season is over, this is the last night again, which serves as a backdrop.
-pub fn Season.next_night(self) -> Night {
+// Once the summer is over, this is the last night again, which serves as a backdrop.
+pub fn Life.next_night(self) -> Night {
   claim result.eggs == @eggs and identical(result.nest, @nest())
   claim identical(result.hollow, @hollow())
-  claim if not @is_over() {
+  claim if not @is_summer_over() {
     result.is_dusk_of(summers.plan(@winters.size + 1, @nights_done + 1), @memories)
   }
 
   Night(@plan(min(@nights_done + 1, night_count)), @nest(), @hollow(), @eggs, @memories)
 }
 
-pub fn Season.after(self, last_night: Night) -> Season {
-  require not @is_over()
+pub fn Life.after(self, last_night: Night) -> Life {
+  require not @is_summer_over()
 
   // No egg is lost by day.
   claim result.eggs == last_night.eggs
@@ -89,12 +89,12 @@ pub fn Season.after(self, last_night: Night) -> Season {
   var memories = @memories
   for watcher in last_night.watchers { memories[Int(watcher.arrival.name)] = watcher.memory }
   for past in last_night.finished { memories[Int(past.fox.name)] = past.fox.mind.beliefs.memory }
-  Season { ..self, nights_done: @nights_done + 1, eggs: last_night.eggs, memories }
+  Life { ..self, nights_done: @nights_done + 1, eggs: last_night.eggs, memories }
 }
 
 // A night has taken her from `dusk` to `dawn`, and this gives whether it counts. Another tab may
-// have moved this season on meanwhile, or started it over.
-pub fn Season.confirm_night(edit self, dusk: Season, dawn: Season) -> Bool {
+// have moved this life on meanwhile, or started it over.
+pub fn Life.confirm_night(edit self, dusk: Life, dawn: Life) -> Bool {
   claim result == (old self == dusk)
   claim identical(self, if result { dawn } else { old self })
 
@@ -103,9 +103,9 @@ pub fn Season.confirm_night(edit self, dusk: Season, dawn: Season) -> Bool {
   true
 }
 
-pub fn Season.can_come_back(self) -> Bool { @is_over() and @summer() < summer_count }
+pub fn Life.can_come_back(self) -> Bool { @is_summer_over() and @summer() < summer_count }
 
-pub fn Season.next_summer(self, pick: Pick) -> Season {
+pub fn Life.next_summer(self, pick: Pick) -> Life {
   require @can_come_back()
 
   // Whatever hatched, she has four eggs at the scrape that she picked, and the last one is a
@@ -119,19 +119,19 @@ pub fn Season.next_summer(self, pick: Pick) -> Season {
     has_wintered(@memories[Int(name)], result.memories[Int(name)])
   }
 
-  Season {
+  Life {
     memories: @memories.map(memory => memory.after_winter()),
     winters: copy @winters + [Winter { chicks: @eggs, pick }],
   }
 }
 
-pub fn Season.awaits_pick_after(self, summer: Int) -> Bool {
+pub fn Life.awaits_pick_after(self, summer: Int) -> Bool {
   @summer() == summer and @can_come_back()
 }
 
-// She confirms a pick at the end of `summer`. Another tab may have moved this season on meanwhile.
-pub fn Season.confirm_pick(edit self, summer: Int, pick: Pick) {
-  claim if old @summer() == summer and summer < 5 and old @is_over() {
+// She confirms a pick at the end of `summer`. Another tab may have moved this life on meanwhile.
+pub fn Life.confirm_pick(edit self, summer: Int, pick: Pick) {
+  claim if old @summer() == summer and summer < 5 and old @is_summer_over() {
     identical(self, (old self).next_summer(pick))
   } else {
     identical(self, old self)
@@ -144,20 +144,18 @@ pub fn Season.confirm_pick(edit self, summer: Int, pick: Pick) {
 }
 
 // The chicks of each summer so far, once this one is over.
-pub fn Season.broods(self) -> List<Int> {
-  @winters.map(winter => Int(winter.chicks)) + [Int(@eggs)]
-}
+pub fn Life.broods(self) -> List<Int> { @winters.map(winter => Int(winter.chicks)) + [Int(@eggs)] }
 
-pub fn Season.total(self) -> Int {
+pub fn Life.total(self) -> Int {
   claim result == @winters.sum(winter => winter.chicks) + @eggs
 
   @broods().sum()
 }
 
-pub fn Season.ends_her_life(self) -> Bool { @is_over() and @summer() == summer_count }
+pub fn Life.is_finished(self) -> Bool { @is_summer_over() and @summer() == summer_count }
 
 // The best total of any finished life, given the best before this one.
-pub fn Season.best_after(self, best: Int?) -> Int? {
+pub fn Life.best_after(self, best: Int?) -> Int? {
   claim if @winters.size == 4 and (@eggs == 0 or @nights_done == 5) {
     result == max(best else @total(), @total())
   } else {
@@ -167,13 +165,13 @@ pub fn Season.best_after(self, best: Int?) -> Int? {
   // No life takes a best away.
   claim if best is some(earlier) { result is some(now) and now >= earlier }
 
-  if not @ends_her_life() or (best is some(earlier) and earlier > @total()) { return best }
+  if not @is_finished() or (best is some(earlier) and earlier > @total()) { return best }
   @total()
 }
 
 // Whichever scrape she picks, the foxes begin the summer with the same memories, and each of its
 // nights has the same wind, fish and rounds.
-pub proof fn her_pick_tells_the_foxes_nothing(ending: Season, pick: Pick, other: Pick, night: Int) {
+pub proof fn her_pick_tells_the_foxes_nothing(ending: Life, pick: Pick, other: Pick, night: Int) {
   spec here = ending.next_summer(pick)
   spec there = ending.next_summer(other)
 
