@@ -1,38 +1,23 @@
-// The state of the game, and the ways that it moves on.
-import storage
+// Which screen the game is on, and the ways that it moves to the next.
 import ./controls
 import ./cues
 import ./dawn/record { Record }
-import ./rules/life as life { Life }
 import ./rules/summers { Pick, night_count }
 import ./rules/ticks { tick }
+import ./saves
 import ./sound
+import ./rules/life as life { Life }
 
 // While she's `looking_back`, last night's map is open again. While she's `picking`, next
 // summer's scrapes are on offer.
 pub type Phase = dusk | playing | paused | dawn | looking_back | ending | picking
 
-// The life is saved at each dawn and each pick. Another tab's save is taken up between nights,
-// and never in the middle of one.
-live saved = storage.slot("season", Life {}, on.outside_change: follow_other_tab())
+live saved = saves.open(on.outside_change: follow_other_tab())
+pub live last_night: Record? = @saved.last_night
+pub live best: Int? = @life.best_after(@saved.best)
 
-// The latest night's map is saved apart from the life, so that no trouble with it can cost that.
-const map_key = "map"
-live saved_map = storage.slot<Record?>(map_key, none, shows_notice: false)
-
-// A map counts only beside the very life that its night left.
-pub live last_night: Record? = if @saved_map.value?.life == @saved.value {
-  @saved_map.value
-} else {
-  none
-}
-
-// The best total outlasts the life that set it, so it's saved apart too.
-live saved_best = storage.slot<Int?>("best", none)
-pub live best: Int? = @life.best_after(@saved_best.value)
-
-// This is the life as it stood at dusk.
-pub var life: Life = @saved.value
+// This is her life as it stood at dusk.
+pub var life: Life = @saved.life
 pub var tonight = @life.next_night()
 pub var phase = opening_phase(@life)
 
@@ -65,38 +50,32 @@ pub fn look_back() {
 
 // A map stays open whatever another tab does, and then leads to the saved life.
 pub fn leave_map() {
-  if @phase is :dawn | :looking_back | :picking { begin(@saved.value) }
+  if @phase is :dawn | :looking_back { begin(@saved.life) }
 }
 
 pub fn come_back() {
   if @phase == :ending and @life.can_come_back() { @phase = :picking }
 }
 
-// If another tab has picked first, its scrape stands, and so does any map that it has saved since.
-pub fn nest_at(pick: Pick) {
-  if @phase != :picking { return }
-  summer = @life.summer()
-  @saved.read_again()
-  if @saved.value.awaits_pick_after(summer) {
-    drop_map()
-    @saved.change(it => it.confirm_pick(summer, pick))
-  }
-
-  begin(@saved.value)
+// The scrapes on offer stay open in the same way.
+pub fn leave_picker() {
+  if @phase == :picking { begin(@saved.life) }
 }
 
-fn follow_other_tab() {
-  if @phase is :dusk | :ending { begin(@saved.value) }
+pub fn nest_at(pick: Pick) {
+  if @phase != :picking { return }
+  @saved.keep_pick(@life.summer(), pick)
+  leave_picker()
 }
 
 pub fn start_over() {
-  given_up = @life
-  drop_map()
-  @saved.set(Life {})
-
-  // Her last dawn has done this already, unless there was no room then.
-  keep_best(given_up)
+  @saved.start_over(@life)
   begin(Life {})
+}
+
+// Another tab's save is taken up between nights, and never in the middle of one.
+fn follow_other_tab() {
+  if @phase is :dusk | :ending { begin(@saved.life) }
 }
 
 fn begin(next: Life) {
@@ -107,8 +86,8 @@ fn begin(next: Life) {
   @phase = opening_phase(next)
 }
 
-fn opening_phase(life: Life) -> Phase {
-  if life.is_summer_over() { :ending } else { :dusk }
+fn opening_phase(next: Life) -> Phase {
+  if next.is_summer_over() { :ending } else { :dusk }
 }
 
 // A frame that takes more seconds than this counts as this long, so that a stall can't cost an egg.
@@ -130,36 +109,15 @@ task run_night {
     }
   }
 
-  next = @life.after(@tonight)
-  @is_overtaken = not save(next)
-  @on_show = Record(next, @tonight)
-  if not @is_overtaken {
-    keep_best(next)
-    @saved_map.set(@on_show)
-  }
+  break_dawn()
+}
 
+fn break_dawn() {
+  dawn = Record(@life.after(@tonight), @tonight)
+  @is_overtaken = not @saved.keep_night(@life, dawn)
+  @on_show = dawn
   @phase = :dawn
 }
-
-// If another tab has changed the life since dusk, that and its map stand, and this gives false.
-// A save that the browser refuses still changes this tab's slot, so her next night counts too.
-fn save(next: Life) -> Bool {
-  dusk = @life
-  @saved.read_again()
-  @saved_map.read_again()
-  if @saved.value != dusk { return false }
-
-  // The old map goes first, in case the life needs its room.
-  drop_map()
-  @saved.change(it => it.confirm_night(dusk, next))
-}
-
-fn keep_best(life: Life) {
-  if life.is_finished() { @saved_best.change(it => it = life.best_after(it)) }
-}
-
-// Saving over a map that can't be read would leave a copy of it, so this removes the key.
-fn drop_map() { _ = Storage.set(:local, map_key, none) }
 
 fn take_a_tick() {
   before = cues.audible(@tonight)

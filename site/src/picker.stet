@@ -66,7 +66,7 @@ pub view Picker(ending: Life) {
     </div>
     <div class="row">
       <button class="primary" disabled={@chosen is none}>"Nest here"</button>
-      <button type="button" class="ghost" on.click={game.leave_map()}>"Back"</button>
+      <button type="button" class="ghost" on.click={game.leave_picker()}>"Back"</button>
     </div>
   </form>
 }

@@ -92,13 +92,16 @@ pub fn Life.after(self, last_night: Night) -> Life {
   Life { ..self, nights_done: @nights_done + 1, eggs: last_night.eggs, memories }
 }
 
+// A night counts only if her life is just as it was at its dusk.
+pub fn Life.awaits_night_from(self, dusk: Life) -> Bool { self == dusk }
+
 // A night has taken her from `dusk` to `dawn`, and this gives whether it counts. Another tab may
 // have moved this life on meanwhile, or started it over.
 pub fn Life.confirm_night(edit self, dusk: Life, dawn: Life) -> Bool {
   claim result == (old self == dusk)
   claim identical(self, if result { dawn } else { old self })
 
-  if self != dusk { return false }
+  if not @awaits_night_from(dusk) { return false }
   self = dawn
   true
 }
