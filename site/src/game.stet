@@ -2,11 +2,11 @@
 import ./controls
 import ./cues
 import ./dawn/record { Record }
+import ./frames
+import ./rules/life { Life }
 import ./rules/summers { Pick, night_count }
-import ./rules/ticks { tick }
 import ./saves
 import ./sound
-import ./rules/life as life { Life }
 
 // While she's `looking_back`, last night's map is open again. While she's `picking`, next
 // summer's scrapes are on offer.
@@ -90,26 +90,17 @@ fn opening_phase(next: Life) -> Phase {
   if next.is_summer_over() { :ending } else { :dusk }
 }
 
-// A frame that takes more seconds than this counts as this long, so that a stall can't cost an egg.
-const longest_frame = 0.25
-
 task run_night {
   run while @phase == :playing
 
-  // Starting half a tick in keeps a frame's jitter from changing how many ticks it gets.
-  var unspent = tick / 2.0
-  var last_frame = await Window.next_frame()
-  while not @tonight.is_over() {
-    now = await Window.next_frame()
-    unspent += min((now - last_frame) / 1000.0, longest_frame)
-    last_frame = now
-    while unspent >= tick {
-      take_a_tick()
-      unspent -= tick
-    }
-  }
-
+  await frames.tick_until(() => @tonight.is_over(), () => take_a_tick())
   break_dawn()
+}
+
+fn take_a_tick() {
+  before = cues.audible(@tonight)
+  @tonight.step(controls.take_wish())
+  for cue in cues.between(before, cues.audible(@tonight)) { sound.play(cue) }
 }
 
 fn break_dawn() {
@@ -117,12 +108,6 @@ fn break_dawn() {
   @is_overtaken = not @saved.keep_night(@life, dawn)
   @on_show = dawn
   @phase = :dawn
-}
-
-fn take_a_tick() {
-  before = cues.audible(@tonight)
-  @tonight.step(controls.take_wish())
-  for cue in cues.between(before, cues.audible(@tonight)) { sound.play(cue) }
 }
 
 task pause_when_away {

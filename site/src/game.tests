@@ -167,19 +167,6 @@ test "a summer whose last night is played well at the keys ends with four chicks
   expect tab.is_visible("4 chicks on the shingle")
 }
 
-test "a slow frame counts as a quarter of a second at most" {
-  set_time_limit(120s)
-  (frames_a_second, delay) = each((4, 2s), (2, 4s), (1, 8s))
-  frame = 1s / frames_a_second
-  tab = open_game()
-  tab.set_frame_rate(frames_a_second)
-  tab.click("Begin the first night")
-  wait(delay - frame)
-  expect not tab.is_visible(css(".fox-panel"))
-  wait(frame)
-  expect tab.texts(css(".fox-panel h2")) == ["Bracken"]
-}
-
 test "dusk explains the blue feathers just if one of its foxes remembers a trick" {
   set_time_limit(120s)
   (dusk, is_explained) = each((wary_life(), true), (Life {}, false))
