@@ -10,7 +10,7 @@ with test_tabs
 
 // Where a place is drawn 1.75 seconds into the night, as the view makes room for the fox.
 fn early_pixel(tab: BrowserTab, place: Point) -> Point {
-  var twin = fresh_night(0)
+  var twin = fresh_night(1)
   for _ in 0..210 { twin.step(Wish {}) }
   shot.of_chase(twin).camera(Point(1000.0, 600.0), clearing_in(tab)).to_screen(place)
 }

@@ -2,7 +2,9 @@ import ./driver { dusk_of }
 import ./rules/life { Life }
 import ./rules/memory { Memory }
 import ./rules/night { chased_by_sorrel }
-import ./rules/players { absent, fickle, fresh_night, leading_to, seasoned, skilled }
+import ./rules/players {
+  absent, fickle, fresh_night, leading_to, round_the_hazards, straight_to_fish,
+}
 import ./rules/plover { Wish }
 import ./rules/point { Point }
 import ./rules/seeing_through { be_caught, far_chase, fish_smelled, fox_in, limping_by, take_off }
@@ -10,7 +12,7 @@ import ./rules/summers { Pick }
 import ./rules/ticks { second }
 
 fn lines_heard(player: fn(Night) -> Wish) -> List<Text> {
-  var game = fresh_night(0), lines = List<Text>()
+  var game = fresh_night(1), lines = List<Text>()
   while not game.is_over() {
     if lines.last() != advice(game) { lines.push(advice(game)) }
     game.step(player(game))
@@ -20,7 +22,7 @@ fn lines_heard(player: fn(Night) -> Wish) -> List<Text> {
 }
 
 test "the coach talks a player through a good chase" {
-  expect lines_heard(skilled) == [
+  expect lines_heard(straight_to_fish) == [
     "Bracken is stirring in the dunes.",
     "Get inside his gold ring, and drag your wing.",
     "His ears are on you. Keep limping.",
@@ -37,9 +39,9 @@ test "the coach warns before an egg goes" {
 }
 
 test "when she runs straight away from a fox who's following, she's told each stage of losing him" {
-  var game = fresh_night(0)
-  while game.visit?.fox.mind.attention.course != :bird { game.step(skilled(game)) }
-  for _ in 0..second { game.step(skilled(game)) }
+  var game = fresh_night(1)
+  while game.visit?.fox.mind.attention.course != :bird { game.step(straight_to_fish(game)) }
+  for _ in 0..second { game.step(straight_to_fish(game)) }
   expect fox_in(game).mind.doubts.percent == 0
 
   var lines: List<Text> = [advice(game)]
@@ -78,7 +80,7 @@ test "a fox who's said to go home hungry does, even if the nest is on his way" {
 // What she's told on a night, from the time that a fox is hunting with no fish left.
 fn lines_without_fish(dusk: Life, player: fn(Night) -> Wish) -> List<Text> {
   var game = dusk.next_night(), lines = List<Text>()
-  while game.seconds_to_hold() is none { game.step(seasoned(game)) }
+  while game.seconds_to_hold() is none { game.step(round_the_hazards(game)) }
   while not game.is_over() {
     if not lines.has(advice(game)) { lines.push(advice(game)) }
     game.step(player(game))
@@ -88,7 +90,7 @@ fn lines_without_fish(dusk: Life, player: fn(Night) -> Wish) -> List<Text> {
 }
 
 test "with no fish left, the coach says to hold him off" {
-  expect lines_without_fish(Life { ..dusk_of(2, :middle), nights_done: 2 }, seasoned) == [
+  expect lines_without_fish(Life { ..dusk_of(2, :middle), nights_done: 2 }, round_the_hazards) == [
     "No fish left. Limp inside his gold ring to hold him off.",
     "His ears are on you. Keep limping.",
     "No fish left. Hold him off until he gives up.",
@@ -101,7 +103,7 @@ test "with no fish left, the coach says to hold him off" {
 test "however she plays once the fish are gone, she's never told to lead him to one" {
   (summer, nights_done) = each((2, 2), (3, 1), (4, 3), (5, 3))
   dusk = Life { ..dusk_of(summer, each(Pick.all)), nights_done }
-  lines = lines_without_fish(dusk, seasoned)
+  lines = lines_without_fish(dusk, round_the_hazards)
     + lines_without_fish(dusk, fickle)
     + lines_without_fish(dusk, absent)
   expect lines.all(line => not line.replace("No fish left.", "").contains("fish"))

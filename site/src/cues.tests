@@ -1,10 +1,10 @@
-import ./rules/players { absent, fresh_night, skilled }
+import ./rules/players { absent, fresh_night, straight_to_fish }
 import ./rules/plover { Wish }
 import ./rules/point { Point }
 
 // The sounds of night 1, up to and including the first tick that `is_last` accepts.
 fn heard(player: fn(Night) -> Wish, is_last: fn(Night) -> Bool) -> List<Cue> {
-  var game = fresh_night(0), found = List<Cue>()
+  var game = fresh_night(1), found = List<Cue>()
   while not is_last(game) {
     before = audible(game)
     game.step(player(game))
@@ -16,7 +16,8 @@ fn heard(player: fn(Night) -> Wish, is_last: fn(Night) -> Bool) -> List<Cue> {
 
 test "each turn of a chase sounds once" {
   expect heard(absent, Night.is_over) == [:scented, :egg_lost]
-  expect heard(skilled, Night.is_over).filter(cue => cue != :peep) == [:hooked, :fish_taken]
+  expect heard(straight_to_fish, Night.is_over).filter(cue => cue != :peep)
+    == [:hooked, :fish_taken]
 }
 
 test "a bird who limps until she's caught hears him hooked, his growl and her own wings" {

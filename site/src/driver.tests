@@ -5,7 +5,7 @@ import ./art/camera { Band }
 import ./rules/life { Life, Winter }
 import ./rules/memory { Memory }
 import ./rules/night { Night }
-import ./rules/players { on_keyboard, skilled }
+import ./rules/players { on_keyboard, straight_to_fish }
 import ./rules/plover { Wish }
 import ./rules/point { Point }
 import ./rules/summers { Pick }
@@ -74,7 +74,9 @@ pub fn wait_for_dawn(tab: BrowserTab) { expect becomes_true(3m, () => tab.is_vis
 
 // Plays a night that has just begun, at the real keys. The stand-in player can't see the canvas, so
 // it watches a twin of the night, which gets the same keys for each frame's 30 ticks.
-pub fn act_out(tab: BrowserTab, edit twin: Night) { act_until(tab, edit twin, skilled, _ => false) }
+pub fn act_out(tab: BrowserTab, edit twin: Night) {
+  act_until(tab, edit twin, straight_to_fish, _ => false)
+}
 
 // The same for any player, stopping early at the first frame that `is_reached` accepts.
 pub fn act_until(

@@ -5,7 +5,7 @@ import ./driver {
   act_until, all_that_is_saved, doesnt_count, dusk_of, open_game, resume, wait_for_dawn,
 }
 import ./rules/life { Life }
-import ./rules/players { seasoned }
+import ./rules/players { round_the_hazards }
 
 with test_tabs
 
@@ -54,7 +54,7 @@ fn carry_on_to_dawn(tab: BrowserTab, dusk: Life, keeps_her_eggs: Bool) {
   tab.click("Carry on")
   if keeps_her_eggs {
     var twin = dusk.next_night()
-    act_until(tab, edit twin, seasoned, _ => false)
+    act_until(tab, edit twin, round_the_hazards, _ => false)
   }
 
   wait_for_dawn(tab)

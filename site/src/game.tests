@@ -1,7 +1,7 @@
 import json
 import test_tabs { becomes_true, css, wait }
 import ./driver { act_out, dusk_of, open_game, resume, start_game, wait_for_dawn, wary_life }
-import ./rules/players { play_out, skilled }
+import ./rules/players { play_out, straight_to_fish }
 
 with test_tabs
 
@@ -144,7 +144,7 @@ test "a summer whose last night is played well at the keys ends with four chicks
   var dusk = Life {}
   for _ in 0..4 {
     var earlier = dusk.next_night()
-    play_out(edit earlier, skilled)
+    play_out(edit earlier, straight_to_fish)
     dusk = dusk.after(earlier)
   }
 

@@ -1,7 +1,7 @@
 import test_tabs { BrowserTab, becomes_true, css, role, wait }
 import ./driver { act_until, dusk_of, resume, resume_on_phone, start_game }
 import ./rules/life { Life }
-import ./rules/players { seasoned }
+import ./rules/players { round_the_hazards }
 
 with test_tabs
 
@@ -86,7 +86,7 @@ test "once the fish are gone, his panel counts down from 70, and then he goes ho
   tab.resize(320, 240)
   tab.click("Begin night 3")
   var twin = mean_tide().next_night(), shown = List<Text>()
-  act_until(tab, edit twin, seasoned, now => {
+  act_until(tab, edit twin, round_the_hazards, now => {
     timers = tab.texts(role(:timer))
     if now.finished.is_empty() { expect timers.is_empty() }
     if timers.first() is some(timer) and shown.last() != timer { shown.push(timer) }
@@ -105,7 +105,7 @@ test "on a phone, the countdown is inside his panel, and that's clear of the cha
   tab = resume_on_phone(mean_tide(), 320, 240)
   tab.click("Begin night 3")
   var twin = mean_tide().next_night()
-  act_until(tab, edit twin, seasoned, now => now.seconds_to_hold() == 69)
+  act_until(tab, edit twin, round_the_hazards, now => now.seconds_to_hold() == 69)
   for (width, height) in [(390, 800), (800, 390), (360, 640), (1024, 768)] {
     tab.resize(width, height)
     (timer, panel) =

@@ -6,7 +6,7 @@ import ./driver { act_until, dusk_of, resume, resume_on_phone, wait_for_dawn }
 import ./rules/life { Life }
 import ./rules/memory { Memory }
 import ./rules/night { Night }
-import ./rules/players { seasoned }
+import ./rules/players { round_the_hazards }
 import ./rules/plover { Wish }
 import ./rules/point { Point }
 import ./rules/summers { Pick }
@@ -89,7 +89,7 @@ fn letting_flint_look(game: Night) -> Wish {
     return Wish {}
   }
 
-  seasoned(game)
+  round_the_hazards(game)
 }
 
 test "a fox who finds the old scrape empty has a pin for it, and then forgets it" {

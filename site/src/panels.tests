@@ -2,7 +2,7 @@
 import test_tabs { BoundingBox, BrowserTab, css, wait }
 import ./driver { act_until, dusk_of, resume, resume_on_phone, start_on_phone }
 import ./rules/life { Life }
-import ./rules/players { seasoned }
+import ./rules/players { round_the_hazards }
 
 with test_tabs
 
@@ -83,11 +83,11 @@ test "in any window, by touch or by keys, the panels fit and leave room for the 
   tab.resize(320, 320)
   tab.click("Begin night 3")
   var twin = dusk.next_night()
-  act_until(tab, edit twin, seasoned, now => now.visit is not none)
+  act_until(tab, edit twin, round_the_hazards, now => now.visit is not none)
   expect_them_to_fit_any_window(tab)
 
   // With no fish left, his panel and the advice are at their fullest.
-  act_until(tab, edit twin, seasoned, now => now.seconds_to_hold() is not none)
+  act_until(tab, edit twin, round_the_hazards, now => now.seconds_to_hold() is not none)
   expect tab.is_visible("No fish left. Limp inside his gold ring to hold him off.")
   expect_them_to_fit_any_window(tab)
 }

@@ -51,7 +51,7 @@ fn expect_a_clear_chase(
   player: fn(Night) -> Wish,
   offsets: [Point] = [Point {}],
 ) -> Night {
-  var twin = fresh_night(0), frames = 0, frames_matched = 0
+  var twin = fresh_night(1), frames = 0, frames_matched = 0
   var framing = of_chase(twin), wanted_before = of_chase(twin)
   act_until(tab, edit twin, player, now => {
     // What's read back has a frame's ticks in it, but has had time to ease only toward the shot

@@ -6,7 +6,7 @@ import ./look { Sign, sign_of }
 import ./rules/fox { Fox }
 import ./rules/life { Life }
 import ./rules/night { Night }
-import ./rules/players { fickle, fresh_night, from_behind, skilled }
+import ./rules/players { fickle, fresh_night, from_behind, straight_to_fish }
 import ./rules/plover { Wish }
 import ./rules/ticks { second }
 
@@ -86,7 +86,7 @@ fn expect_ears(tab: BrowserTab, twin: Night, ears: Sign) {
 
 test "his ears are drawn pink, and turned to the nest, while he's still on his round" {
   set_time_limit(120s)
-  var twin = fresh_night(0), frames = 0
+  var twin = fresh_night(1), frames = 0
   while twin.visit?.fox.mind.attention.ears != :nest {
     for _ in 0..30 { twin.step(Wish {}) }
     frames += 1
@@ -127,7 +127,7 @@ test "his ears are drawn on what he'll turn to, as she wins him and loses him" {
 
 test "his ears are drawn on a fish, and then on home, before he leaves her" {
   set_time_limit(5m)
-  expect_warnings(skilled, [(:bird, :fish), (:bird, :home)])
+  expect_warnings(straight_to_fish, [(:bird, :fish), (:bird, :home)])
 }
 
 test "his ears still show when a pounce carries him into the dunes" {

@@ -1,4 +1,4 @@
-import ../rules/players { fresh_night, skilled }
+import ../rules/players { fresh_night, straight_to_fish }
 import ../rules/plover { Wish }
 import ../rules/ticks { second }
 import ../shot
@@ -13,7 +13,7 @@ fn expect_both_in_the_clear(moves: Moves, night: Int, screen: Point, frame: Int)
     wish = if move is some((x, y, drags_wing, flies)) {
       Wish { heading: Point(F64(x), F64(y)), drags_wing, flies }
     } else {
-      skilled(game)
+      straight_to_fish(game)
     }
 
     for _ in 0..second / frame {
@@ -41,15 +41,15 @@ test "whatever she does in any window, both stay between the panels, and she sta
   ticks_a_frame: u8,
 ) {
   screen = Point(F64(320 + width % 3000), F64(320 + height % 1500))
-  expect_both_in_the_clear(moves, night % 5, screen, 1 + ticks_a_frame % 30)
+  expect_both_in_the_clear(moves, 1 + night % 5, screen, 1 + ticks_a_frame % 30)
 }
 
 test "she can't fly out at the side of a tall and narrow window" {
-  expect_both_in_the_clear([none, none, (1, 0, false, true)], 0, Point(320.0, 1148.0), 1)
+  expect_both_in_the_clear([none, none, (1, 0, false, true)], 1, Point(320.0, 1148.0), 1)
 }
 
 test "the view has made room for a fox by the time that he comes, so it doesn't jump" {
-  var game = fresh_night(each(0..5)), framing = shot.of_chase(game)
+  var game = fresh_night(each(1..=5)), framing = shot.of_chase(game)
   (screen, clearing) = (Point(800.0, 390.0), Band { top: 60.0, bottom: 285.0 })
   for _ in 0..3 * second {
     before = framing.camera(screen, clearing)

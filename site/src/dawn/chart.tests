@@ -32,7 +32,7 @@ test "a trail is cut into legs that join up" {
 }
 
 test "after a night of constant flying, every doubt has a pin and none hides another" {
-  var game = fresh_night(4)
+  var game = fresh_night(5)
   play_out(edit game, _ => Wish { flies: true })
   found = pins(chases_of(game))
   expect found.size > 40
@@ -57,7 +57,7 @@ fn expect_nothing_hidden(found: [Pin]) {
 }
 
 test "where several chases cross, no number covers the dot of another doubt" {
-  var game = fresh_night(4)
+  var game = fresh_night(5)
   play_out(edit game, fickle)
   expect_nothing_hidden(pins(chases_of(game)))
 }
@@ -85,7 +85,7 @@ test "there's room for a whole night of flights in one corner" {
 }
 
 test "with several foxes, a replay shows each pin just as its own fox gets there" {
-  var game = fresh_night(each(1..5))
+  var game = fresh_night(each(2..=5))
   play_out(edit game, fickle)
   chases = chases_of(game)
   found = pins(chases)

@@ -5,7 +5,7 @@ import ../rules/attention { Interest }
 import ../rules/doubts { Doubt }
 import ../rules/fox { Name }
 import ../rules/life { Life }
-import ../rules/players { play_out, seasoned, skilled }
+import ../rules/players { play_out, round_the_hazards, straight_to_fish }
 import ./record { Record }
 
 with test_tabs
@@ -66,7 +66,7 @@ fn well_played(number: Int) -> Record {
   var life = Life {}
   loop {
     var game = life.next_night()
-    play_out(edit game, skilled)
+    play_out(edit game, straight_to_fish)
     life = life.after(game)
     if life.nights_done == number { return Record(life, game) }
   }
@@ -102,7 +102,7 @@ test "on every later night's map, the names can be read on the smallest phone" {
   set_time_limit(5m)
   dusk = Life { ..dusk_of(each(2..=5), :middle), nights_done: each(0..5) }
   var game = dusk.next_night()
-  play_out(edit game, seasoned)
+  play_out(edit game, round_the_hazards)
   tab = open_map(Record(dusk.after(game), game))
   tab.resize(320, 568)
   expect_legible_names(tab)

@@ -1,4 +1,4 @@
-import ../rules/players { absent, fickle, play_out, skilled }
+import ../rules/players { absent, fickle, play_out, straight_to_fish }
 import ../rules/plover { Wish }
 
 fn expect_records_to_read_back(player: fn(Night) -> Wish) {
@@ -15,7 +15,7 @@ fn expect_records_to_read_back(player: fn(Night) -> Wish) {
 
 test "every night of a summer has a record, which reads back exactly" {
   expect_records_to_read_back(absent)
-  expect_records_to_read_back(skilled)
+  expect_records_to_read_back(straight_to_fish)
   expect_records_to_read_back(fickle)
   expect_records_to_read_back(_ => Wish { flies: true })
 }

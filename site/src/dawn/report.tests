@@ -112,7 +112,7 @@ test "a good chase is drawn from the dunes to the fish" {
   set_time_limit(120s)
   tab = start_game()
   tab.resize(320, 240)
-  var twin = fresh_night(0)
+  var twin = fresh_night(1)
   act_out(tab, edit twin)
   expect tab.is_visible("Night 1 is over, and no egg was lost.")
 
@@ -201,7 +201,7 @@ test "in any replay, each egg stays in the nest until the moment that a fox gets
   tab = resume(Life { nights_done: 1, eggs: 3 })
   tab.click("Begin night 2")
   wait_for_dawn(tab)
-  var twin = fresh_night(1, eggs: 3)
+  var twin = fresh_night(2, eggs: 3)
   play_out(edit twin, _ => Wish {})
 
   for (title, first, last) in [("All night", 0, 1), ("Sorrel", 0, 0), ("Bracken", 1, 1)] {

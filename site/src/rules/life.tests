@@ -1,6 +1,6 @@
-import ./senses
-import ./players { absent, fickle, flighty, play_out, seasoned, skilled }
+import ./players { absent, fickle, flighty, play_out, round_the_hazards, straight_to_fish }
 import ./plover { Wish }
+import ./senses
 
 pub fn play_night(edit life: Life, player: fn(Night) -> Wish) -> Night {
   var game = life.next_night()
@@ -11,8 +11,8 @@ pub fn play_night(edit life: Life, player: fn(Night) -> Wish) -> Night {
 
 test "a skilled player can hatch the whole clutch, though the foxes grow wary" {
   var life = Life {}
-  for _ in 0..4 { _ = play_night(edit life, skilled) }
-  last = play_night(edit life, skilled)
+  for _ in 0..4 { _ = play_night(edit life, straight_to_fish) }
+  last = play_night(edit life, straight_to_fish)
   expect last.finished.all(past => past.fox.mind.doubts.percent > 0)
   expect life.is_summer_over() and life.eggs == 4
 }
@@ -29,8 +29,8 @@ test "a fox remembers only what he saw for himself" {
   expect life.memories.map(memory => memory.nest) == [first_nest, none, none, none]
 
   life = Life {}
-  _ = play_night(edit life, skilled)
-  _ = play_night(edit life, skilled)
+  _ = play_night(edit life, straight_to_fish)
+  _ = play_night(edit life, straight_to_fish)
   expect life.memories.map(memory => memory.tricks.size) == [2, 1, 0, 0]
 }
 
@@ -50,7 +50,7 @@ fn summer_in_brief(player: fn(Night) -> Wish) -> List<(Int, Int, Int)> {
 // These were recorded from the game as it was released. Only a change of its rules may alter them.
 test "the same moves give the same nights as they always have" {
   expect summer_in_brief(absent) == [(2538, 0, 0), (2307, 0, 0), (1905, 0, 0), (3041, 0, 0)]
-  expect summer_in_brief(skilled) == [
+  expect summer_in_brief(straight_to_fish) == [
     (2123, 1425, 0), (1704, 1095, 0), (2459, 1815, 4), (1665, 1080, 0), (1893, 1095, 8),
     (1854, 1320, 14), (2059, 1440, 0), (2505, 1785, 28), (2470, 1755, 14), (1826, 1290, 22),
     (1670, 1065, 8), (1591, 660, 12), (2055, 945, 19),
@@ -151,10 +151,10 @@ test "a fox who was still in the dunes when the last egg went remembers her flig
 
 test "in every life that she could pick, good play hatches every egg" {
   set_time_limit(5m)
-  first = played_out(Life {}, seasoned)
+  first = played_out(Life {}, round_the_hazards)
   expect first.eggs == 4
   in_every_life(first.next_summer(each(Pick.all)), dusk => {
-    ending = played_out(dusk, seasoned)
+    ending = played_out(dusk, round_the_hazards)
     expect ending.eggs == 4
     ending
   })
@@ -167,13 +167,13 @@ test "at every scrape, good play and doing nothing end as they should, whatever 
   tricks = [Point(500.0, 300.0), Point(1000.0, 300.0), Point(1500.0, 300.0)]
   memory = each(Memory {}, Memory { tricks, nest: ended.nest() })
   dusk = Life { ..ended, memories: List.filled(4, memory) }.next_summer(each(Pick.all))
-  expect played_out(dusk, seasoned).eggs == 4
+  expect played_out(dusk, round_the_hazards).eggs == 4
   expect played_out(dusk, _ => Wish {}).eggs == 0
 }
 
 test "once the fish are gone, a fox who's held off for 70 seconds goes home with nothing" {
   var life = Life { nights_done: 2, winters: [Winter { chicks: 4, pick: each(Pick.all) }] }
-  game = play_night(edit life, seasoned)
+  game = play_night(edit life, round_the_hazards)
   expect game.finished.map(past => past.fox.haul) == [some(:fish), none] and life.eggs == 4
   expect game.finished[1].tracks.first_where(it => it.course == :home)?.time == 70 * 120 + 76
 }

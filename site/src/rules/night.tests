@@ -1,11 +1,11 @@
-import ./players { absent, fresh_night, play_out, skilled }
+import ./players { absent, fresh_night, play_out, straight_to_fish }
 import ./senses { Senses, Sighting }
 import ./summers
 
 // It's night 2, and Sorrel knows where the nest is. Ten old tricks and these flights have given him
 // his doubt. He's at `place`, and is following her as she limps `lead` ahead of him.
 pub fn chased_by_sorrel(flights: Int, place: Point, lead: Point) -> Night {
-  var game = fresh_night(1)
+  var game = fresh_night(2)
   game.watchers[0].memory = Memory { tricks: List.filled(10, Point {}), nest: game.nest }
   while game.visit is none { game.step(Wish {}) }
 
@@ -31,29 +31,29 @@ pub fn meeting(take game: Night, his: Point, hers: Point) -> Night {
 }
 
 test "left alone, every fox finds the nest, and takes just one egg" {
-  index = each(0..5)
-  var game = fresh_night(index)
+  (number, eggs_left) = each((1, 3), (2, 2), (3, 1), (4, 1), (5, 0))
+  var game = fresh_night(number)
   play_out(edit game, absent)
-  expect game.eggs == [3, 2, 1, 1, 0][index]
+  expect game.eggs == eggs_left
   expect game.finished.all(past => past.took_egg())
 }
 
 test "every fox can be led to a fish, which is then gone" {
-  index = each(0..5)
-  var game = fresh_night(index)
-  play_out(edit game, skilled)
+  (number, fish_left) = each((1, 1), (2, 0), (3, 0), (4, 0), (5, 0))
+  var game = fresh_night(number)
+  play_out(edit game, straight_to_fish)
   expect game.eggs == 4 and game.finished.all(past => past.fox.haul == :fish)
-  expect game.fish.size == [1, 0, 0, 0, 0][index]
+  expect game.fish.size == fish_left
 }
 
 test "no more foxes come to an empty nest" {
-  var game = fresh_night(4, eggs: 1)
+  var game = fresh_night(5, eggs: 1)
   play_out(edit game, absent)
   expect game.eggs == 0 and game.finished.size == 1
 }
 
 test "a fox who watches a flight from the dunes arrives in doubt" {
-  var game = fresh_night(1)
+  var game = fresh_night(2)
   while game.visit is none { game.step(Wish {}) }
   game.step(Wish { flies: true })
   play_out(edit game, absent)
@@ -62,7 +62,7 @@ test "a fox who watches a flight from the dunes arrives in doubt" {
 }
 
 test "a fox learns nothing from the raids of those who came before him" {
-  var game = fresh_night(4)
+  var game = fresh_night(5)
   for raids in 0..4 {
     while game.finished.size < raids or game.visit is none { game.step(absent(game)) }
     expect game.eggs == 4 - raids
@@ -71,7 +71,7 @@ test "a fox learns nothing from the raids of those who came before him" {
 }
 
 test "being caught costs her no egg, but he sees her fly" {
-  var game = fresh_night(0)
+  var game = fresh_night(1)
   while game.bird.shaken_left == 0 {
     game.step(Wish { heading: Point(1000.0, 400.0) - game.bird.place, drags_wing: true })
   }
@@ -81,7 +81,7 @@ test "being caught costs her no egg, but he sees her fly" {
 }
 
 test "whatever she does, dawn comes" (moves: List<(i8, i8, Bool, Bool)>, number: u8) {
-  var game = fresh_night(number % 5)
+  var game = fresh_night(1 + number % 5)
   for (x, y, drags_wing, flies) in moves {
     for _ in 0..second {
       game.step(Wish { heading: Point(F64(x), F64(y)), drags_wing, flies })

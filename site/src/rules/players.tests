@@ -9,8 +9,9 @@ import ./senses { whiff_at }
 import ./summers
 import ./ticks { second }
 
-pub fn fresh_night(index: Int, eggs: Size = 4) -> Night {
-  Night(summers.plan(1, index + 1), summers.first_nest(), none, eggs, Name.all.map(_ => Memory {}))
+// This night of her first summer, with foxes who remember nothing.
+pub fn fresh_night(number: Int, eggs: Size = 4) -> Night {
+  Night(summers.plan(1, number), summers.first_nest(), none, eggs, Name.all.map(_ => Memory {}))
 }
 
 // The player gets to change the keys only four times a second.
@@ -30,8 +31,9 @@ pub fn on_keyboard(wish: Wish) -> Wish {
 // She stands idle at the water's edge.
 pub fn absent(game: Night) -> Wish { Wish { heading: Point(1000.0, 2000.0) - game.bird.place } }
 
-// She meets each fox, and leads him to the fish that's nearest to him.
-pub fn skilled(game: Night) -> Wish {
+// She meets each fox, and leads him to the fish that's nearest to him, heeding nothing but the
+// nest. That's enough for her first summer.
+pub fn straight_to_fish(game: Night) -> Wish {
   here = game.bird.place
   if game.visit is some(current) and current.fox.mind.attention.ears is not :fish | :home {
     return lure(game, current.fox, game.fish)
@@ -52,7 +54,7 @@ pub fn eager(fish: Point, game: Night) -> Wish {
 
 // She hooks a fox again and again, and lets him go for each of his four reasons in turn.
 pub fn fickle(game: Night) -> Wish {
-  careful = skilled(game)
+  careful = straight_to_fish(game)
   hunter = game.visit?.fox else return careful
   (ears, course) = (hunter.mind.attention.ears, hunter.mind.attention.course)
   so_far = hunter.mind.doubts.marks.map(mark => mark.cause)
@@ -79,7 +81,7 @@ pub fn fickle(game: Night) -> Wish {
 
 // She keeps just ahead of each fox, on the side that draws him toward `goal`.
 pub fn leading_to(goal: Point, game: Night) -> Wish {
-  hunter = game.visit?.fox else return skilled(game)
+  hunter = game.visit?.fox else return straight_to_fish(game)
   here = game.bird.place
   station = hunter.place + (goal - hunter.place).with_length(115.0)
   Wish {
@@ -125,10 +127,10 @@ fn limping_at(station: Point, lead: F64, here: Point, hunter: Fox) -> Wish {
 
 // She plays any night at any scrape. She picks her way round the nest, its scent and the boulders,
 // and once the fish are gone she keeps each fox circling until he gives up.
-pub fn seasoned(game: Night) -> Wish {
+pub fn round_the_hazards(game: Night) -> Wish {
   here = game.bird.place
-  hunter = game.visit?.fox else return skilled(game)
-  if hunter.mind.attention.ears is :fish | :home { return skilled(game) }
+  hunter = game.visit?.fox else return straight_to_fish(game)
+  if hunter.mind.attention.ears is :fish | :home { return straight_to_fish(game) }
 
   lead = max(125.0, (90.0 + hunter.mind.chase_range()) / 2.0 - 10.0)
   ways = List.filled_by(24, i => Point.at_angle(F64(i * 15).to_radians()))
@@ -165,9 +167,9 @@ fn cost_of(way: Point, game: Night, hunter: Fox) -> F64 {
   cost
 }
 
-// She plays as `seasoned` does, except that she flies whenever he comes close.
+// She plays as `round_the_hazards` does, except that she flies whenever he comes close.
 pub fn flighty(game: Night) -> Wish {
-  wish = seasoned(game)
+  wish = round_the_hazards(game)
   hunter = game.visit?.fox else return wish
   Wish { ..wish, flies: wish.flies or hunter.place.distance_to(game.bird.place) < 125.0 }
 }

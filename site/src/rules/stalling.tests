@@ -6,7 +6,7 @@ import ./fox { Fox }
 import ./life { Life, Winter, play_night }
 import ./memory { Memory }
 import ./night { Night, meeting }
-import ./players { leading_to, on_keyboard, seasoned }
+import ./players { leading_to, on_keyboard, round_the_hazards }
 import ./plover { Wish }
 import ./point { Point }
 import ./senses { plume_edge, plume_length }
@@ -60,7 +60,7 @@ test "Old Ash steps round the boulder where his last whiff ends, and takes an eg
   var life = Life {}
   while not life.is_summer_over() { _ = play_night(edit life, _ => Wish {}) }
   life = life.next_summer(:east)
-  for _ in 0..3 { _ = play_night(edit life, seasoned) }
+  for _ in 0..3 { _ = play_night(edit life, round_the_hazards) }
   expect_him_to_take_an_egg(led_by_way_of(life, [Point(640.0, 450.0), Point(640.0, 250.0)]))
 }
 
