@@ -1,9 +1,9 @@
 import test_tabs { BrowserTab, css, wait }
-import ./driver { clearing_in, dusk_of, resume, start_game, wait_for_dawn }
+import ./driver { clearing_in, resume, start_game, wait_for_dawn }
 import ./rules/life { Life }
-import ./rules/players { fresh_night }
 import ./rules/plover { Wish }
 import ./rules/point { Point }
+import ./rules/setups { dusk_of, fresh_night }
 import ./shot
 
 with test_tabs

@@ -1,13 +1,14 @@
-import ./driver { dusk_of }
 import ./rules/life { Life }
 import ./rules/memory { Memory }
-import ./rules/night { chased_by_sorrel }
 import ./rules/players {
-  absent, fickle, fresh_night, leading_to, round_the_hazards, straight_to_fish,
+  absent, fickle, leading_to, limping_by, round_the_hazards, straight_to_fish,
 }
 import ./rules/plover { Wish }
 import ./rules/point { Point }
-import ./rules/seeing_through { be_caught, far_chase, fish_smelled, fox_in, limping_by, take_off }
+import ./rules/setups {
+  be_caught, chased_by_sorrel, dusk_of, far_chase, fish_smelled, fox_in, fresh_night, mean_tide,
+  take_off,
+}
 import ./rules/summers { Pick }
 import ./rules/ticks { second }
 
@@ -90,7 +91,7 @@ fn lines_without_fish(dusk: Life, player: fn(Night) -> Wish) -> List<Text> {
 }
 
 test "with no fish left, the coach says to hold him off" {
-  expect lines_without_fish(Life { ..dusk_of(2, :middle), nights_done: 2 }, round_the_hazards) == [
+  expect lines_without_fish(mean_tide(), round_the_hazards) == [
     "No fish left. Limp inside his gold ring to hold him off.",
     "His ears are on you. Keep limping.",
     "No fish left. Hold him off until he gives up.",

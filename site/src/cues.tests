@@ -1,6 +1,7 @@
-import ./rules/players { absent, fresh_night, straight_to_fish }
+import ./rules/players { absent, straight_to_fish }
 import ./rules/plover { Wish }
 import ./rules/point { Point }
+import ./rules/setups { fresh_night }
 
 // The sounds of night 1, up to and including the first tick that `is_last` accepts.
 fn heard(player: fn(Night) -> Wish, is_last: fn(Night) -> Bool) -> List<Cue> {

@@ -2,13 +2,10 @@
 import json
 import test_tabs { BrowserTab, becomes_true, css, open_blank_tab, open_tab, wait }
 import ./art/camera { Band }
-import ./rules/life { Life, Winter }
-import ./rules/memory { Memory }
+import ./rules/life { Life }
 import ./rules/night { Night }
 import ./rules/players { on_keyboard, straight_to_fish }
 import ./rules/plover { Wish }
-import ./rules/point { Point }
-import ./rules/summers { Pick }
 
 pub const doesnt_count = "Another tab has moved on, so this night doesn't count."
 
@@ -57,11 +54,6 @@ pub fn resume_on_phone(saved: Life, width: Int, height: Int) -> BrowserTab {
 
 pub fn all_that_is_saved(tab: BrowserTab) -> List<(Text, Text?)> {
   tab.stored_keys(:local).map(key => (key, tab.stored(:local, key)))
-}
-
-// Each fox knows a trick from near where she first meets Bracken.
-pub fn wary_life() -> Life {
-  Life { memories: List.filled(4, Memory { tricks: [Point(900.0, 300.0)] }) }
 }
 
 // The strip of the window that the night's panels leave for the chase.
@@ -119,12 +111,4 @@ fn keys_for(wish: Wish) -> List<Text> {
 
   if wish.drags_wing { keys.push("space") }
   keys
-}
-
-// The first dusk of a later summer, in which every fox has this memory.
-pub fn dusk_of(summer: Int, pick: Pick, memory: Memory = Memory {}) -> Life {
-  Life {
-    memories: List.filled(4, memory),
-    winters: List.filled(summer - 1, Winter { chicks: 3, pick }),
-  }
 }

@@ -1,11 +1,10 @@
 // A night counts only if the saved life is just as it was at its dusk.
 import json
 import test_tabs { BrowserTab, css }
-import ./driver {
-  act_until, all_that_is_saved, doesnt_count, dusk_of, open_game, resume, wait_for_dawn,
-}
+import ./driver { act_until, all_that_is_saved, doesnt_count, open_game, resume, wait_for_dawn }
 import ./rules/life { Life }
 import ./rules/players { round_the_hazards }
+import ./rules/setups { dusk_of }
 
 with test_tabs
 

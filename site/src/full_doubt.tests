@@ -1,26 +1,14 @@
 // What the page shows of a fox who sees through her.
 import test_tabs { BrowserTab, css, role }
 import ./driver { act_until, resume, wait_for_dawn }
-import ./rules/life { Life }
-import ./rules/memory { Memory }
 import ./rules/night { Night }
+import ./rules/players { limping_by }
 import ./rules/plover { Wish }
 import ./rules/point { Point }
-import ./rules/seeing_through { fox_in, limping_by }
+import ./rules/setups { fox_in, wary_sorrel }
 import ./rules/ticks { second }
 
 with test_tabs
-
-// On night 2, Sorrel knows where the nest is, and arrives with a doubt of 40.
-fn wary_sorrel() -> Life {
-  var dusk = Life { nights_done: 1 }
-  dusk.memories[1] = Memory {
-    tricks: List.filled(10, Point(100.0, 250.0)),
-    nest: Point(1000.0, 640.0),
-  }
-
-  dusk
-}
 
 // She leads him east, and once he's well clear of the nest she flies until his doubt is 100.
 fn wearing_him_out(game: Night) -> Wish {

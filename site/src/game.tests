@@ -1,7 +1,8 @@
 import json
 import test_tabs { becomes_true, css, wait }
-import ./driver { act_out, dusk_of, open_game, resume, start_game, wait_for_dawn, wary_life }
+import ./driver { act_out, open_game, resume, start_game, wait_for_dawn }
 import ./rules/players { play_out, straight_to_fish }
+import ./rules/setups { dusk_of, wary_life }
 
 with test_tabs
 

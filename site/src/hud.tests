@@ -1,7 +1,8 @@
 import test_tabs { BrowserTab, becomes_true, css, role, wait }
-import ./driver { act_until, dusk_of, resume, resume_on_phone, start_game }
+import ./driver { act_until, resume, resume_on_phone, start_game }
 import ./rules/life { Life }
 import ./rules/players { round_the_hazards }
+import ./rules/setups { dusk_of, mean_tide }
 
 with test_tabs
 
@@ -68,9 +69,6 @@ test "the sound stays off after a reload" {
   tab.click("Turn the sound on")
   expect tab.is_visible("Turn the sound off")
 }
-
-// Flint and then Bracken come, and there's one fish.
-fn mean_tide() -> Life { Life { ..dusk_of(2, :middle), nights_done: 2 } }
 
 test "dusk says when there are fewer fish than foxes, and only then" {
   set_time_limit(120s)

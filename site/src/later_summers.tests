@@ -2,13 +2,14 @@
 import json
 import test_tabs { BrowserTab, css, role, wait }
 import ./art/camera { Camera }
-import ./driver { act_until, dusk_of, resume, resume_on_phone, wait_for_dawn }
+import ./driver { act_until, resume, resume_on_phone, wait_for_dawn }
 import ./rules/life { Life }
 import ./rules/memory { Memory }
 import ./rules/night { Night }
 import ./rules/players { round_the_hazards }
 import ./rules/plover { Wish }
 import ./rules/point { Point }
+import ./rules/setups { dusk_of }
 import ./rules/summers { Pick }
 
 with test_tabs

@@ -2,10 +2,9 @@
 import json
 import random
 import test_tabs { BoundingBox, BrowserTab, css, role, wait }
-import ./driver {
-  all_that_is_saved, doesnt_count, open_game, resume, start_game, wait_for_dawn, wary_life,
-}
+import ./driver { all_that_is_saved, doesnt_count, open_game, resume, start_game, wait_for_dawn }
 import ./rules/life { Life }
+import ./rules/setups { wary_life }
 
 with test_tabs
 

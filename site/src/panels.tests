@@ -1,8 +1,8 @@
 // The night's panels and buttons fit any window of at least 320 by 320.
 import test_tabs { BoundingBox, BrowserTab, css, wait }
-import ./driver { act_until, dusk_of, resume, resume_on_phone, start_on_phone }
-import ./rules/life { Life }
+import ./driver { act_until, resume, resume_on_phone, start_on_phone }
 import ./rules/players { round_the_hazards }
+import ./rules/setups { mean_tide }
 
 with test_tabs
 
@@ -78,7 +78,7 @@ fn expect_them_to_fit_any_window(tab: BrowserTab) {
 
 test "in any window, by touch or by keys, the panels fit and leave room for the chase" {
   set_time_limit(10m)
-  dusk = Life { ..dusk_of(2, :middle), nights_done: 2 }
+  dusk = mean_tide()
   tab = if each(true, false) { resume_on_phone(dusk, 320, 320) } else { resume(dusk) }
   tab.resize(320, 320)
   tab.click("Begin night 3")

@@ -1,6 +1,7 @@
 import json
-import test_tabs { BoundingBox, BrowserTab, css, role, wait }
-import ./driver { all_that_is_saved, dusk_of, open_game, resume, resume_on_phone, wait_for_dawn }
+import test_tabs { BoundingBox, BrowserTab, css, wait }
+import ./driver { all_that_is_saved, open_game, resume, resume_on_phone, wait_for_dawn }
+import ./rules/setups { dusk_of }
 
 with test_tabs
 

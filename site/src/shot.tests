@@ -1,8 +1,9 @@
 import test_tabs { BoundingBox, BrowserTab, css, wait }
 import ./driver { act_until, clearing_in, start_game, start_on_phone }
 import ./rules/fox { Fox }
-import ./rules/players { eager, fresh_night, from_behind }
+import ./rules/players { eager, from_behind }
 import ./rules/plover { Wish }
+import ./rules/setups { fresh_night }
 
 with test_tabs
 

@@ -1,13 +1,13 @@
 import test_tabs { BrowserTab, css, wait }
 import ./art/camera { Camera }
-import ./driver { act_until, clearing_in, resume, start_game, wary_life }
+import ./driver { act_until, clearing_in, resume, start_game }
 import ./full_doubt { chased_at_full_doubt, limp_on }
 import ./look { Sign, sign_of }
-import ./rules/fox { Fox }
 import ./rules/life { Life }
 import ./rules/night { Night }
-import ./rules/players { fickle, fresh_night, from_behind, straight_to_fish }
+import ./rules/players { fickle, from_behind, straight_to_fish }
 import ./rules/plover { Wish }
+import ./rules/setups { fox_in, fresh_night, wary_life }
 import ./rules/ticks { second }
 
 with test_tabs
@@ -20,8 +20,6 @@ table reading(ears: Sign) -> (Str, Str) {
   :fish  => ("#6fe3d6", "Ears on a fish")
   :home  => ("#a99cf0", "Ears on home")
 }
-
-fn fox_in(twin: Night) -> Fox { twin.visit?.fox else panic("he has gone") }
 
 // Where the thing that his ears are on really is.
 fn true_place(twin: Night) -> Point {

@@ -1,5 +1,6 @@
-import ../rules/players { fresh_night, straight_to_fish }
+import ../rules/players { straight_to_fish }
 import ../rules/plover { Wish }
+import ../rules/setups { fresh_night }
 import ../rules/ticks { second }
 import ../shot
 

@@ -2,9 +2,10 @@ import random
 import ../rules/attention { Interest }
 import ../rules/memory { Memory }
 import ../rules/night { Night }
-import ../rules/players { fickle, fresh_night, play_out }
+import ../rules/players { fickle, play_out }
 import ../rules/plover { Wish }
 import ../rules/senses { Senses, Sighting }
+import ../rules/setups { fresh_night }
 import ../rules/visit { Visit }
 
 fn chases_of(game: Night) -> List<Chase> { game.finished.map(past => Chase(past)) }

@@ -1,11 +1,12 @@
 import json
 import test_tabs { BoundingBox, BrowserTab, becomes_true, css, role }
-import ../driver { dusk_of, resume, wait_for_dawn }
+import ../driver { resume, wait_for_dawn }
 import ../rules/attention { Interest }
 import ../rules/doubts { Doubt }
 import ../rules/fox { Name }
 import ../rules/life { Life }
 import ../rules/players { play_out, round_the_hazards, straight_to_fish }
+import ../rules/setups { dusk_of }
 import ./record { Record }
 
 with test_tabs

@@ -1,10 +1,11 @@
 import test_tabs { BrowserTab, css, role, wait }
-import ../driver { act_out, act_until, dusk_of, resume, start_game, wait_for_dawn, wary_life }
+import ../driver { act_out, act_until, resume, start_game, wait_for_dawn }
 import ../rules/life { Life }
 import ../rules/night { Night }
-import ../rules/players { fickle, fresh_night, from_behind, play_out }
+import ../rules/players { fickle, from_behind, play_out }
 import ../rules/plover { Wish }
 import ../rules/point { Point }
+import ../rules/setups { dusk_of, fresh_night, wary_life }
 
 with test_tabs
 

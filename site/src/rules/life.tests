@@ -1,13 +1,8 @@
-import ./players { absent, fickle, flighty, play_out, round_the_hazards, straight_to_fish }
+import ./players {
+  absent, fickle, flighty, play_night, play_out, round_the_hazards, straight_to_fish,
+}
 import ./plover { Wish }
 import ./senses
-
-pub fn play_night(edit life: Life, player: fn(Night) -> Wish) -> Night {
-  var game = life.next_night()
-  play_out(edit game, player)
-  life = life.after(game)
-  game
-}
 
 test "a skilled player can hatch the whole clutch, though the foxes grow wary" {
   var life = Life {}

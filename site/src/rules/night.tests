@@ -1,34 +1,6 @@
-import ./players { absent, fresh_night, play_out, straight_to_fish }
-import ./senses { Senses, Sighting }
+import ./players { absent, play_out, straight_to_fish }
+import ./setups { fresh_night }
 import ./summers
-
-// It's night 2, and Sorrel knows where the nest is. Ten old tricks and these flights have given him
-// his doubt. He's at `place`, and is following her as she limps `lead` ahead of him.
-pub fn chased_by_sorrel(flights: Int, place: Point, lead: Point) -> Night {
-  var game = fresh_night(2)
-  game.watchers[0].memory = Memory { tricks: List.filled(10, Point {}), nest: game.nest }
-  while game.visit is none { game.step(Wish {}) }
-
-  game.bird = Plover { place: place + lead, facing: lead.angle(), pose: :limping }
-  edit current = game.visit else panic("he hasn't come")
-  for pose in List.filled(flights, plover.Pose.taking_off)
-      + List.filled(3 * second, plover.Pose.limping) {
-    current.fox.step(Senses { bird: Sighting { place: place + lead, pose } })
-    current.fox.place = place
-  }
-
-  expect current.fox.mind.attention.course == :bird and current.fox.gait == :walking
-  game
-}
-
-// Once a fox has come, the two of them are put at these places.
-pub fn meeting(take game: Night, his: Point, hers: Point) -> Night {
-  while game.visit is none { game.step(Wish {}) }
-  game.bird = Plover { place: hers }
-  edit current = game.visit else panic("he hasn't come")
-  current.fox.place = his
-  game
-}
 
 test "left alone, every fox finds the nest, and takes just one egg" {
   (number, eggs_left) = each((1, 3), (2, 2), (3, 1), (4, 1), (5, 0))

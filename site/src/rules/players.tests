@@ -1,18 +1,13 @@
 // Stand-ins for a person at the keys.
 import ./beach
-import ./fox { Fox, Name }
-import ./memory { Memory }
+import ./fox { Fox }
+import ./life { Life }
 import ./night { Night }
 import ./plover { Wish }
 import ./point { Point, turn_toward }
 import ./senses { whiff_at }
-import ./summers
+import ./setups { fox_in }
 import ./ticks { second }
-
-// This night of her first summer, with foxes who remember nothing.
-pub fn fresh_night(number: Int, eggs: Size = 4) -> Night {
-  Night(summers.plan(1, number), summers.first_nest(), none, eggs, Name.all.map(_ => Memory {}))
-}
 
 // The player gets to change the keys only four times a second.
 pub fn play_out(edit game: Night, player: fn(Night) -> Wish) {
@@ -20,6 +15,14 @@ pub fn play_out(edit game: Night, player: fn(Night) -> Wish) {
     wish = player(game)
     for _ in 0..second / 4 { game.step(wish) }
   }
+}
+
+// She plays the next night of this life, and moves it on to that dawn.
+pub fn play_night(edit life: Life, player: fn(Night) -> Wish) -> Night {
+  var game = life.next_night()
+  play_out(edit game, player)
+  life = life.after(game)
+  game
 }
 
 // The keys can steer her only eight ways.
@@ -88,6 +91,12 @@ pub fn leading_to(goal: Point, game: Night) -> Wish {
     heading: (station - here) / 20.0,
     drags_wing: 90.0 < here.distance_to(hunter.place) < 150.0,
   }
+}
+
+// She limps this far to the west of him, and runs whenever she's out of place.
+pub fn limping_by(gap: F64, game: Night) -> Wish {
+  way = fox_in(game).place + Point(-gap, 0.0) - game.bird.place
+  Wish { heading: way / 4.0, drags_wing: way.length() < 8.0 }
 }
 
 // She lets him go by, and then limps at the foot of the dunes behind him.

@@ -1,28 +1,16 @@
 // What a flight costs her with a fox whose doubt is already 100.
 import ./doubts { Cause }
-import ./fox { Fox }
 import ./memory { Memory }
 import ./mind { Mind }
-import ./night { Night, chased_by_sorrel }
+import ./night { Night }
+import ./players { limping_by }
 import ./plover { Wish }
 import ./point { Point }
 import ./senses { Senses, Sighting, Whiff }
+import ./setups { be_caught, chased_by_sorrel, far_chase, fish_smelled, fox_in, take_off }
 import ./ticks { second }
 
 const nest = Point(1000.0, 640.0)
-
-// He's at (1600, 280), and she's 100 ahead. Three flights give him a doubt of 85, and four of 100.
-pub fn far_chase(flights: Int) -> Night {
-  chased_by_sorrel(flights, Point(1600.0, 280.0), Point(-100.0, 0.0))
-}
-
-pub fn fox_in(game: Night) -> Fox { game.visit?.fox else panic("he has gone") }
-
-// She limps this far to the west of him, and runs whenever she's out of place.
-pub fn limping_by(gap: F64, game: Night) -> Wish {
-  way = fox_in(game).place + Point(-gap, 0.0) - game.bird.place
-  Wish { heading: way / 4.0, drags_wing: way.length() < 8.0 }
-}
 
 // The causes of his latest doubts, each with the doubt that it left him.
 fn last_doubts(game: Night, count: Int) -> List<(Cause, Int)> {
@@ -32,11 +20,6 @@ fn last_doubts(game: Night, count: Int) -> List<(Cause, Int)> {
 
 fn limp_for(edit game: Night, gap: F64, ticks: Int) {
   for _ in 0..ticks { game.step(limping_by(gap, game)) }
-}
-
-pub fn take_off(edit game: Night) {
-  game.step(Wish { flies: true })
-  expect game.bird.pose == :taking_off
 }
 
 // From the tick of a takeoff, she does all she can to tempt him, to no avail until `ticks` are up.
@@ -153,11 +136,6 @@ test "120 from the nest, a flight costs an egg however she limps" (moves: List<(
   expect game.eggs == 3 and fox_in(game).haul == :egg
 }
 
-// She limps on the spot until he has her.
-pub fn be_caught(edit game: Night) {
-  while game.bird.shaken_left == 0 { game.step(Wish { drags_wing: true }) }
-}
-
 test "a bolt counts as a flight" {
   var game = far_chase(4)
   be_caught(edit game)
@@ -181,14 +159,6 @@ test "he finishes a pounce that he has begun, and starts no other" {
 
   expect (leaping, recovering) == (36, 72)
   expect_seen_through(edit game, 60.0, fox_in(game).mind.seeing_through_left)
-}
-
-// He has just smelled the fish at (1780, 900), and his feet are still following her.
-pub fn fish_smelled() -> Night {
-  var game = chased_by_sorrel(4, Point(1701.0, 900.0), Point(0.0, -100.0))
-  game.step(Wish { drags_wing: true })
-  expect fox_in(game).mind.attention.ears == :fish
-  game
 }
 
 test "a fox who has smelled a fish still takes it" {

@@ -3,13 +3,14 @@ import math { tau }
 import random { Rng }
 import ./beach
 import ./fox { Fox }
-import ./life { Life, Winter, play_night }
+import ./life { Life, Winter }
 import ./memory { Memory }
-import ./night { Night, meeting }
-import ./players { leading_to, on_keyboard, round_the_hazards }
+import ./night { Night }
+import ./players { leading_to, on_keyboard, play_night, round_the_hazards }
 import ./plover { Wish }
 import ./point { Point }
 import ./senses { plume_edge, plume_length }
+import ./setups { meeting }
 import ./summers { Pick }
 import ./ticks { second }
 
