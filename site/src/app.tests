@@ -1,5 +1,5 @@
 import test_tabs { BrowserTab, css, wait }
-import ./driver { clearing_in, resume, start_game, wait_for_dawn }
+import ./driver { clearing_in, open_game, start_game, tiny, wait_for_dawn }
 import ./rules/life { Life }
 import ./rules/plover { Wish }
 import ./rules/point { Point }
@@ -52,7 +52,7 @@ test "she drags her wing for as long as either of its keys is held" {
 
 // She runs for a second with each of these keys, and then flies. This gives her trails at dawn.
 fn trails_after(running_keys: [Str], flying_key: Str) -> List<Text?> {
-  tab = resume(Life {})
+  tab = open_game(saved: Life {}, device: tiny)
   tab.click("Begin the first night")
   for key in running_keys {
     tab.key_down(key)
@@ -145,7 +145,7 @@ fn expect_one_press(tab: BrowserTab, key: Str, result: Str) {
 
 test "on every screen, a key that's held counts as one press" {
   set_time_limit(5m)
-  tab = resume(Life { nights_done: 4, eggs: 1 })
+  tab = open_game(saved: Life { nights_done: 4, eggs: 1 })
   tab.focus("Start over")
   expect_one_press(tab, "enter", "Give it up")
   expect_one_press(tab, "escape", "Begin night 5")
@@ -167,7 +167,7 @@ test "on every screen, a key that's held counts as one press" {
 
 test "at her last ending too, a key that's held counts as one press" {
   set_time_limit(120s)
-  tab = resume(Life { ..dusk_of(5, :west), nights_done: 5 })
+  tab = open_game(saved: Life { ..dusk_of(5, :west), nights_done: 5 })
   expect_one_press(tab, "enter", "Begin the first night")
 }
 

@@ -1,6 +1,6 @@
 // Steps that the page tests share.
 import json
-import test_tabs { BrowserTab, becomes_true, css, open_blank_tab, open_tab, wait }
+import test_tabs { BrowserTab, becomes_true, css, open_blank_tab, wait }
 import ./art/camera { Band }
 import ./rules/life { Life }
 import ./rules/night { Night }
@@ -9,47 +9,48 @@ import ./rules/plover { Wish }
 
 pub const doesnt_count = "Another tab has moved on, so this night doesn't count."
 
-// A small window and a low frame rate keep a whole night quick to draw.
-pub fn open_game() -> BrowserTab {
-  tab = open_tab("/")
-  tab.resize(1000, 600)
-  tab.set_frame_rate(4)
-  tab
-}
+pub data Device { width: Int, height: Int, has_touch: Bool = false }
 
-pub fn start_game() -> BrowserTab {
-  tab = open_game()
-  tab.click("Begin the first night")
-  tab
-}
+const laptop = Device { width: 1000, height: 600 }
 
-pub fn start_on_phone(width: Int, height: Int) -> BrowserTab {
+// Painting the canvas takes most of a test's time. So this is for a test that plays whole nights,
+// and doesn't care how they look.
+pub const tiny = Device { width: 320, height: 240 }
+
+pub fn phone(width: Int, height: Int) -> Device { Device { width, height, has_touch: true } }
+
+// A low frame rate keeps a whole night quick too. Each frame then takes 30 ticks.
+const frames_a_second = 4
+
+// Tabs share their storage, so without `saved` this opens whatever another has left there.
+pub fn open_game(saved: Life? = none, device: Device = laptop) -> BrowserTab {
   tab = open_blank_tab()
-  tab.add_touch_screen()
-  tab.resize(width, height)
+  if device.has_touch { tab.add_touch_screen() }
+  tab.resize(device.width, device.height)
+  if saved is some(life) { store_life(tab, life) }
   tab.visit("/")
-  tab.set_frame_rate(4)
-  tab.tap("Begin the first night")
+  tab.set_frame_rate(frames_a_second)
   tab
 }
 
-pub fn resume(saved: Life) -> BrowserTab {
-  tab = open_game()
-  tab.store(:local, "season", json.encode(saved))
-  tab.reload()
-  tab.set_frame_rate(4)
+// A new player opens the game, and begins her first night.
+pub fn start_game(device: Device = laptop) -> BrowserTab {
+  tab = open_game(device: device)
+  button = "Begin the first night"
+  if device.has_touch { tab.tap(button) } else { tab.click(button) }
   tab
 }
 
-pub fn resume_on_phone(saved: Life, width: Int, height: Int) -> BrowserTab {
-  tab = open_blank_tab()
-  tab.add_touch_screen()
-  tab.resize(width, height)
-  tab.visit("/")
-  tab.store(:local, "season", json.encode(saved))
+// Use this to play on after a reload, which would otherwise forget the frame rate.
+pub fn reload(tab: BrowserTab, saved: Life? = none) {
+  if saved is some(life) { store_life(tab, life) }
   tab.reload()
-  tab.set_frame_rate(4)
-  tab
+  tab.set_frame_rate(frames_a_second)
+}
+
+// A page that's open takes this for another tab's save.
+pub fn store_life(tab: BrowserTab, life: Life, is_heard: Bool = true) {
+  tab.store(:local, "season", json.encode(life), is_heard: is_heard)
 }
 
 pub fn all_that_is_saved(tab: BrowserTab) -> List<(Text, Text?)> {

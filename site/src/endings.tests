@@ -1,7 +1,7 @@
 // What each summer's ending offers, and the count of her chicks.
 import json
 import test_tabs { BrowserTab, css }
-import ./driver { resume, resume_on_phone, wait_for_dawn }
+import ./driver { open_game, phone, reload, tiny, wait_for_dawn }
 import ./rules/life { Life, Winter }
 import ./rules/point { Point }
 
@@ -16,25 +16,19 @@ fn ending_after(broods: [Int]) -> Life {
   }
 }
 
-fn load(tab: BrowserTab, saved: Life) {
-  tab.store(:local, "season", json.encode(saved))
-  tab.reload()
-  tab.set_frame_rate(4)
-}
-
 fn tally(tab: BrowserTab) -> Text { tab.texts(css(".tally div > *")).join(" ") }
 
 fn buttons(tab: BrowserTab) -> List<Text> { tab.texts(css(".story button")) }
 
 test "a life is counted summer by summer, and only a finished one can be the best" {
   set_time_limit(5m)
-  tab = resume(ending_after([4]))
+  tab = open_game(saved: ending_after([4]))
   for chicks in [0, 3, 2, 4] {
     expect buttons(tab) == ["Come back next summer", "Start over"]
     expect not tab.is_visible("Best life")
     for button in ["Come back next summer", "Middle scrape", "Nest here"] { tab.click(button) }
     dusk = json.decode<Life>(tab.stored(:local, "season") else "")
-    load(tab, Life { ..dusk, nights_done: if chicks == 0 { 2 } else { 5 }, eggs: chicks })
+    reload(tab, saved: Life { ..dusk, nights_done: if chicks == 0 { 2 } else { 5 }, eggs: chicks })
     if chicks == 0 {
       expect tally(tab) == "Summer 1 4 chicks Summer 2 0 chicks Total 4"
     }
@@ -48,7 +42,7 @@ test "a life is counted summer by summer, and only a finished one can be the bes
   dusk = json.decode<Life>(tab.stored(:local, "season") else "")
   expect dusk == Life {} and dusk.nest() == Point(1000.0, 640.0)
 
-  load(tab, ending_after([4, 4, 4, 4]))
+  reload(tab, saved: ending_after([4, 4, 4, 4]))
   expect tally(tab).ends_with("Total 16 Best life 13")
   tab.click("Start over")
   tab.click("Cancel")
@@ -57,17 +51,16 @@ test "a life is counted summer by summer, and only a finished one can be the bes
   tab.click("Give it up")
   expect tab.is_visible("Begin the first night")
 
-  load(tab, ending_after([1, 2, 3, 4, 1]))
+  reload(tab, saved: ending_after([1, 2, 3, 4, 1]))
   expect tally(tab).ends_with("Summer 5 1 chick Total 11 Best life 13")
   tab.click("Lay a new clutch")
-  load(tab, ending_after([2]))
+  reload(tab, saved: ending_after([2]))
   expect tally(tab) == "Summer 1 2 chicks Total 2 Best life 13"
 }
 
 test "her last dawn saves the best, even if her eggs are lost before the fifth night" {
   set_time_limit(120s)
-  tab = resume(Life { ..ending_after([4, 4, 4, 3, 1]), nights_done: 0 })
-  tab.resize(320, 240)
+  tab = open_game(saved: Life { ..ending_after([4, 4, 4, 3, 1]), nights_done: 0 }, device: tiny)
   (earlier, best) = each(("14", 15), ("16", 16), ("damaged", 15))
   tab.store(:local, "best", earlier, is_heard: false)
   tab.click("Begin night 1")
@@ -82,7 +75,7 @@ test "on a phone held either way, a long life's tally and its buttons need no sc
   set_time_limit(120s)
   (width, height) = each((390, 800), (800, 390))
   broods: List<Int> = each([4, 4, 4, 0], [4, 4, 4, 4, 4])
-  tab = resume_on_phone(ending_after(broods), width, height)
+  tab = open_game(saved: ending_after(broods), device: phone(width, height))
   tab.store(:local, "best", "20")
   expect tab.is_visible("Best life")
   for box in tab.bounding_boxes(css(".story :is(h1, .tally div, button)")) {
@@ -92,7 +85,10 @@ test "on a phone held either way, a long life's tally and its buttons need no sc
 
 test "in a narrow window that's wider than it's tall, no dawn or ending is cut off at the side" {
   set_time_limit(120s)
-  tab = resume_on_phone(Life { ..ending_after([4, 4, 4, 1]), nights_done: 0 }, 320, 256)
+  tab = open_game(
+    saved: Life { ..ending_after([4, 4, 4, 1]), nights_done: 0 },
+    device: phone(320, 256),
+  )
   tab.tap("Begin night 1")
   wait_for_dawn(tab)
   expect not tab.overflows_horizontally(css(".dawn [role=tabpanel]"))

@@ -1,7 +1,9 @@
 // A night counts only if the saved life is just as it was at its dusk.
 import json
 import test_tabs { BrowserTab, css }
-import ./driver { act_until, all_that_is_saved, doesnt_count, open_game, resume, wait_for_dawn }
+import ./driver {
+  act_until, all_that_is_saved, doesnt_count, open_game, reload, tiny, wait_for_dawn,
+}
 import ./rules/life { Life }
 import ./rules/players { round_the_hazards }
 import ./rules/setups { dusk_of }
@@ -11,8 +13,7 @@ with test_tabs
 const map_button = "Last night's map"
 
 fn left_paused(dusk: Life) -> BrowserTab {
-  tab = resume(dusk)
-  tab.resize(320, 240)
+  tab = open_game(saved: dusk, device: tiny)
   tab.click(css(".story .primary"))
   tab.press("p")
   tab
@@ -21,8 +22,7 @@ fn left_paused(dusk: Life) -> BrowserTab {
 test "a forgotten tab's dawn leaves alone a life that was begun since" {
   set_time_limit(5m)
   forgotten = left_paused(dusk_of(3, :west))
-  tab = open_game()
-  tab.resize(320, 240)
+  tab = open_game(device: tiny)
   for button in ["Start over", "Give it up", "Begin the first night"] { tab.click(button) }
   wait_for_dawn(tab)
   (dawn, saved) = (tab.screen(), all_that_is_saved(tab))
@@ -41,8 +41,7 @@ test "a forgotten tab's dawn leaves alone a life that was begun since" {
       expect either.is_visible("Summer 1 · Night 2 of 5")
       either.click(map_button)
       expect either.screen() == dawn and either.name_of(css(".eggs")) == "3 of 4 eggs"
-      either.reload()
-      either.set_frame_rate(4)
+      reload(either)
     }
   }
 
@@ -86,8 +85,7 @@ test "of two tabs' last nights the first dawn stands, whether it's the better or
 
 test "with storage full from the start, every night counts" {
   set_time_limit(5m)
-  tab = if each(true, false) { open_game() } else { resume(Life {}) }
-  tab.resize(320, 240)
+  tab = open_game(saved: each<Life?>(none, Life {}), device: tiny)
   tab.set_storage_full(true)
   for button in ["Begin the first night", "Begin night 2"] {
     tab.click(button)
@@ -108,13 +106,10 @@ test "with storage full from the start, every night counts" {
 test "a tab that only opens the dusk, or reloads it, doesn't stop a night from counting" {
   set_time_limit(5m)
   nights_done = each(0, 1)
-  tab = if nights_done == 0 { open_game() } else { resume(Life { nights_done }) }
-  tab.resize(320, 240)
+  tab = open_game(saved: if nights_done == 0 { none } else { Life { nights_done } }, device: tiny)
   tab.click(css(".story .primary"))
-  onlooker = open_game()
-  onlooker.reload()
-  onlooker.resize(320, 240)
-  onlooker.set_frame_rate(4)
+  onlooker = open_game(device: tiny)
+  reload(onlooker)
   wait_for_dawn(tab)
   expect not tab.is_visible(doesnt_count)
   expect json.decode<Life>(tab.stored(:local, "season") else "").nights_done == nights_done + 1

@@ -1,6 +1,6 @@
 // What the page shows of a fox who sees through her.
 import test_tabs { BrowserTab, css, role }
-import ./driver { act_until, resume, wait_for_dawn }
+import ./driver { act_until, open_game, tiny, wait_for_dawn }
 import ./rules/night { Night }
 import ./rules/players { limping_by }
 import ./rules/plover { Wish }
@@ -35,8 +35,7 @@ fn is_far_chase(game: Night) -> Bool {
 
 // This plays until he's following her near (1600, 280), with a doubt of 100.
 pub fn chased_at_full_doubt() -> (BrowserTab, Night) {
-  tab = resume(wary_sorrel())
-  tab.resize(320, 240)
+  tab = open_game(saved: wary_sorrel(), device: tiny)
   tab.click("Begin night 2")
   var twin = wary_sorrel().next_night()
   act_until(tab, edit twin, wearing_him_out, is_far_chase)

@@ -1,6 +1,6 @@
 import json
 import test_tabs { becomes_true, css, wait }
-import ./driver { act_out, open_game, resume, start_game, wait_for_dawn }
+import ./driver { act_out, open_game, start_game, store_life, tiny, wait_for_dawn }
 import ./rules/players { play_out, straight_to_fish }
 import ./rules/setups { dusk_of, wary_life }
 
@@ -20,7 +20,7 @@ test "a reload at dawn goes on to the next night, with the egg still lost" {
 
 test "a reload in the middle of a night goes back to its dusk" {
   set_time_limit(120s)
-  tab = resume(Life { nights_done: 1, eggs: 3 })
+  tab = open_game(saved: Life { nights_done: 1, eggs: 3 })
   tab.click("Begin night 2")
   tab.press("f")
   expect becomes_true(1m, () => tab.name_of(css(".eggs")) == "2 of 4 eggs")
@@ -51,7 +51,7 @@ test "a save that makes no sense gives a new season" {
 
 test "starting over asks first, and then forgets the save" {
   set_time_limit(120s)
-  tab = resume(Life { nights_done: 2 })
+  tab = open_game(saved: Life { nights_done: 2 })
   tab.click("Start over")
   tab.click("Cancel")
   expect tab.is_visible("Begin night 3")
@@ -71,12 +71,10 @@ test "another tab's save doesn't disturb a night" {
 
 test "a night that was left paused in one tab doesn't undo those played in another" {
   set_time_limit(5m)
-  forgotten = start_game()
-  forgotten.resize(320, 240)
+  forgotten = start_game(device: tiny)
   forgotten.press("p")
 
-  tab = start_game()
-  tab.resize(320, 240)
+  tab = start_game(device: tiny)
   wait_for_dawn(tab)
   tab.click("Go on")
   tab.click("Begin night 2")
@@ -94,8 +92,10 @@ test "a night that was left paused in one tab doesn't undo those played in anoth
 test "from any screen, a tab goes on to the life that another has saved, and leaves that whole" {
   set_time_limit(5m)
   left_at = each(Phase.all)
-  tab = resume(Life { nights_done: if left_at is :ending | :picking { 5 } else { 0 } })
-  tab.resize(320, 240)
+  tab = open_game(
+    saved: Life { nights_done: if left_at is :ending | :picking { 5 } else { 0 } },
+    device: tiny,
+  )
   if left_at == :picking { tab.click("Come back next summer") }
   has_begun = left_at is :playing | :paused | :dawn | :looking_back
   if has_begun { tab.click("Begin the first night") }
@@ -107,7 +107,7 @@ test "from any screen, a tab goes on to the life that another has saved, and lea
   }
 
   elsewhere = Life { ..wary_life(), nights_done: 3, eggs: 2 }
-  tab.store(:local, "season", json.encode(elsewhere))
+  store_life(tab, elsewhere)
   if left_at == :paused { tab.click("Carry on") }
   if left_at == :picking { tab.click("Back") }
   if has_begun {
@@ -124,8 +124,7 @@ test "from any screen, a tab goes on to the life that another has saved, and lea
 
 test "a life goes on even if the browser can't save it" {
   set_time_limit(120s)
-  tab = resume(Life { ..dusk_of(5, :west), nights_done: 5 })
-  tab.resize(320, 240)
+  tab = open_game(saved: Life { ..dusk_of(5, :west), nights_done: 5 }, device: tiny)
   tab.set_storage_full(true)
   tab.click("Lay a new clutch")
   tab.press("enter")
@@ -136,7 +135,7 @@ test "a life goes on even if the browser can't save it" {
 
 test "the ending counts the chicks" {
   set_time_limit(120s)
-  tab = resume(Life { nights_done: 5, eggs: 1 })
+  tab = open_game(saved: Life { nights_done: 5, eggs: 1 })
   expect tab.is_visible("1 chick on the shingle") and tab.is_visible("1 of your 4 eggs hatched.")
 }
 
@@ -149,9 +148,8 @@ test "a summer whose last night is played well at the keys ends with four chicks
     dusk = dusk.after(earlier)
   }
 
-  tab = resume(dusk)
+  tab = open_game(saved: dusk, device: tiny)
   tab.click("Begin night 5")
-  tab.resize(320, 240)
   var twin = dusk.next_night()
   act_out(tab, edit twin)
   expect tab.is_visible("Night 5 is over, and no egg was lost.")
@@ -171,7 +169,7 @@ test "a summer whose last night is played well at the keys ends with four chicks
 test "dusk explains the blue feathers just if one of its foxes remembers a trick" {
   set_time_limit(120s)
   (dusk, is_explained) = each((wary_life(), true), (Life {}, false))
-  tab = resume(Life { ..dusk, nights_done: 1 })
+  tab = open_game(saved: Life { ..dusk, nights_done: 1 })
   expect tab.is_visible("Begin night 2")
   expect tab.is_visible(
     "A blue feather marks each trick that a fox remembers. Limp there again, and he'll doubt you."
@@ -180,5 +178,6 @@ test "dusk explains the blue feathers just if one of its foxes remembers a trick
 
 test "an ending with four chicks is called flawless" {
   set_time_limit(120s)
-  expect resume(Life { nights_done: 5 }).is_visible("Every egg hatched. It was a flawless run.")
+  expect open_game(saved: Life { nights_done: 5 })
+    .is_visible("Every egg hatched. It was a flawless run.")
 }

@@ -1,5 +1,5 @@
 import test_tabs { BrowserTab, becomes_true, css, role, wait }
-import ./driver { act_until, resume, resume_on_phone, start_game }
+import ./driver { Device, act_until, open_game, start_game, tiny }
 import ./rules/life { Life }
 import ./rules/players { round_the_hazards }
 import ./rules/setups { dusk_of, mean_tide }
@@ -26,7 +26,7 @@ test "the panel shows his ears turn to the eggs before one goes" {
 
 test "the panel names each fox in his turn, and is gone between them" {
   set_time_limit(120s)
-  tab = resume(Life { nights_done: 1 })
+  tab = open_game(saved: Life { nights_done: 1 }, device: tiny)
   tab.click("Begin night 2")
   var shown = List<Text>()
   while not tab.is_visible("Dawn") {
@@ -72,16 +72,15 @@ test "the sound stays off after a reload" {
 
 test "dusk says when there are fewer fish than foxes, and only then" {
   set_time_limit(120s)
-  tab = resume(mean_tide())
+  tab = open_game(saved: mean_tide())
   expect tab.texts(css(".shortage"))
     == ["Only 1 fish for 2 foxes. When the fish run out, hold a fox off until he gives up."]
-  expect resume(dusk_of(2, :middle)).count(css(".shortage")) == 0
+  expect open_game(saved: dusk_of(2, :middle)).count(css(".shortage")) == 0
 }
 
 test "once the fish are gone, his panel counts down from 70, and then he goes home with nothing" {
   set_time_limit(5m)
-  tab = resume(mean_tide())
-  tab.resize(320, 240)
+  tab = open_game(saved: mean_tide(), device: tiny)
   tab.click("Begin night 3")
   var twin = mean_tide().next_night(), shown = List<Text>()
   act_until(tab, edit twin, round_the_hazards, now => {
@@ -100,7 +99,7 @@ test "once the fish are gone, his panel counts down from 70, and then he goes ho
 
 test "on a phone, the countdown is inside his panel, and that's clear of the chase" {
   set_time_limit(5m)
-  tab = resume_on_phone(mean_tide(), 320, 240)
+  tab = open_game(saved: mean_tide(), device: Device { ..tiny, has_touch: true })
   tab.click("Begin night 3")
   var twin = mean_tide().next_night()
   act_until(tab, edit twin, round_the_hazards, now => now.seconds_to_hold() == 69)

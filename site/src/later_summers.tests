@@ -2,7 +2,7 @@
 import json
 import test_tabs { BrowserTab, css, role, wait }
 import ./art/camera { Camera }
-import ./driver { act_until, resume, resume_on_phone, wait_for_dawn }
+import ./driver { act_until, open_game, phone, tiny, wait_for_dawn }
 import ./rules/life { Life }
 import ./rules/memory { Memory }
 import ./rules/night { Night }
@@ -31,7 +31,7 @@ fn dusk_camera(nest: Point) -> Camera {
 test "at every scrape, dusk shows four eggs there with her beside them" {
   set_time_limit(5m)
   dusk = dusk_of(each(2..=5), each(Pick.all))
-  tab = resume(dusk)
+  tab = open_game(saved: dusk)
   wait(500ms)
   (nest, lens) = (dusk.nest(), dusk_camera(dusk.nest()))
   for angle in [0.6, 2.17, 3.74, 5.31] {
@@ -45,7 +45,7 @@ test "at every scrape, dusk shows four eggs there with her beside them" {
 
 test "last summer's scrape is a dark hollow on the beach" {
   set_time_limit(120s)
-  tab = resume(dusk_of(2, :west))
+  tab = open_game(saved: dusk_of(2, :west))
   wait(500ms)
   lens = dusk_camera(Point(780.0, 560.0))
   for offset in [Point {}, Point(10.0, 7.0), Point(-10.0, -7.0)] {
@@ -58,8 +58,7 @@ test "last summer's scrape is a dark hollow on the beach" {
 
 test "the map has the new nest, its scent and the hollow, and names the summer" {
   set_time_limit(120s)
-  tab = resume(dusk_of(3, :east))
-  tab.resize(320, 240)
+  tab = open_game(saved: dusk_of(3, :east), device: tiny)
   tab.click("Begin night 1")
   wait_for_dawn(tab)
   for _ in 0..2 {
@@ -95,13 +94,12 @@ fn letting_flint_look(game: Night) -> Wish {
 
 test "a fox who finds the old scrape empty has a pin for it, and then forgets it" {
   set_time_limit(5m)
-  tab = resume(flint_remembering(:west))
+  tab = open_game(saved: flint_remembering(:west), device: tiny)
   expect tab.texts(css(".cast li")) == [
     "Bracken is young and hopeful. He knows no tricks.",
     "Flint is a long jumper. He knows no tricks. He remembers last summer's scrape.",
   ]
 
-  tab.resize(320, 240)
   tab.click("Begin night 1")
   var twin = flint_remembering(:west).next_night()
   act_until(tab, edit twin, letting_flint_look, _ => false)
@@ -112,18 +110,17 @@ test "a fox who finds the old scrape empty has a pin for it, and then forgets it
   expect Point(spot[0], spot[1]).distance_to(first_nest).is_near(84.7, 0.3)
 
   saved = json.decode<Life>(tab.stored(:local, "season") else "")
-  later = resume(Life { ..saved, nights_done: 2 })
+  later = open_game(saved: Life { ..saved, nights_done: 2 })
   expect later.texts(css(".cast li"))[0] == "Flint is a long jumper. He remembers 1 trick."
 }
 
 test "once a fox has seen the new nest, dusk says so and no more of the old one" {
   set_time_limit(120s)
-  tab = resume(Life { ..flint_remembering(:east), nights_done: 2 })
-  tab.resize(320, 240)
+  tab = open_game(saved: Life { ..flint_remembering(:east), nights_done: 2 }, device: tiny)
   tab.click("Begin night 3")
   wait_for_dawn(tab)
   saved = json.decode<Life>(tab.stored(:local, "season") else "")
-  later = resume(Life { ..saved, nights_done: 4 })
+  later = open_game(saved: Life { ..saved, nights_done: 4 })
   expect later.texts(css(".cast li"))[2]
     == "Flint is a long jumper. He knows no tricks. He knows where the nest is."
 }
@@ -132,7 +129,10 @@ test "the dusks with most to say fit a phone held either way, and a small window
   set_time_limit(5m)
   memory = Memory { tricks: List.filled(12, first_nest), old_scrape: first_nest }
   (summer, nights_done) = each((3, 3), (4, 1), (4, 4), (5, 4))
-  tab = resume_on_phone(Life { ..dusk_of(summer, :east, memory: memory), nights_done }, 800, 390)
+  tab = open_game(
+    saved: Life { ..dusk_of(summer, :east, memory: memory), nights_done },
+    device: phone(800, 390),
+  )
   for (width, height) in [(800, 390), (390, 800), (1000, 600)] {
     tab.resize(width, height)
     for box in tab.bounding_boxes(css(".story > *")) {

@@ -2,7 +2,9 @@
 import json
 import random
 import test_tabs { BoundingBox, BrowserTab, css, role, wait }
-import ./driver { all_that_is_saved, doesnt_count, open_game, resume, start_game, wait_for_dawn }
+import ./driver {
+  all_that_is_saved, doesnt_count, open_game, reload, start_game, tiny, wait_for_dawn,
+}
 import ./rules/life { Life }
 import ./rules/setups { wary_life }
 
@@ -54,7 +56,7 @@ test "after a reload, night 2's dusk still has night 1's map" {
 
 test "a reload halfway through night 3 leaves night 2's map just as its dawn showed it" {
   set_time_limit(5m)
-  tab = resume(Life { ..wary_life(), nights_done: 1 })
+  tab = open_game(saved: Life { ..wary_life(), nights_done: 1 })
   tab.click("Begin night 2")
   tab.key_down("up")
   tab.key_down("space")
@@ -77,7 +79,7 @@ test "a reload halfway through night 3 leaves night 2's map just as its dawn sho
 
 test "the ending has the last night's map, until she starts over" {
   set_time_limit(120s)
-  tab = resume(Life { nights_done: 2, eggs: 1 })
+  tab = open_game(saved: Life { nights_done: 2, eggs: 1 })
   tab.click("Begin night 3")
   wait_for_dawn(tab)
   tab.click("Go on")
@@ -96,7 +98,7 @@ test "the ending has the last night's map, until she starts over" {
 
 test "a save from before maps were kept opens as it did, with no map" {
   set_time_limit(120s)
-  tab = resume(Life {})
+  tab = open_game(saved: Life {})
   tab.store(
     :local,
     "season",
@@ -123,15 +125,13 @@ fn saved_life(tab: BrowserTab) -> Life {
 // Two tabs take these steps. The second runs her about, so its maps differ even when its life
 // doesn't. A dawn saves its night just if the saved life is as it was at that night's dusk.
 fn expect_the_saved_lifes_map(steps: [(Int, Step)]) {
-  tabs = [open_game(), open_game()]
-  for tab in tabs { tab.resize(320, 240) }
+  tabs = [open_game(device: tiny), open_game(device: tiny)]
   var kept: Sheet? = none
   var life_at_dusk: List<Life?> = [none, none]
   for (which, step) in steps {
     tab = tabs[which]
     if step == :reload {
-      tab.reload()
-      tab.set_frame_rate(4)
+      reload(tab)
       life_at_dusk[which] = none
     } else if life_at_dusk[which] is some(dusk) {
       (counts, before) = (saved_life(tab) == dusk, all_that_is_saved(tab))
@@ -204,8 +204,7 @@ test "a night from before starting over counts only if the saved life is just th
 }
 
 fn at_second_dusk() -> BrowserTab {
-  tab = start_game()
-  tab.resize(320, 240)
+  tab = start_game(device: tiny)
   wait_for_dawn(tab)
   tab.click("Go on")
   tab
@@ -230,12 +229,11 @@ test "a damaged map is left out, and costs the life nothing" {
     start + `"chases":[` + chase + "," + chase + "]}",
   ] {
     tab.store(:local, "map", damaged)
-    tab.reload()
+    reload(tab)
     expect tab.is_visible("Begin night 2") and not tab.is_visible(map_button)
     expect tab.stored(:local, "season") == life
   }
 
-  tab.set_frame_rate(4)
   tab.click("Begin night 2")
   wait_for_dawn(tab)
   tab.reload()
@@ -271,8 +269,7 @@ test "with storage all but full, the life takes the old map's room and is saved"
 
 test "an overtaken night leaves the saved map alone, even if its tab never heard of that" {
   set_time_limit(5m)
-  tab = resume(Life { nights_done: 1 })
-  tab.resize(320, 240)
+  tab = open_game(saved: Life { nights_done: 1 }, device: tiny)
   tab.click("Begin night 2")
   wait_for_dawn(tab)
   ahead = ["season", "map"].map(key => (key, tab.stored(:local, key)))

@@ -1,6 +1,6 @@
 // The night's panels and buttons fit any window of at least 320 by 320.
 import test_tabs { BoundingBox, BrowserTab, css, wait }
-import ./driver { act_until, resume, resume_on_phone, start_on_phone }
+import ./driver { Device, act_until, open_game, phone, start_game }
 import ./rules/players { round_the_hazards }
 import ./rules/setups { mean_tide }
 
@@ -37,7 +37,7 @@ fn expect_the_panels_to_fit(tab: BrowserTab, width: Int, height: Int) {
 test "in a small touch window, the panels fit, and a finger can work each button" {
   set_time_limit(120s)
   (width, height) = each((600, 520), (640, 540), (320, 568), (360, 320))
-  tab = start_on_phone(width, height)
+  tab = start_game(device: phone(width, height))
   wait(3s)
   expect tab.is_visible("Ears on his round")
   expect_the_panels_to_fit(tab, width, height)
@@ -79,8 +79,12 @@ fn expect_them_to_fit_any_window(tab: BrowserTab) {
 test "in any window, by touch or by keys, the panels fit and leave room for the chase" {
   set_time_limit(10m)
   dusk = mean_tide()
-  tab = if each(true, false) { resume_on_phone(dusk, 320, 320) } else { resume(dusk) }
-  tab.resize(320, 320)
+  tab = open_game(saved: dusk, device: Device {
+    width: 320,
+    height: 320,
+    has_touch: each(true, false),
+  })
+
   tab.click("Begin night 3")
   var twin = dusk.next_night()
   act_until(tab, edit twin, round_the_hazards, now => now.visit is not none)

@@ -1,6 +1,6 @@
 import json
 import test_tabs { BoundingBox, BrowserTab, css, wait }
-import ./driver { all_that_is_saved, open_game, resume, resume_on_phone, wait_for_dawn }
+import ./driver { all_that_is_saved, open_game, phone, reload, store_life, tiny, wait_for_dawn }
 import ./rules/setups { dusk_of }
 
 with test_tabs
@@ -15,11 +15,6 @@ fn load_old_save(tab: BrowserTab) {
   tab.store(:local, "season", old_life)
   tab.store(:local, "map", `{"season":` + old_life + `,"chases":` + old_chases + "}")
   reload(tab)
-}
-
-fn reload(tab: BrowserTab) {
-  tab.reload()
-  tab.set_frame_rate(4)
 }
 
 fn saved_nest(tab: BrowserTab) -> Point {
@@ -65,8 +60,8 @@ test "an old save is summer 1 with its map, and nothing changes until she nests 
   means = each(Means.all)
   tab = match means {
     :keys | :mouse => open_game()
-    :upright_phone => resume_on_phone(Life {}, 390, 800)
-    :sideways_phone => resume_on_phone(Life {}, 800, 390)
+    :upright_phone => open_game(device: phone(390, 800))
+    :sideways_phone => open_game(device: phone(800, 390))
   }
 
   load_old_save(tab)
@@ -104,7 +99,7 @@ test "an old save is summer 1 with its map, and nothing changes until she nests 
 
 test "she's shown last summer's scrape, the five coming winds, and the scent from her pick" {
   set_time_limit(120s)
-  tab = resume(Life { ..dusk_of(2, :west), nights_done: 5 })
+  tab = open_game(saved: Life { ..dusk_of(2, :west), nights_done: 5 })
   tab.click("Come back next summer")
   expect tab.is_visible("Summer 3") and tab.count(css(".hollow[cx='780'][cy='560']")) == 1
   expect tab.texts(css(".winds li")) == [
@@ -122,7 +117,7 @@ test "she's shown last summer's scrape, the five coming winds, and the scent fro
 test "in any window, each scrape is at its place on the map, and clear of the others" {
   set_time_limit(5m)
   summer = each(1..5)
-  tab = resume(Life { ..dusk_of(summer, :east), nights_done: 5 })
+  tab = open_game(saved: Life { ..dusk_of(summer, :east), nights_done: 5 })
   tab.click("Come back next summer")
   for (width, height) in [
     (320, 568), (390, 800), (768, 1024), (568, 320), (800, 390), (1920, 1080),
@@ -158,7 +153,7 @@ test "in a small touch window, a tap picks just the scrape that it's on" {
   set_time_limit(120s)
   (width, height, nest) =
     each((360, 320, Pick.west), (412, 380, Pick.middle), (320, 256, Pick.east))
-  tab = resume_on_phone(Life { ..dusk_of(4, :west), nights_done: 5 }, width, height)
+  tab = open_game(saved: Life { ..dusk_of(4, :west), nights_done: 5 }, device: phone(width, height))
   tab.tap("Come back next summer")
   expect_scrapes_to_suit_a_finger(tab)
 
@@ -176,7 +171,7 @@ test "in a small touch window, a tap picks just the scrape that it's on" {
 test "in any window at least 320 wide, however short, a finger can get to each scrape" {
   set_time_limit(10m)
   ending = Life { ..dusk_of(each(1..5), :east), nights_done: 5 }
-  tab = resume_on_phone(ending, 320, 568)
+  tab = open_game(saved: ending, device: phone(320, 568))
   tab.set_frame_rate(1)
   tab.tap("Come back next summer")
   for width in [320, 412, 501, 559, 560, 700, 1280] {
@@ -197,8 +192,7 @@ test "in any window at least 320 wide, however short, a finger can get to each s
 
 test "she can come back even if the browser can't save it" {
   set_time_limit(120s)
-  tab = resume(Life { nights_done: 5 })
-  tab.resize(320, 240)
+  tab = open_game(saved: Life { nights_done: 5 }, device: tiny)
   tab.set_storage_full(true)
   pick_the_east_scrape(tab, :mouse)
   tab.click("Nest here")
@@ -210,12 +204,12 @@ test "she can come back even if the browser can't save it" {
 
 test "of two tabs' picks the first stands, and a third tab's old night changes nothing" {
   set_time_limit(5m)
-  late = resume(Life { nights_done: 4 })
-  late.resize(320, 240)
+  late = open_game(saved: Life { nights_done: 4 }, device: tiny)
   late.click("Begin night 5")
   late.press("p")
 
-  (one, other) = (resume(Life { nights_done: 5, eggs: 3 }), open_game())
+  one = open_game(saved: Life { nights_done: 5, eggs: 3 }, device: tiny)
+  other = open_game(device: tiny)
   for tab in [one, other] { tab.click("Come back next summer") }
   one.click("West scrape")
   other.click("East scrape")
@@ -225,7 +219,6 @@ test "of two tabs' picks the first stands, and a third tab's old night changes n
   expect one.is_visible("Summer 2 · Night 1 of 5") and other.screen() == one.screen()
 
   saved = all_that_is_saved(one)
-  for tab in [one, other] { tab.resize(320, 240) }
   late.click("Carry on")
   wait_for_dawn(late)
   expect late.is_visible("Summer 1") and all_that_is_saved(late) == saved
@@ -235,14 +228,14 @@ test "of two tabs' picks the first stands, and a third tab's old night changes n
 
 test "a late pick leaves alone whatever another tab has saved, even if it never heard of that" {
   set_time_limit(5m)
-  tab = resume(Life { nights_done: 5 })
+  tab = open_game(saved: Life { nights_done: 5 })
   pick_the_east_scrape(tab, :mouse)
   (elsewhere, screen) = each(
     (Life { ..dusk_of(2, :west), nights_done: 1 }, "Summer 2 · Night 2 of 5"),
     (Life { ..dusk_of(2, :west), nights_done: 5 }, "4 chicks on the shingle"),
     (Life {}, "Begin the first night"),
   )
-  tab.store(:local, "season", json.encode(elsewhere), is_heard: false)
+  store_life(tab, elsewhere, is_heard: false)
   tab.store(:local, "map", "another tab's", is_heard: false)
   saved = all_that_is_saved(tab)
   tab.click("Nest here")

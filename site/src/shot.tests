@@ -1,5 +1,5 @@
 import test_tabs { BoundingBox, BrowserTab, css, wait }
-import ./driver { act_until, clearing_in, start_game, start_on_phone }
+import ./driver { Device, act_until, clearing_in, phone, start_game }
 import ./rules/fox { Fox }
 import ./rules/players { eager, from_behind }
 import ./rules/plover { Wish }
@@ -85,7 +85,7 @@ test "on a phone held either way, nothing covers the chase from the dunes to eit
   set_time_limit(5m)
   (width, height) = each((390, 800), (800, 390))
   fish = each(Point(1860.0, 880.0), Point(150.0, 870.0))
-  tab = start_on_phone(width, height)
+  tab = start_game(device: phone(width, height))
   twin = expect_a_clear_chase(tab, Point(F64(width), F64(height)), now => eager(fish, now))
   expect twin.visit?.fox.haul == :fish and not twin.fish.has(fish)
 }
@@ -107,8 +107,7 @@ test "in any window, nothing covers either of them, however far from him she wai
     (800, 390, false, Point(1800.0, 190.0)),
     (1000, 600, false, Point(30.0, 940.0)),
   )
-  tab = if has_touch { start_on_phone(width, height) } else { start_game() }
-  tab.resize(width, height)
+  tab = start_game(device: Device { width, height, has_touch })
   _ = expect_a_clear_chase(tab, Point(F64(width), F64(height)), now => waiting_at(post, now))
 }
 
@@ -118,7 +117,7 @@ test "in the smallest window too, nothing covers either of them" {
   // She's only a few pixels across here, so her middle one can be blended with the beach.
   offsets = [Point {}, Point(1.0, 0.0), Point(-1.0, 0.0), Point(0.0, 1.0), Point(0.0, -1.0)]
   _ = expect_a_clear_chase(
-    start_on_phone(320, 320),
+    start_game(device: phone(320, 320)),
     Point(320.0, 320.0),
     now => waiting_at(Point(1100.0, 700.0), now),
     offsets: offsets,
@@ -127,7 +126,7 @@ test "in the smallest window too, nothing covers either of them" {
 
 test "the badge that points to a fish doesn't hide a fox who passes it" {
   set_time_limit(120s)
-  tab = start_on_phone(800, 390)
+  tab = start_game(device: phone(800, 390))
   _ = expect_a_clear_chase(tab, Point(800.0, 390.0), now => waiting_at(Point(400.0, 190.0), now))
 }
 
@@ -145,7 +144,7 @@ test "the words of his doubt don't hide him as he walks through them" {
 
 test "beyond the beach there are only more dunes and more sea" {
   set_time_limit(120s)
-  tab = start_on_phone(800, 390)
+  tab = start_game(device: phone(800, 390))
   tab.key_down("down")
   wait(3s)
 

@@ -1,6 +1,6 @@
 import test_tabs { BrowserTab, css, wait }
 import ./art/camera { Camera }
-import ./driver { act_until, clearing_in, resume, start_game }
+import ./driver { act_until, clearing_in, open_game, start_game }
 import ./full_doubt { chased_at_full_doubt, limp_on }
 import ./look { Sign, sign_of }
 import ./rules/life { Life }
@@ -99,7 +99,7 @@ test "his ears are drawn pink, and turned to the nest, while he's still on his r
 
 // Each warning is his course, and what his ears have turned to meanwhile.
 fn expect_warnings(player: fn(Night) -> Wish, warnings: [(Sign, Sign)]) {
-  tab = resume(wary_life())
+  tab = open_game(saved: wary_life())
   tab.click("Begin the first night")
   var twin = wary_life().next_night()
   for warning in warnings {
@@ -131,7 +131,7 @@ test "his ears are drawn on a fish, and then on home, before he leaves her" {
 test "his ears still show when a pounce carries him into the dunes" {
   set_time_limit(120s)
   third = Life { nights_done: 2 }
-  tab = resume(third)
+  tab = open_game(saved: third)
   tab.click("Begin night 3")
   var twin = third.next_night()
   act_until(
@@ -146,7 +146,7 @@ test "his ears still show when a pounce carries him into the dunes" {
 test "the beach shows the eggs that are left, and a gold ring that his doubt has shrunk" {
   set_time_limit(120s)
   robbed = Life { nights_done: 1, eggs: 3 }
-  tab = resume(robbed)
+  tab = open_game(saved: robbed)
   tab.click("Begin night 2")
   var twin = robbed.next_night()
 

@@ -1,11 +1,11 @@
 import test_tabs { BrowserTab, css, wait }
-import ./driver { start_on_phone }
+import ./driver { phone, start_game }
 
 with test_tabs
 
 test "one thumb runs her up to the fox, and the other draws him on" {
   set_time_limit(120s)
-  tab = start_on_phone(390, 800)
+  tab = start_game(device: phone(390, 800))
   tab.finger_down(css(".pad"), 100.0, 500.0)
   tab.finger_move(css(".pad"), 100.0, 400.0)
   wait(2s)
@@ -21,7 +21,7 @@ test "one thumb runs her up to the fox, and the other draws him on" {
 
 test "a tap that misses the buttons doesn't stop her running" {
   set_time_limit(120s)
-  tab = start_on_phone(390, 800)
+  tab = start_game(device: phone(390, 800))
   tab.finger_down(css(".pad"), 100.0, 500.0)
   tab.finger_move(css(".pad"), 100.0, 400.0)
   tab.finger_down(css(".pad"), 330.0, 650.0, finger: 2)
@@ -51,7 +51,7 @@ fn is_pushed_up(tab: BrowserTab) -> Bool {
 test "however two fingers come and go, neither undoes what the other is holding" {
   set_time_limit(120s)
   control = each(".pad", ".wing")
-  tab = start_on_phone(390, 800)
+  tab = start_game(device: phone(390, 800))
   for order in finger_orders {
     var down = Set<Int>()
     for finger in order {
@@ -77,7 +77,7 @@ test "however two fingers come and go, neither undoes what the other is holding"
 
 test "a touch that's interrupted lets go of everything" {
   set_time_limit(120s)
-  tab = start_on_phone(390, 800)
+  tab = start_game(device: phone(390, 800))
   tab.finger_down(css(".pad"), 100.0, 500.0)
   tab.finger_down("Drag wing", 30.0, 30.0, finger: 2)
   wait(500ms)
@@ -93,7 +93,7 @@ test "a touch that's interrupted lets go of everything" {
 test "on a phone held either way, the panels fit and none covers another" {
   set_time_limit(120s)
   (width, height) = each((360, 640), (667, 375))
-  tab = start_on_phone(width, height)
+  tab = start_game(device: phone(width, height))
   wait(3s)
   boxes = tab.bounding_boxes(css(".hud .glass"))
   for i, box in boxes {

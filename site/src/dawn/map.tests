@@ -1,6 +1,6 @@
 import json
 import test_tabs { BoundingBox, BrowserTab, becomes_true, css, role }
-import ../driver { resume, wait_for_dawn }
+import ../driver { open_game, tiny, wait_for_dawn }
 import ../rules/attention { Interest }
 import ../rules/doubts { Doubt }
 import ../rules/fox { Name }
@@ -31,9 +31,8 @@ fn expect_legible_names(tab: BrowserTab) {
 }
 
 fn fourth_dawn() -> BrowserTab {
-  tab = resume(Life { nights_done: 3 })
+  tab = open_game(saved: Life { nights_done: 3 }, device: tiny)
   tab.click("Begin night 4")
-  tab.resize(320, 240)
   wait_for_dawn(tab)
   tab.resize(390, 800)
   tab
@@ -56,7 +55,7 @@ test "at night 4's dawn on a phone, all three names can be read" {
 }
 
 fn open_map(record: Record) -> BrowserTab {
-  tab = resume(record.life)
+  tab = open_game(saved: record.life)
   tab.store(:local, "map", json.encode(record))
   tab.click("Last night's map")
   tab

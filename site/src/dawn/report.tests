@@ -1,5 +1,5 @@
 import test_tabs { BrowserTab, css, role, wait }
-import ../driver { act_out, act_until, resume, start_game, wait_for_dawn }
+import ../driver { act_out, act_until, open_game, start_game, tiny, wait_for_dawn }
 import ../rules/life { Life }
 import ../rules/night { Night }
 import ../rules/players { fickle, from_behind, play_out }
@@ -45,9 +45,8 @@ test "the map marks a doubt where the fox was when he had it" {
 
 test "every kind of doubt is pinned on his trail, and appears as the replay brings him there" {
   set_time_limit(5m)
-  tab = resume(wary_life())
+  tab = open_game(saved: wary_life(), device: tiny)
   tab.click("Begin the first night")
-  tab.resize(320, 240)
   var twin = wary_life().next_night()
   act_until(tab, edit twin, fickle, _ => false)
   expect tab.texts(css(".stories li span")) == [
@@ -93,7 +92,7 @@ fn fluttering(game: Night) -> Wish {
 test "a doubt is on the map even if a pounce has carried him far into the dunes" {
   set_time_limit(120s)
   third = Life { nights_done: 2, eggs: 1 }
-  tab = resume(third)
+  tab = open_game(saved: third)
   tab.click("Begin night 3")
   var twin = third.next_night()
   act_until(
@@ -111,8 +110,7 @@ test "a doubt is on the map even if a pounce has carried him far into the dunes"
 
 test "a good chase is drawn from the dunes to the fish" {
   set_time_limit(120s)
-  tab = start_game()
-  tab.resize(320, 240)
+  tab = start_game(device: tiny)
   var twin = fresh_night(1)
   act_out(tab, edit twin)
   expect tab.is_visible("Night 1 is over, and no egg was lost.")
@@ -152,7 +150,7 @@ test "a replay brings each doubt in at its time, and the slider takes over from 
 
 test "Stop holds a replay where it is, and Replay goes on from there" {
   set_time_limit(120s)
-  tab = resume(dusk_of(2, :west))
+  tab = open_game(saved: dusk_of(2, :west), device: tiny)
   tab.click("Begin night 1")
   wait_for_dawn(tab)
   tab.click("Replay")
@@ -169,7 +167,7 @@ test "Stop holds a replay where it is, and Replay goes on from there" {
 test "the legend has eight entries, and from summer 2 a ninth for last summer's scrape" {
   set_time_limit(120s)
   (summer, count, last) = each((1, 8, "flying"), (2, 9, "Last summer's scrape"))
-  tab = resume(Life { ..dusk_of(summer, :west), nights_done: 1 })
+  tab = open_game(saved: Life { ..dusk_of(summer, :west), nights_done: 1 }, device: tiny)
   tab.click("Begin night 2")
   wait_for_dawn(tab)
   entries = tab.texts(css(".legend li"))
@@ -199,7 +197,7 @@ test "a fox's tab shows his chase alone" {
 
 test "in any replay, each egg stays in the nest until the moment that a fox gets there" {
   set_time_limit(5m)
-  tab = resume(Life { nights_done: 1, eggs: 3 })
+  tab = open_game(saved: Life { nights_done: 1, eggs: 3 })
   tab.click("Begin night 2")
   wait_for_dawn(tab)
   var twin = fresh_night(2, eggs: 3)
