@@ -1,5 +1,6 @@
 import test_tabs { BrowserTab, css, wait }
-import ./driver { clearing_in, open_game, start_game, tiny, wait_for_dawn }
+import ./driver { open_game, start_game, tiny, wait_for_dawn }
+import ./readings { clearing_in }
 import ./rules/life { Life }
 import ./rules/plover { Wish }
 import ./rules/point { Point }

@@ -1,12 +1,12 @@
 // Steps that the page tests share.
 import json
-import test_tabs { BrowserTab, becomes_true, css, open_blank_tab, wait }
-import ./art/camera { Band }
+import test_tabs { BrowserTab, becomes_true, open_blank_tab, wait }
 import ./rules/life { Life }
 import ./rules/night { Night }
 import ./rules/players { on_keyboard, straight_to_fish }
 import ./rules/plover { Wish }
 
+pub const map_button = "Last night's map"
 pub const doesnt_count = "Another tab has moved on, so this night doesn't count."
 
 pub data Device { width: Int, height: Int, has_touch: Bool = false }
@@ -51,16 +51,6 @@ pub fn reload(tab: BrowserTab, saved: Life? = none) {
 // A page that's open takes this for another tab's save.
 pub fn store_life(tab: BrowserTab, life: Life, is_heard: Bool = true) {
   tab.store(:local, "season", json.encode(life), is_heard: is_heard)
-}
-
-pub fn all_that_is_saved(tab: BrowserTab) -> List<(Text, Text?)> {
-  tab.stored_keys(:local).map(key => (key, tab.stored(:local, key)))
-}
-
-// The strip of the window that the night's panels leave for the chase.
-pub fn clearing_in(tab: BrowserTab) -> Band {
-  box = tab.bounding_box(css(".clearing"))
-  Band { top: box.y, bottom: box.y + box.height }
 }
 
 pub fn wait_for_dawn(tab: BrowserTab) { expect becomes_true(3m, () => tab.is_visible("Dawn")) }

@@ -1,7 +1,7 @@
 // What each summer's ending offers, and the count of her chicks.
-import json
 import test_tabs { BrowserTab, css }
-import ./driver { open_game, phone, reload, tiny, wait_for_dawn }
+import ./driver { map_button, open_game, phone, reload, tiny, wait_for_dawn }
+import ./readings { is_inside, saved_life, window_of }
 import ./rules/life { Life, Winter }
 import ./rules/point { Point }
 
@@ -27,7 +27,7 @@ test "a life is counted summer by summer, and only a finished one can be the bes
     expect buttons(tab) == ["Come back next summer", "Start over"]
     expect not tab.is_visible("Best life")
     for button in ["Come back next summer", "Middle scrape", "Nest here"] { tab.click(button) }
-    dusk = json.decode<Life>(tab.stored(:local, "season") else "")
+    dusk = saved_life(tab)
     reload(tab, saved: Life { ..dusk, nights_done: if chicks == 0 { 2 } else { 5 }, eggs: chicks })
     if chicks == 0 {
       expect tally(tab) == "Summer 1 4 chicks Summer 2 0 chicks Total 4"
@@ -39,7 +39,7 @@ test "a life is counted summer by summer, and only a finished one can be the bes
   expect buttons(tab) == ["Lay a new clutch"]
   tab.click("Lay a new clutch")
   expect tab.is_visible("Summer 1 of 5") and tab.is_visible("Begin the first night")
-  dusk = json.decode<Life>(tab.stored(:local, "season") else "")
+  dusk = saved_life(tab)
   expect dusk == Life {} and dusk.nest() == Point(1000.0, 640.0)
 
   reload(tab, saved: ending_after([4, 4, 4, 4]))
@@ -68,7 +68,7 @@ test "her last dawn saves the best, even if her eggs are lost before the fifth n
   expect tab.stored(:local, "best") == "{best}"
   tab.click("Go on")
   expect tally(tab).ends_with("Summer 5 0 chicks Total 15 Best life {best}")
-  expect buttons(tab) == ["Lay a new clutch", "Last night's map"]
+  expect buttons(tab) == ["Lay a new clutch", map_button]
 }
 
 test "on a phone held either way, a long life's tally and its buttons need no scrolling" {
@@ -79,7 +79,7 @@ test "on a phone held either way, a long life's tally and its buttons need no sc
   tab.store(:local, "best", "20")
   expect tab.is_visible("Best life")
   for box in tab.bounding_boxes(css(".story :is(h1, .tally div, button)")) {
-    expect 0.0 <= box.x <= F64(width) - box.width and 0.0 <= box.y <= F64(height) - box.height
+    expect is_inside(box, window_of(width, height))
   }
 }
 

@@ -1,16 +1,12 @@
 // A night counts only if the saved life is just as it was at its dusk.
-import json
 import test_tabs { BrowserTab, css }
-import ./driver {
-  act_until, all_that_is_saved, doesnt_count, open_game, reload, tiny, wait_for_dawn,
-}
+import ./driver { act_until, doesnt_count, map_button, open_game, reload, tiny, wait_for_dawn }
+import ./readings { all_that_is_saved, saved_life }
 import ./rules/life { Life }
 import ./rules/players { round_the_hazards }
 import ./rules/setups { dusk_of }
 
 with test_tabs
-
-const map_button = "Last night's map"
 
 fn left_paused(dusk: Life) -> BrowserTab {
   tab = open_game(saved: dusk, device: tiny)
@@ -112,6 +108,6 @@ test "a tab that only opens the dusk, or reloads it, doesn't stop a night from c
   reload(onlooker)
   wait_for_dawn(tab)
   expect not tab.is_visible(doesnt_count)
-  expect json.decode<Life>(tab.stored(:local, "season") else "").nights_done == nights_done + 1
+  expect saved_life(tab).nights_done == nights_done + 1
   expect onlooker.is_visible("Begin night {nights_done + 2}") and onlooker.is_visible(map_button)
 }

@@ -1,6 +1,7 @@
 // What the page shows of a fox who sees through her.
 import test_tabs { BrowserTab, css, role }
-import ./driver { act_until, open_game, tiny, wait_for_dawn }
+import ./driver { act_until, map_button, open_game, tiny, wait_for_dawn }
+import ./readings { meter }
 import ./rules/night { Night }
 import ./rules/players { limping_by }
 import ./rules/plover { Wish }
@@ -58,19 +59,15 @@ pub fn limp_on(tab: BrowserTab, edit twin: Night, ticks: Int, flies: Bool = fals
   )
 }
 
-fn wants_you(tab: BrowserTab) -> Text? {
-  tab.attribute(css("[aria-label='Wants you']"), "aria-valuenow")
-}
-
 test "for five seconds the page says that he has seen through her, and that he doesn't want her" {
   set_time_limit(5m)
   var (tab, twin) = chased_at_full_doubt()
-  expect wants_you(tab) is some(percent) and percent != "0"
+  expect meter(tab, "Wants you") is some(1..=100)
   var limps = 0
   for frame in 0..20 {
     limp_on(tab, edit twin, second / 4, flies: frame == 0)
     if tab.name_of(css("canvas")).ends_with("dragging a wing") { limps += 1 }
-    expect wants_you(tab) == "0" and tab.is_visible("Ears on the eggs")
+    expect meter(tab, "Wants you") == 0 and tab.is_visible("Ears on the eggs")
     expect tab.texts(css(".coach")) == ["He's seen through you. Get ahead of him, and try again."]
   }
 
@@ -78,7 +75,7 @@ test "for five seconds the page says that he has seen through her, and that he d
   limp_on(tab, edit twin, second / 4)
   expect not tab.has_text(css(".coach"), "seen through")
   limp_on(tab, edit twin, second * 7 / 4)
-  expect wants_you(tab) is some(renewed) and renewed != "0"
+  expect meter(tab, "Wants you") is some(1..=100)
   expect tab.is_visible("Ears on you") and fox_in(twin).mind.attention.course == :bird
 }
 
@@ -107,6 +104,6 @@ test "the map pins each flight at 100 and one 'Saw through the act', and has the
     }
 
     tab.reload()
-    tab.click("Last night's map")
+    tab.click(map_button)
   }
 }

@@ -1,6 +1,6 @@
-import json
 import test_tabs { becomes_true, css, wait }
-import ./driver { act_out, open_game, start_game, store_life, tiny, wait_for_dawn }
+import ./driver { act_out, map_button, open_game, start_game, store_life, tiny, wait_for_dawn }
+import ./readings { saved_life }
 import ./rules/players { play_out, straight_to_fish }
 import ./rules/setups { dusk_of, wary_life }
 
@@ -103,7 +103,7 @@ test "from any screen, a tab goes on to the life that another has saved, and lea
   if left_at is :dawn | :looking_back { wait_for_dawn(tab) }
   if left_at == :looking_back {
     tab.click("Go on")
-    tab.click("Last night's map")
+    tab.click(map_button)
   }
 
   elsewhere = Life { ..wary_life(), nights_done: 3, eggs: 2 }
@@ -116,8 +116,8 @@ test "from any screen, a tab goes on to the life that another has saved, and lea
     tab.click("Go on")
   }
 
-  expect json.decode<Life>(tab.stored(:local, "season") else "") == elsewhere
-  expect not tab.is_visible("Last night's map")
+  expect saved_life(tab) == elsewhere
+  expect not tab.is_visible(map_button)
   tab.click("Begin night 4")
   expect tab.name_of(css(".eggs")) == "2 of 4 eggs"
 }
@@ -155,7 +155,7 @@ test "a summer whose last night is played well at the keys ends with four chicks
   expect tab.is_visible("Night 5 is over, and no egg was lost.")
 
   // The save has what each fox learned tonight, on top of what he knew.
-  stored = json.decode<Life>(tab.stored(:local, "season") else "")
+  stored = saved_life(tab)
   expect (stored.nights_done, stored.eggs) == (5, 4)
   for past in twin.finished {
     expect stored.memories[Int(past.fox.name)].tricks.size

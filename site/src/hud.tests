@@ -1,14 +1,11 @@
-import test_tabs { BrowserTab, becomes_true, css, role, wait }
+import test_tabs { becomes_true, css, role, wait }
 import ./driver { Device, act_until, open_game, start_game, tiny }
+import ./readings { meter }
 import ./rules/life { Life }
 import ./rules/players { round_the_hazards }
 import ./rules/setups { dusk_of, mean_tide }
 
 with test_tabs
-
-fn meter(tab: BrowserTab, label: Str) -> Int? {
-  tab.attribute(css("[aria-label='{label}']"), "aria-valuenow")?.to_int()
-}
 
 test "the panel shows his ears turn to the eggs before one goes" {
   set_time_limit(120s)

@@ -1,8 +1,8 @@
 // What the page shows of a summer after the first.
-import json
-import test_tabs { BrowserTab, css, role, wait }
+import test_tabs { css, role, wait }
 import ./art/camera { Camera }
-import ./driver { act_until, open_game, phone, tiny, wait_for_dawn }
+import ./driver { act_until, map_button, open_game, phone, tiny, wait_for_dawn }
+import ./readings { color_on_beach, saved_life }
 import ./rules/life { Life }
 import ./rules/memory { Memory }
 import ./rules/night { Night }
@@ -15,12 +15,6 @@ import ./rules/summers { Pick }
 with test_tabs
 
 const first_nest = Point(1000.0, 640.0)
-
-fn color_at(tab: BrowserTab, lens: Camera, place: Point) -> (Int, Int, Int) {
-  pixel = lens.to_screen(place)
-  color = tab.color_at(css("canvas"), pixel.x, pixel.y)
-  (color.r, color.g, color.b)
-}
 
 // At dusk the view is the first summer's, moved along with the nest.
 fn dusk_camera(nest: Point) -> Camera {
@@ -35,10 +29,10 @@ test "at every scrape, dusk shows four eggs there with her beside them" {
   wait(500ms)
   (nest, lens) = (dusk.nest(), dusk_camera(dusk.nest()))
   for angle in [0.6, 2.17, 3.74, 5.31] {
-    expect color_at(tab, lens, nest + Point.at_angle(angle) * 8.0).0 > 170
+    expect color_on_beach(tab, lens, nest + Point.at_angle(angle) * 8.0).r > 170
   }
 
-  expect color_at(tab, lens, nest + Point(46.0, -14.0)).0 > 150
+  expect color_on_beach(tab, lens, nest + Point(46.0, -14.0)).r > 150
   expect tab.texts(css(".eyebrow")) == ["Summer {dusk.summer()} · Night 1 of 5"]
   expect tab.is_visible(dusk.plan(1).title) and tab.is_visible(dusk.plan(1).forecast)
 }
@@ -49,11 +43,11 @@ test "last summer's scrape is a dark hollow on the beach" {
   wait(500ms)
   lens = dusk_camera(Point(780.0, 560.0))
   for offset in [Point {}, Point(10.0, 7.0), Point(-10.0, -7.0)] {
-    (red, green, blue) = color_at(tab, lens, first_nest + offset)
-    expect red < 55 and green < 55 and blue < 70
+    color = color_on_beach(tab, lens, first_nest + offset)
+    expect color.r < 55 and color.g < 55 and color.b < 70
   }
 
-  expect color_at(tab, lens, first_nest + Point(0.0, 70.0)).0 > 65
+  expect color_on_beach(tab, lens, first_nest + Point(0.0, 70.0)).r > 65
 }
 
 test "the map has the new nest, its scent and the hollow, and names the summer" {
@@ -72,7 +66,7 @@ test "the map has the new nest, its scent and the hollow, and names the summer" 
         ?.starts_with("1826,486 ")
       == true
     tab.reload()
-    tab.click("Last night's map")
+    tab.click(map_button)
   }
 }
 
@@ -109,7 +103,7 @@ test "a fox who finds the old scrape empty has a pin for it, and then forgets it
   spot = ["cx", "cy"].filter_map(name => tab.attribute(css(".pin .spot"), name)?.to_float())
   expect Point(spot[0], spot[1]).distance_to(first_nest).is_near(84.7, 0.3)
 
-  saved = json.decode<Life>(tab.stored(:local, "season") else "")
+  saved = saved_life(tab)
   later = open_game(saved: Life { ..saved, nights_done: 2 })
   expect later.texts(css(".cast li"))[0] == "Flint is a long jumper. He remembers 1 trick."
 }
@@ -119,7 +113,7 @@ test "once a fox has seen the new nest, dusk says so and no more of the old one"
   tab = open_game(saved: Life { ..flint_remembering(:east), nights_done: 2 }, device: tiny)
   tab.click("Begin night 3")
   wait_for_dawn(tab)
-  saved = json.decode<Life>(tab.stored(:local, "season") else "")
+  saved = saved_life(tab)
   later = open_game(saved: Life { ..saved, nights_done: 4 })
   expect later.texts(css(".cast li"))[2]
     == "Flint is a long jumper. He knows no tricks. He knows where the nest is."

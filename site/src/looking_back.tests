@@ -1,16 +1,12 @@
 // Last night's map, opened again from a dusk or the ending.
-import json
 import random
 import test_tabs { BoundingBox, BrowserTab, css, role, wait }
-import ./driver {
-  all_that_is_saved, doesnt_count, open_game, reload, start_game, tiny, wait_for_dawn,
-}
+import ./driver { doesnt_count, map_button, open_game, reload, start_game, tiny, wait_for_dawn }
+import ./readings { all_that_is_saved, saved_life }
 import ./rules/life { Life }
 import ./rules/setups { wary_life }
 
 with test_tabs
-
-const map_button = "Last night's map"
 
 // Every word on the dawn's sheet, and the place of every mark on its map.
 type Sheet = (List<Text>, List<BoundingBox>)
@@ -118,8 +114,9 @@ test "a save from before maps were kept opens as it did, with no map" {
 // `go_on` takes a tab's next step: it begins a night and pauses it, or plays that night out.
 type Step = go_on | reload | start_over
 
-fn saved_life(tab: BrowserTab) -> Life {
-  json.decode<Life>(tab.stored(:local, "season") else return Life {})
+// Until a life is saved, every tab has a new one.
+fn life_in(tab: BrowserTab) -> Life {
+  if tab.stored(:local, "season") is none { Life {} } else { saved_life(tab) }
 }
 
 // Two tabs take these steps. The second runs her about, so its maps differ even when its life
@@ -134,13 +131,13 @@ fn expect_the_saved_lifes_map(steps: [(Int, Step)]) {
       reload(tab)
       life_at_dusk[which] = none
     } else if life_at_dusk[which] is some(dusk) {
-      (counts, before) = (saved_life(tab) == dusk, all_that_is_saved(tab))
+      (counts, before) = (life_in(tab) == dusk, all_that_is_saved(tab))
       tab.click("Carry on")
       if which == 1 { tab.key_down("left") }
       wait_for_dawn(tab)
       if which == 1 { tab.key_up("left") }
       if counts {
-        expect saved_life(tab).nights_done == dusk.nights_done + 1
+        expect life_in(tab).nights_done == dusk.nights_done + 1
         kept = sheet(tab)
       } else {
         expect all_that_is_saved(tab) == before
@@ -150,14 +147,14 @@ fn expect_the_saved_lifes_map(steps: [(Int, Step)]) {
       tab.click("Go on")
       life_at_dusk[which] = none
     } else if tab.is_visible("Come back next summer")
-        or (step == :start_over and saved_life(tab).nights_done > 0) {
+        or (step == :start_over and life_in(tab).nights_done > 0) {
       tab.click("Start over")
       tab.click("Give it up")
       kept = none
     } else {
       tab.click(css(".story .primary"))
       tab.press("p")
-      life_at_dusk[which] = saved_life(tab)
+      life_at_dusk[which] = life_in(tab)
     }
 
     for i, other in tabs {

@@ -1,17 +1,11 @@
 // The night's panels and buttons fit any window of at least 320 by 320.
 import test_tabs { BoundingBox, BrowserTab, css, wait }
 import ./driver { Device, act_until, open_game, phone, start_game }
+import ./readings { is_inside, window_of }
 import ./rules/players { round_the_hazards }
 import ./rules/setups { mean_tide }
 
 with test_tabs
-
-fn is_inside(inner: BoundingBox, outer: BoundingBox) -> Bool {
-  outer.x <= inner.x
-    and outer.y <= inner.y
-    and inner.x + inner.width <= outer.x + outer.width
-    and inner.y + inner.height <= outer.y + outer.height
-}
 
 fn expect_apart(boxes: [BoundingBox], outer: BoundingBox) {
   for i, box in boxes {
@@ -21,8 +15,7 @@ fn expect_apart(boxes: [BoundingBox], outer: BoundingBox) {
 }
 
 fn expect_the_panels_to_fit(tab: BrowserTab, width: Int, height: Int) {
-  window = BoundingBox { x: 0.0, y: 0.0, width: F64(width), height: F64(height) }
-  expect_apart(tab.bounding_boxes(css(".hud .glass, .clearing")), window)
+  expect_apart(tab.bounding_boxes(css(".hud .glass, .clearing")), window_of(width, height))
 
   // The camera's claim holds for a clearing of 40 or more.
   expect tab.bounding_box(css(".clearing")).height >= 40.0

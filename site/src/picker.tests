@@ -1,11 +1,9 @@
-import json
 import test_tabs { BoundingBox, BrowserTab, css, wait }
-import ./driver { all_that_is_saved, open_game, phone, reload, store_life, tiny, wait_for_dawn }
+import ./driver { map_button, open_game, phone, reload, store_life, tiny, wait_for_dawn }
+import ./readings { all_that_is_saved, is_inside, saved_life, window_of }
 import ./rules/setups { dusk_of }
 
 with test_tabs
-
-const map_button = "Last night's map"
 
 // The game wrote these before it had summers. The map is cut down to two tracks of one chase.
 const old_life = `{"nights_done":5,"eggs":3,"memories":[{"tricks":[{"x":1143.1400027640027,"y":301.38377676990086}],"nest":{"x":1000,"y":640}},{"tricks":[]},{"tricks":[{"x":1456.0116832804958,"y":361.7764963270975}]},{"tricks":[]}]}`
@@ -15,10 +13,6 @@ fn load_old_save(tab: BrowserTab) {
   tab.store(:local, "season", old_life)
   tab.store(:local, "map", `{"season":` + old_life + `,"chases":` + old_chases + "}")
   reload(tab)
-}
-
-fn saved_nest(tab: BrowserTab) -> Point {
-  json.decode<Life>(tab.stored(:local, "season") else "").nest()
 }
 
 type Means = keys | mouse | upright_phone | sideways_phone
@@ -89,7 +83,7 @@ test "an old save is summer 1 with its map, and nothing changes until she nests 
       "Bracken is young and hopeful. He remembers 1 trick. He remembers last summer's scrape.",
       "Flint is a long jumper. He remembers 1 trick.",
     ]
-    expect saved_nest(tab) == Point(1220.0, 540.0) and tab.stored_keys(:local) == ["season"]
+    expect saved_life(tab).nest() == Point(1220.0, 540.0) and tab.stored_keys(:local) == ["season"]
     reload(tab)
   }
 
@@ -134,7 +128,7 @@ test "in any window, each scrape is at its place on the map, and clear of the ot
     }
 
     for box in tab.bounding_boxes(css(".picker :is(button, .map, .outlook)")) {
-      expect 0.0 <= box.x <= F64(width) - box.width and 0.0 <= box.y <= F64(height) - box.height
+      expect is_inside(box, window_of(width, height))
     }
   }
 }
@@ -165,7 +159,8 @@ test "in a small touch window, a tap picks just the scrape that it's on" {
   }
 
   tab.tap("Nest here")
-  expect tab.is_visible("Summer 5 · Night 1 of 5") and saved_nest(tab) == summers.scrape(5, nest)
+  expect tab.is_visible("Summer 5 · Night 1 of 5")
+    and saved_life(tab).nest() == summers.scrape(5, nest)
 }
 
 test "in any window at least 320 wide, however short, a finger can get to each scrape" {
@@ -215,7 +210,7 @@ test "of two tabs' picks the first stands, and a third tab's old night changes n
   other.click("East scrape")
   one.click("Nest here")
   other.click("Nest here")
-  expect saved_nest(one) == Point(780.0, 560.0)
+  expect saved_life(one).nest() == Point(780.0, 560.0)
   expect one.is_visible("Summer 2 · Night 1 of 5") and other.screen() == one.screen()
 
   saved = all_that_is_saved(one)

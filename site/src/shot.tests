@@ -1,5 +1,6 @@
 import test_tabs { BoundingBox, BrowserTab, css, wait }
-import ./driver { Device, act_until, clearing_in, phone, start_game }
+import ./driver { Device, act_until, phone, start_game }
+import ./readings { clearing_in }
 import ./rules/fox { Fox }
 import ./rules/players { eager, from_behind }
 import ./rules/plover { Wish }

@@ -1,8 +1,9 @@
-import test_tabs { BrowserTab, css, wait }
+import test_tabs { BrowserTab, TestColor, css, wait }
 import ./art/camera { Camera }
-import ./driver { act_until, clearing_in, open_game, start_game }
+import ./driver { act_until, open_game, start_game }
 import ./full_doubt { chased_at_full_doubt, limp_on }
 import ./look { Sign, sign_of }
+import ./readings { clearing_in, color_on_beach }
 import ./rules/life { Life }
 import ./rules/night { Night }
 import ./rules/players { fickle, from_behind, straight_to_fish }
@@ -33,21 +34,12 @@ fn true_place(twin: Night) -> Point {
   }
 }
 
-fn color_on_beach(tab: BrowserTab, lens: Camera, place: Point) -> Text {
-  pixel = lens.to_screen(place)
-  color = tab.color_at(css("canvas"), pixel.x, pixel.y)
-  "#{color.r.hex(2)}{color.g.hex(2)}{color.b.hex(2)}"
-}
-
-fn redness(tab: BrowserTab, lens: Camera, place: Point) -> Int {
-  pixel = lens.to_screen(place)
-  tab.color_at(css("canvas"), pixel.x, pixel.y).r
-}
+fn in_hex(color: TestColor) -> Text { "#{color.r.hex(2)}{color.g.hex(2)}{color.b.hex(2)}" }
 
 // The ring has a dash every 12 units.
 fn has_ring(tab: BrowserTab, lens: Camera, twin: Night, radius: F64) -> Bool {
   [0.0, 2.0, 4.0, 6.0, 8.0, 10.0].any(
-    along => redness(tab, lens, fox_in(twin).place + Point(along, radius)) > 150
+    along => color_on_beach(tab, lens, fox_in(twin).place + Point(along, radius)).r > 150
   )
 }
 
@@ -73,12 +65,12 @@ fn expect_ears(tab: BrowserTab, twin: Night, ears: Sign) {
   toward = (true_place(twin) - hunter.place).with_length(5.0)
   for side in [-10.0, 10.0] {
     root = hunter.place + ahead * 21.0 + Point(-ahead.y, ahead.x) * side
-    expect color_on_beach(tab, lens, root + toward) == color
-    expect color_on_beach(tab, lens, root - toward) != color
+    expect in_hex(color_on_beach(tab, lens, root + toward)) == color
+    expect in_hex(color_on_beach(tab, lens, root - toward)) != color
   }
 
   bubble = hunter.place - Point(0.0, 68.0)
-  expect color_on_beach(tab, lens, bubble) == color
+  expect in_hex(color_on_beach(tab, lens, bubble)) == color
   tab.press("p")
 }
 
@@ -159,7 +151,7 @@ test "the beach shows the eggs that are left, and a gold ring that his doubt has
   )
   lens = hold_still(tab, twin)
   is_egg = [0.6, 2.17, 3.74, 5.31].map(
-    angle => redness(tab, lens, Point(1000.0, 640.0) + Point.at_angle(angle) * 6.0) > 200
+    angle => color_on_beach(tab, lens, Point(1000.0, 640.0) + Point.at_angle(angle) * 6.0).r > 200
   )
   expect is_egg == [true, true, false, false]
 

@@ -1,6 +1,7 @@
 import json
-import test_tabs { BoundingBox, BrowserTab, becomes_true, css, role }
-import ../driver { open_game, tiny, wait_for_dawn }
+import test_tabs { BrowserTab, becomes_true, css, role }
+import ../driver { map_button, open_game, tiny, wait_for_dawn }
+import ../readings { is_inside }
 import ../rules/attention { Interest }
 import ../rules/doubts { Doubt }
 import ../rules/fox { Name }
@@ -16,16 +17,11 @@ fn expect_no_button_on_the_map(tab: BrowserTab) {
   expect not tab.bounding_boxes(css(".dawn button")).any(button => button.overlaps(sheet))
 }
 
-fn is_within(box: BoundingBox, frame: BoundingBox) -> Bool {
-  frame.x <= box.x <= frame.x + frame.width - box.width
-    and frame.y <= box.y <= frame.y + frame.height - box.height
-}
-
 // A line of 11-pixel type is a little over 12 pixels high.
 fn expect_legible_names(tab: BrowserTab) {
   names = tab.bounding_boxes(css(".map .name"))
   for i, name in names {
-    expect name.height >= 12.5 and is_within(name, tab.bounding_box(css(".map")))
+    expect name.height >= 12.5 and is_inside(name, tab.bounding_box(css(".map")))
     expect not names[..i].any(other => other.overlaps(name))
   }
 }
@@ -57,7 +53,7 @@ test "at night 4's dawn on a phone, all three names can be read" {
 fn open_map(record: Record) -> BrowserTab {
   tab = open_game(saved: record.life)
   tab.store(:local, "map", json.encode(record))
-  tab.click("Last night's map")
+  tab.click(map_button)
   tab
 }
 
