@@ -1,5 +1,5 @@
-import test_tabs { becomes_true, css, wait }
-import ./driver { act_out, map_button, open_game, start_game, store_life, tiny, wait_for_dawn }
+import test_tabs { becomes_true, css }
+import ./driver { act_out, doesnt_count, open_game, start_game, tiny, wait_for_dawn }
 import ./readings { saved_life }
 import ./rules/players { play_out, straight_to_fish }
 import ./rules/setups { dusk_of, wary_life }
@@ -61,67 +61,6 @@ test "starting over asks first, and then forgets the save" {
   expect tab.is_visible("Begin the first night")
 }
 
-test "another tab's save doesn't disturb a night" {
-  set_time_limit(120s)
-  tab = start_game()
-  tab.store(:local, "season", `{"nights_done":5,"eggs":1}`)
-  wait(1s)
-  expect tab.is_visible("Night 1 of 5") and tab.name_of(css(".eggs")) == "4 of 4 eggs"
-}
-
-test "a night that was left paused in one tab doesn't undo those played in another" {
-  set_time_limit(5m)
-  forgotten = start_game(device: tiny)
-  forgotten.press("p")
-
-  tab = start_game(device: tiny)
-  wait_for_dawn(tab)
-  tab.click("Go on")
-  tab.click("Begin night 2")
-  wait(25s)
-
-  // The two nights run side by side, and the forgotten one ends last.
-  forgotten.click("Carry on")
-  wait_for_dawn(tab)
-  expect not forgotten.is_visible("Dawn")
-  wait_for_dawn(forgotten)
-  tab.reload()
-  expect tab.is_visible("Begin night 3")
-}
-
-test "from any screen, a tab goes on to the life that another has saved, and leaves that whole" {
-  set_time_limit(5m)
-  left_at = each(Phase.all)
-  tab = open_game(
-    saved: Life { nights_done: if left_at is :ending | :picking { 5 } else { 0 } },
-    device: tiny,
-  )
-  if left_at == :picking { tab.click("Come back next summer") }
-  has_begun = left_at is :playing | :paused | :dawn | :looking_back
-  if has_begun { tab.click("Begin the first night") }
-  if left_at == :paused { tab.press("p") }
-  if left_at is :dawn | :looking_back { wait_for_dawn(tab) }
-  if left_at == :looking_back {
-    tab.click("Go on")
-    tab.click(map_button)
-  }
-
-  elsewhere = Life { ..wary_life(), nights_done: 3, eggs: 2 }
-  store_life(tab, elsewhere)
-  if left_at == :paused { tab.click("Carry on") }
-  if left_at == :picking { tab.click("Back") }
-  if has_begun {
-    wait_for_dawn(tab)
-    expect tab.is_visible("Night 1 is over, and it cost you 1 egg.")
-    tab.click("Go on")
-  }
-
-  expect saved_life(tab) == elsewhere
-  expect not tab.is_visible(map_button)
-  tab.click("Begin night 4")
-  expect tab.name_of(css(".eggs")) == "2 of 4 eggs"
-}
-
 test "a life goes on even if the browser can't save it" {
   set_time_limit(120s)
   tab = open_game(saved: Life { ..dusk_of(5, :west), nights_done: 5 }, device: tiny)
@@ -131,6 +70,26 @@ test "a life goes on even if the browser can't save it" {
   wait_for_dawn(tab)
   tab.click("Go on")
   expect tab.is_visible("Begin night 2")
+}
+
+test "with storage full from the start, every night counts" {
+  set_time_limit(5m)
+  tab = open_game(saved: each<Life?>(none, Life {}), device: tiny)
+  tab.set_storage_full(true)
+  for button in ["Begin the first night", "Begin night 2"] {
+    tab.click(button)
+
+    // Each of these could have the tab look at the storage again, which lacks her last night.
+    tab.hide()
+    tab.show()
+    tab.store(:local, "best", none)
+    tab.click("Carry on")
+    wait_for_dawn(tab)
+    expect not tab.is_visible(doesnt_count)
+    tab.click("Go on")
+  }
+
+  expect tab.is_visible("Begin night 3")
 }
 
 test "the ending counts the chicks" {

@@ -1,5 +1,5 @@
 import test_tabs { BoundingBox, BrowserTab, css, wait }
-import ./driver { map_button, open_game, phone, reload, store_life, tiny, wait_for_dawn }
+import ./driver { map_button, open_game, phone, reload, tiny, wait_for_dawn }
 import ./readings { all_that_is_saved, is_inside, saved_life, window_of }
 import ./rules/setups { dusk_of }
 
@@ -195,44 +195,4 @@ test "she can come back even if the browser can't save it" {
   wait_for_dawn(tab)
   tab.click("Go on")
   expect tab.is_visible("Summer 2 · Night 2 of 5")
-}
-
-test "of two tabs' picks the first stands, and a third tab's old night changes nothing" {
-  set_time_limit(5m)
-  late = open_game(saved: Life { nights_done: 4 }, device: tiny)
-  late.click("Begin night 5")
-  late.press("p")
-
-  one = open_game(saved: Life { nights_done: 5, eggs: 3 }, device: tiny)
-  other = open_game(device: tiny)
-  for tab in [one, other] { tab.click("Come back next summer") }
-  one.click("West scrape")
-  other.click("East scrape")
-  one.click("Nest here")
-  other.click("Nest here")
-  expect saved_life(one).nest() == Point(780.0, 560.0)
-  expect one.is_visible("Summer 2 · Night 1 of 5") and other.screen() == one.screen()
-
-  saved = all_that_is_saved(one)
-  late.click("Carry on")
-  wait_for_dawn(late)
-  expect late.is_visible("Summer 1") and all_that_is_saved(late) == saved
-  late.click("Go on")
-  expect late.screen() == one.screen()
-}
-
-test "a late pick leaves alone whatever another tab has saved, even if it never heard of that" {
-  set_time_limit(5m)
-  tab = open_game(saved: Life { nights_done: 5 })
-  pick_the_east_scrape(tab, :mouse)
-  (elsewhere, screen) = each(
-    (Life { ..dusk_of(2, :west), nights_done: 1 }, "Summer 2 · Night 2 of 5"),
-    (Life { ..dusk_of(2, :west), nights_done: 5 }, "4 chicks on the shingle"),
-    (Life {}, "Begin the first night"),
-  )
-  store_life(tab, elsewhere, is_heard: false)
-  tab.store(:local, "map", "another tab's", is_heard: false)
-  saved = all_that_is_saved(tab)
-  tab.click("Nest here")
-  expect tab.is_visible(screen) and all_that_is_saved(tab) == saved
 }

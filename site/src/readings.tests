@@ -39,3 +39,11 @@ pub fn is_inside(inner: BoundingBox, outer: BoundingBox) -> Bool {
 pub fn window_of(width: Int, height: Int) -> BoundingBox {
   BoundingBox { x: 0.0, y: 0.0, width: F64(width), height: F64(height) }
 }
+
+// Every word on the dawn's sheet, and the place of every mark on its map.
+pub type Sheet = (List<Text>, List<BoundingBox>)
+
+pub fn sheet(tab: BrowserTab) -> Sheet {
+  words = tab.texts(css(".dawn *")) + [tab.name_of(css(".eggs"))]
+  (words, tab.bounding_boxes(css(".map > :not(pattern), .map g > *")))
+}
