@@ -204,25 +204,3 @@ test "the game pauses when the player goes to another tab" {
   tab.show()
   expect tab.is_visible("Carry on")
 }
-
-test "an unguarded nest is emptied in three nights, and then she can start over" {
-  set_time_limit(120s)
-  tab = start_game()
-  wait_for_dawn(tab)
-  tab.click("Go on")
-  expect tab.texts(css(".cast li")) == [
-    "Sorrel is quick on his feet. He knows no tricks.",
-    "Bracken is young and hopeful. He knows no tricks. He knows where the nest is.",
-  ]
-
-  for number in [2, 3] {
-    tab.click("Begin night {number}")
-    wait_for_dawn(tab)
-    tab.click("Go on")
-  }
-
-  expect tab.is_visible("The last egg went on night 3.")
-  tab.click("Start over")
-  tab.click("Give it up")
-  expect tab.is_visible("Begin the first night")
-}

@@ -20,6 +20,18 @@ fn tally(tab: BrowserTab) -> Text { tab.texts(css(".tally div > *")).join(" ") }
 
 fn buttons(tab: BrowserTab) -> List<Text> { tab.texts(css(".story button")) }
 
+test "the ending counts the chicks" {
+  set_time_limit(120s)
+  tab = open_game(saved: Life { nights_done: 5, eggs: 1 })
+  expect tab.is_visible("1 chick on the shingle") and tab.is_visible("1 of your 4 eggs hatched.")
+}
+
+test "an ending with four chicks is called flawless" {
+  set_time_limit(120s)
+  expect open_game(saved: Life { nights_done: 5 })
+    .is_visible("Every egg hatched. It was a flawless run.")
+}
+
 test "a life is counted summer by summer, and only a finished one can be the best" {
   set_time_limit(5m)
   tab = open_game(saved: ending_after([4]))

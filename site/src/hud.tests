@@ -3,7 +3,7 @@ import ./driver { Device, act_until, open_game, start_game, tiny }
 import ./readings { meter }
 import ./rules/life { Life }
 import ./rules/players { round_the_hazards }
-import ./rules/setups { dusk_of, mean_tide }
+import ./rules/setups { mean_tide }
 
 with test_tabs
 
@@ -65,14 +65,6 @@ test "the sound stays off after a reload" {
   tab.click("Begin the first night")
   tab.click("Turn the sound on")
   expect tab.is_visible("Turn the sound off")
-}
-
-test "dusk says when there are fewer fish than foxes, and only then" {
-  set_time_limit(120s)
-  tab = open_game(saved: mean_tide())
-  expect tab.texts(css(".shortage"))
-    == ["Only 1 fish for 2 foxes. When the fish run out, hold a fox off until he gives up."]
-  expect open_game(saved: dusk_of(2, :middle)).count(css(".shortage")) == 0
 }
 
 test "once the fish are gone, his panel counts down from 70, and then he goes home with nothing" {

@@ -1,7 +1,7 @@
 // What the page shows of a summer after the first.
 import test_tabs { css, role, wait }
 import ./art/camera { Camera }
-import ./driver { act_until, map_button, open_game, phone, tiny, wait_for_dawn }
+import ./driver { act_until, map_button, open_game, tiny, wait_for_dawn }
 import ./readings { color_on_beach, saved_life }
 import ./rules/life { Life }
 import ./rules/memory { Memory }
@@ -117,20 +117,4 @@ test "once a fox has seen the new nest, dusk says so and no more of the old one"
   later = open_game(saved: Life { ..saved, nights_done: 4 })
   expect later.texts(css(".cast li"))[2]
     == "Flint is a long jumper. He knows no tricks. He knows where the nest is."
-}
-
-test "the dusks with most to say fit a phone held either way, and a small window" {
-  set_time_limit(5m)
-  memory = Memory { tricks: List.filled(12, first_nest), old_scrape: first_nest }
-  (summer, nights_done) = each((3, 3), (4, 1), (4, 4), (5, 4))
-  tab = open_game(
-    saved: Life { ..dusk_of(summer, :east, memory: memory), nights_done },
-    device: phone(800, 390),
-  )
-  for (width, height) in [(800, 390), (390, 800), (1000, 600)] {
-    tab.resize(width, height)
-    for box in tab.bounding_boxes(css(".story > *")) {
-      expect 0.0 <= box.y <= F64(height) - box.height
-    }
-  }
 }

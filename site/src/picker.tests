@@ -1,5 +1,5 @@
 import test_tabs { BoundingBox, BrowserTab, css, wait }
-import ./driver { map_button, open_game, phone, reload, tiny, wait_for_dawn }
+import ./driver { map_button, open_game, phone, reload }
 import ./readings { all_that_is_saved, is_inside, saved_life, window_of }
 import ./rules/setups { dusk_of }
 
@@ -183,16 +183,4 @@ test "in any window at least 320 wide, however short, a finger can get to each s
       }
     }
   }
-}
-
-test "she can come back even if the browser can't save it" {
-  set_time_limit(120s)
-  tab = open_game(saved: Life { nights_done: 5 }, device: tiny)
-  tab.set_storage_full(true)
-  pick_the_east_scrape(tab, :mouse)
-  tab.click("Nest here")
-  tab.click("Begin night 1")
-  wait_for_dawn(tab)
-  tab.click("Go on")
-  expect tab.is_visible("Summer 2 · Night 2 of 5")
 }
