@@ -3,8 +3,10 @@ import json
 import test_tabs { BrowserTab, becomes_true, open_blank_tab, wait }
 import ./rules/life { Life }
 import ./rules/night { Night }
-import ./rules/players { on_keyboard, straight_to_fish }
+import ./rules/players { limping_by, on_keyboard, straight_to_fish, wearing_him_out }
 import ./rules/plover { Wish }
+import ./rules/point { Point }
+import ./rules/setups { fox_in, wary_sorrel }
 
 pub const map_button = "Last night's map"
 pub const doesnt_count = "Another tab has moved on, so this night doesn't count."
@@ -102,4 +104,40 @@ fn keys_for(wish: Wish) -> List<Text> {
 
   if wish.drags_wing { keys.push("space") }
   keys
+}
+
+fn is_far_chase(game: Night) -> Bool {
+  game.visit?.fox is some(it)
+    and it.place.x > 1570.0
+    and it.mind.doubts.percent == 100
+    and it.mind.attention.ears == :bird
+    and it.mind.attention.course == :bird
+    and it.gait == :walking
+    and game.bird.pose == :limping
+    and game.bird.rest_left == 0
+}
+
+// This plays night 2 until Sorrel is following her near (1600, 280), with a doubt of 100.
+pub fn chased_at_full_doubt() -> (BrowserTab, Night) {
+  tab = open_game(saved: wary_sorrel(), device: tiny)
+  tab.click("Begin night 2")
+  var twin = wary_sorrel().next_night()
+  act_until(tab, edit twin, wearing_him_out, is_far_chase)
+  expect twin.finished.is_empty() and fox_in(twin).place.distance_to(Point(1600.0, 280.0)) < 100.0
+  (tab, twin)
+}
+
+// She limps about 100 from him for this many ticks, the first of which may be a takeoff.
+pub fn limp_on(tab: BrowserTab, edit twin: Night, ticks: Int, flies: Bool = false) {
+  start = fox_in(twin).mind.time
+  act_until(
+    tab,
+    edit twin,
+    now => Wish {
+      ..limping_by(100.0, now),
+      drags_wing: 90.0 < now.bird.place.distance_to(fox_in(now).place) < 130.0,
+      flies: flies and fox_in(now).mind.time == start,
+    },
+    now => fox_in(now).mind.time >= start + ticks,
+  )
 }

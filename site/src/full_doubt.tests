@@ -1,63 +1,12 @@
 // What the page shows of a fox who sees through her.
-import test_tabs { BrowserTab, css, role }
-import ./driver { act_until, map_button, open_game, tiny, wait_for_dawn }
+import test_tabs { css, role }
+import ./driver { act_until, chased_at_full_doubt, limp_on, map_button, wait_for_dawn }
 import ./readings { meter }
-import ./rules/night { Night }
-import ./rules/players { limping_by }
 import ./rules/plover { Wish }
-import ./rules/point { Point }
-import ./rules/setups { fox_in, wary_sorrel }
+import ./rules/setups { fox_in }
 import ./rules/ticks { second }
 
 with test_tabs
-
-// She leads him east, and once he's well clear of the nest she flies until his doubt is 100.
-fn wearing_him_out(game: Night) -> Wish {
-  here = game.bird.place
-  hunter = game.visit?.fox else return Wish { heading: Point(1250.0, 280.0) - here }
-  station = hunter.place + (Point(1900.0, 280.0) - hunter.place).with_length(115.0)
-  Wish {
-    heading: (station - here) / 20.0,
-    drags_wing: 100.0 < here.distance_to(hunter.place) < hunter.mind.chase_range() - 10.0,
-    flies: hunter.place.x > 1400.0 and hunter.mind.doubts.percent < 100,
-  }
-}
-
-fn is_far_chase(game: Night) -> Bool {
-  game.visit?.fox is some(it)
-    and it.place.x > 1570.0
-    and it.mind.doubts.percent == 100
-    and it.mind.attention.ears == :bird
-    and it.mind.attention.course == :bird
-    and it.gait == :walking
-    and game.bird.pose == :limping
-    and game.bird.rest_left == 0
-}
-
-// This plays until he's following her near (1600, 280), with a doubt of 100.
-pub fn chased_at_full_doubt() -> (BrowserTab, Night) {
-  tab = open_game(saved: wary_sorrel(), device: tiny)
-  tab.click("Begin night 2")
-  var twin = wary_sorrel().next_night()
-  act_until(tab, edit twin, wearing_him_out, is_far_chase)
-  expect twin.finished.is_empty() and fox_in(twin).place.distance_to(Point(1600.0, 280.0)) < 100.0
-  (tab, twin)
-}
-
-// She limps about 100 from him for this many ticks, the first of which may be a takeoff.
-pub fn limp_on(tab: BrowserTab, edit twin: Night, ticks: Int, flies: Bool = false) {
-  start = fox_in(twin).mind.time
-  act_until(
-    tab,
-    edit twin,
-    now => Wish {
-      ..limping_by(100.0, now),
-      drags_wing: 90.0 < now.bird.place.distance_to(fox_in(now).place) < 130.0,
-      flies: flies and fox_in(now).mind.time == start,
-    },
-    now => fox_in(now).mind.time >= start + ticks,
-  )
-}
 
 test "for five seconds the page says that he has seen through her, and that he doesn't want her" {
   set_time_limit(5m)

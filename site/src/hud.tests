@@ -1,5 +1,5 @@
 import test_tabs { becomes_true, css, role, wait }
-import ./driver { Device, act_until, open_game, start_game, tiny }
+import ./driver { act_until, open_game, start_game, tiny }
 import ./readings { meter }
 import ./rules/life { Life }
 import ./rules/players { round_the_hazards }
@@ -84,22 +84,4 @@ test "once the fish are gone, his panel counts down from 70, and then he goes ho
     == List.filled_by(70, i => "Gives up in {70 - i} s")
   expect tab.is_visible("Night 3 is over, and no egg was lost.")
   expect tab.texts(css(".stories h2 + p"))[1].ends_with("and went home hungry.")
-}
-
-test "on a phone, the countdown is inside his panel, and that's clear of the chase" {
-  set_time_limit(5m)
-  tab = open_game(saved: mean_tide(), device: Device { ..tiny, has_touch: true })
-  tab.click("Begin night 3")
-  var twin = mean_tide().next_night()
-  act_until(tab, edit twin, round_the_hazards, now => now.seconds_to_hold() == 69)
-  for (width, height) in [(390, 800), (800, 390), (360, 640), (1024, 768)] {
-    tab.resize(width, height)
-    (timer, panel) =
-      (tab.bounding_box(css(".countdown strong")), tab.bounding_box(css(".fox-panel")))
-    expect tab.is_visible(role(:timer)) and timer.height > 10.0
-    expect panel.x < timer.x < panel.x + panel.width - timer.width
-    expect panel.y < timer.y < panel.y + panel.height - timer.height
-    expect panel.y + panel.height <= F64(height)
-    expect not panel.overlaps(tab.bounding_box(css(".clearing")))
-  }
 }

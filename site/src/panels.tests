@@ -1,7 +1,7 @@
 // The night's panels and buttons fit any window of at least 320 by 320.
-import test_tabs { BoundingBox, BrowserTab, css, wait }
-import ./driver { Device, act_until, open_game, phone, start_game }
-import ./readings { is_inside, window_of }
+import test_tabs { BoundingBox, BrowserTab, css, role, wait }
+import ./driver { Device, act_until, open_game, phone, start_game, tiny }
+import ./readings { is_inside, meter, window_of }
 import ./rules/players { round_the_hazards }
 import ./rules/setups { mean_tide }
 
@@ -29,7 +29,7 @@ fn expect_the_panels_to_fit(tab: BrowserTab, width: Int, height: Int) {
 
 test "in a small touch window, the panels fit, and a finger can work each button" {
   set_time_limit(120s)
-  (width, height) = each((600, 520), (640, 540), (320, 568), (360, 320))
+  (width, height) = each((600, 520), (640, 540), (320, 568), (360, 320), (360, 640), (667, 375))
   tab = start_game(device: phone(width, height))
   wait(3s)
   expect tab.is_visible("Ears on his round")
@@ -87,4 +87,22 @@ test "in any window, by touch or by keys, the panels fit and leave room for the 
   act_until(tab, edit twin, round_the_hazards, now => now.seconds_to_hold() is not none)
   expect tab.is_visible("No fish left. Limp inside his gold ring to hold him off.")
   expect_them_to_fit_any_window(tab)
+}
+
+test "on a phone, the countdown is inside his panel, and that's clear of the chase" {
+  set_time_limit(5m)
+  tab = open_game(saved: mean_tide(), device: Device { ..tiny, has_touch: true })
+  tab.click("Begin night 3")
+  var twin = mean_tide().next_night()
+  act_until(tab, edit twin, round_the_hazards, now => now.seconds_to_hold() == 69)
+  for (width, height) in [(390, 800), (800, 390), (360, 640), (1024, 768)] {
+    tab.resize(width, height)
+    (timer, panel) =
+      (tab.bounding_box(css(".countdown strong")), tab.bounding_box(css(".fox-panel")))
+    expect tab.is_visible(role(:timer)) and timer.height > 10.0
+    expect panel.x < timer.x < panel.x + panel.width - timer.width
+    expect panel.y < timer.y < panel.y + panel.height - timer.height
+    expect panel.y + panel.height <= F64(height)
+    expect not panel.overlaps(tab.bounding_box(css(".clearing")))
+  }
 }

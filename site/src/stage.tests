@@ -1,7 +1,6 @@
 import test_tabs { BrowserTab, TestColor, css, wait }
 import ./art/camera { Camera }
-import ./driver { act_until, open_game, start_game }
-import ./full_doubt { chased_at_full_doubt, limp_on }
+import ./driver { act_until, chased_at_full_doubt, limp_on, open_game, start_game }
 import ./look { Sign, sign_of }
 import ./readings { clearing_in, color_on_beach }
 import ./rules/life { Life }

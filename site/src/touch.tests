@@ -89,15 +89,3 @@ test "a touch that's interrupted lets go of everything" {
   wait(500ms)
   expect tab.name_of(css("canvas")).ends_with("in flight")
 }
-
-test "on a phone held either way, the panels fit and none covers another" {
-  set_time_limit(120s)
-  (width, height) = each((360, 640), (667, 375))
-  tab = start_game(device: phone(width, height))
-  wait(3s)
-  boxes = tab.bounding_boxes(css(".hud .glass"))
-  for i, box in boxes {
-    expect box.x >= 0.0 and box.x + box.width <= F64(width) and box.y + box.height <= F64(height)
-    expect not boxes[..i].any(other => other.overlaps(box))
-  }
-}

@@ -182,3 +182,15 @@ pub fn flighty(game: Night) -> Wish {
   hunter = game.visit?.fox else return wish
   Wish { ..wish, flies: wish.flies or hunter.place.distance_to(game.bird.place) < 125.0 }
 }
+
+// She leads Sorrel east, and once he's well clear of the nest she flies until his doubt is 100.
+pub fn wearing_him_out(game: Night) -> Wish {
+  here = game.bird.place
+  hunter = game.visit?.fox else return Wish { heading: Point(1250.0, 280.0) - here }
+  station = hunter.place + (Point(1900.0, 280.0) - hunter.place).with_length(115.0)
+  Wish {
+    heading: (station - here) / 20.0,
+    drags_wing: 100.0 < here.distance_to(hunter.place) < hunter.mind.chase_range() - 10.0,
+    flies: hunter.place.x > 1400.0 and hunter.mind.doubts.percent < 100,
+  }
+}
