@@ -37,6 +37,17 @@ button.primary {
 
 button.primary:hover { background: #ffe08c; }
 
+/* Which layout a window gets. CSS can't name a media query, so `main` takes the layout's name here,
+   and later rules ask for it, as in `@container short (width)`. The last shape that matches wins.
+   The words and the paper sheets ask only whether it's `narrow`. */
+
+main { container: var(--wide) / size; --wide: wide-keys; --upright: upright-keys; }
+@media (any-pointer: coarse) { main { --wide: wide-touch; --upright: upright-touch; } }
+
+@media (height <= 500px) { main { container-name: short; } }
+@media (height > 500px) and (width < 800px) { main { container-name: var(--upright); } }
+@media (orientation: portrait), (width < 560px) { main { container-name: var(--upright) narrow; } }
+
 /* The title, each dusk and the ending. */
 
 .story {
@@ -106,11 +117,11 @@ dialog { background: #1a2040; color: var(--cream); }
 }
 
 /* A later summer's dusk can have much more to say. */
-@media (max-height: 720px) and (orientation: landscape) {
+@media (height <= 720px) and (orientation: landscape) {
   .story.crowded { gap: 0.6rem; padding-block: 0.75rem; }
 }
 
-@media (max-height: 500px) and (orientation: landscape) {
+@media (height <= 500px) and (orientation: landscape) {
   .story { gap: 0.5rem; padding-block: 0.75rem; padding-right: 6rem; font-size: 0.85rem; }
   .lead { font-size: 1.05rem; }
   .keys { gap: 0.2rem 0.7rem; font-size: 0.8rem; }
@@ -118,7 +129,7 @@ dialog { background: #1a2040; color: var(--cream); }
   .crowded .cast { gap: 0.3rem; }
 }
 
-@media (width < 560px) and (orientation: landscape) {
+@container narrow (orientation: landscape) {
   .story, .story.crowded { width: 100%; padding-inline: 1.25rem; background: var(--glass); }
 }
 
@@ -128,13 +139,8 @@ dialog { background: #1a2040; color: var(--cream); }
   position: absolute;
   inset: 0;
   display: grid;
-  /* The panel's row is there before it is, so that a fox's arrival doesn't jog the view. */
-  grid-template:
-    "night . tools" auto "clearing clearing clearing" minmax(3rem, 1fr)
-    "fox coach coach" minmax(5.2rem, auto) / 24rem 1fr auto;
   gap: 0.5rem;
   align-items: start;
-  padding: 0.9rem;
   pointer-events: none;
   user-select: none;
   -webkit-user-select: none;
@@ -163,7 +169,6 @@ dialog { background: #1a2040; color: var(--cream); }
 
 .coach {
   grid-area: coach;
-  place-self: end start;
   margin: 0;
   padding: 0.6rem 1.1rem;
   font: italic 1.25rem / 1.25 var(--font-heading);
@@ -244,29 +249,48 @@ dialog { background: #1a2040; color: var(--cream); }
 }
 
 @media (any-pointer: coarse) {
-  .hud {
-    grid-template:
-      "night . tools" auto "clearing clearing clearing" minmax(3rem, 1fr)
-      "fox coach thumbs" auto / 24rem 1fr auto;
-  }
-
+  .thumb-buttons { place-self: end; display: flex; gap: 0.7rem; align-items: end; }
   .fox-panel { align-self: end; }
-
-  .thumb-buttons {
-    grid-area: thumbs;
-    place-self: end;
-    display: flex;
-    gap: 0.7rem;
-    align-items: end;
-  }
 }
 
-/* A short window has the advice at the top, if there's room for it there. */
-@media (max-height: 500px) and (min-width: 560px) {
+/* The night's five layouts, of which a window gets just one. In each, the fox's row has its
+   height before his panel comes, so that his arrival doesn't jog the view. */
+
+@container wide-keys (width) {
   .hud {
     grid-template:
-      "night coach tools" auto "clearing clearing clearing" minmax(3rem, 1fr)
-      "fox fox ." minmax(5.2rem, auto) / auto 1fr auto;
+      "night . tools" auto
+      "clearing clearing clearing" minmax(3rem, 1fr)
+      "fox coach coach" minmax(5.2rem, auto)
+      / 24rem 1fr auto;
+    padding: 0.9rem;
+  }
+
+  .coach { place-self: end start; }
+}
+
+@container wide-touch (width) {
+  .hud {
+    grid-template:
+      "night . tools" auto
+      "clearing clearing clearing" minmax(3rem, 1fr)
+      "fox coach thumbs" auto
+      / 24rem 1fr auto;
+    padding: 0.9rem;
+  }
+
+  .coach { place-self: end start; }
+  .thumb-buttons { grid-area: thumbs; }
+}
+
+/* A short window has the advice at the top, by touch or by keys. */
+@container short (width) {
+  .hud {
+    grid-template:
+      "night coach tools" auto
+      "clearing clearing clearing" minmax(3rem, 1fr)
+      "fox fox ." minmax(5.2rem, auto)
+      / auto 1fr auto;
     padding: 0.5rem;
   }
 
@@ -275,65 +299,76 @@ dialog { background: #1a2040; color: var(--cream); }
   .thumb-buttons { grid-area: 3 / 1 / 4 / -1; }
 }
 
-/* A window that's upright, or too narrow for either of those, gives the advice a row of its own. */
-@media (orientation: portrait), (width < 560px), (width < 800px) and (height > 500px) {
+/* An upright one gives the advice a row of its own. */
+@container upright-keys (width) {
   .hud {
     grid-template:
-      "night tools" auto "clearing clearing" minmax(3rem, 1fr) "coach coach" auto
-      "fox fox" minmax(5rem, auto) / 1fr auto;
+      "night tools" auto
+      "clearing clearing" minmax(3rem, 1fr)
+      "coach coach" auto
+      "fox fox" minmax(5rem, auto)
+      / 1fr auto;
     padding: 0.6rem;
   }
 
   .coach { place-self: end center; font-size: 1rem; text-align: center; }
-
-  @media (width < 380px) {
-    .hud header { gap: 0.5rem; padding-inline: 0.6rem; }
-    .fox-panel { grid-template-columns: 2.6rem 7.2rem 1fr; padding-right: 0.5rem; }
-  }
-
-  @media (any-pointer: coarse) {
-    .hud {
-      grid-template:
-        "night tools" auto "coach coach" auto "clearing clearing" minmax(3rem, 1fr)
-        "fox fox" auto / 1fr auto;
-      gap: 0.3rem;
-    }
-
-    .thumb-buttons { grid-area: fox; }
-    .coach { padding: 0.3rem 0.6rem; font-size: 0.9rem; }
-
-    .fox-panel {
-      grid-template-columns: 2.6rem 1fr;
-      row-gap: 0;
-      width: calc(100% - 10.8rem);
-      padding-right: 0.5rem;
-    }
-
-    .fox-panel .face { grid-row: span 2; }
-    .fox-panel :is(small, h2) { display: none; }
-    .meters { row-gap: 0; }
-
-    /* Beside the buttons, the meters need the panel's whole width. */
-    @media (width < 390px) {
-      .fox-panel { grid-template-columns: 2rem 1fr; }
-      .fox-panel .face { grid-row: auto; }
-      .fox-panel p { line-height: 1.1; white-space: normal; }
-      .meters { grid-column: 1 / -1; line-height: 1.3; }
-    }
-  }
 }
 
-/* The dawn's report. Scrapes are picked on the same paper. */
+/* By touch that row is at the top, and the fox's panel shares his with the buttons. */
+@container upright-touch (width) {
+  .hud {
+    grid-template:
+      "night tools" auto
+      "coach coach" auto
+      "clearing clearing" minmax(3rem, 1fr)
+      "fox fox" auto
+      / 1fr auto;
+    gap: 0.3rem;
+    padding: 0.6rem;
+  }
+
+  .coach { place-self: end center; padding: 0.3rem 0.6rem; font-size: 0.9rem; text-align: center; }
+  .thumb-buttons { grid-area: fox; }
+
+  .fox-panel {
+    grid-template-columns: 2.6rem 1fr;
+    row-gap: 0;
+    width: calc(100% - 10.8rem);
+    padding-right: 0.5rem;
+  }
+
+  .fox-panel .face { grid-row: span 2; }
+  .fox-panel :is(small, h2) { display: none; }
+  .meters { row-gap: 0; }
+}
+
+/* On the smallest phones the panels close up, but each stays where its layout put it. */
+
+@media (width < 380px) {
+  .hud header { gap: 0.5rem; padding-inline: 0.6rem; }
+}
+
+@container upright-keys (width < 380px) {
+  .fox-panel { grid-template-columns: 2.6rem 7.2rem 1fr; padding-right: 0.5rem; }
+}
+
+/* Beside the buttons, the meters need the panel's whole width. */
+@container upright-touch (width < 390px) {
+  .fox-panel { grid-template-columns: 2rem 1fr; }
+  .fox-panel .face { grid-row: auto; }
+  .fox-panel p { line-height: 1.1; white-space: normal; }
+  .meters { grid-column: 1 / -1; line-height: 1.3; }
+}
+
+/* The paper that the dawn's report and the scrapes are both on. */
 
 .dawn, .picker {
   --ink: #3b3128;
   position: absolute;
   inset: 0;
   display: grid;
-  grid-template: "header onward" auto "tabs tabs" auto "panel panel" minmax(0, 1fr) / minmax(0, 1fr) auto;
   gap: 0.6rem 1rem;
   width: min(96vw, 100rem);
-  height: min(94vh, 42vw + 11rem, 54rem);
   margin: auto;
   padding: 1.25rem 1.5rem;
   border-radius: 6px;
@@ -344,6 +379,18 @@ dialog { background: #1a2040; color: var(--cream); }
   animation: appear 0.8s;
 }
 
+:is(.dawn, .picker) h1 { margin: 0; line-height: 1; }
+:is(.dawn, .picker) hgroup { display: grid; gap: 0; margin: 0; }
+:is(.dawn, .picker) .eyebrow { color: #8a5a00; line-height: 1; }
+.dawn p, .dawn figure, .picker p { margin: 0; }
+
+/* The dawn's report. */
+
+.dawn {
+  grid-template: "header onward" auto "tabs tabs" auto "panel panel" minmax(0, 1fr) / minmax(0, 1fr) auto;
+  height: min(94vh, 42vw + 11rem, 54rem);
+}
+
 .dawn > header {
   grid-area: header;
   display: flex;
@@ -352,10 +399,7 @@ dialog { background: #1a2040; color: var(--cream); }
   align-items: center;
 }
 
-:is(.dawn, .picker) h1 { margin: 0; font-size: 2.8rem; line-height: 1; }
-:is(.dawn, .picker) hgroup { display: grid; gap: 0; margin: 0; }
-:is(.dawn, .picker) .eyebrow { color: #8a5a00; line-height: 1; }
-.dawn p, .dawn figure, .picker p { margin: 0; }
+.dawn h1 { font-size: 2.8rem; }
 .overtaken { flex-basis: 100%; color: #a3204a; font-size: 0.9rem; font-weight: 600; }
 .dawn > button { grid-area: onward; align-self: center; }
 .dawn [role=tablist] { grid-area: tabs; }
@@ -458,7 +502,7 @@ dialog { background: #1a2040; color: var(--cream); }
 .legend li { display: flex; gap: 0.25rem; align-items: center; margin: 0; }
 .legend svg { width: 1.6rem; }
 
-@media (max-height: 500px) {
+@media (height <= 500px) {
   .dawn { row-gap: 0.3rem; padding: 0.5rem 1rem; }
   .dawn h1 { font-size: 1.8rem; }
   .dawn > button.primary { padding-block: 0.3rem; }
@@ -472,7 +516,7 @@ dialog { background: #1a2040; color: var(--cream); }
   }
 }
 
-@media (orientation: portrait), (width < 560px) {
+@container narrow (width) {
   .dawn [role=tabpanel] { grid-template-columns: minmax(0, 1fr); align-content: start; }
   .dawn figure { position: static; }
 }
@@ -521,22 +565,22 @@ dialog { background: #1a2040; color: var(--cream); }
 .winds li { display: flex; gap: 0.5rem; align-items: center; margin: 0; }
 .winds .arrow { display: flex; color: #c42a5b; }
 
-@media (max-height: 500px) {
+@media (height <= 500px) {
   .picker { row-gap: 0.4rem; padding: 0.75rem 1rem; }
   .picker h1 { font-size: 1.8rem; }
   .outlook { font-size: 0.85rem; }
   .winds { gap: 0.1rem; }
 }
 
-@media (orientation: portrait), (width < 560px) {
+@container narrow (width) {
   .picker {
     grid-template: "title" auto "beach" auto "outlook" minmax(0, 1fr) "buttons" auto / minmax(0, 1fr);
     height: fit-content;
     max-height: 96%;
     padding: 1rem 0.75rem;
   }
+}
 
-  @media (max-height: 450px) {
-    .picker { grid-template-rows: repeat(4, max-content); }
-  }
+@container narrow (height <= 450px) {
+  .picker { grid-template-rows: repeat(4, max-content); }
 }
