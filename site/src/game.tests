@@ -1,10 +1,22 @@
-// Whole summers, played from screen to screen.
-import test_tabs { css }
+// The game as a player meets it, from screen to screen.
+import test_tabs { css, wait }
 import ./driver { act_out, open_game, start_game, tiny, wait_for_dawn }
 import ./readings { saved_life }
 import ./rules/players { play_out, straight_to_fish }
 
 with test_tabs
+
+test "the README's first two steps have Bracken following her" {
+  set_time_limit(120s)
+  tab = start_game()
+  tab.key_down("up")
+  wait(2s)
+  tab.key_up("up")
+  tab.key_down("space")
+  wait(1s)
+  expect tab.texts(css(".fox-panel p, .coach"))
+    == ["Ears on you", "Lead him to a fish. Run when he's close, then limp again."]
+}
 
 test "a summer whose last night is played well at the keys ends with four chicks" {
   set_time_limit(5m)
